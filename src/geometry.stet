@@ -1,0 +1,57 @@
+// Lengths, points and rectangles. Every length is a whole number of microns, so that a cutter that
+// runs exactly along a wall can be told from one that crosses it.
+//
+// X runs to the right and Y away from the operator, from the stock's front left corner. Z runs up
+// from the stock's top.
+
+pub const mm = 1000
+
+// Ten meters is beyond any mill's travel, and keeps the products in sweep.stet in range.
+pub const max_length = 10_000 * mm
+
+pub type Length = Int where -max_length <= it <= max_length
+pub type Extent = Int where 0 < it <= max_length
+
+pub data Point { x: Length, y: Length }
+
+// Where the center of the cutter's flat end is.
+pub data Position { x: Length, y: Length, z: Length }
+
+pub fn Position.point(self) -> Point { Point { x: @x, y: @y } }
+
+// A rectangle in the top view.
+pub data Area { left: Length, front: Length, right: Length, back: Length }
+  where left < right and front < back
+
+type Millimeters = Decimal(3)
+
+// Reads a plain decimal number of millimeters. It's never rounded, and can't have an exponent,
+// since in a move X1E2 is likelier to be two words run together than 100.
+pub fn read_mm(text: Str) -> Length? {
+  if text.has('e') or text.has('E') { return none }
+  Length.of((try Millimeters.read(text)).units)
+}
+
+pub fn mm_text(microns: Int) -> Text { Millimeters.units(microns).text().without_trailing_zeros() }
+
+test read_mm {
+  "12"        => 12_000
+  "-.5"       => -500
+  "3.1750"    => 3175
+  "10000"     => max_length
+  "10000.001" => none
+  "0.0005"    => none
+  "1e2"       => none
+  "1,5"       => none
+  ""          => none
+}
+
+test mm_text {
+  0       => "0"
+  100_000 => "100"
+  -1250   => "-1.25"
+}
+
+test "a length reads back as it's printed" (length: Length) {
+  expect read_mm(mm_text(length)) == length
+}
