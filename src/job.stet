@@ -1,0 +1,151 @@
+// Reads a job file from the top, and halts at the first line that it can't accept.
+import ./geometry { Extent, Position }
+import ./statement { Block, Motion, Plateau, Setting, Statement, Target }
+
+pub data Setup {
+  block: Block,
+  diameter: Extent,
+  max_pass: Extent,
+  clamps: List<Plateau>,
+  finishes: List<Plateau>,  // Where they overlap, the later one counts.
+  start: Position,
+}
+
+// `line` is the move's line number in the file.
+pub data Move { line: Size, motion: Motion, from: Position, to: Position }
+
+pub data Job { setup: Setup, moves: List<Move> } where moves.size > 0
+
+pub data SourceLine { number: Size, text: Text }
+
+// Why the check stopped, and at which line, if one line is to blame.
+pub data Halt { reason: Text, line: SourceLine? = none }
+
+// `job` has the moves that came before the halt. It's none if there weren't any.
+pub data Reading { job: Job?, halt: Halt? }
+
+const byte_order_mark: [u8] = [0xef, 0xbb, 0xbf]
+
+pub fn read(file: [u8]) -> Reading {
+  read_lines((file.strip_prefix(byte_order_mark) else file).lines())
+}
+
+fn read_lines(lines: [[u8]]) -> Reading {
+  // Unless there's a halt, every line was understood, no move was dropped and the end was reached.
+  claim if result.halt is none {
+    every line in lines { statement.parse(line) is not :unreadable(_) }
+  }
+
+  claim if result.halt is none {
+    result.job is some(job) and job.moves.size == lines.count(line => is_move(line))
+  }
+
+  claim if result.halt is none {
+    any line in lines { statement.parse(line) is :end }
+  }
+
+  var reader = Reader {}
+  for index, line in lines {
+    invariant every seen in lines[..index] { statement.parse(seen) is not :unreadable(_) }
+    invariant (reader.job?.moves.size else 0) == lines[..index].count(seen => is_move(seen))
+
+    reader.accept(statement.parse(line), index + 1) catch refused {
+      source = SourceLine { number: index + 1, text: line.trim().utf8_lossy() }
+      return Reading { job: reader.job, halt: Halt { reason: refused.reason, line: source } }
+    }
+  }
+
+  // Without this, a file that was cut short would pass as a shorter job.
+  if not reader.has_ended {
+    halt = Halt { reason: "there's no 'end' line, so the file may have been cut short" }
+    return Reading { job: reader.job, halt }
+  }
+
+  Reading { job: reader.job, halt: none }
+}
+
+spec fn is_move(line: [u8]) -> Bool { statement.parse(line) is :move(_, _) }
+
+type Refused { reason: Text }
+
+// The first move turns the draft into a job.
+type Reader { draft: Draft = Draft {}, job: Job? = none, has_ended: Bool = false }
+
+fn Reader.accept(edit self, next: Statement, line: Size) {
+  match next {
+    :blank => {}
+    :unreadable(reason) => fail Refused { reason }
+    _ if @has_ended => fail Refused { reason: "it comes after 'end'" }
+    :setting(setting) => {
+      // The moves so far would have been checked without it.
+      if @job is not none {
+        fail Refused { reason: "the setup has to come before the moves" }
+      }
+
+      @draft.set(setting)
+    }
+    :move(motion, target) => @add_move(motion, target, line)
+    :end => {
+      if @job is none { fail Refused { reason: "the job has no moves" } }
+      @has_ended = true
+    }
+  }
+}
+
+fn Reader.add_move(edit self, motion: Motion, target: Target, line: Size) {
+  if edit @job is some(job) {
+    from = job.moves[job.moves.size - 1].to
+    job.moves.push(Move { line, motion, from, to: destination(from, target) })
+  } else {
+    setup = @draft.complete()
+    first = Move { line, motion, from: setup.start, to: destination(setup.start, target) }
+    @job = Job { setup, moves: [first] }
+  }
+}
+
+fn destination(from: Position, target: Target) -> Position {
+  Position { x: target.x else from.x, y: target.y else from.y, z: target.z else from.z }
+}
+
+type Draft {
+  block: Block? = none,
+  diameter: Extent? = none,
+  max_pass: Extent? = none,
+  clamps: List<Plateau> = [],
+  finishes: List<Plateau> = [],
+  start: Position? = none,
+}
+
+fn Draft.set(edit self, setting: Setting) {
+  match setting {
+    :stock(block) => set_once(edit @block, block, "stock")
+    :cutter(diameter) => set_once(edit @diameter, diameter, "cutter")
+    :max_pass(depth) => set_once(edit @max_pass, depth, "max-pass")
+    :start(position) => set_once(edit @start, position, "start")
+    :clamp(clamp) => @clamps.push(clamp)
+    :finish(finish) => @finishes.push(finish)
+  }
+}
+
+fn set_once<T>(edit slot: T?, take value: T, keyword: Str) {
+  if slot is not none {
+    fail Refused { reason: "there's already a '{keyword}' line" }
+  }
+
+  slot = value
+}
+
+fn Draft.complete(self) -> Setup {
+  Setup {
+    block: @block else fail missing("stock"),
+    diameter: @diameter else fail missing("cutter"),
+    max_pass: @max_pass else fail missing("max-pass"),
+    clamps: @clamps,
+    finishes: @finishes,
+    start: @start else fail missing("start"),
+  }
+}
+
+fn missing(keyword: Str) -> Refused {
+  Refused { reason: "a '{keyword}' line has to come before the first move" }
+}

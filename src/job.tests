@@ -1,0 +1,50 @@
+const setup_lines = "stock 40 30 10\ncutter 6\nmax-pass 2\nstart X0 Y0 Z5\n"
+
+fn move_count(reading: Reading) -> Size { reading.job?.moves.size else 0 }
+
+test "each move starts where the last one ended" {
+  reading = read("{setup_lines}rapid X10\n\n# Plunge.\ncut Y3 Z-1\nend\n# Done.\n")
+  first = Position { x: 10_000, y: 0, z: 5000 }
+  expect reading.halt is none
+  expect reading.job?.moves == [
+    Move { line: 5, motion: :rapid, from: Position { x: 0, y: 0, z: 5000 }, to: first },
+    Move { line: 8, motion: :cut, from: first, to: Position { x: 10_000, y: 3000, z: -1000 } },
+  ]
+}
+
+test "a file from Windows is read" {
+  text = "{setup_lines}cut X1\nend\n"
+  expect read(concat([byte_order_mark, text.replace("\n", "\r\n")])) == read(text)
+}
+
+test "a halt keeps the moves before it, and none after it" {
+  reading = read("{setup_lines}cut X1\n  arc X2\ncut X3\nend")
+  line = SourceLine { number: 6, text: "arc X2" }
+  expect move_count(reading) == 1
+  expect reading.halt == Halt { reason: "'arc' isn't a known command", line }
+}
+
+fn halt_after_setup(rest: Str) -> (Size?, Text)? {
+  halt = try read("{setup_lines}{rest}").halt
+  (halt.line?.number, halt.reason)
+}
+
+test halt_after_setup {
+  "cutter 8\ncut X1\nend"        => (5, "there's already a 'cutter' line")
+  "cut X1\nclamp 0 0 5 5 8\nend" => (6, "the setup has to come before the moves")
+  "cut X1\nend\ncut X2"          => (7, "it comes after 'end'")
+  "end"                          => (5, "the job has no moves")
+  "cut X1"                       => (none, "there's no 'end' line, so the file may have been cut short")
+}
+
+test "no part of the setup has a default" {
+  keyword = each("stock", "cutter", "max-pass", "start")
+  reading = read("{setup_lines.replace(keyword, "#")}cut X1\nend")
+  expect reading.job is none
+  expect reading.halt?.reason == "a '{keyword}' line has to come before the first move"
+}
+
+test "a file that's cut short at any byte halts" {
+  text = "{setup_lines}rapid X10\ncut Z-1.25\nend"
+  for size in 0..text.size { expect read(text[..size]).halt is not none }
+}
