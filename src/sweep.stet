@@ -1,0 +1,110 @@
+// The space that the cutter passes through in one straight move. Everything here is solved for the
+// whole move at once, so there are no steps along it for an obstacle to fall between.
+import ./geometry { Area, Extent, Length, Point, Position }
+
+pub data Sweep { from: Position, to: Position, diameter: Extent }
+
+// A part of a move, in fractions of it from 0 to 1.
+pub data Span { first: F64, last: F64 }
+
+const whole_move = Span { first: 0.0, last: 1.0 }
+
+// `rim` is for a point that the cutter's edge reaches but never crosses.
+pub type Coverage = outside | rim | inside
+
+// Rounding can leave a height just under the whole micron that it really is.
+const rounding_slack = 0.000_001
+
+// Says whether the cutter passes over this point, at any height. It's exact.
+pub fn Sweep.coverage(self, point: Point) -> Coverage {
+  (dx, dy) = (@to.x - @from.x, @to.y - @from.y)
+  (px, py) = (point.x - @from.x, point.y - @from.y)
+  along = px * dx + py * dy
+  length_squared = dx * dx + dy * dy
+  diameter_squared = @diameter * @diameter
+  if along <= 0 { return compare(4 * (px * px + py * py), diameter_squared) }
+  if along >= length_squared {
+    return compare(4 * ((px - dx) * (px - dx) + (py - dy) * (py - dy)), diameter_squared)
+  }
+
+  across = i128(px * dy - py * dx)
+  compare(4 * across * across, i128(diameter_squared) * length_squared)
+}
+
+fn compare(distance: i128, reach: i128) -> Coverage {
+  if distance < reach { :inside } else if distance == reach { :rim } else { :outside }
+}
+
+// Returns the part of the move for which the cutter is over a point that isn't `outside`.
+pub fn Sweep.span_over(self, point: Point) -> Span {
+  (dx, dy) = (@to.x - @from.x, @to.y - @from.y)
+  length_squared = dx * dx + dy * dy
+  if length_squared == 0 { return whole_move }
+
+  (px, py) = (point.x - @from.x, point.y - @from.y)
+  along = F64(px * dx + py * dy)
+  across = i128(px * dy - py * dx)
+  half_chord = F64(i128(@diameter * @diameter) * length_squared - 4 * across * across).sqrt() / 2.0
+  Span {
+    first: max((along - half_chord) / F64(length_squared), 0.0),
+    last: min((along + half_chord) / F64(length_squared), 1.0),
+  }
+}
+
+// Returns the part of the move for which the cutter overlaps this area, at any height. Running
+// exactly along its edge isn't overlapping.
+pub fn Sweep.span_across(self, area: Area) -> Span? {
+  // The cutter overlaps when its center is in the area grown by its radius. That shape is a wide
+  // rectangle, a tall one and a circle at each corner. It's convex, so their spans join up.
+  radius = F64(@diameter) / 2.0
+  var span = join(@span_of_center(area, radius, 0.0), @span_of_center(area, 0.0, radius))
+  for x in [area.left, area.right] {
+    for y in [area.front, area.back] {
+      corner = Point { x, y }
+      if @coverage(corner) is :inside { span = join(span, @span_over(corner)) }
+    }
+  }
+
+  span
+}
+
+fn Sweep.span_of_center(self, area: Area, x_margin: F64, y_margin: F64) -> Span? {
+  x = try span_between(@from.x, @to.x, F64(area.left) - x_margin, F64(area.right) + x_margin)
+  y = try span_between(@from.y, @to.y, F64(area.front) - y_margin, F64(area.back) + y_margin)
+  shared_span(x, y)
+}
+
+// Returns the part of a move along one axis that's strictly between `low` and `high`.
+fn span_between(from: Length, to: Length, low: F64, high: F64) -> Span? {
+  if from == to {
+    return if low < F64(from) < high { whole_move } else { none }
+  }
+
+  (a, b) = ((low - F64(from)) / F64(to - from), (high - F64(from)) / F64(to - from))
+  shared_span(Span { first: min(a, b), last: max(a, b) }, whole_move)
+}
+
+fn shared_span(a: Span, b: Span) -> Span? {
+  span = Span { first: max(a.first, b.first), last: min(a.last, b.last) }
+  if span.first < span.last { span } else { none }
+}
+
+fn join(a: Span?, b: Span?) -> Span? {
+  (some(x), some(y)) = (a, b) else return a else b
+  Span { first: min(x.first, y.first), last: max(x.last, y.last) }
+}
+
+// Returns the fraction of the move at which the cutter is lowest in this span. On a level move it's
+// the middle of the span.
+pub fn Sweep.lowest_moment(self, span: Span) -> F64 {
+  if @to.z < @from.z { return span.last }
+  if @to.z > @from.z { return span.first }
+  (span.first + span.last) / 2.0
+}
+
+// Returns the lowest Z in this span. It's rounded down, so that it's under a surface just when the
+// cutter really is.
+pub fn Sweep.lowest_z(self, span: Span) -> Length {
+  rise = (F64(@to.z - @from.z) * @lowest_moment(span) + rounding_slack).floor()
+  @from.z + (rise.to_int() else panic("a span's ends are numbers"))
+}

@@ -1,0 +1,78 @@
+import ./geometry { max_length, mm }
+
+fn at(x: Int, y: Int, z: Int) -> Position { Position { x: x * mm, y: y * mm, z: z * mm } }
+
+const ramp = Sweep { from: at(0, 0, 0), to: at(100, 0, -10), diameter: 10 * mm }
+
+fn ramp_coverage(x: Int, y: Int) -> Coverage { ramp.coverage(Point { x, y }) }
+
+test ramp_coverage {
+  50_000, 4999   => :inside
+  50_000, -5000  => :rim
+  50_000, 5001   => :outside
+  -3000, 4000    => :rim
+  -3000, 4001    => :outside
+  103_000, -3999 => :inside
+}
+
+test "on a ramp, the cutter's trailing edge is the last and lowest part over a point" {
+  expect ramp.lowest_z(ramp.span_over(Point { x: 50 * mm, y: 0 })) == -5500
+  expect ramp.lowest_z(ramp.span_over(Point { x: 50 * mm, y: 3 * mm })) == -5400
+  expect ramp.lowest_z(ramp.span_over(Point { x: 104 * mm, y: 0 })) == -10_000
+}
+
+test "running along an edge isn't overlapping, but one micron more is" {
+  beside = Area { left: 40 * mm, front: 5 * mm, right: 41 * mm, back: 9 * mm }
+  expect ramp.span_across(beside) is none
+  expect ramp.span_across(Area { ..beside, front: 4999 }) is not none
+}
+
+test "the longest move finds the smallest obstacle" {
+  from = Position { x: -max_length, y: -max_length, z: max_length }
+  to = Position { x: max_length, y: max_length, z: -max_length }
+  speck = Area { left: 777, front: 777, right: 778, back: 778 }
+  expect Sweep { from, to, diameter: each(1, max_length) }.span_across(speck) is not none
+}
+
+// In a small world, moves often end on an edge or run along one.
+type Small = Int where -12 <= it <= 12
+type Girth = Int where 1 <= it <= 12
+data Spot { x: Small, y: Small, z: Small }
+
+fn Spot.position(self) -> Position { Position { x: @x, y: @y, z: @z } }
+
+// How far the cutter is from the area at one moment, which is negative if they overlap.
+fn gap(sweep: Sweep, area: Area, moment: F64) -> F64 {
+  x = F64(sweep.from.x) + moment * F64(sweep.to.x - sweep.from.x)
+  y = F64(sweep.from.y) + moment * F64(sweep.to.y - sweep.from.y)
+  dx = x - x.clamp(F64(area.left), F64(area.right))
+  dy = y - y.clamp(F64(area.front), F64(area.back))
+  (dx * dx + dy * dy).sqrt() - F64(sweep.diameter) / 2.0
+}
+
+test "a span agrees with moving the cutter in small steps" (
+  from: Spot,
+  to: Spot,
+  diameter: Girth,
+  corner: Spot,
+  width: Girth,
+  length: Girth,
+) {
+  sweep = Sweep { from: from.position(), to: to.position(), diameter }
+  area = Area { left: corner.x, front: corner.y, right: corner.x + width, back: corner.y + length }
+  found = sweep.span_across(area)
+  noise = 0.000_000_001
+  for step in 0..=256 {
+    moment = F64(step) / 256.0
+    if gap(sweep, area, moment) < -noise {
+      expect found is some(span) and span.first <= moment <= span.last
+      expect found is some(span)
+        and F64(sweep.lowest_z(span)) <= F64(from.z) + moment * F64(to.z - from.z)
+    }
+  }
+
+  if found is some(span) {
+    expect gap(sweep, area, (span.first + span.last) / 2.0) < -noise
+    expect gap(sweep, area, span.first) < noise and gap(sweep, area, span.last) < noise
+  }
+}
