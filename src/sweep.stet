@@ -108,3 +108,30 @@ pub fn Sweep.lowest_z(self, span: Span) -> Length {
   rise = (F64(@to.z - @from.z) * @lowest_moment(span) + rounding_slack).floor()
   @from.z + (rise.to_int() else panic("a span's ends are numbers"))
 }
+
+// The radius, rounded up.
+fn Sweep.reach(self) -> Int { @diameter.ceil_div(2) }
+
+// Returns a lowest and a highest Y that the cutter stays between.
+pub fn Sweep.y_range(self) -> (Int, Int) {
+  (min(@from.y, @to.y) - @reach(), max(@from.y, @to.y) + @reach())
+}
+
+// Returns a lowest and a highest X that the cutter stays between on the line at `y`. It's narrow
+// even for a long diagonal move.
+pub fn Sweep.x_range_at(self, y: Length) -> (Int, Int) {
+  var left: Int = min(@from.x, @to.x), right: Int = max(@from.x, @to.x)
+  if @from.y != @to.y {
+    (a, b) = (@path_x_at(y - @reach()), @path_x_at(y + @reach()))
+    (left, right) = (max(left, min(a, b) - 1), min(right, max(a, b) + 1))
+  }
+
+  (left - @reach(), right + @reach())
+}
+
+// Returns where the line through the move crosses `y`, to within a micron.
+fn Sweep.path_x_at(self, y: Int) -> Int {
+  require @from.y != @to.y
+
+  @from.x + (y - @from.y) * (@to.x - @from.x) / (@to.y - @from.y)
+}

@@ -1,0 +1,77 @@
+// The metal that's left, as its height at each point of a grid. The check uses a fine grid over the
+// whole block, and each picture uses a grid of its own, with a point for each pixel.
+import ./geometry { Length, Point }
+import ./sweep { Sweep }
+
+pub type Stock {
+  xs: List<Length>,
+  ys: List<Length>,
+  bottom: Length,
+  pub readonly heights: List<i32>,  // A row for each of `ys`.
+}
+
+// The most metal that a move took off any one point.
+pub data Bite { depth: Int, spot: Point }
+
+// Returns uncut stock. `xs` and `ys` are where the grid's lines are.
+pub fn Stock.new(take xs: List<Length>, take ys: List<Length>, bottom: Length) -> Stock {
+  require xs.is_sorted(), ys.is_sorted()
+
+  heights = List.filled(xs.size * ys.size, i32(0))
+  Stock { xs, ys, bottom, heights }
+}
+
+pub fn Stock.height(self, column: Size, row: Size) -> Int { @heights[row * @xs.size + column] }
+
+// Removes all that the cutter passes through. Returns none if it met no metal.
+pub fn Stock.cut(edit self, sweep: Sweep) -> Bite? {
+  // A cut never puts metal back.
+  claim @heights.size == (old @heights).size
+  claim every i in 0..@heights.size { @heights[i] <= (old @heights)[i] }
+
+  lowest = max(min(sweep.from.z, sweep.to.z), @bottom)
+  if lowest >= 0 { return none }
+
+  is_level = sweep.from.z == sweep.to.z
+  var deepest: Bite? = none
+  (first_row, end_row) = lines_within(@ys, sweep.y_range())
+  for row in first_row..end_row {
+    (first_column, end_column) = lines_within(@xs, sweep.x_range_at(@ys[row]))
+    for column in first_column..end_column {
+      index = row * @xs.size + column
+      height = Int(@heights[index])
+      if height <= lowest { continue }
+
+      spot = Point { x: @xs[column], y: @ys[row] }
+      coverage = sweep.coverage(spot)
+      if coverage is :outside { continue }
+
+      floor = if is_level { lowest } else { max(sweep.lowest_z(sweep.span_over(spot)), @bottom) }
+      if floor >= height { continue }
+
+      // A point on the rim is cut but not counted. If it stayed, two passes that just meet would
+      // leave a wall of no thickness between them, for a later move to be blamed for hitting.
+      @heights[index] = i32(floor)
+      bite = Bite { depth: height - floor, spot }
+      if coverage is :inside and is_worse(bite, deepest, sweep) { deepest = bite }
+    }
+  }
+
+  deepest
+}
+
+// Returns the index of the first line in this range, and the one after the last.
+fn lines_within(lines: [Length], range: (Int, Int)) -> (Size, Size) {
+  (lines.partition_point(line => line < range.0), lines.partition_point(line => line <= range.1))
+}
+
+// A level pass is equally deep at many points, and the one nearest its middle shows it best.
+fn is_worse(bite: Bite, other: Bite?, sweep: Sweep) -> Bool {
+  known = other else return true
+  if bite.depth != known.depth { return bite.depth > known.depth }
+  distance_from_middle(bite.spot, sweep) < distance_from_middle(known.spot, sweep)
+}
+
+fn distance_from_middle(spot: Point, sweep: Sweep) -> Int {
+  (2 * spot.x - sweep.from.x - sweep.to.x).abs() + (2 * spot.y - sweep.from.y - sweep.to.y).abs()
+}
