@@ -23,6 +23,33 @@ pub fn Position.point(self) -> Point { Point { x: @x, y: @y } }
 pub data Area { left: Length, front: Length, right: Length, back: Length }
   where left < right and front < back
 
+// The edges count.
+pub fn Area.touches(self, point: Point) -> Bool {
+  @left <= point.x <= @right and @front <= point.y <= @back
+}
+
+// The edges don't count.
+pub fn Area.surrounds(self, point: Point) -> Bool {
+  @left < point.x < @right and @front < point.y < @back
+}
+
+pub fn Area.overlap(self, other: Area) -> Area? {
+  (left, right) = (max(@left, other.left), min(@right, other.right))
+  (front, back) = (max(@front, other.front), min(@back, other.back))
+  if left < right and front < back { Area { left, front, right, back } } else { none }
+}
+
+// Returns the rectangles that are left when `hole` is cut out of this one.
+pub fn Area.without(self, hole: Area) -> List<Area> {
+  cut = @overlap(hole) else return [self]
+  var parts = List<Area>()
+  if @front < cut.front { parts.push(Area { ..self, back: cut.front }) }
+  if cut.back < @back { parts.push(Area { ..self, front: cut.back }) }
+  if @left < cut.left { parts.push(Area { ..cut, left: @left, right: cut.left }) }
+  if cut.right < @right { parts.push(Area { ..cut, left: cut.right, right: @right }) }
+  parts
+}
+
 type Millimeters = Decimal(3)
 
 // Reads a plain decimal number of millimeters. It's never rounded, and can't have an exponent,

@@ -6,6 +6,8 @@ pub type Motion = rapid | cut
 // The stock's size along X, Y and Z.
 pub data Block { width: Extent, length: Extent, thickness: Extent }
 
+pub fn Block.area(self) -> Area { Area { left: 0, front: 0, right: @width, back: @length } }
+
 // A rectangle with a flat top, such as a clamp or a part of the finished surface.
 pub data Plateau { area: Area, top: Length }
 
