@@ -33,6 +33,10 @@ pub fn Area.surrounds(self, point: Point) -> Bool {
   @left < point.x < @right and @front < point.y < @back
 }
 
+pub fn Area.nearest_point(self, point: Point) -> Point {
+  Point { x: point.x.clamp(@left, @right), y: point.y.clamp(@front, @back) }
+}
+
 pub fn Area.overlap(self, other: Area) -> Area? {
   (left, right) = (max(@left, other.left), min(@right, other.right))
   (front, back) = (max(@front, other.front), min(@back, other.back))

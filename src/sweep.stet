@@ -1,8 +1,11 @@
 // The space that the cutter passes through in one straight move. Everything here is solved for the
 // whole move at once, so there are no steps along it for an obstacle to fall between.
-import ./geometry { Area, Extent, Length, Point, Position }
+import ./geometry { Area, Length, Point, Position, max_length }
 
-pub data Sweep { from: Position, to: Position, diameter: Extent }
+pub data Sweep { from: Position, to: Position, diameter: Diameter }
+
+// Clamps are checked with a cutter that's a micron wider than the real one.
+pub type Diameter = Int where 0 < it <= max_length + 1
 
 // A part of a move, in fractions of it from 0 to 1.
 pub data Span { first: F64, last: F64 }
@@ -134,4 +137,17 @@ fn Sweep.path_x_at(self, y: Int) -> Int {
   require @from.y != @to.y
 
   @from.x + (y - @from.y) * (@to.x - @from.x) / (@to.y - @from.y)
+}
+
+// Returns where the cutter is at a fraction of the move, to the nearest micron.
+pub fn Sweep.position_at(self, moment: F64) -> Position {
+  Position {
+    x: between(@from.x, @to.x, moment),
+    y: between(@from.y, @to.y, moment),
+    z: between(@from.z, @to.z, moment),
+  }
+}
+
+fn between(from: Length, to: Length, moment: F64) -> Length {
+  from + ((F64(to - from) * moment).round().to_int() else panic("a moment is from 0 to 1"))
 }

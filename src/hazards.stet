@@ -1,0 +1,80 @@
+// The four things that can be wrong with a move.
+import ./finish { Finish }
+import ./geometry { Extent, Point }
+import ./job { Move, Setup }
+import ./resolution
+import ./statement { Motion, Plateau }
+import ./stock { Stock }
+import ./sweep { Sweep }
+
+pub type Hazard = clamp_strike | rapid_in_metal | gouge | heavy_pass
+
+// A hazard at its worst in one move. `depth` is how far the cutter is under the top of the clamp,
+// the metal or the finished surface, and `moment` is the fraction of the move at which that's so.
+pub data Finding { hazard: Hazard, depth: Int, spot: Point, moment: F64 }
+
+// Runs the moves in order, and returns the findings of each, the most dangerous first.
+pub fn find_all(setup: Setup, moves: [Move], finish: Finish, pitch: Extent) -> List<List<Finding>> {
+  claim result.size == moves.size
+
+  var metal = resolution.uncut_stock(setup.block, pitch), findings = List<List<Finding>>()
+  for index, move in moves {
+    path = Sweep { from: move.from, to: move.to, diameter: setup.diameter }
+    if index > 0 and stays_within_start(move) {
+      findings.push([])
+      continue
+    }
+
+    bite = bite_finding(edit metal, path, move.motion, setup.max_pass)
+    found = [clamp_strike(path, setup.clamps), gouge(path, finish), bite].filter_map(each => each)
+    findings.push(found.sorted_by(finding => Int(finding.hazard)))
+  }
+
+  findings
+}
+
+// Going straight up reaches nothing that the move before it hadn't, so that one takes the blame.
+fn stays_within_start(move: Move) -> Bool {
+  move.from.point() == move.to.point() and move.to.z >= move.from.z
+}
+
+// Just touching a clamp counts, at its side or its top.
+fn clamp_strike(path: Sweep, clamps: [Plateau]) -> Finding? {
+  deepest_under(Sweep { ..path, diameter: path.diameter + 1 }, clamps, :clamp_strike, min_depth: 0)
+}
+
+fn gouge(path: Sweep, finish: Finish) -> Finding? {
+  deepest_under(path, finish.tiles, :gouge, min_depth: 1)
+}
+
+// Finds where the cutter goes farthest under the top of any of `plateaus`.
+fn deepest_under(path: Sweep, plateaus: [Plateau], hazard: Hazard, min_depth: Int) -> Finding? {
+  var worst: Finding? = none, depth_to_beat = min_depth - 1
+  for plateau in plateaus {
+    if plateau.top - min(path.from.z, path.to.z) <= depth_to_beat { continue }
+    span = path.span_across(plateau.area) else continue
+    depth = plateau.top - path.lowest_z(span)
+    if depth <= depth_to_beat { continue }
+
+    moment = path.lowest_moment(span)
+    spot = plateau.area.nearest_point(path.position_at(moment).point())
+    worst = Finding { hazard, depth, spot, moment }
+    depth_to_beat = depth
+  }
+
+  worst
+}
+
+// Makes the cut. A rapid removes metal too, as it would on the machine.
+fn bite_finding(edit metal: Stock, path: Sweep, motion: Motion, max_pass: Extent) -> Finding? {
+  bite = try metal.cut(path)
+  hazard = try bite_hazard(motion, bite.depth > max_pass)
+  moment = path.lowest_moment(path.span_over(bite.spot))
+  Finding { hazard, depth: bite.depth, spot: bite.spot, moment }
+}
+
+table bite_hazard(motion: Motion, is_over_limit: Bool) -> Hazard? {
+  :rapid | _     => :rapid_in_metal
+  :cut   | true  => :heavy_pass
+  :cut   | false => none
+}

@@ -1,0 +1,94 @@
+// The block is 40 by 30 by 10, and the cutter is 6 across with passes of up to 2. The clamp is 8
+// high, behind the block.
+const setup_lines = "stock 40 30 10;cutter 6;max-pass 2;clamp 18 28 22 40 8"
+
+// Lets the cutter go 6 deep anywhere.
+const open_floor = "finish 0 0 40 30 6"
+const pocket = "finish 10 10 30 20 2"
+
+// Takes lines with ; between them, and returns each finding as its move's number, hazard and depth.
+fn findings(lines: Str) -> Text {
+  reading = job.read("{setup_lines};{lines};end".replace(";", "\n"))
+  (some(parsed), none) = (reading.job, reading.halt) else panic("the test's job is valid")
+  finish = Finish.new(parsed.setup.block, parsed.setup.finishes)
+  var described = List<Text>()
+  for index, found in find_all(parsed.setup, parsed.moves, finish, 100) {
+    for finding in found {
+      described.push("{index + 1} {finding.hazard.name} {finding.depth}")
+    }
+  }
+
+  described.join(", ")
+}
+
+test "a pocket that's cut right up to every limit is clean" {
+  moves = "rapid Z0;cut Z-2;cut X27;cut Y17;cut X13;cut Y13;rapid X20 Y15;rapid Z5"
+  expect findings("{pocket};start X13 Y13 Z5;{moves}") == ""
+}
+
+test "one micron into a floor or a wall is a gouge" {
+  start = "{pocket};start X13 Y13 Z0;cut Z-2"
+  expect findings("{start};cut Z-2.001") == "2 gouge 1"
+  expect findings("{start};cut X27.001") == "2 gouge 2000"
+  expect findings("{start};cut X20 Y12.999") == "2 gouge 2000"
+}
+
+test "an island is gouged by the cutter's side, in the middle of a move" {
+  island = "{open_floor};finish 19 14 19.01 14.01 0.5"
+  expect findings("{island};start X-5 Y11.001 Z-2;cut X45") == "1 gouge 1500"
+  expect findings("{island};start X-5 Y11 Z-2;cut X45") == ""
+}
+
+test "a ramp is judged by its height where it crosses" {
+  expect findings("{pocket};start X5 Y15 Z1;cut X13 Z0;cut X27 Z-2") == ""
+  expect findings("{pocket};start X3 Y15 Z0;cut X23 Z-2") == "1 gouge 1000"
+}
+
+test "a finish deeper than the stock allows breaking through by that much" {
+  pecks = "start X20 Y15 Z0;cut Z-2;cut Z-4;cut Z-6;cut Z-8;cut Z-10.5"
+  expect findings("finish 17 12 23 18 10.5;{pecks}") == ""
+  expect findings("finish 17 12 23 18 10;{pecks}") == "5 gouge 500"
+}
+
+test "depth of cut is measured from the metal that's left" {
+  start = "{open_floor};start X-5 Y15 Z-2;cut X45"
+  expect findings("{start};cut Z-4;cut X-5") == ""
+  expect findings("{start};cut Z-4.001;cut X-5") == "3 heavy_pass 2001"
+  expect findings("{start};cut Y15.1 Z-4;cut X-5") == "3 heavy_pass 4000"
+}
+
+test "a plunge or a ramp is held to the limit too" {
+  expect findings("{open_floor};start X10 Y15 Z5;cut Z-3") == "1 heavy_pass 3000"
+  expect findings("{open_floor};start X5 Y15 Z0;cut X35 Z-3") == "1 heavy_pass 3000"
+}
+
+test "a rapid may only go where the metal is already gone" {
+  start = "{open_floor};start X-5 Y5 Z-1"
+  expect findings("{start};rapid X45") == "1 rapid_in_metal 1000"
+  expect findings("{start};cut X45 Y20;rapid X-5 Y5") == ""
+  expect findings("{start};cut X45;rapid X-5 Z-1.5") == "2 rapid_in_metal 480"
+  expect findings("{start};cut X20;rapid X45 Z5") == "2 rapid_in_metal 1000"
+}
+
+test "a rapid that grazes the outside of the stock is caught" {
+  expect findings("{open_floor};start X-5 Y-2.999 Z-1;rapid X45") == "1 rapid_in_metal 1000"
+  expect findings("{open_floor};start X-5 Y-3 Z-1;rapid X45") == ""
+}
+
+test "touching a clamp counts, though both ends of the move are clear" {
+  expect findings("start X0 Y25 Z5;rapid X40") == "1 clamp_strike 3000"
+  expect findings("start X0 Y24.999 Z5;rapid X40") == ""
+  expect findings("start X0 Y35 Z8;cut X40") == "1 clamp_strike 0"
+  expect findings("start X0 Y35 Z8.001;cut X40") == ""
+}
+
+test "one move can be wrong in several ways" {
+  expect findings("start X-5 Y26 Z-3;cut X45")
+    == "1 clamp_strike 11000, 1 gouge 3000, 1 heavy_pass 3000"
+}
+
+test "going straight up is blamed only if the job starts there" {
+  expect findings("start X20 Y35 Z20;rapid Z5;rapid Z20") == "1 clamp_strike 3000"
+  expect findings("start X20 Y35 Z5;rapid Z20") == "1 clamp_strike 3000"
+  expect findings("start X20 Y15 Z-1;rapid Z20") == "1 rapid_in_metal 1000, 1 gouge 1000"
+}
