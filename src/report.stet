@@ -1,0 +1,57 @@
+// The result of checking a job file. It's worked out once, when the file is opened, and only this
+// module can make or change one, so nothing on the screen can affect a verdict.
+import ./finish { Finish }
+import ./geometry { Extent }
+import ./hazards { Finding }
+import ./job { Halt, Job, Reading }
+import ./resolution
+import ./sweep { Sweep }
+
+// The moves that were checked, and what was found in each.
+pub type Run {
+  pub readonly job: Job,
+  pub readonly finish: Finish,
+  pub readonly pitch: Extent,
+  pub readonly findings: List<List<Finding>>,
+}
+  claim @findings.size == @job.moves.size
+
+pub type Report { pub readonly run: Run?, pub readonly halt: Halt? }
+
+// `problems` counts the moves that have a finding.
+pub type Verdict = halted | problems(Size) | clean
+
+pub fn Report.check(file: [u8]) -> Report {
+  // A file is clean only if it was read to its end.
+  claim if result.verdict() is :clean { job.read(file).halt is none }
+
+  Reading { job: parsed, halt } = job.read(file)
+  readable = parsed else return Report { run: none, halt }
+  pitch = resolution.choose_pitch(readable.setup.block, readable.setup.diameter)
+    else return Report.halted("the cutter is too small to simulate on stock of this size")
+  finish = Finish.new(readable.setup.block, readable.setup.finishes)
+  findings = hazards.find_all(readable.setup, readable.moves, finish, pitch)
+  Report { run: Run { job: readable, finish, pitch, findings }, halt }
+}
+
+// Returns the report of a job that couldn't be checked at all.
+pub fn Report.halted(take reason: Text) -> Report { Report { run: none, halt: Halt { reason } } }
+
+pub fn Report.verdict(self) -> Verdict {
+  claim (result is :clean)
+    == (@halt is none and @run is some(run) and run.findings.all(found => found.is_empty()))
+
+  (some(run), none) = (@run, @halt) else return :halted
+  count = run.problem_count()
+  if count == 0 { :clean } else { :problems(count) }
+}
+
+pub fn Run.problem_count(self) -> Size { @findings.count(found => not found.is_empty()) }
+
+pub fn Run.sweep(self, index: Size) -> Sweep {
+  move = @job.moves[index]
+  Sweep { from: move.from, to: move.to, diameter: @job.setup.diameter }
+}
+
+// A job with planted mistakes.
+pub const sample: [u8] = embed "../samples/bracket.job"
