@@ -1,0 +1,103 @@
+// A place in the job, and the ways of getting from one place to another.
+import ./geometry { Position, mm }
+import ./hazards { Finding }
+import ./job { Move }
+import ./report { Run }
+import ./sweep { Sweep }
+
+pub const complete = 1_000_000
+
+// How much of a move has been made, in millionths.
+pub type Progress = Int where 0 <= it <= complete
+
+// Every move before `move` has been made, and so has `progress` of that one.
+pub data Playhead { move: Size, progress: Progress }
+
+pub Playhead is Ordered
+
+pub const beginning = Playhead { move: 0, progress: 0 }
+
+pub fn ending(run: Run) -> Playhead {
+  Playhead { move: run.job.moves.size - 1, progress: complete }
+}
+
+pub fn Playhead.forward(self, run: Run) -> Playhead {
+  if @progress < complete { return Playhead { move: @move, progress: complete } }
+  if self == ending(run) { self } else { Playhead { move: @move + 1, progress: complete } }
+}
+
+pub fn Playhead.back(self) -> Playhead {
+  if @move == 0 { beginning } else { Playhead { move: @move - 1, progress: complete } }
+}
+
+pub proof fn back_undoes_forward(at: Playhead, run: Run) {
+  require at == beginning or at.progress == complete
+  require at.move < run.job.moves.size and at != ending(run)
+
+  claim at.forward(run) != at and at.forward(run).back() == at
+}
+
+// The part of the current move that has been made.
+pub fn Playhead.sweep_so_far(self, run: Run) -> Sweep {
+  whole = run.sweep(@move)
+  Sweep { ..whole, to: whole.position_at(F64(@progress) / F64(complete)) }
+}
+
+pub fn Playhead.tool(self, run: Run) -> Position { @sweep_so_far(run).to }
+
+// Returns where a finding of this move is at its worst.
+pub fn at_finding(move: Size, finding: Finding) -> Playhead {
+  Playhead { move, progress: (finding.moment * F64(complete)).round().to_int_clamped(0, complete) }
+}
+
+// Returns a place in each move that has a problem, in order. If the check halted, the place where
+// it did is one too.
+pub fn problem_stops(run: Run, has_halted: Bool) -> List<Playhead> {
+  var stops = List<Playhead>()
+  for move, found in run.findings {
+    if found.first() is some(worst) { stops.push(at_finding(move, worst)) }
+  }
+
+  if has_halted { stops.push_unique(ending(run)) }
+  stops
+}
+
+// Goes round to the first stop after the last.
+pub fn Playhead.next_of(self, stops: [Playhead]) -> Playhead {
+  stops.first_where(stop => stop > self) else stops.first() else self
+}
+
+pub fn Playhead.previous_of(self, stops: [Playhead]) -> Playhead {
+  stops.last_where(stop => stop < self) else stops.last() else self
+}
+
+// Returns the place that's reached by playing on for this long.
+pub fn Playhead.played(self, run: Run, time: Duration) -> Playhead {
+  var at = self, seconds_left = time.float_seconds()
+  loop {
+    whole_time = seconds_for(run.job.moves[at.move])
+    rest_time = whole_time * F64(complete - at.progress) / F64(complete)
+    if seconds_left < rest_time {
+      gain = (seconds_left / whole_time * F64(complete)).ceil()
+      return Playhead {
+        ..at,
+        progress: at.progress + gain.to_int_clamped(0, complete - at.progress),
+      }
+    }
+
+    if at.move == ending(run).move { return ending(run) }
+    seconds_left -= rest_time
+    at = Playhead { move: at.move + 1, progress: 0 }
+  }
+}
+
+// A job has no feed rates, so these speeds are just ones that are easy to follow.
+fn seconds_for(move: Move) -> F64 {
+  (dx, dy, dz) = (move.to.x - move.from.x, move.to.y - move.from.y, move.to.z - move.from.z)
+  microns_per_second = match move.motion {
+    :cut => 50 * mm
+    :rapid => 150 * mm
+  }
+
+  F64(dx * dx + dy * dy + dz * dz).sqrt() / F64(microns_per_second)
+}

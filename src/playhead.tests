@@ -1,0 +1,58 @@
+import ./report { Report }
+
+fn run_of(file: [u8]) -> Run {
+  Report.check(file).run else panic("the test's job has moves")
+}
+
+// Two cuts of a second each, with a move that goes nowhere between them.
+const in_the_air = """
+  stock 10 10 10
+  cutter 6
+  max-pass 2
+  start X0 Y0 Z5
+  cut X50
+  cut X50
+  cut Y50
+  end
+  """
+
+test "stepping stops at both ends" {
+  run = run_of(in_the_air)
+  expect beginning.back() == beginning and ending(run).forward(run) == ending(run)
+  expect beginning.forward(run).forward(run).forward(run) == ending(run)
+}
+
+test "from inside a move, a step goes to one of its ends" {
+  run = run_of(in_the_air)
+  inside = Playhead { move: 2, progress: 5 }
+  expect inside.forward(run).tool(run) == run.job.moves[2].to
+  expect inside.back().tool(run) == run.job.moves[2].from
+}
+
+test "playing carries on from one move into the next, and stops at the end" {
+  run = run_of(in_the_air)
+  expect beginning.played(run, 500ms).tool(run) == Position { x: 25 * mm, y: 0, z: 5 * mm }
+  expect beginning.played(run, 1250ms) == Playhead { move: 2, progress: complete / 4 }
+  expect beginning.played(run, 1h) == ending(run)
+}
+
+test "the jumps visit each problem in turn, and go round" {
+  run = run_of(report.sample)
+  stops = problem_stops(run, has_halted: false)
+  var at = beginning
+  for line in [22, 32, 54, 57, 67, 22] {
+    at = at.next_of(stops)
+    expect run.job.moves[at.move].line == line
+  }
+
+  for line in [67, 57] {
+    at = at.previous_of(stops)
+    expect run.job.moves[at.move].line == line
+  }
+}
+
+test "with no problems, a jump goes to the halt or else stays put" {
+  run = run_of(in_the_air)
+  expect beginning.next_of(problem_stops(run, has_halted: true)) == ending(run)
+  expect beginning.next_of(problem_stops(run, has_halted: false)) == beginning
+}
