@@ -37,6 +37,12 @@ pub fn Area.nearest_point(self, point: Point) -> Point {
   Point { x: point.x.clamp(@left, @right), y: point.y.clamp(@front, @back) }
 }
 
+// Returns the smallest rectangle that holds both.
+pub fn Area.around(self, other: Area) -> Area {
+  (left, right) = (min(@left, other.left), max(@right, other.right))
+  Area { left, front: min(@front, other.front), right, back: max(@back, other.back) }
+}
+
 pub fn Area.overlap(self, other: Area) -> Area? {
   (left, right) = (max(@left, other.left), min(@right, other.right))
   (front, back) = (max(@front, other.front), min(@back, other.back))

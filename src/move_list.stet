@@ -1,6 +1,7 @@
 // The list of moves, by their line numbers in the file.
 import extra/tui { Frame, Style }
 import ./job { Halt }
+import ./palette
 import ./playhead { Playhead }
 import ./report { Run }
 import ./wording
@@ -36,5 +37,5 @@ fn describe(run: Run, halt: Halt?, entry: Size) -> (Text, Text, Style) {
   letters = found.map(finding => wording.sign(finding.hazard).letter).join("")
   text = "{letters.pad_end(3)} {move.motion.name.pad_end(5)} {wording.position_text(move.to)}"
   worst = found.first() else return ("{move.line}", text, Style {})
-  ("{move.line}", text, Style { color: wording.sign(worst.hazard).color, bold: true })
+  ("{move.line}", text, Style { color: palette.hazard_color(worst.hazard).color(), bold: true })
 }

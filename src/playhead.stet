@@ -45,6 +45,11 @@ pub fn Playhead.sweep_so_far(self, run: Run) -> Sweep {
 
 pub fn Playhead.tool(self, run: Run) -> Position { @sweep_so_far(run).to }
 
+pub fn Playhead.findings(self, run: Run) -> [Finding] {
+  found = run.findings[@move]
+  if self == beginning { found[..0] } else { found[..] }
+}
+
 // Returns where a finding of this move is at its worst.
 pub fn at_finding(move: Size, finding: Finding) -> Playhead {
   Playhead { move, progress: (finding.moment * F64(complete)).round().to_int_clamped(0, complete) }

@@ -7,6 +7,7 @@ import ./job { Halt }
 import ./move_list
 import ./playhead { Playhead }
 import ./report { Run, Verdict }
+import ./top_view
 import ./wording
 
 const bindings: [(Key, Command)] = [
@@ -80,10 +81,21 @@ fn setup_line(run: Run) {
   ui.label(facts.join(" · "))
 }
 
+// A move needs about 34 columns, but the top view always gets at least half.
+fn side_width(columns: Size) -> Size { min(max(34, columns / 3), columns / 2) }
+
 fn panels(app: App, run: Run) {
-  ui.panel("Moves", height: :fill, () => {
-    ui.canvas((edit frame) => move_list.draw(edit frame, run, app.report.halt, app.at))
-  })
+  ui.with_size((columns, _) => ui.row(height: :fill, () => {
+    ui.panel("Top view", width: :fill, () => {
+      ui.canvas((edit frame) => top_view.draw(edit frame, run, app.at))
+    })
+
+    ui.column(width: :fixed(side_width(columns)), () => {
+      ui.panel("Moves", height: :fill, () => {
+        ui.canvas((edit frame) => move_list.draw(edit frame, run, app.report.halt, app.at))
+      })
+    })
+  }))
 }
 
 fn move_details(run: Run, at: Playhead) {
@@ -99,7 +111,7 @@ fn move_details(run: Run, at: Playhead) {
       sign = wording.sign(finding.hazard)
       ui.styled_text(
         [
-          tui.Run { text: " {sign.name} ", style: wording.badge(sign.color) },
+          tui.Run { text: " {sign.name} ", style: wording.hazard_badge(finding.hazard) },
           tui.Run { text: " {wording.finding_text(finding, run.job.setup)}" },
         ],
         wraps: false,

@@ -3,21 +3,24 @@ import extra/tui { Color, Style }
 import ./geometry { Position, mm_text }
 import ./hazards { Finding, Hazard }
 import ./job { Setup }
+import ./palette
 import ./report { Report }
 
-pub data Sign { letter: Text, name: Text, color: Color }
+pub data Sign { letter: Text, name: Text }
 
 pub table sign(hazard: Hazard) -> Sign {
-  :clamp_strike   => Sign { letter: "C", name: "CLAMP STRIKE", color: :rgb(255, 135, 0) }
-  :rapid_in_metal => Sign { letter: "R", name: "RAPID IN METAL", color: :rgb(255, 95, 255) }
-  :gouge          => Sign { letter: "G", name: "GOUGE", color: :rgb(255, 65, 65) }
-  :heavy_pass     => Sign { letter: "H", name: "HEAVY PASS", color: :rgb(255, 225, 0) }
+  :clamp_strike   => Sign { letter: "C", name: "CLAMP STRIKE" }
+  :rapid_in_metal => Sign { letter: "R", name: "RAPID IN METAL" }
+  :gouge          => Sign { letter: "G", name: "GOUGE" }
+  :heavy_pass     => Sign { letter: "H", name: "HEAVY PASS" }
 }
 
 // Dark text on a bright ground. Reverse video keeps it standing out on a terminal with no color.
 pub fn badge(color: Color) -> Style {
   Style { color, background: :numbered(16), bold: true, reverse: true }
 }
+
+pub fn hazard_badge(hazard: Hazard) -> Style { badge(palette.hazard_color(hazard).color()) }
 
 pub fn verdict_text(report: Report) -> Text {
   moves = (report.run?.job.moves.size else 0).with_noun("move", "moves")

@@ -1,0 +1,38 @@
+import ./report { Report }
+
+// With its margin, this fills 22 columns by 6 rows, and each pixel is 2 mm across.
+const setup_lines = "stock 40 20 10;max-pass 6;clamp 0 0 4 4 5;finish 8 0 40 20 6"
+
+// Draws the end of a job, whose lines have ; between them.
+fn picture(lines: Str) -> Text {
+  text = "{setup_lines};{lines};end".replace(";", "\n")
+  run = Report.check(text).run else panic("the test's job has moves")
+  var frame = Frame.new((22, 7))
+  draw(edit frame, run, playhead.ending(run))
+  frame.text()
+}
+
+test "deeper metal is darker, and clamps and gouges stand out" {
+  moves = "start X50 Y4 Z-2;cut X20;cut Z5;cut X50 Y16;cut Z-6;cut X4;cut Z5;cut X90;cut Z6"
+  expect picture("cutter 4;{moves}") == """
+     ▄▄▄▄▄▄▄▄▄▄▄▄▄▄▄▄▄▄▄▄
+     █xxx░░░░░░░░░░░░░░░░▶
+     ████████████████████
+     ████████████████████
+     ▀▀███████▒▒▒▒▒▒▒▒▒▒▒
+     ▀▀▀▀▀▀▀▀▀▀▀▀▀▀▀▀▀▀▀▀
+    Z0 █▓▒▒░░ -6  x gouge
+    """
+}
+
+test "the cutter is an outline, and a finding is marked where it is" {
+  expect picture("cutter 16;start X20 Y10 Z5;cut Z-7") == """
+     ▄▄▄▄▄▄▄▄▄▄▄▄▄▄▄▄▄▄▄▄
+     ███████▀▀▀▀▀▀███████
+     ██████@xxxGxx@██████
+     ██████@xxHxxx@██████
+     ▀▀█████▄▄▄▄▄▄███████
+     ▀▀▀▀▀▀▀▀▀▀▀▀▀▀▀▀▀▀▀▀
+    Z0 █▓▒▒░░ -7  x gouge
+    """
+}
