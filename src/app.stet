@@ -3,15 +3,24 @@
 // No stock is stored here. Each picture is cut afresh from the report and the playhead, so there's
 // nothing to undo when the user steps back.
 import ./playhead { Playhead }
-import ./report { Report, Run }
+import ./report { Report }
+import ./scene { Axis }
 
 pub type App {
   pub readonly title: Text,
   pub readonly report: Frozen<Report>,
   pub readonly at: Playhead = playhead.beginning,
+  pub readonly section_axis: Axis = :x,
 }
 
-pub type Command = forward | back | to_start | to_end | next_problem | previous_problem
+pub type Command =
+  | forward
+  | back
+  | to_start
+  | to_end
+  | next_problem
+  | previous_problem
+  | turn_section
 
 pub fn App.new(take title: Text, take report: Report) -> App {
   App { title, report: Frozen.of(report) }
@@ -23,12 +32,15 @@ pub fn App.apply(edit self, command: Command) {
 
   run = @report.run else return
   has_halted = @report.halt is not none
-  @at = match command {
-    :forward => @at.forward(run)
-    :back => @at.back()
-    :to_start => playhead.beginning
-    :to_end => playhead.ending(run)
-    :next_problem => @at.next_of(playhead.problem_stops(run, has_halted))
-    :previous_problem => @at.previous_of(playhead.problem_stops(run, has_halted))
+  match command {
+    :forward => @go_to(@at.forward(run))
+    :back => @go_to(@at.back())
+    :to_start => @go_to(playhead.beginning)
+    :to_end => @go_to(playhead.ending(run))
+    :next_problem => @go_to(@at.next_of(playhead.problem_stops(run, has_halted)))
+    :previous_problem => @go_to(@at.previous_of(playhead.problem_stops(run, has_halted)))
+    :turn_section => @section_axis = if @section_axis is :x { :y } else { :x }
   }
 }
+
+fn App.go_to(edit self, place: Playhead) { @at = place }

@@ -39,6 +39,10 @@ pub const clamp = Ink { rgb: rgb(65, 95, 190), glyph: '#' }
 const struck_clamp = Ink { rgb: hazard_color(:clamp_strike), glyph: '!' }
 pub const gouge = Ink { rgb: hazard_color(:gouge), glyph: 'x' }
 
+// In the section, the metal under the finished surface is the part, and the rest is waste.
+pub const part = Ink { rgb: rgb(200, 200, 200), glyph: '█' }
+pub const waste = Ink { rgb: rgb(125, 125, 125), glyph: '▒' }
+
 const shades = ['█', '▓', '▒', '░']
 
 // `depth` is a share of the job's deepest cut.
@@ -58,6 +62,11 @@ pub fn clamp_ink(area: Area, findings: [Finding]) -> Ink {
 pub fn fresh_cut(findings: [Finding]) -> Rgb {
   bite = findings.first_where(finding => finding.hazard is :rapid_in_metal | :heavy_pass)
   if bite is some(finding) { hazard_color(finding.hazard) } else { rgb(70, 200, 120) }
+}
+
+// The space that the current move has emptied.
+pub fn removed(findings: [Finding]) -> Ink {
+  Ink { rgb: air.rgb.mix(fresh_cut(findings), 60), glyph: '.' }
 }
 
 // Draws a cell that's all one ink. Its glyph can be seen only where colors can't.

@@ -2,6 +2,9 @@
 import ./geometry { Length, max_length }
 import ./report { Run }
 
+// The axis that runs from left to right in the section.
+pub type Axis = x | y
+
 // A stretch of one axis, in microns.
 pub data Range { low: F64, high: F64 }
 
@@ -38,6 +41,10 @@ pub fn Scene.of(run: Run) -> Scene {
 
 // `count` pixels side by side along one axis, from low to high.
 pub data Ruler { center: F64, pixel: F64, count: Size }
+
+pub fn Ruler.over(range: Range, count: Size) -> Ruler {
+  Ruler { center: range.middle(), pixel: range.size() / F64(count), count }
+}
 
 pub fn Ruler.range(self) -> Range {
   half = @pixel * F64(@count) / 2.0

@@ -129,12 +129,12 @@ fn draw_legend(edit frame: Frame, row: Size, scene: Scene, pixel: F64) {
   var runs: List<tui.Run> = [tui.Run { text: "Z0 " }]
   for depth in 0..=100 by 20 { runs.push(swatch(palette.metal(depth))) }
   runs.push(tui.Run { text: " {mm_text(scene.deepest)} " })
-  for (ink, name) in [(palette.gouge, "gouge"), (palette.clamp, "clamp"), (palette.tool, "tool")] {
+  for (ink, name) in [(palette.gouge, "gouge"), (palette.clamp, "clamp")] {
     runs.extend([tui.Run { text: " " }, swatch(ink), tui.Run { text: " {name}" }])
   }
 
   width = mm_text(pixel.round().to_int_clamped())
-  runs.push(tui.Run { text: "  {width} mm a column", style: Style { dim: true } })
+  runs.push(tui.Run { text: "  {width} mm/column", style: Style { dim: true } })
   frame.put_row(0, row, runs)
 }
 

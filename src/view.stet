@@ -7,6 +7,7 @@ import ./job { Halt }
 import ./move_list
 import ./playhead { Playhead }
 import ./report { Run, Verdict }
+import ./section
 import ./top_view
 import ./wording
 
@@ -19,6 +20,7 @@ const bindings: [(Key, Command)] = [
   (:end, :to_end),
   (:char('n'), :next_problem),
   (:char('p'), :previous_problem),
+  (:char('x'), :turn_section),
 ]
 
 // This runs again after every key or timer, so it changes the state only inside a handler.
@@ -39,7 +41,7 @@ pub fn show(edit app: App) {
     ui.spacer()
   }
 
-  ui.label("←→ step  n p problem  q quit", style: Style { dim: true })
+  ui.label("←→ step  n p problem  x section  q quit", style: Style { dim: true })
 }
 
 table verdict_color(verdict: Verdict) -> tui.Color {
@@ -93,6 +95,10 @@ fn panels(app: App, run: Run) {
     ui.column(width: :fixed(side_width(columns)), () => {
       ui.panel("Moves", height: :fill, () => {
         ui.canvas((edit frame) => move_list.draw(edit frame, run, app.report.halt, app.at))
+      })
+
+      ui.panel(section.title(app.section_axis, app.at.tool(run)), height: :fill, () => {
+        ui.canvas((edit frame) => section.draw(edit frame, run, app.at, app.section_axis))
       })
     })
   }))

@@ -62,3 +62,8 @@ test "a halt in the setup is shown by itself" {
 test "a screen of any size can be drawn" (columns: u8, rows: u8) {
   _ = frame_after(clean_job, right, (Int(columns), Int(rows)))
 }
+
+test "x turns the section, which goes through the tool" {
+  expect screen_after(clean_job, end).contains("Section along X at Y8")
+  expect screen_after(clean_job, end + "x").contains("Section along Y at X10")
+}
