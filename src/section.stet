@@ -20,9 +20,8 @@ pub fn title(axis: Axis, tool: Position) -> Text {
   }
 }
 
-pub fn draw(edit frame: Frame, run: Run, at: Playhead, axis: Axis) {
+pub fn draw(edit frame: Frame, run: Run, at: Playhead, scene: Scene, axis: Axis) {
   if frame.columns <= label_width or frame.rows == 0 { return }
-  scene = Scene.of(run)
   across = Ruler.over(if axis is :x { scene.x } else { scene.y }, frame.columns - label_width)
   up = Ruler.over(scene.z, frame.rows * pixels_per_cell)
   levels = up.samples()

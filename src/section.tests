@@ -8,7 +8,7 @@ fn picture(lines: Str, axis: Axis) -> Text {
   text = "{setup_lines};{lines};end".replace(";", "\n")
   run = Report.check(text).run else panic("the test's job has moves")
   var frame = Frame.new((label_width + 22, 10))
-  draw(edit frame, run, playhead.ending(run), axis)
+  draw(edit frame, run, playhead.ending(run), Scene.of(run), axis)
   frame.text()
 }
 

@@ -11,9 +11,8 @@ import ./sweep { Sweep }
 import ./wording
 
 // The frame's last row is the legend.
-pub fn draw(edit frame: Frame, run: Run, at: Playhead) {
+pub fn draw(edit frame: Frame, run: Run, at: Playhead, scene: Scene) {
   if frame.columns == 0 or frame.rows < 2 { return }
-  scene = Scene.of(run)
   rows = frame.rows - 1
   pixel = max(scene.x.size() / F64(frame.columns), scene.y.size() / F64(2 * rows))
   across = Ruler { center: scene.x.middle(), pixel, count: frame.columns }

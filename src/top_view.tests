@@ -8,7 +8,7 @@ fn picture(lines: Str) -> Text {
   text = "{setup_lines};{lines};end".replace(";", "\n")
   run = Report.check(text).run else panic("the test's job has moves")
   var frame = Frame.new((22, 7))
-  draw(edit frame, run, playhead.ending(run))
+  draw(edit frame, run, playhead.ending(run), Scene.of(run))
   frame.text()
 }
 

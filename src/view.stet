@@ -20,7 +20,15 @@ const bindings: [(Key, Command)] = [
   (:end, :to_end),
   (:char('n'), :next_problem),
   (:char('p'), :previous_problem),
-  (:char('x'), :turn_section),
+  (:char('+'), :look(:zoom_in)),
+  (:char('='), :look(:zoom_in)),
+  (:char('-'), :look(:zoom_out)),
+  (:char('0'), :look(:fit)),
+  (:char('a'), :look(:pan_left)),
+  (:char('d'), :look(:pan_right)),
+  (:char('w'), :look(:pan_up)),
+  (:char('s'), :look(:pan_down)),
+  (:char('x'), :look(:turn_section)),
 ]
 
 // This runs again after every key or timer, so it changes the state only inside a handler.
@@ -41,7 +49,7 @@ pub fn show(edit app: App) {
     ui.spacer()
   }
 
-  ui.label("←→ step  n p problem  x section  q quit", style: Style { dim: true })
+  ui.label("←→ step  n p problem  + - zoom  x section  q quit", style: Style { dim: true })
 }
 
 table verdict_color(verdict: Verdict) -> tui.Color {
@@ -87,9 +95,10 @@ fn setup_line(run: Run) {
 fn side_width(columns: Size) -> Size { min(max(34, columns / 3), columns / 2) }
 
 fn panels(app: App, run: Run) {
+  scene = app.camera.frame(run, app.at)
   ui.with_size((columns, _) => ui.row(height: :fill, () => {
-    ui.panel("Top view", width: :fill, () => {
-      ui.canvas((edit frame) => top_view.draw(edit frame, run, app.at))
+    ui.panel("Top view ×{app.camera.magnification()}", width: :fill, () => {
+      ui.canvas((edit frame) => top_view.draw(edit frame, run, app.at, scene))
     })
 
     ui.column(width: :fixed(side_width(columns)), () => {
@@ -98,7 +107,7 @@ fn panels(app: App, run: Run) {
       })
 
       ui.panel(section.title(app.section_axis, app.at.tool(run)), height: :fill, () => {
-        ui.canvas((edit frame) => section.draw(edit frame, run, app.at, app.section_axis))
+        ui.canvas((edit frame) => section.draw(edit frame, run, app.at, scene, app.section_axis))
       })
     })
   }))

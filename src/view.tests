@@ -67,3 +67,21 @@ test "x turns the section, which goes through the tool" {
   expect screen_after(clean_job, end).contains("Section along X at Y8")
   expect screen_after(clean_job, end + "x").contains("Section along Y at X10")
 }
+
+// The lines that give the verdict, the resolution, the current move and its warning.
+fn verdict_lines(screen: Str) -> List<Text> {
+  screen.lines()
+    .filter_map(line => if line.contains("│") or line.contains("─") { none } else { "{line}" })
+}
+
+test "zooming and panning change the picture, and no verdict" {
+  (plain, zoomed) = (screen_after(sample, "nn"), screen_after(sample, "+++ann+d-x"))
+  expect plain.contains("Top view ×1 ") and zoomed.contains("Top view ×8 ")
+  expect zoomed.contains("GOUGE") and verdict_lines(zoomed) == verdict_lines(plain)
+  expect screen_after(sample, "nn+++w0") == plain
+}
+
+test "a step forward and a step back leave every cell as it was" {
+  before = "+" + right.repeat(each(0, 13, 37))
+  expect frame_after(sample, before + right + left).runs() == frame_after(sample, before).runs()
+}
