@@ -4,18 +4,36 @@
 // nothing to undo when the user steps back.
 import ./camera { Camera }
 import ./playhead { Playhead }
-import ./report { Report }
+import ./report { Report, Run }
 import ./scene { Axis }
+
+// How many times faster than usual the job plays.
+type Speed = Int where 1 <= it <= max_speed
+
+const max_speed = 1024
 
 pub type App {
   pub readonly title: Text,
   pub readonly report: Frozen<Report>,
   pub readonly at: Playhead = playhead.beginning,
+  pub readonly is_playing: Bool = false,
+  pub readonly speed: Speed = 1,
   pub readonly camera: Camera = Camera {},
   pub readonly section_axis: Axis = :x,
 }
 
-pub type Command = forward | back | to_start | to_end | next_problem | previous_problem | look(Look)
+pub type Command =
+  | forward
+  | back
+  | to_start
+  | to_end
+  | next_problem
+  | previous_problem
+  | play_or_pause
+  | time_passed(Duration)
+  | faster
+  | slower
+  | look(Look)
 
 // The commands that only change how the job is seen.
 pub type Look = zoom_in | zoom_out | fit | pan_left | pan_right | pan_up | pan_down | turn_section
@@ -29,8 +47,9 @@ pub fn App.apply(edit self, command: Command) {
   claim identical(@report, old @report)
   claim if command is :look(_) { @at == old @at }
 
-  run = @report.run else return
-  has_halted = @report.halt is not none
+  checked = copy @report  // This copies only the pointer.
+  run = checked.run else return
+  has_halted = checked.halt is not none
   match command {
     :forward => @go_to(@at.forward(run))
     :back => @go_to(@at.back())
@@ -38,13 +57,29 @@ pub fn App.apply(edit self, command: Command) {
     :to_end => @go_to(playhead.ending(run))
     :next_problem => @go_to(@at.next_of(playhead.problem_stops(run, has_halted)))
     :previous_problem => @go_to(@at.previous_of(playhead.problem_stops(run, has_halted)))
+    :play_or_pause => @play_or_pause(run)
+    :time_passed(time) => @play_on(run, time)
+    :faster => @speed = min(@speed * 2, max_speed)
+    :slower => @speed = max(@speed / 2, 1)
     :look(how) => @look(how)
   }
 }
 
 fn App.go_to(edit self, place: Playhead) {
   @at = place
+  @is_playing = false
   @camera = @camera.centered()
+}
+
+// At the end of the job, it plays again from the start.
+fn App.play_or_pause(edit self, run: Run) {
+  if @at == playhead.ending(run) { @go_to(playhead.beginning) }
+  @is_playing = not @is_playing
+}
+
+fn App.play_on(edit self, run: Run, time: Duration) {
+  @at = @at.played(run, time * @speed)
+  if @at == playhead.ending(run) { @is_playing = false }
 }
 
 fn App.look(edit self, how: Look) {

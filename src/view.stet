@@ -20,6 +20,9 @@ const bindings: [(Key, Command)] = [
   (:end, :to_end),
   (:char('n'), :next_problem),
   (:char('p'), :previous_problem),
+  (:char(' '), :play_or_pause),
+  (:char(']'), :faster),
+  (:char('['), :slower),
   (:char('+'), :look(:zoom_in)),
   (:char('='), :look(:zoom_in)),
   (:char('-'), :look(:zoom_out)),
@@ -31,12 +34,15 @@ const bindings: [(Key, Command)] = [
   (:char('x'), :look(:turn_section)),
 ]
 
+const frame_time = 40ms
+
 // This runs again after every key or timer, so it changes the state only inside a handler.
 pub fn show(edit app: App) {
   for (key, command) in bindings {
     if ui.is_pressed(key) { app.apply(command) }
   }
 
+  if app.is_playing and ui.every("play", frame_time) { app.apply(:time_passed(frame_time)) }
   if ui.is_pressed(:char('q')) { ui.quit() }
 
   headline(app)
@@ -49,7 +55,9 @@ pub fn show(edit app: App) {
     ui.spacer()
   }
 
-  ui.label("←→ step  n p problem  + - zoom  x section  q quit", style: Style { dim: true })
+  ui.label("←→ step  space play  n p problem  + - zoom  x section  q quit", style: Style {
+    dim: true,
+  })
 }
 
 table verdict_color(verdict: Verdict) -> tui.Color {
@@ -102,7 +110,7 @@ fn panels(app: App, run: Run) {
     })
 
     ui.column(width: :fixed(side_width(columns)), () => {
-      ui.panel("Moves", height: :fill, () => {
+      ui.panel(moves_title(app), height: :fill, () => {
         ui.canvas((edit frame) => move_list.draw(edit frame, run, app.report.halt, app.at))
       })
 
@@ -111,6 +119,10 @@ fn panels(app: App, run: Run) {
       })
     })
   }))
+}
+
+fn moves_title(app: App) -> Text {
+  "Moves: {if app.is_playing { "playing" } else { "paused" }}, speed ×{app.speed}"
 }
 
 fn move_details(run: Run, at: Playhead) {

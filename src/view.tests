@@ -85,3 +85,39 @@ test "a step forward and a step back leave every cell as it was" {
   before = "+" + right.repeat(each(0, 13, 37))
   expect frame_after(sample, before + right + left).runs() == frame_after(sample, before).runs()
 }
+
+// Types `keys`, and then lets this many frames go by.
+fn play(edit session: ui.Session, edit state: App, keys: Str, frames: Size) -> Text {
+  session.send_keys(keys)
+  for _ in 0..frames {
+    _ = render(edit session, edit state)
+    session.advance(frame_time)
+  }
+
+  render(edit session, edit state).text()
+}
+
+test "space plays and pauses, and playing stops at the end" {
+  var state = App.new("test.job", Report.check(clean_job)), session = ui.Session.new((80, 24))
+  expect play(edit session, edit state, " ", 1).contains("line 5: tool at X6 Y0 Z5")
+  expect play(edit session, edit state, " ", 5).contains("line 5: tool at X6 Y0 Z5")
+  ended = play(edit session, edit state, " ", 10)
+  expect ended.contains("line 6: tool at X10 Y8 Z5") and ended.contains("paused")
+
+  // It starts again, and at twice the speed it's into the second move after one frame.
+  again = play(edit session, edit state, "]][ ", 1)
+  expect again.contains("playing, speed ×2") and again.contains("line 6: tool at X10 Y0.667 Z5")
+  expect play(edit session, edit state, left, 5).contains("line 5: tool at X10 Y0 Z5")
+}
+
+type Choices = List<u8> where it.size <= 24
+
+test "no keys change the headline" (choices: Choices) {
+  text = clean_job.replace("end", "cut Z-3\nrapid X-90\ncut X-90\n?")
+  var state = App.new("test.job", Report.check(text)), session = ui.Session.new((50, 14))
+  for choice in choices {
+    session.send_event(:key(bindings[choice % bindings.size].0, :plain))
+    screen = play(edit session, edit state, "", 1)
+    expect screen.starts_with(" CHECK HALTED after 5 moves, with 2 problems")
+  }
+}
