@@ -42,6 +42,13 @@ pub fn App.new(take title: Text, take report: Report) -> App {
   App { title, report: Frozen.of(report) }
 }
 
+// Takes the report of a file that has been read again, and keeps the place if it's still there.
+pub fn App.reload(edit self, take report: Report) {
+  has_place = report.run is some(run) and @at.move < run.job.moves.size
+  @go_to(if has_place { @at } else { playhead.beginning })
+  @report = Frozen.of(report)
+}
+
 pub fn App.apply(edit self, command: Command) {
   // No command changes a verdict.
   claim identical(@report, old @report)

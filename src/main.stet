@@ -20,12 +20,15 @@ Options is cli.Cli { file as "FILE" }
 const time_to_stop = 5s
 
 // Takes over the terminal, runs the view until it ends, and then puts the terminal back.
-fn run_on_screen(edit app: App) -> ui.Ending {
+fn run_on_screen(edit app: App, file: cli.File?) -> ui.Ending {
   (ending, received) = terminal.full_screen(time_to_stop, screen => with ScreenIo = screen.io() {
     ui.run(
       edit app,
       ui.Options { uses_mouse: false },
-      (edit draft, edit provider) => with ui.View = edit provider { view.show(edit draft) },
+      (edit draft, edit provider) => with ui.View = edit provider {
+        if ui.is_pressed(:char('r')) { reload(edit draft, file) }
+        view.show(edit draft)
+      },
     )
   })
 
@@ -39,10 +42,20 @@ fn open(file: cli.File?) -> App {
   App.new(named.text(), Report.check(io.read(named.path())))
 }
 
+// If the file can't be read, the old verdict goes too, since it may no longer be true.
+fn reload(edit app: App, file: cli.File?) {
+  named = file else return
+  contents = io.read(named.path()) catch e {
+    return app.reload(Report.halted("can't read {e.unquoted()}"))
+  }
+
+  app.reload(Report.check(contents))
+}
+
 fn main() -> u8 {
   options = cli.read<Options>("dryrun") catch e { return cli.report(e) }
   var app = open(options.file) catch e { return io.report(1, "dryrun: {e}") }
-  ending = run_on_screen(edit app) catch e {
+  ending = run_on_screen(edit app, options.file) catch e {
     return io.report(1, "dryrun: can't use the terminal: {e}")
   }
 

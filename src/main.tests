@@ -1,6 +1,7 @@
 // These tests run the real main on a fake terminal. Time is simulated, so waiting takes no time.
 import sockets { FakeSignals }
 import system { FakeDisk, FakeEnv, FakeLog, FakeStdin, FakeStdout }
+import tasks
 import unix { FakeTerminal }
 
 with Env = FakeEnv.new(),
@@ -52,4 +53,24 @@ test "it says so if the file is missing" {
   Env.arguments = ["part.job"]
   Stdin.after(1s, "q")
   expect main() == 1 and Log.lines == [`dryrun: "part.job": no such file or folder`]
+}
+
+test "r checks the file as it is now" {
+  run_as_written()
+  Env.arguments = ["part.job"]
+  Fs.files["part.job"] = copy clean_job.bytes
+  Stdin.after(2s, "r")
+  Stdin.after(4s, "r")
+  Stdin.after(5s, "q")
+  (code, _) = tasks.all(
+    () => main(),
+    () => {
+      _ = tasks.sleep(1s)
+      io.save("part.job", clean_job.replace("rapid X10", "cut Z-1"))
+      _ = tasks.sleep(2s)
+      io.remove("part.job")
+    },
+  )
+  expect code == 0 and Stdout.out.contains("1 PROBLEM in 1 move")
+  expect Stdout.out.contains("CHECK HALTED") and Stdout.out.contains("no such file")
 }

@@ -55,7 +55,7 @@ pub fn show(edit app: App) {
     ui.spacer()
   }
 
-  ui.label("←→ step  space play  n p problem  + - zoom  x section  q quit", style: Style {
+  ui.label("←→ step  space play  n p problem  + - zoom  x section  r reload  q quit", style: Style {
     dim: true,
   })
 }

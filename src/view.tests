@@ -121,3 +121,12 @@ test "no keys change the headline" (choices: Choices) {
     expect screen.starts_with(" CHECK HALTED after 5 moves, with 2 problems")
   }
 }
+
+test "a reload keeps the place, unless the job is now too short" {
+  var state = App.new("test.job", Report.check(clean_job)), session = ui.Session.new((80, 24))
+  _ = play(edit session, edit state, end, 0)
+  state.reload(Report.check(clean_job.replace("Y8", "Y9")))
+  expect play(edit session, edit state, "", 0).contains("line 6: tool at X10 Y9 Z5")
+  state.reload(Report.check(clean_job.replace("cut Y8", "")))
+  expect play(edit session, edit state, "", 0).contains("Before the first move")
+}
