@@ -20,6 +20,7 @@ pub type App {
   pub readonly speed: Speed = 1,
   pub readonly camera: Camera = Camera {},
   pub readonly section_axis: Axis = :x,
+  pub shows_help: Bool = false,
 }
 
 pub type Command =

@@ -3,6 +3,7 @@ import extra/term_ui as ui
 import extra/tui { Key, Style }
 import ./app { App, Command }
 import ./geometry { mm_text }
+import ./help
 import ./job { Halt }
 import ./move_list
 import ./playhead { Playhead }
@@ -43,6 +44,7 @@ pub fn show(edit app: App) {
   }
 
   if app.is_playing and ui.every("play", frame_time) { app.apply(:time_passed(frame_time)) }
+  if ui.is_pressed(:char('?')) { app.shows_help = true }
   if ui.is_pressed(:char('q')) { ui.quit() }
 
   headline(app)
@@ -55,9 +57,8 @@ pub fn show(edit app: App) {
     ui.spacer()
   }
 
-  ui.label("←→ step  space play  n p problem  + - zoom  x section  r reload  q quit", style: Style {
-    dim: true,
-  })
+  ui.label(help.main_keys, style: Style { dim: true })
+  if app.shows_help { help.show(edit app.shows_help) }
 }
 
 table verdict_color(verdict: Verdict) -> tui.Color {

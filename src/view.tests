@@ -130,3 +130,9 @@ test "a reload keeps the place, unless the job is now too short" {
   state.reload(Report.check(clean_job.replace("cut Y8", "")))
   expect play(edit session, edit state, "", 0).contains("Before the first move")
 }
+
+test "? shows the help, and Escape closes it" {
+  screen = screen_after(clean_job, "?")
+  expect screen.contains("read the file again") and screen.contains("thinner than its resolution.")
+  expect screen_after(clean_job, "?\x1b") == screen_after(clean_job, "")
+}
