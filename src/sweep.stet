@@ -1,5 +1,7 @@
 // The space that the cutter passes through in one straight move. Everything here is solved for the
 // whole move at once, so there are no steps along it for an obstacle to fall between.
+part coverage_proof
+
 import ./geometry { Area, Length, Point, Position, max_length }
 
 pub data Sweep { from: Position, to: Position, diameter: Diameter }
