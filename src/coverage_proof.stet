@@ -51,6 +51,8 @@ pub proof fn covers_nothing_else(sweep: Sweep, point: Point) {
     prove sweep.is_over(point, 1, 1)
   } else {
     foot_is_as_near_as_line(px, py, dx, dy, sweep.diameter * sweep.diameter)
+
+    // This is the moment at which the cutter is nearest to the point.
     prove sweep.is_over(point, along, length_squared)
   }
 }
@@ -68,8 +70,6 @@ proof fn start_is_nearest(px: Int, py: Int, dx: Int, dy: Int, done: Int, whole: 
       - 2 * (whole * done) * along
       + squared(done * dx)
       + squared(done * dy)
-  scale(along, 0, whole * done)
-  scale(4 * (px * px + py * py), reach, whole * whole)
 }
 
 // No place on the move is nearer to a point than the move's line is.
@@ -85,7 +85,6 @@ proof fn line_is_nearest(px: Int, py: Int, dx: Int, dy: Int, done: Int, whole: I
   prove gap * length_squared
     == squared(whole * along - done * length_squared) + across_squared * (whole * whole)
   scale(4 * gap, reach * (whole * whole), length_squared)
-  scale(4 * across_squared, reach * length_squared, whole * whole)
 }
 
 // The foot of the perpendicular from a point is as near to it as the line is.
@@ -99,7 +98,6 @@ proof fn foot_is_as_near_as_line(px: Int, py: Int, dx: Int, dy: Int, reach: Int)
   (along, length_squared) = (px * dx + py * dy, dx * dx + dy * dy)
   across_squared = squared(px * dy - py * dx)
   prove gap_squared(px, py, dx, dy, along, length_squared) == across_squared * length_squared
-  scale(4 * across_squared, reach * length_squared, length_squared)
 }
 
 // Multiplying by a positive number keeps two numbers in order.
