@@ -4,7 +4,7 @@ const setup_lines = "stock 40 30 10;cutter 6;max-pass 2;clamp 18 28 22 40 8"
 
 // Lets the cutter go 6 deep anywhere.
 const open_floor = "finish 0 0 40 30 6"
-const pocket = "finish 10 10 30 20 2"
+const one_pocket = "finish 10 10 30 20 2"
 
 // Takes lines with ; between them, and returns each finding as its move's number, hazard and depth.
 fn findings(lines: Str) -> Text {
@@ -23,11 +23,11 @@ fn findings(lines: Str) -> Text {
 
 test "a pocket that's cut right up to every limit is clean" {
   moves = "rapid Z0;cut Z-2;cut X27;cut Y17;cut X13;cut Y13;rapid X20 Y15;rapid Z5"
-  expect findings("{pocket};start X13 Y13 Z5;{moves}") == ""
+  expect findings("{one_pocket};start X13 Y13 Z5;{moves}") == ""
 }
 
 test "one micron into a floor or a wall is a gouge" {
-  start = "{pocket};start X13 Y13 Z0;cut Z-2"
+  start = "{one_pocket};start X13 Y13 Z0;cut Z-2"
   expect findings("{start};cut Z-2.001") == "2 gouge 1"
   expect findings("{start};cut X27.001") == "2 gouge 2000"
   expect findings("{start};cut X20 Y12.999") == "2 gouge 2000"
@@ -40,8 +40,8 @@ test "an island is gouged by the cutter's side, in the middle of a move" {
 }
 
 test "a ramp is judged by its height where it crosses" {
-  expect findings("{pocket};start X5 Y15 Z1;cut X13 Z0;cut X27 Z-2") == ""
-  expect findings("{pocket};start X3 Y15 Z0;cut X23 Z-2") == "1 gouge 1000"
+  expect findings("{one_pocket};start X5 Y15 Z1;cut X13 Z0;cut X27 Z-2") == ""
+  expect findings("{one_pocket};start X3 Y15 Z0;cut X23 Z-2") == "1 gouge 1000"
 }
 
 test "a finish deeper than the stock allows breaking through by that much" {
@@ -91,4 +91,90 @@ test "going straight up is blamed only if the job starts there" {
   expect findings("start X20 Y35 Z20;rapid Z5;rapid Z20") == "1 clamp_strike 3000"
   expect findings("start X20 Y35 Z5;rapid Z20") == "1 clamp_strike 3000"
   expect findings("start X20 Y15 Z-1;rapid Z20") == "1 rapid_in_metal 1000, 1 gouge 1000"
+}
+
+// Generated jobs are in whole millimeters, on a block of 8 by 8.
+type Place = Int where -2 <= it <= 9
+type Height = Int where -4 <= it <= 3
+type Girth = Int where 1 <= it <= 5
+data Stop { x: Place, y: Place, z: Height }
+data Patch { corner: Stop, width: Girth, length: Girth }
+type Patches = List<Patch> where it.size <= 3
+type Stops = List<Stop> where 1 <= it.size <= 4
+
+fn Patch.words(self) -> Text {
+  "{@corner.x} {@corner.y} {@corner.x + @width} {@corner.y + @length}"
+}
+
+// Takes a square of 1 mm, by its front left corner.
+fn Patch.has(self, x: Int, y: Int) -> Bool {
+  @corner.x <= x < @corner.x + @width and @corner.y <= y < @corner.y + @length
+}
+
+// Stamps a cutter at many places along the move, and returns how far it gets under the tops of the
+// squares that it overlaps, in microns.
+fn stamped_depth(move: Move, radius: F64, top_of: fn(Int, Int) -> Int?) -> F64 {
+  var deepest = -F64.infinity()
+  for x in -2..14 {
+    for y in -2..14 {
+      top = top_of(x, y) else continue
+      for step in 0..=64 {
+        moment = F64(step) / 64.0
+        at_x = F64(move.from.x) + moment * F64(move.to.x - move.from.x)
+        at_y = F64(move.from.y) + moment * F64(move.to.y - move.from.y)
+        dx = at_x - at_x.clamp(F64(x * 1000), F64(x * 1000 + 1000))
+        dy = at_y - at_y.clamp(F64(y * 1000), F64(y * 1000 + 1000))
+        z = F64(move.from.z) + moment * F64(move.to.z - move.from.z)
+        if dx * dx + dy * dy < radius * radius { deepest = max(deepest, F64(top * 1000) - z) }
+      }
+    }
+  }
+
+  deepest
+}
+
+// No step is longer than this in microns, across or down.
+const longest_step = 250.0
+
+test "gouges and clamp strikes agree with stamping the cutter along each move" (
+  diameter: Girth,
+  pockets: Patches,
+  clamps: Patches,
+  stops: Stops,
+) {
+  var text = "stock 8 8 5\ncutter {diameter}\nmax-pass 1\nstart X0 Y0 Z3\n"
+  for pocket in pockets {
+    text.add("finish {pocket.words()} {pocket.corner.z.abs()}\n")
+  }
+
+  for clamp in clamps { text.add("clamp {clamp.words()} {clamp.corner.z}\n") }
+  for stop in stops { text.add("cut X{stop.x} Y{stop.y} Z{stop.z}\n") }
+  parsed = job.read("{text}end").job else panic("the test's job is valid")
+  finish = Finish.new(parsed.setup.block, parsed.setup.finishes)
+  for index, found in find_all(parsed.setup, parsed.moves, finish, 500) {
+    move = parsed.moves[index]
+    is_retract = move.from.x == move.to.x and move.from.y == move.to.y and move.from.z <= move.to.z
+    if index > 0 and is_retract { continue }
+    for hazard in [Hazard.gouge, :clamp_strike] {
+      radius = F64(diameter) * 500.0
+      [at_least, at_most] = [radius, radius + longest_step].map(reach => {
+        stamped_depth(move, reach, (x, y) => top_of(hazard, pockets, clamps, x, y))
+      }) else panic("there are two")
+
+      match found.first_where(finding => finding.hazard == hazard) {
+        some(finding) => expect at_least <= F64(finding.depth) <= at_most + longest_step
+        none => expect at_least < 0.0 or (at_least == 0.0 and hazard is :gouge)
+      }
+    }
+  }
+}
+
+// Returns the Z that the cutter has to stay above, over a square of 1 mm.
+fn top_of(hazard: Hazard, pockets: Patches, clamps: Patches, x: Int, y: Int) -> Int? {
+  if hazard is :clamp_strike {
+    return clamps.filter(clamp => clamp.has(x, y)).map(clamp => Int(clamp.corner.z)).max()
+  }
+
+  if not (0 <= x < 8 and 0 <= y < 8) { return none }
+  pockets.last_where(pocket => pocket.has(x, y)).map(pocket => -pocket.corner.z.abs()) else 0
 }
