@@ -50,8 +50,8 @@ fn paint(run: Run, at: Playhead, scene: Scene, across: Ruler, up: Ruler) -> List
     for column, x in xs {
       point = Point { x, y }
       (before, now) = (relief.before.height(column, row), relief.now.height(column, row))
-      ground =
-        clamp_ink(run, findings, point) else metal_ink(run, scene, findings, point, before, now)
+      ground = clamp_ink(run, findings, point, now)
+        else metal_ink(run, scene, findings, point, before, now)
       inside_tool = radius - F64(x - tool.x).hypot(F64(y - tool.y))
       inks.push(
         if 0.0 <= inside_tool < across.pixel {
@@ -68,8 +68,14 @@ fn paint(run: Run, at: Playhead, scene: Scene, across: Ruler, up: Ruler) -> List
   inks
 }
 
-fn clamp_ink(run: Run, findings: [Finding], point: Point) -> Ink? {
-  clamp = try run.job.setup.clamps.first_where(each => each.area.surrounds(point))
+// A clamp that's lower than the stock, such as a vise's jaw, is hidden where the stock is over it.
+fn clamp_ink(run: Run, findings: [Finding], point: Point, height: Int) -> Ink? {
+  block = run.job.setup.block
+  is_on_metal = block.area().surrounds(point) and height > -block.thickness
+  clamp = try run.job.setup.clamps.first_where(each => {
+    each.area.surrounds(point) and (each.top >= height or not is_on_metal)
+  })
+
   palette.clamp_ink(clamp.area, findings)
 }
 

@@ -36,3 +36,9 @@ test "the cutter is an outline, and a finding is marked where it is" {
     Z0 █▓▒▒░░ -7  x gouge
     """
 }
+
+test "a support under the stock shows only where it's cut through" {
+  setup = "cutter 4;clamp 10 0 30 20 -10.5;finish 8 0 40 20 10"
+  expect picture("{setup};start X50 Y16 Z-10;cut X20;cut Z5;cut X90;cut Z6")
+    .contains(" █████████######     ▶")
+}
