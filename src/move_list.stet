@@ -30,7 +30,7 @@ fn describe(run: Run, halt: Halt?, entry: Size) -> (Text, Text, Style) {
 
   move = run.job.moves.get(entry - 1) else {
     if halt is none { return ("", "    end", Style { dim: true }) }
-    return ("", "HALTED: the rest is unchecked", wording.badge(:red))
+    return ("", "HALTED: no more is checked", wording.badge(:red))
   }
 
   found = run.findings[entry - 1]

@@ -50,7 +50,7 @@ test "a halt is on the screen wherever the tool is" {
   expect screen.starts_with(" CHECK HALTED after 1 move ") and not screen.contains("CLEAN")
   expect screen.contains("Nothing is checked from line 6 on: cut Y8 F200")
   expect screen.contains("Why: 'F200' doesn't begin with X, Y or Z")
-  expect screen.contains("HALTED: the rest is unchecked")
+  expect screen.contains("HALTED: no more is checked")
 }
 
 test "a halt in the setup is shown by itself" {
