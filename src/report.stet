@@ -22,8 +22,9 @@ pub type Report { pub readonly run: Run?, pub readonly halt: Halt? }
 pub type Verdict = halted | problems(Size) | clean
 
 pub fn Report.check(file: [u8]) -> Report {
-  // A file is clean only if it was read to its end.
+  // A file is clean only if it was read to its end, and it's that whole job that was checked.
   claim if result.verdict() is :clean { job.read(file).halt is none }
+  claim if result.run is some(run) { job.read(file).job == run.job }
 
   Reading { job: parsed, halt } = job.read(file)
   readable = parsed else return Report { run: none, halt }
