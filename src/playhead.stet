@@ -50,9 +50,13 @@ pub fn Playhead.findings(self, run: Run) -> [Finding] {
   if self == beginning { found[..0] } else { found[..] }
 }
 
-// Returns where a finding of this move is at its worst.
+// Returns where a finding of this move is at its worst. That's never `beginning`, which is before
+// the first move and shows no warning.
 pub fn at_finding(move: Size, finding: Finding) -> Playhead {
-  Playhead { move, progress: (finding.moment * F64(complete)).round().to_int_clamped(0, complete) }
+  claim result.move == move and result != beginning
+
+  progress = (finding.moment * F64(complete)).round().to_int_clamped(0, complete)
+  Playhead { move, progress: if move == 0 { max(progress, 1) } else { progress } }
 }
 
 // Returns a place in each move that has a problem, in order. If the check halted, the place where

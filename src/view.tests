@@ -1,5 +1,6 @@
 // A Session runs the view with no terminal.
 import extra/tui { Frame }
+import ./plans { Plan }
 import ./report { Report, sample }
 
 const right = "\x1b[C"
@@ -43,6 +44,57 @@ test "n goes to each problem, and says what's wrong" {
   screen = screen_after(sample, keys)
   expect screen.starts_with(" 5 PROBLEMS in 47 moves")
   expect screen.contains(entry) and screen.contains(warning)
+}
+
+const starts_in_a_clamp = """
+  stock 60 40 10
+  cutter 6
+  max-pass 2
+  clamp -5 -5 5 5 8
+  start X0 Y0 Z5
+  rapid Z20
+  rapid X30
+  end
+  """
+
+test "n and p show a problem that's at the very start of the job" {
+  screen = screen_after(starts_in_a_clamp, each("n", "p", "nn", end + "n", end + "p"))
+  expect screen.starts_with(" 1 PROBLEM in 2 moves")
+  expect screen.contains("Move 1 of 2, line 6: tool at X0 Y0 Z5")
+  expect screen.contains("CLAMP STRIKE  3 mm below the top of a clamp")
+}
+
+// Whether the screen is at this move, and shows all of its warnings.
+fn shows_move(screen: Str, run: Run, move: Size) -> Bool {
+  screen.contains("Move {move + 1} of ") and run.findings[move].all(finding => {
+    name = wording.sign(finding.hazard).name
+    screen.contains("{name}  {wording.finding_text(finding, run.job.setup)}")
+  })
+}
+
+test "in any job, n and p go round every problem and show its warnings" (
+  seed: u64,
+  is_halted: Bool,
+  goes_back: Bool,
+) {
+  report =
+    Report.check(Plan.new(seed).text().replace("end", if is_halted { "drill" } else { "end" }))
+  run = report.run else panic("the test's job has moves")
+  last = run.job.moves.size - 1
+  var round =
+    List.filled_by(last + 1, move => move).filter(move => not run.findings[move].is_empty())
+
+  // A halt is a stop of its own, unless the last move's problem is at that move's very end.
+  is_shared = run.findings[last].first() is some(worst) and worst.moment >= 0.999_999_5
+  if is_halted and not is_shared { round.push(last) }
+  if goes_back { round.reverse() }
+
+  var state = App.new("test.job", report), session = ui.Session.new((80, 24))
+  for move in round + round.first_items(1) {
+    screen = play(edit session, edit state, if goes_back { "p" } else { "n" }, 0)
+    expect shows_move(screen, run, move)
+    expect screen.contains("Nothing is checked from line") == is_halted
+  }
 }
 
 test "a halt is on the screen wherever the tool is" {
