@@ -55,6 +55,22 @@ pub fn App.apply(edit self, command: Command) {
   claim identical(@report, old @report)
   claim if command is :look(_) { @at == old @at }
 
+  // If anything is wrong with the job, a jump lands where that's shown.
+  claim if command is :next_problem | :previous_problem and @report.run is some(run) {
+    @report.verdict() is :clean or @at.is_at_problem(run, @report.halt is not none)
+  }
+
+  claim if @report.run is some(run) {
+    stops = playhead.problem_stops(run, @report.halt is not none)
+    match command {
+      :next_problem => @at == (old @at).next_of(stops)
+      :previous_problem => @at == (old @at).previous_of(stops)
+      :forward => @at == (old @at).forward(run)
+      :back => @at == (old @at).back()
+      else => true
+    }
+  }
+
   checked = copy @report  // This copies only the pointer.
   run = checked.run else return
   has_halted = checked.halt is not none

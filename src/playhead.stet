@@ -46,6 +46,8 @@ pub fn Playhead.sweep_so_far(self, run: Run) -> Sweep {
 pub fn Playhead.tool(self, run: Run) -> Position { @sweep_so_far(run).to }
 
 pub fn Playhead.findings(self, run: Run) -> [Finding] {
+  claim if self != beginning { identical(result, run.findings[@move][..]) }
+
   found = run.findings[@move]
   if self == beginning { found[..0] } else { found[..] }
 }
@@ -59,11 +61,33 @@ pub fn at_finding(move: Size, finding: Finding) -> Playhead {
   Playhead { move, progress: if move == 0 { max(progress, 1) } else { progress } }
 }
 
+// A warning is on the screen here, or the check halted here.
+pub spec fn Playhead.is_at_problem(self, run: Run, has_halted: Bool) -> Bool {
+  @move < run.findings.size
+    and self != beginning
+    and (not run.findings[@move].is_empty() or (has_halted and self == ending(run)))
+}
+
 // Returns a place in each move that has a problem, in order. If the check halted, the place where
 // it did is one too.
 pub fn problem_stops(run: Run, has_halted: Bool) -> List<Playhead> {
+  claim every stop in result { stop.is_at_problem(run, has_halted) }
+  claim every move, found in run.findings {
+    found.is_empty() or any stop in result { stop.move == move }
+  }
+
+  claim if has_halted { result.has(ending(run)) }
+  claim is_rising(result)
+
   var stops = List<Playhead>()
   for move, found in run.findings {
+    invariant every stop in stops { stop.move < move and stop.is_at_problem(run, has_halted) }
+    invariant every earlier in 0..move {
+      run.findings[earlier].is_empty() or any stop in stops { stop.move == earlier }
+    }
+
+    invariant is_rising(stops)
+
     if found.first() is some(worst) { stops.push(at_finding(move, worst)) }
   }
 
@@ -71,13 +95,31 @@ pub fn problem_stops(run: Run, has_halted: Bool) -> List<Playhead> {
   stops
 }
 
+pub spec fn is_rising(stops: [Playhead]) -> Bool {
+  every j in 0..stops.size {
+    every i in 0..j { stops[i] < stops[j] }
+  }
+}
+
 // Goes round to the first stop after the last.
 pub fn Playhead.next_of(self, stops: [Playhead]) -> Playhead {
+  claim if stops.is_empty() { result == self } else { stops.has(result) }
+
   stops.first_where(stop => stop > self) else stops.first() else self
 }
 
 pub fn Playhead.previous_of(self, stops: [Playhead]) -> Playhead {
+  claim if stops.is_empty() { result == self } else { stops.has(result) }
+
   stops.last_where(stop => stop < self) else stops.last() else self
+}
+
+// So either jump, when it's repeated, goes round every stop.
+pub proof fn jumps_skip_no_stop(stops: [Playhead], index: Size) {
+  require is_rising(stops), index < stops.size
+
+  claim stops[index].next_of(stops) == stops[if index + 1 < stops.size { index + 1 } else { 0 }]
+  claim stops[index].previous_of(stops) == stops[if index > 0 { index - 1 } else { stops.size - 1 }]
 }
 
 // Returns the place that's reached by playing on for this long.
