@@ -1,3 +1,5 @@
+import ./app { App, Command }
+import ./plans { Plan }
 import ./report { Report }
 
 fn heights(run: Run, at: Playhead) -> List<i32> {
@@ -26,4 +28,38 @@ test "a move that's half made has cut half as far" {
   halfway = Playhead { move: 0, progress: playhead.complete / 2 }
   relief = Relief.new(run, halfway, [0, 20_999, 21_001], [5000])
   expect relief.before.heights == [0, 0, 0] and relief.now.heights == [-1000, -1000, 0]
+}
+
+type Commands = List<Command> where it.size <= 12
+
+fn stock_shown(state: App, run: Run) -> (List<i32>, List<i32>) {
+  lines: List<Length> = List.filled_by(16, i => Length(i * 250))
+  relief = Relief.new(run, state.at, lines, lines)
+  (relief.before.heights, relief.now.heights)
+}
+
+test "after any commands in any job, stepping back meets the stock from the way forward" (
+  seed: u64,
+  commands: Commands,
+) {
+  report = Report.check(Plan.new(seed).text())
+  run = report.run else panic("the test's job has moves")
+  var state = App.new("test.job", report)
+  var seen: List<(List<i32>, List<i32>)> = [stock_shown(state, run)]
+  expect seen[0].1.all(height => height == 0)
+  for move in 0..run.job.moves.size {
+    state.apply(:forward)
+    seen.push(stock_shown(state, run))
+
+    // Each move finds the stock as the last one left it.
+    expect seen[move + 1].0 == seen[move].1
+  }
+
+  for command in commands { state.apply(command) }
+  for earlier in reverse seen[..state.at.move + 1] {
+    state.apply(:back)
+    expect stock_shown(state, run) == earlier
+  }
+
+  expect state.at == playhead.beginning
 }

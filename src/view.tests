@@ -138,6 +138,26 @@ test "a step forward and a step back leave every cell as it was" {
   expect frame_after(sample, before + right + left).runs() == frame_after(sample, before).runs()
 }
 
+test "in any job and at any zoom, stepping back draws every cell as it was" (
+  seed: u64,
+  zoom: u8,
+  turns_section: Bool,
+) {
+  plan = Plan.new(seed)
+  var state = App.new("test.job", Report.check(plan.text())), session = ui.Session.new((60, 18))
+  session.send_keys("+".repeat(zoom % 4) + if turns_section { "x" } else { "" })
+  var seen = List<Frame>()
+  for _ in plan.legs {
+    seen.push(render(edit session, edit state))
+    session.send_keys(right)
+  }
+
+  for earlier in reverse seen {
+    session.send_keys(left)
+    expect render(edit session, edit state).runs() == earlier.runs()
+  }
+}
+
 // Types `keys`, and then lets this many frames go by.
 fn play(edit session: ui.Session, edit state: App, keys: Str, frames: Size) -> Text {
   session.send_keys(keys)
