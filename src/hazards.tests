@@ -1,3 +1,6 @@
+import ./model
+import ./plans { Plan }
+
 // The block is 40 by 30 by 10, and the cutter is 6 across with passes of up to 2. The clamp is 8
 // high, behind the block.
 const setup_lines = "stock 40 30 10;cutter 6;max-pass 2;clamp 18 28 22 40 8"
@@ -177,4 +180,84 @@ fn top_of(hazard: Hazard, pockets: Patches, clamps: Patches, x: Int, y: Int) -> 
 
   if not (0 <= x < 8 and 0 <= y < 8) { return none }
   pockets.last_where(pocket => pocket.has(x, y)).map(pocket => -pocket.corner.z.abs()) else 0
+}
+
+fn findings_of(plan: Plan, pitch: Extent) -> List<List<Finding>> {
+  parsed = job.read(plan.text()).job else panic("the test's job is valid")
+  find_all(parsed.setup, parsed.moves, Finish.new(parsed.setup.block, parsed.setup.finishes), pitch)
+}
+
+fn depth_of(found: [Finding], hazard: Hazard) -> F64? {
+  found.first_where(finding => finding.hazard == hazard).map(finding => F64(finding.depth))
+}
+
+fn is_retract(plan: Plan, index: Size) -> Bool {
+  leg = plan.legs[index]
+  index > 0 and leg.from.x == leg.to.x and leg.from.y == leg.to.y and leg.from.z <= leg.to.z
+}
+
+// A thousandth of a micron covers the model's own rounding, even in a job that's 10 m across.
+const hair = 0.001
+
+test "in jobs of any size, gouges and clamp strikes are right to a micron" (seed: u64) {
+  for step in [4, plans.small_step, 25_400, 600_000] {
+    plan = Plan.new(seed, step)
+    surface = model.finished_surface(plan)
+    radius = F64(plan.diameter) / 2.0
+    for index, found in findings_of(plan, step) {
+      if is_retract(plan, index) {
+        expect found.is_empty()
+        continue
+      }
+
+      leg = plan.legs[index]
+      least_gouge = model.depth_under(leg, surface, radius - hair) - hair
+      most_gouge = model.depth_under(leg, surface, radius + hair) + hair
+      match depth_of(found, :gouge) {
+        some(depth) => expect depth >= 1.0 and least_gouge <= depth < most_gouge + 1.0
+        none => expect least_gouge < 0.0
+      }
+
+      // Touching a clamp is a strike, and a micron of clearance isn't.
+      least_strike = model.depth_under(leg, plan.clamps, radius + hair) - hair
+      most_strike = model.depth_under(leg, plan.clamps, radius + 0.5 + hair) + hair
+      match depth_of(found, :clamp_strike) {
+        some(depth) => expect depth >= 0.0 and least_strike <= depth < most_strike + 1.0
+        none => expect least_strike < -2.0 * hair
+      }
+    }
+  }
+}
+
+test "running exactly along a wall, a floor or a corner is never a gouge" (seed: u64) {
+  plan = Plan.new(seed)
+  surface = model.finished_surface(plan)
+  for index, found in findings_of(plan, plans.small_step) {
+    radius = F64(plan.diameter) / 2.0 - model.noise
+    if model.depth_under(plan.legs[index], surface, radius) < model.noise {
+      expect depth_of(found, :gouge) is none
+    }
+  }
+}
+
+test "heavy passes and rapids agree with following each point through the job" (seed: u64) {
+  plan = Plan.new(seed)
+
+  // At this pitch, the grid's lines often fall exactly under the cutter's rim.
+  pitch = each(100, 498)
+  bites = model.bites(plan, pitch)
+  for index, found in findings_of(plan, pitch) {
+    (hazard, other, limit) = if plan.legs[index].is_rapid {
+      (Hazard.rapid_in_metal, Hazard.heavy_pass, 0.0)
+    } else {
+      (Hazard.heavy_pass, Hazard.rapid_in_metal, F64(plan.max_pass))
+    }
+
+    expect depth_of(found, other) is none
+    match depth_of(found, hazard) {
+      some(depth) =>
+        expect bites[index] > limit + model.noise and (depth - bites[index]).abs() < 1.0
+      none => expect bites[index] < limit + 1.0 - model.noise
+    }
+  }
 }
