@@ -1,4 +1,6 @@
 // Reads a job file from the top, and halts at the first line that it can't accept.
+part job_rules
+
 import ./geometry { Extent, Position }
 import ./statement { Block, Motion, Plateau, Setting, Statement, Target }
 
@@ -14,7 +16,10 @@ pub data Setup {
 // `line` is the move's line number in the file.
 pub data Move { line: Size, motion: Motion, from: Position, to: Position }
 
-pub data Job { setup: Setup, moves: List<Move> } where moves.size > 0
+pub type Job { pub readonly setup: Setup, pub readonly moves: List<Move> } where moves.size > 0
+  // Each move starts where the last one ended.
+  claim @moves[0].from == @setup.start
+  claim every i in 1..@moves.size { @moves[i].from == @moves[i - 1].to }
 
 pub data SourceLine { number: Size, text: Text }
 
@@ -44,10 +49,17 @@ fn read_lines(lines: [[u8]]) -> Reading {
     any line in lines { statement.parse(line) is :end }
   }
 
+  // A halt names the first line that wasn't taken in. The job is just what the lines before it say.
+  claim if result.halt?.line is some(source) { 1 <= source.number <= lines.size }
+  claim every line in lines[..result.lines_taken(lines.size)] { is_understood(line) }
+  claim if result.job is some(job) { is_job_of(job, lines[..result.lines_taken(lines.size)]) }
+
   var reader = Reader {}
   for index, line in lines {
     invariant every seen in lines[..index] { statement.parse(seen) is not :unreadable(_) }
     invariant (reader.job?.moves.size else 0) == lines[..index].count(seen => is_move(seen))
+    invariant is_draft_of(reader.draft, lines[..index])
+    invariant if reader.job is some(job) { is_job_of(job, lines[..index]) }
 
     reader.accept(statement.parse(line), index + 1) catch refused {
       source = SourceLine { number: index + 1, text: line.trim().utf8_lossy() }
@@ -63,8 +75,6 @@ fn read_lines(lines: [[u8]]) -> Reading {
 
   Reading { job: reader.job, halt: none }
 }
-
-spec fn is_move(line: [u8]) -> Bool { statement.parse(line) is :move(_, _) }
 
 type Refused { reason: Text }
 

@@ -1,3 +1,5 @@
+import ./plans { Patch, Plan, Spot }
+
 const setup_lines = "stock 40 30 10\ncutter 6\nmax-pass 2\nstart X0 Y0 Z5\n"
 
 fn move_count(reading: Reading) -> Size { reading.job?.moves.size else 0 }
@@ -47,4 +49,48 @@ test "no part of the setup has a default" {
 test "a file that's cut short at any byte halts" {
   text = "{setup_lines}rapid X10\ncut Z-1.25\nend"
   for size in 0..text.size { expect read(text[..size]).halt is not none }
+}
+
+fn spot_of(at: Position) -> Spot { Spot { x: at.x, y: at.y, z: at.z } }
+
+fn patch_of(plateau: Plateau) -> Patch {
+  area = plateau.area
+  Patch { left: area.left, front: area.front, right: area.right, back: area.back, top: plateau.top }
+}
+
+fn plan_of(job: Job) -> Plan {
+  setup = job.setup
+  Plan {
+    size: Spot { x: setup.block.width, y: setup.block.length, z: setup.block.thickness },
+    diameter: setup.diameter,
+    max_pass: setup.max_pass,
+    clamps: setup.clamps.map(clamp => patch_of(clamp)),
+    finishes: setup.finishes.map(finish => patch_of(finish)),
+    legs: job.moves.map(move => plans.Leg {
+      is_rapid: move.motion is :rapid,
+      from: spot_of(move.from),
+      to: spot_of(move.to),
+    }),
+  }
+}
+
+test "any job reads back as it was written" (seed: u64) {
+  plan = Plan.new(seed, each(4, plans.small_step, 600_000))
+  reading = read(plan.text().replace("\n", each("\n", " # note\r\n\r\n")))
+  expect reading.halt is none and reading.job.map(job => plan_of(job)) == plan
+}
+
+test "in any job, a bad line is the one that's named, and the moves before it are kept" (
+  seed: u64,
+) {
+  plan = Plan.new(seed)
+  text = plan.text()
+  first_move = text.lines().size - 1 - plan.legs.size
+  for index in 0..=text.lines().size {
+    var lines = text.lines()
+    lines.insert(index, "cut X1 F200")
+    reading = read(lines.join("\n"))
+    expect reading.halt?.line == SourceLine { number: index + 1, text: "cut X1 F200" }
+    expect move_count(reading) == (index - first_move).clamp(0, plan.legs.size)
+  }
 }

@@ -25,6 +25,9 @@ pub fn Report.check(file: [u8]) -> Report {
   // A file is clean only if it was read to its end, and it's that whole job that was checked.
   claim if result.verdict() is :clean { job.read(file).halt is none }
   claim if result.run is some(run) { job.read(file).job == run.job }
+  claim if result.run is not none or job.read(file).job is none {
+    result.halt == job.read(file).halt
+  }
 
   Reading { job: parsed, halt } = job.read(file)
   readable = parsed else return Report { run: none, halt }
