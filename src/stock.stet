@@ -32,7 +32,6 @@ pub fn Stock.cut(edit self, sweep: Sweep) -> Bite? {
   lowest = max(min(sweep.from.z, sweep.to.z), @bottom)
   if lowest >= 0 { return none }
 
-  is_level = sweep.from.z == sweep.to.z
   var deepest: Bite? = none
   (first_row, end_row) = lines_within(@ys, sweep.y_range())
   for row in first_row..end_row {
@@ -46,7 +45,7 @@ pub fn Stock.cut(edit self, sweep: Sweep) -> Bite? {
       coverage = sweep.coverage(spot)
       if coverage is :outside { continue }
 
-      floor = if is_level { lowest } else { max(sweep.lowest_z(sweep.span_over(spot)), @bottom) }
+      floor = max(sweep.lowest_over(spot), @bottom)
       if floor >= height { continue }
 
       // A point on the rim is cut but not counted. If it stayed, two passes that just meet would

@@ -1,7 +1,8 @@
 // The space that the cutter passes through in one straight move. Everything here is solved for the
 // whole move at once, so there are no steps along it for an obstacle to fall between.
-part coverage_proof
+part coverage_proof, depth_proof
 
+import hint
 import ./geometry { Area, Length, Point, Position, max_length }
 
 pub data Sweep { from: Position, to: Position, diameter: Diameter }
@@ -16,6 +17,28 @@ const whole_move = Span { first: 0.0, last: 1.0 }
 
 // `rim` is for a point that the cutter's edge reaches but never crosses.
 pub type Coverage = outside | rim | inside
+
+// The time at which `done` out of `whole` of a move has been made. In claims, it stands for any
+// moment at all, since its numbers have no limit.
+pub spec data Instant { done: Int, whole: Int }
+
+pub spec fn Instant.is_valid(self) -> Bool { 0 <= @done <= @whole and @whole > 0 }
+
+// The point is under the cutter, or on its rim.
+pub spec fn Sweep.touches(self, point: Point, at: Instant) -> Bool {
+  (dx, dy) = (@to.x - @from.x, @to.y - @from.y)
+  gap = gap_squared(point.x - @from.x, point.y - @from.y, dx, dy, at.done, at.whole)
+  at.is_valid() and 4 * gap <= @diameter * @diameter * (at.whole * at.whole)
+}
+
+// The cutter's end is lower than `level`.
+pub spec fn Sweep.is_below(self, level: Int, at: Instant) -> Bool {
+  @from.z * at.whole + at.done * (@to.z - @from.z) < level * at.whole
+}
+
+pub spec fn Sweep.passes_below(self, point: Point, level: Int) -> Bool {
+  any at: Instant { @touches(point, at) and @is_below(level, at) }
+}
 
 // Rounding can leave a height just under the whole micron that it really is.
 const rounding_slack = 0.000_001
@@ -38,6 +61,77 @@ pub fn Sweep.coverage(self, point: Point) -> Coverage {
 
 fn compare(distance: i128, reach: i128) -> Coverage {
   if distance < reach { :inside } else if distance == reach { :rim } else { :outside }
+}
+
+// Returns the lowest Z that the cutter reaches over a point, rounded down.
+pub fn Sweep.lowest_over(self, point: Point) -> Int {
+  proved require @coverage(point) is not :outside
+
+  claim @passes_below(point, result + 1) and not @passes_below(point, result)
+
+  // On a short move, most points are under its lower end.
+  path = @downhill()
+  (px, py) = (point.x - path.to.x, point.y - path.to.y)
+  if path.from.z == path.to.z or 4 * (px * px + py * py) <= @diameter * @diameter {
+    proof lower_end_is_lowest(self, point)
+    return path.to.z
+  }
+
+  z = corrected(path.leaving_z(point), level => path.dips_at(point, level))
+  proof dips_at_is_exact(self, point, z)
+  proof dips_at_is_exact(self, point, z + 1)
+  z
+}
+
+// Returns roughly how low a falling cutter is as it leaves a point.
+fn Sweep.leaving_z(self, point: Point) -> Int {
+  (dx, dy) = (@to.x - @from.x, @to.y - @from.y)
+  (px, py) = (@to.x - point.x, @to.y - point.y)
+  (length_squared, across) = (F64(dx * dx + dy * dy), F64(px * dy - py * dx))
+  half_chord = (F64(@diameter * @diameter) / 4.0 * length_squared - across * across).abs().sqrt()
+  rest = F64(@from.z - @to.z) / length_squared * (F64(px * dx + py * dy) - half_chord)
+  @to.z + rest.to_int_clamped(0, 2 * max_length)
+}
+
+// Floats find a height quickly, and an exact test then mends any error in their rounding.
+fn corrected(guess: Int, gets_below: fn(Int) -> Bool) -> Int {
+  claim gets_below(result + 1) and not gets_below(result)
+
+  if gets_below(guess + 1) and not gets_below(guess) { return guess }
+
+  hint.cold_path()
+  var z = guess
+  while gets_below(z) { z -= 1 }
+  while not gets_below(z + 1) {
+    invariant not gets_below(z)
+
+    z += 1
+  }
+
+  z
+}
+
+// Says whether a move that doesn't rise gets below `level` over a point that isn't `outside`. It's
+// exact.
+fn Sweep.dips_at(self, point: Point, level: Int) -> Bool {
+  if level <= @to.z { return false }
+  if level > @from.z { return true }
+
+  // The cutter reaches the level when `done` out of `whole` of the move has been made. It then has
+  // to be over the point, or still on its way there.
+  (done, whole) = (@from.z - level, @from.z - @to.z)
+  (dx, dy) = (@to.x - @from.x, @to.y - @from.y)
+  gap_x = 2 * (whole * (point.x - @from.x) - done * dx)
+  gap_y = 2 * (whole * (point.y - @from.y) - done * dy)
+  reach = whole * @diameter
+  i128(gap_x) * gap_x + i128(gap_y) * gap_y < i128(reach) * reach
+    or i128(gap_x) * dx + i128(gap_y) * dy > 0
+    or (dx == 0 and dy == 0)
+}
+
+// A move run backward passes through the same space.
+fn Sweep.downhill(self) -> Sweep {
+  if @to.z <= @from.z { self } else { Sweep { ..self, from: @to, to: @from } }
 }
 
 // Returns the part of the move for which the cutter is over a point that isn't `outside`.

@@ -21,6 +21,19 @@ test "on a ramp, the cutter's trailing edge is the last and lowest part over a p
   expect ramp.lowest_z(ramp.span_over(Point { x: 104 * mm, y: 0 })) == -10_000
 }
 
+test "the lowest Z over a point is the same whichever way the ramp is run" {
+  path = each(ramp, Sweep { ..ramp, from: ramp.to, to: ramp.from })
+  expect path.lowest_over(Point { x: 50 * mm, y: 0 }) == -5500
+  expect path.lowest_over(Point { x: 50 * mm + 1, y: 0 }) == -5501
+  expect path.lowest_over(Point { x: 50 * mm, y: 5 * mm }) == -5000
+  expect path.lowest_over(Point { x: -5 * mm, y: 0 }) == 0
+  expect path.lowest_over(Point { x: 104 * mm, y: 0 }) == -10_000
+}
+
+test "a guess that's off in either direction is corrected" {
+  expect corrected(each(-3, 6, 7, 8, 40), level => level > 7) == 7
+}
+
 test "running along an edge isn't overlapping, but one micron more is" {
   beside = Area { left: 40 * mm, front: 5 * mm, right: 41 * mm, back: 9 * mm }
   expect ramp.span_across(beside) is none
