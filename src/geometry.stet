@@ -33,6 +33,15 @@ pub fn Area.surrounds(self, point: Point) -> Bool {
   @left < point.x < @right and @front < point.y < @back
 }
 
+pub fn Area.corners(self) -> [Point; 4] {
+  [
+    Point { x: @left, y: @front },
+    Point { x: @right, y: @front },
+    Point { x: @left, y: @back },
+    Point { x: @right, y: @back },
+  ]
+}
+
 pub fn Area.nearest_point(self, point: Point) -> Point {
   Point { x: point.x.clamp(@left, @right), y: point.y.clamp(@front, @back) }
 }

@@ -53,7 +53,7 @@ fn deepest_under(path: Sweep, plateaus: [Plateau], hazard: Hazard, min_depth: In
   for plateau in plateaus {
     if plateau.top - min(path.from.z, path.to.z) <= depth_to_beat { continue }
     span = path.span_across(plateau.area) else continue
-    depth = plateau.top - path.lowest_z(span)
+    depth = plateau.top - path.lowest_across(plateau.area, span)
     if depth <= depth_to_beat { continue }
 
     moment = path.lowest_moment(span)

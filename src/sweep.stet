@@ -1,9 +1,10 @@
 // The space that the cutter passes through in one straight move. Everything here is solved for the
 // whole move at once, so there are no steps along it for an obstacle to fall between.
-part coverage_proof, depth_proof
+part coverage_proof, depth_proof, overlap_proof
 
 import hint
 import ./geometry { Area, Length, Point, Position, max_length }
+import ./stretch { Instant, Stretch }
 
 pub data Sweep { from: Position, to: Position, diameter: Diameter }
 
@@ -13,16 +14,8 @@ pub type Diameter = Int where 0 < it <= max_length + 1
 // A part of a move, in fractions of it from 0 to 1.
 pub data Span { first: F64, last: F64 }
 
-const whole_move = Span { first: 0.0, last: 1.0 }
-
 // `rim` is for a point that the cutter's edge reaches but never crosses.
 pub type Coverage = outside | rim | inside
-
-// The time at which `done` out of `whole` of a move has been made. In claims, it stands for any
-// moment at all, since its numbers have no limit.
-pub spec data Instant { done: Int, whole: Int }
-
-pub spec fn Instant.is_valid(self) -> Bool { 0 <= @done <= @whole and @whole > 0 }
 
 // The point is under the cutter, or on its rim.
 pub spec fn Sweep.touches(self, point: Point, at: Instant) -> Bool {
@@ -33,11 +26,30 @@ pub spec fn Sweep.touches(self, point: Point, at: Instant) -> Bool {
 
 // The cutter's end is lower than `level`.
 pub spec fn Sweep.is_below(self, level: Int, at: Instant) -> Bool {
-  @from.z * at.whole + at.done * (@to.z - @from.z) < level * at.whole
+  at.value(@from.z, @to.z) < level * at.whole
 }
 
 pub spec fn Sweep.passes_below(self, point: Point, level: Int) -> Bool {
   any at: Instant { @touches(point, at) and @is_below(level, at) }
+}
+
+// How far the cutter's center is from an area, squared. The distance is multiplied by `at.whole`.
+pub spec fn Sweep.gap_squared_to(self, area: Area, at: Instant) -> Int {
+  squared(outside_by(at.value(@from.x, @to.x), area.left * at.whole, area.right * at.whole))
+    + squared(outside_by(at.value(@from.y, @to.y), area.front * at.whole, area.back * at.whole))
+}
+
+pub spec fn outside_by(place: Int, low: Int, high: Int) -> Int {
+  max(max(low - place, place - high), 0)
+}
+
+// Seen from above, some of the area is under the cutter. Just touching its edge isn't overlapping.
+pub spec fn Sweep.overlaps(self, area: Area, at: Instant) -> Bool {
+  at.is_valid() and 4 * @gap_squared_to(area, at) < @diameter * @diameter * (at.whole * at.whole)
+}
+
+pub spec fn Sweep.overlaps_below(self, area: Area, level: Int) -> Bool {
+  any at: Instant { @overlaps(area, at) and @is_below(level, at) }
 }
 
 // Rounding can leave a height just under the whole micron that it really is.
@@ -138,7 +150,7 @@ fn Sweep.downhill(self) -> Sweep {
 pub fn Sweep.span_over(self, point: Point) -> Span {
   (dx, dy) = (@to.x - @from.x, @to.y - @from.y)
   length_squared = dx * dx + dy * dy
-  if length_squared == 0 { return whole_move }
+  if length_squared == 0 { return Span { first: 0.0, last: 1.0 } }
 
   (px, py) = (point.x - @from.x, point.y - @from.y)
   along = F64(px * dx + py * dy)
@@ -153,39 +165,73 @@ pub fn Sweep.span_over(self, point: Point) -> Span {
 // Returns the part of the move for which the cutter overlaps this area, at any height. Running
 // exactly along its edge isn't overlapping.
 pub fn Sweep.span_across(self, area: Area) -> Span? {
+  claim (result is not none) == @overlaps_below(area, max_length + 1)
+
   // The cutter overlaps when its center is in the area grown by its radius. That shape is a wide
   // rectangle, a tall one and a circle at each corner. It's convex, so their spans join up.
-  radius = F64(@diameter) / 2.0
-  var span = join(@span_of_center(area, radius, 0.0), @span_of_center(area, 0.0, radius))
-  for x in [area.left, area.right] {
-    for y in [area.front, area.back] {
-      corner = Point { x, y }
-      if @coverage(corner) is :inside { span = join(span, @span_over(corner)) }
-    }
+  var span = join(span_of(@center_in(area, @diameter, 0)), span_of(@center_in(area, 0, @diameter)))
+  for corner in area.corners() {
+    if @coverage(corner) is :inside { span = join(span, @span_over(corner)) }
   }
 
+  proof dips_into_is_exact(self, area, max_length + 1)
   span
 }
 
-fn Sweep.span_of_center(self, area: Area, x_margin: F64, y_margin: F64) -> Span? {
-  x = try span_between(@from.x, @to.x, F64(area.left) - x_margin, F64(area.right) + x_margin)
-  y = try span_between(@from.y, @to.y, F64(area.front) - y_margin, F64(area.back) + y_margin)
-  shared_span(x, y)
+// Returns the lowest Z at which the cutter overlaps an area, rounded down. `span` is its span
+// there.
+pub fn Sweep.lowest_across(self, area: Area, span: Span) -> Int {
+  proved require @overlaps_below(area, max_length + 1)
+
+  claim @overlaps_below(area, result + 1) and not @overlaps_below(area, result)
+
+  z = corrected(@lowest_z(span), level => @dips_into(area, level))
+  proof dips_into_is_exact(self, area, z)
+  proof dips_into_is_exact(self, area, z + 1)
+  z
 }
 
-// Returns the part of a move along one axis that's strictly between `low` and `high`.
-fn span_between(from: Length, to: Length, low: F64, high: F64) -> Span? {
-  if from == to {
-    return if low < F64(from) < high { whole_move } else { none }
+// Says whether the cutter gets below `level` while it overlaps an area. It's exact.
+fn Sweep.dips_into(self, area: Area, level: Int) -> Bool {
+  @part_below(@center_in(area, @diameter, 0), level) is not none
+    or @part_below(@center_in(area, 0, @diameter), level) is not none
+    or area.corners()
+      .any(corner => @coverage(corner) is :inside and @downhill().dips_at(corner, level))
+}
+
+fn Sweep.part_below(self, stretch: Stretch?, level: Int) -> Stretch? {
+  during = try stretch
+  if level <= min(@from.z, @to.z) { return none }
+  if level > max(@from.z, @to.z) { return during }
+  during.while_positive(level - @from.z, level - @to.z)
+}
+
+type Growth = Int where 0 <= it <= max_length + 1
+
+// Returns the part of the move for which the cutter's center is inside an area, once that's been
+// made this much wider and longer.
+fn Sweep.center_in(self, area: Area, wider: Growth, longer: Growth) -> Stretch? {
+  claim every at: Instant {
+    if @is_center_in(area, wider, longer, at) { result is some(found) and found.has(at) }
   }
 
-  (a, b) = ((low - F64(from)) / F64(to - from), (high - F64(from)) / F64(to - from))
-  shared_span(Span { first: min(a, b), last: max(a, b) }, whole_move)
+  claim every at: Instant {
+    if result is some(found) and found.surrounds(at) { @is_center_in(area, wider, longer, at) }
+  }
+
+  var found = Stretch.whole_move()
+  found =
+    try found.while_positive(2 * (@from.x - area.left) + wider, 2 * (@to.x - area.left) + wider)
+  found =
+    try found.while_positive(2 * (area.right - @from.x) + wider, 2 * (area.right - @to.x) + wider)
+  found =
+    try found.while_positive(2 * (@from.y - area.front) + longer, 2 * (@to.y - area.front) + longer)
+  found.while_positive(2 * (area.back - @from.y) + longer, 2 * (area.back - @to.y) + longer)
 }
 
-fn shared_span(a: Span, b: Span) -> Span? {
-  span = Span { first: max(a.first, b.first), last: min(a.last, b.last) }
-  if span.first < span.last { span } else { none }
+fn span_of(stretch: Stretch?) -> Span? {
+  (first, last) = (try stretch).ends()
+  Span { first, last }
 }
 
 fn join(a: Span?, b: Span?) -> Span? {

@@ -89,3 +89,13 @@ test "a span agrees with moving the cutter in small steps" (
     expect gap(sweep, area, span.first) < noise and gap(sweep, area, span.last) < noise
   }
 }
+
+test "a ramp that reaches an area by the least amount is seen, however long it is" {
+  from = Position { x: -max_length, y: 0, z: 0 }
+  path = Sweep { from, to: Position { x: max_length, y: 0, z: -1 }, diameter: 2 }
+  area = Area { left: -max_length, front: 0, right: 1 - max_length, back: 1 }
+  span = path.span_across(area) else panic("the move starts over the area")
+
+  // It's a ten millionth of a micron down when it leaves.
+  expect path.lowest_across(area, span) == -1
+}

@@ -1,0 +1,153 @@
+// Proves that `Sweep.dips_into` says just when the cutter gets below a level while it's over an
+// area.
+part of sweep
+
+spec fn Sweep.is_center_in(self, area: Area, wider: Int, longer: Int, at: Instant) -> Bool {
+  (x, y) = (2 * at.value(@from.x, @to.x), 2 * at.value(@from.y, @to.y))
+  at.is_valid()
+    and (2 * area.left - wider) * at.whole < x < (2 * area.right + wider) * at.whole
+    and (2 * area.front - longer) * at.whole < y < (2 * area.back + longer) * at.whole
+}
+
+spec fn Sweep.is_over_corner(self, area: Area, at: Instant) -> Bool {
+  any corner in area.corners() { @is_over(corner, at.done, at.whole) }
+}
+
+// The area, grown by the cutter's radius, is two rectangles and four circles.
+proof fn overlap_has_six_parts(sweep: Sweep, area: Area, at: Instant) {
+  require at.is_valid()
+
+  claim sweep.overlaps(area, at)
+    == (sweep.is_center_in(area, sweep.diameter, 0, at)
+      or sweep.is_center_in(area, 0, sweep.diameter, at)
+      or sweep.is_over_corner(area, at))
+
+  (x, y) = (at.value(sweep.from.x, sweep.to.x), at.value(sweep.from.y, sweep.to.y))
+  (left, right) = (area.left * at.whole, area.right * at.whole)
+  (front, back) = (area.front * at.whole, area.back * at.whole)
+  reach = sweep.diameter * at.whole
+  scale(area.left, area.right, at.whole)
+  scale(area.front, area.back, at.whole)
+  grown_box(x, y, left, right, front, back, reach)
+  prove sweep.overlaps(area, at)
+    == is_near(outside_by(x, left, right), outside_by(y, front, back), reach)
+  prove every corner in area.corners() {
+    sweep.is_over(corner, at.done, at.whole)
+      == is_near(corner.x * at.whole - x, corner.y * at.whole - y, reach)
+  } by {
+    over_is_near(sweep, corner, at)
+  }
+}
+
+proof fn over_is_near(sweep: Sweep, point: Point, at: Instant) {
+  require at.is_valid()
+
+  claim sweep.is_over(point, at.done, at.whole) == is_near(
+    point.x * at.whole - at.value(sweep.from.x, sweep.to.x),
+    point.y * at.whole - at.value(sweep.from.y, sweep.to.y),
+    sweep.diameter * at.whole,
+  )
+}
+
+spec fn is_near(x: Int, y: Int, diameter: Int) -> Bool {
+  4 * (squared(x) + squared(y)) < squared(diameter)
+}
+
+proof fn grown_box(x: Int, y: Int, left: Int, right: Int, front: Int, back: Int, diameter: Int) {
+  require left < right, front < back, diameter > 0
+
+  claim is_near(outside_by(x, left, right), outside_by(y, front, back), diameter)
+    == ((2 * left - diameter < 2 * x < 2 * right + diameter and front < y < back)
+      or (left < x < right and 2 * front - diameter < 2 * y < 2 * back + diameter)
+      or is_near(left - x, front - y, diameter)
+      or is_near(right - x, front - y, diameter)
+      or is_near(left - x, back - y, diameter)
+      or is_near(right - x, back - y, diameter))
+
+  (gap_x, gap_y) = (outside_by(x, left, right), outside_by(y, front, back))
+  squares_keep_order(2 * gap_x, diameter)
+  squares_keep_order(2 * gap_y, diameter)
+  squares_keep_order(left - x, gap_x)
+  squares_keep_order(right - x, gap_x)
+  squares_keep_order(front - y, gap_y)
+  squares_keep_order(back - y, gap_y)
+}
+
+pub proof fn squares_keep_order(a: Int, b: Int) {
+  claim (a.abs() < b.abs()) == (squared(a) < squared(b))
+  claim (a.abs() == b.abs()) == (squared(a) == squared(b))
+}
+
+proof fn dips_into_is_exact(sweep: Sweep, area: Area, level: Int) {
+  claim sweep.dips_into(area, level) == sweep.overlaps_below(area, level)
+
+  prove every at: Instant {
+    if sweep.overlaps(area, at) and sweep.is_below(level, at) { sweep.dips_into(area, level) }
+  } by {
+    no_overlap_is_missed(sweep, area, level, at)
+  }
+
+  prove if sweep.dips_into(area, level) { sweep.overlaps_below(area, level) } by {
+    rectangle_dip_is_real(sweep, area, sweep.diameter, 0, level)
+    rectangle_dip_is_real(sweep, area, 0, sweep.diameter, level)
+    prove every corner in area.corners() {
+      if sweep.coverage(corner) is :inside and sweep.downhill().dips_at(corner, level) {
+        sweep.overlaps_below(area, level)
+      }
+    } by {
+      corner_dip_is_real(sweep, area, corner, level)
+    }
+  }
+}
+
+proof fn no_overlap_is_missed(sweep: Sweep, area: Area, level: Int, at: Instant) {
+  require sweep.overlaps(area, at), sweep.is_below(level, at)
+
+  claim sweep.dips_into(area, level)
+
+  overlap_has_six_parts(sweep, area, at)
+  within_ends(sweep, level, at)
+  prove at.value(level - sweep.from.z, level - sweep.to.z) > 0
+  prove every corner in area.corners() {
+    if sweep.is_over(corner, at.done, at.whole) {
+      sweep.coverage(corner) is :inside and sweep.downhill().dips_at(corner, level)
+    }
+  } by {
+    covers_whole_length_and_width(sweep, corner, at.done, at.whole)
+    no_dip_is_missed(sweep, corner, level, at)
+  }
+}
+
+proof fn rectangle_dip_is_real(
+  sweep: Sweep,
+  area: Area,
+  wider: Growth,
+  longer: Growth,
+  level: Int,
+) {
+  require (wider, longer) == (sweep.diameter, 0) or (wider, longer) == (0, sweep.diameter)
+
+  claim if sweep.part_below(sweep.center_in(area, wider, longer), level) is not none {
+    sweep.overlaps_below(area, level)
+  }
+
+  below = sweep.part_below(sweep.center_in(area, wider, longer), level) else return
+  at = below.middle()
+  within_ends(sweep, level, at)
+  overlap_has_six_parts(sweep, area, at)
+  prove sweep.overlaps(area, at) and sweep.is_below(level, at)
+}
+
+proof fn corner_dip_is_real(sweep: Sweep, area: Area, corner: Point, level: Int) {
+  require area.corners().has(corner), sweep.coverage(corner) is :inside
+  require sweep.downhill().dips_at(corner, level)
+
+  claim sweep.overlaps_below(area, level)
+
+  dip_is_real(sweep, corner, level)
+  prove every at: Instant {
+    if sweep.covers_fully(corner, at) { sweep.overlaps(area, at) }
+  } by {
+    overlap_has_six_parts(sweep, area, at)
+  }
+}
