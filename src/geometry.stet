@@ -33,6 +33,13 @@ pub fn Area.surrounds(self, point: Point) -> Bool {
   @left < point.x < @right and @front < point.y < @back
 }
 
+// The smallest area that there is. Claims about a surface are about each of these.
+pub spec fn Area.is_speck(self) -> Bool { @right == @left + 1 and @back == @front + 1 }
+
+pub spec fn Area.holds(self, other: Area) -> Bool {
+  @left <= other.left and other.right <= @right and @front <= other.front and other.back <= @back
+}
+
 pub fn Area.corners(self) -> [Point; 4] {
   [
     Point { x: @left, y: @front },
@@ -60,6 +67,12 @@ pub fn Area.overlap(self, other: Area) -> Area? {
 
 // Returns the rectangles that are left when `hole` is cut out of this one.
 pub fn Area.without(self, hole: Area) -> List<Area> {
+  claim every speck: Area {
+    if speck.is_speck() {
+      result.any(part => part.holds(speck)) == (@holds(speck) and not hole.holds(speck))
+    }
+  }
+
   cut = @overlap(hole) else return [self]
   var parts = List<Area>()
   if @front < cut.front { parts.push(Area { ..self, back: cut.front }) }
