@@ -1,6 +1,8 @@
 // The four things that can be wrong with a move.
-import ./finish { Finish }
-import ./geometry { Extent, Point }
+part hazard_rules
+
+import ./finish { Finish, are_tiles_of, finished_z, has_top }
+import ./geometry { Area, Extent, Point, max_length }
 import ./job { Move, Setup }
 import ./resolution
 import ./statement { Motion, Plateau }
@@ -15,22 +17,52 @@ pub data Finding { hazard: Hazard, depth: Int, spot: Point, moment: F64 }
 
 // Runs the moves in order, and returns the findings of each, the most dangerous first.
 pub fn find_all(setup: Setup, moves: [Move], finish: Finish, pitch: Extent) -> List<List<Finding>> {
+  proved require are_tiles_of(finish.tiles, setup.block, setup.finishes)
+
   claim result.size == moves.size
+  claim every index, move in moves {
+    if index > 0 and stays_within_start(move) {
+      result[index].is_empty()
+    } else {
+      has_right_contacts(result[index], setup.path(move), setup)
+    }
+  }
 
   var metal = resolution.uncut_stock(setup.block, pitch), findings = List<List<Finding>>()
   for index, move in moves {
-    path = Sweep { from: move.from, to: move.to, diameter: setup.diameter }
-    if index > 0 and stays_within_start(move) {
-      findings.push([])
-      continue
+    invariant every earlier, made in moves[..index] {
+      if earlier > 0 and stays_within_start(made) {
+        findings[earlier].is_empty()
+      } else {
+        has_right_contacts(findings[earlier], setup.path(made), setup)
+      }
     }
 
-    bite = bite_finding(edit metal, path, move.motion, setup.max_pass)
-    found = [clamp_strike(path, setup.clamps), gouge(path, finish), bite].filter_map(each => each)
-    findings.push(found.sorted_by(finding => Int(finding.hazard)))
+    if index > 0 and stays_within_start(move) {
+      findings.push([])
+    } else {
+      findings.push(find_in_move(edit metal, setup, finish, move))
+    }
   }
 
   findings
+}
+
+fn find_in_move(edit metal: Stock, setup: Setup, finish: Finish, move: Move) -> List<Finding> {
+  proved require are_tiles_of(finish.tiles, setup.block, setup.finishes)
+
+  claim has_right_contacts(result, setup.path(move), setup)
+
+  path = setup.path(move)
+  bite = bite_finding(edit metal, path, move.motion, setup.max_pass)
+  prove every depth: Int {
+    gets_under(path, finish.tiles, max(depth, 1)) == gouges(path, setup, depth)
+  } by {
+    tiles_stand_for_surface(path, setup, finish.tiles, depth)
+  }
+
+  found = [clamp_strike(path, setup.clamps), gouge(path, finish), bite].filter_map(each => each)
+  found.sorted_by(finding => Int(finding.hazard))
 }
 
 // Going straight up reaches nothing that the move before it hadn't, so that one takes the blame.
@@ -49,8 +81,27 @@ fn gouge(path: Sweep, finish: Finish) -> Finding? {
 
 // Finds where the cutter goes farthest under the top of any of `plateaus`.
 fn deepest_under(path: Sweep, plateaus: [Plateau], hazard: Hazard, min_depth: Int) -> Finding? {
+  claim if result is some(worst) {
+    worst.hazard == hazard and worst.depth >= min_depth and gets_under(path, plateaus, worst.depth)
+  }
+
+  claim not gets_under(
+    path,
+    plateaus,
+    if result is some(worst) { worst.depth + 1 } else { min_depth },
+  )
+
   var worst: Finding? = none, depth_to_beat = min_depth - 1
-  for plateau in plateaus {
+  for index, plateau in plateaus {
+    invariant depth_to_beat == (worst?.depth else min_depth - 1)
+    invariant if worst is some(known) {
+      known.hazard == hazard
+        and known.depth >= min_depth
+        and gets_under(path, plateaus, known.depth)
+    }
+
+    invariant not gets_under(path, plateaus[..index], depth_to_beat + 1)
+
     if plateau.top - min(path.from.z, path.to.z) <= depth_to_beat { continue }
     span = path.span_across(plateau.area) else continue
     depth = plateau.top - path.lowest_across(plateau.area, span)

@@ -3,6 +3,7 @@ part job_rules
 
 import ./geometry { Extent, Position }
 import ./statement { Block, Motion, Plateau, Setting, Statement, Target }
+import ./sweep { Sweep }
 
 pub data Setup {
   block: Block,
@@ -15,6 +16,10 @@ pub data Setup {
 
 // `line` is the move's line number in the file.
 pub data Move { line: Size, motion: Motion, from: Position, to: Position }
+
+pub fn Setup.path(self, move: Move) -> Sweep {
+  Sweep { from: move.from, to: move.to, diameter: @diameter }
+}
 
 pub type Job { pub readonly setup: Setup, pub readonly moves: List<Move> } where moves.size > 0
   // Each move starts where the last one ended.

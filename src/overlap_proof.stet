@@ -151,3 +151,117 @@ proof fn corner_dip_is_real(sweep: Sweep, area: Area, corner: Point, level: Int)
     overlap_has_six_parts(sweep, area, at)
   }
 }
+
+// What gets below one level gets below any higher one.
+pub proof fn below_is_below_higher(sweep: Sweep, low: Int, high: Int, at: Instant) {
+  require at.is_valid(), low <= high
+
+  claim if sweep.is_below(low, at) { sweep.is_below(high, at) }
+}
+
+pub proof fn overlaps_below_higher(sweep: Sweep, area: Area, low: Int, high: Int) {
+  about sweep.overlaps_below(area, low), sweep.overlaps_below(area, high)
+
+  claim if low <= high and sweep.overlaps_below(area, low) { sweep.overlaps_below(area, high) }
+
+  prove every at: Instant {
+    if low <= high and sweep.overlaps(area, at) and sweep.is_below(low, at) {
+      sweep.is_below(high, at)
+    }
+  } by {
+    below_is_below_higher(sweep, low, high, at)
+  }
+}
+
+pub proof fn overlaps_within_ends(sweep: Sweep, area: Area, level: Int) {
+  about sweep.overlaps_below(area, level)
+
+  claim if sweep.overlaps_below(area, level) {
+    level > min(sweep.from.z, sweep.to.z) and sweep.overlaps_below(area, max_length + 1)
+  }
+
+  prove every at: Instant {
+    if sweep.overlaps(area, at) and sweep.is_below(level, at) {
+      level > min(sweep.from.z, sweep.to.z) and sweep.is_below(max_length + 1, at)
+    }
+  } by {
+    within_ends(sweep, level, at)
+    within_ends(sweep, max_length + 1, at)
+  }
+}
+
+// Overlapping a part of an area is overlapping the area.
+pub proof fn overlap_grows(sweep: Sweep, part: Area, area: Area, level: Int) {
+  require area.holds(part), sweep.overlaps_below(part, level)
+
+  claim sweep.overlaps_below(area, level)
+
+  prove every at: Instant {
+    if sweep.overlaps(part, at) { sweep.overlaps(area, at) }
+  } by {
+    gap_shrinks(
+      at.value(sweep.from.x, sweep.to.x),
+      part.left,
+      part.right,
+      area.left,
+      area.right,
+      at.whole,
+    )
+    gap_shrinks(
+      at.value(sweep.from.y, sweep.to.y),
+      part.front,
+      part.back,
+      area.front,
+      area.back,
+      at.whole,
+    )
+  }
+}
+
+proof fn gap_shrinks(place: Int, low: Int, high: Int, lower: Int, higher: Int, whole: Int) {
+  require lower <= low, high <= higher, whole > 0
+
+  claim squared(outside_by(place, lower * whole, higher * whole))
+    <= squared(outside_by(place, low * whole, high * whole))
+
+  scale(lower, low, whole)
+  scale(high, higher, whole)
+  squares_keep_order(
+    outside_by(place, lower * whole, higher * whole),
+    outside_by(place, low * whole, high * whole),
+  )
+}
+
+// Overlapping an area is overlapping the speck of it that's nearest to the cutter's center.
+pub proof fn overlap_is_at_a_speck(sweep: Sweep, area: Area, level: Int) {
+  require sweep.overlaps_below(area, level)
+
+  claim any speck: Area {
+    speck.is_speck() and area.holds(speck) and sweep.overlaps_below(speck, level)
+  }
+
+  prove every at: Instant {
+    if sweep.overlaps(area, at) and sweep.is_below(level, at) {
+      any speck: Area {
+        speck.is_speck() and area.holds(speck) and sweep.overlaps_below(speck, level)
+      }
+    }
+  } by {
+    left = nearest_micron(at.value(sweep.from.x, sweep.to.x), area.left, area.right, at.whole)
+    front = nearest_micron(at.value(sweep.from.y, sweep.to.y), area.front, area.back, at.whole)
+    speck = Area { left, front, right: left + 1, back: front + 1 }
+    prove sweep.overlaps(speck, at)
+    prove speck.is_speck() and area.holds(speck) and sweep.overlaps_below(speck, level)
+  }
+}
+
+// Returns the start of the micron from `low` to `high` that's nearest to `place / whole`.
+spec fn nearest_micron(place: Int, low: Int, high: Int, whole: Int) -> Int {
+  require low < high, whole > 0
+
+  claim low <= result < high
+  claim outside_by(place, result * whole, (result + 1) * whole)
+    == outside_by(place, low * whole, high * whole)
+
+  max(min(place.floor_div(whole), high - 1), low)
+}

@@ -52,10 +52,7 @@ pub fn Report.verdict(self) -> Verdict {
 
 pub fn Run.problem_count(self) -> Size { @findings.count(found => not found.is_empty()) }
 
-pub fn Run.sweep(self, index: Size) -> Sweep {
-  move = @job.moves[index]
-  Sweep { from: move.from, to: move.to, diameter: @job.setup.diameter }
-}
+pub fn Run.sweep(self, index: Size) -> Sweep { @job.setup.path(@job.moves[index]) }
 
 // A job with planted mistakes.
 pub const sample: [u8] = embed "../samples/bracket.job"
