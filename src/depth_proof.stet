@@ -256,3 +256,17 @@ proof fn still_over(px: Int, py: Int, dx: Int, dy: Int, done: Int, whole: Int, r
   scale(4 * gap + 1, reach * (whole * whole), squared(parts))
   prove 4 * (dx * dx + dy * dy) - 8 * parts * ahead(px, py, dx, dy, done, whole) < squared(parts)
 }
+
+pub proof fn passes_below_higher(sweep: Sweep, point: Point, low: Int, high: Int) {
+  about sweep.passes_below(point, low), sweep.passes_below(point, high)
+
+  claim if low <= high and sweep.passes_below(point, low) { sweep.passes_below(point, high) }
+
+  prove every at: Instant {
+    if low <= high and sweep.touches(point, at) and sweep.is_below(low, at) {
+      sweep.is_below(high, at)
+    }
+  } by {
+    below_is_below_higher(sweep, low, high, at)
+  }
+}

@@ -1,21 +1,28 @@
 // The metal that's left, as its height at each point of a grid. The check uses a fine grid over the
 // whole block, and each picture uses a grid of its own, with a point for each pixel.
+part stock_rules
+
 import ./geometry { Length, Point }
 import ./sweep { Sweep }
 
 pub type Stock {
-  xs: List<Length>,
-  ys: List<Length>,
-  bottom: Length,
+  pub readonly xs: List<Length>,
+  pub readonly ys: List<Length>,
+  pub readonly bottom: Length,
   pub readonly heights: List<i32>,  // A row for each of `ys`.
 }
+  claim @xs.is_sorted() and @ys.is_sorted() and @heights.size == @xs.size * @ys.size
+  claim @bottom <= 0 and every height in @heights { @bottom <= height <= 0 }
 
 // The most metal that a move took off any one point.
 pub data Bite { depth: Int, spot: Point }
 
 // Returns uncut stock. `xs` and `ys` are where the grid's lines are.
 pub fn Stock.new(take xs: List<Length>, take ys: List<Length>, bottom: Length) -> Stock {
-  require xs.is_sorted(), ys.is_sorted()
+  require xs.is_sorted(), ys.is_sorted(), bottom <= 0
+
+  claim result.xs == xs and result.ys == ys and result.bottom == bottom
+  claim result.is_left_by([])
 
   heights = List.filled(xs.size * ys.size, i32(0))
   Stock { xs, ys, bottom, heights }
@@ -29,14 +36,69 @@ pub fn Stock.cut(edit self, sweep: Sweep) -> Bite? {
   claim @heights.size == (old @heights).size
   claim every i in 0..@heights.size { @heights[i] <= (old @heights)[i] }
 
+  // It takes all that the cutter passes through at each point of the grid, and nothing more.
+  claim @xs == old @xs and @ys == old @ys and @bottom == old @bottom
+  claim every i in 0..@heights.size {
+    is_cut(sweep, @spot(i), @bottom, (old @heights)[i], @heights[i])
+  }
+
+  claim every i in 0..@heights.size { bite_at(old self, self, sweep, i) <= (result?.depth else 0) }
+  claim if result is some(bite) {
+    bite.depth > 0 and any i in 0..@heights.size { bite_at(old self, self, sweep, i) == bite.depth }
+  }
+
   lowest = max(min(sweep.from.z, sweep.to.z), @bottom)
   if lowest >= 0 { return none }
 
   var deepest: Bite? = none
   (first_row, end_row) = lines_within(@ys, sweep.y_range())
   for row in first_row..end_row {
+    invariant @xs == old @xs
+      and @ys == old @ys
+      and @bottom == old @bottom
+      and @heights.size == (old @heights).size
+    invariant every i in 0..@heights.size {
+      if i < row * @xs.size {
+        is_cut(sweep, @spot(i), @bottom, (old @heights)[i], @heights[i])
+      } else {
+        @heights[i] == (old @heights)[i]
+      }
+    }
+
+    invariant every i in 0..@heights.size {
+      bite_at(old self, self, sweep, i) <= (deepest?.depth else 0)
+    }
+
+    invariant if deepest is some(bite) {
+      bite.depth > 0 and any i in 0..min(row * @xs.size, @heights.size) {
+        bite_at(old self, self, sweep, i) == bite.depth
+      }
+    }
+
     (first_column, end_column) = lines_within(@xs, sweep.x_range_at(@ys[row]))
     for column in first_column..end_column {
+      invariant @xs == old @xs
+        and @ys == old @ys
+        and @bottom == old @bottom
+        and @heights.size == (old @heights).size
+      invariant every i in 0..@heights.size {
+        if i < row * @xs.size + column {
+          is_cut(sweep, @spot(i), @bottom, (old @heights)[i], @heights[i])
+        } else {
+          @heights[i] == (old @heights)[i]
+        }
+      }
+
+      invariant every i in 0..@heights.size {
+        bite_at(old self, self, sweep, i) <= (deepest?.depth else 0)
+      }
+
+      invariant if deepest is some(bite) {
+        bite.depth > 0 and any i in 0..min(row * @xs.size + column, @heights.size) {
+          bite_at(old self, self, sweep, i) == bite.depth
+        }
+      }
+
       index = row * @xs.size + column
       height = Int(@heights[index])
       if height <= lowest { continue }
@@ -61,6 +123,13 @@ pub fn Stock.cut(edit self, sweep: Sweep) -> Bite? {
 
 // Returns the index of the first line in this range, and the one after the last.
 fn lines_within(lines: [Length], range: (Int, Int)) -> (Size, Size) {
+  proved require lines.is_sorted()
+
+  claim result.0 <= lines.size and result.1 <= lines.size
+  claim every i, line in lines {
+    (i < result.0) == (line < range.0) and (i < result.1) == (line <= range.1)
+  }
+
   (lines.partition_point(line => line < range.0), lines.partition_point(line => line <= range.1))
 }
 

@@ -1,6 +1,6 @@
 // The space that the cutter passes through in one straight move. Everything here is solved for the
 // whole move at once, so there are no steps along it for an obstacle to fall between.
-part coverage_proof, depth_proof, overlap_proof
+part coverage_proof, depth_proof, overlap_proof, range_proof
 
 import hint
 import ./geometry { Area, Length, Point, Position, max_length }
