@@ -270,3 +270,30 @@ pub proof fn passes_below_higher(sweep: Sweep, point: Point, low: Int, high: Int
     below_is_below_higher(sweep, low, high, at)
   }
 }
+
+pub spec fn Sweep.rises_from(self, before: Sweep) -> Bool {
+  @from == before.to
+    and @diameter == before.diameter
+    and @from.x == @to.x
+    and @from.y == @to.y
+    and @from.z <= @to.z
+}
+
+// Going straight up from the end of a move reaches no point that the move hadn't.
+pub proof fn rising_reaches_no_new_point(before: Sweep, rise: Sweep, point: Point, level: Int) {
+  about rise.rises_from(before), rise.passes_below(point, level)
+
+  claim if rise.rises_from(before) and rise.passes_below(point, level) {
+    before.passes_below(point, level)
+  }
+
+  end = Instant { done: 1, whole: 1 }
+  prove every at: Instant {
+    if rise.rises_from(before) and rise.touches(point, at) and rise.is_below(level, at) {
+      before.touches(point, end) and before.is_below(level, end)
+    }
+  } by {
+    within_ends(rise, level, at)
+    touch_is_covered(rise, point, at)
+  }
+}

@@ -35,6 +35,83 @@ pub spec fn has_right_contacts(found: [Finding], path: Sweep, setup: Setup) -> B
   }
 }
 
+// At some point of the grid, this move takes at least `depth` of the metal that's still there.
+pub spec fn bites(path: Sweep, earlier: [Sweep], block: Block, pitch: Extent, depth: Int) -> Bool {
+  any point: Point {
+    is_on_grid(point, block, pitch) and stock.takes(path, earlier, -block.thickness, point, depth)
+  }
+}
+
+// Each heavy pass and rapid in metal is reported at its true depth, and no other is.
+pub spec fn has_right_bites(
+  found: [Finding],
+  move: Move,
+  earlier: [Sweep],
+  setup: Setup,
+  pitch: Extent,
+) -> Bool {
+  path = setup.path(move)
+  every depth: Int {
+    reports(found, :rapid_in_metal, depth)
+        == (move.motion is :rapid and bites(path, earlier, setup.block, pitch, max(depth, 1)))
+      and reports(found, :heavy_pass, depth)
+        == (move.motion is :cut
+          and bites(path, earlier, setup.block, pitch, max(depth, setup.max_pass + 1)))
+  }
+}
+
+pub spec fn paths(setup: Setup, moves: [Move]) -> [Sweep] { moves.map(move => setup.path(move)) }
+
+// The findings of the move at this index are right.
+pub spec fn are_right(
+  found: [Finding],
+  setup: Setup,
+  moves: [Move],
+  index: Int,
+  pitch: Extent,
+) -> Bool {
+  if not 0 <= index < moves.size { return false }
+  move = moves[index]
+  has_right_bites(found, move, paths(setup, moves)[..index], setup, pitch)
+    and if index > 0 and stays_within_start(move) {
+      found.is_empty()
+    } else {
+      has_right_contacts(found, setup.path(move), setup)
+    }
+}
+
+spec fn is_grid_of(metal: Stock, block: Block, pitch: Extent) -> Bool {
+  metal.bottom == -block.thickness
+    and every point: Point { metal.has_point(point) == is_on_grid(point, block, pitch) }
+}
+
+// Going straight up meets no metal, so the check needn't make that cut.
+proof fn rising_takes_nothing(
+  metal: Stock,
+  setup: Setup,
+  moves: [Move],
+  index: Size,
+  pitch: Extent,
+) {
+  require 0 < index < moves.size,
+    stays_within_start(moves[index]),
+    moves[index].from == moves[index - 1].to
+  require metal.is_left_by(paths(setup, moves)[..index])
+
+  claim metal.is_left_by(paths(setup, moves)[..index + 1])
+  claim are_right([], setup, moves, index, pitch)
+
+  all = paths(setup, moves)
+  prove all[index].rises_from(all[index - 1])
+  prove every point: Point {
+    every depth: Int {
+      if depth > 0 {
+        not stock.takes(all[index], all[..index], -setup.block.thickness, point, depth)
+      }
+    }
+  }
+}
+
 spec fn gets_under(path: Sweep, plateaus: [Plateau], depth: Int) -> Bool {
   any plateau in plateaus { path.overlaps_below(plateau.area, plateau.top - depth + 1) }
 }
@@ -78,5 +155,46 @@ proof fn tiles_stand_for_surface(path: Sweep, setup: Setup, tiles: [Plateau], de
         finished_z(setup.finishes, speck) - max(depth, 1) + 1,
       )
     }
+  }
+}
+
+spec fn lowers(before: Stock, after: Stock, path: Sweep, depth: Int) -> Bool {
+  any i in 0..after.heights.size { stock.bite_at(before, after, path, i) >= depth }
+}
+
+// The findings agree with how the grid's heights changed.
+spec fn shows_cut(found: [Finding], before: Stock, after: Stock, setup: Setup, move: Move) -> Bool {
+  path = setup.path(move)
+  every depth: Int {
+    reports(found, :rapid_in_metal, depth)
+        == (move.motion is :rapid and lowers(before, after, path, max(depth, 1)))
+      and reports(found, :heavy_pass, depth)
+        == (move.motion is :cut and lowers(before, after, path, max(depth, setup.max_pass + 1)))
+  }
+}
+
+proof fn cut_is_judged(
+  before: Stock,
+  after: Stock,
+  found: [Finding],
+  setup: Setup,
+  move: Move,
+  earlier: [Sweep],
+  pitch: Extent,
+) {
+  require is_grid_of(before, setup.block, pitch), before.is_left_by(earlier)
+  require after.is_cut_from(before, setup.path(move)), shows_cut(found, before, after, setup, move)
+
+  claim is_grid_of(after, setup.block, pitch) and after.is_left_by(earlier + [setup.path(move)])
+  claim has_right_bites(found, move, earlier, setup, pitch)
+
+  path = setup.path(move)
+  stock.cuts_add_up(before, after, earlier, path)
+  prove every depth: Int {
+    if depth > 0 {
+      lowers(before, after, path, depth) == bites(path, earlier, setup.block, pitch, depth)
+    }
+  } by {
+    stock.heights_show_bite(before, after, earlier, path, depth)
   }
 }

@@ -2,10 +2,10 @@
 part hazard_rules
 
 import ./finish { Finish, are_tiles_of, finished_z, has_top }
-import ./geometry { Area, Extent, Point, max_length }
+import ./geometry { Area, Extent, Length, Point, max_length }
 import ./job { Move, Setup }
-import ./resolution
-import ./statement { Motion, Plateau }
+import ./resolution { is_on_grid }
+import ./statement { Block, Motion, Plateau }
 import ./stock { Stock }
 import ./sweep { Sweep }
 
@@ -18,30 +18,26 @@ pub data Finding { hazard: Hazard, depth: Int, spot: Point, moment: F64 }
 // Runs the moves in order, and returns the findings of each, the most dangerous first.
 pub fn find_all(setup: Setup, moves: [Move], finish: Finish, pitch: Extent) -> List<List<Finding>> {
   proved require are_tiles_of(finish.tiles, setup.block, setup.finishes)
+  proved require every i in 1..moves.size { moves[i].from == moves[i - 1].to }
 
   claim result.size == moves.size
-  claim every index, move in moves {
-    if index > 0 and stays_within_start(move) {
-      result[index].is_empty()
-    } else {
-      has_right_contacts(result[index], setup.path(move), setup)
-    }
-  }
+  claim every index, found in result { are_right(found, setup, moves, index, pitch) }
 
   var metal = resolution.uncut_stock(setup.block, pitch), findings = List<List<Finding>>()
   for index, move in moves {
-    invariant every earlier, made in moves[..index] {
-      if earlier > 0 and stays_within_start(made) {
-        findings[earlier].is_empty()
-      } else {
-        has_right_contacts(findings[earlier], setup.path(made), setup)
-      }
-    }
+    invariant is_grid_of(metal, setup.block, pitch)
+      and metal.is_left_by(paths(setup, moves)[..index])
+    invariant every earlier, found in findings { are_right(found, setup, moves, earlier, pitch) }
 
     if index > 0 and stays_within_start(move) {
+      proof rising_takes_nothing(metal, setup, moves, index, pitch)
       findings.push([])
     } else {
-      findings.push(find_in_move(edit metal, setup, finish, move))
+      spec before = metal
+      found = find_in_move(edit metal, setup, finish, move)
+      proof cut_is_judged(before, metal, found, setup, move, paths(setup, moves)[..index], pitch)
+      prove paths(setup, moves)[..index] + [setup.path(move)] == paths(setup, moves)[..index + 1]
+      findings.push(found)
     }
   }
 
@@ -52,6 +48,8 @@ fn find_in_move(edit metal: Stock, setup: Setup, finish: Finish, move: Move) -> 
   proved require are_tiles_of(finish.tiles, setup.block, setup.finishes)
 
   claim has_right_contacts(result, setup.path(move), setup)
+  claim metal.is_cut_from(old metal, setup.path(move))
+  claim shows_cut(result, old metal, metal, setup, move)
 
   path = setup.path(move)
   bite = bite_finding(edit metal, path, move.motion, setup.max_pass)

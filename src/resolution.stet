@@ -1,5 +1,5 @@
 // Chooses the grid on which the check keeps track of the metal that's left.
-import ./geometry { Extent, Length }
+import ./geometry { Extent, Length, Point }
 import ./statement { Block }
 import ./stock { Stock }
 
@@ -24,7 +24,32 @@ fn fits(block: Block, pitch: Extent) -> Bool {
   (block.width / pitch + 3) * (block.length / pitch + 3) <= max_points
 }
 
+pub spec fn is_on_grid(point: Point, block: Block, pitch: Extent) -> Bool {
+  is_line(point.x, block.width, pitch) and is_line(point.y, block.length, pitch)
+}
+
+pub spec fn is_line(place: Int, size: Extent, pitch: Extent) -> Bool {
+  place == 0 or place == size or (0 < place < size and (place - 1) % pitch == pitch / 2)
+}
+
+// No stretch of the stock that's as wide as the pitch falls between the grid's lines.
+pub proof fn no_gap_is_wider_than_pitch(size: Extent, pitch: Extent, from: Length) {
+  require 0 <= from <= size
+
+  claim any place in from..from + pitch { is_line(place, size, pitch) }
+
+  if from > 0 {
+    next = from + (pitch / 2 - (from - 1)).floor_mod(pitch)
+    prove is_line(min(next, size), size, pitch)
+  } else {
+    prove is_line(0, size, pitch)
+  }
+}
+
 pub fn uncut_stock(block: Block, pitch: Extent) -> Stock {
+  claim every point: Point { result.has_point(point) == is_on_grid(point, block, pitch) }
+  claim result.bottom == -block.thickness and result.is_left_by([])
+
   Stock.new(grid_lines(block.width, pitch), grid_lines(block.length, pitch), -block.thickness)
 }
 
@@ -32,8 +57,15 @@ pub fn uncut_stock(block: Block, pitch: Extent) -> Stock {
 // others keep off round numbers, where a cutter's rim tends to run, as a point on the rim isn't
 // counted in a bite.
 fn grid_lines(size: Extent, pitch: Extent) -> List<Length> {
+  claim every place: Length { result.has(place) == is_line(place, size, pitch) }
+
   var lines: List<Length> = [0], next = pitch / 2 + 1
   while next < size {
+    invariant next > 0 and (next - 1) % pitch == pitch / 2
+    invariant every place: Length {
+      lines.has(place) == (place < min(next, size) and is_line(place, size, pitch))
+    }
+
     lines.push(next)
     next += pitch
   }

@@ -37,11 +37,7 @@ pub fn Stock.cut(edit self, sweep: Sweep) -> Bite? {
   claim every i in 0..@heights.size { @heights[i] <= (old @heights)[i] }
 
   // It takes all that the cutter passes through at each point of the grid, and nothing more.
-  claim @xs == old @xs and @ys == old @ys and @bottom == old @bottom
-  claim every i in 0..@heights.size {
-    is_cut(sweep, @spot(i), @bottom, (old @heights)[i], @heights[i])
-  }
-
+  claim @is_cut_from(old self, sweep)
   claim every i in 0..@heights.size { bite_at(old self, self, sweep, i) <= (result?.depth else 0) }
   claim if result is some(bite) {
     bite.depth > 0 and any i in 0..@heights.size { bite_at(old self, self, sweep, i) == bite.depth }

@@ -21,9 +21,117 @@ pub spec fn bite_at(before: Stock, after: Stock, sweep: Sweep, index: Int) -> In
   if is_counted { before.heights[index] - after.heights[index] } else { 0 }
 }
 
+// Each height is the lowest that any of these cuts got there, rounded down to a micron.
 pub spec fn Stock.is_left_by(self, cuts: [Sweep]) -> Bool {
-  every i, height in @heights {
-    (height == 0 or any cut in cuts { cut.passes_below(@spot(i), height + 1) })
-      and (height == @bottom or not any cut in cuts { cut.passes_below(@spot(i), height) })
+  every i, height in @heights { is_left(cuts, @bottom, @spot(i), height) }
+}
+
+pub spec fn is_left(cuts: [Sweep], bottom: Int, point: Point, height: Int) -> Bool {
+  (height == 0 or any cut in cuts { cut.passes_below(point, height + 1) })
+    and (height == bottom or not any cut in cuts { cut.passes_below(point, height) })
+}
+
+pub spec fn Stock.has_point(self, point: Point) -> Bool { @xs.has(point.x) and @ys.has(point.y) }
+
+// After `cuts`, the metal at this point still stands as high as `top`.
+pub spec fn has_metal(cuts: [Sweep], bottom: Int, point: Point, top: Int) -> Bool {
+  bottom < top <= 0 and not any cut in cuts { cut.passes_below(point, top) }
+}
+
+// The sweep takes at least this depth of the metal that `cuts` left at a point.
+pub spec fn takes(sweep: Sweep, cuts: [Sweep], bottom: Int, point: Point, depth: Int) -> Bool {
+  sweep.coverage(point) is :inside and any top: Length {
+    has_metal(cuts, bottom, point, top)
+      and top - depth >= bottom
+      and sweep.passes_below(point, top - depth + 1)
   }
+}
+
+pub spec fn Stock.is_cut_from(self, before: Stock, sweep: Sweep) -> Bool {
+  @xs == before.xs
+    and @ys == before.ys
+    and @bottom == before.bottom
+    and every i in 0..@heights.size {
+      is_cut(sweep, @spot(i), @bottom, before.heights[i], @heights[i])
+    }
+}
+
+pub proof fn cuts_add_up(before: Stock, after: Stock, cuts: [Sweep], sweep: Sweep) {
+  require before.is_left_by(cuts), after.is_cut_from(before, sweep)
+
+  claim after.is_left_by(cuts + [sweep])
+}
+
+// The heights before and after a cut show how much it took of the metal that was left.
+pub proof fn heights_show_bite(
+  before: Stock,
+  after: Stock,
+  cuts: [Sweep],
+  sweep: Sweep,
+  depth: Int,
+) {
+  require before.is_left_by(cuts), after.is_cut_from(before, sweep), depth > 0
+
+  claim (any i in 0..after.heights.size { bite_at(before, after, sweep, i) >= depth })
+    == any point: Point {
+      before.has_point(point) and takes(sweep, cuts, before.bottom, point, depth)
+    }
+
+  prove every i in 0..after.heights.size {
+    before.has_point(before.spot(i))
+      and (bite_at(before, after, sweep, i) >= depth)
+        == takes(sweep, cuts, before.bottom, before.spot(i), depth)
+  } by {
+    height_shows_bite(
+      cuts,
+      sweep,
+      before.bottom,
+      before.spot(i),
+      before.heights[i],
+      after.heights[i],
+      depth,
+    )
+  }
+
+  prove every point: Point {
+    if before.has_point(point) {
+      any i in 0..before.heights.size { before.spot(i) == point }
+    }
+  } by {
+    point_has_index(before, point)
+  }
+}
+
+proof fn height_shows_bite(
+  cuts: [Sweep],
+  sweep: Sweep,
+  bottom: Length,
+  point: Point,
+  before: Length,
+  after: Length,
+  depth: Int,
+) {
+  require is_left(cuts, bottom, point, before),
+    is_cut(sweep, point, bottom, before, after),
+    depth > 0,
+    before <= 0
+
+  claim takes(sweep, cuts, bottom, point, depth)
+    == (sweep.coverage(point) is :inside and before - after >= depth)
+
+  prove if before > bottom { has_metal(cuts, bottom, point, before) }
+  prove every top: Length {
+    if has_metal(cuts, bottom, point, top) { top <= before }
+  }
+}
+
+proof fn point_has_index(grid: Stock, point: Point) {
+  require grid.has_point(point)
+
+  claim any i in 0..grid.heights.size { grid.spot(i) == point }
+
+  (some(column), some(row)) = (grid.xs.find(point.x), grid.ys.find(point.y)) else return
+  index_splits(row, column, grid.xs.size)
+  prove row * grid.xs.size + column < grid.heights.size
+    and grid.spot(row * grid.xs.size + column) == point
 }
