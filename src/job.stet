@@ -18,6 +18,9 @@ pub data Setup {
 pub data Move { line: Size, motion: Motion, from: Position, to: Position }
 
 pub fn Setup.path(self, move: Move) -> Sweep {
+  // The claims about hazards use this too, so it needs one of its own.
+  claim result.from == move.from and result.to == move.to and result.diameter == @diameter
+
   Sweep { from: move.from, to: move.to, diameter: @diameter }
 }
 

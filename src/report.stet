@@ -1,10 +1,14 @@
 // The result of checking a job file. It's worked out once, when the file is opened, and only this
 // module can make or change one, so nothing on the screen can affect a verdict.
+part report_proof
+
 import ./finish { Finish }
-import ./geometry { Extent }
-import ./hazards { Finding }
-import ./job { Halt, Job, Reading }
+import ./geometry { Area, Extent }
+import ./hazards { Finding, Hazard }
+import ./job { Halt, Job, Reading, Setup }
 import ./resolution
+import ./statement { Plateau }
+import ./stretch { Instant }
 import ./sweep { Sweep }
 
 // The moves that were checked, and what was found in each.
@@ -15,6 +19,9 @@ pub type Run {
   pub readonly findings: List<List<Finding>>,
 }
   claim @findings.size == @job.moves.size
+  claim every index, found in @findings {
+    hazards.are_right(found, @job.setup, @job.moves, index, @pitch)
+  }
 
 pub type Report { pub readonly run: Run?, pub readonly halt: Halt? }
 

@@ -1,12 +1,19 @@
 // What one line of a job file says. README.md describes the format.
-import ./geometry { Area, Extent, Length, Position, read_mm }
+import ./geometry { Area, Extent, Length, Point, Position, read_mm }
 
 pub type Motion = rapid | cut
 
 // The stock's size along X, Y and Z.
 pub data Block { width: Extent, length: Extent, thickness: Extent }
 
-pub fn Block.area(self) -> Area { Area { left: 0, front: 0, right: @width, back: @length } }
+pub fn Block.area(self) -> Area {
+  // The claims about gouges use this too, so it needs one of its own.
+  claim every point: Point {
+    result.touches(point) == (0 <= point.x <= @width and 0 <= point.y <= @length)
+  }
+
+  Area { left: 0, front: 0, right: @width, back: @length }
+}
 
 // A rectangle with a flat top, such as a clamp or a part of the finished surface.
 pub data Plateau { area: Area, top: Length }

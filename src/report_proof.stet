@@ -1,0 +1,128 @@
+// What a report's findings mean for the machinist, whatever the job.
+part of report
+
+// At this moment the cutter touches a clamp, if only with its rim or its end.
+spec fn touches_clamp(path: Sweep, clamp: Plateau, at: Instant) -> Bool {
+  at.is_valid()
+    and 4 * path.gap_squared_to(clamp.area, at)
+      <= path.diameter * path.diameter * (at.whole * at.whole)
+    and at.value(path.from.z, path.to.z) <= clamp.top * at.whole
+}
+
+// At this moment the cutter is in metal that the finished part needs.
+spec fn cuts_into_part(path: Sweep, setup: Setup, speck: Area, at: Instant) -> Bool {
+  speck.is_speck()
+    and setup.block.area().holds(speck)
+    and path.overlaps(speck, at)
+    and path.is_below(finish.finished_z(setup.finishes, speck), at)
+}
+
+// This move has the warning, or else it goes straight up from where a move that has it ended.
+spec fn Run.warns_of(self, hazard: Hazard, index: Int) -> Bool {
+  if not 0 <= index < @findings.size { return false }
+  (any finding in @findings[index] { finding.hazard == hazard })
+    or (index > 0 and @sweep(index).rises_from(@sweep(index - 1)) and @warns_of(hazard, index - 1))
+}
+
+pub proof fn no_clamp_strike_is_missed(run: Run, index: Size, clamp: Plateau, at: Instant) {
+  require index < run.job.moves.size, run.job.setup.clamps.has(clamp)
+  require touches_clamp(run.sweep(index), clamp, at)
+
+  claim run.warns_of(:clamp_strike, index) and run.problem_count() > 0
+
+  path = run.sweep(index)
+  if index > 0 and path.rises_from(run.sweep(index - 1)) {
+    rise_is_nearest_at_start(run.sweep(index - 1), path, clamp.area, clamp.top, at)
+    no_clamp_strike_is_missed(run, index - 1, clamp, Instant { done: 1, whole: 1 })
+  } else {
+    wider = Sweep { ..path, diameter: path.diameter + 1 }
+    prove wider.overlaps(clamp.area, at) and wider.is_below(clamp.top + 1, at)
+    prove hazards.strikes(path, run.job.setup, 0)
+    prove hazards.reports(run.findings[index], :clamp_strike, 0)
+  }
+}
+
+pub proof fn no_gouge_is_missed(run: Run, index: Size, speck: Area, at: Instant) {
+  require index < run.job.moves.size, cuts_into_part(run.sweep(index), run.job.setup, speck, at)
+
+  claim run.warns_of(:gouge, index) and run.problem_count() > 0
+
+  path = run.sweep(index)
+  if index > 0 and path.rises_from(run.sweep(index - 1)) {
+    rise_is_nearest_at_start(
+      run.sweep(index - 1),
+      path,
+      speck,
+      finish.finished_z(run.job.setup.finishes, speck),
+      at,
+    )
+    no_gouge_is_missed(run, index - 1, speck, Instant { done: 1, whole: 1 })
+  } else {
+    prove hazards.gouges(path, run.job.setup, 1)
+    prove hazards.reports(run.findings[index], :gouge, 1)
+  }
+}
+
+// A move that goes straight up stays as near to an area as the last move ended, and gets no lower.
+proof fn rise_is_nearest_at_start(before: Sweep, rise: Sweep, area: Area, level: Int, at: Instant) {
+  require rise.rises_from(before), at.is_valid()
+
+  claim {
+    gap = before.gap_squared_to(area, Instant { done: 1, whole: 1 })
+    reach = rise.diameter * rise.diameter
+    (now, reach_now) = (4 * rise.gap_squared_to(area, at), reach * (at.whole * at.whole))
+    (now < reach_now) == (4 * gap < reach) and (now <= reach_now) == (4 * gap <= reach)
+  }
+
+  claim if rise.is_below(level, at) { before.to.z < level }
+  claim if at.value(rise.from.z, rise.to.z) <= level * at.whole { before.to.z <= level }
+
+  gap = before.gap_squared_to(area, Instant { done: 1, whole: 1 })
+  outside_scales(rise.from.x, area.left, area.right, at.whole)
+  outside_scales(rise.from.y, area.front, area.back, at.whole)
+  prove rise.gap_squared_to(area, at) == gap * (at.whole * at.whole)
+}
+
+proof fn outside_scales(place: Int, low: Int, high: Int, whole: Int) {
+  require whole > 0
+
+  claim sweep.outside_by(place * whole, low * whole, high * whole)
+    == sweep.outside_by(place, low, high) * whole
+}
+
+pub proof fn move_within_limits_has_no_warning(run: Run, index: Size) {
+  require index < run.job.moves.size
+  require not hazards.gouges(run.sweep(index), run.job.setup, 1)
+  require not hazards.strikes(run.sweep(index), run.job.setup, 0)
+  require not run.takes_too_much(index)
+
+  claim run.findings[index].is_empty()
+
+  if run.findings[index].first() is some(finding) {
+    prove hazards.reports(run.findings[index], finding.hazard, min(finding.depth, 0))
+  }
+}
+
+pub proof fn no_heavy_pass_or_rapid_is_missed(run: Run, index: Size) {
+  require index < run.job.moves.size, run.takes_too_much(index)
+
+  claim hazards.reports(
+    run.findings[index],
+    if run.job.moves[index].motion is :cut { :heavy_pass } else { :rapid_in_metal },
+    0,
+  )
+}
+
+// At a point of the grid, a cut takes more than the limit or a rapid takes anything at all.
+spec fn Run.takes_too_much(self, index: Int) -> Bool {
+  move = @job.moves.get(index) else return false
+  setup = @job.setup
+  allowed = if move.motion is :cut { setup.max_pass } else { 0 }
+  hazards.bites(
+    setup.path(move),
+    hazards.paths(setup, @job.moves)[..index],
+    setup.block,
+    @pitch,
+    allowed + 1,
+  )
+}
