@@ -39,6 +39,8 @@ pub proof fn back_undoes_forward(at: Playhead, run: Run) {
 
 // The part of the current move that has been made.
 pub fn Playhead.sweep_so_far(self, run: Run) -> Sweep {
+  claim if @progress == complete { result == run.sweep(@move) }
+
   whole = run.sweep(@move)
   Sweep { ..whole, to: whole.position_at(F64(@progress) / F64(complete)) }
 }

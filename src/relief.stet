@@ -1,18 +1,54 @@
 // The stock at one place in the job, on a picture's own grid. It's cut afresh from the moves, so it
 // doesn't depend on how the user got there, and it stays sharp at any zoom.
 import ./geometry { Length }
+import ./hazards
 import ./playhead { Playhead }
 import ./report { Run }
 import ./stock { Stock }
+import ./sweep { Sweep }
 
 // `before` is the stock as the current move found it.
 pub data Relief { before: Stock, now: Stock }
 
 pub fn Relief.new(run: Run, at: Playhead, xs: [Length], ys: [Length]) -> Relief {
+  require at.move < run.job.moves.size
+
+  // It's what the moves up to this place leave, and no later move has touched it.
+  claim result.now.xs == xs
+    and result.now.ys == ys
+    and result.now.bottom == -run.job.setup.block.thickness
+  claim result.before.is_left_by(first_cuts(run, at.move))
+  claim if at == playhead.beginning {
+    result.now.is_left_by([])
+  } else {
+    result.now.is_left_by(first_cuts(run, at.move) + [at.sweep_so_far(run)])
+  }
+
+  claim if at.progress == playhead.complete { result.now.is_left_by(first_cuts(run, at.move + 1)) }
+
   var before = Stock.new(xs, ys, -run.job.setup.block.thickness)
-  for move in 0..at.move { _ = before.cut(run.sweep(move)) }
+  for move in 0..at.move {
+    invariant before.xs == xs
+      and before.ys == ys
+      and before.bottom == -run.job.setup.block.thickness
+    invariant before.is_left_by(first_cuts(run, move))
+
+    spec earlier = before
+    _ = before.cut(run.sweep(move))
+    proof stock.cuts_add_up(earlier, before, first_cuts(run, move), run.sweep(move))
+    prove first_cuts(run, move) + [run.sweep(move)] == first_cuts(run, move + 1)
+  }
 
   var now = before
-  if at != playhead.beginning { _ = now.cut(at.sweep_so_far(run)) }
+  if at != playhead.beginning {
+    _ = now.cut(at.sweep_so_far(run))
+    proof stock.cuts_add_up(before, now, first_cuts(run, at.move), at.sweep_so_far(run))
+    prove first_cuts(run, at.move) + [run.sweep(at.move)] == first_cuts(run, at.move + 1)
+  }
+
   Relief { before, now }
+}
+
+spec fn first_cuts(run: Run, count: Int) -> [Sweep] {
+  hazards.paths(run.job.setup, run.job.moves).first_items(max(count, 0))
 }

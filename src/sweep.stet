@@ -291,5 +291,7 @@ pub fn Sweep.position_at(self, moment: F64) -> Position {
 }
 
 fn between(from: Length, to: Length, moment: F64) -> Length {
+  claim if moment == 1.0 { result == to }
+
   from + ((F64(to - from) * moment).round().to_int() else panic("a moment is from 0 to 1"))
 }
