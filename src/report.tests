@@ -1,3 +1,5 @@
+import ./plans { Plan }
+
 const clean_job = "stock 40 30 10\ncutter 6\nmax-pass 2\nstart X0 Y0 Z5\nrapid X10\nend"
 
 test "the sample's findings are its planted mistakes" {
@@ -38,4 +40,16 @@ test "a cutter that's too small for any grid halts the check" {
   report = Report.check(clean_job.replace("cutter 6", "cutter 0.01"))
   expect report.verdict() == :halted
   expect report.halt?.reason == "the cutter is too small to simulate on stock of this size"
+}
+
+// The claims hold of any report that has a run, so this makes sure that a valid job gets one.
+test "any valid job is checked to its end, and the verdict counts its moves that have a warning" (
+  seed: u64,
+) {
+  plan = Plan.new(seed)
+  report = Report.check(plan.text())
+  run = report.run else panic("the test's job has moves")
+  count = run.findings.count(found => found.size > 0)
+  expect run.findings.size == plan.legs.size and run.pitch == 100
+  expect report.verdict() == if count == 0 { :clean } else { :problems(count) }
 }

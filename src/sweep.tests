@@ -99,3 +99,20 @@ test "a ramp that reaches an area by the least amount is seen, however long it i
   // It's a ten millionth of a micron down when it leaves.
   expect path.lowest_across(area, span) == -1
 }
+
+// The claims about heights say nothing of a call that overflows or never ends.
+test "a height is found for a move of any size" (path: Sweep, area: Area) {
+  if path.span_across(area) is some(span) {
+    expect is_between_ends(path, path.lowest_across(area, span))
+  }
+
+  for point in area.corners()[..] + [path.from.point(), path.to.point()] {
+    if path.coverage(point) is not :outside {
+      expect is_between_ends(path, path.lowest_over(point))
+    }
+  }
+}
+
+fn is_between_ends(path: Sweep, z: Int) -> Bool {
+  min(path.from.z, path.to.z) <= z <= max(path.from.z, path.to.z)
+}
