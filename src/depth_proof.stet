@@ -34,7 +34,6 @@ proof fn lower_end_is_lowest(sweep: Sweep, point: Point) {
 
   lowest = sweep.downhill().to.z
   dips_at_is_exact(sweep, point, lowest)
-  dips_at_is_exact(sweep, point, lowest + 1)
   if sweep.from.z != sweep.to.z {
     end = sweep.on_downhill(Instant { done: 1, whole: 1 })
     prove sweep.touches(point, end) and sweep.is_below(lowest + 1, end)
@@ -69,7 +68,6 @@ proof fn dip_is_real(sweep: Sweep, point: Point, level: Int) {
   dip_instant_is_right(path, point, level)
   at = sweep.on_downhill(when)
   downhill_is_alike(sweep, point, level, at)
-  prove sweep.covers_fully(point, at) and sweep.is_below(level, at)
 }
 
 // A moment at which a move that doesn't rise is over the point and below the level.
@@ -87,14 +85,9 @@ proof fn dip_instant_is_right(path: Sweep, point: Point, level: Int) {
 
   nearest_instant_covers(path, point)
   nearest = nearest_instant(path, point)
-  within_ends(path, level, nearest)
   if not path.is_below(level, nearest) {
     (done, whole) = (path.from.z - level, path.from.z - path.to.z)
-    (dx, dy) = (path.to.x - path.from.x, path.to.y - path.from.y)
-    (px, py) = (point.x - path.from.x, point.y - path.from.y)
-    prove ahead(px, py, dx, dy, done, whole) <= 0 and (dx != 0 or dy != 0)
     just_after_is_over(path, point, done, whole)
-    just_after_is_below(path, point, level)
   }
 }
 
@@ -116,13 +109,6 @@ proof fn just_after_is_over(path: Sweep, point: Point, done: Int, whole: Int) {
   (dx, dy) = (path.to.x - path.from.x, path.to.y - path.from.y)
   (px, py) = (point.x - path.from.x, point.y - path.from.y)
   still_over(px, py, dx, dy, done, whole, path.diameter * path.diameter)
-  scale(done + 1, whole, fine_enough(px, py, dx, dy, done, whole))
-}
-
-proof fn just_after_is_below(path: Sweep, point: Point, level: Int) {
-  require path.to.z < path.from.z
-
-  claim path.is_below(level, just_after(path, point, path.from.z - level, path.from.z - path.to.z))
 }
 
 spec fn nearest_instant(sweep: Sweep, point: Point) -> Instant {
@@ -165,8 +151,6 @@ proof fn foot_is_reached(px: Int, py: Int, dx: Int, dy: Int, reach: Int) {
   (along, length_squared) = (px * dx + py * dy, dx * dx + dy * dy)
   across_squared = squared(px * dy - py * dx)
   prove gap_squared(px, py, dx, dy, along, length_squared) == across_squared * length_squared
-  scale(4 * across_squared, reach * length_squared, length_squared)
-  scale(reach * length_squared, 4 * across_squared, length_squared)
 }
 
 // The same moment, in the move's `downhill` version.
@@ -224,9 +208,6 @@ proof fn leaving(
     == gap * squared(later_whole)
       - 2 * (wait * later_whole) * ahead(px, py, dx, dy, done, whole)
       + squared(wait) * (dx * dx + dy * dy)
-  scale(0, wait, later_whole)
-  scale(ahead(px, py, dx, dy, done, whole), 0, wait * later_whole)
-  scale(0, wait, wait)
   scale(0, squared(wait), dx * dx + dy * dy)
   prove later_gap * squared(whole) > gap * squared(later_whole)
   scale(4 * later_gap, reach * squared(later_whole), squared(whole))
@@ -261,14 +242,6 @@ pub proof fn passes_below_higher(sweep: Sweep, point: Point, low: Int, high: Int
   about sweep.passes_below(point, low), sweep.passes_below(point, high)
 
   claim if low <= high and sweep.passes_below(point, low) { sweep.passes_below(point, high) }
-
-  prove every at: Instant {
-    if low <= high and sweep.touches(point, at) and sweep.is_below(low, at) {
-      sweep.is_below(high, at)
-    }
-  } by {
-    below_is_below_higher(sweep, low, high, at)
-  }
 }
 
 pub spec fn Sweep.rises_from(self, before: Sweep) -> Bool {
@@ -293,7 +266,6 @@ pub proof fn rising_reaches_no_new_point(before: Sweep, rise: Sweep, point: Poin
       before.touches(point, end) and before.is_below(level, end)
     }
   } by {
-    within_ends(rise, level, at)
     touch_is_covered(rise, point, at)
   }
 }

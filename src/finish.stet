@@ -32,9 +32,7 @@ pub fn Finish.new(block: Block, finishes: [Plateau]) -> Finish {
   claim are_tiles_of(result.tiles, block, finishes)
 
   var tiles: List<Plateau> = [Plateau { area: block.area(), top: 0 }]
-  for index, finish in finishes {
-    invariant are_tiles_of(tiles, block, finishes[..index])
-
+  for finish in finishes {
     area = finish.area.overlap(block.area()) else continue
     tiles = laid_over(tiles, Plateau { area, top: finish.top })
   }

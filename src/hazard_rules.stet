@@ -103,13 +103,6 @@ proof fn rising_takes_nothing(
 
   all = paths(setup, moves)
   prove all[index].rises_from(all[index - 1])
-  prove every point: Point {
-    every depth: Int {
-      if depth > 0 {
-        not stock.takes(all[index], all[..index], -setup.block.thickness, point, depth)
-      }
-    }
-  }
 }
 
 spec fn gets_under(path: Sweep, plateaus: [Plateau], depth: Int) -> Bool {
@@ -189,7 +182,6 @@ proof fn cut_is_judged(
   claim has_right_bites(found, move, earlier, setup, pitch)
 
   path = setup.path(move)
-  stock.cuts_add_up(before, after, earlier, path)
   prove every depth: Int {
     if depth > 0 {
       lowers(before, after, path, depth) == bites(path, earlier, setup.block, pitch, depth)

@@ -25,9 +25,9 @@ pub fn find_all(setup: Setup, moves: [Move], finish: Finish, pitch: Extent) -> L
 
   var metal = resolution.uncut_stock(setup.block, pitch), findings = List<List<Finding>>()
   for index, move in moves {
+    // The grid holds just the metal that the moves so far have left.
     invariant is_grid_of(metal, setup.block, pitch)
       and metal.is_left_by(paths(setup, moves)[..index])
-    invariant every earlier, found in findings { are_right(found, setup, moves, earlier, pitch) }
 
     if index > 0 and stays_within_start(move) {
       proof rising_takes_nothing(metal, setup, moves, index, pitch)
@@ -36,7 +36,6 @@ pub fn find_all(setup: Setup, moves: [Move], finish: Finish, pitch: Extent) -> L
       spec before = metal
       found = find_in_move(edit metal, setup, finish, move)
       proof cut_is_judged(before, metal, found, setup, move, paths(setup, moves)[..index], pitch)
-      prove paths(setup, moves)[..index] + [setup.path(move)] == paths(setup, moves)[..index + 1]
       findings.push(found)
     }
   }
@@ -90,15 +89,8 @@ fn deepest_under(path: Sweep, plateaus: [Plateau], hazard: Hazard, min_depth: In
   )
 
   var worst: Finding? = none, depth_to_beat = min_depth - 1
-  for index, plateau in plateaus {
+  for plateau in plateaus {
     invariant depth_to_beat == (worst?.depth else min_depth - 1)
-    invariant if worst is some(known) {
-      known.hazard == hazard
-        and known.depth >= min_depth
-        and gets_under(path, plateaus, known.depth)
-    }
-
-    invariant not gets_under(path, plateaus[..index], depth_to_beat + 1)
 
     if plateau.top - min(path.from.z, path.to.z) <= depth_to_beat { continue }
     span = path.span_across(plateau.area) else continue

@@ -26,27 +26,10 @@ proof fn overlap_has_six_parts(sweep: Sweep, area: Area, at: Instant) {
   (left, right) = (area.left * at.whole, area.right * at.whole)
   (front, back) = (area.front * at.whole, area.back * at.whole)
   reach = sweep.diameter * at.whole
-  scale(area.left, area.right, at.whole)
   scale(area.front, area.back, at.whole)
   grown_box(x, y, left, right, front, back, reach)
   prove sweep.overlaps(area, at)
     == is_near(outside_by(x, left, right), outside_by(y, front, back), reach)
-  prove every corner in area.corners() {
-    sweep.is_over(corner, at.done, at.whole)
-      == is_near(corner.x * at.whole - x, corner.y * at.whole - y, reach)
-  } by {
-    over_is_near(sweep, corner, at)
-  }
-}
-
-proof fn over_is_near(sweep: Sweep, point: Point, at: Instant) {
-  require at.is_valid()
-
-  claim sweep.is_over(point, at.done, at.whole) == is_near(
-    point.x * at.whole - at.value(sweep.from.x, sweep.to.x),
-    point.y * at.whole - at.value(sweep.from.y, sweep.to.y),
-    sweep.diameter * at.whole,
-  )
 }
 
 spec fn is_near(x: Int, y: Int, diameter: Int) -> Bool {
@@ -89,6 +72,8 @@ proof fn dips_into_is_exact(sweep: Sweep, area: Area, level: Int) {
 
   prove if sweep.dips_into(area, level) { sweep.overlaps_below(area, level) } by {
     rectangle_dip_is_real(sweep, area, sweep.diameter, 0, level)
+
+    // The tall rectangle is like the wide one.
     rectangle_dip_is_real(sweep, area, 0, sweep.diameter, level)
     prove every corner in area.corners() {
       if sweep.coverage(corner) is :inside and sweep.downhill().dips_at(corner, level) {
@@ -106,7 +91,6 @@ proof fn no_overlap_is_missed(sweep: Sweep, area: Area, level: Int, at: Instant)
   claim sweep.dips_into(area, level)
 
   overlap_has_six_parts(sweep, area, at)
-  within_ends(sweep, level, at)
   prove at.value(level - sweep.from.z, level - sweep.to.z) > 0
   prove every corner in area.corners() {
     if sweep.is_over(corner, at.done, at.whole) {
@@ -135,7 +119,6 @@ proof fn rectangle_dip_is_real(
   at = below.middle()
   within_ends(sweep, level, at)
   overlap_has_six_parts(sweep, area, at)
-  prove sweep.overlaps(area, at) and sweep.is_below(level, at)
 }
 
 proof fn corner_dip_is_real(sweep: Sweep, area: Area, corner: Point, level: Int) {
@@ -153,24 +136,10 @@ proof fn corner_dip_is_real(sweep: Sweep, area: Area, corner: Point, level: Int)
 }
 
 // What gets below one level gets below any higher one.
-pub proof fn below_is_below_higher(sweep: Sweep, low: Int, high: Int, at: Instant) {
-  require at.is_valid(), low <= high
-
-  claim if sweep.is_below(low, at) { sweep.is_below(high, at) }
-}
-
 pub proof fn overlaps_below_higher(sweep: Sweep, area: Area, low: Int, high: Int) {
   about sweep.overlaps_below(area, low), sweep.overlaps_below(area, high)
 
   claim if low <= high and sweep.overlaps_below(area, low) { sweep.overlaps_below(area, high) }
-
-  prove every at: Instant {
-    if low <= high and sweep.overlaps(area, at) and sweep.is_below(low, at) {
-      sweep.is_below(high, at)
-    }
-  } by {
-    below_is_below_higher(sweep, low, high, at)
-  }
 }
 
 pub proof fn overlaps_within_ends(sweep: Sweep, area: Area, level: Int) {
@@ -178,15 +147,6 @@ pub proof fn overlaps_within_ends(sweep: Sweep, area: Area, level: Int) {
 
   claim if sweep.overlaps_below(area, level) {
     level > min(sweep.from.z, sweep.to.z) and sweep.overlaps_below(area, max_length + 1)
-  }
-
-  prove every at: Instant {
-    if sweep.overlaps(area, at) and sweep.is_below(level, at) {
-      level > min(sweep.from.z, sweep.to.z) and sweep.is_below(max_length + 1, at)
-    }
-  } by {
-    within_ends(sweep, level, at)
-    within_ends(sweep, max_length + 1, at)
   }
 }
 
@@ -224,8 +184,6 @@ proof fn gap_shrinks(place: Int, low: Int, high: Int, lower: Int, higher: Int, w
   claim squared(outside_by(place, lower * whole, higher * whole))
     <= squared(outside_by(place, low * whole, high * whole))
 
-  scale(lower, low, whole)
-  scale(high, higher, whole)
   squares_keep_order(
     outside_by(place, lower * whole, higher * whole),
     outside_by(place, low * whole, high * whole),
@@ -251,7 +209,6 @@ pub proof fn overlap_is_at_a_speck(sweep: Sweep, area: Area, level: Int) {
     front = nearest_micron(at.value(sweep.from.y, sweep.to.y), area.front, area.back, at.whole)
     speck = Area { left, front, right: left + 1, back: front + 1 }
     prove sweep.overlaps(speck, at)
-    prove speck.is_speck() and area.holds(speck) and sweep.overlaps_below(speck, level)
   }
 }
 

@@ -84,11 +84,6 @@ pub fn problem_stops(run: Run, has_halted: Bool) -> List<Playhead> {
   var stops = List<Playhead>()
   for move, found in run.findings {
     invariant every stop in stops { stop.move < move and stop.is_at_problem(run, has_halted) }
-    invariant every earlier in 0..move {
-      run.findings[earlier].is_empty() or any stop in stops { stop.move == earlier }
-    }
-
-    invariant is_rising(stops)
 
     if found.first() is some(worst) { stops.push(at_finding(move, worst)) }
   }

@@ -11,7 +11,6 @@ pub proof fn passes_within_ranges(sweep: Sweep, point: Point, level: Int) {
       sweep.could_pass_below(point, level)
     }
   } by {
-    within_ends(sweep, level, at)
     touch_is_covered(sweep, point, at)
     touch_is_in_range(sweep, point, at)
   }
@@ -38,10 +37,7 @@ proof fn touch_is_in_range(sweep: Sweep, point: Point, at: Instant) {
   between_ends(sweep.from.x, sweep.to.x, at, point.x - reach, point.x + reach)
   between_ends(sweep.from.y, sweep.to.y, at, point.y - reach, point.y + reach)
   if sweep.from.y != sweep.to.y {
-    (a, b) = (sweep.path_x_at(point.y - reach), sweep.path_x_at(point.y + reach))
     between_crossings(sweep, at, point.y - reach, point.y + reach)
-    scale(point.x + reach, min(a, b) - 1, at.whole)
-    scale(max(a, b) + 1, point.x - reach, at.whole)
   }
 }
 
@@ -58,7 +54,6 @@ proof fn touch_is_within_reach(sweep: Sweep, point: Point, at: Instant) {
   gap_x = point.x * at.whole - at.value(sweep.from.x, sweep.to.x)
   gap_y = point.y * at.whole - at.value(sweep.from.y, sweep.to.y)
   prove 4 * (squared(gap_x) + squared(gap_y)) <= squared(sweep.diameter * at.whole)
-  scale(sweep.diameter, 2 * sweep.reach(), at.whole)
   squares_keep_order(sweep.diameter * at.whole, 2 * gap_x)
   squares_keep_order(sweep.diameter * at.whole, 2 * gap_y)
 }
@@ -86,8 +81,6 @@ proof fn between_crossings(sweep: Sweep, at: Instant, low: Int, high: Int) {
   (a, b) = (sweep.path_x_at(low), sweep.path_x_at(high))
   side_of_crossing(low - sweep.from.y, dx, dy, a - sweep.from.x, at)
   side_of_crossing(high - sweep.from.y, dx, dy, b - sweep.from.x, at)
-  scale(a, b, at.whole)
-  scale(b, a, at.whole)
 }
 
 // The line to (dx, dy) crosses `y` at about `x`. Being on one side of `y` is being on one side of
@@ -101,15 +94,6 @@ proof fn side_of_crossing(y: Int, dx: Int, dy: Int, x: Int, at: Instant) {
     (if (if is_rising { past } else { short }) { at.done * dx >= (x - 1) * at.whole })
       and (if (if is_rising { short } else { past }) { at.done * dx <= (x + 1) * at.whole })
   }
-
-  prove (x - 1) * dy.abs() <= y * dx * dy.sign() <= (x + 1) * dy.abs()
-
-  scale((x - 1) * dy.abs(), y * dx * dy.sign(), at.whole)
-  scale(y * dx * dy.sign(), (x + 1) * dy.abs(), at.whole)
-  scale(y * at.whole, at.done * dy, dx.abs())
-  scale(at.done * dy, y * at.whole, dx.abs())
-  scale(at.done * dx, (x - 1) * at.whole, dy.abs())
-  scale((x + 1) * at.whole, at.done * dx, dy.abs())
 }
 
 proof fn touch_is_covered(sweep: Sweep, point: Point, at: Instant) {
@@ -136,9 +120,6 @@ proof fn start_is_touched(px: Int, py: Int, dx: Int, dy: Int, done: Int, whole: 
   require 4 * gap_squared(px, py, dx, dy, done, whole) <= reach * (whole * whole)
 
   claim 4 * (px * px + py * py) <= reach
-
-  scale(0, whole, whole)
-  start_is_nearest(px, py, dx, dy, done, whole, reach + 1)
 }
 
 proof fn line_is_touched(px: Int, py: Int, dx: Int, dy: Int, done: Int, whole: Int, reach: Int) {

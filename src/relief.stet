@@ -28,11 +28,6 @@ pub fn Relief.new(run: Run, at: Playhead, xs: [Length], ys: [Length]) -> Relief 
 
   var before = Stock.new(xs, ys, -run.job.setup.block.thickness)
   for move in 0..at.move {
-    invariant before.xs == xs
-      and before.ys == ys
-      and before.bottom == -run.job.setup.block.thickness
-    invariant before.is_left_by(first_cuts(run, move))
-
     spec earlier = before
     _ = before.cut(run.sweep(move))
     proof stock.cuts_add_up(earlier, before, first_cuts(run, move), run.sweep(move))
@@ -40,11 +35,7 @@ pub fn Relief.new(run: Run, at: Playhead, xs: [Length], ys: [Length]) -> Relief 
   }
 
   var now = before
-  if at != playhead.beginning {
-    _ = now.cut(at.sweep_so_far(run))
-    proof stock.cuts_add_up(before, now, first_cuts(run, at.move), at.sweep_so_far(run))
-    prove first_cuts(run, at.move) + [run.sweep(at.move)] == first_cuts(run, at.move + 1)
-  }
+  if at != playhead.beginning { _ = now.cut(at.sweep_so_far(run)) }
 
   Relief { before, now }
 }

@@ -38,7 +38,6 @@ pub proof fn no_clamp_strike_is_missed(run: Run, index: Size, clamp: Plateau, at
     wider = Sweep { ..path, diameter: path.diameter + 1 }
     prove wider.overlaps(clamp.area, at) and wider.is_below(clamp.top + 1, at)
     prove hazards.strikes(path, run.job.setup, 0)
-    prove hazards.reports(run.findings[index], :clamp_strike, 0)
   }
 }
 
@@ -58,7 +57,6 @@ pub proof fn no_gouge_is_missed(run: Run, index: Size, speck: Area, at: Instant)
     )
     no_gouge_is_missed(run, index - 1, speck, Instant { done: 1, whole: 1 })
   } else {
-    prove hazards.gouges(path, run.job.setup, 1)
     prove hazards.reports(run.findings[index], :gouge, 1)
   }
 }

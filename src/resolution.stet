@@ -41,8 +41,6 @@ pub proof fn no_gap_is_wider_than_pitch(size: Extent, pitch: Extent, from: Lengt
   if from > 0 {
     next = from + (pitch / 2 - (from - 1)).floor_mod(pitch)
     prove is_line(min(next, size), size, pitch)
-  } else {
-    prove is_line(0, size, pitch)
   }
 }
 
@@ -62,9 +60,6 @@ fn grid_lines(size: Extent, pitch: Extent) -> List<Length> {
   var lines: List<Length> = [0], next = pitch / 2 + 1
   while next < size {
     invariant next > 0 and (next - 1) % pitch == pitch / 2
-    invariant every place: Length {
-      lines.has(place) == (place < min(next, size) and is_line(place, size, pitch))
-    }
 
     lines.push(next)
     next += pitch

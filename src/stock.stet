@@ -49,20 +49,12 @@ pub fn Stock.cut(edit self, sweep: Sweep) -> Bite? {
   var deepest: Bite? = none
   (first_row, end_row) = lines_within(@ys, sweep.y_range())
   for row in first_row..end_row {
-    invariant @xs == old @xs
-      and @ys == old @ys
-      and @bottom == old @bottom
-      and @heights.size == (old @heights).size
     invariant every i in 0..@heights.size {
       if i < row * @xs.size {
         is_cut(sweep, @spot(i), @bottom, (old @heights)[i], @heights[i])
       } else {
         @heights[i] == (old @heights)[i]
       }
-    }
-
-    invariant every i in 0..@heights.size {
-      bite_at(old self, self, sweep, i) <= (deepest?.depth else 0)
     }
 
     invariant if deepest is some(bite) {
@@ -73,10 +65,6 @@ pub fn Stock.cut(edit self, sweep: Sweep) -> Bite? {
 
     (first_column, end_column) = lines_within(@xs, sweep.x_range_at(@ys[row]))
     for column in first_column..end_column {
-      invariant @xs == old @xs
-        and @ys == old @ys
-        and @bottom == old @bottom
-        and @heights.size == (old @heights).size
       invariant every i in 0..@heights.size {
         if i < row * @xs.size + column {
           is_cut(sweep, @spot(i), @bottom, (old @heights)[i], @heights[i])

@@ -81,16 +81,6 @@ pub proof fn heights_show_bite(
     before.has_point(before.spot(i))
       and (bite_at(before, after, sweep, i) >= depth)
         == takes(sweep, cuts, before.bottom, before.spot(i), depth)
-  } by {
-    height_shows_bite(
-      cuts,
-      sweep,
-      before.bottom,
-      before.spot(i),
-      before.heights[i],
-      after.heights[i],
-      depth,
-    )
   }
 
   prove every point: Point {
@@ -102,29 +92,6 @@ pub proof fn heights_show_bite(
   }
 }
 
-proof fn height_shows_bite(
-  cuts: [Sweep],
-  sweep: Sweep,
-  bottom: Length,
-  point: Point,
-  before: Length,
-  after: Length,
-  depth: Int,
-) {
-  require is_left(cuts, bottom, point, before),
-    is_cut(sweep, point, bottom, before, after),
-    depth > 0,
-    before <= 0
-
-  claim takes(sweep, cuts, bottom, point, depth)
-    == (sweep.coverage(point) is :inside and before - after >= depth)
-
-  prove if before > bottom { has_metal(cuts, bottom, point, before) }
-  prove every top: Length {
-    if has_metal(cuts, bottom, point, top) { top <= before }
-  }
-}
-
 proof fn point_has_index(grid: Stock, point: Point) {
   require grid.has_point(point)
 
@@ -132,6 +99,4 @@ proof fn point_has_index(grid: Stock, point: Point) {
 
   (some(column), some(row)) = (grid.xs.find(point.x), grid.ys.find(point.y)) else return
   index_splits(row, column, grid.xs.size)
-  prove row * grid.xs.size + column < grid.heights.size
-    and grid.spot(row * grid.xs.size + column) == point
 }

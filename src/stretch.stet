@@ -56,8 +56,6 @@ pub spec fn Stretch.middle(self) -> Instant {
 pub fn Stretch.while_positive(self, start: Margin, end: Margin) -> Stretch? {
   claim every at: Instant {
     if @has(at) and at.value(start, end) > 0 { result is some(kept) and kept.has(at) }
-  } by {
-    keeps_all(self, start, end, at)
   }
 
   claim every at: Instant {
@@ -89,19 +87,6 @@ pub fn Stretch.ends(self) -> (F64, F64) {
   (F64(@first.done) / F64(@first.whole), F64(@last.done) / F64(@last.whole))
 }
 
-proof fn keeps_all(stretch: Stretch, start: Margin, end: Margin, at: Instant) {
-  claim if stretch.has(at) and at.value(start, end) > 0 {
-    stretch.narrowed(start, end) is some(kept) and kept.has(at)
-  }
-
-  (first, last) = (stretch.first, stretch.last)
-  if start > 0 and end <= 0 {
-    in_order(first.done, first.whole, at.done, at.whole, start, start - end)
-  } else if start <= 0 and end > 0 {
-    in_order(-start, end - start, at.done, at.whole, last.done, last.whole)
-  }
-}
-
 proof fn keeps_no_more(stretch: Stretch, start: Margin, end: Margin, at: Instant) {
   claim if stretch.narrowed(start, end) is some(kept) and kept.surrounds(at) {
     stretch.surrounds(at) and at.value(start, end) > 0
@@ -109,10 +94,8 @@ proof fn keeps_no_more(stretch: Stretch, start: Margin, end: Margin, at: Instant
 
   (first, last) = (stretch.first, stretch.last)
   if start > 0 and end <= 0 {
-    in_order(at.done, at.whole, start, start - end, last.done, last.whole)
     in_order(at.done, at.whole, last.done, last.whole, start, start - end)
   } else if start <= 0 and end > 0 {
-    in_order(first.done, first.whole, -start, end - start, at.done, at.whole)
     in_order(-start, end - start, first.done, first.whole, at.done, at.whole)
   }
 }

@@ -91,7 +91,7 @@ pub fn Sweep.lowest_over(self, point: Point) -> Int {
 
   z = corrected(path.leaving_z(point), level => path.dips_at(point, level))
   proof dips_at_is_exact(self, point, z)
-  proof dips_at_is_exact(self, point, z + 1)
+  proof dips_at_is_exact(self, point, z + 1)  // The claim is about both levels.
   z
 }
 
@@ -114,11 +114,7 @@ fn corrected(guess: Int, gets_below: fn(Int) -> Bool) -> Int {
   hint.cold_path()
   var z = guess
   while gets_below(z) { z -= 1 }
-  while not gets_below(z + 1) {
-    invariant not gets_below(z)
-
-    z += 1
-  }
+  while not gets_below(z + 1) { z += 1 }
 
   z
 }
@@ -187,7 +183,7 @@ pub fn Sweep.lowest_across(self, area: Area, span: Span) -> Int {
 
   z = corrected(@lowest_z(span), level => @dips_into(area, level))
   proof dips_into_is_exact(self, area, z)
-  proof dips_into_is_exact(self, area, z + 1)
+  proof dips_into_is_exact(self, area, z + 1)  // The claim is about both levels.
   z
 }
 
