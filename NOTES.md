@@ -19,7 +19,8 @@
 
 ## Other rules
 - Exactly reaching a finished floor, a wall or the pass limit is fine. Exactly touching a clamp is a
-  strike, and a clamp reaches all the way down from its top.
+  strike, and a clamp reaches all the way down from its top. Passing less than 0.0005 mm from its
+  side, or less than 0.001 mm over its top, counts as touching.
 - Going under the finished surface is a gouge even where an earlier move has already taken the metal.
 - A move straight up gets no warning unless it's the first move, since the move before it has the blame.
 - A rapid through metal removes that metal, and isn't also called a heavy pass. A rapid is taken to

@@ -56,21 +56,43 @@ seconds.
 
 ## What's proved, and what's tested
 
-Proved:
-- A job's verdict is clean only if every line was understood, no move was dropped, `end` was reached
-  and no move has a warning. Splitting the file into lines, and what a line is taken to mean, are
-  only tested.
-- Seen from above, a point counts as inside a move's path just when it's under the cutter at some
-  moment of that move. How low the cutter is there, its overlap with a clamp or a finished area, and
-  which grid points are tried are only tested.
-- No stepping, playing, zooming or panning changes a job's warnings or its verdict, and zooming and
-  panning don't move the tool.
-- From the start or the end of a move, a step forward and a step back return to the same place in
-  the job. That the stock is then drawn the same is only tested.
-- A cut never puts metal back.
+The proofs are about calls that return. That no job makes the program panic or hang is only tested.
+
+Proved, for every job:
+- **Reading.** A job has just the setup and the moves that its lines give, in their order. Each move
+  goes where its line says, from where the last one ended, and every clamp and finish line is kept.
+  If a line halts the check, the job is what the lines before that one say. Splitting the file into
+  lines, what one line is taken to mean, and that a valid file isn't refused are only tested.
+- **The verdict** is clean only if every line was understood, `end` was reached and no move has a
+  warning.
+- **Gouges and clamp strikes.** If at any moment of a move any part of the cutter is under the
+  finished surface or touches a clamp, that move has the warning, with its true depth rounded up to
+  0.001 mm. A move straight up leaves the warning to the move that took the cutter there.
+- **Heavy passes and rapids.** At each point of the grid, the metal is what the earlier moves left,
+  rounded down to 0.001 mm. A cut that takes more than the limit from one of those points has the
+  warning, and so does a rapid that takes anything, with the most that it took. A point that only the
+  cutter's rim reaches is cut but not counted. The grid's lines are no farther apart than its stated
+  spacing, and nothing is proved about the metal between them.
+- **No false warnings.** A move that does none of those things has no warning, except that coming
+  within 0.001 mm of a clamp can count as touching it.
+- **Jumping.** If the job has a move and isn't clean, `n` and `p` land on a move that has a warning,
+  or on the place of the halt. Repeating either one goes round all of those.
+- **Stepping back.** From the start or the end of a move, a step forward and a step back return to the
+  same place. The heights that the pictures are drawn from depend on the place and not on the way to
+  it, and at the end of a move they're just what the moves so far leave.
+- **Looking.** No stepping, playing, zooming or panning changes a job's warnings or its verdict, and
+  zooming and panning don't move the tool.
 
 Only tested:
-- That the warnings are the right ones. Gouges, clamp strikes and the cutting of the grid are compared
-  on generated jobs with slow models that stamp the cutter along each move. Each kind of warning is
-  also tried right at its limit and just past it.
-- The screen, the keys, reloading, and large jobs in the built program.
+- Where along its move a warning is placed, the X and Y that it names, and where the tool is partway
+  through a move.
+- Which key gives which command, and all that's drawn. On generated jobs, `n` and `p` have to put each
+  warning on the screen, and stepping back has to redraw every cell as it was.
+- The choice of the grid's spacing, reloading, and large jobs in the built program.
+
+The claims could share a mistake with the code, so all four warnings are also compared to 0.001 mm
+with a slow model that works another way, on generated jobs that have rapids, ramps and near misses.
+Each is also tried right at its limit and just past it.
+
+src/hazard_rules.stet, src/stock_rules.stet and src/job_rules.stet define the claims' terms, and
+src/report_proof.stet has the claims that nothing is missed.

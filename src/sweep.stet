@@ -11,7 +11,7 @@ pub data Sweep { from: Position, to: Position, diameter: Diameter }
 // Clamps are checked with a cutter that's a micron wider than the real one.
 pub type Diameter = Int where 0 < it <= max_length + 1
 
-// A part of a move, in fractions of it from 0 to 1.
+// A part of a move, in fractions of it from 0 to 1. It places a warning, and never decides one.
 pub data Span { first: F64, last: F64 }
 
 // `rim` is for a point that the cutter's edge reaches but never crosses.
@@ -243,9 +243,8 @@ pub fn Sweep.lowest_moment(self, span: Span) -> F64 {
   (span.first + span.last) / 2.0
 }
 
-// Returns the lowest Z in this span. It's rounded down, so that it's under a surface just when the
-// cutter really is.
-pub fn Sweep.lowest_z(self, span: Span) -> Length {
+// Returns the lowest Z in this span, rounded down. It's worked out in floats, so it's only a guess.
+fn Sweep.lowest_z(self, span: Span) -> Length {
   rise = (F64(@to.z - @from.z) * @lowest_moment(span) + rounding_slack).floor()
   @from.z + (rise.to_int() else panic("a span's ends are numbers"))
 }
