@@ -2,7 +2,6 @@
 // whole move at once, so there are no steps along it for an obstacle to fall between.
 part coverage_proof, depth_proof, overlap_proof, range_proof
 
-import hint
 import ./geometry { Area, Length, Point, Position, max_length }
 import ./stretch { Instant, Stretch }
 
@@ -109,9 +108,9 @@ fn Sweep.leaving_z(self, point: Point) -> Int {
 fn corrected(guess: Int, gets_below: fn(Int) -> Bool) -> Int {
   claim gets_below(result + 1) and not gets_below(result)
 
+  // The guess is nearly always right, and this is quicker than starting the loops.
   if gets_below(guess + 1) and not gets_below(guess) { return guess }
 
-  hint.cold_path()
   var z = guess
   while gets_below(z) { z -= 1 }
   while not gets_below(z + 1) { z += 1 }
