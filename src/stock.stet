@@ -46,6 +46,7 @@ pub fn Stock.cut(edit self, sweep: Sweep) -> Bite? {
   lowest = max(min(sweep.from.z, sweep.to.z), @bottom)
   if lowest >= 0 { return none }
 
+  ramp = sweep.ramp()
   var deepest: Bite? = none
   (first_row, end_row) = lines_within(@ys, sweep.y_range())
   for row in first_row..end_row {
@@ -91,7 +92,7 @@ pub fn Stock.cut(edit self, sweep: Sweep) -> Bite? {
       coverage = sweep.coverage(spot)
       if coverage is :outside { continue }
 
-      floor = max(sweep.lowest_over(spot), @bottom)
+      floor = max(ramp.lowest_over(spot), @bottom)
       if floor >= height { continue }
 
       // A point on the rim is cut but not counted. If it stayed, two passes that just meet would

@@ -74,34 +74,56 @@ fn compare(distance: i128, reach: i128) -> Coverage {
   if distance < reach { :inside } else if distance == reach { :rim } else { :outside }
 }
 
-// Returns the lowest Z that the cutter reaches over a point, rounded down.
-pub fn Sweep.lowest_over(self, point: Point) -> Int {
-  proved require @coverage(point) is not :outside
+// A sweep, with what's needed to find its heights worked out once for all the points under it.
+pub type Ramp {
+  pub readonly sweep: Sweep,
+  path: Sweep,
+  dx: F64,
+  dy: F64,
+  widest_squared: F64,
+  slope: F64,
+}
+  claim @path == @sweep.downhill()
 
-  claim @passes_below(point, result + 1) and not @passes_below(point, result)
+pub fn Sweep.ramp(self) -> Ramp {
+  path = @downhill()
+  (dx, dy) = (F64(path.to.x - path.from.x), F64(path.to.y - path.from.y))
+  length_squared = dx * dx + dy * dy
+  Ramp {
+    sweep: self,
+    path,
+    dx,
+    dy,
+    widest_squared: F64(@diameter * @diameter) / 4.0 * length_squared,
+    slope: F64(path.from.z - path.to.z) / length_squared,
+  }
+}
+
+// Returns the lowest Z that the cutter reaches over a point, rounded down.
+pub fn Ramp.lowest_over(self, point: Point) -> Int {
+  proved require @sweep.coverage(point) is not :outside
+
+  claim @sweep.passes_below(point, result + 1) and not @sweep.passes_below(point, result)
 
   // On a short move, most points are under its lower end.
-  path = @downhill()
-  (px, py) = (point.x - path.to.x, point.y - path.to.y)
-  if path.from.z == path.to.z or 4 * (px * px + py * py) <= @diameter * @diameter {
-    proof lower_end_is_lowest(self, point)
-    return path.to.z
+  (px, py) = (point.x - @path.to.x, point.y - @path.to.y)
+  if @path.from.z == @path.to.z or 4 * (px * px + py * py) <= @path.diameter * @path.diameter {
+    proof lower_end_is_lowest(@sweep, point)
+    return @path.to.z
   }
 
-  z = corrected(path.leaving_z(point), level => path.dips_at(point, level))
-  proof dips_at_is_exact(self, point, z)
-  proof dips_at_is_exact(self, point, z + 1)  // The claim is about both levels.
+  z = corrected(@path.to.z + @rise_at(point), level => @path.dips_at(point, level))
+  proof dips_at_is_exact(@sweep, point, z)
+  proof dips_at_is_exact(@sweep, point, z + 1)  // The claim is about both levels.
   z
 }
 
-// Returns roughly how low a falling cutter is as it leaves a point.
-fn Sweep.leaving_z(self, point: Point) -> Int {
-  (dx, dy) = (@to.x - @from.x, @to.y - @from.y)
-  (px, py) = (@to.x - point.x, @to.y - point.y)
-  (length_squared, across) = (F64(dx * dx + dy * dy), F64(px * dy - py * dx))
-  half_chord = (F64(@diameter * @diameter) / 4.0 * length_squared - across * across).abs().sqrt()
-  rest = F64(@from.z - @to.z) / length_squared * (F64(px * dx + py * dy) - half_chord)
-  @to.z + rest.to_int_clamped(0, 2 * max_length)
+// Returns roughly how far above the move's lower end the cutter is, at its lowest over a point.
+fn Ramp.rise_at(self, point: Point) -> Int {
+  (px, py) = (F64(@path.to.x - point.x), F64(@path.to.y - point.y))
+  across = px * @dy - py * @dx
+  half_chord = (@widest_squared - across * across).abs().sqrt()
+  (@slope * (px * @dx + py * @dy - half_chord)).to_int_clamped(0, 2 * max_length)
 }
 
 // Floats find a height quickly, and an exact test then mends any error in their rounding.

@@ -23,11 +23,11 @@ test "on a ramp, the cutter's trailing edge is the last and lowest part over a p
 
 test "the lowest Z over a point is the same whichever way the ramp is run" {
   path = each(ramp, Sweep { ..ramp, from: ramp.to, to: ramp.from })
-  expect path.lowest_over(Point { x: 50 * mm, y: 0 }) == -5500
-  expect path.lowest_over(Point { x: 50 * mm + 1, y: 0 }) == -5501
-  expect path.lowest_over(Point { x: 50 * mm, y: 5 * mm }) == -5000
-  expect path.lowest_over(Point { x: -5 * mm, y: 0 }) == 0
-  expect path.lowest_over(Point { x: 104 * mm, y: 0 }) == -10_000
+  expect path.ramp().lowest_over(Point { x: 50 * mm, y: 0 }) == -5500
+  expect path.ramp().lowest_over(Point { x: 50 * mm + 1, y: 0 }) == -5501
+  expect path.ramp().lowest_over(Point { x: 50 * mm, y: 5 * mm }) == -5000
+  expect path.ramp().lowest_over(Point { x: -5 * mm, y: 0 }) == 0
+  expect path.ramp().lowest_over(Point { x: 104 * mm, y: 0 }) == -10_000
 }
 
 test "a guess that's off in either direction is corrected" {
@@ -108,7 +108,7 @@ test "a height is found for a move of any size" (path: Sweep, area: Area) {
 
   for point in area.corners()[..] + [path.from.point(), path.to.point()] {
     if path.coverage(point) is not :outside {
-      expect is_between_ends(path, path.lowest_over(point))
+      expect is_between_ends(path, path.ramp().lowest_over(point))
     }
   }
 }
