@@ -75,11 +75,11 @@ Proved, for every job:
   spacing, and nothing is proved about the metal between them.
 - **No false warnings.** A move that does none of those things has no warning, except that coming
   within 0.001 mm of a clamp can count as touching it.
-- **Jumping.** If the job has a move and isn't clean, `n` and `p` land on a move that has a warning,
-  or on the place of the halt. Repeating either one goes round all of those.
-- **Stepping back.** From the start or the end of a move, a step forward and a step back return to the
-  same place. The heights that the pictures are drawn from depend on the place and not on the way to
-  it, and at the end of a move they're just what the moves so far leave.
+- **Jumping.** If moves were checked and the job isn't clean, `n` and `p` land on a move that has a
+  warning, or on the place of the halt. Repeating either one goes round all of those.
+- **Stepping back.** From the job's start, or the end of any move but the last, a step forward and a
+  step back return to the same place. The heights that the pictures are drawn from depend on the place
+  and not on the way to it, and at the end of a move they're just what the moves so far leave.
 - **Looking.** No stepping, playing, zooming or panning changes a job's warnings or its verdict, and
   zooming and panning don't move the tool.
 

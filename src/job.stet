@@ -61,6 +61,9 @@ fn read_lines(lines: [[u8]]) -> Reading {
   claim if result.halt?.line is some(source) { 1 <= source.number <= lines.size }
   claim every line in lines[..result.lines_taken(lines.size)] { is_understood(line) }
   claim if result.job is some(job) { is_job_of(job, lines[..result.lines_taken(lines.size)]) }
+  claim if result.job is none {
+    lines[..result.lines_taken(lines.size)].count(line => is_move(line)) == 0
+  }
 
   var reader = Reader {}
   for index, line in lines {
