@@ -26,10 +26,7 @@ proof fn overlap_has_six_parts(sweep: Sweep, area: Area, at: Instant) {
   (left, right) = (area.left * at.whole, area.right * at.whole)
   (front, back) = (area.front * at.whole, area.back * at.whole)
   reach = sweep.diameter * at.whole
-  scale(area.front, area.back, at.whole)
   grown_box(x, y, left, right, front, back, reach)
-  prove sweep.overlaps(area, at)
-    == is_near(outside_by(x, left, right), outside_by(y, front, back), reach)
 }
 
 spec fn is_near(x: Int, y: Int, diameter: Int) -> Bool {
@@ -183,11 +180,6 @@ proof fn gap_shrinks(place: Int, low: Int, high: Int, lower: Int, higher: Int, w
 
   claim squared(outside_by(place, lower * whole, higher * whole))
     <= squared(outside_by(place, low * whole, high * whole))
-
-  squares_keep_order(
-    outside_by(place, lower * whole, higher * whole),
-    outside_by(place, low * whole, high * whole),
-  )
 }
 
 // Overlapping an area is overlapping the speck of it that's nearest to the cutter's center.

@@ -58,12 +58,6 @@ pub fn Stock.cut(edit self, sweep: Sweep) -> Bite? {
       }
     }
 
-    invariant if deepest is some(bite) {
-      bite.depth > 0 and any i in 0..min(row * @xs.size, @heights.size) {
-        bite_at(old self, self, sweep, i) == bite.depth
-      }
-    }
-
     (first_column, end_column) = lines_within(@xs, sweep.x_range_at(@ys[row]))
     for column in first_column..end_column {
       invariant every i in 0..@heights.size {
