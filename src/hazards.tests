@@ -78,6 +78,12 @@ test "a rapid that grazes the outside of the stock is caught" {
   expect findings("{open_floor};start X-5 Y-3 Z-1;rapid X45") == ""
 }
 
+test "widening a slot by one spacing is caught, though the rim runs along a grid line" {
+  (motion, hazard) = each(("cut", "heavy_pass"), ("rapid", "rapid_in_metal"))
+  slot = "{open_floor};start X-5 Y15.051 Z-2;cut X45;cut Z-4;cut X-5"
+  expect findings("{slot};cut Y{each("15.151", "14.951")};{motion} X45") == "5 {hazard} 4000"
+}
+
 test "touching a clamp counts, though both ends of the move are clear" {
   expect findings("start X0 Y25 Z5;rapid X40") == "1 clamp_strike 3000"
   expect findings("start X0 Y24.999 Z5;rapid X40") == ""
