@@ -151,18 +151,17 @@ proof fn tiles_stand_for_surface(path: Sweep, setup: Setup, tiles: [Plateau], de
   }
 }
 
-spec fn lowers(before: Stock, after: Stock, path: Sweep, depth: Int) -> Bool {
-  any i in 0..after.heights.size { stock.bite_at(before, after, path, i) >= depth }
+spec fn lowers(before: Stock, after: Stock, depth: Int) -> Bool {
+  any i in 0..after.heights.size { stock.bite_at(before, after, i) >= depth }
 }
 
 // The findings agree with how the grid's heights changed.
 spec fn shows_cut(found: [Finding], before: Stock, after: Stock, setup: Setup, move: Move) -> Bool {
-  path = setup.path(move)
   every depth: Int {
     reports(found, :rapid_in_metal, depth)
-        == (move.motion is :rapid and lowers(before, after, path, max(depth, 1)))
+        == (move.motion is :rapid and lowers(before, after, max(depth, 1)))
       and reports(found, :heavy_pass, depth)
-        == (move.motion is :cut and lowers(before, after, path, max(depth, setup.max_pass + 1)))
+        == (move.motion is :cut and lowers(before, after, max(depth, setup.max_pass + 1)))
   }
 }
 
@@ -184,7 +183,7 @@ proof fn cut_is_judged(
   path = setup.path(move)
   prove every depth: Int {
     if depth > 0 {
-      lowers(before, after, path, depth) == bites(path, earlier, setup.block, pitch, depth)
+      lowers(before, after, depth) == bites(path, earlier, setup.block, pitch, depth)
     }
   } by {
     stock.heights_show_bite(before, after, earlier, path, depth)

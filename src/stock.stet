@@ -38,9 +38,11 @@ pub fn Stock.cut(edit self, sweep: Sweep) -> Bite? {
 
   // It takes all that the cutter passes through at each point of the grid, and nothing more.
   claim @is_cut_from(old self, sweep)
-  claim every i in 0..@heights.size { bite_at(old self, self, sweep, i) <= (result?.depth else 0) }
+
+  // No metal goes without being counted.
+  claim every i in 0..@heights.size { bite_at(old self, self, i) <= (result?.depth else 0) }
   claim if result is some(bite) {
-    bite.depth > 0 and any i in 0..@heights.size { bite_at(old self, self, sweep, i) == bite.depth }
+    bite.depth > 0 and any i in 0..@heights.size { bite_at(old self, self, i) == bite.depth }
   }
 
   lowest = max(min(sweep.from.z, sweep.to.z), @bottom)
@@ -69,12 +71,12 @@ pub fn Stock.cut(edit self, sweep: Sweep) -> Bite? {
       }
 
       invariant every i in 0..@heights.size {
-        bite_at(old self, self, sweep, i) <= (deepest?.depth else 0)
+        bite_at(old self, self, i) <= (deepest?.depth else 0)
       }
 
       invariant if deepest is some(bite) {
         bite.depth > 0 and any i in 0..min(row * @xs.size + column, @heights.size) {
-          bite_at(old self, self, sweep, i) == bite.depth
+          bite_at(old self, self, i) == bite.depth
         }
       }
 

@@ -14,11 +14,10 @@ pub spec fn is_cut(sweep: Sweep, point: Point, bottom: Int, before: Int, after: 
     and (after == bottom or not sweep.passes_below(point, after))
 }
 
-// What a cut took off one point. A point on the cutter's rim isn't counted.
-pub spec fn bite_at(before: Stock, after: Stock, sweep: Sweep, index: Int) -> Int {
-  is_counted = 0 <= index < min(before.heights.size, after.heights.size)
-    and sweep.coverage(before.spot(index)) is :inside
-  if is_counted { before.heights[index] - after.heights[index] } else { 0 }
+// What a cut took off one point.
+pub spec fn bite_at(before: Stock, after: Stock, index: Int) -> Int {
+  if not 0 <= index < min(before.heights.size, after.heights.size) { return 0 }
+  before.heights[index] - after.heights[index]
 }
 
 // Each height is the lowest that any of these cuts got there, rounded down to a micron.
@@ -40,7 +39,7 @@ pub spec fn has_metal(cuts: [Sweep], bottom: Int, point: Point, top: Int) -> Boo
 
 // The sweep takes at least this depth of the metal that `cuts` left at a point.
 pub spec fn takes(sweep: Sweep, cuts: [Sweep], bottom: Int, point: Point, depth: Int) -> Bool {
-  sweep.coverage(point) is :inside and any top: Length {
+  any top: Length {
     has_metal(cuts, bottom, point, top)
       and top - depth >= bottom
       and sweep.passes_below(point, top - depth + 1)
@@ -72,14 +71,14 @@ pub proof fn heights_show_bite(
 ) {
   require before.is_left_by(cuts), after.is_cut_from(before, sweep), depth > 0
 
-  claim (any i in 0..after.heights.size { bite_at(before, after, sweep, i) >= depth })
+  claim (any i in 0..after.heights.size { bite_at(before, after, i) >= depth })
     == any point: Point {
       before.has_point(point) and takes(sweep, cuts, before.bottom, point, depth)
     }
 
   prove every i in 0..after.heights.size {
     before.has_point(before.spot(i))
-      and (bite_at(before, after, sweep, i) >= depth)
+      and (bite_at(before, after, i) >= depth)
         == takes(sweep, cuts, before.bottom, before.spot(i), depth)
   }
 
