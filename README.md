@@ -70,8 +70,9 @@ Proved, for every job:
   0.001 mm. A move straight up leaves the warning to the move that took the cutter there.
 - **Heavy passes and rapids.** At each point of the grid, the metal is what the earlier moves left,
   rounded down to 0.001 mm. A cut that takes more than the limit from one of those points has the
-  warning, and so does a rapid that takes anything, with the most that it took. A point that only the
-  cutter's rim reaches is cut but not counted. The grid's lines are no farther apart than its stated
+  warning, and so does a rapid that takes anything, with the most that it took. No metal goes from a
+  point without being counted, but which side a point exactly on the cutter's rim falls to is only
+  tested. The grid's lines are no farther apart than its stated
   spacing, and nothing is proved about the metal between them.
 - **No false warnings.** A move that does none of those things has no warning, except that coming
   within 0.001 mm of a clamp can count as touching it.

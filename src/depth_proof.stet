@@ -254,10 +254,10 @@ pub spec fn Sweep.rises_from(self, before: Sweep) -> Bool {
 
 // Going straight up from the end of a move reaches no point that the move hadn't.
 pub proof fn rising_reaches_no_new_point(before: Sweep, rise: Sweep, point: Point, level: Int) {
-  about rise.rises_from(before), rise.passes_below(point, level)
+  about rise.rises_from(before), rise.cuts_below(point, level)
 
-  claim if rise.rises_from(before) and rise.passes_below(point, level) {
-    before.passes_below(point, level)
+  claim if rise.rises_from(before) and rise.cuts_below(point, level) {
+    before.cuts_below(point, level)
   }
 
   end = Instant { done: 1, whole: 1 }
@@ -268,4 +268,45 @@ pub proof fn rising_reaches_no_new_point(before: Sweep, rise: Sweep, point: Poin
   } by {
     touch_is_covered(rise, point, at)
   }
+
+  if rise.rises_from(before) and rise.covers(point) {
+    rising_covers_no_new_point(before, rise, point)
+  }
+}
+
+// A point on the rim at the end of a move is either inside the move, or has the same way in.
+proof fn rising_covers_no_new_point(before: Sweep, rise: Sweep, point: Point) {
+  require rise.rises_from(before), rise.covers(point)
+
+  claim before.covers(point)
+
+  (dx, dy) = (before.to.x - before.from.x, before.to.y - before.from.y)
+  (px, py) = (point.x - before.from.x, point.y - before.from.y)
+  (along, length_squared) = (px * dx + py * dy, dx * dx + dy * dy)
+  if along < length_squared {
+    end_is_not_nearest(px, py, dx, dy, before.diameter * before.diameter)
+    prove before.coverage(point) is :inside
+  } else {
+    prove before.coverage(point) == rise.coverage(point)
+    prove before.way_in(point) == rise.way_in(point)
+  }
+}
+
+// The cutter has been nearer to a point that's behind the end of its move than it is at that end.
+proof fn end_is_not_nearest(px: Int, py: Int, dx: Int, dy: Int, reach: Int) {
+  require px * dx + py * dy < dx * dx + dy * dy
+  require 4 * (squared(px - dx) + squared(py - dy)) <= reach
+
+  claim if px * dx + py * dy <= 0 { 4 * (px * px + py * py) < reach }
+  claim 4 * squared(px * dy - py * dx) < reach * (dx * dx + dy * dy)
+
+  (along, length_squared) = (px * dx + py * dy, dx * dx + dy * dy)
+  from_end = squared(px - dx) + squared(py - dy)
+  prove from_end == px * px + py * py - 2 * along + length_squared
+  prove from_end * length_squared == squared(px * dy - py * dx) + squared(along - length_squared)
+  prove length_squared > 0
+  scale(4 * from_end, reach, length_squared)
+  squares_keep_order(0, along - length_squared)
+  prove squared(along - length_squared) > 0
+  prove 4 * (from_end * length_squared) <= reach * length_squared
 }

@@ -58,8 +58,10 @@ fn laid_over(tiles: [Plateau], new: Plateau) -> List<Plateau> {
   kept
 }
 
-// Returns the finished Z at a point, or none off the stock. On a wall it's the lower side's, since
-// the cutter's rim may run along there.
+// Returns the finished Z at a point, or none off the stock. On a wall it's that of the side that
+// the point leans to, as the metal's height is.
 pub fn Finish.z_at(self, point: Point) -> Length? {
-  @tiles.filter_map(tile => if tile.area.touches(point) { tile.top } else { none }).min()
+  (lean_x, lean_y) = point.lean()
+  beside = Point { x: point.x + lean_x, y: point.y + lean_y }
+  @tiles.first_where(tile => tile.area.touches(point) and tile.area.touches(beside))?.top
 }

@@ -11,9 +11,11 @@ fn island_z(at: Length) -> Length? {
 test island_z {
   -1 => none
   1  => 0
-  2  => -5
+  2  => 0
+  3  => -5
   8  => -5
   9  => -1
+  12 => -1
 }
 
 type Corner = Int where -2 <= it <= 11

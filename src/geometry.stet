@@ -14,6 +14,12 @@ pub type Extent = Int where 0 < it <= max_length
 
 pub data Point { x: Length, y: Length }
 
+// A point that's exactly on a wall or on the cutter's rim belongs to the side that it leans to,
+// along X if that settles it, and otherwise along Y. On the stock's edge, it leans into the stock.
+pub fn Point.lean(self) -> (Int, Int) {
+  (if @x <= 0 { 1 } else { -1 }, if @y <= 0 { 1 } else { -1 })
+}
+
 // Where the center of the cutter's flat end is.
 pub data Position { x: Length, y: Length, z: Length }
 

@@ -101,15 +101,14 @@ pub fn bites(plan: Plan, pitch: Int) -> List<F64> {
       point = Patch { left: x, front: y, right: x, back: y, top: 0 }
       var height = 0.0
       for index, leg in plan.legs {
-        near = foot(leg, x, y)
+        near = foot(leg, F64(x), F64(y))
         gap = distance(leg, point, near) - radius
         if gap > noise { continue }
         is_on_rim = gap > -noise
+        if is_on_rim and not leans_under(leg, x, y, radius) { continue }
         reached = if is_on_rim { rim_z(leg, near) } else { lowest_from(near, leg, point, radius) }
         floor = max(reached, F64(-plan.size.z))
-
-        // The rim takes a point, but running exactly along a wall isn't a cut.
-        if not is_on_rim { deepest[index] = max(deepest[index], height - floor) }
+        deepest[index] = max(deepest[index], height - floor)
         height = min(height, floor)
       }
     }
@@ -118,11 +117,22 @@ pub fn bites(plan: Plan, pitch: Int) -> List<F64> {
   deepest
 }
 
+// A point on the rim is moved a hair toward the stock's front left corner, and far less in Y than
+// in X. One that's already on the left or the front edge is moved the other way.
+fn leans_under(leg: Leg, x: Int, y: Int, radius: F64) -> Bool {
+  moved_x = F64(x) + if x == 0 { 0.001 } else { -0.001 }
+  moved_y = F64(y) + if y == 0 { 0.000_000_02 } else { -0.000_000_02 }
+  near = foot(leg, moved_x, moved_y)
+  dx = between(leg.from.x, leg.to.x, near) - moved_x
+  dy = between(leg.from.y, leg.to.y, near) - moved_y
+  dx.hypot(dy) < radius
+}
+
 // The moment at which the cutter is nearest to a point.
-fn foot(leg: Leg, x: Int, y: Int) -> F64 {
+fn foot(leg: Leg, x: F64, y: F64) -> F64 {
   (dx, dy) = (F64(leg.to.x - leg.from.x), F64(leg.to.y - leg.from.y))
   if dx == 0.0 and dy == 0.0 { return 0.0 }
-  ((F64(x - leg.from.x) * dx + F64(y - leg.from.y) * dy) / (dx * dx + dy * dy)).clamp(0.0, 1.0)
+  (((x - F64(leg.from.x)) * dx + (y - F64(leg.from.y)) * dy) / (dx * dx + dy * dy)).clamp(0.0, 1.0)
 }
 
 // The rim touches a point for just a moment, unless the cutter only goes up or down.

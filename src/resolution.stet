@@ -52,8 +52,7 @@ pub fn uncut_stock(block: Block, pitch: Extent) -> Stock {
 }
 
 // There's a line on each edge, so that a graze along the outside is seen however light it is. The
-// others keep off round numbers, where a cutter's rim tends to run, as a point on the rim isn't
-// counted in a bite.
+// others keep off round numbers, where a cutter's rim tends to run.
 fn grid_lines(size: Extent, pitch: Extent) -> List<Length> {
   claim every place: Length { result.has(place) == is_line(place, size, pitch) }
 

@@ -75,8 +75,7 @@ fn columns(run: Run, at: Playhead, axis: Axis, places: [Length]) -> List<Column>
   })
 }
 
-// A cutter that runs along the outside of the stock takes the points on its very edge, and a slice
-// there would show them as gouged.
+// A slice along the stock's very edge shows the metal just inside it.
 fn off_the_edge(place: Length, size: Extent) -> Length {
   if place == 0 { 1 } else if place == size { size - 1 } else { place }
 }

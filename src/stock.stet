@@ -85,17 +85,14 @@ pub fn Stock.cut(edit self, sweep: Sweep) -> Bite? {
       if height <= lowest { continue }
 
       spot = Point { x: @xs[column], y: @ys[row] }
-      coverage = sweep.coverage(spot)
-      if coverage is :outside { continue }
+      if not sweep.covers(spot) { continue }
 
       floor = max(ramp.lowest_over(spot), @bottom)
       if floor >= height { continue }
 
-      // A point on the rim is cut but not counted. If it stayed, two passes that just meet would
-      // leave a wall of no thickness between them, for a later move to be blamed for hitting.
       @heights[index] = i32(floor)
       bite = Bite { depth: height - floor, spot }
-      if coverage is :inside and is_worse(bite, deepest, sweep) { deepest = bite }
+      if is_worse(bite, deepest, sweep) { deepest = bite }
     }
   }
 

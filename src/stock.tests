@@ -15,7 +15,7 @@ test "a pass is as deep as the metal that's left" {
   expect stock.cut(along_x(10, -3)) == Bite { depth: 3, spot: Point { x: 10, y: 10 } }
   expect stock.cut(along_x(10, -5))?.depth == 2
   expect stock.cut(along_x(10, -5)) is none
-  expect stock.cut(along_x(11, -5)) is none  // It takes only a point on its rim.
+  expect stock.cut(along_x(11, -5))?.depth == 5  // It takes only the points on its rim.
   expect stock.cut(along_x(13, -5))?.depth == 5
 }
 
@@ -30,6 +30,36 @@ test "passes that just meet leave nothing between them, or along the block's edg
   for y in [3, 9] { _ = stock.cut(along_x(y, -3)) }
   expect stock.cut(along_x(6, -3)) is none
   expect stock.cut(along_x(0, -3)) is none
+}
+
+test "passes that just meet leave nothing between them, whichever way they run" {
+  (dx, dy) = each((5, 0), (0, 5), (3, 4), (4, -3), (-5, 0), (0, -5), (-3, -4), (-4, 3))
+  var stock = small_block()
+  [left, right, middle] = [-1, 1, 0].map(side => {
+    (x, y) = (10 + side * dy, 10 - side * dx)
+    from = Position { x: x - 4 * dx, y: y - 4 * dy, z: -3 }
+    Sweep { from, to: Position { x: x + 4 * dx, y: y + 4 * dy, z: -3 }, diameter: 10 }
+  }) else panic("there are three")
+
+  expect stock.cut(left)?.depth == 3 and stock.cut(right)?.depth == 3
+  expect stock.cut(middle) is none
+}
+
+fn along_y(x: Length, z: Length) -> Sweep {
+  Sweep { from: Position { x, y: -5, z }, to: Position { x, y: 25, z }, diameter: 6 }
+}
+
+test "the rim takes an edge of the block from the inside, and not from the outside" {
+  (outside, inside) = each(
+    (along_x(-3, -3), along_x(3, -3)),
+    (along_x(23, -3), along_x(17, -3)),
+    (along_y(-3, -3), along_y(3, -3)),
+    (along_y(23, -3), along_y(17, -3)),
+  )
+  var stock = small_block()
+  expect stock.cut(outside) is none and stock.heights == small_block().heights
+  _ = stock.cut(inside)
+  expect stock.cut(Sweep { ..outside, diameter: 8 }) is none
 }
 
 type Near = Int where -4 <= it <= 24
@@ -70,14 +100,13 @@ test "cutting agrees with stamping the cutter in small steps" (tour: Tour, diame
       for y in 0..=20 {
         (was, now) = (before.height(x, y), stock.height(x, y))
 
-        // Stamping can miss a little, and stamping with a slightly wider cutter can't.
-        at_most = stepped_floor(sweep, x, y, radius).clamp(-10.0, F64(was))
+        // Stamping can miss a little, and stamping with a slightly wider cutter can't. A
+        // point on the rim may fall to either side.
+        at_most = stepped_floor(sweep, x, y, radius - 0.000_001).clamp(-10.0, F64(was))
         at_least =
           (stepped_floor(sweep, x, y, radius + longest_step) - longest_step).clamp(-10.0, F64(was))
         expect at_least.floor() <= F64(now) <= at_most
-        if stepped_floor(sweep, x, y, radius - 0.001) < F64.infinity() {
-          expect was - now <= (bite?.depth else 0)
-        }
+        expect was - now <= (bite?.depth else 0)
       }
     }
 

@@ -10,8 +10,8 @@ pub spec fn Stock.spot(self, index: Int) -> Point {
 // The height goes from `before` to the lowest that the cutter gets, rounded down to a micron.
 pub spec fn is_cut(sweep: Sweep, point: Point, bottom: Int, before: Int, after: Int) -> Bool {
   bottom <= after <= before
-    and (after == before or sweep.passes_below(point, after + 1))
-    and (after == bottom or not sweep.passes_below(point, after))
+    and (after == before or sweep.cuts_below(point, after + 1))
+    and (after == bottom or not sweep.cuts_below(point, after))
 }
 
 // What a cut took off one point.
@@ -26,15 +26,15 @@ pub spec fn Stock.is_left_by(self, cuts: [Sweep]) -> Bool {
 }
 
 pub spec fn is_left(cuts: [Sweep], bottom: Int, point: Point, height: Int) -> Bool {
-  (height == 0 or any cut in cuts { cut.passes_below(point, height + 1) })
-    and (height == bottom or not any cut in cuts { cut.passes_below(point, height) })
+  (height == 0 or any cut in cuts { cut.cuts_below(point, height + 1) })
+    and (height == bottom or not any cut in cuts { cut.cuts_below(point, height) })
 }
 
 pub spec fn Stock.has_point(self, point: Point) -> Bool { @xs.has(point.x) and @ys.has(point.y) }
 
 // After `cuts`, the metal at this point still stands as high as `top`.
 pub spec fn has_metal(cuts: [Sweep], bottom: Int, point: Point, top: Int) -> Bool {
-  bottom < top <= 0 and not any cut in cuts { cut.passes_below(point, top) }
+  bottom < top <= 0 and not any cut in cuts { cut.cuts_below(point, top) }
 }
 
 // The sweep takes at least this depth of the metal that `cuts` left at a point.
@@ -42,7 +42,7 @@ pub spec fn takes(sweep: Sweep, cuts: [Sweep], bottom: Int, point: Point, depth:
   any top: Length {
     has_metal(cuts, bottom, point, top)
       and top - depth >= bottom
-      and sweep.passes_below(point, top - depth + 1)
+      and sweep.cuts_below(point, top - depth + 1)
   }
 }
 

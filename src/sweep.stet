@@ -32,6 +32,10 @@ pub spec fn Sweep.passes_below(self, point: Point, level: Int) -> Bool {
   any at: Instant { @touches(point, at) and @is_below(level, at) }
 }
 
+pub spec fn Sweep.cuts_below(self, point: Point, level: Int) -> Bool {
+  @covers(point) and @passes_below(point, level)
+}
+
 // How far the cutter's center is from an area, squared. The distance is multiplied by `at.whole`.
 pub spec fn Sweep.gap_squared_to(self, area: Area, at: Instant) -> Int {
   squared(outside_by(at.value(@from.x, @to.x), area.left * at.whole, area.right * at.whole))
@@ -72,6 +76,30 @@ pub fn Sweep.coverage(self, point: Point) -> Coverage {
 
 fn compare(distance: i128, reach: i128) -> Coverage {
   if distance < reach { :inside } else if distance == reach { :rim } else { :outside }
+}
+
+// Says whether the cutter passes over the metal that this point stands for. Where two passes just
+// meet, a point between them belongs to one of the two, so it's neither left standing nor lost.
+pub fn Sweep.covers(self, point: Point) -> Bool {
+  match @coverage(point) {
+    :inside => true
+    :outside => false
+    :rim => {
+      (x, y) = @way_in(point)
+      (lean_x, lean_y) = point.lean()
+      if x != 0 { (x > 0) == (lean_x > 0) } else { (y > 0) == (lean_y > 0) }
+    }
+  }
+}
+
+// Returns the direction from a point to the nearest place on the cutter's center line.
+fn Sweep.way_in(self, point: Point) -> (Int, Int) {
+  (dx, dy) = (@to.x - @from.x, @to.y - @from.y)
+  (px, py) = (point.x - @from.x, point.y - @from.y)
+  along = px * dx + py * dy
+  if along <= 0 { return (-px, -py) }
+  if along >= dx * dx + dy * dy { return (dx - px, dy - py) }
+  if px * dy > py * dx { (-dy, dx) } else { (dy, -dx) }
 }
 
 // A sweep, with what's needed to find its heights worked out once for all the points under it.
