@@ -3,6 +3,7 @@ import sockets { FakeSignals }
 import system { FakeDisk, FakeEnv, FakeLog, FakeStdin, FakeStdout }
 import tasks
 import unix { FakeTerminal }
+import extra/tui
 
 with Env = FakeEnv.new(),
   Fs, Disk = FakeDisk.new(),
@@ -73,4 +74,34 @@ test "r checks the file as it is now" {
   )
   expect code == 0 and Stdout.out.contains("1 PROBLEM in 1 move")
   expect Stdout.out.contains("CHECK HALTED") and Stdout.out.contains("no such file")
+}
+
+// What a terminal would show now.
+fn screen() -> Text {
+  var pane = tui.Pane.new(80, 24, 0)
+  _ = pane.push(Stdout.out)
+  pane.frame(0).text()
+}
+
+// A check takes no simulated time, so the file is changed just after r, to show that it's read
+// later.
+test "r takes the old verdict off the screen before it reads the file" {
+  run_as_written()
+  Env.arguments = ["part.job"]
+  Fs.files["part.job"] = copy clean_job.bytes
+  Stdin.after(2s, "r")
+  Stdin.after(4s, "q")
+  (code, _) = tasks.all(
+    () => main(),
+    () => {
+      _ = tasks.sleep(1s)
+      expect screen().contains("CLEAN")
+      _ = tasks.sleep(1001ms)
+      expect not screen().contains("CLEAN")
+      io.save("part.job", clean_job.replace("rapid X10", "cut Z-1"))
+      _ = tasks.sleep(1s)
+      expect screen().contains("1 PROBLEM in 1 move")
+    },
+  )
+  expect code == 0
 }
