@@ -15,6 +15,7 @@ const max_speed = 1024
 pub type App {
   pub readonly title: Text,
   pub readonly report: Frozen<Report>,
+  pub readonly is_rechecking: Bool = false,  // The report may be out of date.
   pub readonly at: Playhead = playhead.beginning,
   pub readonly is_playing: Bool = false,
   pub readonly speed: Speed = 1,
@@ -43,11 +44,17 @@ pub fn App.new(take title: Text, take report: Report) -> App {
   App { title, report: Frozen.of(report) }
 }
 
+pub fn App.withdraw_verdict(edit self) { @is_rechecking = true }
+
 // Takes the report of a file that has been read again, and keeps the place if it's still there.
 pub fn App.reload(edit self, take report: Report) {
+  // A check can take many seconds, and the old verdict mustn't be on show meanwhile.
+  proved require @is_rechecking
+
   has_place = report.run is some(run) and @at.move < run.job.moves.size
   @go_to(if has_place { @at } else { playhead.beginning })
   @report = Frozen.of(report)
+  @is_rechecking = false
 }
 
 pub fn App.apply(edit self, command: Command) {

@@ -197,10 +197,28 @@ test "no keys change the headline" (choices: Choices) {
 test "a reload keeps the place, unless the job is now too short" {
   var state = App.new("test.job", Report.check(clean_job)), session = ui.Session.new((80, 24))
   _ = play(edit session, edit state, end, 0)
+  state.withdraw_verdict()
   state.reload(Report.check(clean_job.replace("Y8", "Y9")))
   expect play(edit session, edit state, "", 0).contains("line 6: tool at X10 Y9 Z5")
+  state.withdraw_verdict()
   state.reload(Report.check(clean_job.replace("cut Y8", "")))
   expect play(edit session, edit state, "", 0).contains("Before the first move")
+}
+
+test "in any job, no keys bring back a verdict that's withdrawn" (
+  seed: u64,
+  is_halted: Bool,
+  choices: Choices,
+) {
+  report =
+    Report.check(Plan.new(seed).text().replace("end", if is_halted { "drill" } else { "end" }))
+  var state = App.new("test.job", report), session = ui.Session.new((50, 14))
+  state.withdraw_verdict()
+  for choice in choices {
+    session.send_event(:key(bindings[choice % bindings.size].0, :plain))
+  }
+
+  expect not play(edit session, edit state, "", 1).contains(wording.verdict_text(report))
 }
 
 test "? shows the help, and Escape closes it" {
