@@ -15,7 +15,7 @@ list and a cross section through the tool. It's best in color, at 80 by 24 or la
 | `n` `p` | Jump to the next or the previous problem. |
 | `+` `-` `0` | Zoom in, zoom out, or fit it all. `w` `a` `s` `d` pan. |
 | `x` | Turn the section to run along X or Y. |
-| `r` | Read the file again, after you've edited it. |
+| `r` | Read the file again, after you've edited it. The verdict reads CHECKING until that's done. |
 | `?` `q` | Show the help, or quit. |
 
 ## A job file

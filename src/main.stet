@@ -26,7 +26,7 @@ fn run_on_screen(edit app: App, file: cli.File?) -> ui.Ending {
       edit app,
       ui.Options { uses_mouse: false },
       (edit draft, edit provider) => with ui.View = edit provider {
-        if ui.is_pressed(:char('r')) { reload(edit draft, file) }
+        if file is some(named) { offer_reload(edit draft, named) }
         view.show(edit draft)
       },
     )
@@ -42,14 +42,16 @@ fn open(file: cli.File?) -> App {
   App.new(named.text(), Report.check(io.read(named.path())))
 }
 
-// If the file can't be read, the old verdict goes too, since it may no longer be true.
-fn reload(edit app: App, file: cli.File?) {
-  named = file else return
-  contents = io.read(named.path()) catch e {
-    return app.reload(Report.halted("can't read {e.unquoted()}"))
-  }
+// The screen stands still during a check, so that waits until the old verdict has been drawn over.
+fn offer_reload(edit app: App, file: cli.File) {
+  if ui.is_pressed(:char('r')) { app.withdraw_verdict() }
+  if app.is_rechecking and ui.every("reload", 20ms) { app.reload(check_again(file)) }
+}
 
-  app.reload(Report.check(contents))
+// If the file can't be read, the old verdict goes too, since it may no longer be true.
+fn check_again(file: cli.File) -> Report {
+  contents = io.read(file.path()) catch e { return Report.halted("can't read {e.unquoted()}") }
+  Report.check(contents)
 }
 
 fn main() -> u8 {

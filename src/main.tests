@@ -1,4 +1,5 @@
 // These tests run the real main on a fake terminal. Time is simulated, so waiting takes no time.
+import sim
 import sockets { FakeSignals }
 import system { FakeDisk, FakeEnv, FakeLog, FakeStdin, FakeStdout }
 import tasks
@@ -87,6 +88,7 @@ fn screen() -> Text {
 // later.
 test "r takes the old verdict off the screen before it reads the file" {
   run_as_written()
+  sim.set_max_delay(0ms)
   Env.arguments = ["part.job"]
   Fs.files["part.job"] = copy clean_job.bytes
   Stdin.after(2s, "r")

@@ -69,10 +69,15 @@ table verdict_color(verdict: Verdict) -> tui.Color {
 
 // The verdict comes first, so that it's the last thing to be lost on a small screen.
 fn headline(app: App) {
-  style = wording.badge(verdict_color(app.report.verdict()))
+  (text, color) = if app.is_rechecking {
+    ("CHECKING…", tui.Color.white)
+  } else {
+    (wording.verdict_text(app.report), verdict_color(app.report.verdict()))
+  }
+
   ui.styled_text(
     [
-      tui.Run { text: " {wording.verdict_text(app.report)} ", style },
+      tui.Run { text: " {text} ", style: wording.badge(color) },
       tui.Run { text: " {app.title}", style: Style { bold: true } },
     ],
     wraps: false,
