@@ -42,6 +42,12 @@ test "the slice can run along Y, and points to a tool that's above it" {
     """
 }
 
+test "a shallow pocket isn't drawn until it's cut" {
+  // The stock's top is three pixels above the pocket's floor, in the same cell.
+  slice = picture("clamp 0 0 4 4 9;finish 8 0 40 40 0.7;start X20 Y10 Z50;cut Z40", :x)
+  expect slice.contains("Z0  ▆▆▆▆▆▆▆▆▆▆▆▆▆▆▆▆▆▆▆▆")
+}
+
 test "a gouge that's one pixel deep isn't lost in its cell" {
   (part, gouge, air) = (palette.part, palette.gouge, palette.air)
   expect cell([part, part, gouge, air, air, air, air, air]) == part.over(gouge, '▂')
