@@ -1,3 +1,4 @@
+import ./plans { Plan }
 import ./report { Report }
 
 // With its margin, this fills 22 columns, each 2 mm wide. A row is 2 mm too.
@@ -60,4 +61,63 @@ test "a slice along the stock's edge shows the metal just inside it" {
 
 test "a clamp shows through the tool that strikes it" {
   expect picture("start X6 Y20 Z4;cut X5.9", :x).contains("!!@@@")
+}
+
+// Reads one column of a picture back as the colors of its pixels, from the bottom up.
+fn colors_in(frame: Frame, column: Size) -> List<tui.Color> {
+  frame.runs().reversed().flat_map(row => {
+    cells = row.flat_map(run => run.text.char_list().map(glyph => (glyph, run.style)))
+    (glyph, style) = cells.get(label_width + column) else (' ', Style {})
+    height = blocks.find(glyph).map(index => index + 1) else pixels_per_cell
+    List.filled_by(pixels_per_cell, pixel => if pixel < height {
+      style.color
+    } else {
+      style.background
+    })
+  })
+}
+
+test "in any job, the metal and the clamps are drawn as high as they stand" (
+  seed: u64,
+  move: u8,
+  rows: u8,
+) {
+  run = Report.check(Plan.new(seed).text()).run else panic("the test's job has moves")
+  at = Playhead { move: move % run.job.moves.size, progress: playhead.complete }
+  (setup, scene, tool) = (run.job.setup, Scene.of(run), at.tool(run))
+  var frame = Frame.new((label_width + 24, 2 + rows % 8))
+  draw(edit frame, run, at, scene, :x)
+
+  levels = Ruler.over(scene.z, frame.rows * pixels_per_cell).samples()
+  solid_colors = [
+    palette.part.rgb,
+    palette.waste.rgb,
+    palette.clamp.rgb,
+    palette.hazard_color(:clamp_strike),
+  ].map(rgb => rgb.color())
+  across = Ruler.over(scene.x, 24)
+  y = off_the_edge(tool.y, setup.block.length)
+  heights = Relief.new(run, at, across.samples(), [y]).now.heights
+  for column, x in across.samples() {
+    point = Point { x, y }
+    is_on_stock = setup.block.area().surrounds(point)
+    clamp_top =
+      setup.clamps.filter(clamp => clamp.area.surrounds(point)).map(clamp => clamp.top).max()
+
+    // A gouge is drawn over a clamp, and the tool's rim and its arrow are drawn over anything.
+    if clamp_top is not none
+        and heights[column] < (run.finish.z_at(point) else -geometry.max_length) {
+      continue
+    }
+
+    if (2 * (x - tool.x).abs() - setup.diameter).abs() <= 2 { continue }
+    if column == across.pixel_at(tool.x) and F64(tool.z) >= scene.z.high { continue }
+
+    stands = levels.find_last_where(z => {
+      (is_on_stock and -setup.block.thickness <= z < heights[column])
+        or (clamp_top is some(top) and z < top)
+    })
+
+    expect colors_in(frame, column).find_last_where(color => solid_colors.has(color)) == stands
+  }
 }
