@@ -43,6 +43,9 @@ pub const gouge = Ink { rgb: hazard_color(:gouge), glyph: 'x' }
 pub const part = Ink { rgb: rgb(200, 200, 200), glyph: '█' }
 pub const waste = Ink { rgb: rgb(125, 125, 125), glyph: '▒' }
 
+// Says whether this ink of the section stands for metal or a clamp.
+pub fn Ink.is_solid(self) -> Bool { [part, waste, clamp, struck_clamp].has(self) }
+
 const shades = ['█', '▓', '▒', '░']
 
 // `depth` is a share of the job's deepest cut.

@@ -98,13 +98,26 @@ fn Metal.ink_at(self, z: Length) -> Ink? {
   if z < @before { @fresh_cut } else { none }
 }
 
-// A cell has only two colors. The lowest pixel gives one, and the other is a gouge if there's one
-// above that, or else the highest pixel.
+// A cell has only two colors. The pixel under the split gives one, and the other is a gouge if one
+// starts there, or else the highest pixel.
 fn cell(pixels: [Ink]) -> (Char, Style) {
-  lower = pixels[0]
-  height = pixels.find_where(ink => ink != lower) else return lower.fill()
-  upper = if pixels[height..].has(palette.gouge) { palette.gouge } else { pixels[pixels.size - 1] }
-  lower.over(upper, blocks[height - 1])
+  height = split(pixels) else return pixels[0].fill()
+  upper = if pixels[height] == palette.gouge { palette.gouge } else { pixels[pixels.size - 1] }
+  pixels[height - 1].over(upper, blocks[height - 1])
+}
+
+// Returns how many pixels are under the edge that matters most: a gouge's, then the top of whatever
+// the cutter could hit, and then any other.
+fn split(pixels: [Ink]) -> Size? {
+  first_change = try pixels.find_where(ink => ink != pixels[0])
+  if pixels.find(palette.gouge) is some(start) {
+    return if start > 0 { start } else { first_change }
+  }
+
+  match pixels.find_last_where(ink => ink.is_solid()) {
+    some(top) if top + 1 < pixels.size => top + 1
+    else => first_change
+  }
 }
 
 // Points to a tool that's above the picture, or too thin to fill a column.
