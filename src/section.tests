@@ -63,6 +63,10 @@ test "a clamp shows through the tool that strikes it" {
   expect picture("start X6 Y20 Z4;cut X5.9", :x).contains("!!@@@")
 }
 
+test "a clamp inside the stock shows where the move that strikes it has cut" {
+  expect picture("clamp 20 16 24 24 -2;start X50 Y20 Z-4;cut X12", :x).contains("..!!..")
+}
+
 // Reads one column of a picture back as the colors of its pixels, from the bottom up.
 fn colors_in(frame: Frame, column: Size) -> List<tui.Color> {
   frame.runs().reversed().flat_map(row => {
