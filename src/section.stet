@@ -85,7 +85,8 @@ fn Column.ink_at(self, z: Length) -> Ink {
   if in_metal == palette.gouge { return palette.gouge }
   in_clamp = if @clamp is some((top, ink)) and z < top { ink } else { none }
   if @tool_tip is some(tip) and z >= tip { return in_clamp else palette.tool }
-  in_metal else in_clamp else palette.air
+  if in_metal is some(ink) and ink.is_solid() { return ink }
+  in_clamp else in_metal else palette.air
 }
 
 fn Metal.ink_at(self, z: Length) -> Ink? {
