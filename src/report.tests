@@ -29,6 +29,11 @@ test "a line that isn't understood halts the check, wherever it is" {
   expect Report.check(lines.join("\n")).verdict() == :halted
 }
 
+test "a move can't hide in a comment, behind a line break that only an editor knows" {
+  hidden = "rapid X10 # clear{each("\u{85}", "\u{2028}", "\u{2029}")}cut Z-50"
+  expect Report.check(clean_job.replace("rapid X10", hidden)).verdict() == :halted
+}
+
 test "the moves before a halt are still checked" {
   report = Report.check(clean_job.replace("end", "cut Z-1\ndrill X1\nend"))
   expect report.verdict() == :halted and report.run?.problem_count() == 1
