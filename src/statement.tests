@@ -1,3 +1,5 @@
+import unicode
+
 test "each kind of setting is read" {
   area = Area { left: -5000, front: 2000, right: 3000, back: 4500 }
   block = Block { width: 100_000, length: 60_000, thickness: 12_700 }
@@ -18,6 +20,20 @@ test "a comment may be in any encoding" {
   expect parse("") == :blank
   expect parse(['#', ' ', 0xd8, '6']) == :blank
   expect parse("end # of the job") == :end
+}
+
+test "a comment may hold any character but a control or a line break" {
+  for code in 0..=0x10_ffff {
+    char = Char.of(u32(code)) else continue
+    is_refused =
+      char != '\t' and unicode.category(char) is :control | :line_separator | :paragraph_separator
+    expect (code, parse("# {char}") is :unreadable(_)) == (code, is_refused)
+  }
+}
+
+test "a comment in another encoding isn't taken for a control character" {
+  // These are an ellipsis in Windows-1252, and two letters in Shift JIS.
+  expect parse(['#', 0x85]) == :blank and parse(['#', 0x82, 0xc2, 0x82, 0xa2]) == :blank
 }
 
 fn reason(line: [u8]) -> Text? {
