@@ -27,8 +27,9 @@
   be a straight line.
 - The count of problems is the number of moves that have a warning. A move shows the worst place for
   each kind of warning.
-- The check halts if a job has no moves, if a line has a control character other than a tab, or if
-  the cutter is narrower than two spacings of the finest grid that fits in 16 million points.
+- The check halts if a job has no moves, if a line has a control character other than a tab or has a
+  Unicode line or paragraph separator, even in a comment, or if the cutter is narrower than two
+  spacings of the finest grid that fits in 16 million points.
 - Commands and axis letters may be in either case.
 - `n` and `p` go round at the ends, and count the place of a halt as a problem. Playing doesn't stop
   at a problem, and its speed has nothing to do with real feed rates.

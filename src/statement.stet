@@ -43,10 +43,11 @@ pub fn parse(line: [u8]) -> Statement {
 }
 
 fn parse_or_fail(line: [u8]) -> Statement {
-  // This covers comments too. An editor may show a lone CR as a line break, and the move after it
-  // would then be skipped as part of the comment.
-  if line.any(byte => byte < ' ' and byte != '\t') {
-    fail Unreadable { reason: "it has a control character" }
+  // These cover comments too. An editor may show a lone CR or the like as a line break, and the
+  // move after it would then be skipped as part of the comment.
+  if has_control(line) { fail Unreadable { reason: "it has a control character" } }
+  if line.contains("\u{2028}") or line.contains("\u{2029}") {
+    fail Unreadable { reason: "it has a Unicode line or paragraph separator" }
   }
 
   (before_comment, _) = line.cut('#')
@@ -66,6 +67,13 @@ fn parse_or_fail(line: [u8]) -> Statement {
     "end" => if values.is_empty() { :end } else { fail expected("end") }
     else => fail Unreadable { reason: "'{keyword}' isn't a known command" }
   }
+}
+
+// A tab doesn't count. A comment may be in another encoding, where only ASCII's controls can be
+// told.
+fn has_control(line: [u8]) -> Bool {
+  text = line.utf8() else return line.any(byte => (byte < ' ' and byte != '\t') or byte == 0x7f)
+  text.split('\t').any(part => part.has_controls())
 }
 
 fn expected(form: Str) -> Unreadable { Unreadable { reason: "expected '{form}'" } }

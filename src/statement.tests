@@ -60,4 +60,5 @@ test reason {
   "end now"               => "expected 'end'"
 }
 
+expect reason(['#', 0xd8, '\r']) == "it has a control character"
 expect reason([0xff, 0xfe]) == "it isn't UTF-8 text"
