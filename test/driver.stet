@@ -1,14 +1,16 @@
 // Runs the built program, PROGRAM, on a terminal of its own, for the scripts beside this file.
 import exec
-import io
 import net
 import settings
 import tasks
 import extra/tui
 
-// Checks this job, or the sample if it's none. Each step types its keys, and then waits until the
-// screen shows its text. After the last, q has to end the program cleanly.
-pub fn drive(job: Str?, steps: [(Str, Str)]) {
+// `file` is test.job, in the script's folder.
+pub type Source = sample | file
+
+// Each step types its keys, and then waits until the screen shows its text. After the last, q has
+// to end the program cleanly.
+pub fn drive(source: Source, steps: [(Str, Str)]) {
   program = settings.program("PROGRAM") else panic("PROGRAM isn't set")
   options = exec.Start {
     input: :terminal,
@@ -18,8 +20,7 @@ pub fn drive(job: Str?, steps: [(Str, Str)]) {
     input_permit: exec.any_input(),
   }
 
-  started = if job is some(text) {
-    io.save("test.job", text)
+  started = if source is :file {
     exec.start("{program} test.job", options)
   } else {
     exec.start(program, options)

@@ -1,4 +1,5 @@
 // Opens large jobs in the built program, and zooms in on the one mistake at the end of each.
+import io
 import ./driver
 
 // 100,000 short ramps.
@@ -39,7 +40,8 @@ const largest_numbers = """
   """
 
 fn check(job: Str, verdict: Str, resolution: Str) {
-  driver.drive(job, [
+  io.save("test.job", job)
+  driver.drive(:file, [
     ("", verdict),
     ("", resolution),
     ("n", "0.001 mm below the finished surface"),

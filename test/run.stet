@@ -2,5 +2,5 @@
 import ./driver
 
 fn main() {
-  driver.drive(none, [("", "5 PROBLEMS"), ("n", "CLAMP STRIKE"), ("]]]]]] ", "Move 47 of 47")])
+  driver.drive(:sample, [("", "5 PROBLEMS"), ("n", "CLAMP STRIKE"), ("]]]]]] ", "Move 47 of 47")])
 }
