@@ -34,4 +34,5 @@
 - `n` and `p` go round at the ends, and count the place of a halt as a problem. Playing doesn't stop
   at a problem, and its speed has nothing to do with real feed rates.
 - A file that can't be read at the start ends the program with status 1. One that can't be read on
-  `r` shows as a halt. Quitting gives status 0 whatever the verdict.
+  `r` shows as a halt, and so does a pipe, which is read only once. Quitting gives status 0 whatever
+  the verdict.

@@ -2,6 +2,7 @@
 //
 // Checks a milling job, and shows it on the terminal until the user quits.
 import cli
+import file_details
 import io
 import screen_io { ScreenIo }
 import terminal
@@ -48,9 +49,13 @@ fn offer_reload(edit app: App, file: cli.File) {
   if app.is_rechecking and ui.every("reload", 20ms) { app.reload(check_again(file)) }
 }
 
-// If the file can't be read, the old verdict goes too, since it may no longer be true.
+// If the file can't be read, the old verdict goes too, since it may no longer be true. A pipe
+// isn't read again, since that could wait for ever with the screen frozen.
 fn check_again(file: cli.File) -> Report {
-  contents = io.read(file.path()) catch e { return Report.halted("can't read {e.unquoted()}") }
+  contents = file_details.open_regular_file(file.path()).read_all() catch e {
+    return Report.halted("can't read {e.unquoted()}")
+  }
+
   Report.check(contents)
 }
 
