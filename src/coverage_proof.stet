@@ -21,6 +21,9 @@ pub proof fn covers_whole_length_and_width(sweep: Sweep, point: Point, done: Int
 
   claim sweep.coverage(point) is :inside
 
+  // The claims about the grid use `covers` too, so it needs one of its own.
+  claim sweep.covers(point)
+
   (dx, dy) = (sweep.to.x - sweep.from.x, sweep.to.y - sweep.from.y)
   (px, py) = (point.x - sweep.from.x, point.y - sweep.from.y)
   (along, length_squared) = (px * dx + py * dy, dx * dx + dy * dy)
