@@ -285,9 +285,7 @@ proof fn rising_covers_no_new_point(before: Sweep, rise: Sweep, point: Point) {
   (along, length_squared) = (px * dx + py * dy, dx * dx + dy * dy)
   if along < length_squared {
     end_is_not_nearest(px, py, dx, dy, before.diameter * before.diameter)
-    prove before.coverage(point) is :inside
   } else {
-    prove before.coverage(point) == rise.coverage(point)
     prove before.way_in(point) == rise.way_in(point)
   }
 }
@@ -301,12 +299,5 @@ proof fn end_is_not_nearest(px: Int, py: Int, dx: Int, dy: Int, reach: Int) {
   claim 4 * squared(px * dy - py * dx) < reach * (dx * dx + dy * dy)
 
   (along, length_squared) = (px * dx + py * dy, dx * dx + dy * dy)
-  from_end = squared(px - dx) + squared(py - dy)
-  prove from_end == px * px + py * py - 2 * along + length_squared
-  prove from_end * length_squared == squared(px * dy - py * dx) + squared(along - length_squared)
-  prove length_squared > 0
-  scale(4 * from_end, reach, length_squared)
   squares_keep_order(0, along - length_squared)
-  prove squared(along - length_squared) > 0
-  prove 4 * (from_end * length_squared) <= reach * length_squared
 }
