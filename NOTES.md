@@ -7,6 +7,17 @@
   is a cylinder with no upper end, and beside the stock it may go as low as it likes.
 - **Are rectangles enough?** Clamps and finished depths are rectangles along the axes, so a round or
   slanted pocket has to be described by rectangles that hold it.
+- **May a thin sliver be missed?** Here it may. A rapid that shaves 0.04 mm off a slot's wall, at any
+  depth, can read clean on the 0.1 mm grid, and a full sheet's grid is 0.5 mm. A finer grid would
+  catch more, and take more time and memory.
+- **Should a gouge have a tolerance?** Here it has none. A 3.175 mm cutter can't run clean in a slot
+  of just that width, since its center would need a fourth decimal, so the slot has to be described
+  a little wider.
+- **Should a very small cutter still be checked for gouges and clamps?** Here nothing is checked if no
+  grid fits, as with a 0.1 mm engraver on a 250 mm plate, though those two checks need no grid.
+- **How large can a job be?** The time grows with the number of `finish` lines times the number of
+  moves, and keys wait while a check runs. README.md has some times. An index of the finished surface
+  would be needed for thousands of them to be quick.
 
 ## Rules that must always hold
 1. No gouge or clamp strike is missed, anywhere along a move or across the cutter's width.
@@ -25,6 +36,8 @@
 - A move straight up gets no warning unless it's the first move, since the move before it has the blame.
 - A rapid through metal removes that metal, and isn't also called a heavy pass. A rapid is taken to
   be a straight line.
+- From partway through a move, as after `n` or a pause, a step goes to that move's end or to the end
+  of the one before it. So a step forward and a step back don't return to the middle.
 - The count of problems is the number of moves that have a warning. A move shows the worst place for
   each kind of warning.
 - The check halts if a job has no moves, if a line has a control character other than a tab or has a

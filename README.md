@@ -51,8 +51,11 @@ list and a cross section through the tool. It's best in color, at 80 by 24 or la
 Gouges and clamp strikes are solved from the geometry of each whole move, to 0.001 mm. Heavy passes
 and rapids are judged on a grid of the metal that's left, so **they can miss a sliver that's thinner
 than the grid's spacing**. That's 0.1 mm, or finer for a cutter under 1 mm, or coarser for stock over
-about 400 by 400 mm, and it's stated on the screen. A job of 100,000 short moves opens in about two
-seconds.
+about 400 by 400 mm, and it's stated on the screen.
+
+A job of 100,000 short moves with a 6 mm cutter opens in about two seconds. A wider cutter or many
+`finish` lines take longer: about 15 seconds with a 25 mm cutter, 10 with 1,400 `finish` lines, and
+30 for a sheet of 24,000 holes.
 
 ## What's proved, and what's tested
 
@@ -71,9 +74,8 @@ Proved, for every job:
 - **Heavy passes and rapids.** At each point of the grid, the metal is what the earlier moves left,
   rounded down to 0.001 mm. A cut that takes more than the limit from one of those points has the
   warning, and so does a rapid that takes anything, with the most that it took. No metal goes from a
-  point without being counted, but which side a point exactly on the cutter's rim falls to is only
-  tested. The grid's lines are no farther apart than its stated
-  spacing, and nothing is proved about the metal between them.
+  point without being counted. The grid's lines are no farther apart than its stated spacing, and
+  nothing is proved about the metal between them.
 - **No false warnings.** A move that does none of those things has no warning, except that coming
   within 0.001 mm of a clamp can count as touching it.
 - **Jumping.** If moves were checked and the job isn't clean, `n` and `p` land on a move that has a
@@ -85,10 +87,13 @@ Proved, for every job:
   zooming and panning don't move the tool.
 
 Only tested:
+- Whether a point of the grid that's exactly on the cutter's rim is cut. It should be just when the
+  metal that it stands for is under the cutter, so that passes which just meet leave no wall.
 - Where along its move a warning is placed, the X and Y that it names, and where the tool is partway
   through a move.
 - Which key gives which command, and all that's drawn. On generated jobs, `n` and `p` have to put each
-  warning on the screen, and stepping back has to redraw every cell as it was.
+  warning on the screen, stepping back has to redraw every cell as it was, and the section has to
+  draw the metal and the clamps at their full height.
 - The choice of the grid's spacing, reloading, and large jobs in the built program.
 
 The claims could share a mistake with the code, so all four warnings are also compared to 0.001 mm
