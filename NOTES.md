@@ -1,34 +1,35 @@
 # Notes
 
 ## Open questions about the spec
-- **Does a plunge count as a pass?** Here it does. A move's depth of cut is the most that it takes
-  off any one spot, so a plunge or a ramp is held to the same limit as a level pass.
-- **Is there a table, or a tool holder?** The spec names neither, so neither is checked. The cutter
-  is a cylinder with no upper end, and beside the stock it may go as low as it likes.
-- **Are rectangles enough?** Clamps and finished depths are rectangles along the axes, so a round or
-  slanted pocket has to be described by rectangles that hold it.
-- **May a thin sliver be missed?** Here it may. A rapid that shaves 0.04 mm off a slot's wall, at any
-  depth, can read clean on the 0.1 mm grid, and a full sheet's grid is 0.5 mm. A finer grid would
-  catch more, and take more time and memory.
-- **Should a gouge have a tolerance?** Here it has none. A 3.175 mm cutter can't run clean in a slot
-  of just that width, since its center would need a fourth decimal, so the slot has to be described
-  a little wider.
-- **Should a very small cutter still be checked for gouges and clamps?** Here nothing is checked if no
-  grid fits, as with a 0.1 mm engraver on a 250 mm plate, though those two checks need no grid.
-- **How large can a job be?** The time grows with the number of `finish` lines times the number of
-  moves, and keys wait while a check runs. README.md has some times. An index of the finished surface
-  would be needed for thousands of them to be quick.
+- **Should heavy passes and rapids have an allowance too?** Here they have none, since straight moves
+  have to get the same warnings as when typed. If a program goes over a slanted or curved wall again
+  with its numbers rounded another way, it really shaves about 0.001 mm off that wall. When a point of
+  the grid is in that sliver, the move is warned of at the wall's full height.
+- **Can harmless words be rivals?** Here they can't, since they change nothing. So `M3 M5` or
+  `G43 H1 G49` passes, though a control may refuse it, and so does the usual `G0 G80`.
+- **Is an M6 on the first cut's own line before that cut?** Here it is, as in RS274/NGC. Some controls
+  make the move first.
+- **What of an arc that ends at the angle where it began, but not at the same radius?** Here it's a
+  whole turn, which checks more than a step of under 0.01 mm would.
 
 ## Rules that must always hold
-1. No gouge or clamp strike is missed, anywhere along a move or across the cutter's width.
+1. No gouge or clamp strike is missed, anywhere along a move or across the cutter's width. With
+   G-code, a gouge is 0.01 mm or more into a wall or a floor.
 2. A heavy pass or a rapid is judged against the metal that's still there when that move runs, to
    the resolution that's on the screen.
 3. A job that stays within its limits gets no warning, even if it runs right up to them.
 4. Stepping back gives me exactly the stock that I had before.
 5. Zooming, or any other way of looking at the job, never changes a verdict.
 6. A job that was only partly read never looks clean, and I'm shown the line where it stopped.
+7. The path that's checked is the one that my program describes. Every word is obeyed, is listed as
+   harmless, or halts the check.
+8. Apart from the allowance, straight moves get the same warnings in G-code as when typed.
 
 ## Other rules
+- A move's depth of cut is the most that it takes off any one spot, so a plunge, a ramp or a helix is
+  held to the same limit as a level pass.
+- No table or tool holder is checked. The cutter is a cylinder with no upper end, and beside the stock
+  it may go as low as it likes.
 - Exactly reaching a finished floor, a wall or the pass limit is fine. Exactly touching a clamp is a
   strike, and a clamp reaches all the way down from its top. Passing less than 0.0005 mm from its
   side, or less than 0.001 mm over its top, counts as touching.
@@ -49,3 +50,15 @@
 - A file that can't be read at the start ends the program with status 1. One that can't be read on
   `r` shows as a halt, and so does a pipe, which is read only once. Quitting gives status 0 whatever
   the verdict.
+- A gouge in G-code is shown at its whole depth, with no allowance taken off. A wall that's grazed
+  within the allowance doesn't add to it. A cutter under 0.016 mm gets less allowance at a wall.
+- A straight move in G-code whose ends are whole thousandths of a millimeter strikes a clamp just when
+  a typed one would. Any other move may count as touching from up to 0.005 mm away.
+- A position that's halfway between two thousandths is shown rounded away from 0.
+- A word has no space or comment inside it, and a seventh decimal halts even if it's 0. A comment ends
+  at its first `)`. A `%` with a comment beside it halts.
+- Rival codes are two different ones from G0, G1, G2, G3 and G28, from G20 and G21, or from G90 and
+  G91. A code may be repeated, apart from M6.
+- G43 and H halt unless they're on a line together, and so do G4 and P. G4 also halts with I or J.
+- G28 is a move, so it needs the units to have been set. Any G1, G2 or G3 move is a cut, even in the air.
+- An arc's radius may not be 0 at either end, and its I and J have at most nine digits before the point.
