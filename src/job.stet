@@ -39,9 +39,13 @@ pub data Reading { job: Job?, halt: Halt? }
 
 const byte_order_mark: [u8] = [0xef, 0xbb, 0xbf]
 
-pub fn read(file: [u8]) -> Reading {
-  read_lines((file.strip_prefix(byte_order_mark) else file).lines())
+pub fn lines_of(file: [u8]) -> List<[u8]> { (file.strip_prefix(byte_order_mark) else file).lines() }
+
+pub fn Halt.at_line(take reason: Text, index: Size, line: [u8]) -> Halt {
+  Halt { reason, line: SourceLine { number: index + 1, text: line.trim().utf8_lossy() } }
 }
+
+pub fn read(file: [u8]) -> Reading { read_lines(lines_of(file)) }
 
 fn read_lines(lines: [[u8]]) -> Reading {
   // Unless there's a halt, every line was understood, no move was dropped and the end was reached.
@@ -73,18 +77,54 @@ fn read_lines(lines: [[u8]]) -> Reading {
     invariant if reader.job is some(job) { is_job_of(job, lines[..index]) }
 
     reader.accept(statement.parse(line), index + 1) catch refused {
-      source = SourceLine { number: index + 1, text: line.trim().utf8_lossy() }
-      return Reading { job: reader.job, halt: Halt { reason: refused.reason, line: source } }
+      return Reading { job: reader.job, halt: Halt.at_line(refused.reason, index, line) }
     }
   }
 
-  // Without this, a file that was cut short would pass as a shorter job.
-  if not reader.has_ended {
-    halt = Halt { reason: "there's no 'end' line, so the file may have been cut short" }
-    return Reading { job: reader.job, halt }
+  Reading { job: reader.job, halt: if reader.has_ended { none } else { cut_short() } }
+}
+
+// Without this, a file that was cut short would pass as a shorter job.
+fn cut_short() -> Halt {
+  Halt { reason: "there's no 'end' line, so the file may have been cut short" }
+}
+
+// Reads a job file that has no moves, because those are in a G-code program.
+pub fn read_setup(file: [u8]) -> Setup { read_setup_lines(lines_of(file)) }
+
+fn read_setup_lines(lines: [[u8]]) -> Setup {
+  // Unless there's a halt, the setup is just what the whole file says, and no move was ignored.
+  claim if succeeds { is_setup_of(result, lines) }
+  claim if succeeds {
+    every line in lines { is_understood(line) and not is_move(line) }
   }
 
-  Reading { job: reader.job, halt: none }
+  claim if succeeds {
+    any line in lines { statement.parse(line) is :end }
+  }
+
+  var draft = Draft {}, finished: Setup? = none
+  for index, line in lines {
+    invariant is_draft_of(draft, lines[..index])
+    invariant if finished is some(setup) { is_setup_of(setup, lines[..index]) }
+
+    accept_in_setup(edit draft, edit finished, statement.parse(line)) catch refused {
+      fail Halt.at_line(refused.reason, index, line)
+    }
+  }
+
+  finished else fail cut_short()
+}
+
+fn accept_in_setup(edit draft: Draft, edit finished: Setup?, next: Statement) {
+  match next {
+    :blank => {}
+    :unreadable(reason) => fail Refused { reason }
+    _ if finished is not none => fail Refused { reason: "it comes after 'end'" }
+    :setting(setting) => draft.set(setting)
+    :move(_, _) => fail Refused { reason: "a setup has no moves, since those are in the program" }
+    :end => finished = draft.complete("'end'")
+  }
 }
 
 type Refused { reason: Text }
@@ -118,7 +158,7 @@ fn Reader.add_move(edit self, motion: Motion, target: Target, line: Size) {
     from = job.moves[job.moves.size - 1].to
     job.moves.push(Move { line, motion, from, to: destination(from, target) })
   } else {
-    setup = @draft.complete()
+    setup = @draft.complete("the first move")
     first = Move { line, motion, from: setup.start, to: destination(setup.start, target) }
     @job = Job { setup, moves: [first] }
   }
@@ -156,17 +196,18 @@ fn set_once<T>(edit slot: T?, take value: T, keyword: Str) {
   slot = value
 }
 
-fn Draft.complete(self) -> Setup {
+// `next` is what the setup has to come before.
+fn Draft.complete(self, next: Str) -> Setup {
   Setup {
-    block: @block else fail missing("stock"),
-    diameter: @diameter else fail missing("cutter"),
-    max_pass: @max_pass else fail missing("max-pass"),
+    block: @block else fail missing("stock", next),
+    diameter: @diameter else fail missing("cutter", next),
+    max_pass: @max_pass else fail missing("max-pass", next),
     clamps: @clamps,
     finishes: @finishes,
-    start: @start else fail missing("start"),
+    start: @start else fail missing("start", next),
   }
 }
 
-fn missing(keyword: Str) -> Refused {
-  Refused { reason: "a '{keyword}' line has to come before the first move" }
+fn missing(keyword: Str, next: Str) -> Refused {
+  Refused { reason: "a '{keyword}' line has to come before {next}" }
 }

@@ -94,3 +94,25 @@ test "in any job, a bad line is the one that's named, and the moves before it ar
     expect move_count(reading) == (index - first_move).clamp(0, plan.legs.size)
   }
 }
+
+test "a setup on its own reads as it does in any job" (seed: u64) {
+  text = Plan.new(seed).text()
+  setup = text.lines().filter(line => statement.parse(line) is not :move(_, _)).join("\n")
+  expect read_setup(setup) == read(text).job?.setup
+}
+
+fn halt_in_setup(text: Str) -> (Size?, Text)? {
+  _ = read_setup(text) catch halt { return (halt.line?.number, halt.reason) }
+  none
+}
+
+test halt_in_setup {
+  "{setup_lines}end\n# Done."     => none
+  "{setup_lines}rapid Z5\nend"    => (5, "a setup has no moves, since those are in the program")
+  "{setup_lines}end\nrapid Z5"    => (6, "it comes after 'end'")
+  "{setup_lines}end\ncutter 3"    => (6, "it comes after 'end'")
+  "{setup_lines}cutter 3\nend"    => (5, "there's already a 'cutter' line")
+  "G21\nG0 X1\nM30"               => (1, "'G21' isn't a known command")
+  "stock 40 30 10\ncutter 6\nend" => (3, "a 'max-pass' line has to come before 'end'")
+  setup_lines                     => (none, "there's no 'end' line, so the file may have been cut short")
+}
