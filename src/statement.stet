@@ -43,13 +43,7 @@ pub fn parse(line: [u8]) -> Statement {
 }
 
 fn parse_or_fail(line: [u8]) -> Statement {
-  // These cover comments too. An editor may show a lone CR or the like as a line break, and the
-  // move after it would then be skipped as part of the comment.
-  if has_control(line) { fail Unreadable { reason: "it has a control character" } }
-  if line.contains("\u{2028}") or line.contains("\u{2029}") {
-    fail Unreadable { reason: "it has a Unicode line or paragraph separator" }
-  }
-
+  if hidden_break(line) is some(reason) { fail Unreadable { reason } }
   (before_comment, _) = line.cut('#')
   text = before_comment.utf8() else fail Unreadable { reason: "it isn't UTF-8 text" }
   words = text.words().list()
@@ -67,6 +61,17 @@ fn parse_or_fail(line: [u8]) -> Statement {
     "end" => if values.is_empty() { :end } else { fail expected("end") }
     else => fail Unreadable { reason: "'{keyword}' isn't a known command" }
   }
+}
+
+// Says why a line is refused, if an editor might show it as two. This covers comments too, since
+// a move after a lone CR or the like would be skipped as part of the comment.
+pub fn hidden_break(line: [u8]) -> Text? {
+  if has_control(line) { return "it has a control character" }
+  if line.contains("\u{2028}") or line.contains("\u{2029}") {
+    return "it has a Unicode line or paragraph separator"
+  }
+
+  none
 }
 
 // A tab doesn't count. A comment may be in another encoding, where only ASCII's controls can be
