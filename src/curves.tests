@@ -1,0 +1,99 @@
+// Generated G-code moves for the tests of other modules, and a slow model of where they go, which
+// is written from the ticket's words and shares no code with the program.
+import math { tau }
+import random
+import ./plans { Spot }
+
+// Its lengths are in angstroms, and can be written in millimeters with six decimals. With no
+// `center`, it's straight.
+pub data Bend {
+  is_rapid: Bool,
+  from: Spot,
+  to: Spot,
+  center: (Int, Int)? = none,
+  is_clockwise: Bool = false,
+}
+
+const micron = 10_000
+
+// Returns from `low` to `high` steps of this many microns, or often a little more.
+fn length(edit rng: random.Rng, step: Int, low: Int, high: Int) -> Int {
+  nudge = if rng.below(3) == 0 { 10 * rng.below(step * 1000) } else { 0 }
+  (low + rng.below(high - low + 1)) * step * micron + nudge
+}
+
+fn writable(angstroms: F64) -> Int { 10 * (angstroms / 10.0).round().to_int_clamped() }
+
+// Returns moves that follow one another, over the stock of a Plan that has this step.
+pub fn tour(seed: u64, step: Int) -> List<Bend> {
+  var rng = random.new(seed), bends = List<Bend>()
+  var from = Spot { x: 2 * step * micron, y: -2 * step * micron, z: step * micron }
+  for _ in 0..=rng.below(6) {
+    (x, y) = (length(edit rng, step, 0, 4), length(edit rng, step, 0, 4))
+    z = if rng.below(3) == 0 { from.z } else { length(edit rng, step, -4, 1) }
+    bend = match rng.below(6) {
+      0 => Bend { is_rapid: rng.below(2) == 0, from, to: Spot { ..from, z } }
+      1 => Bend { is_rapid: rng.below(2) == 0, from, to: Spot { x, y, z } }
+      else => arc_around(edit rng, from, (x, y), z)
+    }
+
+    // This keeps the largest tours in range.
+    if max(bend.to.x.abs(), bend.to.y.abs()) > 6 * step * micron { continue }
+    bends.push(bend)
+    from = bend.to
+  }
+
+  bends
+}
+
+// It may be a full circle or very short, and its radius may change by nearly all that's allowed.
+fn arc_around(edit rng: random.Rng, from: Spot, center: (Int, Int), z: Int) -> Bend {
+  (x, y) = (F64(from.x - center.0), F64(from.y - center.1))
+  if x == 0.0 and y == 0.0 {
+    return Bend { is_rapid: false, from, to: Spot { ..from, z } }
+  }
+
+  growth = if rng.below(2) == 0 { 0.0 } else { (rng.float() - 0.5) * 19.9 * F64(micron) }
+  radius = max(x.hypot(y) + growth, 100.0)
+  angle = y.atan2(x) + tau * rng.float() * if rng.below(4) == 0 { 0.002 } else { 1.0 }
+  to = if rng.below(4) == 0 {
+    Spot { ..from, z }
+  } else {
+    Spot {
+      x: center.0 + writable(radius * angle.cos()),
+      y: center.1 + writable(radius * angle.sin()),
+      z,
+    }
+  }
+
+  Bend { is_rapid: false, from, to, center, is_clockwise: rng.below(2) == 0 }
+}
+
+// Three numbers that each change evenly: X, Y and Z, or around a center, radius, angle and Z.
+pub data Model { center: (F64, F64)?, first: (F64, F64, F64), last: (F64, F64, F64) }
+
+fn in_microns(angstroms: Int) -> F64 { F64(angstroms) / F64(micron) }
+
+fn Spot.microns(self) -> (F64, F64, F64) { (in_microns(@x), in_microns(@y), in_microns(@z)) }
+
+pub fn Bend.model(self) -> Model {
+  (x, y) = @center else return Model { center: none, first: @from.microns(), last: @to.microns() }
+  [first, (radius, angle, z)] = [@from, @to].map(spot => {
+    (dx, dy) = (in_microns(spot.x - x), in_microns(spot.y - y))
+    (dx.hypot(dy), dy.atan2(dx), in_microns(spot.z))
+  }) else panic("there are two")
+
+  var end = angle
+  while @is_clockwise and end >= first.1 { end -= tau }
+  while not @is_clockwise and end <= first.1 { end += tau }
+  Model { center: (in_microns(x), in_microns(y)), first, last: (radius, end, z) }
+}
+
+// Returns X, Y and Z in microns, at a moment from 0 to 1.
+pub fn Model.at(self, moment: F64) -> (F64, F64, F64) {
+  a = @first.0 + moment * (@last.0 - @first.0)
+  b = @first.1 + moment * (@last.1 - @first.1)
+  z = @first.2 + moment * (@last.2 - @first.2)
+  (x, y) = @center else return (a, b, z)
+  (x + a * b.cos(), y + a * b.sin(), z)
+}
