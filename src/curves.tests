@@ -2,7 +2,7 @@
 // is written from the ticket's words and shares no code with the program.
 import math { tau }
 import random
-import ./plans { Spot }
+import ./plans { Leg, Plan, Spot }
 
 // Its lengths are in angstroms, and can be written in millimeters with six decimals. With no
 // `center`, it's straight.
@@ -38,7 +38,7 @@ pub fn tour(seed: u64, step: Int) -> List<Bend> {
     }
 
     // This keeps the largest tours in range.
-    if max(bend.to.x.abs(), bend.to.y.abs()) > 6 * step * micron { continue }
+    if max(bend.to.x.abs(), bend.to.y.abs()) > 6 * step * micron and bends.size > 0 { continue }
     bends.push(bend)
     from = bend.to
   }
@@ -67,6 +67,61 @@ fn arc_around(edit rng: random.Rng, from: Spot, center: (Int, Int), z: Int) -> B
   }
 
   Bend { is_rapid: false, from, to, center, is_clockwise: rng.below(2) == 0 }
+}
+
+// Returns a plan's setup, with no moves. It starts where `bends` do.
+pub fn setup_text(plan: Plan, bends: [Bend]) -> Text {
+  first = bends[0].from
+  start = Spot { x: first.x / micron, y: first.y / micron, z: first.z / micron }
+  text = Plan { ..plan, legs: [Leg { is_rapid: true, from: start, to: start }] }.text()
+  text.lines().filter(line => not line.starts_with("rapid")).join("\n")
+}
+
+type Millimeters = Decimal(6)
+
+fn word(letter: Str, angstroms: Int) -> Text {
+  letter + Millimeters.units(angstroms / 10).text().without_trailing_zeros()
+}
+
+// Writes a program in a style that changes from line to line. It leaves out what's already in
+// force, and shuffles the words.
+pub fn program_text(bends: [Bend], seed: u64) -> Text {
+  var rng = random.new(seed), text = "%\nG21\n", motion = "", is_incremental = false
+  for bend in bends {
+    var words = List<Text>()
+    if rng.below(3) == 0 {
+      is_incremental = not is_incremental
+      words.push(if is_incremental { "G91" } else { "G90" })
+    }
+
+    if bend.motion() != motion { words.push(bend.motion()) }
+    motion = bend.motion()
+    (from, to) = (bend.from, bend.to)
+    for (letter, was, now) in [("X", from.x, to.x), ("y", from.y, to.y), ("Z", from.z, to.z)] {
+      if now != was or to == from {
+        words.push(word(letter, if is_incremental { now - was } else { now }))
+      }
+    }
+
+    if bend.center is some((x, y)) {
+      if x != from.x { words.push(word("I", x - from.x)) }
+      if y != from.y { words.push(word("J", y - from.y)) }
+    }
+
+    if rng.below(3) == 0 { words.extend(["N7", "F300.", "M8", "(X9;)"]) }
+    rng.shuffle(edit words)
+    text.add("{words.join(" ".repeat(rng.below(2)))}\n")
+  }
+
+  text + "M30\n%"
+}
+
+fn Bend.motion(self) -> Text {
+  if @center is none {
+    return if @is_rapid { "G00" } else { "g1" }
+  }
+
+  if @is_clockwise { "G2" } else { "G03" }
 }
 
 // Three numbers that each change evenly: X, Y and Z, or around a center, radius, angle and Z.

@@ -1,9 +1,13 @@
 // Reads a job file from the top, and halts at the first line that it can't accept.
 part job_rules
 
+import ./course { Course, Place }
 import ./geometry { Extent, Position }
 import ./statement { Block, Motion, Plateau, Setting, Statement, Target }
 import ./sweep { Sweep }
+
+// What the moves are written in.
+pub type Language = typed | gcode
 
 pub data Setup {
   block: Block,
@@ -12,10 +16,21 @@ pub data Setup {
   clamps: List<Plateau>,
   finishes: List<Plateau>,  // Where they overlap, the later one counts.
   start: Position,
+  language: Language = :typed,
 }
 
-// `line` is the move's line number in the file.
-pub data Move { line: Size, motion: Motion, from: Position, to: Position }
+// `line` is the move's line number in its file. It has a `curve` if it's an arc, or if `from` or
+// `to` had to be rounded.
+pub data Move { line: Size, motion: Motion, from: Position, to: Position, curve: Course? = none }
+
+pub fn Move.along(course: Course, motion: Motion, line: Size) -> Move {
+  curve = if course.can_be_typed() { none } else { course }
+  Move { line, motion, from: course.from.rounded(), to: course.to.rounded(), curve }
+}
+
+pub fn Move.course(self) -> Course {
+  @curve else Course { from: Place.of(@from), to: Place.of(@to) }
+}
 
 pub fn Setup.path(self, move: Move) -> Sweep {
   // The claims about hazards use this too, so it needs one of its own.
@@ -28,6 +43,13 @@ pub type Job { pub readonly setup: Setup, pub readonly moves: List<Move> } where
   // Each move starts where the last one ended.
   claim @moves[0].from == @setup.start
   claim every i in 1..@moves.size { @moves[i].from == @moves[i - 1].to }
+
+pub fn Job.new(take setup: Setup, take moves: List<Move>) -> Job {
+  proved require moves.size > 0 and moves[0].from == setup.start
+  proved require every i in 1..moves.size { moves[i].from == moves[i - 1].to }
+
+  Job { setup, moves }
+}
 
 pub data SourceLine { number: Size, text: Text }
 

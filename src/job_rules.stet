@@ -23,23 +23,25 @@ spec fn is_job_of(job: Job, lines: [[u8]]) -> Bool {
 spec fn obeys(move: Move, line: [u8]) -> Bool {
   statement.parse(line) is :move(motion, target)
     and move.motion == motion
+    and move.curve is none
     and move.to.x == (target.x else move.from.x)
     and move.to.y == (target.y else move.from.y)
     and move.to.z == (target.z else move.from.z)
 }
 
 spec fn is_setup_of(setup: Setup, lines: [[u8]]) -> Bool {
-  is_draft_of(
-    Draft {
-      block: setup.block,
-      diameter: setup.diameter,
-      max_pass: setup.max_pass,
-      clamps: setup.clamps,
-      finishes: setup.finishes,
-      start: setup.start,
-    },
-    lines,
-  )
+  setup.language is :typed
+    and is_draft_of(
+      Draft {
+        block: setup.block,
+        diameter: setup.diameter,
+        max_pass: setup.max_pass,
+        clamps: setup.clamps,
+        finishes: setup.finishes,
+        start: setup.start,
+      },
+      lines,
+    )
 }
 
 // Every clamp and finish line is kept in order, and each other setting is the one that was given.
