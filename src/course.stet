@@ -182,8 +182,39 @@ pub const max_stray = 2
 pub fn Track.chord_count(self) -> Int {
   claim result >= 1
 
-  arc = @arc else return 1
-  widest = arc.radius + max(arc.growth, 0.0)
-  acceleration = arc.angle.abs() * (widest * arc.angle.abs() + 2.0 * arc.growth.abs())
-  max((acceleration / 8.0).sqrt().ceil().to_int() else panic("an arc has a radius"), 1)
+  max(@bulge().sqrt().ceil().to_int() else panic("an arc has a radius"), 1)
+}
+
+// The course is never farther than this from its chord, in microns.
+pub fn Track.bulge(self) -> F64 { (@arc?.acceleration() else 0.0) / 8.0 }
+
+// The velocity never changes faster than this.
+fn Arc.acceleration(self) -> F64 {
+  @angle.abs() * ((@radius + max(@growth, 0.0)) * @angle.abs() + 2.0 * @growth.abs())
+}
+
+// Returns how fast the squared distance to a target can curve downward, as half of its second
+// derivative. It's none if the target is plainly out of reach. A target is measured from the start.
+pub fn Track.bend_near(self, target: Vector, reach: F64) -> F64? {
+  arc = @arc else return 0.0
+  from_center = target.plus(arc.spoke).length()
+  if (from_center - arc.radius).abs() > reach + max_growth + 1.0 { return none }
+  from_center * arc.acceleration()
+}
+
+// Returns about when the cutter is nearest to a target. It places a warning, and never decides one.
+pub fn Track.nearest_moment(self, target: Vector) -> F64 {
+  count = @chord_count()
+  var nearest = 0.0, least = F64.infinity()
+  for index in 0..count {
+    (first, last) = (F64(index) / F64(count), F64(index + 1) / F64(count))
+    from = @travel_at(first).offset
+    chord = @travel_at(last).offset.minus(from)
+    along = target.minus(from).dot(chord)
+    part = if along <= 0.0 { 0.0 } else { min(along / chord.dot(chord), 1.0) }
+    distance = from.plus(chord.times(part, 0.0)).minus(target).length()
+    if distance < least { (nearest, least) = (first + part * (last - first), distance) }
+  }
+
+  nearest
 }

@@ -62,16 +62,7 @@ test flaw_along_x {
 test "any course is followed as the model follows it, and its chords keep near it" (seed: u64) {
   for step in [4, 500, 600_000] {
     for bend in curves.tour(seed, step) {
-      course = Course {
-        from: Place { x: bend.from.x, y: bend.from.y, z: bend.from.z },
-        to: Place { x: bend.to.x, y: bend.to.y, z: bend.to.z },
-        turn: bend.center.map(((x, y)) => Turn {
-          i: x - bend.from.x,
-          j: y - bend.from.y,
-          is_clockwise: bend.is_clockwise,
-        }),
-      }
-
+      course = bend.course()
       expect course.flaw() is none
       follows(course.track(), bend)
     }

@@ -1,8 +1,9 @@
 // Generated G-code moves for the tests of other modules, and a slow model of where they go, which
-// is written from the ticket's words and shares no code with the program.
+// is written from the ticket's words and shares no formula with the program.
 import math { tau }
 import random
-import ./plans { Leg, Plan, Spot }
+import ./course { Course, Place, Turn }
+import ./plans { Leg, Patch, Plan, Spot }
 
 // Its lengths are in angstroms, and can be written in millimeters with six decimals. With no
 // `center`, it's straight.
@@ -15,6 +16,18 @@ pub data Bend {
 }
 
 const micron = 10_000
+
+pub fn Bend.course(self) -> Course {
+  Course {
+    from: Place { x: @from.x, y: @from.y, z: @from.z },
+    to: Place { x: @to.x, y: @to.y, z: @to.z },
+    turn: @center.map(((x, y)) => Turn {
+      i: x - @from.x,
+      j: y - @from.y,
+      is_clockwise: @is_clockwise,
+    }),
+  }
+}
 
 // Returns from `low` to `high` steps of this many microns, or often a little more.
 fn length(edit rng: random.Rng, step: Int, low: Int, high: Int) -> Int {
@@ -151,4 +164,30 @@ pub fn Model.at(self, moment: F64) -> (F64, F64, F64) {
   z = @first.2 + moment * (@last.2 - @first.2)
   (x, y) = @center else return (a, b, z)
   (x + a * b.cos(), y + a * b.sin(), z)
+}
+
+// Returns the lowest Z at which the cutter's center is within `radius` of a patch, or infinity. It
+// halves the move again and again, and drops the parts that are too far away.
+pub fn Model.lowest_near(self, patch: Patch, radius: F64) -> F64 {
+  (low, high) = if @last.2 < @first.2 { (1.0, 0.0) } else { (0.0, 1.0) }
+  if @search(patch, radius, low, high) is some(moment) { @at(moment).2 } else { F64.infinity() }
+}
+
+fn Model.search(self, patch: Patch, radius: F64, low: F64, high: F64) -> F64? {
+  (a, b, middle) = (@at(low), @at(high), (low + high) / 2.0)
+  (a_x, a_y) = outside(patch, a.0, a.1)
+  distance = a_x.hypot(a_y)
+  if distance <= radius { return low }
+
+  // The patch is all behind a line that faces `a`, and this part is within `sag` of its chord.
+  turned = if @center is none { 0.0 } else { ((@last.1 - @first.1) * (high - low)).abs() }
+  grown = ((@last.0 - @first.0) * (high - low)).abs()
+  sag = turned * (turned * max(@first.0, @last.0) + grown)
+  nearer = max(((a.0 - b.0) * a_x + (a.1 - b.1) * a_y) / distance, 0.0)
+  if distance - nearer - sag > radius or (high - low).abs() < 1e-14 { return none }
+  @search(patch, radius, low, middle) else @search(patch, radius, middle, high)
+}
+
+fn outside(patch: Patch, x: F64, y: F64) -> (F64, F64) {
+  (x - x.clamp(F64(patch.left), F64(patch.right)), y - y.clamp(F64(patch.front), F64(patch.back)))
 }

@@ -10,6 +10,8 @@ pub const complete = 1_000_000
 // How much of a move has been made, in millionths.
 pub type Progress = Int where 0 <= it <= complete
 
+pub fn moment_of(progress: Progress) -> F64 { F64(progress) / F64(complete) }
+
 // Every move before `move` has been made, and so has `progress` of that one.
 pub data Playhead { move: Size, progress: Progress }
 
@@ -42,7 +44,7 @@ pub fn Playhead.sweep_so_far(self, run: Run) -> Sweep {
   claim if @progress == complete { result == run.sweep(@move) }
 
   whole = run.sweep(@move)
-  Sweep { ..whole, to: whole.position_at(F64(@progress) / F64(complete)) }
+  Sweep { ..whole, to: whole.position_at(moment_of(@progress)) }
 }
 
 pub fn Playhead.tool(self, run: Run) -> Position { @sweep_so_far(run).to }

@@ -1,0 +1,90 @@
+import ./course { Place, Turn, micron }
+import ./curves
+import ./geometry { Position, mm }
+import ./plans
+
+// A whole turn of radius 10 around X30 Y20, which goes counterclockwise from X40 and down by 2.
+const helix = Course {
+  from: Place.of(Position { x: 40 * mm, y: 20 * mm, z: 0 }),
+  to: Place.of(Position { x: 40 * mm, y: 20 * mm, z: -2 * mm }),
+  turn: Turn { i: -10 * mm * micron, j: 0, is_clockwise: false },
+}
+
+fn helix_floor(x: Int, y: Int) -> Int? {
+  Curve { course: helix, diameter: 6 * mm }.groove().lowest_over(Point { x, y })
+}
+
+test helix_floor {
+  40_000, 22_000 => -2000
+  30_000, 30_000 => -596
+  30_000, 10_000 => -1596
+  30_000, 20_000 => none
+  30_000, 33_001 => none
+  30_000, 33_000 => -501
+  30_000, 7000   => none
+}
+
+test "a curve that's half made has cut half as far" {
+  groove = Curve { course: helix, diameter: 6 * mm, progress: playhead.complete / 2 }.groove()
+  expect groove.lowest == -1000 and groove.lowest_over(Point { x: 20_000, y: 17_001 }) == -1000
+  expect groove.lowest_over(Point { x: 20_000, y: 16_999 }) is none
+}
+
+type Small = Int where -12 <= it <= 12
+type Girth = Int where 1 <= it <= 26
+data Stop { x: Small, y: Small }
+
+// In so small a world, many points are exactly on the rim.
+test "a straight curve covers just the points that a typed move does" (
+  from: Stop,
+  to: Stop,
+  diameter: Girth,
+) {
+  typed = Sweep {
+    from: Position { x: from.x, y: from.y, z: 0 },
+    to: Position { x: to.x, y: to.y, z: 0 },
+    diameter,
+  }
+
+  course = Course { from: Place.of(typed.from), to: Place.of(typed.to) }
+  groove = Curve { course, diameter }.groove()
+  for x in -25..=25 {
+    for y in -25..=25 {
+      expect (groove.lowest_over(Point { x, y }) is not none) == typed.covers(Point { x, y })
+    }
+  }
+}
+
+test "any curve's heights agree with the model, and its ranges hold all that it covers" (
+  seed: u64,
+) {
+  for step in [4, 500, 600_000] {
+    for index, bend in curves.tour(seed, step) {
+      diameter = (1 + index) * step
+      groove = Curve { course: bend.course(), diameter }.groove()
+      (model, radius) = (bend.model(), F64(diameter) / 2.0)
+
+      // These points are around the rim at a few moments, so many are grazed.
+      for turn in 0..40 {
+        (x, y, _) = model.at(F64(turn % 8) / 7.0)
+        point = Point {
+          x: (x + radius * F64(turn).cos()).round().to_int_clamped(-10_000 * mm, 10_000 * mm),
+          y: (y + radius * F64(turn).sin()).round().to_int_clamped(-10_000 * mm, 10_000 * mm),
+        }
+
+        spot = plans.Patch { left: point.x, front: point.y, right: point.x, back: point.y, top: 0 }
+        least = model.lowest_near(spot, radius + 0.001).floor()
+        most = model.lowest_near(spot, radius - 0.001)
+        found = groove.lowest_over(point)
+        expect least - 1.0 <= (found.map(z => F64(z)) else F64.infinity()) <= most + 0.001
+        if found is some(z) {
+          (xs, ys) = (groove.x_range_at(point.y), groove.y_range)
+          expect xs.0 <= point.x <= xs.1 and ys.0 <= point.y <= ys.1 and z >= groove.lowest
+          (at_x, at_y, at_z) = model.at(groove.moment_over(point))
+          expect (at_x - F64(point.x)).hypot(at_y - F64(point.y)) < radius + 1.0
+          expect F64(z) - 0.001 < at_z < F64(z) + 1.001
+        }
+      }
+    }
+  }
+}
