@@ -59,6 +59,15 @@ pub fn Groove.lowest_over(self, point: Point) -> Int? {
   round_down(@track.z_at(try @lowest_moment(@target(point))))
 }
 
+// A cut looks only within the ranges.
+pub spec fn Groove.cuts_below(self, point: Point, level: Int) -> Bool {
+  @y_range.0 <= point.y <= @y_range.1
+    and @x_range_at(point.y).0 <= point.x <= @x_range_at(point.y).1
+    and @lowest < level
+    and @lowest_over(point) is some(z)
+    and z < level
+}
+
 // Returns a moment at which the cutter is lowest over a point that it passes over. On a level move,
 // that's when it's nearest.
 pub fn Groove.moment_over(self, point: Point) -> F64 {

@@ -3,6 +3,7 @@
 import math { tau }
 import random
 import ./course { Course, Place, Turn }
+import ./model
 import ./plans { Leg, Patch, Plan, Spot }
 
 // Its lengths are in angstroms, and can be written in millimeters with six decimals. With no
@@ -190,4 +191,34 @@ fn Model.search(self, patch: Patch, radius: F64, low: F64, high: F64) -> F64? {
 
 fn outside(patch: Patch, x: F64, y: F64) -> (F64, F64) {
   (x - x.clamp(F64(patch.left), F64(patch.right)), y - y.clamp(F64(patch.front), F64(patch.back)))
+}
+
+// Returns the most metal that each move takes off any one point of the grid. Each move is
+// shifted by a hair, so that a point on the rim falls as it does for typed moves.
+pub fn bites(plan: Plan, bends: [Bend], pitch: Int) -> List<F64> {
+  var deepest = List.filled(bends.size, 0.0)
+  paths = bends.map(bend => bend.model())
+  for x in model.lines(plan.size.x, pitch) {
+    for y in model.lines(plan.size.y, pitch) {
+      point = Patch { left: x, front: y, right: x, back: y, top: 0 }
+      var height = 0.0
+      for index, path in paths {
+        moved = path.moved(if x == 0 { -1e-6 } else { 1e-6 }, if y == 0 { -1e-8 } else { 1e-8 })
+        floor = max(moved.lowest_near(point, F64(plan.diameter) / 2.0), F64(-plan.size.z))
+        deepest[index] = max(deepest[index], height - floor)
+        height = min(height, floor)
+      }
+    }
+  }
+
+  deepest
+}
+
+fn Model.moved(self, dx: F64, dy: F64) -> Model {
+  if @center is some((x, y)) { return Model { ..self, center: (x + dx, y + dy) } }
+  Model {
+    center: none,
+    first: (@first.0 + dx, @first.1 + dy, @first.2),
+    last: (@last.0 + dx, @last.1 + dy, @last.2),
+  }
 }

@@ -35,8 +35,12 @@ pub spec fn has_right_contacts(found: [Finding], path: Sweep, setup: Setup) -> B
   }
 }
 
+pub spec fn has_no_contact(found: [Finding]) -> Bool {
+  every finding in found { finding.hazard is not :gouge | :clamp_strike }
+}
+
 // At some point of the grid, this move takes at least `depth` of the metal that's still there.
-pub spec fn bites(path: Sweep, earlier: [Sweep], block: Block, pitch: Extent, depth: Int) -> Bool {
+pub spec fn bites(path: Swath, earlier: [Swath], block: Block, pitch: Extent, depth: Int) -> Bool {
   any point: Point {
     is_on_grid(point, block, pitch) and stock.takes(path, earlier, -block.thickness, point, depth)
   }
@@ -46,7 +50,7 @@ pub spec fn bites(path: Sweep, earlier: [Sweep], block: Block, pitch: Extent, de
 pub spec fn has_right_bites(
   found: [Finding],
   move: Move,
-  earlier: [Sweep],
+  earlier: [Swath],
   setup: Setup,
   pitch: Extent,
 ) -> Bool {
@@ -60,7 +64,7 @@ pub spec fn has_right_bites(
   }
 }
 
-pub spec fn paths(setup: Setup, moves: [Move]) -> [Sweep] { moves.map(move => setup.path(move)) }
+pub spec fn paths(setup: Setup, moves: [Move]) -> [Swath] { moves.map(move => setup.path(move)) }
 
 // The findings of the move at this index are right.
 pub spec fn are_right(
@@ -74,9 +78,9 @@ pub spec fn are_right(
   move = moves[index]
   has_right_bites(found, move, paths(setup, moves)[..index], setup, pitch)
     and if index > 0 and stays_within_start(move) {
-      found.is_empty()
+      has_no_contact(found)
     } else {
-      has_right_contacts(found, setup.path(move), setup)
+      has_right_contacts(found, setup.chord(move), setup)
     }
 }
 
@@ -96,13 +100,13 @@ proof fn rising_takes_nothing(
   require 0 < index < moves.size,
     stays_within_start(moves[index]),
     moves[index].from == moves[index - 1].to
+  require moves[index].curve is none, moves[index - 1].curve is none
   require metal.is_left_by(paths(setup, moves)[..index])
 
   claim metal.is_left_by(paths(setup, moves)[..index + 1])
   claim are_right([], setup, moves, index, pitch)
 
-  all = paths(setup, moves)
-  prove all[index].rises_from(all[index - 1])
+  prove setup.chord(moves[index]).rises_from(setup.chord(moves[index - 1]))
 }
 
 spec fn gets_under(path: Sweep, plateaus: [Plateau], depth: Int) -> Bool {
@@ -171,7 +175,7 @@ proof fn cut_is_judged(
   found: [Finding],
   setup: Setup,
   move: Move,
-  earlier: [Sweep],
+  earlier: [Swath],
   pitch: Extent,
 ) {
   require is_grid_of(before, setup.block, pitch), before.is_left_by(earlier)

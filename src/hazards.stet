@@ -1,12 +1,14 @@
 // The four things that can be wrong with a move.
 part hazard_rules
 
+import ./course { Course }
 import ./finish { Finish, are_tiles_of, finished_z, has_top }
 import ./geometry { Area, Extent, Length, Point, max_length }
 import ./job { Move, Setup }
 import ./resolution { is_on_grid }
 import ./statement { Block, Motion, Plateau }
 import ./stock { Stock }
+import ./swath { Swath }
 import ./sweep { Sweep }
 
 pub type Hazard = clamp_strike | rapid_in_metal | gouge | heavy_pass
@@ -29,12 +31,13 @@ pub fn find_all(setup: Setup, moves: [Move], finish: Finish, pitch: Extent) -> L
     invariant is_grid_of(metal, setup.block, pitch)
       and metal.is_left_by(paths(setup, moves)[..index])
 
-    if index > 0 and stays_within_start(move) {
+    is_retract = index > 0 and stays_within_start(move)
+    if is_retract and move.curve is none and moves[index - 1].curve is none {
       proof rising_takes_nothing(metal, setup, moves, index, pitch)
       findings.push([])
     } else {
       spec before = metal
-      found = find_in_move(edit metal, setup, finish, move)
+      found = find_in_move(edit metal, setup, finish, move, is_retract)
       proof cut_is_judged(before, metal, found, setup, move, paths(setup, moves)[..index], pitch)
       findings.push(found)
     }
@@ -43,15 +46,28 @@ pub fn find_all(setup: Setup, moves: [Move], finish: Finish, pitch: Extent) -> L
   findings
 }
 
-fn find_in_move(edit metal: Stock, setup: Setup, finish: Finish, move: Move) -> List<Finding> {
+fn find_in_move(
+  edit metal: Stock,
+  setup: Setup,
+  finish: Finish,
+  move: Move,
+  is_retract: Bool,
+) -> List<Finding> {
   proved require are_tiles_of(finish.tiles, setup.block, setup.finishes)
 
-  claim has_right_contacts(result, setup.path(move), setup)
+  claim if is_retract {
+    has_no_contact(result)
+  } else {
+    has_right_contacts(result, setup.chord(move), setup)
+  }
+
   claim metal.is_cut_from(old metal, setup.path(move))
   claim shows_cut(result, old metal, metal, setup, move)
 
-  path = setup.path(move)
-  bite = bite_finding(edit metal, path, move.motion, setup.max_pass)
+  bite = bite_finding(edit metal, setup.path(move), move.motion, setup.max_pass)
+  if is_retract { return [bite].filter_map(each => each) }
+
+  path = setup.chord(move)
   prove every depth: Int {
     gets_under(path, finish.tiles, max(depth, 1)) == gouges(path, setup, depth)
   } by {
@@ -64,7 +80,8 @@ fn find_in_move(edit metal: Stock, setup: Setup, finish: Finish, move: Move) -> 
 
 // Going straight up reaches nothing that the move before it hadn't, so that one takes the blame.
 fn stays_within_start(move: Move) -> Bool {
-  move.from.point() == move.to.point() and move.to.z >= move.from.z
+  Course { from, to, turn } = move.course()
+  turn is none and from.x == to.x and from.y == to.y and to.z >= from.z
 }
 
 // Just touching a clamp counts, at its side or its top.
@@ -107,11 +124,10 @@ fn deepest_under(path: Sweep, plateaus: [Plateau], hazard: Hazard, min_depth: In
 }
 
 // Makes the cut. A rapid removes metal too, as it would on the machine.
-fn bite_finding(edit metal: Stock, path: Sweep, motion: Motion, max_pass: Extent) -> Finding? {
+fn bite_finding(edit metal: Stock, path: Swath, motion: Motion, max_pass: Extent) -> Finding? {
   bite = try metal.cut(path)
   hazard = try bite_hazard(motion, bite.depth > max_pass)
-  moment = path.lowest_moment(path.span_over(bite.spot))
-  Finding { hazard, depth: bite.depth, spot: bite.spot, moment }
+  Finding { hazard, depth: bite.depth, spot: bite.spot, moment: path.moment_over(bite.spot) }
 }
 
 table bite_hazard(motion: Motion, is_over_limit: Bool) -> Hazard? {

@@ -1,5 +1,7 @@
+import ./curves
 import ./model
 import ./plans { Plan }
+import ./program
 
 // The block is 40 by 30 by 10, and the cutter is 6 across with passes of up to 2. The clamp is 8
 // high, behind the block.
@@ -11,17 +13,20 @@ const one_pocket = "finish 10 10 30 20 2"
 
 // Takes lines with ; between them, and returns each finding as its move's number, hazard and depth.
 fn findings(lines: Str) -> Text {
-  reading = job.read("{setup_lines};{lines};end".replace(";", "\n"))
+  described(job.read("{setup_lines};{lines};end".replace(";", "\n")))
+}
+
+fn described(reading: job.Reading) -> Text {
   (some(parsed), none) = (reading.job, reading.halt) else panic("the test's job is valid")
   finish = Finish.new(parsed.setup.block, parsed.setup.finishes)
-  var described = List<Text>()
+  var parts = List<Text>()
   for index, found in find_all(parsed.setup, parsed.moves, finish, 100) {
     for finding in found {
-      described.push("{index + 1} {finding.hazard.name} {finding.depth}")
+      parts.push("{index + 1} {finding.hazard.name} {finding.depth}")
     }
   }
 
-  described.join(", ")
+  parts.join(", ")
 }
 
 test "a pocket that's cut right up to every limit is clean" {
@@ -266,4 +271,81 @@ test "heavy passes and rapids agree with following each point through the job" (
       none => expect bites[index] < limit + 1.0 - model.noise
     }
   }
+}
+
+// Takes more lines of the setup, and then a program's, each with ; between them.
+fn gcode_findings(setup: Str, lines: Str) -> Text {
+  whole = job.read_setup("{setup_lines};{setup};start X0 Y0 Z20;end".replace(";", "\n"))
+  described(program.read(whole, "{lines};M30".replace(";", "\n")))
+}
+
+test "a circle that's cut again leaves no sliver, wherever it starts and however it's split" {
+  again = each(
+    "G0 X15 Y15;G1 Z-3.9;G2 I5",
+    "G0 X23 Y19;G1 Z-3.9;G3 X16 Y12 I-3 J-4;X23 Y19 I4 J3",
+    "G0 X24.68 Y16.76;Z-1.95;G2 Z-3.9 I-4.68 J-1.76;I-4.68 J-1.76",
+  )
+  text = "G0 X25 Y15;G1 Z-1.95;G3 I-5;G0 Z1;{again};G0 Z1"
+  expect gcode_findings(open_floor, each("G21;{text}", "G20;{shrunk(text)}")) == ""
+}
+
+// Divides each length by 25, so in inches it's a little larger, and often not in whole microns.
+fn shrunk(lines: Str) -> Text {
+  lines.split(';')
+    .map(
+      line => line.words()
+        .map(word => {
+          if word[0] == 'G' { return "{word}" }
+          "{word[..1]}{((word[1..].to_float() else panic("it's a number")) / 25.0).to_fixed(6)}"
+        })
+        .join(" ")
+    )
+    .join(";")
+}
+
+test "a helix may go down by just the limit in each turn, and no more" {
+  first = "G21;G0 X23 Y15 Z0;G3 I-3 Z-2"
+  expect gcode_findings(open_floor, "{first};X17 I-3 Z-3;X23 I3 Z-4;I-3 Z-6;I-3;G0 Z5") == ""
+  expect gcode_findings(open_floor, "{first};I-3 Z-4.001") == "3 heavy_pass 2001"
+}
+
+test "a slanted slot in inches may be gone over again in shorter moves" {
+  slot = "G20;G0 X.1001 Y.1003 Z0;G1 Z-.07;X1.3003 Y.7005;Z-.14"
+  expect gcode_findings(open_floor, "{slot};X.7002 Y.4004;X.1001 Y.1003 Z-.07;G0 Z1") == ""
+}
+
+test "metal can't be taken unseen in steps that are too small to show" {
+  creep = "G21;G0 X-3 Y15;Z-4;G91;{"X0.0004;".repeat(200)}G90"
+
+  // The rim reaches the grid's point at X0 Y14.951 just after the first step.
+  expect gcode_findings(open_floor, creep).starts_with("4 rapid_in_metal 4000, ")
+}
+
+test "in any program, heavy passes and rapids agree with following each point" (seed: u64) {
+  (plan, bends) = (Plan.new(seed), curves.tour(seed, plans.small_step))
+  bites = curves.bites(plan, bends, 250)
+  for index, found in program_findings(plan, bends, seed, 250) {
+    (hazard, limit) = if bends[index].is_rapid {
+      (Hazard.rapid_in_metal, 0.0)
+    } else {
+      (Hazard.heavy_pass, F64(plan.max_pass))
+    }
+
+    match depth_of(found, hazard) {
+      some(depth) => expect bites[index] > limit and (depth - bites[index]).abs() < 1.0
+      none => expect bites[index] < limit + 1.0
+    }
+  }
+}
+
+fn program_findings(
+  plan: Plan,
+  bends: [curves.Bend],
+  seed: u64,
+  pitch: Extent,
+) -> List<List<Finding>> {
+  setup = job.read_setup(curves.setup_text(plan, bends))
+  parsed = program.read(setup, curves.program_text(bends, seed)).job
+    else panic("the test's program is valid")
+  find_all(parsed.setup, parsed.moves, Finish.new(setup.block, setup.finishes), pitch)
 }

@@ -2,8 +2,11 @@
 part job_rules
 
 import ./course { Course, Place }
+import ./curve { Curve }
 import ./geometry { Extent, Position }
+import ./playhead
 import ./statement { Block, Motion, Plateau, Setting, Statement, Target }
+import ./swath { Swath }
 import ./sweep { Sweep }
 
 // What the moves are written in.
@@ -32,10 +35,26 @@ pub fn Move.course(self) -> Course {
   @curve else Course { from: Place.of(@from), to: Place.of(@to) }
 }
 
-pub fn Setup.path(self, move: Move) -> Sweep {
+pub fn Setup.path(self, move: Move) -> Swath {
   // The claims about hazards use this too, so it needs one of its own.
-  claim result.from == move.from and result.to == move.to and result.diameter == @diameter
+  claim match result {
+    :straight(sweep) => move.curve is none
+      and sweep.from == move.from
+      and sweep.to == move.to
+      and sweep.diameter == @diameter
+    :curved(curve) => move.curve == curve.course
+      and curve.diameter == @diameter
+      and curve.progress == playhead.complete
+  }
 
+  match move.curve {
+    some(course) => :curved(Curve { course, diameter: @diameter })
+    none => :straight(@chord(move))
+  }
+}
+
+// The straight way from a move's beginning to its end.
+pub fn Setup.chord(self, move: Move) -> Sweep {
   Sweep { from: move.from, to: move.to, diameter: @diameter }
 }
 

@@ -87,7 +87,7 @@ pub fn finished_surface(plan: Plan) -> List<Patch> {
 }
 
 // The grid has a line on each edge, and the others are a micron past the middle of each pitch.
-fn lines(size: Int, pitch: Int) -> List<Int> {
+pub fn lines(size: Int, pitch: Int) -> List<Int> {
   edges(size, List.filled_by(size / pitch + 1, i => i * pitch + pitch / 2 + 1))
 }
 

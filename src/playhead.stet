@@ -3,7 +3,7 @@ import ./geometry { Position, mm }
 import ./hazards { Finding }
 import ./job { Move }
 import ./report { Run }
-import ./sweep { Sweep }
+import ./swath { Swath }
 
 pub const complete = 1_000_000
 
@@ -40,14 +40,13 @@ pub proof fn back_undoes_forward(at: Playhead, run: Run) {
 }
 
 // The part of the current move that has been made.
-pub fn Playhead.sweep_so_far(self, run: Run) -> Sweep {
-  claim if @progress == complete { result == run.sweep(@move) }
+pub fn Playhead.swath_so_far(self, run: Run) -> Swath {
+  claim if @progress == complete { result == run.swath(@move) }
 
-  whole = run.sweep(@move)
-  Sweep { ..whole, to: whole.position_at(moment_of(@progress)) }
+  run.swath(@move).up_to(@progress)
 }
 
-pub fn Playhead.tool(self, run: Run) -> Position { @sweep_so_far(run).to }
+pub fn Playhead.tool(self, run: Run) -> Position { @swath_so_far(run).end() }
 
 pub fn Playhead.findings(self, run: Run) -> [Finding] {
   claim if self != beginning { identical(result, run.findings[@move][..]) }
@@ -149,5 +148,6 @@ fn seconds_for(move: Move) -> F64 {
     :rapid => 150 * mm
   }
 
-  F64(dx * dx + dy * dy + dz * dz).sqrt() / F64(microns_per_second)
+  length = move.curve?.track().length() else F64(dx * dx + dy * dy + dz * dz).sqrt()
+  length / F64(microns_per_second)
 }

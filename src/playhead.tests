@@ -1,3 +1,4 @@
+import ./program
 import ./report { Report }
 
 fn run_of(file: [u8]) -> Run {
@@ -55,4 +56,11 @@ test "with no problems, a jump goes to the halt or else stays put" {
   run = run_of(in_the_air)
   expect beginning.next_of(problem_stops(run, has_halted: true)) == ending(run)
   expect beginning.next_of(problem_stops(run, has_halted: false)) == beginning
+}
+
+test "an arc is played along its curve, and takes as long as its length" {
+  setup = job.read_setup("stock 10 10 10\ncutter 6\nmax-pass 2\nstart X0 Y0 Z5\nend")
+  circle = program.read(setup, "G21 G2 I7.957747 M2").job?.moves[0] else panic("it's valid")
+  expect seconds_for(circle).is_near(1.0, 0.000_001)
+  expect setup.path(circle).up_to(complete / 4).end() == Position { x: 7958, y: 7958, z: 5 * mm }
 }

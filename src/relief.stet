@@ -5,7 +5,7 @@ import ./hazards
 import ./playhead { Playhead }
 import ./report { Run }
 import ./stock { Stock }
-import ./sweep { Sweep }
+import ./swath { Swath }
 
 // `before` is the stock as the current move found it.
 pub data Relief { before: Stock, now: Stock }
@@ -21,7 +21,7 @@ pub fn Relief.new(run: Run, at: Playhead, xs: [Length], ys: [Length]) -> Relief 
   claim if at == playhead.beginning {
     result.now.is_left_by([])
   } else {
-    result.now.is_left_by(first_cuts(run, at.move) + [at.sweep_so_far(run)])
+    result.now.is_left_by(first_cuts(run, at.move) + [at.swath_so_far(run)])
   }
 
   claim if at.progress == playhead.complete { result.now.is_left_by(first_cuts(run, at.move + 1)) }
@@ -29,17 +29,17 @@ pub fn Relief.new(run: Run, at: Playhead, xs: [Length], ys: [Length]) -> Relief 
   var before = Stock.new(xs, ys, -run.job.setup.block.thickness)
   for move in 0..at.move {
     spec earlier = before
-    _ = before.cut(run.sweep(move))
-    proof stock.cuts_add_up(earlier, before, first_cuts(run, move), run.sweep(move))
-    prove first_cuts(run, move) + [run.sweep(move)] == first_cuts(run, move + 1)
+    _ = before.cut(run.swath(move))
+    proof stock.cuts_add_up(earlier, before, first_cuts(run, move), run.swath(move))
+    prove first_cuts(run, move) + [run.swath(move)] == first_cuts(run, move + 1)
   }
 
   var now = before
-  if at != playhead.beginning { _ = now.cut(at.sweep_so_far(run)) }
+  if at != playhead.beginning { _ = now.cut(at.swath_so_far(run)) }
 
   Relief { before, now }
 }
 
-spec fn first_cuts(run: Run, count: Int) -> [Sweep] {
+spec fn first_cuts(run: Run, count: Int) -> [Swath] {
   hazards.paths(run.job.setup, run.job.moves).first_items(max(count, 0))
 }

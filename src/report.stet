@@ -9,6 +9,7 @@ import ./job { Halt, Job, Reading, Setup }
 import ./resolution
 import ./statement { Plateau }
 import ./stretch { Instant }
+import ./swath { Swath }
 import ./sweep { Sweep }
 
 // The moves that were checked, and what was found in each.
@@ -59,7 +60,7 @@ pub fn Report.verdict(self) -> Verdict {
 
 pub fn Run.problem_count(self) -> Size { @findings.count(found => not found.is_empty()) }
 
-pub fn Run.sweep(self, index: Size) -> Sweep { @job.setup.path(@job.moves[index]) }
+pub fn Run.swath(self, index: Size) -> Swath { @job.setup.path(@job.moves[index]) }
 
 // A job with planted mistakes.
 pub const sample: [u8] = embed "../samples/bracket.job"

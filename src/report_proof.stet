@@ -124,3 +124,5 @@ spec fn Run.takes_too_much(self, index: Int) -> Bool {
     allowed + 1,
   )
 }
+
+fn Run.sweep(self, index: Size) -> Sweep { @job.setup.chord(@job.moves[index]) }

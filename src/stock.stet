@@ -3,7 +3,7 @@
 part stock_rules
 
 import ./geometry { Length, Point }
-import ./sweep { Sweep }
+import ./swath { Swath }
 
 pub type Stock {
   pub readonly xs: List<Length>,
@@ -31,13 +31,13 @@ pub fn Stock.new(take xs: List<Length>, take ys: List<Length>, bottom: Length) -
 pub fn Stock.height(self, column: Size, row: Size) -> Int { @heights[row * @xs.size + column] }
 
 // Removes all that the cutter passes through. Returns none if it met no metal.
-pub fn Stock.cut(edit self, sweep: Sweep) -> Bite? {
+pub fn Stock.cut(edit self, swath: Swath) -> Bite? {
   // A cut never puts metal back.
   claim @heights.size == (old @heights).size
   claim every i in 0..@heights.size { @heights[i] <= (old @heights)[i] }
 
   // It takes all that the cutter passes through at each point of the grid, and nothing more.
-  claim @is_cut_from(old self, sweep)
+  claim @is_cut_from(old self, swath)
 
   // No metal goes without being counted.
   claim every i in 0..@heights.size { bite_at(old self, self, i) <= (result?.depth else 0) }
@@ -45,26 +45,27 @@ pub fn Stock.cut(edit self, sweep: Sweep) -> Bite? {
     bite.depth > 0 and any i in 0..@heights.size { bite_at(old self, self, i) == bite.depth }
   }
 
-  lowest = max(min(sweep.from.z, sweep.to.z), @bottom)
+  underside = swath.floor()
+  lowest = max(underside.lowest(), @bottom)
   if lowest >= 0 { return none }
 
-  ramp = sweep.ramp()
+  middle = swath.twice_middle()
   var deepest: Bite? = none
-  (first_row, end_row) = lines_within(@ys, sweep.y_range())
+  (first_row, end_row) = lines_within(@ys, underside.y_range())
   for row in first_row..end_row {
     invariant every i in 0..@heights.size {
       if i < row * @xs.size {
-        is_cut(sweep, @spot(i), @bottom, (old @heights)[i], @heights[i])
+        is_cut(swath, @spot(i), @bottom, (old @heights)[i], @heights[i])
       } else {
         @heights[i] == (old @heights)[i]
       }
     }
 
-    (first_column, end_column) = lines_within(@xs, sweep.x_range_at(@ys[row]))
+    (first_column, end_column) = lines_within(@xs, underside.x_range_at(@ys[row]))
     for column in first_column..end_column {
       invariant every i in 0..@heights.size {
         if i < row * @xs.size + column {
-          is_cut(sweep, @spot(i), @bottom, (old @heights)[i], @heights[i])
+          is_cut(swath, @spot(i), @bottom, (old @heights)[i], @heights[i])
         } else {
           @heights[i] == (old @heights)[i]
         }
@@ -85,14 +86,12 @@ pub fn Stock.cut(edit self, sweep: Sweep) -> Bite? {
       if height <= lowest { continue }
 
       spot = Point { x: @xs[column], y: @ys[row] }
-      if not sweep.covers(spot) { continue }
-
-      floor = max(ramp.lowest_over(spot), @bottom)
+      floor = max(underside.z_at(spot) else continue, lowest)
       if floor >= height { continue }
 
       @heights[index] = i32(floor)
       bite = Bite { depth: height - floor, spot }
-      if is_worse(bite, deepest, sweep) { deepest = bite }
+      if is_worse(bite, deepest, middle) { deepest = bite }
     }
   }
 
@@ -112,12 +111,12 @@ fn lines_within(lines: [Length], range: (Int, Int)) -> (Size, Size) {
 }
 
 // A level pass is equally deep at many points, and the one nearest its middle shows it best.
-fn is_worse(bite: Bite, other: Bite?, sweep: Sweep) -> Bool {
+fn is_worse(bite: Bite, other: Bite?, twice_middle: (Int, Int)) -> Bool {
   known = other else return true
   if bite.depth != known.depth { return bite.depth > known.depth }
-  distance_from_middle(bite.spot, sweep) < distance_from_middle(known.spot, sweep)
+  distance_from_middle(bite.spot, twice_middle) < distance_from_middle(known.spot, twice_middle)
 }
 
-fn distance_from_middle(spot: Point, sweep: Sweep) -> Int {
-  (2 * spot.x - sweep.from.x - sweep.to.x).abs() + (2 * spot.y - sweep.from.y - sweep.to.y).abs()
+fn distance_from_middle(spot: Point, twice_middle: (Int, Int)) -> Int {
+  (2 * spot.x - twice_middle.0).abs() + (2 * spot.y - twice_middle.1).abs()
 }

@@ -1,4 +1,5 @@
 import ./geometry { Position }
+import ./sweep { Sweep }
 
 // A block of 20 by 20 by 10, with a grid line at each whole number.
 fn small_block() -> Stock {
@@ -12,24 +13,24 @@ fn along_x(y: Length, z: Length) -> Sweep {
 
 test "a pass is as deep as the metal that's left" {
   var stock = small_block()
-  expect stock.cut(along_x(10, -3)) == Bite { depth: 3, spot: Point { x: 10, y: 10 } }
-  expect stock.cut(along_x(10, -5))?.depth == 2
-  expect stock.cut(along_x(10, -5)) is none
-  expect stock.cut(along_x(11, -5))?.depth == 5  // It takes only the points on its rim.
-  expect stock.cut(along_x(13, -5))?.depth == 5
+  expect stock.cut(:straight(along_x(10, -3))) == Bite { depth: 3, spot: Point { x: 10, y: 10 } }
+  expect stock.cut(:straight(along_x(10, -5)))?.depth == 2
+  expect stock.cut(:straight(along_x(10, -5))) is none
+  expect stock.cut(:straight(along_x(11, -5)))?.depth == 5  // It takes only the points on its rim.
+  expect stock.cut(:straight(along_x(13, -5)))?.depth == 5
 }
 
 test "there's no metal under the block" {
   var stock = small_block()
-  expect stock.cut(along_x(10, -14))?.depth == 10
-  expect stock.cut(along_x(10, -20)) is none
+  expect stock.cut(:straight(along_x(10, -14)))?.depth == 10
+  expect stock.cut(:straight(along_x(10, -20))) is none
 }
 
 test "passes that just meet leave nothing between them, or along the block's edge" {
   var stock = small_block()
-  for y in [3, 9] { _ = stock.cut(along_x(y, -3)) }
-  expect stock.cut(along_x(6, -3)) is none
-  expect stock.cut(along_x(0, -3)) is none
+  for y in [3, 9] { _ = stock.cut(:straight(along_x(y, -3))) }
+  expect stock.cut(:straight(along_x(6, -3))) is none
+  expect stock.cut(:straight(along_x(0, -3))) is none
 }
 
 test "passes that just meet leave nothing between them, whichever way they run" {
@@ -41,8 +42,8 @@ test "passes that just meet leave nothing between them, whichever way they run" 
     Sweep { from, to: Position { x: x + 4 * dx, y: y + 4 * dy, z: -3 }, diameter: 10 }
   }) else panic("there are three")
 
-  expect stock.cut(left)?.depth == 3 and stock.cut(right)?.depth == 3
-  expect stock.cut(middle) is none
+  expect stock.cut(:straight(left))?.depth == 3 and stock.cut(:straight(right))?.depth == 3
+  expect stock.cut(:straight(middle)) is none
 }
 
 fn along_y(x: Length, z: Length) -> Sweep {
@@ -57,9 +58,9 @@ test "the rim takes an edge of the block from the inside, and not from the outsi
     (along_y(23, -3), along_y(17, -3)),
   )
   var stock = small_block()
-  expect stock.cut(outside) is none and stock.heights == small_block().heights
-  _ = stock.cut(inside)
-  expect stock.cut(Sweep { ..outside, diameter: 8 }) is none
+  expect stock.cut(:straight(outside)) is none and stock.heights == small_block().heights
+  _ = stock.cut(:straight(inside))
+  expect stock.cut(:straight(Sweep { ..outside, diameter: 8 })) is none
 }
 
 type Near = Int where -4 <= it <= 24
@@ -95,7 +96,7 @@ test "cutting agrees with stamping the cutter in small steps" (tour: Tour, diame
   for stop in tour {
     sweep = Sweep { from, to: Position { x: stop.x, y: stop.y, z: stop.z }, diameter }
     before = copy stock
-    bite = stock.cut(sweep)
+    bite = stock.cut(:straight(sweep))
     for x in 0..=20 {
       for y in 0..=20 {
         (was, now) = (before.height(x, y), stock.height(x, y))
@@ -115,7 +116,7 @@ test "cutting agrees with stamping the cutter in small steps" (tour: Tour, diame
     }
 
     // Going back the way that it came meets nothing.
-    expect stock.cut(Sweep { from: sweep.to, to: from, diameter }) is none
+    expect stock.cut(:straight(Sweep { from: sweep.to, to: from, diameter })) is none
     from = sweep.to
   }
 }

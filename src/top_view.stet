@@ -7,7 +7,6 @@ import ./playhead { Playhead }
 import ./relief { Relief }
 import ./report { Run }
 import ./scene { Ruler, Scene }
-import ./sweep { Sweep }
 import ./wording
 
 // The frame's last row is the legend.
@@ -44,7 +43,7 @@ fn paint(run: Run, at: Playhead, scene: Scene, across: Ruler, up: Ruler) -> List
   findings = at.findings(run)
   tool = at.tool(run)
   radius = F64(run.job.setup.diameter) / 2.0
-  path = Sweep { ..run.sweep(at.move), diameter: across.pixel.to_int_clamped(1, max_length) }
+  path = run.swath(at.move).with_diameter(across.pixel.to_int_clamped(1, max_length)).floor()
   var inks = List<Ink>()
   for row, y in ys {
     for column, x in xs {
@@ -56,7 +55,7 @@ fn paint(run: Run, at: Playhead, scene: Scene, across: Ruler, up: Ruler) -> List
       inks.push(
         if 0.0 <= inside_tool < across.pixel {
           palette.tool
-        } else if path.coverage(point) is not :outside {
+        } else if path.reaches(point) {
           Ink { rgb: ground.rgb.mix(palette.tool.rgb, 35), glyph: '·' }
         } else {
           ground
