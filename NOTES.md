@@ -51,7 +51,7 @@
   `r` shows as a halt, and so does a pipe, which is read only once. Quitting gives status 0 whatever
   the verdict.
 - A gouge in G-code is shown at its whole depth, with no allowance taken off. A wall that's grazed
-  within the allowance doesn't add to it. A cutter under 0.016 mm gets less allowance at a wall.
+  within the allowance doesn't add to it. A cutter under 0.015 mm gets less allowance at a wall.
 - A straight move in G-code whose ends are whole thousandths of a millimeter strikes a clamp just when
   a typed one would. Any other move may count as touching from up to 0.005 mm away.
 - A position that's halfway between two thousandths is shown rounded away from 0.

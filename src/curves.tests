@@ -18,6 +18,16 @@ pub data Bend {
 
 const micron = 10_000
 
+pub fn Bend.of(leg: Leg) -> Bend {
+  [from, to] = [leg.from, leg.to].map(at => Spot {
+    x: at.x * micron,
+    y: at.y * micron,
+    z: at.z * micron,
+  }) else panic("there are two")
+
+  Bend { is_rapid: leg.is_rapid, from, to }
+}
+
 pub fn Bend.course(self) -> Course {
   Course {
     from: Place { x: @from.x, y: @from.y, z: @from.z },
@@ -172,6 +182,12 @@ pub fn Model.at(self, moment: F64) -> (F64, F64, F64) {
 pub fn Model.lowest_near(self, patch: Patch, radius: F64) -> F64 {
   (low, high) = if @last.2 < @first.2 { (1.0, 0.0) } else { (0.0, 1.0) }
   if @search(patch, radius, low, high) is some(moment) { @at(moment).2 } else { F64.infinity() }
+}
+
+// Returns how far a cutter of this radius gets under the top of any patch. It's negative if it
+// stays above them.
+pub fn Model.depth_under(self, patches: [Patch], radius: F64) -> F64 {
+  patches.map(patch => F64(patch.top) - @lowest_near(patch, radius)).max() else -F64.infinity()
 }
 
 fn Model.search(self, patch: Patch, radius: F64, low: F64, high: F64) -> F64? {

@@ -17,21 +17,41 @@ pub spec fn gouges(path: Sweep, setup: Setup, depth: Int) -> Bool {
 }
 
 // At some moment, the cutter is less than half a micron from a clamp's side, and less than a micron
-// above its top. `depth` is how far it is under the top, rounded up.
-pub spec fn strikes(path: Sweep, setup: Setup, depth: Int) -> Bool {
+// above its top. A curve's chord needs 2 microns more at the side. `depth` is how far it is under
+// the top, rounded up.
+pub spec fn strikes(path: Sweep, setup: Setup, is_curved: Bool, depth: Int) -> Bool {
   path.diameter <= max_length and any clamp in setup.clamps {
-    Sweep { ..path, diameter: path.diameter + 1 }.overlaps_below(
+    Sweep { ..path, diameter: path.diameter + if is_curved { 5 } else { 1 } }.overlaps_below(
       clamp.area,
       clamp.top - max(depth, 0) + 1,
     )
   }
 }
 
-// Each gouge and clamp strike is reported at its true depth, and no other is.
-pub spec fn has_right_contacts(found: [Finding], path: Sweep, setup: Setup) -> Bool {
+// It's a gouge by more than the allowance, which in G-code is 7 microns into a wall or a floor.
+pub spec fn surely_gouges(path: Sweep, setup: Setup, depth: Int) -> Bool {
+  if setup.language is :typed { return gouges(path, setup, depth) }
+  gouges(Sweep { ..path, diameter: max(path.diameter - 14, 1) }, setup, max(depth, 8))
+}
+
+// Each gouge and clamp strike is reported at its true depth, and no other is. With an allowance, a
+// gouge's depth is at least that of the part beyond the allowance, and at most that of the whole.
+pub spec fn has_right_contacts(
+  found: [Finding],
+  chords: [Sweep],
+  is_curved: Bool,
+  setup: Setup,
+) -> Bool {
   every depth: Int {
-    reports(found, :gouge, depth) == gouges(path, setup, depth)
-      and reports(found, :clamp_strike, depth) == strikes(path, setup, depth)
+    (if any chord in chords { surely_gouges(chord, setup, depth) } {
+      reports(found, :gouge, depth)
+    })
+      and (if reports(found, :gouge, depth) {
+        (any chord in chords { gouges(chord, setup, depth) })
+          and any chord in chords { surely_gouges(chord, setup, 1) }
+      })
+      and reports(found, :clamp_strike, depth)
+        == any chord in chords { strikes(chord, setup, is_curved, depth) }
   }
 }
 
@@ -80,7 +100,7 @@ pub spec fn are_right(
     and if index > 0 and stays_within_start(move) {
       has_no_contact(found)
     } else {
-      has_right_contacts(found, setup.chord(move), setup)
+      has_right_contacts(found, setup.chords(move), move.curve is not none, setup)
     }
 }
 

@@ -3,8 +3,8 @@ part hazard_rules
 
 import ./course { Course }
 import ./finish { Finish, are_tiles_of, finished_z, has_top }
-import ./geometry { Area, Extent, Length, Point, max_length }
-import ./job { Move, Setup }
+import ./geometry { Area, Extent, Length, Point, Position, max_length }
+import ./job { Language, Move, Setup }
 import ./resolution { is_on_grid }
 import ./statement { Block, Motion, Plateau }
 import ./stock { Stock }
@@ -58,7 +58,7 @@ fn find_in_move(
   claim if is_retract {
     has_no_contact(result)
   } else {
-    has_right_contacts(result, setup.chord(move), setup)
+    has_right_contacts(result, setup.chords(move), move.curve is not none, setup)
   }
 
   claim metal.is_cut_from(old metal, setup.path(move))
@@ -67,14 +67,9 @@ fn find_in_move(
   bite = bite_finding(edit metal, setup.path(move), move.motion, setup.max_pass)
   if is_retract { return [bite].filter_map(each => each) }
 
-  path = setup.chord(move)
-  prove every depth: Int {
-    gets_under(path, finish.tiles, max(depth, 1)) == gouges(path, setup, depth)
-  } by {
-    tiles_stand_for_surface(path, setup, finish.tiles, depth)
-  }
-
-  found = [clamp_strike(path, setup.clamps), gouge(path, finish), bite].filter_map(each => each)
+  chords = setup.chords(move)
+  found =
+    [clamp_strike(chords, setup, move), gouge(chords, setup, finish), bite].filter_map(each => each)
   found.sorted_by(finding => Int(finding.hazard))
 }
 
@@ -84,13 +79,82 @@ fn stays_within_start(move: Move) -> Bool {
   turn is none and from.x == to.x and from.y == to.y and to.z >= from.z
 }
 
-// Just touching a clamp counts, at its side or its top.
-fn clamp_strike(path: Sweep, clamps: [Plateau]) -> Finding? {
-  deepest_under(Sweep { ..path, diameter: path.diameter + 1 }, clamps, :clamp_strike, min_depth: 0)
+// Just touching a clamp counts, at its side or its top. A curve may touch where its chords don't.
+fn clamp_strike(chords: [Sweep], setup: Setup, move: Move) -> Finding? {
+  diameter = setup.diameter + 1 + if move.curve is none { 0 } else { 2 * course.max_stray }
+  clamps = within_reach(chords, diameter, setup.clamps)
+  worst_along(chords.map(chord => {
+    deepest_under(Sweep { ..chord, diameter }, clamps, :clamp_strike, min_depth: 0)
+  }))
 }
 
-fn gouge(path: Sweep, finish: Finish) -> Finding? {
-  deepest_under(path, finish.tiles, :gouge, min_depth: 1)
+// How far the cutter may go into a wall or a floor, in microns. For G-code that has to be at least
+// 5 and under 10, even where a chord strays.
+table allowance(language: Language) -> Int {
+  :typed => 0
+  :gcode => 5 + course.max_stray
+}
+
+fn gouge(chords: [Sweep], setup: Setup, finish: Finish) -> Finding? {
+  proved require are_tiles_of(finish.tiles, setup.block, setup.finishes)
+
+  prove every chord in chords {
+    every depth: Int {
+      gets_under(chord, finish.tiles, max(depth, 1)) == gouges(chord, setup, depth)
+    }
+  } by {
+    tiles_stand_for_surface(chord, setup, finish.tiles, depth)
+  }
+
+  tiles = within_reach(chords, setup.diameter, finish.tiles)
+  worst_along(chords.map(chord => gouge_in_chord(chord, tiles, allowance(setup.language))))
+}
+
+// The allowance decides which tiles are gouged, and takes nothing off the depth.
+fn gouge_in_chord(chord: Sweep, tiles: [Plateau], allowed: Int) -> Finding? {
+  core = Sweep { ..chord, diameter: max(chord.diameter - 2 * allowed, 1) }
+  gouged =
+    tiles.filter(tile => deepest_under(core, [tile], :gouge, min_depth: allowed + 1) is not none)
+  deepest_under(chord, gouged, :gouge, min_depth: 1)
+}
+
+// Leaves out the plateaus that are clear of a whole move, so they aren't tried with each chord.
+fn within_reach(chords: [Sweep], diameter: Int, plateaus: [Plateau]) -> List<Plateau> {
+  var low = chords[0].from, high = chords[0].from
+  for chord in chords {
+    low = Position {
+      x: min(low.x, chord.to.x),
+      y: min(low.y, chord.to.y),
+      z: min(low.z, chord.to.z),
+    }
+
+    high = Position { ..high, x: max(high.x, chord.to.x), y: max(high.y, chord.to.y) }
+  }
+
+  plateaus.filter(plateau => {
+    area = plateau.area
+    plateau.top >= low.z
+      and 2 * max(area.left - high.x, low.x - area.right) < diameter
+      and 2 * max(area.front - high.y, low.y - area.back) < diameter
+  })
+}
+
+// Takes what was found in each chord of a move. On a level arc many are equally deep, and the
+// middle one of those shows it best.
+fn worst_along(found: [Finding?]) -> Finding? {
+  var deepest = List<(Size, Finding)>()
+  for index, each in found {
+    finding = each else continue
+    if deepest.first() is some((_, known)) {
+      if finding.depth < known.depth { continue }
+      if finding.depth > known.depth { deepest.clear() }
+    }
+
+    deepest.push((index, finding))
+  }
+
+  (index, worst) = try deepest.get(deepest.size / 2)
+  Finding { ..worst, moment: (F64(index) + worst.moment) / F64(found.size) }
 }
 
 // Finds where the cutter goes farthest under the top of any of `plateaus`.

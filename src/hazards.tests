@@ -349,3 +349,78 @@ fn program_findings(
     else panic("the test's program is valid")
   find_all(parsed.setup, parsed.moves, Finish.new(setup.block, setup.finishes), pitch)
 }
+
+test "G-code may go 0.005 into a wall or a floor, and never 0.01" {
+  start = "G21;G0 X13 Y13;G1 Z-1"
+  slight = each("Z-2.005", "X27.005 Y12.995", "X15;Y15;G2 J-1.0025;J-1.0025 Z-2.005")
+  expect gcode_findings(one_pocket, "{start};{slight}") == ""
+  expect gcode_findings(one_pocket, "{start};Z-2.01") == "3 gouge 10"
+  expect gcode_findings(one_pocket, "{start};X27.01") == "3 gouge 1000"
+  expect gcode_findings(one_pocket, "{start};X15;Y15;G2 J-1.005") == "5 gouge 1000"
+}
+
+test "a gouge in G-code has its whole depth, and a wall that's only grazed doesn't add to it" {
+  expect gcode_findings(one_pocket, "G21;G0 X3 Y15;Z0;G1 X23 Z-2") == "3 gouge 1000"
+  expect gcode_findings(one_pocket, "G21;G0 X13 Y12.996;G1 Z-1;Z-2.5") == "3 gouge 500"
+}
+
+test "a whole circle isn't taken for a move straight up" {
+  expect gcode_findings(open_floor, "G21;G0 X20 Y15;Z1;G2 J6 {each("", "Z1.000001")}")
+    == "3 clamp_strike 7000"
+}
+
+test "touching a clamp is a strike though the numbers round away from it" {
+  setup = "clamp 3.001 4.001 9 9 8"
+  expect gcode_findings(setup, "G21;G0 X1.2014 Y1.6014;Z1;Z20") == "2 clamp_strike 7000"
+  expect gcode_findings(setup, "G21;G0 X1.195 Y1.593;Z1;Z20") == ""
+}
+
+test "in any program, the allowance and the clearance hold along the true curves" (seed: u64) {
+  for step in [20, plans.small_step, 600_000] {
+    (plan, bends) = (Plan.new(seed, step), curves.tour(seed, step))
+    (surface, radius) = (model.finished_surface(plan), F64(plan.diameter) / 2.0)
+    for index, found in program_findings(plan, bends, seed, step) {
+      bend = bends[index]
+      is_upright = bend.center is none and bend.from.x == bend.to.x and bend.from.y == bend.to.y
+      if index > 0 and is_upright and bend.from.z <= bend.to.z {
+        expect found.is_empty()
+        continue
+      }
+
+      path = bend.model()
+      least_gouge = path.depth_under(surface, radius - 10.0)
+      match depth_of(found, :gouge) {
+        some(depth) => {
+          expect path.depth_under(surface, radius - 5.0) > 5.0
+          expect least_gouge - 0.5 <= depth < path.depth_under(surface, radius + 2.0) + 1.5
+        }
+        none => expect least_gouge < 10.0
+      }
+
+      least_strike = path.depth_under(plan.clamps, radius)
+      match depth_of(found, :clamp_strike) {
+        some(depth) =>
+          expect least_strike - 0.5 <= depth < path.depth_under(plan.clamps, radius + 5.0) + 1.5
+        none => expect least_strike < 0.0
+      }
+    }
+  }
+}
+
+test "apart from the allowance, straight moves get the same warnings as when typed" (seed: u64) {
+  plan = Plan.new(seed)
+  bends = plan.legs.map(leg => curves.Bend.of(leg))
+  (surface, radius) = (model.finished_surface(plan), F64(plan.diameter) / 2.0)
+  in_gcode = program_findings(plan, bends, seed, 100)
+  for index, typed in findings_of(plan, 100) {
+    // It's within the allowance somewhere if a slightly thinner cutter would go much less deep.
+    core = model.depth_under(plan.legs[index], surface, radius - 10.0)
+    for hazard in Hazard.all {
+      if hazard is :gouge and (core < 10.0 or core < (depth_of(typed, :gouge) else 0.0) - 1.0) {
+        continue
+      }
+
+      expect depth_of(in_gcode[index], hazard) == depth_of(typed, hazard)
+    }
+  }
+}

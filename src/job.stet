@@ -58,6 +58,26 @@ pub fn Setup.chord(self, move: Move) -> Sweep {
   Sweep { from: move.from, to: move.to, diameter: @diameter }
 }
 
+// Returns straight moves that stand for equal parts of this one, within `course.max_stray` of it.
+pub fn Setup.chords(self, move: Move) -> List<Sweep> {
+  // The claims about hazards use this too, so it needs some of its own.
+  claim if move.curve is none { result == [@chord(move)] }
+  claim result.size > 0 and result[0].from == move.from and result[result.size - 1].to == move.to
+  claim every i in 1..result.size { result[i].from == result[i - 1].to }
+  claim every chord in result { chord.diameter == @diameter }
+
+  track = move.curve?.track() else return [@chord(move)]
+  count = track.chord_count()
+  var chords = List<Sweep>(), from = move.from
+  for index in 1..count {
+    to = track.position_at(F64(index) / F64(count))
+    chords.push(Sweep { from, to, diameter: @diameter })
+    from = to
+  }
+
+  chords + [Sweep { from, to: move.to, diameter: @diameter }]
+}
+
 pub type Job { pub readonly setup: Setup, pub readonly moves: List<Move> } where moves.size > 0
   // Each move starts where the last one ended.
   claim @moves[0].from == @setup.start
@@ -72,8 +92,9 @@ pub fn Job.new(take setup: Setup, take moves: List<Move>) -> Job {
 
 pub data SourceLine { number: Size, text: Text }
 
-// Why the check stopped, and at which line, if one line is to blame.
-pub data Halt { reason: Text, line: SourceLine? = none }
+// Why the check stopped, and at which line, if one line is to blame. `file` is named if there are
+// two.
+pub data Halt { reason: Text, line: SourceLine? = none, file: Text? = none }
 
 // `job` has the moves that came before the halt. It's none if there weren't any.
 pub data Reading { job: Job?, halt: Halt? }

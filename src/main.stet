@@ -8,6 +8,7 @@ import screen_io { ScreenIo }
 import terminal
 import extra/term_ui as ui
 import ./app { App }
+import ./job { Halt }
 import ./report { Report }
 import ./view
 
@@ -53,7 +54,7 @@ fn offer_reload(edit app: App, file: cli.File) {
 // isn't read again, since that could wait for ever with the screen frozen.
 fn check_again(file: cli.File) -> Report {
   contents = file_details.open_regular_file(file.path()).read_all() catch e {
-    return Report.halted("can't read {e.unquoted()}")
+    return Report.halted(Halt { reason: "can't read {e.unquoted()}" })
   }
 
   Report.check(contents)

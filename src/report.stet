@@ -6,6 +6,7 @@ import ./finish { Finish }
 import ./geometry { Area, Extent }
 import ./hazards { Finding, Hazard }
 import ./job { Halt, Job, Reading, Setup }
+import ./program
 import ./resolution
 import ./statement { Plateau }
 import ./stretch { Instant }
@@ -37,17 +38,49 @@ pub fn Report.check(file: [u8]) -> Report {
     result.halt == job.read(file).halt
   }
 
-  Reading { job: parsed, halt } = job.read(file)
+  Report.of(job.read(file), setup_name: none)
+}
+
+pub data File { name: Text, contents: List<u8> }
+
+// Checks a G-code program, on the job that a setup describes.
+pub fn Report.check_program(setup_file: File, program_file: File) -> Report {
+  // It's clean only if both files were read to their ends, and it's that whole job that was
+  // checked.
+  claim if result.run is some(run) {
+    job.read_setup(setup_file.contents) returns setup
+      and program.read(setup, program_file.contents).job == run.job
+      and (result.halt is none) == (program.read(setup, program_file.contents).halt is none)
+  }
+
+  claim if result.halt is some(halt) {
+    halt.file == setup_file.name or halt.file == program_file.name
+  }
+
+  setup = job.read_setup(setup_file.contents) catch halt {
+    return Report.halted(Halt { ..halt, file: setup_file.name })
+  }
+
+  var reading = program.read(setup, program_file.contents)
+  if edit reading.halt is some(halt) { halt.file = program_file.name }
+  Report.of(reading, setup_file.name)
+}
+
+fn Report.of(take reading: Reading, take setup_name: Text?) -> Report {
+  Reading { job: parsed, halt } = take reading
   readable = parsed else return Report { run: none, halt }
-  pitch = resolution.choose_pitch(readable.setup.block, readable.setup.diameter)
-    else return Report.halted("the cutter is too small to simulate on stock of this size")
+  pitch = resolution.choose_pitch(readable.setup.block, readable.setup.diameter) else {
+    reason = "the cutter is too small to simulate on stock of this size"
+    return Report.halted(Halt { reason, file: setup_name })
+  }
+
   finish = Finish.new(readable.setup.block, readable.setup.finishes)
   findings = hazards.find_all(readable.setup, readable.moves, finish, pitch)
   Report { run: Run { job: readable, finish, pitch, findings }, halt }
 }
 
 // Returns the report of a job that couldn't be checked at all.
-pub fn Report.halted(take reason: Text) -> Report { Report { run: none, halt: Halt { reason } } }
+pub fn Report.halted(take halt: Halt) -> Report { Report { run: none, halt } }
 
 pub fn Report.verdict(self) -> Verdict {
   claim (result is :clean)

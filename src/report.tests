@@ -1,3 +1,5 @@
+import ./cases { boss, check, setup_a }
+import ./geometry { Position }
 import ./plans { Plan }
 
 const clean_job = "stock 40 30 10\ncutter 6\nmax-pass 2\nstart X0 Y0 Z5\nrapid X10\nend"
@@ -57,4 +59,92 @@ test "any valid job is checked to its end, and the verdict counts its moves that
   count = run.findings.count(found => found.size > 0)
   expect run.findings.size == plan.legs.size and run.pitch == 100
   expect report.verdict() == if count == 0 { :clean } else { :problems(count) }
+}
+
+// Returns the number of moves, where they end, and each finding's move, line, hazard and depth.
+fn summary(report: Report) -> (Size, Position, List<(Size, Size, Hazard, Int)>) {
+  (some(run), none) = (report.run, report.halt) else panic("the test's program is valid")
+  moves = run.job.moves
+  var found = List<(Size, Size, Hazard, Int)>()
+  for index, move in moves {
+    for each in run.findings[index] { found.push((index + 1, move.line, each.hazard, each.depth)) }
+  }
+
+  (moves.size, moves[moves.size - 1].to, found)
+}
+
+test "a program that rolls round an island is clean, unless an arc turns the wrong way" {
+  end = Position { x: 17_000, y: 15_000, z: 20_000 }
+  expect summary(check(setup_a, boss)) == (13, end, [])
+  expect summary(check(setup_a, boss.replace("G2 X20.", "G3 X20.")))
+    == (13, end, [(6, 13, :gouge, 2000)])
+}
+
+test "a slot in inches is clean within the allowance, and gouged beyond it" {
+  setup = "stock 60 40 10 / cutter 3.175 / max-pass 2 / finish 10 10 50 13.175 1.587 / start X0 Y0 Z20 / end"
+  slot = "G20 / G0 X.5 Y.4562 / G1 Z-.0625 / X1.5 / G0 Z1 / M2"
+  expect summary(check(setup, slot)) == (4, Position { x: 38_100, y: 11_587, z: 25_400 }, [])
+  expect summary(check(setup, slot.replace("4562", "4567"))).2
+    == [(2, 3, :gouge, 1588), (3, 4, :gouge, 1588)]
+}
+
+test "a thousand small steps in inches add up exactly" {
+  steps = "G20 G91 G0 / {"X0.0001 / ".repeat(1000)}M30"
+  expect summary(check(setup_a, steps)) == (1000, Position { x: 2540, y: 0, z: 20_000 }, [])
+}
+
+const open_setup =
+  "stock 60 40 10 / cutter 6 / max-pass 2 / finish 0 0 60 40 6 / start X0 Y0 Z20 / end"
+
+fn helix_findings(clamp_front: Str, z: Str) -> List<(Size, Size, Hazard, Int)> {
+  setup = open_setup.replace("start", "clamp 27 {clamp_front} 33 45 5 / start")
+  summary(check(setup, "G21 / G0 X40 Y20 / Z0 / G3 I-10 Z{z} / M30")).2
+}
+
+test "a helix is one move, which strikes a clamp that it just touches" {
+  expect helix_findings("33", "-2") is [(3, 4, :clamp_strike, depth)] and 5500 <= depth <= 5510
+  expect helix_findings("33.01", "-2") == []
+  expect helix_findings("33.01", "-2.5") == [(3, 4, :heavy_pass, 2500)]
+}
+
+test "one circle may be cut twice, from opposite sides and in opposite directions" {
+  twice = "G21 / G0 X37 Y20 / G1 Z-2 / G3 I-7 / G0 Z1 / X23 / G1 Z-4 / G2 I7 / M30"
+  expect summary(check(open_setup, twice)) == (7, Position { x: 23_000, y: 20_000, z: -4000 }, [])
+}
+
+// Returns the halt's file and line, and the number of moves before it.
+fn halt_in(setup: Str, program: Str) -> (Text?, Size?, Size) {
+  report = check(setup, program)
+  expect report.verdict() == :halted
+  (report.halt?.file, report.halt?.line?.number, report.run?.job.moves.size else 0)
+}
+
+test "a program halts at a line that can't be checked" {
+  line = each(
+    "G41 D1 X20",
+    "G81 Z-1 R1",
+    "G55",
+    "G18",
+    "T2 M6",
+    "G0 G1 X20",
+    "X20 X30",
+    "X20 (note",
+    "/X20",
+    "X20 I5",
+    "G2 X20 R5",
+    "G2 X20 I5.1",
+    "G28 Z0",
+    "G4 X2",
+    "G20 X400",
+  )
+  expect halt_in(setup_a, "G21 / G0 X10 Y5 / G1 Z5 / {line} / M30") == ("part.nc", 4, 2)
+}
+
+test "a halt names its own file, and that file's line" {
+  expect halt_in(setup_a, "G21 / G0 X10") == ("part.nc", none, 1)
+  expect halt_in(setup_a, "G21 / G0 X10 / M30 / X20") == ("part.nc", 4, 1)
+  expect halt_in(setup_a, "G0 X10 / M30") == ("part.nc", 1, 0)
+  expect halt_in(setup_a.replace("end", "rapid Z5 / end"), each(boss, "G55")) == ("part.job", 7, 0)
+  expect halt_in(setup_a.replace("end", ""), boss) == ("part.job", none, 0)
+  expect halt_in(setup_a.replace("cutter 6", "cutter 0.01"), boss) == ("part.job", none, 0)
 }

@@ -37,7 +37,7 @@ pub proof fn no_clamp_strike_is_missed(run: Run, index: Size, clamp: Plateau, at
   } else {
     wider = Sweep { ..path, diameter: path.diameter + 1 }
     prove wider.overlaps(clamp.area, at) and wider.is_below(clamp.top + 1, at)
-    prove hazards.strikes(path, run.job.setup, 0)
+    prove hazards.strikes(path, run.job.setup, false, 0)
   }
 }
 
@@ -91,7 +91,7 @@ proof fn outside_scales(place: Int, low: Int, high: Int, whole: Int) {
 pub proof fn move_within_limits_has_no_warning(run: Run, index: Size) {
   require index < run.job.moves.size
   require not hazards.gouges(run.sweep(index), run.job.setup, 1)
-  require not hazards.strikes(run.sweep(index), run.job.setup, 0)
+  require not hazards.strikes(run.sweep(index), run.job.setup, false, 0)
   require not run.takes_too_much(index)
 
   claim run.findings[index].is_empty()

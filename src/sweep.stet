@@ -7,8 +7,8 @@ import ./stretch { Instant, Stretch }
 
 pub data Sweep { from: Position, to: Position, diameter: Diameter }
 
-// Clamps are checked with a cutter that's a micron wider than the real one.
-pub type Diameter = Int where 0 < it <= max_length + 1
+// Clamps are checked with a cutter that's up to five microns wider than the real one.
+pub type Diameter = Int where 0 < it <= max_length + 5
 
 // A part of a move, in fractions of it from 0 to 1. It places a warning, and never decides one.
 pub data Span { first: F64, last: F64 }
@@ -251,7 +251,7 @@ fn Sweep.part_below(self, stretch: Stretch?, level: Int) -> Stretch? {
   during.while_positive(level - @from.z, level - @to.z)
 }
 
-type Growth = Int where 0 <= it <= max_length + 1
+type Growth = Int where 0 <= it <= max_length + 5
 
 // Returns the part of the move for which the cutter's center is inside an area, once that's been
 // made this much wider and longer.
