@@ -21,9 +21,9 @@ const page = """
   gray is the part and dark gray is waste. Its height has its
   own scale.
 
-  Gouges and clamp strikes are found to 0.001 mm. Heavy passes
-  and rapids are judged on the XY grid, which can miss a sliver
-  that's thinner than its resolution.
+  Gouges and clamp strikes are found to 0.001 mm, or in G-code
+  to 0.01 mm. Heavy passes and rapids are judged on the XY grid,
+  which can miss a sliver that's thinner than its resolution.
   """
 
 pub fn show(edit is_open: Bool) {

@@ -1,4 +1,4 @@
-// dryrun [FILE]
+// dryrun [FILE [PROGRAM]]
 //
 // Checks a milling job, and shows it on the terminal until the user quits.
 import cli
@@ -9,26 +9,27 @@ import terminal
 import extra/term_ui as ui
 import ./app { App }
 import ./job { Halt }
-import ./report { Report }
+import ./report { File, Report }
 import ./view
 
 // Steps through the milling job in FILE, and warns of gouges, heavy passes, rapids in metal and
-// clamp strikes. With no FILE, it loads a sample that has planted mistakes.
-data Options { file: cli.File? }
+// clamp strikes. With a PROGRAM, the moves are that G-code, and FILE is a setup with no moves. With
+// no FILE, it loads a sample that has planted mistakes.
+data Options { file: cli.File?, program: cli.File? }
 
-Options is cli.Cli { file as "FILE" }
+Options is cli.Cli { file as "FILE", program as "PROGRAM" }
 
 // How long the program has to finish after a signal such as SIGTERM.
 const time_to_stop = 5s
 
 // Takes over the terminal, runs the view until it ends, and then puts the terminal back.
-fn run_on_screen(edit app: App, file: cli.File?) -> ui.Ending {
+fn run_on_screen(edit app: App, options: Options) -> ui.Ending {
   (ending, received) = terminal.full_screen(time_to_stop, screen => with ScreenIo = screen.io() {
     ui.run(
       edit app,
       ui.Options { uses_mouse: false },
       (edit draft, edit provider) => with ui.View = edit provider {
-        if file is some(named) { offer_reload(edit draft, named) }
+        if options.file is some(file) { offer_reload(edit draft, file, options.program) }
         view.show(edit draft)
       },
     )
@@ -39,31 +40,43 @@ fn run_on_screen(edit app: App, file: cli.File?) -> ui.Ending {
   ending
 }
 
-fn open(file: cli.File?) -> App {
-  named = file else return App.new("Sample with planted mistakes", Report.check(report.sample))
-  App.new(named.text(), Report.check(io.read(named.path())))
+fn open(options: Options) -> App {
+  file =
+    options.file else return App.new("Sample with planted mistakes", Report.check(report.sample))
+  title = if options.program is some(program) {
+    "{program.text()} with {file.text()}"
+  } else {
+    file.text()
+  }
+
+  App.new(title, check(file, options.program, named => io.read(named.path())))
+}
+
+// With a `program`, `file` is its setup.
+fn check<E>(file: cli.File, program: cli.File?, read: fn(cli.File) -> List<u8> fails E) -> Report {
+  named = program else return Report.check(read(file))
+  setup = File { name: file.text(), contents: read(file) }
+  Report.check_program(setup, File { name: named.text(), contents: read(named) })
 }
 
 // The screen stands still during a check, so that waits until the old verdict has been drawn over.
-fn offer_reload(edit app: App, file: cli.File) {
+fn offer_reload(edit app: App, file: cli.File, program: cli.File?) {
   if ui.is_pressed(:char('r')) { app.withdraw_verdict() }
-  if app.is_rechecking and ui.every("reload", 20ms) { app.reload(check_again(file)) }
+  if app.is_rechecking and ui.every("reload", 20ms) { app.reload(check_again(file, program)) }
 }
 
-// If the file can't be read, the old verdict goes too, since it may no longer be true. A pipe
-// isn't read again, since that could wait for ever with the screen frozen.
-fn check_again(file: cli.File) -> Report {
-  contents = file_details.open_regular_file(file.path()).read_all() catch e {
-    return Report.halted(Halt { reason: "can't read {e.unquoted()}" })
+// If a file can't be read, the old verdict goes too, since it may no longer be true. A pipe isn't
+// read again, since that could wait for ever with the screen frozen.
+fn check_again(file: cli.File, program: cli.File?) -> Report {
+  check(file, program, named => file_details.open_regular_file(named.path()).read_all()) catch e {
+    Report.halted(Halt { reason: "can't read {e.unquoted()}" })
   }
-
-  Report.check(contents)
 }
 
 fn main() -> u8 {
   options = cli.read<Options>("dryrun") catch e { return cli.report(e) }
-  var app = open(options.file) catch e { return io.report(1, "dryrun: {e}") }
-  ending = run_on_screen(edit app, options.file) catch e {
+  var app = open(options) catch e { return io.report(1, "dryrun: {e}") }
+  ending = run_on_screen(edit app, options) catch e {
     return io.report(1, "dryrun: can't use the terminal: {e}")
   }
 

@@ -5,6 +5,7 @@ import system { FakeDisk, FakeEnv, FakeLog, FakeStdin, FakeStdout }
 import tasks
 import unix { FakeTerminal }
 import extra/tui
+import ./cases { boss, contents, setup_a }
 
 with Env = FakeEnv.new(),
   Fs, Disk, FileInfo = FakeDisk.new(),
@@ -106,4 +107,40 @@ test "r takes the old verdict off the screen before it reads the file" {
     },
   )
   expect code == 0
+}
+
+test "with two files it checks the program, and r reads both again" {
+  run_as_written()
+  sim.set_max_delay(0ms)
+  Env.arguments = ["part.job", "part.nc"]
+  Fs.files["part.job"] = contents(setup_a)
+  Fs.files["part.nc"] = contents(boss)
+  for second in [2, 4, 6] { Stdin.after(1s * second, "r") }
+  Stdin.after(8s, "q")
+  (code, _) = tasks.all(
+    () => main(),
+    () => {
+      _ = tasks.sleep(1s)
+      expect screen().starts_with(" CLEAN: 13 moves checked  part.nc with part.job")
+      io.save("part.nc", boss.replace("G2 X20.", "G3 X20."))
+      _ = tasks.sleep(2s)
+      expect screen().starts_with(" 1 PROBLEM in 13 moves")
+      io.save("part.job", contents(setup_a.replace("25 0", "25 2")))
+      _ = tasks.sleep(2s)
+      expect screen().starts_with(" CLEAN: 13 moves")
+      gone = each("part.job", "part.nc")
+      io.remove("./{gone}")
+      _ = tasks.sleep(2s)
+      expect screen().starts_with(" CHECK HALTED") and screen().contains("can't read ./{gone}")
+    },
+  )
+  expect code == 0
+}
+
+test "it says so if the setup or the program is missing" {
+  (present, missing) = each(("part.job", "part.nc"), ("part.nc", "part.job"))
+  Env.arguments = ["part.job", "part.nc"]
+  Fs.files[present] = contents("drill")
+  Stdin.after(1s, "q")
+  expect main() == 1 and Log.lines == ["dryrun: \"{missing}\": no such file or folder"]
 }

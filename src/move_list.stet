@@ -1,6 +1,6 @@
 // The list of moves, by their line numbers in the file.
 import extra/tui { Frame, Style }
-import ./job { Halt }
+import ./job { Halt, Move }
 import ./palette
 import ./playhead { Playhead }
 import ./report { Run }
@@ -35,7 +35,12 @@ fn describe(run: Run, halt: Halt?, entry: Size) -> (Text, Text, Style) {
 
   found = run.findings[entry - 1]
   letters = found.map(finding => wording.sign(finding.hazard).letter).join("")
-  text = "{letters.pad_end(3)} {move.motion.name.pad_end(5)} {wording.position_text(move.to)}"
+  text = "{letters.pad_end(3)} {kind(move).pad_end(5)} {wording.position_text(move.to)}"
   worst = found.first() else return ("{move.line}", text, Style {})
   ("{move.line}", text, Style { color: palette.hazard_color(worst.hazard).color(), bold: true })
+}
+
+fn kind(move: Move) -> Text {
+  turn = move.curve?.turn else return move.motion.name
+  if turn.is_clockwise { "cw" } else { "ccw" }
 }

@@ -86,8 +86,17 @@ fn headline(app: App) {
 
 fn halt_notice(halt: Halt) {
   style = Style { color: :red, bold: true }
-  if halt.line is some(line) {
-    ui.label("Nothing is checked from line {line.number} on: {line.text}", style: style)
+  match (halt.line, halt.file) {
+    (some(line), none) =>
+      ui.label("Nothing is checked from line {line.number} on: {line.text}", style: style)
+
+    // These wrap, since it may be only the end of a long path that tells the two files apart.
+    (some(line), some(file)) => {
+      text = tui.truncate(line.text, 80)
+      ui.text("Nothing is checked from line {line.number} of {file} on: {text}", style: style)
+    }
+    (none, some(file)) => ui.text("The check halted in {file}", style: style)
+    (none, none) => {}
   }
 
   ui.label("Why: {halt.reason}", style: style)
@@ -103,6 +112,9 @@ fn setup_line(run: Run) {
     "Stock {sizes.join("×")}",
   ]
   ui.label(facts.join(" · "))
+  if setup.language is :gcode {
+    ui.label("Allowance: up to 0.005 mm into a wall or floor is no gouge, 0.01 mm always is")
+  }
 }
 
 // A move needs about 34 columns, but the top view always gets at least half.

@@ -1,5 +1,7 @@
 // A Session runs the view with no terminal.
 import extra/tui { Frame }
+import ./cases { boss, check, setup_a }
+import ./curves
 import ./plans { Plan }
 import ./report { Report, sample }
 
@@ -14,7 +16,11 @@ fn render(edit session: ui.Session, edit state: App) -> Frame {
 }
 
 fn frame_after(file: [u8], keys: Str, size: (Int, Int) = (80, 24)) -> Frame {
-  var state = App.new("test.job", Report.check(file)), session = ui.Session.new(size)
+  frame_of(Report.check(file), keys, size)
+}
+
+fn frame_of(take report: Report, keys: Str, size: (Int, Int) = (80, 24)) -> Frame {
+  var state = App.new("test.job", report), session = ui.Session.new(size)
   session.send_keys(keys)
   render(edit session, edit state)
 }
@@ -225,4 +231,55 @@ test "? shows the help, and Escape closes it" {
   screen = screen_after(clean_job, "?")
   expect screen.contains("read the file again") and screen.contains("thinner than its resolution.")
   expect screen_after(clean_job, "?\x1b") == screen_after(clean_job, "")
+}
+
+test "a program's screen has the allowance, and its moves have their own file's lines" {
+  screen = frame_of(check(setup_a, boss), right.repeat(6)).text()
+  expect screen.contains("up to 0.005 mm into a wall or floor is no gouge, 0.01 mm always is")
+  expect screen.contains("▶13     cw    X20 Y28 Z-2")
+  expect screen.contains("Move 6 of 13, line 13: tool at X20 Y28 Z-2")
+  expect frame_of(check(setup_a, boss), right).text().contains("line 5: tool at X0 Y0 Z20")
+  expect not screen_after(clean_job, "").contains("Allowance")
+}
+
+test "a step back from an arc's end shows the stock as it was before the arc" {
+  report = check(setup_a, boss)
+  expect frame_of(report, right.repeat(6) + left).runs() == frame_of(report, right.repeat(5)).runs()
+}
+
+test "n lands at the problem on an arc" {
+  screen = frame_of(check(setup_a, boss.replace("G2 X20.", "G3 X20.")), "n").text()
+  expect screen.contains("▶13 G   ccw   X20 Y28 Z-2")
+  expect screen.contains("GOUGE  2 mm below the finished surface")
+
+  // This is on the arc, at the middle chord of those that are in the island.
+  expect screen.contains("Move 6 of 13, line 13: tool at X22.175 Y22.934 Z-2")
+}
+
+test "in any program, n shows each warning with the cutter over its spot" (seed: u64) {
+  bends = curves.tour(seed, plans.small_step)
+  report = check(curves.setup_text(Plan.new(seed), bends), curves.program_text(bends, seed))
+  run = report.run else panic("the test's program has moves")
+  var state = App.new("test.job", report), session = ui.Session.new((80, 24))
+  for move, found in run.findings {
+    worst = found.first() else continue
+    expect shows_move(play(edit session, edit state, "n", 0), run, move)
+    tool = state.at.tool(run)
+    distance = F64(tool.x - worst.spot.x).hypot(F64(tool.y - worst.spot.y))
+    expect distance < F64(run.job.setup.diameter) / 2.0 + 6.0
+  }
+}
+
+test "a halt names its file on the screen, however long the path is" {
+  expect frame_of(check(setup_a, "G21 / G0 X10 / G55"), "")
+    .text()
+    .contains("Nothing is checked from line 3 of part.nc on: G55\nWhy: 'G55' isn't a word")
+  expect frame_of(check(setup_a, "G21 / G0 X10"), "")
+    .text()
+    .contains("The check halted in part.nc\nWhy: there's no M2 or M30")
+
+  line = job.SourceLine { number: 7, text: "X1".repeat(5000) }
+  far = Report.halted(Halt { reason: "it's long", line, file: "{"jobs/".repeat(14)}part.nc" })
+  screen = frame_of(far, "").text()
+  expect screen.contains("line 7") and screen.contains("part.nc") and screen.contains("it's long")
 }
