@@ -25,6 +25,14 @@ pub data Position { x: Length, y: Length, z: Length }
 
 pub fn Position.point(self) -> Point { Point { x: @x, y: @y } }
 
+pub fn Position.least(self, other: Position) -> Position {
+  Position { x: min(@x, other.x), y: min(@y, other.y), z: min(@z, other.z) }
+}
+
+pub fn Position.most(self, other: Position) -> Position {
+  Position { x: max(@x, other.x), y: max(@y, other.y), z: max(@z, other.z) }
+}
+
 // A rectangle in the top view.
 pub data Area { left: Length, front: Length, right: Length, back: Length }
   where left < right and front < back

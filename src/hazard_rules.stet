@@ -99,6 +99,7 @@ pub spec fn are_right(
   has_right_bites(found, move, paths(setup, moves)[..index], setup, pitch)
     and if index > 0 and stays_within_start(move) {
       has_no_contact(found)
+        and (found.is_empty() or move.curve is not none or moves[index - 1].curve is not none)
     } else {
       has_right_contacts(found, setup.chords(move), move.curve is not none, setup)
     }
@@ -126,7 +127,17 @@ proof fn rising_takes_nothing(
   claim metal.is_left_by(paths(setup, moves)[..index + 1])
   claim are_right([], setup, moves, index, pitch)
 
-  prove setup.chord(moves[index]).rises_from(setup.chord(moves[index - 1]))
+  (before, rise) = (setup.chord(moves[index - 1]), setup.chord(moves[index]))
+  all = paths(setup, moves)
+  prove all[index - 1] == :straight(before) and all[index] == :straight(rise)
+  prove rise.rises_from(before)
+  prove every point: Point {
+    every level: Int {
+      if all[index].cuts_below(point, level) { all[index - 1].cuts_below(point, level) }
+    }
+  } by {
+    sweep.rising_reaches_no_new_point(before, rise, point, level)
+  }
 }
 
 spec fn gets_under(path: Sweep, plateaus: [Plateau], depth: Int) -> Bool {
@@ -172,6 +183,118 @@ proof fn tiles_stand_for_surface(path: Sweep, setup: Setup, tiles: [Plateau], de
         finished_z(setup.finishes, speck) - max(depth, 1) + 1,
       )
     }
+  }
+}
+
+spec fn reaches(found: Finding?, depth: Int) -> Bool {
+  found is some(worst) and worst.depth >= depth
+}
+
+spec fn are_all(found: [Finding?], hazard: Hazard) -> Bool {
+  every each in found { each is none or each?.hazard == hazard }
+}
+
+spec fn is_within(chord: Sweep, low: Position, high: Position) -> Bool {
+  low.x <= min(chord.from.x, chord.to.x)
+    and max(chord.from.x, chord.to.x) <= high.x
+    and low.y <= min(chord.from.y, chord.to.y)
+    and max(chord.from.y, chord.to.y) <= high.y
+    and low.z <= min(chord.from.z, chord.to.z)
+}
+
+// On this chord, a cutter of up to this diameter gets as far under `part` as under `all`.
+spec fn are_alike_for(chord: Sweep, diameter: Int, part: [Plateau], all: [Plateau]) -> Bool {
+  every path: Sweep {
+    every depth: Int {
+      if path.from == chord.from
+          and path.to == chord.to
+          and path.diameter <= diameter
+          and depth >= 0 {
+        gets_under(path, part, depth) == gets_under(path, all, depth)
+      }
+    }
+  }
+}
+
+proof fn only_near_ones_count(
+  chord: Sweep,
+  diameter: Diameter,
+  low: Position,
+  high: Position,
+  near: [Plateau],
+  all: [Plateau],
+) {
+  require is_within(chord, low, high)
+  require every plateau in near { all.has(plateau) }
+  require every plateau in all {
+    near.has(plateau) or not is_near(plateau, low, high, diameter)
+  }
+
+  claim are_alike_for(chord, diameter, near, all)
+
+  prove every path: Sweep {
+    every depth: Int {
+      every plateau in all {
+        if path.from == chord.from
+            and path.to == chord.to
+            and path.diameter <= diameter
+            and depth >= 0
+            and path.overlaps_below(plateau.area, plateau.top - depth + 1) {
+          near.has(plateau)
+        }
+      }
+    }
+  } by {
+    sweep.overlap_is_nearby(path, plateau.area, plateau.top - depth + 1)
+  }
+}
+
+// What `has_right_contacts` says of gouges, for one chord.
+spec fn is_gouge_of(found: Finding?, chord: Sweep, setup: Setup) -> Bool {
+  every depth: Int {
+    (if surely_gouges(chord, setup, depth) { reaches(found, depth) })
+      and if reaches(found, depth) {
+        gouges(chord, setup, depth) and surely_gouges(chord, setup, 1)
+      }
+  }
+}
+
+// The same, in terms of tiles.
+spec fn is_gouge_in(found: Finding?, chord: Sweep, tiles: [Plateau], allowed: Allowance) -> Bool {
+  core = core_of(chord, allowed)
+  every depth: Int {
+    (if gets_under(core, tiles, max(depth, allowed + 1)) { reaches(found, depth) })
+      and if reaches(found, depth) {
+        gets_under(chord, tiles, max(depth, 1)) and gets_under(core, tiles, allowed + 1)
+      }
+  }
+}
+
+proof fn gouge_is_judged(
+  found: Finding?,
+  chord: Sweep,
+  setup: Setup,
+  near: [Plateau],
+  tiles: [Plateau],
+) {
+  require are_tiles_of(tiles, setup.block, setup.finishes)
+  require are_alike_for(chord, chord.diameter, near, tiles)
+  require is_gouge_in(found, chord, near, allowance(setup.language))
+
+  claim is_gouge_of(found, chord, setup)
+
+  allowed = allowance(setup.language)
+  core = core_of(chord, allowed)
+  prove every depth: Int {
+    gets_under(chord, near, max(depth, 1)) == gouges(chord, setup, depth)
+  } by {
+    tiles_stand_for_surface(chord, setup, tiles, depth)
+  }
+
+  prove every depth: Int {
+    gets_under(core, near, max(depth, allowed + 1)) == surely_gouges(chord, setup, depth)
+  } by {
+    tiles_stand_for_surface(core, setup, tiles, max(depth, allowed + 1))
   }
 }
 

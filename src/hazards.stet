@@ -9,7 +9,7 @@ import ./resolution { is_on_grid }
 import ./statement { Block, Motion, Plateau }
 import ./stock { Stock }
 import ./swath { Swath }
-import ./sweep { Sweep }
+import ./sweep { Diameter, Sweep }
 
 pub type Hazard = clamp_strike | rapid_in_metal | gouge | heavy_pass
 
@@ -26,24 +26,59 @@ pub fn find_all(setup: Setup, moves: [Move], finish: Finish, pitch: Extent) -> L
   claim every index, found in result { are_right(found, setup, moves, index, pitch) }
 
   var metal = resolution.uncut_stock(setup.block, pitch), findings = List<List<Finding>>()
-  for index, move in moves {
+  for index in 0..moves.size {
     // The grid holds just the metal that the moves so far have left.
     invariant is_grid_of(metal, setup.block, pitch)
       and metal.is_left_by(paths(setup, moves)[..index])
+    invariant findings.size == index
+    invariant every i in 0..index { are_right(findings[i], setup, moves, i, pitch) }
 
-    is_retract = index > 0 and stays_within_start(move)
-    if is_retract and move.curve is none and moves[index - 1].curve is none {
-      proof rising_takes_nothing(metal, setup, moves, index, pitch)
-      findings.push([])
-    } else {
-      spec before = metal
-      found = find_in_move(edit metal, setup, finish, move, is_retract)
-      proof cut_is_judged(before, metal, found, setup, move, paths(setup, moves)[..index], pitch)
-      findings.push(found)
+    found = find_at(edit metal, setup, moves, index, finish, pitch)
+    spec earlier = findings
+    spec latest = found
+    prove are_right(latest, setup, moves, index, pitch)
+    findings.push(found)
+    prove every i in 0..findings.size { are_right(findings[i], setup, moves, i, pitch) } by {
+      if i < index {
+        prove identical(findings[i], earlier[i])
+      } else {
+        prove identical(findings[i], latest)
+      }
     }
   }
 
   findings
+}
+
+fn find_at(
+  edit metal: Stock,
+  setup: Setup,
+  moves: [Move],
+  index: Size,
+  finish: Finish,
+  pitch: Extent,
+) -> List<Finding> {
+  proved require are_tiles_of(finish.tiles, setup.block, setup.finishes)
+  proved require index < moves.size and (index == 0 or moves[index].from == moves[index - 1].to)
+  proved require is_grid_of(metal, setup.block, pitch)
+    and metal.is_left_by(paths(setup, moves)[..index])
+
+  claim are_right(result, setup, moves, index, pitch)
+  claim is_grid_of(metal, setup.block, pitch) and metal.is_left_by(paths(setup, moves)[..index + 1])
+
+  move = moves[index]
+  is_retract = index > 0 and stays_within_start(move)
+
+  // Beside a curve, it's only tested that a retract meets no metal, so that cut is still made.
+  if is_retract and move.curve is none and moves[index - 1].curve is none {
+    proof rising_takes_nothing(metal, setup, moves, index, pitch)
+    return []
+  }
+
+  spec before = metal
+  found = find_in_move(edit metal, setup, finish, move, is_retract)
+  proof cut_is_judged(before, metal, found, setup, move, paths(setup, moves)[..index], pitch)
+  found
 }
 
 fn find_in_move(
@@ -68,82 +103,185 @@ fn find_in_move(
   if is_retract { return [bite].filter_map(each => each) }
 
   chords = setup.chords(move)
-  found =
-    [clamp_strike(chords, setup, move), gouge(chords, setup, finish), bite].filter_map(each => each)
+  found = [
+    clamp_strike(chords, setup, move.curve is not none),
+    gouge(chords, setup, finish),
+    bite,
+  ].filter_map(each => each)
   found.sorted_by(finding => Int(finding.hazard))
 }
 
 // Going straight up reaches nothing that the move before it hadn't, so that one takes the blame.
 fn stays_within_start(move: Move) -> Bool {
-  Course { from, to, turn } = move.course()
+  if move.from.point() != move.to.point() or move.to.z < move.from.z { return false }
+  Course { from, to, turn } = move.curve else return true
   turn is none and from.x == to.x and from.y == to.y and to.z >= from.z
 }
 
 // Just touching a clamp counts, at its side or its top. A curve may touch where its chords don't.
-fn clamp_strike(chords: [Sweep], setup: Setup, move: Move) -> Finding? {
-  diameter = setup.diameter + 1 + if move.curve is none { 0 } else { 2 * course.max_stray }
+fn clamp_strike(chords: [Sweep], setup: Setup, is_curved: Bool) -> Finding? {
+  proved require chords.size > 0 and every chord in chords { chord.diameter == setup.diameter }
+
+  claim result is none or result?.hazard == :clamp_strike
+  claim every depth: Int {
+    reaches(result, depth) == any chord in chords { strikes(chord, setup, is_curved, depth) }
+  }
+
+  diameter = setup.diameter + 1 + if is_curved { 2 * course.max_stray } else { 0 }
   clamps = within_reach(chords, diameter, setup.clamps)
-  worst_along(chords.map(chord => {
-    deepest_under(Sweep { ..chord, diameter }, clamps, :clamp_strike, min_depth: 0)
-  }))
+  var found = List<Finding?>()
+  for index, chord in chords {
+    invariant found.size == index and are_all(found, :clamp_strike)
+    invariant every i in 0..index {
+      every depth: Int {
+        reaches(found[i], depth) == strikes(chords[i], setup, is_curved, depth)
+      }
+    }
+
+    wider = Sweep { ..chord, diameter }
+    strike = deepest_under(wider, clamps, :clamp_strike, min_depth: 0)
+    prove every depth: Int {
+      reaches(strike, depth) == strikes(chord, setup, is_curved, depth)
+    } by {
+      prove gets_under(wider, clamps, max(depth, 0))
+        == gets_under(wider, setup.clamps, max(depth, 0))
+    }
+
+    found.push(strike)
+  }
+
+  worst_along(found)
 }
+
+type Allowance = Int where 0 <= it < 10
 
 // How far the cutter may go into a wall or a floor, in microns. For G-code that has to be at least
 // 5 and under 10, even where a chord strays.
-table allowance(language: Language) -> Int {
+table allowance(language: Language) -> Allowance {
   :typed => 0
   :gcode => 5 + course.max_stray
 }
 
 fn gouge(chords: [Sweep], setup: Setup, finish: Finish) -> Finding? {
   proved require are_tiles_of(finish.tiles, setup.block, setup.finishes)
+  proved require chords.size > 0 and every chord in chords { chord.diameter == setup.diameter }
 
-  prove every chord in chords {
-    every depth: Int {
-      gets_under(chord, finish.tiles, max(depth, 1)) == gouges(chord, setup, depth)
+  claim result is none or result?.hazard == :gouge
+  claim every depth: Int {
+    if any chord in chords { surely_gouges(chord, setup, depth) } { reaches(result, depth) }
+  }
+
+  claim every depth: Int {
+    if reaches(result, depth) {
+      any chord in chords {
+        gouges(chord, setup, depth) and surely_gouges(chord, setup, 1)
+      }
     }
-  } by {
-    tiles_stand_for_surface(chord, setup, finish.tiles, depth)
   }
 
   tiles = within_reach(chords, setup.diameter, finish.tiles)
-  worst_along(chords.map(chord => gouge_in_chord(chord, tiles, allowance(setup.language))))
+  var found = List<Finding?>()
+  for index, chord in chords {
+    invariant found.size == index and are_all(found, :gouge)
+    invariant every i in 0..index { is_gouge_of(found[i], chords[i], setup) }
+
+    worst = gouge_in_chord(chord, tiles, allowance(setup.language))
+    proof gouge_is_judged(worst, chord, setup, tiles, finish.tiles)
+    found.push(worst)
+  }
+
+  worst_along(found)
 }
 
 // The allowance decides which tiles are gouged, and takes nothing off the depth.
-fn gouge_in_chord(chord: Sweep, tiles: [Plateau], allowed: Int) -> Finding? {
-  core = Sweep { ..chord, diameter: max(chord.diameter - 2 * allowed, 1) }
+fn gouge_in_chord(chord: Sweep, tiles: [Plateau], allowed: Allowance) -> Finding? {
+  claim result is none or result?.hazard == :gouge
+  claim is_gouge_in(result, chord, tiles, allowed)
+
+  core = core_of(chord, allowed)
   gouged =
-    tiles.filter(tile => deepest_under(core, [tile], :gouge, min_depth: allowed + 1) is not none)
+    within_reach([chord], chord.diameter, tiles).filter(tile => goes_under(core, tile, allowed + 1))
+  prove every depth: Int {
+    if gets_under(core, tiles, max(depth, allowed + 1)) { gets_under(chord, gouged, max(depth, 1)) }
+  } by {
+    prove gets_under(core, gouged, max(depth, allowed + 1))
+    prove every tile in gouged {
+      if core.overlaps_below(tile.area, tile.top - max(depth, allowed + 1) + 1) {
+        chord.overlaps_below(tile.area, tile.top - max(depth, 1) + 1)
+      }
+    } by {
+      sweep.wider_overlaps(core, chord, tile.area, tile.top - max(depth, allowed + 1) + 1)
+    }
+  }
+
   deepest_under(chord, gouged, :gouge, min_depth: 1)
 }
 
-// Leaves out the plateaus that are clear of a whole move, so they aren't tried with each chord.
-fn within_reach(chords: [Sweep], diameter: Int, plateaus: [Plateau]) -> List<Plateau> {
-  var low = chords[0].from, high = chords[0].from
-  for chord in chords {
-    low = Position {
-      x: min(low.x, chord.to.x),
-      y: min(low.y, chord.to.y),
-      z: min(low.z, chord.to.z),
-    }
+// The part of the cutter that's more than `allowed` from its rim.
+fn core_of(chord: Sweep, allowed: Allowance) -> Sweep {
+  Sweep { ..chord, diameter: max(chord.diameter - 2 * allowed, 1) }
+}
 
-    high = Position { ..high, x: max(high.x, chord.to.x), y: max(high.y, chord.to.y) }
+fn goes_under(path: Sweep, plateau: Plateau, depth: Int) -> Bool {
+  claim result == path.overlaps_below(plateau.area, plateau.top - depth + 1)
+
+  span = path.span_across(plateau.area) else return false
+  plateau.top - path.lowest_across(plateau.area, span) >= depth
+}
+
+// Leaves out the plateaus that are clear of all the chords, which is quicker than trying each.
+fn within_reach(chords: [Sweep], diameter: Diameter, plateaus: [Plateau]) -> List<Plateau> {
+  proved require chords.size > 0
+
+  claim every chord in chords { are_alike_for(chord, diameter, result, plateaus) }
+
+  var low = chords[0].from, high = chords[0].from
+  for index, chord in chords {
+    invariant every seen in chords[..index] { is_within(seen, low, high) }
+
+    low = low.least(chord.from).least(chord.to)
+    high = high.most(chord.from).most(chord.to)
   }
 
-  plateaus.filter(plateau => {
-    area = plateau.area
-    plateau.top >= low.z
-      and 2 * max(area.left - high.x, low.x - area.right) < diameter
-      and 2 * max(area.front - high.y, low.y - area.back) < diameter
-  })
+  near = plateaus.filter(plateau => is_near(plateau, low, high, diameter))
+  prove every chord in chords { are_alike_for(chord, diameter, near, plateaus) } by {
+    only_near_ones_count(chord, diameter, low, high, near, plateaus)
+  }
+
+  near
+}
+
+// The cutter's center stays in the box from `low` to `high`.
+fn is_near(plateau: Plateau, low: Position, high: Position, diameter: Diameter) -> Bool {
+  area = plateau.area
+  plateau.top >= low.z
+    and 2 * max(area.left - high.x, low.x - area.right) < diameter
+    and 2 * max(area.front - high.y, low.y - area.back) < diameter
 }
 
 // Takes what was found in each chord of a move. On a level arc many are equally deep, and the
 // middle one of those shows it best.
 fn worst_along(found: [Finding?]) -> Finding? {
+  claim if result is some(worst) {
+    any each in found { each?.hazard == worst.hazard }
+  }
+
+  claim every depth: Int {
+    reaches(result, depth) == any each in found { reaches(each, depth) }
+  }
+
   var deepest = List<(Size, Finding)>()
   for index, each in found {
+    invariant every entry in deepest {
+      entry.0 < index
+        and identical(found[entry.0], some(entry.1))
+        and entry.1.depth == deepest[0].1.depth
+    }
+
+    invariant every i in 0..index {
+      if found[i] is some(seen) { deepest.size > 0 and seen.depth <= deepest[0].1.depth }
+    }
+
     finding = each else continue
     if deepest.first() is some((_, known)) {
       if finding.depth < known.depth { continue }
@@ -168,6 +306,10 @@ fn deepest_under(path: Sweep, plateaus: [Plateau], hazard: Hazard, min_depth: In
     plateaus,
     if result is some(worst) { worst.depth + 1 } else { min_depth },
   )
+
+  claim every depth: Int {
+    reaches(result, depth) == gets_under(path, plateaus, max(depth, min_depth))
+  }
 
   var worst: Finding? = none, depth_to_beat = min_depth - 1
   for plateau in plateaus {

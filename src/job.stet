@@ -27,6 +27,8 @@ pub data Setup {
 pub data Move { line: Size, motion: Motion, from: Position, to: Position, curve: Course? = none }
 
 pub fn Move.along(course: Course, motion: Motion, line: Size) -> Move {
+  claim result.course() == course
+
   curve = if course.can_be_typed() { none } else { course }
   Move { line, motion, from: course.from.rounded(), to: course.to.rounded(), curve }
 }
@@ -61,12 +63,13 @@ pub fn Setup.chord(self, move: Move) -> Sweep {
 // Returns straight moves that stand for equal parts of this one, within `course.max_stray` of it.
 pub fn Setup.chords(self, move: Move) -> List<Sweep> {
   // The claims about hazards use this too, so it needs some of its own.
-  claim if move.curve is none { result == [@chord(move)] }
+  claim if move.curve?.turn is none { result == [@chord(move)] }
   claim result.size > 0 and result[0].from == move.from and result[result.size - 1].to == move.to
   claim every i in 1..result.size { result[i].from == result[i - 1].to }
   claim every chord in result { chord.diameter == @diameter }
 
-  track = move.curve?.track() else return [@chord(move)]
+  if move.curve?.turn is none { return [@chord(move)] }
+  track = move.course().track()
   count = track.chord_count()
   var chords = List<Sweep>(), from = move.from
   for index in 1..count {
@@ -167,6 +170,8 @@ fn read_setup_lines(lines: [[u8]]) -> Setup {
 
   var draft = Draft {}, finished: Setup? = none
   for index, line in lines {
+    invariant every seen in lines[..index] { is_understood(seen) and not is_move(seen) }
+    invariant finished is none or any seen in lines[..index] { statement.parse(seen) is :end }
     invariant is_draft_of(draft, lines[..index])
     invariant if finished is some(setup) { is_setup_of(setup, lines[..index]) }
 

@@ -5,7 +5,7 @@ spec fn is_move(line: [u8]) -> Bool { statement.parse(line) is :move(_, _) }
 spec fn is_understood(line: [u8]) -> Bool { statement.parse(line) is not :unreadable(_) }
 
 // How many lines came before the halt.
-spec fn Reading.lines_taken(self, line_count: Int) -> Int {
+pub spec fn Reading.lines_taken(self, line_count: Int) -> Int {
   if @halt?.line is some(source) { source.number - 1 } else { line_count }
 }
 

@@ -214,3 +214,53 @@ spec fn nearest_micron(place: Int, low: Int, high: Int, whole: Int) -> Int {
 
   max(min(place.floor_div(whole), high - 1), low)
 }
+
+// A wider cutter overlaps all that a thinner one does.
+pub proof fn wider_overlaps(thin: Sweep, wide: Sweep, area: Area, level: Int) {
+  require thin.from == wide.from, thin.to == wide.to, thin.diameter <= wide.diameter
+  require thin.overlaps_below(area, level)
+
+  claim wide.overlaps_below(area, level)
+
+  prove every at: Instant {
+    if thin.overlaps(area, at) { wide.overlaps(area, at) }
+  } by {
+    squares_keep_order(wide.diameter, thin.diameter)
+    scale(thin.diameter * thin.diameter, wide.diameter * wide.diameter, at.whole * at.whole)
+  }
+}
+
+// An area that's overlapped is less than the cutter's radius from the box around the move's ends.
+pub proof fn overlap_is_nearby(sweep: Sweep, area: Area, level: Int) {
+  require sweep.overlaps_below(area, level)
+
+  claim is_nearby(sweep.from.x, sweep.to.x, area.left, area.right, sweep.diameter)
+  claim is_nearby(sweep.from.y, sweep.to.y, area.front, area.back, sweep.diameter)
+
+  prove every at: Instant {
+    if sweep.overlaps(area, at) {
+      is_nearby(sweep.from.x, sweep.to.x, area.left, area.right, sweep.diameter)
+        and is_nearby(sweep.from.y, sweep.to.y, area.front, area.back, sweep.diameter)
+    }
+  } by {
+    axis_is_nearby(sweep.from.x, sweep.to.x, area.left, area.right, sweep.diameter, at)
+    axis_is_nearby(sweep.from.y, sweep.to.y, area.front, area.back, sweep.diameter, at)
+  }
+}
+
+pub spec fn is_nearby(from: Int, to: Int, low: Int, high: Int, diameter: Int) -> Bool {
+  2 * (low - max(from, to)) < diameter and 2 * (min(from, to) - high) < diameter
+}
+
+proof fn axis_is_nearby(from: Int, to: Int, low: Int, high: Int, diameter: Int, at: Instant) {
+  require at.is_valid(), diameter > 0
+  require 4 * squared(outside_by(at.value(from, to), low * at.whole, high * at.whole))
+    < diameter * diameter * (at.whole * at.whole)
+
+  claim is_nearby(from, to, low, high, diameter)
+
+  gap = outside_by(at.value(from, to), low * at.whole, high * at.whole)
+  squares_keep_order(2 * gap, diameter * at.whole)
+  prove 2 * gap < diameter * at.whole
+  prove min(from, to) * at.whole <= at.value(from, to) <= max(from, to) * at.whole
+}

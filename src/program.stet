@@ -1,15 +1,27 @@
 // Reads a G-code program from the top, as a machine would, and halts at the first line that it
 // can't carry out.
+part program_rules
+
 import ./course { Angstroms, Course, Flaw, Place, Turn }
 import ./gcode { Distances, Line, Mode, Number, Order, Units }
 import ./job { Halt, Job, Move, Reading, Setup }
 import ./statement { Motion }
 
 pub fn read(setup: Setup, file: [u8]) -> Reading {
-  lines = job.lines_of(file)
-  Followed { moves, stop } = follow(Place.of(setup.start), lines.map(line => gcode.parse(line)))
+  // The job is just what the lines before any halt say, on this setup.
+  claim if result.halt?.line is some(source) { 1 <= source.number <= parse_all(file).size }
+  claim {
+    taken = parse_all(file).first_items(result.lines_taken(parse_all(file).size))
+    moves = result.job?.moves else []
+    are_moves_of(moves, Place.of(setup.start), taken) and has_one_cutter(moves, taken)
+  }
+
+  claim if result.job is some(found) { found.setup == Setup { ..setup, language: :gcode } }
+  claim if result.halt is none { ends_at_last_word(parse_all(file)) }
+
+  Followed { moves, stop } = follow(Place.of(setup.start), parse_all(file))
   halt = stop.map(found => match found.index {
-    some(index) => Halt.at_line(found.reason, index, lines[index])
+    some(index) => Halt.at_line(found.reason, index, job.lines_of(file)[index])
     none => Halt { reason: found.reason }
   })
 
@@ -17,18 +29,44 @@ pub fn read(setup: Setup, file: [u8]) -> Reading {
   Reading { job: Job.new(Setup { ..setup, language: :gcode }, moves), halt }
 }
 
+fn parse_all(file: [u8]) -> List<Line> { job.lines_of(file).map(line => gcode.parse(line)) }
+
 // `index` is that of the line that's to blame, if one is.
 data Stop { reason: Text, index: Size? }
 data Followed { moves: List<Move>, stop: Stop? }
 
 fn follow(start: Place, lines: [Line]) -> Followed {
+  claim if result.stop?.index is some(index) { index < lines.size }
+  claim are_moves_of(result.moves, start, lines[..result.stop?.index else lines.size])
+  claim has_one_cutter(result.moves, lines[..result.stop?.index else lines.size])
+  claim if result.stop is none { ends_at_last_word(lines) }
+  claim if result.moves.first() is some(first) { first.from == start.rounded() }
+  claim every i in 1..result.moves.size { result.moves[i].from == result.moves[i - 1].to }
+
   var machine = Machine { place: start }, moves = List<Move>()
-  for index, line in lines {
-    made = machine.accept(line, start, has_moved: not moves.is_empty()) catch refused {
+  for index in 0..lines.size {
+    invariant machine.is_set_by(start, lines[..index])
+    invariant are_joined(moves, start, machine.place)
+    invariant every seen in lines[..index] { seen is not :unreadable(_) }
+    invariant moves.size == lines[..index].count(seen => order_in(seen).has_move())
+    invariant every move in moves {
+      1 <= move.line <= index and obeys(move, start, lines[..move.line])
+    }
+
+    invariant every i in 1..moves.size { moves[i - 1].line < moves[i].line }
+    invariant machine.has_ended == any seen in lines[..index] { order_in(seen).ends }
+    invariant has_no_word_after_end(lines[..index])
+    invariant has_one_cutter(moves, lines[..index])
+    invariant if machine.may_change_tool {
+      (every seen in lines[..index] { not order_in(seen).changes_tool })
+        and every move in moves { move.motion is :rapid }
+    }
+
+    made = machine.accept(lines, index, start, has_moved: not moves.is_empty()) catch refused {
       return Followed { moves, stop: Stop { reason: refused.reason, index } }
     }
 
-    if made is some((motion, course)) { moves.push(Move.along(course, motion, index + 1)) }
+    if made is some(move) { moves.push(move) }
   }
 
   if machine.has_ended { return Followed { moves, stop: none } }
@@ -48,9 +86,37 @@ type Machine {
   has_ended: Bool = false,
 }
 
-// Returns the line's move, if it has one.
-fn Machine.accept(edit self, line: Line, start: Place, has_moved: Bool) -> (Motion, Course)? {
-  order = match line {
+// Carries out the line at `index`, and returns its move, if it has one.
+fn Machine.accept(edit self, lines: [Line], index: Size, start: Place, has_moved: Bool) -> Move? {
+  proved require index < lines.size and @is_set_by(start, lines[..index])
+
+  claim if succeeds {
+    @is_set_by(start, lines[..index + 1]) and lines[index] is not :unreadable(_)
+  }
+
+  claim if succeeds { (result is not none) == order_in(lines[index]).has_move() }
+  claim if succeeds and result is none { @place == old @place }
+  claim if succeeds and result is some(move) {
+    move.line == index + 1
+      and obeys(move, start, lines[..index + 1])
+      and move.from == (old @place).rounded()
+      and move.to == @place.rounded()
+      and (move.motion is :rapid or not @may_change_tool)
+  }
+
+  claim if succeeds {
+    @has_ended == (old @has_ended or order_in(lines[index]).ends)
+  }
+
+  claim if succeeds and old @has_ended { lines[index] is :blank }
+  claim if succeeds and order_in(lines[index]).changes_tool {
+    old @may_change_tool and not @may_change_tool
+  }
+
+  claim old @may_change_tool or not @may_change_tool
+
+  prove lines[..index + 1][..index] == lines[..index]
+  order = match lines[index] {
     :blank => return none
     :unreadable(reason) => fail Refused { reason }
     :order(given) => given
@@ -81,7 +147,7 @@ fn Machine.accept(edit self, line: Line, start: Place, has_moved: Bool) -> (Moti
 
   @place = course.to
   if motion is :cut { @may_change_tool = false }
-  (motion, course)
+  Move.along(course, motion, index + 1)
 }
 
 fn Machine.way_home(self, order: Order, start: Place) -> (Motion, Course) {

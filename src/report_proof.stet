@@ -9,54 +9,89 @@ spec fn touches_clamp(path: Sweep, clamp: Plateau, at: Instant) -> Bool {
     and at.value(path.from.z, path.to.z) <= clamp.top * at.whole
 }
 
-// At this moment the cutter is in metal that the finished part needs.
+// How far into a wall or a floor the cutter may go, in microns.
+spec fn allowed(setup: Setup) -> Int {
+  if setup.language is :typed { 0 } else { 7 }
+}
+
+// The cutter, less the allowance all round.
+spec fn thinned(path: Sweep, setup: Setup) -> Sweep {
+  Sweep { ..path, diameter: max(path.diameter - 2 * allowed(setup), 1) }
+}
+
+// At this moment the cutter is in metal that the finished part needs, by more than the allowance.
 spec fn cuts_into_part(path: Sweep, setup: Setup, speck: Area, at: Instant) -> Bool {
   speck.is_speck()
     and setup.block.area().holds(speck)
-    and path.overlaps(speck, at)
-    and path.is_below(finish.finished_z(setup.finishes, speck), at)
+    and thinned(path, setup).overlaps(speck, at)
+    and path.is_below(finish.finished_z(setup.finishes, speck) - allowed(setup), at)
+}
+
+// A straight move has just one, which is itself.
+fn Run.chords(self, index: Size) -> List<Sweep> { @job.setup.chords(@job.moves[index]) }
+
+spec fn Run.goes_straight_up(self, index: Int) -> Bool {
+  0 < index < @job.moves.size
+    and @job.moves[index].curve?.turn is none
+    and @job.setup.chord(@job.moves[index]).rises_from(@job.setup.chord(@job.moves[index - 1]))
 }
 
 // This move has the warning, or else it goes straight up from where a move that has it ended.
 spec fn Run.warns_of(self, hazard: Hazard, index: Int) -> Bool {
   if not 0 <= index < @findings.size { return false }
   (any finding in @findings[index] { finding.hazard == hazard })
-    or (index > 0 and @sweep(index).rises_from(@sweep(index - 1)) and @warns_of(hazard, index - 1))
+    or (@goes_straight_up(index) and @warns_of(hazard, index - 1))
 }
 
-pub proof fn no_clamp_strike_is_missed(run: Run, index: Size, clamp: Plateau, at: Instant) {
-  require index < run.job.moves.size, run.job.setup.clamps.has(clamp)
-  require touches_clamp(run.sweep(index), clamp, at)
+pub proof fn no_clamp_strike_is_missed(
+  run: Run,
+  index: Size,
+  path: Sweep,
+  clamp: Plateau,
+  at: Instant,
+) {
+  require index < run.job.moves.size, run.chords(index).has(path)
+  require every earlier in 0..index { run.chords(earlier) returns _ }
+  require run.job.setup.clamps.has(clamp), touches_clamp(path, clamp, at)
 
   claim run.warns_of(:clamp_strike, index) and run.problem_count() > 0
 
-  path = run.sweep(index)
-  if index > 0 and path.rises_from(run.sweep(index - 1)) {
-    rise_is_nearest_at_start(run.sweep(index - 1), path, clamp.area, clamp.top, at)
-    no_clamp_strike_is_missed(run, index - 1, clamp, Instant { done: 1, whole: 1 })
+  if run.goes_straight_up(index) {
+    before = run.chords(index - 1)[run.chords(index - 1).size - 1]
+    rise_is_nearest_at_start(before, path, clamp.area, clamp.top, at)
+    no_clamp_strike_is_missed(run, index - 1, before, clamp, Instant { done: 1, whole: 1 })
   } else {
+    is_curved = run.job.moves[index].curve is not none
     wider = Sweep { ..path, diameter: path.diameter + 1 }
     prove wider.overlaps(clamp.area, at) and wider.is_below(clamp.top + 1, at)
-    prove hazards.strikes(path, run.job.setup, false, 0)
+    sweep.wider_overlaps(
+      wider,
+      Sweep { ..path, diameter: path.diameter + 5 },
+      clamp.area,
+      clamp.top + 1,
+    )
+    prove hazards.strikes(path, run.job.setup, is_curved, 0)
+    prove hazards.reports(run.findings[index], :clamp_strike, 0)
   }
 }
 
-pub proof fn no_gouge_is_missed(run: Run, index: Size, speck: Area, at: Instant) {
-  require index < run.job.moves.size, cuts_into_part(run.sweep(index), run.job.setup, speck, at)
+pub proof fn no_gouge_is_missed(run: Run, index: Size, path: Sweep, speck: Area, at: Instant) {
+  require index < run.job.moves.size, run.chords(index).has(path)
+  require every earlier in 0..index { run.chords(earlier) returns _ }
+  require cuts_into_part(path, run.job.setup, speck, at)
 
   claim run.warns_of(:gouge, index) and run.problem_count() > 0
 
-  path = run.sweep(index)
-  if index > 0 and path.rises_from(run.sweep(index - 1)) {
-    rise_is_nearest_at_start(
-      run.sweep(index - 1),
-      path,
-      speck,
-      finish.finished_z(run.job.setup.finishes, speck),
-      at,
-    )
-    no_gouge_is_missed(run, index - 1, speck, Instant { done: 1, whole: 1 })
+  setup = run.job.setup
+  level = finish.finished_z(setup.finishes, speck) - allowed(setup)
+  if run.goes_straight_up(index) {
+    before = run.chords(index - 1)[run.chords(index - 1).size - 1]
+    rise_is_nearest_at_start(thinned(before, setup), thinned(path, setup), speck, level, at)
+    no_gouge_is_missed(run, index - 1, before, speck, Instant { done: 1, whole: 1 })
   } else {
+    prove thinned(path, setup).is_below(level, at)
+    prove thinned(path, setup).overlaps_below(speck, level)
+    prove hazards.surely_gouges(path, setup, 1)
     prove hazards.reports(run.findings[index], :gouge, 1)
   }
 }
@@ -90,8 +125,11 @@ proof fn outside_scales(place: Int, low: Int, high: Int, whole: Int) {
 
 pub proof fn move_within_limits_has_no_warning(run: Run, index: Size) {
   require index < run.job.moves.size
-  require not hazards.gouges(run.sweep(index), run.job.setup, 1)
-  require not hazards.strikes(run.sweep(index), run.job.setup, false, 0)
+  require every chord in run.chords(index) {
+    not hazards.surely_gouges(chord, run.job.setup, 1)
+      and not hazards.strikes(chord, run.job.setup, run.job.moves[index].curve is not none, 0)
+  }
+
   require not run.takes_too_much(index)
 
   claim run.findings[index].is_empty()
@@ -124,5 +162,3 @@ spec fn Run.takes_too_much(self, index: Int) -> Bool {
     allowed + 1,
   )
 }
-
-fn Run.sweep(self, index: Size) -> Sweep { @job.setup.chord(@job.moves[index]) }
