@@ -5,8 +5,8 @@ import settings
 import tasks
 import extra/tui
 
-// `file` is test.job, in the script's folder.
-pub type Source = sample | file
+// `file` is test.job, in the script's folder. `program` is test.nc, with test.job as its setup.
+pub type Source = sample | file | program
 
 // Each step types its keys, and then waits until the screen shows its text. After the last, q has
 // to end the program cleanly.
@@ -20,10 +20,10 @@ pub fn drive(source: Source, steps: [(Str, Str)]) {
     input_permit: exec.any_input(),
   }
 
-  started = if source is :file {
-    exec.start("{program} test.job", options)
-  } else {
-    exec.start(program, options)
+  started = match source {
+    :sample => exec.start(program, options)
+    :file => exec.start("{program} test.job", options)
+    :program => exec.start("{program} test.job test.nc", options)
   }
 
   :started(child) = started else panic("it didn't start")
