@@ -424,3 +424,32 @@ test "apart from the allowance, straight moves get the same warnings as when typ
     }
   }
 }
+
+test "in any program, going back the way that it came meets no metal" (seed: u64) {
+  (plan, out) = (Plan { ..Plan.new(seed), max_pass: 1 }, curves.tour(seed, plans.small_step))
+  back = out.reversed().map(bend => curves.Bend {
+    is_rapid: bend.center is none,
+    from: bend.to,
+    to: bend.from,
+    center: bend.center,
+    is_clockwise: bend.center is not none and not bend.is_clockwise,
+  })
+
+  for found in program_findings(plan, out + back, seed, 50)[out.size..] {
+    expect depth_of(found, :heavy_pass) is none and depth_of(found, :rapid_in_metal) is none
+  }
+}
+
+test "an odd arc is checked like any other" {
+  arc = each(
+    "G3 I-3 Z-2",  // The rim stays on a point of the grid all the way round.
+    "G3 I-3 X23.061 Z-2",
+    "G2 I.000001 Z-2",
+    "G2 I.000001 X23.061 Z-2",
+    "G3 J.005 X23.051001 Z-2",
+    "G3 J999999999 X30 Z-2",
+  )
+  start = "G21;G0 X23.051 Y15.051;Z0"
+  expect gcode_findings(open_floor, "{start};{arc};G0 Z1") == ""
+  expect gcode_findings(open_floor, "{start};{arc}.001;G0 Z1") == "3 heavy_pass 2001"
+}
