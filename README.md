@@ -7,6 +7,7 @@ list and a cross section through the tool. It's best in color, at 80 by 24 or la
     stet build                      # writes tmp/main
     tmp/main                        # loads the sample, which has five planted mistakes
     tmp/main samples/bracket.job    # checks a file
+    tmp/main part.job part.nc       # checks G-code against a setup
 
 | Key | What it does |
 |-|-|
@@ -15,7 +16,7 @@ list and a cross section through the tool. It's best in color, at 80 by 24 or la
 | `n` `p` | Jump to the next or the previous problem. |
 | `+` `-` `0` | Zoom in, zoom out, or fit it all. `w` `a` `s` `d` pan. |
 | `x` | Turn the section to run along X or Y. |
-| `r` | Read the file again, after you've edited it. The verdict reads CHECKING until that's done. |
+| `r` | Read the file again, or both files, after an edit. The verdict reads CHECKING until that's done. |
 | `?` `q` | Show the help, or quit. |
 
 ## A job file
@@ -46,38 +47,79 @@ list and a cross section through the tool. It's best in color, at 80 by 24 or la
 - Any other line halts the check, and so does a missing `end`. The moves before the halt can still be
   viewed, under a red notice.
 
+## A G-code program
+
+Name a setup, which is a job file with `end` and no moves, and then the program. Moves show the
+program's line numbers, and a halt names its file. The tool begins at `start`, coordinates are the
+job's own, and the screen stays in millimeters.
+
+A word is a letter, in either case, and a number with up to six decimals. Spaces between words are
+optional. Text in parentheses or after `;` is a comment, and a line with only `%` is skipped.
+
+| Words | What they do |
+|-|-|
+| G0 G1 G2 G3 | A rapid, a straight cut, or a clockwise or counterclockwise arc. The move list shows arcs as `cw` and `ccw`. |
+| G20 G21 | Inches or millimeters. The units and the motion have to be set before a move. |
+| G90 G91 | Absolute, which holds at first, or incremental. |
+| X Y Z | Where the move ends. The whole path has to stay within ±10,000 mm. |
+| I J | The way from an arc's beginning to its center, even under G90. An arc that ends where it began is a full circle. Z changes evenly, and so may the radius, by up to 0.01 mm. |
+| G28 | Only under G91, with axes that are all 0: one rapid that takes those axes to `start`. |
+| M2 M30 | The end, after its line's move. It has to be there, with no word on a later line. |
+| N O F S T, G17 G40 G49 G54 G80 G91.1 G94, G43 with H, G4 with P, M0 M1 M3 M4 M5 M7 M8 M9 | Nothing. Nor does one M6 before the first cut. |
+
+Any other word or character halts the check, as do a repeated letter other than G and M, rival codes
+on one line, I or J outside an arc, and a program with no moves.
+
+G-code is rounded, so going up to 0.005 mm into a finished wall or floor is no gouge, and 0.01 mm or
+more always is. Touching a clamp is always a strike, and clearing it by 0.01 mm never is. Typed moves
+get no allowance, and nor do heavy passes and rapids.
+
 ## Resolution
 
-Gouges and clamp strikes are solved from the geometry of each whole move, to 0.001 mm. Heavy passes
-and rapids are judged on a grid of the metal that's left, so **they can miss a sliver that's thinner
-than the grid's spacing**. That's 0.1 mm, or finer for a cutter under 1 mm, or coarser for stock over
-about 400 by 400 mm, and it's stated on the screen.
+Gouges and clamp strikes are solved from the geometry of each whole move, to 0.001 mm. An arc is
+solved as chords that keep within 0.002 mm of it. Heavy passes and rapids follow the arc itself, and
+are judged on a grid of the metal that's left, so **they can miss a sliver that's thinner than the
+grid's spacing**. That's 0.1 mm, or finer for a cutter under 1 mm, or coarser for stock over about 400
+by 400 mm, and it's stated on the screen.
 
-A job of 100,000 short moves with a 6 mm cutter opens in about two seconds. A wider cutter or many
-`finish` lines take longer: about 15 seconds with a 25 mm cutter, 10 with 1,400 `finish` lines, and
-30 for a sheet of 24,000 holes.
+A job of 100,000 short moves with a 6 mm cutter opens in about two seconds. It takes about three in
+inches, and six if every move is part of a helix. A wider cutter or many `finish` lines take longer:
+about 15 seconds with a 25 mm cutter, up to 10 with 1,400 `finish` lines, and 25 for a sheet of 24,000
+holes.
 
 ## What's proved, and what's tested
 
 The proofs are about calls that return. That no job makes the program panic or hang is only tested.
+
+A *curve* here is an arc, or a straight move whose ends aren't whole thousandths of a millimeter, as
+with most in inches. For a curve, what follows about gouges and clamps is proved of its chords, and
+what follows about the grid is proved of the heights that the program works out for it.
 
 Proved, for every job:
 - **Reading.** A job has just the setup and the moves that its lines give, in their order. Each move
   goes where its line says, from where the last one ended, and every clamp and finish line is kept.
   If a line halts the check, the job is what the lines before that one say. Splitting the file into
   lines, what one line is taken to mean, and that a valid file isn't refused are only tested.
-- **The verdict** is clean only if every line was understood, `end` was reached and no move has a
-  warning.
+- **Reading G-code.** A setup is just what its lines say, and one that has a move halts. A program has
+  one move for each line with an axis, an I or a J, in order, up to any halt. Each has the motion, the
+  units and the center that are in force there, and ends exactly where the words so far add up to, with
+  no rounding. No M6 gets through after another or after a cut, and no word after the end. Splitting
+  a line into words, which words are harmless, the halts for a bad arc or a bad G28, and that a valid
+  program isn't refused are only tested.
+- **The verdict** is clean only if every line was understood, the end of each file was reached and no
+  move has a warning.
 - **Gouges and clamp strikes.** If at any moment of a move any part of the cutter is under the
   finished surface or touches a clamp, that move has the warning, with its true depth rounded up to
-  0.001 mm. A move straight up leaves the warning to the move that took the cutter there.
+  0.001 mm. A move straight up leaves the warning to the move that took the cutter there. In G-code, a
+  gouge has to be more than 0.007 mm into a wall or a floor, and its depth may leave out a part that's
+  within that.
 - **Heavy passes and rapids.** At each point of the grid, the metal is what the earlier moves left,
   rounded down to 0.001 mm. A cut that takes more than the limit from one of those points has the
   warning, and so does a rapid that takes anything, with the most that it took. No metal goes from a
   point without being counted. The grid's lines are no farther apart than its stated spacing, and
   nothing is proved about the metal between them.
 - **No false warnings.** A move that does none of those things has no warning, except that coming
-  within 0.001 mm of a clamp can count as touching it.
+  within 0.001 mm of a clamp can count as touching it, or 0.003 mm for a curve's chord.
 - **Jumping.** If moves were checked and the job isn't clean, `n` and `p` land on a move that has a
   warning, or on the place of the halt. Repeating either one goes round all of those.
 - **Stepping back.** From the job's start, or the end of any move but the last, a step forward and a
@@ -87,6 +129,11 @@ Proved, for every job:
   zooming and panning don't move the tool.
 
 Only tested:
+- That a curve's chords keep within 0.002 mm of it, which is what turns the proved 0.007 mm into the
+  allowance of 0.005 to 0.01 mm, and that its heights on the grid are right. Both are compared with a
+  slow model on generated programs that have helices, spirals and very short arcs.
+- That straight moves in G-code get just the warnings that they get when typed, and that a circle or a
+  slot that's cut again leaves no sliver.
 - Whether a point of the grid that's exactly on the cutter's rim is cut. It should be just when the
   metal that it stands for is under the cutter, so that passes which just meet leave no wall.
 - Where along its move a warning is placed, the X and Y that it names, and where the tool is partway
@@ -100,5 +147,5 @@ The claims could share a mistake with the code, so all four warnings are also co
 with a slow model that works another way, on generated jobs that have rapids, ramps and near misses.
 Each is also tried right at its limit and just past it.
 
-src/hazard_rules.stet, src/stock_rules.stet and src/job_rules.stet define the claims' terms, and
-src/report_proof.stet has the claims that nothing is missed.
+The files named src/*_rules.stet define the claims' terms, and src/report_proof.stet has the claims
+that nothing is missed.
