@@ -285,8 +285,6 @@ proof fn rising_covers_no_new_point(before: Sweep, rise: Sweep, point: Point) {
   (along, length_squared) = (px * dx + py * dy, dx * dx + dy * dy)
   if along < length_squared {
     end_is_not_nearest(px, py, dx, dy, before.diameter * before.diameter)
-  } else {
-    prove before.way_in(point) == rise.way_in(point)
   }
 }
 

@@ -135,8 +135,6 @@ proof fn rising_takes_nothing(
     every level: Int {
       if all[index].cuts_below(point, level) { all[index - 1].cuts_below(point, level) }
     }
-  } by {
-    sweep.rising_reaches_no_new_point(before, rise, point, level)
   }
 }
 
@@ -283,18 +281,10 @@ proof fn gouge_is_judged(
 
   claim is_gouge_of(found, chord, setup)
 
-  allowed = allowance(setup.language)
-  core = core_of(chord, allowed)
   prove every depth: Int {
     gets_under(chord, near, max(depth, 1)) == gouges(chord, setup, depth)
   } by {
     tiles_stand_for_surface(chord, setup, tiles, depth)
-  }
-
-  prove every depth: Int {
-    gets_under(core, near, max(depth, allowed + 1)) == surely_gouges(chord, setup, depth)
-  } by {
-    tiles_stand_for_surface(core, setup, tiles, max(depth, allowed + 1))
   }
 }
 

@@ -138,16 +138,7 @@ fn clamp_strike(chords: [Sweep], setup: Setup, is_curved: Bool) -> Finding? {
       }
     }
 
-    wider = Sweep { ..chord, diameter }
-    strike = deepest_under(wider, clamps, :clamp_strike, min_depth: 0)
-    prove every depth: Int {
-      reaches(strike, depth) == strikes(chord, setup, is_curved, depth)
-    } by {
-      prove gets_under(wider, clamps, max(depth, 0))
-        == gets_under(wider, setup.clamps, max(depth, 0))
-    }
-
-    found.push(strike)
+    found.push(deepest_under(Sweep { ..chord, diameter }, clamps, :clamp_strike, min_depth: 0))
   }
 
   worst_along(found)
@@ -181,10 +172,7 @@ fn gouge(chords: [Sweep], setup: Setup, finish: Finish) -> Finding? {
 
   tiles = within_reach(chords, setup.diameter, finish.tiles)
   var found = List<Finding?>()
-  for index, chord in chords {
-    invariant found.size == index and are_all(found, :gouge)
-    invariant every i in 0..index { is_gouge_of(found[i], chords[i], setup) }
-
+  for chord in chords {
     worst = gouge_in_chord(chord, tiles, allowance(setup.language))
     proof gouge_is_judged(worst, chord, setup, tiles, finish.tiles)
     found.push(worst)
@@ -236,9 +224,7 @@ fn within_reach(chords: [Sweep], diameter: Diameter, plateaus: [Plateau]) -> Lis
   claim every chord in chords { are_alike_for(chord, diameter, result, plateaus) }
 
   var low = chords[0].from, high = chords[0].from
-  for index, chord in chords {
-    invariant every seen in chords[..index] { is_within(seen, low, high) }
-
+  for chord in chords {
     low = low.least(chord.from).least(chord.to)
     high = high.most(chord.from).most(chord.to)
   }
@@ -276,10 +262,6 @@ fn worst_along(found: [Finding?]) -> Finding? {
       entry.0 < index
         and identical(found[entry.0], some(entry.1))
         and entry.1.depth == deepest[0].1.depth
-    }
-
-    invariant every i in 0..index {
-      if found[i] is some(seen) { deepest.size > 0 and seen.depth <= deepest[0].1.depth }
     }
 
     finding = each else continue

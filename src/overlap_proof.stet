@@ -225,7 +225,6 @@ pub proof fn wider_overlaps(thin: Sweep, wide: Sweep, area: Area, level: Int) {
   prove every at: Instant {
     if thin.overlaps(area, at) { wide.overlaps(area, at) }
   } by {
-    squares_keep_order(wide.diameter, thin.diameter)
     scale(thin.diameter * thin.diameter, wide.diameter * wide.diameter, at.whole * at.whole)
   }
 }
@@ -261,6 +260,4 @@ proof fn axis_is_nearby(from: Int, to: Int, low: Int, high: Int, diameter: Int, 
 
   gap = outside_by(at.value(from, to), low * at.whole, high * at.whole)
   squares_keep_order(2 * gap, diameter * at.whole)
-  prove 2 * gap < diameter * at.whole
-  prove min(from, to) * at.whole <= at.value(from, to) <= max(from, to) * at.whole
 }

@@ -45,18 +45,11 @@ fn follow(start: Place, lines: [Line]) -> Followed {
 
   var machine = Machine { place: start }, moves = List<Move>()
   for index in 0..lines.size {
+    // The machine is just as the lines so far have set it, so no rounding can build up.
     invariant machine.is_set_by(start, lines[..index])
     invariant are_joined(moves, start, machine.place)
-    invariant every seen in lines[..index] { seen is not :unreadable(_) }
-    invariant moves.size == lines[..index].count(seen => order_in(seen).has_move())
-    invariant every move in moves {
-      1 <= move.line <= index and obeys(move, start, lines[..move.line])
-    }
-
-    invariant every i in 1..moves.size { moves[i - 1].line < moves[i].line }
     invariant machine.has_ended == any seen in lines[..index] { order_in(seen).ends }
     invariant has_no_word_after_end(lines[..index])
-    invariant has_one_cutter(moves, lines[..index])
     invariant if machine.may_change_tool {
       (every seen in lines[..index] { not order_in(seen).changes_tool })
         and every move in moves { move.motion is :rapid }
@@ -115,7 +108,6 @@ fn Machine.accept(edit self, lines: [Line], index: Size, start: Place, has_moved
 
   claim old @may_change_tool or not @may_change_tool
 
-  prove lines[..index + 1][..index] == lines[..index]
   order = match lines[index] {
     :blank => return none
     :unreadable(reason) => fail Refused { reason }

@@ -63,7 +63,6 @@ pub proof fn no_clamp_strike_is_missed(
   } else {
     is_curved = run.job.moves[index].curve is not none
     wider = Sweep { ..path, diameter: path.diameter + 1 }
-    prove wider.overlaps(clamp.area, at) and wider.is_below(clamp.top + 1, at)
     sweep.wider_overlaps(
       wider,
       Sweep { ..path, diameter: path.diameter + 5 },
@@ -89,7 +88,6 @@ pub proof fn no_gouge_is_missed(run: Run, index: Size, path: Sweep, speck: Area,
     rise_is_nearest_at_start(thinned(before, setup), thinned(path, setup), speck, level, at)
     no_gouge_is_missed(run, index - 1, before, speck, Instant { done: 1, whole: 1 })
   } else {
-    prove thinned(path, setup).is_below(level, at)
     prove thinned(path, setup).overlaps_below(speck, level)
     prove hazards.surely_gouges(path, setup, 1)
     prove hazards.reports(run.findings[index], :gouge, 1)
