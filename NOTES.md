@@ -1,16 +1,13 @@
 # Notes
 
 ## Open questions about the spec
-- **Should heavy passes and rapids have an allowance too?** Here they have none, since straight moves
-  have to get the same warnings as when typed. If a program goes over a slanted or curved wall again
-  with its numbers rounded another way, it really shaves about 0.001 mm off that wall. When a point of
-  the grid is in that sliver, the move is warned of at the wall's full height.
-- **Can harmless words be rivals?** Here they can't, since they change nothing. So `M3 M5` or
-  `G43 H1 G49` passes, though a control may refuse it, and so does the usual `G0 G80`.
-- **Is an M6 on the first cut's own line before that cut?** Here it is, as in RS274/NGC. Some controls
-  make the move first.
-- **What of an arc that ends at the angle where it began, but not at the same radius?** Here it's a
-  whole turn, which checks more than a step of under 0.01 mm would.
+- **What if an accepted move has another kind of warning after `r`?** The ticket keeps an acceptance
+  while the path is the same and has a warning, but that would hide a new gouge, clamp strike or rapid
+  in metal, against rules 1 and 2. Here it's forgotten unless a heavy pass is still the only warning.
+- **Should an acceptance outlast a pass getting heavier?** Here it does, as the ticket says. So if the
+  roughing before an accepted pass is deleted, the pass stays accepted, however much it now takes.
+- **Should an acceptance outlast a halt?** Here a move that `r` doesn't reach counts as gone. So after
+  a typo above it, or a file that can't be read, it has to be accepted again.
 
 ## Rules that must always hold
 1. No gouge or clamp strike is missed, anywhere along a move or across the cutter's width. With
@@ -24,6 +21,8 @@
 7. The path that's checked is the one that my program describes. Every word is obeyed, is listed as
    harmless, or halts the check.
 8. Apart from the allowance, straight moves get the same warnings in G-code as when typed.
+9. Accepting a move changes neither the stock nor any other move's warnings.
+10. Accepting a move and taking that back leaves the screen exactly as it was.
 
 ## Other rules
 - A move's depth of cut is the most that it takes off any one spot, so a plunge, a ramp or a helix is
@@ -39,8 +38,13 @@
   be a straight line.
 - From partway through a move, as after `n` or a pause, a step goes to that move's end or to the end
   of the one before it. So a step forward and a step back don't return to the middle.
-- The count of problems is the number of moves that have a warning. A move shows the worst place for
-  each kind of warning.
+- The count of problems is the number of moves that have a warning and aren't accepted. A move shows
+  the worst place for each kind of warning.
+- Only a move whose one warning is a heavy pass can be accepted. `k` doesn't pause the playing, and the
+  pictures still mark and tint an accepted pass as a heavy one.
+- After `r`, an acceptance goes to the move with exactly the same beginning and end, and for an arc the
+  same center and direction, however they're written. A change too small to show still makes a new path.
+- A halt can't be accepted. Its headline stays red, as in `CHECK HALTED after 8 moves, 2 accepted`.
 - The check halts if a job has no moves, if a line has a control character other than a tab or has a
   Unicode line or paragraph separator, even in a comment, or if the cutter is narrower than two
   spacings of the finest grid that fits in 16 million points.
@@ -59,6 +63,9 @@
   at its first `)`. A `%` with a comment beside it halts.
 - Rival codes are two different ones from G0, G1, G2, G3 and G28, from G20 and G21, or from G90 and
   G91. A code may be repeated, apart from M6.
+- Harmless words have no rivals, so `M3 M5`, `G43 H1 G49` and `G0 G80` pass.
+- An M6 on the first cut's own line is before that cut.
+- An arc that ends at the angle where it began is a whole turn, even if its radius has changed.
 - G43 and H halt unless they're on a line together, and so do G4 and P. G4 also halts with I or J.
 - G28 is a move, so it needs the units to have been set. Any G1, G2 or G3 move is a cut, even in the air.
 - An arc's radius may not be 0 at either end, and its I and J have at most nine digits before the point.

@@ -82,6 +82,10 @@ are judged on a grid of the metal that's left, so **they can miss a sliver that'
 grid's spacing**. That's 0.1 mm, or finer for a cutter under 1 mm, or coarser for stock over about 400
 by 400 mm, and it's stated on the screen.
 
+Going over a slanted or curved wall again, with numbers rounded another way, can be warned of at the
+wall's full height. Such a move really shaves about 0.001 mm off the wall, and a point of the grid may
+be in that sliver.
+
 A job of 100,000 short moves with a 6 mm cutter opens in about two seconds. It takes about three in
 inches, and six if every move is part of a helix. A wider cutter or many `finish` lines take longer:
 about 15 seconds with a 25 mm cutter, up to 10 with 1,400 `finish` lines, and 25 for a sheet of 24,000
