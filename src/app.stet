@@ -2,6 +2,7 @@
 //
 // No stock is stored here. Each picture is cut afresh from the report and the playhead, so there's
 // nothing to undo when the user steps back.
+import ./acceptance { Accepted }
 import ./camera { Camera }
 import ./playhead { Playhead }
 import ./report { Report, Run }
@@ -16,6 +17,7 @@ pub type App {
   pub readonly title: Text,
   pub readonly report: Frozen<Report>,
   pub readonly is_rechecking: Bool = false,  // The report may be out of date.
+  pub readonly accepted: Accepted = Set(),
   pub readonly at: Playhead = playhead.beginning,
   pub readonly is_playing: Bool = false,
   pub readonly speed: Speed = 1,
@@ -31,6 +33,7 @@ pub type Command =
   | to_end
   | next_problem
   | previous_problem
+  | accept_or_take_back
   | play_or_pause
   | time_passed(Duration)
   | faster
@@ -53,6 +56,7 @@ pub fn App.reload(edit self, take report: Report) {
 
   has_place = report.run is some(run) and @at.move < run.job.moves.size
   @go_to(if has_place { @at } else { playhead.beginning })
+  @accepted.clear()
   @report = Frozen.of(report)
   @is_rechecking = false
 }
@@ -88,6 +92,7 @@ pub fn App.apply(edit self, command: Command) {
     :to_end => @go_to(playhead.ending(run))
     :next_problem => @go_to(@at.next_of(playhead.problem_stops(run, has_halted)))
     :previous_problem => @go_to(@at.previous_of(playhead.problem_stops(run, has_halted)))
+    :accept_or_take_back => @accept_or_take_back(run)
     :play_or_pause => @play_or_pause(run)
     :time_passed(time) => @play_on(run, time)
     :faster => @speed = min(@speed * 2, max_speed)
@@ -100,6 +105,11 @@ fn App.go_to(edit self, place: Playhead) {
   @at = place
   @is_playing = false
   @camera = @camera.centered()
+}
+
+fn App.accept_or_take_back(edit self, run: Run) {
+  if not acceptance.is_allowed(@at.findings(run)) { return }
+  if @accepted.has(@at.move) { @accepted.swap_remove(@at.move) } else { @accepted.add(@at.move) }
 }
 
 // At the end of the job, it plays again from the start.

@@ -1,4 +1,4 @@
-// Setups and programs from the ticket for G-code, for the tests of other modules.
+// Jobs, setups and programs from the tickets, for the tests of other modules.
 import ./report { File, Report }
 
 pub const setup_a = "stock 60 40 10 / cutter 6 / max-pass 2 / finish 0 0 60 40 2 / finish 20 15 40 25 0 / start X0 Y0 Z20 / end"
@@ -28,6 +28,9 @@ pub const boss = """
   M30
   %
   """
+
+// Moves 5 and 6 are heavy passes of 4 mm, and move 7 is a gouge.
+pub const job_b = "stock 60 40 10 / cutter 6 / max-pass 2 / finish 10 10 50 16.4 4 / start X13 Y13.2 Z5 / cut Z-2 / cut X47 / cut Z-4 / cut X13 / cut Y13 / cut X47 / cut Z-4.5 / rapid Z5 / end"
 
 // A slash with a space on each side separates lines.
 pub fn contents(text: Str) -> List<u8> { text.replace(" / ", "\n").into_bytes() }

@@ -9,6 +9,7 @@ const page = """
   Home End     go to the start or the end
   space        play or pause, with [ slower and ] faster
   n p          jump to the next or the previous problem
+  k            accept this heavy pass (✓), or take that back
   + - 0        zoom in, zoom out, or fit it all
   w a s d      pan, once you've zoomed in
   x            turn the section to run along X or Y

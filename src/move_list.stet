@@ -1,21 +1,21 @@
 // The list of moves, by their line numbers in the file.
 import extra/tui { Frame, Style }
+import ./acceptance { Accepted }
 import ./job { Halt, Move }
-import ./palette
 import ./playhead { Playhead }
 import ./report { Run }
 import ./wording
 
 // The list's entries are the start, each move, and then the halt or the end. It scrolls to keep the
 // current one in the middle.
-pub fn draw(edit frame: Frame, run: Run, halt: Halt?, at: Playhead) {
+pub fn draw(edit frame: Frame, run: Run, accepted: Accepted, halt: Halt?, at: Playhead) {
   moves = run.job.moves
   count = moves.size + 2
   current = if at == playhead.beginning { 0 } else { at.move + 1 }
   first = max(min(current - frame.rows / 2, count - frame.rows), 0)
   number_width = "{moves[moves.size - 1].line}".size
   for entry in first..min(first + frame.rows, count) {
-    (number, text, style) = describe(run, halt, entry)
+    (number, text, style) = describe(run, accepted, halt, entry)
     is_current = entry == current
     line = "{if is_current { "▶" } else { " " }}{number.pad_start(number_width)} {text}"
     shown = tui.truncate(line, frame.columns).pad_end(frame.columns)
@@ -23,7 +23,7 @@ pub fn draw(edit frame: Frame, run: Run, halt: Halt?, at: Playhead) {
   }
 }
 
-fn describe(run: Run, halt: Halt?, entry: Size) -> (Text, Text, Style) {
+fn describe(run: Run, accepted: Accepted, halt: Halt?, entry: Size) -> (Text, Text, Style) {
   if entry == 0 {
     return ("", "    start {wording.position_text(run.job.setup.start)}", Style {})
   }
@@ -33,11 +33,12 @@ fn describe(run: Run, halt: Halt?, entry: Size) -> (Text, Text, Style) {
     return ("", "HALTED: no more is checked", wording.badge(:red))
   }
 
-  found = run.findings[entry - 1]
-  letters = found.map(finding => wording.sign(finding.hazard).letter).join("")
+  is_accepted = accepted.has(entry - 1)
+  marks = run.findings[entry - 1].map(finding => wording.mark(finding.hazard, is_accepted))
+  letters = marks.map(((sign, _)) => sign.letter).join("")
   text = "{letters.pad_end(3)} {kind(move).pad_end(5)} {wording.position_text(move.to)}"
-  worst = found.first() else return ("{move.line}", text, Style {})
-  ("{move.line}", text, Style { color: palette.hazard_color(worst.hazard).color(), bold: true })
+  (_, color) = marks.first() else return ("{move.line}", text, Style {})
+  ("{move.line}", text, Style { color, bold: true })
 }
 
 fn kind(move: Move) -> Text {

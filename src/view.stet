@@ -1,6 +1,7 @@
 // What the screen shows, and what each key does.
 import extra/term_ui as ui
 import extra/tui { Key, Style }
+import ./acceptance { Accepted }
 import ./app { App, Command }
 import ./geometry { mm_text }
 import ./help
@@ -21,6 +22,7 @@ const bindings: [(Key, Command)] = [
   (:end, :to_end),
   (:char('n'), :next_problem),
   (:char('p'), :previous_problem),
+  (:char('k'), :accept_or_take_back),
   (:char(' '), :play_or_pause),
   (:char(']'), :faster),
   (:char('['), :slower),
@@ -52,7 +54,7 @@ pub fn show(edit app: App) {
   if app.report.run is some(run) {
     setup_line(run)
     panels(app, run)
-    move_details(run, app.at)
+    move_details(run, app.accepted, app.at)
   } else {
     ui.spacer()
   }
@@ -129,7 +131,9 @@ fn panels(app: App, run: Run) {
 
     ui.column(width: :fixed(side_width(columns)), () => {
       ui.panel(moves_title(app), height: :fill, () => {
-        ui.canvas((edit frame) => move_list.draw(edit frame, run, app.report.halt, app.at))
+        ui.canvas(
+          (edit frame) => move_list.draw(edit frame, run, app.accepted, app.report.halt, app.at)
+        )
       })
 
       ui.panel(section.title(app.section_axis, app.at.tool(run)), height: :fill, () => {
@@ -143,7 +147,7 @@ fn moves_title(app: App) -> Text {
   "Moves: {if app.is_playing { "playing" } else { "paused" }}, speed ×{app.speed}"
 }
 
-fn move_details(run: Run, at: Playhead) {
+fn move_details(run: Run, accepted: Accepted, at: Playhead) {
   tool = "tool at {wording.position_text(at.tool(run))}"
 
   // There's room for the job's longest list of findings, so the panels keep their size.
@@ -153,10 +157,10 @@ fn move_details(run: Run, at: Playhead) {
     move = run.job.moves[at.move]
     ui.label("Move {at.move + 1} of {run.job.moves.size}, line {move.line}: {tool}")
     for finding in run.findings[at.move] {
-      sign = wording.sign(finding.hazard)
+      (sign, color) = wording.mark(finding.hazard, accepted.has(at.move))
       ui.styled_text(
         [
-          tui.Run { text: " {sign.name} ", style: wording.hazard_badge(finding.hazard) },
+          tui.Run { text: " {sign.name} ", style: wording.badge(color) },
           tui.Run { text: " {wording.finding_text(finding, run.job.setup)}" },
         ],
         wraps: false,

@@ -1,6 +1,6 @@
 // A Session runs the view with no terminal.
 import extra/tui { Frame }
-import ./cases { boss, check, setup_a }
+import ./cases { boss, check, contents, job_b, setup_a }
 import ./curves
 import ./plans { Plan }
 import ./report { Report, sample }
@@ -230,6 +230,7 @@ test "in any job, no keys bring back a verdict that's withdrawn" (
 test "? shows the help, and Escape closes it" {
   screen = screen_after(clean_job, "?")
   expect screen.contains("read the file again") and screen.contains("thinner than its resolution.")
+  expect screen.contains("k            accept this heavy pass (✓), or take that back")
   expect screen_after(clean_job, "?\x1b") == screen_after(clean_job, "")
 }
 
@@ -282,4 +283,45 @@ test "a halt names its file on the screen, however long the path is" {
   far = Report.halted(Halt { reason: "it's long", line, file: "{"jobs/".repeat(14)}part.nc" })
   screen = frame_of(far, "").text()
   expect screen.contains("line 7") and screen.contains("part.nc") and screen.contains("it's long")
+}
+
+test "k ticks a heavy pass off, and its details keep the depth and the place" {
+  (before, after) = (screen_after(contents(job_b), "nn"), screen_after(contents(job_b), "nknk"))
+  expect before.contains(" 10 H   cut   X13 Y13 Z-4") and before.contains("▶11 H   cut   X47")
+  expect after.contains(" 10 ✓   cut   X13 Y13 Z-4") and after.contains("▶11 ✓   cut   X47")
+  expect after.contains(" 12 G   cut") and after.contains("ACCEPTED  4 mm deep")
+  expect verdict_lines(after)[1..] == verdict_lines(before.replace("HEAVY PASS", "ACCEPTED"))[1..]
+}
+
+test "a second k leaves every cell as it was, even when panned or playing" {
+  (file, keys) = (contents(job_b), each("n", "nkn", "n++wd", "n "))
+  expect frame_after(file, keys + "k").runs() != frame_after(file, keys).runs()
+  expect frame_after(file, keys + "kk").runs() == frame_after(file, keys).runs()
+}
+
+test "k works from anywhere along the move, and leaves the tool there" {
+  var state = App.new("test.job", Report.check(contents(job_b))), session = ui.Session.new((80, 24))
+  _ = play(edit session, edit state, right.repeat(5) + " ", each(1, 8, 16))
+  _ = play(edit session, edit state, each(" ", right), 0)
+  place = state.at
+  expect play(edit session, edit state, "k", 0).contains("▶11 ✓ ") and state.at == place
+}
+
+test "k does nothing before the first move, on a sound move or on one that also gouges" {
+  file = contents(job_b.replace("Z-4.5", "Z-7"))
+  both = screen_after(file, right.repeat(7))
+  expect both.contains("▶12 GH ") and both.contains("HEAVY PASS  3 mm deep")
+  keys = right.repeat(each(0, 2, 7))
+  expect frame_after(file, keys + "k").runs() == frame_after(file, keys).runs()
+}
+
+test "k does nothing on a clamp strike, a gouge or a rapid in metal" {
+  keys = each("n", "nn", "nnn")
+  expect frame_after(sample, keys + "k").runs() == frame_after(sample, keys).runs()
+}
+
+test "a heavy first move can be accepted only once it has begun" {
+  file = contents(job_b.replace("cut Z-2", "cut Z-3"))
+  expect frame_after(file, "k").runs() == frame_after(file, "").runs()
+  expect screen_after(file, each("n", right) + "k").contains("▶ 6 ✓ ")
 }

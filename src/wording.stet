@@ -15,6 +15,12 @@ pub table sign(hazard: Hazard) -> Sign {
   :heavy_pass     => Sign { letter: "H", name: "HEAVY PASS" }
 }
 
+// Returns how the move list and the details mark a warning.
+pub fn mark(hazard: Hazard, is_accepted: Bool) -> (Sign, Color) {
+  if is_accepted { return (Sign { letter: "✓", name: "ACCEPTED" }, :green) }
+  (sign(hazard), palette.hazard_color(hazard).color())
+}
+
 // Dark text on a bright ground. Reverse video keeps it standing out on a terminal with no color.
 pub fn badge(color: Color) -> Style {
   Style { color, background: :numbered(16), bold: true, reverse: true }
