@@ -62,17 +62,18 @@ pub fn App.reload(edit self, take report: Report) {
 }
 
 pub fn App.apply(edit self, command: Command) {
-  // No command changes a verdict.
+  // No command changes what the check found.
   claim identical(@report, old @report)
   claim if command is :look(_) { @at == old @at }
 
-  // If anything is wrong with the job, a jump lands where that's shown.
+  // If any problem is left, a jump lands where that's shown.
   claim if command is :next_problem | :previous_problem and @report.run is some(run) {
-    @report.verdict() is :clean or @at.is_at_problem(run, @report.halt is not none)
+    @report.verdict(@accepted) is :clean | :all_accepted
+      or @at.is_at_problem(run, @accepted, @report.halt is not none)
   }
 
   claim if @report.run is some(run) {
-    stops = playhead.problem_stops(run, @report.halt is not none)
+    stops = playhead.problem_stops(run, @accepted, @report.halt is not none)
     match command {
       :next_problem => @at == (old @at).next_of(stops)
       :previous_problem => @at == (old @at).previous_of(stops)
@@ -90,8 +91,8 @@ pub fn App.apply(edit self, command: Command) {
     :back => @go_to(@at.back())
     :to_start => @go_to(playhead.beginning)
     :to_end => @go_to(playhead.ending(run))
-    :next_problem => @go_to(@at.next_of(playhead.problem_stops(run, has_halted)))
-    :previous_problem => @go_to(@at.previous_of(playhead.problem_stops(run, has_halted)))
+    :next_problem => @go_to(@at.next_of(playhead.problem_stops(run, @accepted, has_halted)))
+    :previous_problem => @go_to(@at.previous_of(playhead.problem_stops(run, @accepted, has_halted)))
     :accept_or_take_back => @accept_or_take_back(run)
     :play_or_pause => @play_or_pause(run)
     :time_passed(time) => @play_on(run, time)

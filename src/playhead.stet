@@ -1,4 +1,5 @@
 // A place in the job, and the ways of getting from one place to another.
+import ./acceptance { Accepted }
 import ./geometry { Position, mm }
 import ./hazards { Finding }
 import ./job { Move }
@@ -64,19 +65,20 @@ pub fn at_finding(move: Size, finding: Finding) -> Playhead {
   Playhead { move, progress: if move == 0 { max(progress, 1) } else { progress } }
 }
 
-// A warning is on the screen here, or the check halted here.
-pub spec fn Playhead.is_at_problem(self, run: Run, has_halted: Bool) -> Bool {
+// A warning that isn't accepted is on the screen here, or the check halted here.
+pub spec fn Playhead.is_at_problem(self, run: Run, accepted: Accepted, has_halted: Bool) -> Bool {
   @move < run.findings.size
     and self != beginning
-    and (not run.findings[@move].is_empty() or (has_halted and self == ending(run)))
+    and ((not run.findings[@move].is_empty() and not accepted.has(@move))
+      or (has_halted and self == ending(run)))
 }
 
 // Returns a place in each move that has a problem, in order. If the check halted, the place where
 // it did is one too.
-pub fn problem_stops(run: Run, has_halted: Bool) -> List<Playhead> {
-  claim every stop in result { stop.is_at_problem(run, has_halted) }
+pub fn problem_stops(run: Run, accepted: Accepted, has_halted: Bool) -> List<Playhead> {
+  claim every stop in result { stop.is_at_problem(run, accepted, has_halted) }
   claim every move, found in run.findings {
-    found.is_empty() or any stop in result { stop.move == move }
+    found.is_empty() or accepted.has(move) or any stop in result { stop.move == move }
   }
 
   claim if has_halted { result.has(ending(run)) }
@@ -84,9 +86,13 @@ pub fn problem_stops(run: Run, has_halted: Bool) -> List<Playhead> {
 
   var stops = List<Playhead>()
   for move, found in run.findings {
-    invariant every stop in stops { stop.move < move and stop.is_at_problem(run, has_halted) }
+    invariant every stop in stops {
+      stop.move < move and stop.is_at_problem(run, accepted, has_halted)
+    }
 
-    if found.first() is some(worst) { stops.push(at_finding(move, worst)) }
+    if found.first() is some(worst) and not accepted.has(move) {
+      stops.push(at_finding(move, worst))
+    }
   }
 
   if has_halted { stops.push_unique(ending(run)) }

@@ -39,7 +39,7 @@ test "playing carries on from one move into the next, and stops at the end" {
 
 test "the jumps visit each problem in turn, and go round" {
   run = run_of(report.sample)
-  stops = problem_stops(run, has_halted: false)
+  stops = problem_stops(run, Set(), has_halted: false)
   var at = beginning
   for line in [22, 32, 54, 57, 67, 22] {
     at = at.next_of(stops)
@@ -54,8 +54,8 @@ test "the jumps visit each problem in turn, and go round" {
 
 test "with no problems, a jump goes to the halt or else stays put" {
   run = run_of(in_the_air)
-  expect beginning.next_of(problem_stops(run, has_halted: true)) == ending(run)
-  expect beginning.next_of(problem_stops(run, has_halted: false)) == beginning
+  expect beginning.next_of(problem_stops(run, Set(), has_halted: true)) == ending(run)
+  expect beginning.next_of(problem_stops(run, Set(), has_halted: false)) == beginning
 }
 
 test "an arc is played along its curve, and takes as long as its length" {

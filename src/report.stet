@@ -1,7 +1,8 @@
 // The result of checking a job file. It's worked out once, when the file is opened, and only this
-// module can make or change one, so nothing on the screen can affect a verdict.
+// module can make or change one, so nothing on the screen can affect a warning.
 part report_proof
 
+import ./acceptance { Accepted }
 import ./finish { Finish }
 import ./geometry { Area, Extent }
 import ./hazards { Finding, Hazard }
@@ -27,8 +28,8 @@ pub type Run {
 
 pub type Report { pub readonly run: Run?, pub readonly halt: Halt? }
 
-// `problems` counts the moves that have a finding.
-pub type Verdict = halted | problems(Size) | clean
+// `problems` counts the moves that have a finding and aren't accepted.
+pub type Verdict = halted | problems(Size) | all_accepted | clean
 
 pub fn Report.check(file: [u8]) -> Report {
   // A file is clean only if it was read to its end, and it's that whole job that was checked.
@@ -82,16 +83,24 @@ fn Report.of(take reading: Reading, take setup_name: Text?) -> Report {
 // Returns the report of a job that couldn't be checked at all.
 pub fn Report.halted(take halt: Halt) -> Report { Report { run: none, halt } }
 
-pub fn Report.verdict(self) -> Verdict {
+pub fn Report.verdict(self, accepted: Accepted = Set()) -> Verdict {
   claim (result is :clean)
     == (@halt is none and @run is some(run) and run.findings.all(found => found.is_empty()))
 
   (some(run), none) = (@run, @halt) else return :halted
-  count = run.problem_count()
-  if count == 0 { :clean } else { :problems(count) }
+  count = run.problem_count(accepted)
+  if count > 0 { return :problems(count) }
+  if run.findings.all(found => found.is_empty()) { :clean } else { :all_accepted }
 }
 
-pub fn Run.problem_count(self) -> Size { @findings.count(found => not found.is_empty()) }
+pub fn Run.problem_count(self, accepted: Accepted = Set()) -> Size {
+  var count: Size = 0
+  for move, found in @findings {
+    if not found.is_empty() and not accepted.has(move) { count += 1 }
+  }
+
+  count
+}
 
 pub fn Run.swath(self, index: Size) -> Swath { @job.setup.path(@job.moves[index]) }
 

@@ -64,9 +64,10 @@ pub fn show(edit app: App) {
 }
 
 table verdict_color(verdict: Verdict) -> tui.Color {
-  :clean       => :green
-  :problems(_) => :yellow
-  :halted      => :red
+  :clean        => :green
+  :all_accepted => :green
+  :problems(_)  => :yellow
+  :halted       => :red
 }
 
 // The verdict comes first, so that it's the last thing to be lost on a small screen.
@@ -74,7 +75,8 @@ fn headline(app: App) {
   (text, color) = if app.is_rechecking {
     ("CHECKING…", tui.Color.white)
   } else {
-    (wording.verdict_text(app.report), verdict_color(app.report.verdict()))
+    verdict = app.report.verdict(app.accepted)
+    (wording.verdict_text(app.report, app.accepted), verdict_color(verdict))
   }
 
   ui.styled_text(

@@ -224,7 +224,9 @@ test "in any job, no keys bring back a verdict that's withdrawn" (
     session.send_event(:key(bindings[choice % bindings.size].0, :plain))
   }
 
-  expect not play(edit session, edit state, "", 1).contains(wording.verdict_text(report))
+  screen = play(edit session, edit state, "", 1)
+  expect not screen.contains(wording.verdict_text(report, Set()))
+  expect not screen.contains(wording.verdict_text(report, state.accepted))
 }
 
 test "? shows the help, and Escape closes it" {
@@ -324,4 +326,46 @@ test "a heavy first move can be accepted only once it has begun" {
   file = contents(job_b.replace("cut Z-2", "cut Z-3"))
   expect frame_after(file, "k").runs() == frame_after(file, "").runs()
   expect screen_after(file, each("n", right) + "k").contains("▶ 6 ✓ ")
+}
+
+fn headline_after(file: Str, keys: Str) -> tui.Run {
+  frame_after(contents(file), keys).runs()[0][0]
+}
+
+fn badged(text: Str, color: tui.Color) -> tui.Run {
+  tui.Run { text: " {text} ", style: wording.badge(color) }
+}
+
+test "the headline counts the accepted moves apart from the problems" {
+  expect headline_after(job_b, "") == badged("3 PROBLEMS in 8 moves", :yellow)
+  expect headline_after(job_b, "nk") == badged("2 PROBLEMS in 8 moves, 1 accepted", :yellow)
+  expect headline_after(job_b, "nknk") == badged("1 PROBLEM in 8 moves, 2 accepted", :yellow)
+  expect headline_after(job_b.replace("Z-4.5", "Z-3"), "nknk")
+    == badged("NO PROBLEMS LEFT in 8 moves, 2 accepted", :green)
+}
+
+test "n and p pass over an accepted move, until that's taken back" {
+  file = contents(job_b)
+  expect screen_after(file, "nknk" + each("n", "p", "nn", "pp", "np")).contains("Move 7 of 8")
+  expect screen_after(file, "nknkk" + each("nn", "pp")).contains("Move 6 of 8")
+}
+
+test "with no problem left, n and p stay put" {
+  (file, keys) = (contents(job_b.replace("Z-4.5", "Z-3")), "nknk" + each("", left, end))
+  expect frame_after(file, keys + each("n", "p")).runs() == frame_after(file, keys).runs()
+}
+
+test "accepting every warning of a job that halted doesn't make it look clean" {
+  file = job_b.replace("Z-4.5", "Z-3").replace("end", each("drill", ""))
+  expect headline_after(file, "nk")
+    == badged("CHECK HALTED after 8 moves, with 1 problem, 1 accepted", :red)
+  expect headline_after(file, "nknk") == badged("CHECK HALTED after 8 moves, 2 accepted", :red)
+  expect screen_after(contents(file), "nknk" + each("n", "p")).contains("Move 8 of 8")
+}
+
+test "n and p still go to a halt that comes right after an accepted move" {
+  screen =
+    screen_after(contents(job_b.replace("cut Z-4.5", "drill")), "nknk" + left + each("n", "p"))
+  expect screen.contains("Move 6 of 6, line 11: tool at X47") and screen.contains("ACCEPTED")
+  expect screen.contains("Nothing is checked from line 12 on: drill")
 }

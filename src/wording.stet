@@ -1,5 +1,6 @@
 // How verdicts, moves and findings are put into words and colors.
 import extra/tui { Color, Style }
+import ./acceptance { Accepted }
 import ./geometry { Position, mm_text }
 import ./hazards { Finding, Hazard }
 import ./job { Setup }
@@ -28,16 +29,19 @@ pub fn badge(color: Color) -> Style {
 
 pub fn hazard_badge(hazard: Hazard) -> Style { badge(palette.hazard_color(hazard).color()) }
 
-pub fn verdict_text(report: Report) -> Text {
+pub fn verdict_text(report: Report, accepted: Accepted) -> Text {
   moves = (report.run?.job.moves.size else 0).with_noun("move", "moves")
-  match report.verdict() {
+  text = match report.verdict(accepted) {
     :clean => "CLEAN: {moves} checked"
+    :all_accepted => "NO PROBLEMS LEFT in {moves}"
     :problems(count) => "{count.with_noun("PROBLEM", "PROBLEMS")} in {moves}"
-    :halted => match report.run?.problem_count() {
+    :halted => match report.run?.problem_count(accepted) {
       none | some(0) => "CHECK HALTED after {moves}"
       some(count) => "CHECK HALTED after {moves}, with {count.with_noun("problem", "problems")}"
     }
   }
+
+  if accepted.is_empty() { text } else { "{text}, {accepted.size.with_commas()} accepted" }
 }
 
 pub fn position_text(at: Position) -> Text { "X{mm_text(at.x)} Y{mm_text(at.y)} Z{mm_text(at.z)}" }
