@@ -56,7 +56,7 @@ pub fn App.reload(edit self, take report: Report) {
 
   has_place = report.run is some(run) and @at.move < run.job.moves.size
   @go_to(if has_place { @at } else { playhead.beginning })
-  @accepted.clear()
+  @accepted = acceptance.carried_over(@accepted, @report, report)
   @report = Frozen.of(report)
   @is_rechecking = false
 }

@@ -5,7 +5,7 @@ import system { FakeDisk, FakeEnv, FakeLog, FakeStdin, FakeStdout }
 import tasks
 import unix { FakeTerminal }
 import extra/tui
-import ./cases { boss, contents, setup_a }
+import ./cases { boss, contents, job_b, setup_a }
 
 with Env = FakeEnv.new(),
   Fs, Disk, FileInfo = FakeDisk.new(),
@@ -107,6 +107,28 @@ test "r takes the old verdict off the screen before it reads the file" {
     },
   )
   expect code == 0
+}
+
+test "r keeps what was accepted, and nothing is saved" {
+  run_as_written()
+  sim.set_max_delay(0ms)
+  Env.arguments = ["part.job"]
+  Fs.files["part.job"] = contents(job_b)
+  edited = contents(job_b.replace("Z-4.5", "Z-3").replace("cut Z-2", "rapid Z1 / cut Z-2"))
+  Stdin.after(1s, "nknk")
+  Stdin.after(3s, "r")
+  Stdin.after(5s, "q")
+  (code, _) = tasks.all(
+    () => main(),
+    () => {
+      _ = tasks.sleep(2s)
+      expect screen().starts_with(" 1 PROBLEM in 8 moves, 2 accepted ")
+      io.save("part.job", edited)
+      _ = tasks.sleep(2s)
+      expect screen().starts_with(" NO PROBLEMS LEFT in 9 moves, 2 accepted ")
+    },
+  )
+  expect code == 0 and Fs.files.size == 1 and Fs.files["part.job"] == edited
 }
 
 test "with two files it checks the program, and r reads both again" {

@@ -369,3 +369,98 @@ test "n and p still go to a halt that comes right after an accepted move" {
   expect screen.contains("Move 6 of 6, line 11: tool at X47") and screen.contains("ACCEPTED")
   expect screen.contains("Nothing is checked from line 12 on: drill")
 }
+
+// Accepts the first two problems, and then reads each of `edits` in turn.
+fn reloaded(take report: Report, take edits: List<Report>) -> App {
+  var state = App.new("test.job", report)
+  _ = screen_of(edit state, "nknk")
+  for edited in take edits {
+    state.withdraw_verdict()
+    state.reload(edited)
+  }
+
+  state
+}
+
+fn b_reloaded(edits: [Text]) -> App {
+  reloaded(Report.check(contents(job_b)), edits.map(text => Report.check(contents(text))))
+}
+
+fn screen_of(edit state: App, keys: Str = "") -> Text {
+  var session = ui.Session.new((80, 40))
+  play(edit session, edit state, keys, 0)
+}
+
+test "a move stays accepted under a new number and a new line" {
+  var state = b_reloaded([job_b.replace("Z-4.5", "Z-3").replace("cut Z-2", "rapid Z1 / cut Z-2")])
+  screen = screen_of(edit state)
+  expect screen.starts_with(" NO PROBLEMS LEFT in 9 moves, 2 accepted ")
+  expect screen.contains("11 ✓   cut   X13 Y13") and screen.contains("12 ✓   cut   X47 Y13")
+  expect screen_of(edit state, each("n", "p")) == screen
+}
+
+test "a move whose path has changed is a problem again" {
+  var state = b_reloaded([job_b.replace("Y13 / cut X47", "Y13 / cut X46")])
+  screen = screen_of(edit state)
+  expect screen.starts_with(" 2 PROBLEMS in 8 moves, 1 accepted ")
+  expect screen.contains("10 ✓ ") and screen.contains("11 H ")
+}
+
+test "a path that's now run the other way is a problem again" {
+  var state = b_reloaded([job_b.replace("cut Y13 / cut X47", "cut X47 / cut Y13 / cut X13")])
+  expect screen_of(edit state).starts_with(" 3 PROBLEMS in 9 moves  ")
+}
+
+test "an acceptance is forgotten once its move has no warning" {
+  eased = job_b.replace("max-pass 2", "max-pass 4")
+  var state = b_reloaded([eased]), restored = b_reloaded([eased, job_b])
+  expect screen_of(edit state).starts_with(" 1 PROBLEM in 8 moves  ")
+  expect screen_of(edit restored).starts_with(" 3 PROBLEMS in 8 moves  ")
+}
+
+test "an acceptance never hides a gouge, a clamp strike or a rapid that an edit brings" {
+  (was, now, entry) = each(
+    ("finish 10 10 50", "finish 10 10 40", "11 GH "),
+    ("start", "clamp 30 5 35 10 3 / start", "12 CH "),
+    ("Y13 / cut X47", "Y13 / rapid X47", "11 R "),
+  )
+  var state = b_reloaded([job_b.replace(was, now)])
+  expect screen_of(edit state).contains(entry) and state.accepted.keys() == [4]
+}
+
+test "a second run along an accepted path has no warning, and isn't counted" {
+  var state = b_reloaded([job_b.replace("cut Z-4.5", "cut X13 / cut X47")])
+  screen = screen_of(edit state)
+  expect screen.starts_with(" NO PROBLEMS LEFT in 9 moves, 2 accepted ") and screen.count("✓") == 2
+}
+
+test "a halt keeps only the acceptances that come before it" {
+  (line, headline) = each(
+    ("cut Z-4.5", " 1 PROBLEM in 8 moves, 2 accepted "),
+    ("cut X47 / cut Z-4.5", " 2 PROBLEMS in 8 moves, 1 accepted "),
+    ("cutter 6", " 3 PROBLEMS in 8 moves  "),
+  )
+  var state = b_reloaded([job_b.replace(line, "drill"), job_b])
+  expect screen_of(edit state).starts_with(headline)
+}
+
+const bore_setup =
+  "stock 60 40 10 / cutter 6 / max-pass 2 / finish 0 0 60 40 6 / start X0 Y0 Z20 / end"
+
+const bore = "G21 / G0 X32 Y20 / G1 Z-2 / G3 I-2 / G1 Z-4 / G3 I-2 / G1 X32.2 / G3 I-2.2 / M30"
+
+test "an arc stays accepted however it's written, but not with another direction or center" {
+  both = " NO PROBLEMS LEFT in 7 moves, 2 accepted "
+  one = " 1 PROBLEM in 7 moves, 1 accepted "
+  report = check(bore_setup, bore)
+  screen = frame_of(report, "nknk").text()
+  expect screen.starts_with(both) and screen.contains("ACCEPTED  4 mm deep")
+  (line, headline) = each(
+    ("G3 I-2.2 F200", both),
+    ("G91 G03 X0 I-2.20 J0", both),
+    ("G2 I-2.2", one),
+    ("G3 I-2.2001", one),
+  )
+  var state = reloaded(report, [check(bore_setup, bore.replace("G3 I-2.2", line))])
+  expect screen_of(edit state).starts_with(headline)
+}
