@@ -190,6 +190,7 @@ test "space plays and pauses, and playing stops at the end" {
 
 type Choices = List<u8> where it.size <= 24
 
+// Neither of this job's problems can be accepted.
 test "no keys change the headline" (choices: Choices) {
   text = clean_job.replace("end", "cut Z-3\nrapid X-90\ncut X-90\n?")
   var state = App.new("test.job", Report.check(text)), session = ui.Session.new((50, 14))
@@ -463,4 +464,64 @@ test "an arc stays accepted however it's written, but not with another direction
   )
   var state = reloaded(report, [check(bore_setup, bore.replace("G3 I-2.2", line))])
   expect screen_of(edit state).starts_with(headline)
+}
+
+// A generated job or program, in which many heavy passes have no other warning.
+fn roughing(seed: u64, is_gcode: Bool) -> Report {
+  var plan = Plan { ..Plan.new(seed), max_pass: 200 }
+  plan.finishes.insert(0, plans.Patch { left: 0, front: 0, right: 9000, back: 9000, top: -2000 })
+  if not is_gcode { return Report.check(plan.text()) }
+  bends = curves.tour(seed, plans.small_step)
+  check(curves.setup_text(plan, bends), curves.program_text(bends, seed))
+}
+
+test "in any job, k ticks just a lone heavy pass, and a second k draws every cell as it was" (
+  seed: u64,
+  is_gcode: Bool,
+  zoom: u8,
+) {
+  report = roughing(seed, is_gcode)
+  run = report.run else panic("the test's job has moves")
+  var state = App.new("test.job", report), session = ui.Session.new((60, 18))
+  session.send_keys("+".repeat(zoom % 4))
+  for found in run.findings {
+    session.send_keys(right + "w")
+    before = render(edit session, edit state)
+    is_ticked = play(edit session, edit state, "k", 0).contains("ACCEPTED")
+    expect is_ticked == (found.map(finding => finding.hazard) == [:heavy_pass])
+    session.send_keys("k")
+    expect render(edit session, edit state).runs() == before.runs()
+    session.send_keys("k")
+  }
+}
+
+test "in any job, n shows all the other warnings after k on every move, and r changes nothing" (
+  seed: u64,
+  is_gcode: Bool,
+) {
+  report = roughing(seed, is_gcode)
+  run = report.run else panic("the test's job has moves")
+  var state = App.new("test.job", report), session = ui.Session.new((80, 24))
+  session.send_keys((right + "k").repeat(run.findings.size) + left.repeat(run.findings.size))
+  for move, found in run.findings {
+    if found.all(finding => finding.hazard is :heavy_pass) { continue }
+    expect shows_move(play(edit session, edit state, "n", 0), run, move)
+  }
+
+  before = render(edit session, edit state)
+  state.withdraw_verdict()
+  state.reload(report)
+  expect render(edit session, edit state).runs() == before.runs()
+}
+
+// The top view's rows, and the section's.
+fn pictures(frame: Frame) -> List<Text> {
+  rows = frame.text().lines().filter_map(line => if line.contains("│") { "{line}" } else { none })
+  split = rows.find_where(row => row.contains("Section")) else panic("there's a section")
+  rows[..split].map(row => "{row.cut_text("││").0}") + rows[split..]
+}
+
+test "accepting moves leaves the stock as it's drawn after every move" {
+  (file, steps) = (contents(job_b), end + left.repeat(each(0..=8)))
+  expect pictures(frame_after(file, "nknk" + steps)) == pictures(frame_after(file, steps))
 }
