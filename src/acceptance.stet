@@ -8,9 +8,30 @@ pub type Accepted = Set<Size>
 // Says whether a move that has these findings may be accepted.
 pub fn is_allowed(found: [Finding]) -> Bool { found is [only] and only.hazard is :heavy_pass }
 
+// This move was checked, and its one warning is a heavy pass.
+pub spec fn is_only_heavy(report: Report, move: Size) -> Bool {
+  report.run is some(run)
+    and move < run.findings.size
+    and run.findings[move].size == 1
+    and run.findings[move][0].hazard == :heavy_pass
+}
+
 // Returns the moves that stay accepted when the job is read again. An edit elsewhere can make the
 // same path gouge or strike a clamp, so the move has to be one that could be accepted now.
 pub fn carried_over(accepted: Accepted, before: Report, after: Report) -> Accepted {
+  claim every move in result { is_only_heavy(after, move) }
+  claim if before.run is some(earlier) and after.run is some(run) {
+    every move in 0..run.job.moves.size {
+      result.has(move)
+        == (is_only_heavy(after, move) and any was in accepted {
+          was < earlier.job.moves.size
+            and earlier.job.moves[was].course() == run.job.moves[move].course()
+        })
+    }
+  } else {
+    result.is_empty()
+  }
+
   (some(earlier), some(run)) = (before.run, after.run) else return Set()
   courses = Set.of(accepted.map(move => earlier.job.moves[move].course()))
   var kept: Accepted = Set()

@@ -4,6 +4,7 @@
 // nothing to undo when the user steps back.
 import ./acceptance { Accepted }
 import ./camera { Camera }
+import ./hazards { Finding }
 import ./playhead { Playhead }
 import ./report { Report, Run }
 import ./scene { Axis }
@@ -24,6 +25,23 @@ pub type App {
   pub readonly camera: Camera = Camera {},
   pub readonly section_axis: Axis = :x,
   pub shows_help: Bool = false,
+}
+  claim every move in @accepted { acceptance.is_only_heavy(@report, move) }
+
+// Whatever keys and edits came before, a gouge, a clamp strike or a rapid in metal isn't ticked
+// off. It keeps the verdict from being a good one, and the jumps stop at its move.
+pub proof fn no_danger_is_accepted(app: App, move: Size, finding: Finding) {
+  require app.report.run is some(run)
+    and move < run.findings.size
+    and run.findings[move].has(finding)
+  require finding.hazard is :gouge | :clamp_strike | :rapid_in_metal
+
+  claim not app.accepted.has(move)
+  claim app.report.verdict(app.accepted) is :problems(_) | :halted
+  claim app.report.run is some(run)
+    and any stop in playhead.problem_stops(run, app.accepted, app.report.halt is not none) {
+      stop.move == move
+    }
 }
 
 pub type Command =
@@ -54,6 +72,8 @@ pub fn App.reload(edit self, take report: Report) {
   // A check can take many seconds, and the old verdict mustn't be on show meanwhile.
   proved require @is_rechecking
 
+  claim @accepted == acceptance.carried_over(old @accepted, old @report, @report)
+
   has_place = report.run is some(run) and @at.move < run.job.moves.size
   @go_to(if has_place { @at } else { playhead.beginning })
   @accepted = acceptance.carried_over(@accepted, @report, report)
@@ -65,6 +85,20 @@ pub fn App.apply(edit self, command: Command) {
   // No command changes what the check found.
   claim identical(@report, old @report)
   claim if command is :look(_) { @at == old @at }
+
+  // Accepting switches the current move, if it's only heavy, and changes nothing else. So doing it
+  // twice changes nothing at all.
+  claim if command is :accept_or_take_back {
+    identical(self, App { ..old self, accepted: @accepted })
+  }
+
+  claim every move: Size {
+    (@accepted.has(move) != (old @accepted).has(move))
+      == (command is :accept_or_take_back
+        and @at != playhead.beginning
+        and move == @at.move
+        and acceptance.is_only_heavy(@report, move))
+  }
 
   // If any problem is left, a jump lands where that's shown.
   claim if command is :next_problem | :previous_problem and @report.run is some(run) {
@@ -93,7 +127,7 @@ pub fn App.apply(edit self, command: Command) {
     :to_end => @go_to(playhead.ending(run))
     :next_problem => @go_to(@at.next_of(playhead.problem_stops(run, @accepted, has_halted)))
     :previous_problem => @go_to(@at.previous_of(playhead.problem_stops(run, @accepted, has_halted)))
-    :accept_or_take_back => @accept_or_take_back(run)
+    :accept_or_take_back => @accept_or_take_back()
     :play_or_pause => @play_or_pause(run)
     :time_passed(time) => @play_on(run, time)
     :faster => @speed = min(@speed * 2, max_speed)
@@ -108,7 +142,8 @@ fn App.go_to(edit self, place: Playhead) {
   @camera = @camera.centered()
 }
 
-fn App.accept_or_take_back(edit self, run: Run) {
+fn App.accept_or_take_back(edit self) {
+  run = @report.run else return
   if not acceptance.is_allowed(@at.findings(run)) { return }
   if @accepted.has(@at.move) { @accepted.swap_remove(@at.move) } else { @accepted.add(@at.move) }
 }

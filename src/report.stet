@@ -87,6 +87,13 @@ pub fn Report.verdict(self, accepted: Accepted = Set()) -> Verdict {
   claim (result is :clean)
     == (@halt is none and @run is some(run) and run.findings.all(found => found.is_empty()))
 
+  // Nothing that's accepted makes up for a halt, or for another move's warning.
+  claim (result is :halted) == (@halt is not none or @run is none)
+  claim (result is :clean | :all_accepted)
+    == (@halt is none
+      and @run is some(run)
+      and every move, found in run.findings { found.is_empty() or accepted.has(move) })
+
   (some(run), none) = (@run, @halt) else return :halted
   count = run.problem_count(accepted)
   if count > 0 { return :problems(count) }
@@ -94,6 +101,8 @@ pub fn Report.verdict(self, accepted: Accepted = Set()) -> Verdict {
 }
 
 pub fn Run.problem_count(self, accepted: Accepted = Set()) -> Size {
+  claim (result == 0) == every move, found in @findings { found.is_empty() or accepted.has(move) }
+
   var count: Size = 0
   for move, found in @findings {
     if not found.is_empty() and not accepted.has(move) { count += 1 }
