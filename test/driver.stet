@@ -1,5 +1,6 @@
 // Runs the built program, PROGRAM, on a terminal of its own, for the scripts beside this file.
 import exec
+import io
 import net
 import settings
 import tasks
@@ -9,8 +10,8 @@ import extra/tui
 pub type Source = sample | file | program
 
 // Each step types its keys, and then waits until the screen shows its text. After the last, q has
-// to end the program cleanly.
-pub fn drive(source: Source, steps: [(Str, Str)]) {
+// to end the program cleanly. `edited` replaces test.job before a step that types r.
+pub fn drive(source: Source, steps: [(Str, Str)], edited: Str? = none) {
   program = settings.program("PROGRAM") else panic("PROGRAM isn't set")
   options = exec.Start {
     input: :terminal,
@@ -30,6 +31,7 @@ pub fn drive(source: Source, steps: [(Str, Str)]) {
   terminal = Exec.stream(child, :input) else panic("it has no terminal")
   var screen = tui.Pane.new(120, 40, 0)
   for (keys, text) in steps {
+    if keys == "r" and edited is some(job) { io.save("test.job", job) }
     terminal.add(keys.bytes)
     wait_for(terminal, edit screen, text)
   }
