@@ -14,10 +14,22 @@ list and a cross section through the tool. It's best in color, at 80 by 24 or la
 | `←` `→` or `↑` `↓` | Step back or forward by one move. `Home` and `End` go all the way. |
 | `space` | Play or pause. `[` is slower and `]` is faster. |
 | `n` `p` | Jump to the next or the previous problem. |
+| `k` | Accept the current move if its only warning is a heavy pass, or take that back. |
 | `+` `-` `0` | Zoom in, zoom out, or fit it all. `w` `a` `s` `d` pan. |
 | `x` | Turn the section to run along X or Y. |
 | `r` | Read the file again, or both files, after an edit. The verdict reads CHECKING until that's done. |
 | `?` `q` | Show the help, or quit. |
+
+## Accepting a heavy pass
+
+A finishing pass shaves a wall at its full height, so it's warned of as heavy. Press `k` anywhere along
+it to tick it off. It then shows `✓` in the move list and ACCEPTED in its details, it isn't counted as
+a problem, and `n` and `p` pass over it. The headline reads like `1 PROBLEM in 8 moves, 2 accepted`, and
+at last `NO PROBLEMS LEFT in 8 moves, 2 accepted`.
+
+After `r`, a move stays accepted if it takes the same path in the same direction, whatever its number
+or line, and a heavy pass is still its only warning. **That holds even if the pass is now deeper.** A
+move beyond a halt loses its acceptance, and nothing is saved on quitting.
 
 ## A job file
 
@@ -111,7 +123,13 @@ Proved, for every job:
   a line into words, which words are harmless, the halts for a bad arc or a bad G28, and that a valid
   program isn't refused are only tested.
 - **The verdict** is clean only if every line was understood, the end of each file was reached and no
-  move has a warning.
+  move has a warning. It says that no problems are left only if nothing halted the check and every
+  move that has a warning is accepted.
+- **Accepting.** `k` accepts the current move, or takes that back, just when its one warning is a heavy
+  pass. It changes nothing else: no warning, no other acceptance, and nothing that the pictures are
+  drawn from. So pressing it twice undoes it. A move that has a gouge, a clamp strike or a rapid in
+  metal is never accepted, whatever keys and edits came before. After `r`, the accepted moves are just
+  those whose one warning is a heavy pass and whose path is that of a move that was accepted.
 - **Gouges and clamp strikes.** If at any moment of a move any part of the cutter is under the
   finished surface or touches a clamp, that move has the warning, with its true depth rounded up to
   0.001 mm. A move straight up leaves the warning to the move that took the cutter there. In G-code, a
@@ -124,8 +142,9 @@ Proved, for every job:
   nothing is proved about the metal between them.
 - **No false warnings.** A move that does none of those things has no warning, except that coming
   within 0.001 mm of a clamp can count as touching it, or 0.003 mm for a curve's chord.
-- **Jumping.** If moves were checked and the job isn't clean, `n` and `p` land on a move that has a
-  warning, or on the place of the halt. Repeating either one goes round all of those.
+- **Jumping.** If moves were checked and a problem or a halt is left, `n` and `p` land on a move that
+  has a warning and isn't accepted, or on the place of the halt. Repeating either one goes round all of
+  those. With none left, they don't move the tool.
 - **Stepping back.** From the job's start, or the end of any move but the last, a step forward and a
   step back return to the same place. The heights that the pictures are drawn from depend on the place
   and not on the way to it, and at the end of a move they're just what the moves so far leave.
@@ -144,8 +163,10 @@ Only tested:
   through a move.
 - Which key gives which command, and all that's drawn. On generated jobs, `n` and `p` have to put each
   warning on the screen, stepping back has to redraw every cell as it was, and the section has to
-  draw the metal and the clamps at their full height.
-- The choice of the grid's spacing, reloading, and large jobs in the built program.
+  draw the metal and the clamps at their full height. A second `k` has to redraw every cell as it was
+  before the first.
+- The numbers in the headline, the choice of the grid's spacing, reading the files again on `r`, and
+  large jobs in the built program.
 
 The claims could share a mistake with the code, so all four warnings are also compared to 0.001 mm
 with a slow model that works another way, on generated jobs that have rapids, ramps and near misses.
