@@ -108,8 +108,10 @@ holes.
 The proofs are about calls that return. That no job makes the program panic or hang is only tested.
 
 A *curve* here is an arc, or a straight move whose ends aren't whole thousandths of a millimeter, as
-with most in inches. For a curve, what follows about gouges and clamps is proved of its chords, and
-what follows about the grid is proved of the heights that the program works out for it.
+with most in inches. **For a curve, it's only partly proved that the warnings are right.** Gouges and
+clamp strikes are proved for its *chords*, the straight moves that stand in for it. Heavy passes and
+rapids are proved for the heights that the program works out for it. That those chords and heights
+follow the curve is only tested.
 
 Proved, for every job:
 - **Reading.** A job has just the setup and the moves that its lines give, in their order. Each move
@@ -117,11 +119,12 @@ Proved, for every job:
   If a line halts the check, the job is what the lines before that one say. Splitting the file into
   lines, what one line is taken to mean, and that a valid file isn't refused are only tested.
 - **Reading G-code.** A setup is just what its lines say, and one that has a move halts. A program has
-  one move for each line with an axis, an I or a J, in order, up to any halt. Each has the motion, the
-  units and the center that are in force there, and ends exactly where the words so far add up to, with
-  no rounding. No M6 gets through after another or after a cut, and no word after the end. Splitting
-  a line into words, which words are harmless, the halts for a bad arc or a bad G28, and that a valid
-  program isn't refused are only tested.
+  one move for each line with an axis, an I or a J, in order, up to any halt. Each has its line's center
+  and the motion and units that were last set, and ends exactly where the lines so far add up to, with
+  no rounding. No M6 gets through on a line after another M6 or a cut, and no word after the end.
+  What one line is taken to mean is only tested: its numbers, which words are harmless, and what each
+  code does, such as that G2 is clockwise and G20 is inches. So are the halts for a bad line, a bad arc
+  or a bad G28, and that a valid program isn't refused.
 - **The verdict** is clean only if every line was understood, the end of each file was reached and no
   move has a warning. It says that no problems are left only if nothing halted the check and every
   move that has a warning is accepted.
@@ -132,9 +135,9 @@ Proved, for every job:
   those whose one warning is a heavy pass and whose path is that of a move that was accepted.
 - **Gouges and clamp strikes.** If at any moment of a move any part of the cutter is under the
   finished surface or touches a clamp, that move has the warning, with its true depth rounded up to
-  0.001 mm. A move straight up leaves the warning to the move that took the cutter there. In G-code, a
-  gouge has to be more than 0.007 mm into a wall or a floor, and its depth may leave out a part that's
-  within that.
+  0.001 mm. A move straight up leaves the warning to the move that took the cutter there. In G-code,
+  going up to 0.007 mm into a wall or a floor is no gouge, and a wall that's grazed so lightly may be
+  left out of a gouge's depth.
 - **Heavy passes and rapids.** At each point of the grid, the metal is what the earlier moves left,
   rounded down to 0.001 mm. A cut that takes more than the limit from one of those points has the
   warning, and so does a rapid that takes anything, with the most that it took. No metal goes from a
@@ -165,8 +168,8 @@ Only tested:
   warning on the screen, stepping back has to redraw every cell as it was, and the section has to
   draw the metal and the clamps at their full height. A second `k` has to redraw every cell as it was
   before the first.
-- The numbers in the headline, the choice of the grid's spacing, reading the files again on `r`, and
-  large jobs in the built program.
+- The headline's words, color and numbers, the choice of the grid's spacing, that `r` reads the files
+  again and shows the new check, and large jobs in the built program.
 
 The claims could share a mistake with the code, so all four warnings are also compared to 0.001 mm
 with a slow model that works another way, on generated jobs that have rapids, ramps and near misses.
