@@ -68,3 +68,61 @@ README.md or NOTES.md names each of these. I saw each, and each could hurt a use
   ticked off afresh. That's safe, but it's lost work.
 
 The false warning on a slanted wall that's gone over again is as README.md says, and errs on the safe side.
+
+## 2027-01-06, at 1ba693e
+
+Three more bugs. None hides a danger. I didn't try the bugs and gaps above again, as the code is the same.
+
+### What I tried
+I looked where the review above didn't, all in the built program on a terminal.
+- What the pictures show: the sample's five mistakes, a floor within the allowance, a clamp under the
+  stock, two clamps in one move, a halt after problems, and the help at 80×24. Also 256, 16 and no colors.
+- How fast keys answer once a large job is open, zoomed out and in, with up to 500,000 moves or 24,000
+  `finish` lines.
+- 300 programs built to be CLEAN, in inches and millimeters. The 200 helices and circles at just the pass
+  limit, in whole, half and quarter turns, were. Of 100 paths retraced by shorter rapids, 4 weren't (bug 3).
+- Signals while playing, no terminal, keys sent in one burst around `r`, odd file names, and the two files
+  swapped or the same. Those were all fine.
+
+### Bugs
+A slash with a space on each side separates lines.
+
+**1. A floor that's within the allowance is drawn as a gouge.** The setup is `stock 60 40 10 / cutter 25.4 /
+max-pass 2 / finish 0 0 60 40 1.587 / start X0 Y0 Z20 / end`, and the program is `G20 / G0 X-1 Y.4 /
+G1 Z-.0625 / X3.5 / Y1.2 / X-1 / G0 Z1 / M2`. Press `End`.
+- The face should be shaded by its height. It's 0.0005 mm under the finished floor, and the screen itself
+  says that up to 0.005 mm is no gouge.
+- The headline is CLEAN, but **the whole stock is red** in the top view, which its legend calls a gouge.
+  A real gouge in that floor would be the same color. With a depth of 1.588 it's gray.
+- The slot in case 3 of the G-code ticket (b08c202) is red too.
+
+**2. Holding an arrow key for two seconds locks the program for over a minute.** The setup is
+`stock 60 40 30 / cutter 6 / max-pass 2 / finish 0 0 60 40 28 / start X0 Y0 Z5 / end`. This bore of 10,002
+moves is CLEAN, and opens in 0.6 s:
+
+    from math import cos, sin, tau
+    print("G20\nG0 X1.3 Y.8\nZ0")
+    for n in range(1, 10001):
+        a = n * tau / 100
+        print(f"G1 X{1.2 + .1 * cos(a):.4f} Y{.8 + .1 * sin(a):.4f} Z{-n / 10000:.4f}")
+    print("M30")
+
+On a terminal of 200×55, press `+` four times and `End`. Hold `←` for two seconds (60 presses), and press `q`.
+- It should stop soon after the key is let go, and then quit.
+- Each step takes nearly 2 s, which is longer than checking the whole job. It quit **97 s** after `q`.
+  Ctrl-C took as long. At 80×24 the wait was 11 s.
+- Large jobs lag without zooming. At 200×55, 500,000 surfacing moves in inches stepped on for 28 s after
+  the key was let go.
+
+**3. A rapid back up a ramp that was just cut is called a rapid in metal.** The setup is `stock 60 40 10 /
+cutter 6.35 / max-pass 2.54 / finish 0 0 60 40 9 / start X0 Y0 Z5 / end`, and the program is `G20 /
+G0 X.12 Y.25 / G1 Z0 / Y.375 Z-.1 / G0 Y.3125 Z-.05 / M2`.
+- It should be CLEAN, by rules 2 and 3 of NOTES.md. The rapid goes back to the ramp's exact middle, so it
+  meets no metal. No number is rounded, so this isn't README.md's case of a wall that's really shaved.
+- It has 1 PROBLEM: move 4 "goes through metal 0.001 mm deep, at X0 Y8.551". That's not a warning that
+  `k` accepts. With X.125 or X.13 it's CLEAN.
+
+### For the owner to decide
+- **With 16 colors, the deepest floor looks like a hole right through.** Under `TERM=xterm` with no
+  `COLORTERM`, a pocket 2 mm deep in 10 mm of stock is the same black in the top view as the air around it.
+  With 256 colors, or none, they differ.
