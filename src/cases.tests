@@ -32,6 +32,9 @@ pub const boss = """
 // Moves 5 and 6 are heavy passes of 4 mm, and move 7 is a gouge.
 pub const job_b = "stock 60 40 10 / cutter 6 / max-pass 2 / finish 10 10 50 16.4 4 / start X13 Y13.2 Z5 / cut Z-2 / cut X47 / cut Z-4 / cut X13 / cut Y13 / cut X47 / cut Z-4.5 / rapid Z5 / end"
 
+// Move 6 is a heavy pass of 2.5 mm, after one of 2 mm that begins at line 6.
+pub const job_d = "stock 60 40 10 / cutter 6 / max-pass 2 / finish 0 0 60 40 6 / start X-5 Y20 Z5 / cut Z-2 / cut X65 / rapid Z5 / rapid X-5 / cut Z-4.5 / cut X65 / end"
+
 // A slash with a space on each side separates lines.
 pub fn contents(text: Str) -> List<u8> { text.replace(" / ", "\n").into_bytes() }
 

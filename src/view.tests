@@ -1,6 +1,6 @@
 // A Session runs the view with no terminal.
 import extra/tui { Frame }
-import ./cases { boss, check, contents, job_b, setup_a }
+import ./cases { boss, check, contents, job_b, job_d, setup_a }
 import ./curves
 import ./plans { Plan }
 import ./report { Report, sample }
@@ -443,6 +443,60 @@ test "a halt keeps only the acceptances that come before it" {
   )
   var state = b_reloaded([job_b.replace(line, "drill"), job_b])
   expect screen_of(edit state).starts_with(headline)
+}
+
+// Types `keys` in a job, and then reads each of `edits` in turn.
+fn after_edits(job: Str, keys: Str, edits: [Text]) -> App {
+  var state = App.new("test.job", Report.check(contents(job)))
+  _ = screen_of(edit state, keys)
+  for text in edits {
+    state.withdraw_verdict()
+    state.reload(Report.check(contents(text)))
+  }
+
+  state
+}
+
+test "a pass that has lost its roughing is a problem again, and can be accepted afresh" {
+  var state = after_edits(job_d, "nk", [job_d.replace("cut Z-2", "cut Z0")])
+  screen = screen_of(edit state)
+  expect screen.starts_with(" 1 PROBLEM in 6 moves  ")
+  expect screen.contains("11 H ") and screen.contains("HEAVY PASS  4.5 mm deep")
+  expect screen_of(edit state, "nk").starts_with(" NO PROBLEMS LEFT in 6 moves, 1 accepted ")
+}
+
+test "another cutter or stock forgets every acceptance, and another limit doesn't" {
+  (was, now, headline) = each(
+    ("cutter 6", "cutter 5", " 1 PROBLEM in 6 moves  "),
+    ("stock 60 40 10", "stock 60 40 12", " 1 PROBLEM in 6 moves  "),
+    ("stock 60 40 10", "stock 59 40 10", " 1 PROBLEM in 6 moves  "),
+    ("max-pass 2", "max-pass 2.2", " NO PROBLEMS LEFT in 6 moves, 1 accepted "),
+  )
+  var state = after_edits(job_d, "nk", [job_d.replace(was, now)])
+  expect screen_of(edit state).starts_with(headline)
+}
+
+test "a lighter pass stays accepted, and is what the next edit is compared with" {
+  heavier = job_d.replace("cut Z-2", each("cut Z-1.5", "cut Z-1.999"))
+  var eased = after_edits(heavier, "nk", [job_d])
+  screen = screen_of(edit eased)
+  expect screen.starts_with(" NO PROBLEMS LEFT in 6 moves, 1 accepted ")
+  expect screen.contains("ACCEPTED  2.5 mm deep")
+  var restored = after_edits(heavier, "nk", [job_d, heavier])
+  expect screen_of(edit restored).starts_with(" 1 PROBLEM in 6 moves  ")
+}
+
+test "a shave that becomes a slot is a problem again, though it's no deeper" {
+  shave = job_b.replace("Z-4.5", "Z-3")
+  (lines, headline, fifth, sixth) = each(
+    ("cut Z-2 / cut X13", " 2 PROBLEMS in 8 moves  ", "10 H ", "11 H "),
+    ("cut Z-2 / cut X40", " 1 PROBLEM in 8 moves, 1 accepted ", "10 ✓ ", "11 H "),
+    ("rapid Z1 / cut Z-2 / cut X47", " NO PROBLEMS LEFT in 9 moves, 2 accepted ", "11 ✓ ", "12 ✓ "),
+  )
+  var state = after_edits(shave, "nknk", [shave.replace("cut Z-2 / cut X47", lines)])
+  screen = screen_of(edit state)
+  expect screen.starts_with(headline) and screen.contains(fifth) and screen.contains(sixth)
+  expect screen.contains("  4 mm deep")
 }
 
 const bore_setup =
