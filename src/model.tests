@@ -91,30 +91,36 @@ pub fn lines(size: Int, pitch: Int) -> List<Int> {
   edges(size, List.filled_by(size / pitch + 1, i => i * pitch + pitch / 2 + 1))
 }
 
-// Returns the most metal that each move takes off any one point of the grid. It follows one point
-// at a time through the whole job.
+// Returns the most metal that each move takes off any one point of the grid.
 pub fn bites(plan: Plan, pitch: Int) -> List<F64> {
   var deepest = List.filled(plan.legs.size, 0.0)
-  radius = F64(plan.diameter) / 2.0
   for x in lines(plan.size.x, pitch) {
     for y in lines(plan.size.y, pitch) {
-      point = Patch { left: x, front: y, right: x, back: y, top: 0 }
-      var height = 0.0
-      for index, leg in plan.legs {
-        near = foot(leg, F64(x), F64(y))
-        gap = distance(leg, point, near) - radius
-        if gap > noise { continue }
-        is_on_rim = gap > -noise
-        if is_on_rim and not leans_under(leg, x, y, radius) { continue }
-        reached = if is_on_rim { rim_z(leg, near) } else { lowest_from(near, leg, point, radius) }
-        floor = max(reached, F64(-plan.size.z))
-        deepest[index] = max(deepest[index], height - floor)
-        height = min(height, floor)
-      }
+      for index, bite in bites_at(plan, x, y) { deepest[index] = max(deepest[index], bite) }
     }
   }
 
   deepest
+}
+
+// Follows one point through the whole job, and returns the metal that each move takes off it.
+pub fn bites_at(plan: Plan, x: Int, y: Int) -> List<F64> {
+  var taken = List.filled(plan.legs.size, 0.0), height = 0.0
+  point = Patch { left: x, front: y, right: x, back: y, top: 0 }
+  radius = F64(plan.diameter) / 2.0
+  for index, leg in plan.legs {
+    near = foot(leg, F64(x), F64(y))
+    gap = distance(leg, point, near) - radius
+    if gap > noise { continue }
+    is_on_rim = gap > -noise
+    if is_on_rim and not leans_under(leg, x, y, radius) { continue }
+    reached = if is_on_rim { rim_z(leg, near) } else { lowest_from(near, leg, point, radius) }
+    floor = max(reached, F64(-plan.size.z))
+    taken[index] = max(height - floor, 0.0)
+    height = min(height, floor)
+  }
+
+  taken
 }
 
 // A point on the rim is moved a hair toward the stock's front left corner, and far less in Y than
