@@ -1,13 +1,7 @@
 # Notes
 
 ## Open questions about the spec
-- **What if an accepted move has another kind of warning after `r`?** The ticket keeps an acceptance
-  while the path is the same and has a warning, but that would hide a new gouge, clamp strike or rapid
-  in metal, against rules 1 and 2. Here it's forgotten unless a heavy pass is still the only warning.
-- **Should an acceptance outlast a pass getting heavier?** Here it does, as the ticket says. So if the
-  roughing before an accepted pass is deleted, the pass stays accepted, however much it now takes.
-- **Should an acceptance outlast a halt?** Here a move that `r` doesn't reach counts as gone. So after
-  a typo above it, or a file that can't be read, it has to be accepted again.
+None.
 
 ## Rules that must always hold
 1. No gouge or clamp strike is missed, anywhere along a move or across the cutter's width. With
@@ -23,6 +17,7 @@
 8. Apart from the allowance, straight moves get the same warnings in G-code as when typed.
 9. Accepting a move changes neither the stock nor any other move's warnings.
 10. Accepting a move and taking that back leaves the screen exactly as it was.
+11. An edit never leaves a move accepted that now takes more metal from any spot.
 
 ## Other rules
 - A move's depth of cut is the most that it takes off any one spot, so a plunge, a ramp or a helix is
@@ -44,6 +39,8 @@
   pictures still mark and tint an accepted pass as a heavy one.
 - After `r`, an acceptance goes to the move with exactly the same beginning and end, and for an arc the
   same center and direction, however they're written. A change too small to show still makes a new path.
+- "More metal" is judged at the points of the grid, to 0.001 mm, against the job as it was just before
+  that `r`. A pass that takes more from one spot is a problem again, however much less it takes elsewhere.
 - A halt can't be accepted. Its headline stays red, as in `CHECK HALTED after 8 moves, 2 accepted`.
 - The check halts if a job has no moves, if a line has a control character other than a tab or has a
   Unicode line or paragraph separator, even in a comment, or if the cutter is narrower than two

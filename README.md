@@ -28,8 +28,13 @@ a problem, and `n` and `p` pass over it. The headline reads like `1 PROBLEM in 8
 at last `NO PROBLEMS LEFT in 8 moves, 2 accepted`.
 
 After `r`, a move stays accepted if it takes the same path in the same direction, whatever its number
-or line, and a heavy pass is still its only warning. **That holds even if the pass is now deeper.** A
-move beyond a halt loses its acceptance, and nothing is saved on quitting.
+or line, a heavy pass is still its only warning, and it takes no more from any spot than it did before
+that `r`, to the resolution on the screen. Otherwise it's a problem again. Changing the cutter's diameter
+or the stock's size forgets every acceptance. A move beyond a halt loses its own, and nothing is saved
+on quitting.
+
+To compare them, `r` cuts both jobs again around the accepted moves. If those reach all over the stock,
+it takes up to three times as long as opening the job, or more if the edit has reordered them.
 
 ## A job file
 
@@ -132,7 +137,9 @@ Proved, for every job:
   pass. It changes nothing else: no warning, no other acceptance, and nothing that the pictures are
   drawn from. So pressing it twice undoes it. A move that has a gouge, a clamp strike or a rapid in
   metal is never accepted, whatever keys and edits came before. After `r`, the accepted moves are just
-  those whose one warning is a heavy pass and whose path is that of a move that was accepted.
+  those whose one warning is a heavy pass, and that have the path and the cutter of a move that was
+  accepted and take no metal that it didn't, at any point of the grid. None is if the stock's size has
+  changed.
 - **Gouges and clamp strikes.** If at any moment of a move any part of the cutter is under the
   finished surface or touches a clamp, that move has the warning, with its true depth rounded up to
   0.001 mm. A move straight up leaves the warning to the move that took the cutter there. In G-code,

@@ -1,9 +1,7 @@
 // The heavy passes that the machinist meant. They're kept beside the report, and never change it.
-import ./geometry { Length, Point }
+import ./comparison { Pair, is_same_cut, share_grid, takes_more }
 import ./hazards { Finding }
 import ./report { Report, Run }
-import ./resolution { is_on_grid }
-import ./stock
 
 // The indexes of the moves that are accepted.
 pub type Accepted = Set<Size>
@@ -19,27 +17,8 @@ pub spec fn is_only_heavy(report: Report, move: Size) -> Bool {
     and run.findings[move][0].hazard == :heavy_pass
 }
 
-// This move takes away the micron of metal that's just under `top`.
-spec fn removes(run: Run, move: Size, point: Point, top: Length) -> Bool {
-  cuts = hazards.paths(run.job.setup, run.job.moves)
-  move < cuts.size
-    and stock.has_metal(cuts[..move], -run.job.setup.block.thickness, point, top)
-    and cuts[move].cuts_below(point, top)
-}
-
-// At some point of the grid, `move` takes metal that `was` didn't take in the earlier job.
-spec fn takes_more(run: Run, move: Size, earlier: Run, was: Size) -> Bool {
-  any point: Point {
-    any top: Length {
-      is_on_grid(point, run.job.setup.block, run.pitch)
-        and removes(run, move, point, top)
-        and not removes(earlier, was, point, top)
-    }
-  }
-}
-
 // Returns the moves that stay accepted when the job is read again. An edit elsewhere can make the
-// same path gouge or strike a clamp, so the move has to be one that could be accepted now.
+// same path gouge, strike a clamp or meet more metal.
 pub fn carried_over(accepted: Accepted, before: Report, after: Report) -> Accepted {
   claim every move in result { is_only_heavy(after, move) }
 
@@ -47,27 +26,95 @@ pub fn carried_over(accepted: Accepted, before: Report, after: Report) -> Accept
   claim every move in result {
     before.run is some(earlier)
       and after.run is some(run)
-      and any was in accepted { not takes_more(run, move, earlier, was) }
+      and is_as_accepted(run, move, earlier, accepted)
   }
 
-  claim if before.run is some(earlier) and after.run is some(run) {
-    every move in 0..run.job.moves.size {
+  claim if before.run is some(earlier) and after.run is some(run) and share_grid(run, earlier) {
+    every move: Size {
       result.has(move)
-        == (is_only_heavy(after, move) and any was in accepted {
-          was < earlier.job.moves.size
-            and earlier.job.moves[was].course() == run.job.moves[move].course()
-        })
+        == (is_only_heavy(after, move) and is_as_accepted(run, move, earlier, accepted))
     }
   } else {
     result.is_empty()
   }
 
   (some(earlier), some(run)) = (before.run, after.run) else return Set()
-  courses = Set.of(accepted.map(move => earlier.job.moves[move].course()))
-  var kept: Accepted = Set()
-  for move, found in run.findings {
-    if is_allowed(found) and courses.has(run.job.moves[move].course()) { kept.add(move) }
+  if share_grid(run, earlier) { kept_moves(accepted, earlier, run) } else { Set() }
+}
+
+// The move has the path and the cutter of one that was accepted, and takes no more from any spot.
+spec fn is_as_accepted(run: Run, move: Size, earlier: Run, accepted: Accepted) -> Bool {
+  any was in accepted {
+    is_same_cut(run, move, earlier, was) and not takes_more(run, move, earlier, was)
+  }
+}
+
+fn kept_moves(accepted: Accepted, earlier: Run, run: Run) -> Accepted {
+  proved require share_grid(run, earlier)
+
+  claim every move: Size {
+    result.has(move)
+      == (move < run.findings.size
+        and is_allowed(run.findings[move])
+        and is_as_accepted(run, move, earlier, accepted))
   }
 
-  kept
+  pairs = comparison.no_heavier(matches(accepted, earlier, run), earlier, run)
+  prove every pair in pairs {
+    is_match(pair, accepted, earlier, run) and not takes_more(run, pair.move, earlier, pair.was)
+  }
+
+  prove every pair in pairs { is_as_accepted(run, pair.move, earlier, accepted) }
+  prove every was in accepted {
+    every move in 0..run.findings.size {
+      if is_allowed(run.findings[move])
+          and is_same_cut(run, move, earlier, was)
+          and not takes_more(run, move, earlier, was) {
+        pairs.has(Pair { was, move })
+      }
+    }
+  }
+
+  moves_of(pairs)
+}
+
+fn moves_of(pairs: [Pair]) -> Accepted {
+  claim every move: Size {
+    result.has(move) == any pair in pairs { pair.move == move }
+  }
+
+  Set.of(pairs.map(pair => pair.move))
+}
+
+// Finds the moves that could be accepted now, and have the path and the cutter of one that was.
+fn matches(accepted: Accepted, earlier: Run, run: Run) -> List<Pair> {
+  claim every pair: Pair { result.has(pair) == is_match(pair, accepted, earlier, run) }
+
+  swaths = Set.of(accepted.map(was => earlier.swath(was)))
+  var pairs = List<Pair>()
+  for move, found in run.findings {
+    invariant every pair: Pair {
+      pairs.has(pair) == (pair.move < move and is_match(pair, accepted, earlier, run))
+    }
+
+    swath = run.swath(move)
+    if not is_allowed(found) or not swaths.has(swath) { continue }
+    for was in accepted {
+      invariant every pair: Pair {
+        pairs.has(pair)
+          == ((pair.move < move or (pair.move == move and not _rest.has(pair.was)))
+            and is_match(pair, accepted, earlier, run))
+      }
+
+      if earlier.swath(was) == swath { pairs.push(Pair { was, move }) }
+    }
+  }
+
+  pairs
+}
+
+spec fn is_match(pair: Pair, accepted: Accepted, earlier: Run, run: Run) -> Bool {
+  accepted.has(pair.was)
+    and is_same_cut(run, pair.move, earlier, pair.was)
+    and is_allowed(run.findings[pair.move])
 }

@@ -16,7 +16,7 @@ pub type Groove {
   low_end: F64,  // These two are moments.
   high_end: F64,
   at_low_end: Travel,
-  xs: (Int, Int),
+  pub readonly x_range: (Int, Int),
   pub readonly y_range: (Int, Int),
   pub readonly lowest: Int,
   straightened: Sweep?,  // This covers all that the curve does, unless it would be too wide.
@@ -38,7 +38,7 @@ pub fn Curve.groove(self) -> Groove {
     low_end,
     high_end,
     at_low_end: track.travel_at(low_end),
-    xs: (round_down(low.x) - reach, round_down(high.x) + reach),
+    x_range: (round_down(low.x) - reach, round_down(high.x) + reach),
     y_range: (round_down(low.y) - reach, round_down(high.y) + reach),
     lowest: round_down(track.z_at(low_end)),
     straightened: wider.map(diameter => Sweep { from, to, diameter }),
@@ -49,8 +49,8 @@ fn round_down(length: F64) -> Int { length.floor().to_int() else panic("a course
 
 // Returns a lowest and a highest X that the cutter stays between on the line at `y`.
 pub fn Groove.x_range_at(self, y: Length) -> (Int, Int) {
-  (left, right) = (@straightened else return @xs).x_range_at(y)
-  (max(left, @xs.0), min(right, @xs.1))
+  (left, right) = (@straightened else return @x_range).x_range_at(y)
+  (max(left, @x_range.0), min(right, @x_range.1))
 }
 
 // Returns the lowest Z that the cutter reaches over a point, rounded down. It's none if the cutter

@@ -1,11 +1,9 @@
 // The stock at one place in the job, on a picture's own grid. It's cut afresh from the moves, so it
 // doesn't depend on how the user got there, and it stays sharp at any zoom.
 import ./geometry { Length }
-import ./hazards
 import ./playhead { Playhead }
 import ./report { Run }
 import ./stock { Stock }
-import ./swath { Swath }
 
 // `before` is the stock as the current move found it.
 pub data Relief { before: Stock, now: Stock }
@@ -17,29 +15,19 @@ pub fn Relief.new(run: Run, at: Playhead, xs: [Length], ys: [Length]) -> Relief 
   claim result.now.xs == xs
     and result.now.ys == ys
     and result.now.bottom == -run.job.setup.block.thickness
-  claim result.before.is_left_by(first_cuts(run, at.move))
+  claim result.before.is_left_by(run.first_cuts(at.move))
   claim if at == playhead.beginning {
     result.now.is_left_by([])
   } else {
-    result.now.is_left_by(first_cuts(run, at.move) + [at.swath_so_far(run)])
+    result.now.is_left_by(run.first_cuts(at.move) + [at.swath_so_far(run)])
   }
 
-  claim if at.progress == playhead.complete { result.now.is_left_by(first_cuts(run, at.move + 1)) }
+  claim if at.progress == playhead.complete { result.now.is_left_by(run.first_cuts(at.move + 1)) }
 
   var before = Stock.new(xs, ys, -run.job.setup.block.thickness)
-  for move in 0..at.move {
-    spec earlier = before
-    _ = before.cut(run.swath(move))
-    proof stock.cuts_add_up(earlier, before, first_cuts(run, move), run.swath(move))
-    prove first_cuts(run, move) + [run.swath(move)] == first_cuts(run, move + 1)
-  }
-
+  run.replay(edit before, 0, at.move)
   var now = before
   if at != playhead.beginning { _ = now.cut(at.swath_so_far(run)) }
 
   Relief { before, now }
-}
-
-spec fn first_cuts(run: Run, count: Int) -> [Swath] {
-  hazards.paths(run.job.setup, run.job.moves).first_items(max(count, 0))
 }

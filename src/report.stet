@@ -10,6 +10,7 @@ import ./job { Halt, Job, Reading, Setup }
 import ./program
 import ./resolution
 import ./statement { Plateau }
+import ./stock { Stock }
 import ./stretch { Instant }
 import ./swath { Swath }
 import ./sweep { Sweep }
@@ -112,6 +113,27 @@ pub fn Run.problem_count(self, accepted: Accepted = Set()) -> Size {
 }
 
 pub fn Run.swath(self, index: Size) -> Swath { @job.setup.path(@job.moves[index]) }
+
+pub spec fn Run.cuts(self) -> [Swath] { hazards.paths(@job.setup, @job.moves) }
+
+pub spec fn Run.first_cuts(self, count: Int) -> [Swath] { @cuts().first_items(max(count, 0)) }
+
+// Takes stock that's as the move at `first` finds it, and cuts it until it's as `end` finds it.
+pub fn Run.replay(self, edit metal: Stock, first: Size, end: Size) {
+  proved require first <= end <= @job.moves.size and metal.is_left_by(@first_cuts(first))
+
+  claim metal.xs == (old metal).xs
+    and metal.ys == (old metal).ys
+    and metal.bottom == (old metal).bottom
+  claim metal.is_left_by(@first_cuts(end))
+
+  for move in first..end {
+    spec earlier = metal
+    _ = metal.cut(@swath(move))
+    proof stock.cuts_add_up(earlier, metal, @first_cuts(move), @swath(move))
+    prove @first_cuts(move) + [@swath(move)] == @first_cuts(move + 1)
+  }
+}
 
 // A job with planted mistakes.
 pub const sample: [u8] = embed "../samples/bracket.job"

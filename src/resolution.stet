@@ -2,6 +2,7 @@
 import ./geometry { Extent, Length, Point }
 import ./statement { Block }
 import ./stock { Stock }
+import ./swath { Swath }
 
 // The grid's heights take 64 MB at this size.
 const max_points = 16_000_000
@@ -49,6 +50,38 @@ pub fn uncut_stock(block: Block, pitch: Extent) -> Stock {
   claim result.bottom == -block.thickness and result.is_left_by([])
 
   Stock.new(grid_lines(block.width, pitch), grid_lines(block.length, pitch), -block.thickness)
+}
+
+// Returns just the part of the grid that these swaths could reach, which is quicker to cut.
+pub fn uncut_stock_near(swaths: [Swath], block: Block, pitch: Extent) -> Stock {
+  claim every point: Point {
+    if result.has_point(point) { is_on_grid(point, block, pitch) }
+  }
+
+  claim every swath in swaths {
+    every point: Point {
+      every level: Int {
+        if is_on_grid(point, block, pitch) and swath.cuts_below(point, level) {
+          result.has_point(point)
+        }
+      }
+    }
+  }
+
+  claim result.bottom == -block.thickness and result.is_left_by([])
+
+  xs = lines_in(swaths.map(swath => swath.floor().x_range()), block.width, pitch)
+  ys = lines_in(swaths.map(swath => swath.floor().y_range()), block.length, pitch)
+  Stock.new(xs, ys, -block.thickness)
+}
+
+fn lines_in(ranges: [(Int, Int)], size: Extent, pitch: Extent) -> List<Length> {
+  claim every place: Length {
+    result.has(place)
+      == (is_line(place, size, pitch) and any range in ranges { range.0 <= place <= range.1 })
+  }
+
+  grid_lines(size, pitch).filter(line => ranges.any(range => range.0 <= line <= range.1))
 }
 
 // There's a line on each edge, so that a graze along the outside is seen however light it is. The

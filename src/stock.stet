@@ -98,6 +98,36 @@ pub fn Stock.cut(edit self, swath: Swath) -> Bite? {
   deepest
 }
 
+// Says whether a swath would take metal from this stock that's already gone from `other`.
+pub fn Stock.loses_more_to(self, swath: Swath, other: Stock) -> Bool {
+  proved require other.xs == @xs and other.ys == @ys
+
+  claim result == any i in 0..@heights.size { @loses_more_at(i, swath, other) }
+
+  underside = swath.floor()
+  (first_row, end_row) = lines_within(@ys, underside.y_range())
+  for row in first_row..end_row {
+    invariant every i in 0..min(row * @xs.size, @heights.size) {
+      not @loses_more_at(i, swath, other)
+    }
+
+    (first_column, end_column) = lines_within(@xs, underside.x_range_at(@ys[row]))
+    for column in first_column..end_column {
+      invariant every i in 0..min(row * @xs.size + column, @heights.size) {
+        not @loses_more_at(i, swath, other)
+      }
+
+      height = @height(column, row)
+      if height <= other.height(column, row) or height <= underside.lowest() { continue }
+      if underside.z_at(Point { x: @xs[column], y: @ys[row] }) is some(z) and z < height {
+        return true
+      }
+    }
+  }
+
+  false
+}
+
 // Returns the index of the first line in this range, and the one after the last.
 fn lines_within(lines: [Length], range: (Int, Int)) -> (Size, Size) {
   proved require lines.is_sorted()

@@ -46,6 +46,12 @@ pub spec fn takes(swath: Swath, cuts: [Swath], bottom: Int, point: Point, depth:
   }
 }
 
+pub spec fn Stock.loses_more_at(self, index: Int, swath: Swath, other: Stock) -> Bool {
+  0 <= index < min(@heights.size, other.heights.size)
+    and @heights[index] > other.heights[index]
+    and swath.cuts_below(@spot(index), @heights[index])
+}
+
 pub spec fn Stock.is_cut_from(self, before: Stock, swath: Swath) -> Bool {
   @xs == before.xs
     and @ys == before.ys
@@ -91,7 +97,7 @@ pub proof fn heights_show_bite(
   }
 }
 
-proof fn point_has_index(grid: Stock, point: Point) {
+pub proof fn point_has_index(grid: Stock, point: Point) {
   require grid.has_point(point)
 
   claim any i in 0..grid.heights.size { grid.spot(i) == point }

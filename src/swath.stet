@@ -73,6 +73,13 @@ pub fn Floor.lowest(self) -> Int {
   }
 }
 
+pub fn Floor.x_range(self) -> (Int, Int) {
+  match self {
+    :ramp(ramp) => ramp.sweep.x_range()
+    :groove(groove) => groove.x_range
+  }
+}
+
 pub fn Floor.y_range(self) -> (Int, Int) {
   match self {
     :ramp(ramp) => ramp.sweep.y_range()

@@ -306,6 +306,11 @@ pub fn Sweep.y_range(self) -> (Int, Int) {
   (min(@from.y, @to.y) - @reach(), max(@from.y, @to.y) + @reach())
 }
 
+// Returns a lowest and a highest X that the cutter stays between.
+pub fn Sweep.x_range(self) -> (Int, Int) {
+  (min(@from.x, @to.x) - @reach(), max(@from.x, @to.x) + @reach())
+}
+
 // Returns a lowest and a highest X that the cutter stays between on the line at `y`. It's narrow
 // even for a long diagonal move.
 pub fn Sweep.x_range_at(self, y: Length) -> (Int, Int) {

@@ -520,6 +520,16 @@ test "an arc stays accepted however it's written, but not with another direction
   expect screen_of(edit state).starts_with(headline)
 }
 
+test "an arc that now takes more from one side is a problem again" {
+  roughed = bore.replace("G1 X32.2", "G1 Z-1 / X32.2 / G3 X27.8 I-2.2 / G1 X32 / Z-4 / X32.2")
+  (first, second, count) = each((roughed, bore, 0), (bore, roughed, 1))
+  var state = App.new("test.job", check(bore_setup, first))
+  expect screen_of(edit state, "pk").contains("✓   ccw   X32.2 Y20 Z-4")
+  state.withdraw_verdict()
+  state.reload(check(bore_setup, second))
+  expect state.accepted.size == count
+}
+
 // A generated job or program, in which many heavy passes have no other warning.
 fn roughing(seed: u64, is_gcode: Bool) -> Report {
   var plan = Plan { ..Plan.new(seed), max_pass: 200 }
