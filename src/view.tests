@@ -643,3 +643,40 @@ test "a wall that's within the allowance is drawn as ordinary metal, however clo
   expect red_cells(wall_frame(each("10.049", "10.0475", "10.045"), "-2")) == 1
   expect red_cells(wall_frame("10.04", "-2")) > 20
 }
+
+// This job or program is under 0.2 mm across, so it often grazes by a few microns, which shows.
+fn tiny_job(seed: u64, is_gcode: Bool) -> Report {
+  var plan = Plan.new(seed, 20)
+  plan.finishes.insert(0, plans.Patch { left: 0, front: 0, right: 200, back: 200, top: -55 })
+  if not is_gcode { return Report.check(plan.text()) }
+  bends = curves.tour(seed, 20)
+  check(curves.setup_text(plan, bends), curves.program_text(bends, seed))
+}
+
+test "in any job and at any zoom, nothing is red until a move has gouged" (
+  seed: u64,
+  is_gcode: Bool,
+  zoom: u8,
+) {
+  report = tiny_job(seed, is_gcode)
+  run = report.run else panic("the test's job has moves")
+  var state = App.new("test.job", report), session = ui.Session.new((80, 24))
+  session.send_keys("+".repeat(zoom % 3) + if zoom % 2 == 0 { "x" } else { "" })
+  for found in run.findings {
+    if found.any(finding => finding.hazard is :gouge) { break }
+    session.send_keys(right)
+    expect red_cells(render(edit session, edit state)) == 1
+  }
+}
+
+test "a ramp that just clears an edge isn't red anywhere along the way" {
+  setup = "stock 0.2 0.1 0.1 / cutter 0.05 / max-pass 1 / finish 0.1 0 0.2 0.1 0.05"
+  ramp = "start X0.035 Y0.05 Z0.003 / cut X0.185 Z-0.002 / end"
+  var state = App.new("test.job", Report.check(contents("{setup} / {ramp}")))
+  var session = ui.Session.new((120, 24))
+  while state.at.progress < playhead.complete {
+    state.apply(:time_passed(100us))
+    frame = render(edit session, edit state)
+    expect frame.text().starts_with(" CLEAN") and red_cells(frame) == 1
+  }
+}
