@@ -18,6 +18,7 @@ None.
 9. Accepting a move changes neither the stock nor any other move's warnings.
 10. Accepting a move and taking that back leaves the screen exactly as it was.
 11. An edit never leaves a move accepted that now takes more metal from any spot.
+12. A job with no gouge never shows one in its pictures.
 
 ## Other rules
 - A move's depth of cut is the most that it takes off any one spot, so a plunge, a ramp or a helix is
@@ -53,6 +54,8 @@ None.
   the verdict.
 - A gouge in G-code is shown at its whole depth, with no allowance taken off. A wall that's grazed
   within the allowance doesn't add to it. A cutter under 0.015 mm gets less allowance at a wall.
+- The pictures show as a gouge only what was cut by a move that has that warning, and in G-code only
+  where it went over 0.005 mm into a floor or a wall. Other cuts are drawn at their true height.
 - A straight move in G-code whose ends are whole thousandths of a millimeter strikes a clamp just when
   a typed one would. Any other move may count as touching from up to 0.005 mm away.
 - A position that's halfway between two thousandths is shown rounded away from 0.

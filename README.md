@@ -89,7 +89,8 @@ on one line, I or J outside an arc, and a program with no moves.
 
 G-code is rounded, so going up to 0.005 mm into a finished wall or floor is no gouge, and 0.01 mm or
 more always is. Touching a clamp is always a strike, and clearing it by 0.01 mm never is. Typed moves
-get no allowance, and nor do heavy passes and rapids.
+get no allowance, and nor do heavy passes and rapids. The pictures draw a floor or a wall that's cut
+within the allowance as ordinary metal.
 
 ## Resolution
 
@@ -158,6 +159,8 @@ Proved, for every job:
 - **Stepping back.** From the job's start, or the end of any move but the last, a step forward and a
   step back return to the same place. The heights that the pictures are drawn from depend on the place
   and not on the way to it, and at the end of a move they're just what the moves so far leave.
+- **Gouges in the pictures.** No point is handed to the pictures as gouged until a move with that warning
+  has begun. Which points are after that, and that nothing else is drawn red, are only tested.
 - **Looking.** No stepping, playing, zooming or panning changes a job's warnings or its verdict, and
   zooming and panning don't move the tool.
 

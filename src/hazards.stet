@@ -144,13 +144,18 @@ fn clamp_strike(chords: [Sweep], setup: Setup, is_curved: Bool) -> Finding? {
   worst_along(found)
 }
 
-type Allowance = Int where 0 <= it < 10
+pub type Allowance = Int where 0 <= it < 10
 
-// How far the cutter may go into a wall or a floor, in microns. For G-code that has to be at least
-// 5 and under 10, even where a chord strays.
+// How far the cutter may always go into a wall or a floor, in microns.
+pub table stated_allowance(language: Language) -> Allowance {
+  :typed => 0
+  :gcode => 5
+}
+
+// The same for a chord. For G-code that has to come to under 10, even where the chord strays.
 table allowance(language: Language) -> Allowance {
   :typed => 0
-  :gcode => 5 + course.max_stray
+  :gcode => stated_allowance(:gcode) + course.max_stray
 }
 
 fn gouge(chords: [Sweep], setup: Setup, finish: Finish) -> Finding? {

@@ -2,6 +2,7 @@
 // pixels, one above the other, so that a light cut can be seen.
 import extra/tui { Frame, Style }
 import ./geometry { Extent, Length, Point, Position, mm, mm_text }
+import ./gouges
 import ./palette { Ink }
 import ./playhead { Playhead }
 import ./relief { Relief }
@@ -41,18 +42,20 @@ pub fn draw(edit frame: Frame, run: Run, at: Playhead, scene: Scene, axis: Axis)
 data Column { metal: Metal?, clamp: (Int, Ink)?, tool_tip: Int? }
 
 // `before` and `now` are the metal's top, before the current move and at the playhead.
-data Metal { bottom: Int, finished: Int, before: Int, now: Int, fresh_cut: Ink }
+data Metal { bottom: Int, finished: Int, before: Int, now: Int, gouged_to: Int?, fresh_cut: Ink }
 
 fn columns(run: Run, at: Playhead, axis: Axis, places: [Length]) -> List<Column> {
   setup = run.job.setup
   tool = at.tool(run)
   findings = at.findings(run)
   (x, y) = (off_the_edge(tool.x, setup.block.width), off_the_edge(tool.y, setup.block.length))
-  relief = match axis {
-    :x => Relief.new(run, at, places, [y])
-    :y => Relief.new(run, at, [x], places)
+  (xs, ys) = match axis {
+    :x => (places, [y][..])
+    :y => ([x][..], places)
   }
 
+  relief = Relief.new(run, at, xs, ys)
+  gouged = gouges.floors(run, at, xs, ys)
   List.filled_by(places.size, index => {
     place = places[index]
     point = if axis is :x { Point { x: place, y } } else { Point { x, y: place } }
@@ -65,6 +68,7 @@ fn columns(run: Run, at: Playhead, axis: Axis, places: [Length]) -> List<Column>
         finished,
         before: relief.before.heights[index],
         now: relief.now.heights[index],
+        gouged_to: gouged[index],
         fresh_cut: palette.removed(findings),
       }),
       clamp: clamps
@@ -95,7 +99,7 @@ fn Metal.ink_at(self, z: Length) -> Ink? {
     return if z < @finished { palette.part } else { palette.waste }
   }
 
-  if z < @finished { return palette.gouge }
+  if @gouged_to is some(floor) and floor <= z < @finished { return palette.gouge }
   if z < @before { @fresh_cut } else { none }
 }
 

@@ -1,6 +1,7 @@
 // The stock from above, shaded by height. Each cell holds two square pixels, one above the other.
 import extra/tui { Frame, Style }
 import ./geometry { Point, Position, max_length, mm_text }
+import ./gouges
 import ./hazards { Finding }
 import ./palette { Ink }
 import ./playhead { Playhead }
@@ -40,6 +41,7 @@ fn cell(upper: Ink, lower: Ink) -> (Char, Style) {
 fn paint(run: Run, at: Playhead, scene: Scene, across: Ruler, up: Ruler) -> List<Ink> {
   (xs, ys) = (across.samples(), up.samples())
   relief = Relief.new(run, at, xs, ys)
+  gouged = gouges.floors(run, at, xs, ys)
   findings = at.findings(run)
   tool = at.tool(run)
   radius = F64(run.job.setup.diameter) / 2.0
@@ -49,8 +51,9 @@ fn paint(run: Run, at: Playhead, scene: Scene, across: Ruler, up: Ruler) -> List
     for column, x in xs {
       point = Point { x, y }
       (before, now) = (relief.before.height(column, row), relief.now.height(column, row))
+      is_gouged = gouged[row * xs.size + column] is not none
       ground = clamp_ink(run, findings, point, now)
-        else metal_ink(run, scene, findings, point, before, now)
+        else metal_ink(run, scene, findings, point, before, now, is_gouged)
       inside_tool = radius - F64(x - tool.x).hypot(F64(y - tool.y))
       inks.push(
         if 0.0 <= inside_tool < across.pixel {
@@ -85,12 +88,11 @@ fn metal_ink(
   point: Point,
   before: Int,
   now: Int,
+  is_gouged: Bool,
 ) -> Ink {
   block = run.job.setup.block
   if not block.area().surrounds(point) { return palette.air }
-  if now < 0 and run.finish.z_at(point) is some(finished) and now < finished {
-    return palette.gouge
-  }
+  if is_gouged { return palette.gouge }
 
   ink = if now == -block.thickness { palette.air } else { shade(now, scene) }
   if now == before {

@@ -1,0 +1,81 @@
+// Where the pictures show a gouge. Metal that's gone from under the finished surface isn't enough
+// to tell, since it may be within the allowance. So only the moves that have the warning count, and
+// of their cuts only what's beyond the allowance.
+import ./finish { Finish }
+import ./geometry { Extent, Length, Point, max_length }
+import ./hazards { Allowance }
+import ./playhead { Playhead }
+import ./report { Run }
+import ./stock { Stock }
+import ./swath { Swath }
+
+// Returns the Z that each point is gouged down to, if it is, with a row for each of `ys`.
+pub fn floors(run: Run, at: Playhead, xs: [Length], ys: [Length]) -> List<Int?> {
+  require at.move < run.job.moves.size
+
+  // No gouge is drawn until a move has that warning.
+  claim if every move in 0..=at.move { not has_gouge(run, move) } {
+    every floor in result { floor is none }
+  }
+
+  cuts = gouging_cuts(run, at)
+  if cuts.is_empty() { return List.filled(xs.size * ys.size, none) }
+
+  setup = run.job.setup
+  allowed = hazards.stated_allowance(setup.language)
+  by_cutter = cut_by(cuts, setup.diameter, xs, ys)
+  by_core = if allowed == 0 {
+    copy by_cutter
+  } else {
+    cut_by(cuts, max(setup.diameter - 2 * allowed, 1), xs, ys)
+  }
+
+  List.filled_by(xs.size * ys.size, index => {
+    point = Point { x: xs[index % xs.size], y: ys[index / xs.size] }
+    floor_at(run, point, by_cutter.heights[index], by_core.heights[index], allowed)
+  })
+}
+
+fn has_gouge(run: Run, move: Int) -> Bool {
+  run.findings.get(move) is some(found) and found.any(finding => finding.hazard is :gouge)
+}
+
+fn gouging_cuts(run: Run, at: Playhead) -> List<Swath> {
+  claim result.is_empty() or any move in 0..=at.move { has_gouge(run, move) }
+
+  var cuts = List<Swath>()
+  for move in 0..at.move {
+    if has_gouge(run, move) { cuts.push(run.swath(move)) }
+  }
+
+  if at != playhead.beginning and has_gouge(run, at.move) { cuts.push(at.swath_so_far(run)) }
+  cuts
+}
+
+// This stock has no bottom, so that a gouge right through a thin floor keeps its depth.
+fn cut_by(cuts: [Swath], diameter: Extent, xs: [Length], ys: [Length]) -> Stock {
+  var metal = Stock.new(xs, ys, -max_length)
+  for swath in cuts { _ = metal.cut(swath.with_diameter(diameter)) }
+  metal
+}
+
+// The heights are those left by the whole cutter, and by its core, which is the allowance in from
+// its rim. The rim may graze a wall, so it counts only away from one. Between them, the two show
+// the whole width of a gouge that goes twice the allowance into a wall.
+fn floor_at(run: Run, point: Point, by_cutter: Int, by_core: Int, allowed: Allowance) -> Int? {
+  if by_cutter == 0 { return none }
+  finished = try run.finish.z_at(point)
+  if finished <= -run.job.setup.block.thickness { return none }
+  is_by_rim = by_cutter < by_core and is_clear_of_walls(run.finish, point, finished, allowed)
+  floor = if is_by_rim { by_cutter } else { by_core }
+  if floor < finished - allowed { floor } else { none }
+}
+
+// Says whether the finished surface stays as high as `top` for more than the allowance all round.
+fn is_clear_of_walls(finish: Finish, point: Point, top: Int, allowed: Allowance) -> Bool {
+  [(-1, -1), (-1, 1), (1, -1), (1, 1)].all(((right, back)) => {
+    x = Extent.of(point.x + right * allowed) else return false
+    y = Extent.of(point.y + back * allowed) else return false
+    finish.z_at(Point { x, y }) is some(z) and z >= top
+  })
+}
