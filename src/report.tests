@@ -148,3 +148,13 @@ test "a halt names its own file, and that file's line" {
   expect halt_in(setup_a.replace("end", ""), boss) == ("part.job", none, 0)
   expect halt_in(setup_a.replace("cutter 6", "cutter 0.01"), boss) == ("part.job", none, 0)
 }
+
+const ramp_setup =
+  "stock 60 40 10 / cutter 6.35 / max-pass 2.54 / finish 0 0 60 40 9 / start X0 Y0 Z5 / end"
+
+test "a rapid back to a ramp's middle meets no metal, unless it's any lower" {
+  ramp = "G20 / G0 X.12 Y.25 / G1 Z0 / Y.375 Z-.1 / G0 Y.3125 Z-.05 / M2"
+  expect check(ramp_setup, ramp).verdict() == :clean
+  expect summary(check(ramp_setup, ramp.replace("Z-.05", "Z-.0501"))).2
+    == [(4, 5, :rapid_in_metal, 3)]
+}
