@@ -1,3 +1,4 @@
+import random
 import ./curves
 import ./model
 import ./plans { Plan }
@@ -438,6 +439,30 @@ test "in any program, going back the way that it came meets no metal" (seed: u64
   for found in program_findings(plan, out + back, seed, 50)[out.size..] {
     expect depth_of(found, :heavy_pass) is none and depth_of(found, :rapid_in_metal) is none
   }
+}
+
+// Each place is a number of steps along one straight line. Every fourth is in whole microns, so
+// some of these moves could be typed, and the grid is so fine that many of its points are on their
+// rims.
+test "a line that's been cut, in any pieces, may be gone over by any rapids along it" (seed: u64) {
+  var rng = random.new(seed)
+  (x, y, z) = (rng.below(25), rng.below(25), -rng.below(3))
+  (dx, dy, dz) = (rng.below(9) - 4, rng.below(9) - 4, rng.below(9) - 4)
+  setup = "stock 0.024 0.024 0.03;cutter 0.0{10 + rng.below(17)};max-pass 1;start X0 Y0 Z1;end"
+  steps = [0, rng.below(17), 16] + List.filled_by(4, _ => rng.below(17))
+  var lines = "G21 G0 X{F64(x) / 1000.0} Y{F64(y) / 1000.0};G1"
+  for index, step in steps {
+    if index == 3 { lines.add(";G0") }
+    for (letter, start, stride) in [(";X", x, dx), ("Y", y, dy), ("Z", z, dz)] {
+      lines.add("{letter}{(F64(4 * start + step * stride) / 4000.0).to_fixed(5)}")
+    }
+  }
+
+  whole = job.read_setup(setup.replace(";", "\n"))
+  parsed = program.read(whole, "{lines};M2".replace(";", "\n")).job
+    else panic("the test's program is valid")
+  findings = find_all(parsed.setup, parsed.moves, Finish.new(whole.block, []), 1)
+  expect findings.size == 8 and findings.all(found => depth_of(found, :rapid_in_metal) is none)
 }
 
 test "an odd arc is checked like any other" {
