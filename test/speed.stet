@@ -80,6 +80,37 @@ fn facing(levels: Size, is_metric: Bool) -> Text {
   program
 }
 
+// The same helix in inches. Rounding makes the radius of each piece change a little, as a CAM
+// program's arcs do.
+fn rounded_helix(turns: Size, pieces: Size, is_clockwise: Bool) -> Text {
+  (middle, radius) = (195.0 / 25.4, 185.0 / 25.4)
+  var program = "G20\nG0 X{(middle + radius).to_fixed(4)} Y{middle.to_fixed(4)}\nZ0\n"
+  var i = -radius, j = 0.0
+  for piece in 1..=turns * pieces {
+    part = F64(piece) / F64(pieces)
+    angle = part * if is_clockwise { -tau } else { tau }
+    (x, y) = (radius * angle.cos(), radius * angle.sin())
+    program.add("{if is_clockwise { "G2" } else { "G3" }} I{i.to_fixed(4)} J{j.to_fixed(4)}")
+    program.add(" X{(middle + x).to_fixed(4)} Y{(middle + y).to_fixed(4)}")
+    program.add(" Z{(-0.2 / 25.4 * part).to_fixed(4)}\n")
+    (i, j) = (-x, -y)
+  }
+
+  program
+}
+
+// Long ramps, to and fro along the stock's diagonal.
+fn ramps(is_metric: Bool) -> Text {
+  var program = if is_metric { "G21 G1\n" } else { "G20 G1\n" }
+  for ramp in 1..=40 {
+    (x, y) = if ramp % 2 == 0 { (0.0101, 0.0203) } else { (15.3, 15.1) }
+    z = -0.0125 * F64(ramp)
+    program.add("X{written(x, is_metric)} Y{written(y, is_metric)} Z{written(z, is_metric)}\n")
+  }
+
+  program
+}
+
 fn main() {
   opens_soon("pocket's first level", "6", pocket(1, has_arcs: true))
   opens_soon("helix's first turns", "6", helix(20, has_arcs: true))
@@ -87,4 +118,13 @@ fn main() {
   keeps_up("pocket", "6", pocket(10, has_arcs: true), pocket(10, has_arcs: false))
   keeps_up("helix", "6", helix(100, has_arcs: true), helix(100, has_arcs: false))
   keeps_up("facing", "76.2", facing(40, is_metric: false), facing(40, is_metric: true))
+
+  // It's as quick whichever way an arc turns, however it's split, and if a line is slanted or
+  // sloped.
+  for (pieces, is_clockwise) in [(2, true), (3, false), (17, true)] {
+    program = rounded_helix(40, pieces, is_clockwise)
+    keeps_up("helix in {pieces} pieces", "6", program, helix(40, has_arcs: false))
+  }
+
+  keeps_up("ramps", "76.2", ramps(is_metric: false), ramps(is_metric: true))
 }
