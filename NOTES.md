@@ -19,6 +19,7 @@ None.
 10. Accepting a move and taking that back leaves the screen exactly as it was.
 11. An edit never leaves a move accepted that now takes more metal from any spot.
 12. A job with no gouge never shows one in its pictures.
+13. A rapid that stays in space which earlier moves have emptied is never called a rapid in metal.
 
 ## Other rules
 - A move's depth of cut is the most that it takes off any one spot, so a plunge, a ramp or a helix is

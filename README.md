@@ -100,7 +100,8 @@ are judged on a grid of the metal that's left, so **they can miss a sliver that'
 grid's spacing**. That's 0.1 mm, or finer for a cutter under 1 mm, or coarser for stock over about 400
 by 400 mm, and it's stated on the screen.
 
-Going over a slanted or curved wall again, with numbers rounded another way, can be warned of at the
+A move that exactly retraces all or part of an earlier one meets no metal, in either direction and unit.
+But going over a slanted or curved wall again, with numbers rounded another way, can be warned of at the
 wall's full height. Such a move really shaves about 0.001 mm off the wall, and a point of the grid may
 be in that sliver.
 

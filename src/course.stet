@@ -72,7 +72,7 @@ pub fn Vector.dot(self, other: Vector) -> F64 { @x * other.x + @y * other.y }
 pub fn Vector.length(self) -> F64 { @dot(self).sqrt() }
 
 // Multiplies it as a complex number, which turns and scales it.
-fn Vector.times(self, along: F64, across: F64) -> Vector {
+pub fn Vector.times(self, along: F64, across: F64) -> Vector {
   Vector { x: along * @x - across * @y, y: along * @y + across * @x }
 }
 
@@ -83,7 +83,12 @@ fn microns(x: Int, y: Int) -> Vector { Vector { x: F64(x) / F64(micron), y: F64(
 data Arc { spoke: Vector, radius: F64, growth: F64, angle: F64 }
 
 // A course, with what's needed to follow it worked out once. A moment on it is from 0 to 1.
-pub type Track { course: Course, pub readonly start: Vector, chord: Vector, arc: Arc? }
+pub type Track {
+  pub readonly course: Course,
+  pub readonly start: Vector,
+  pub readonly chord: Vector,
+  arc: Arc?,
+}
 
 pub fn Course.track(self) -> Track {
   (dx, dy) = (@to.x - @from.x, @to.y - @from.y)

@@ -1,8 +1,9 @@
 // The space that the cutter passes through on a course that couldn't be typed. The grid is cut
 // along the course itself, and not along chords. Those would leave slivers, which a second pass
 // over the same circle would take at their full height.
-import ./course { Course, Track, Travel, Vector }
+import ./course { Angstroms, Course, Place, Track, Travel, Vector }
 import ./geometry { Length, Point }
+import ./incline { Incline }
 import ./playhead { Progress }
 import ./sweep { Diameter, Sweep }
 
@@ -12,7 +13,8 @@ pub data Curve { course: Course, diameter: Diameter, progress: Progress = playhe
 // A curve, with what's needed to find its heights worked out once for all the points under it.
 pub type Groove {
   track: Track,
-  radius: F64,
+  incline: Incline?,  // A straight curve has one.
+  diameter: Diameter,
   low_end: F64,  // These two are moments.
   high_end: F64,
   at_low_end: Travel,
@@ -34,7 +36,12 @@ pub fn Curve.groove(self) -> Groove {
   wider = Diameter.of(@diameter + 2 * (round_down(track.bulge()) + spare))
   Groove {
     track,
-    radius: F64(@diameter) / 2.0,
+    incline: if @course.turn is none {
+      Incline.new(@course.from, @straight_end(), @diameter)
+    } else {
+      none
+    },
+    diameter: @diameter,
     low_end,
     high_end,
     at_low_end: track.travel_at(low_end),
@@ -43,6 +50,19 @@ pub fn Curve.groove(self) -> Groove {
     lowest: round_down(track.z_at(low_end)),
     straightened: wider.map(diameter => Sweep { from, to, diameter }),
   }
+}
+
+fn Curve.straight_end(self) -> Place {
+  (from, to) = (@course.from, @course.to)
+  Place {
+    x: between(from.x, to.x, @progress),
+    y: between(from.y, to.y, @progress),
+    z: between(from.z, to.z, @progress),
+  }
+}
+
+fn between(from: Angstroms, to: Angstroms, progress: Progress) -> Angstroms {
+  from + (to - from) * progress / playhead.complete
 }
 
 fn round_down(length: F64) -> Int { length.floor().to_int() else panic("a course is in range") }
@@ -56,6 +76,7 @@ pub fn Groove.x_range_at(self, y: Length) -> (Int, Int) {
 // Returns the lowest Z that the cutter reaches over a point, rounded down. It's none if the cutter
 // doesn't pass over the metal that the point stands for.
 pub fn Groove.lowest_over(self, point: Point) -> Int? {
+  if @incline is some(incline) { return incline.lowest_over(point) }
   round_down(@track.z_at(try @lowest_moment(@target(point))))
 }
 
@@ -73,6 +94,10 @@ pub spec fn Groove.cuts_below(self, point: Point, level: Int) -> Bool {
 pub fn Groove.moment_over(self, point: Point) -> F64 {
   target = @target(point)
   if @track.z_at(@low_end) == @track.z_at(@high_end) { return @track.nearest_moment(target) }
+  if @incline is some(incline) {
+    return @low_end + incline.share_until_over(point) * (@high_end - @low_end)
+  }
+
   @lowest_moment(target) else panic("the cutter passes over the point")
 }
 
@@ -83,22 +108,44 @@ const hair = 0.000_000_005
 // it falls to the side that it leans to.
 fn Groove.target(self, point: Point) -> Vector {
   (lean_x, lean_y) = point.lean()
-  Vector { x: F64(point.x), y: F64(point.y) }.minus(@track.start)
+  leaned = Vector { x: F64(point.x), y: F64(point.y) }.minus(@track.start)
     .plus(Vector { x: F64(lean_x) * 200.0 * hair, y: F64(lean_y) * 6.0 * hair })
+
+  // That can take a point across the rim. At an arc's ends it's put back, or the straight move that
+  // begins or ends there would meet it.
+  (from, to) = (@track.course.from, @track.course.to)
+  for (end, offset) in [(to, @track.chord), (from, Vector { x: 0.0, y: 0.0 })] {
+    away = leaned.minus(offset)
+    if (away.length() - @radius()).abs() > 250.0 * hair { continue }
+    is_covered = Incline.new(end, end, @diameter).lowest_over(point) is not none
+    if is_covered != @is_over(away) {
+      outward = if is_covered { -500.0 * hair } else { 500.0 * hair }
+      return leaned.plus(away.times(outward / @radius(), 0.0))
+    }
+  }
+
+  leaned
+}
+
+fn Groove.radius(self) -> F64 { F64(@diameter) / 2.0 }
+
+// `away` is the way between the cutter's center and a target.
+fn Groove.is_over(self, away: Vector) -> Bool {
+  away.dot(away) - @radius() * @radius() <= 2.0 * @radius() * hair
 }
 
 // Goes from the low end until the cutter is over the target. Each step ends before the gap could
 // have closed, however the course bends, so nothing is stepped over. It takes only a few.
 fn Groove.lowest_moment(self, target: Vector) -> F64? {
-  bend = try @track.bend_near(target, @radius + hair)
+  bend = try @track.bend_near(target, @radius() + hair)
   direction = if @low_end < @high_end { 1.0 } else { -1.0 }
   var moment = @low_end, travel = @at_low_end
   loop {
     away = travel.offset.minus(target)
-    gap = away.dot(away) - @radius * @radius
-    if gap <= 2.0 * @radius * hair { return moment }
+    if @is_over(away) { return moment }
 
     // After a step, the gap is at least gap + slope * step - bend * step * step.
+    gap = away.dot(away) - @radius() * @radius()
     slope = 2.0 * direction * away.dot(travel.velocity)
     if slope >= 0.0 and bend == 0.0 { return none }
     root = (slope * slope + 4.0 * bend * gap).sqrt()

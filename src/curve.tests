@@ -88,3 +88,24 @@ test "any curve's heights agree with the model, and its ranges hold all that it 
     }
   }
 }
+
+// Each end has the point at X20 Y15 within a millionth of a micron of the rim, or right on it.
+test "an arc covers just what a plunge does around each of its ends" {
+  (dx, dy, is_covered) = each(
+    (18_027_700, 23_979_200, true),
+    (-11_331_100, -27_777_800, false),
+    (18_000_000, 24_000_000, false),
+    (-18_000_000, -24_000_000, true),
+  )
+  (point, near) =
+    (Point { x: 20_000, y: 15_000 }, Place { x: 200_000_000 + dx, y: 150_000_000 + dy, z: 0 })
+  expect (Incline.new(near, near, 6 * mm).lowest_over(point) is not none) == is_covered
+
+  // This quarter turn leads straight away from the point.
+  far = Place { x: near.x + dx - dy, y: near.y + dy + dx, z: each(-10 * micron, 0, 10 * micron) }
+  course = each(
+    Course { from: near, to: far, turn: Turn { i: -dy, j: dx, is_clockwise: false } },
+    Course { from: far, to: near, turn: Turn { i: -dx, j: -dy, is_clockwise: true } },
+  )
+  expect (Curve { course, diameter: 6 * mm }.groove().lowest_over(point) is not none) == is_covered
+}
