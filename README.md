@@ -110,6 +110,11 @@ inches, and six if every move is part of a helix. A wider cutter or many `finish
 about 15 seconds with a 25 mm cutter, up to 10 with 1,400 `finish` lines, and 25 for a sheet of 24,000
 holes.
 
+With long moves, the time goes by the area that's cut, and arcs and inches add little to it. On stock
+of 390 by 390 mm, a round pocket of 750 circles with a 6 mm cutter opens in about 8 seconds, and a helix
+of 100 turns that's 370 mm across in 5. Facing it 40 times with a 76.2 mm cutter takes about 10 seconds
+in inches, and 8 in millimeters.
+
 ## What's proved, and what's tested
 
 The proofs are about calls that return. That no job makes the program panic or hang is only tested.
@@ -168,9 +173,10 @@ Proved, for every job:
 Only tested:
 - That a curve's chords keep within 0.002 mm of it, which is what turns the proved 0.007 mm into the
   allowance of 0.005 to 0.01 mm, and that its heights on the grid are right. Both are compared with a
-  slow model on generated programs that have helices, spirals and very short arcs.
+  slow model on generated programs that have helices, spirals and very short arcs. A straight curve's
+  heights are compared exactly with a typed move's, and an arc's quick formula with a search along it.
 - That straight moves in G-code get just the warnings that they get when typed, and that a circle or a
-  slot that's cut again leaves no sliver.
+  slot that's cut again leaves no sliver. Rapids along any line that's been cut have to meet no metal.
 - Whether a point of the grid that's exactly on the cutter's rim is cut. It should be just when the
   metal that it stands for is under the cutter, so that passes which just meet leave no wall.
 - Where along its move a warning is placed, the X and Y that it names, and where the tool is partway

@@ -80,14 +80,14 @@ fn microns(x: Int, y: Int) -> Vector { Vector { x: F64(x) / F64(micron), y: F64(
 
 // `spoke` goes from the center to the beginning. `angle` is in radians, and is negative if the arc
 // is clockwise. `growth` is the change in its radius.
-data Arc { spoke: Vector, radius: F64, growth: F64, angle: F64 }
+pub data Arc { spoke: Vector, radius: F64, growth: F64, angle: F64 }
 
 // A course, with what's needed to follow it worked out once. A moment on it is from 0 to 1.
 pub type Track {
   pub readonly course: Course,
   pub readonly start: Vector,
   pub readonly chord: Vector,
-  arc: Arc?,
+  pub readonly arc: Arc?,
 }
 
 pub fn Course.track(self) -> Track {
@@ -143,6 +143,8 @@ pub fn Track.position_at(self, moment: F64) -> Position {
   Position { x: rounded(point.x), y: rounded(point.y), z: rounded(@z_at(moment)) }
 }
 
+pub fn round_down(length: F64) -> Int { length.floor().to_int() else panic("a course is in range") }
+
 fn rounded(length: F64) -> Length { length.round().to_int_clamped(-max_length, max_length) }
 
 // In microns, and near enough to pace the playing.
@@ -187,11 +189,10 @@ pub const max_stray = 2
 pub fn Track.chord_count(self) -> Int {
   claim result >= 1
 
-  max(@bulge().sqrt().ceil().to_int() else panic("an arc has a radius"), 1)
+  // The course is never farther than this from its chord, in microns.
+  bulge = (@arc?.acceleration() else 0.0) / 8.0
+  max(bulge.sqrt().ceil().to_int() else panic("an arc has a radius"), 1)
 }
-
-// The course is never farther than this from its chord, in microns.
-pub fn Track.bulge(self) -> F64 { (@arc?.acceleration() else 0.0) / 8.0 }
 
 // The velocity never changes faster than this.
 fn Arc.acceleration(self) -> F64 {
@@ -199,12 +200,10 @@ fn Arc.acceleration(self) -> F64 {
 }
 
 // Returns how fast the squared distance to a target can curve downward, as half of its second
-// derivative. It's none if the target is plainly out of reach. A target is measured from the start.
-pub fn Track.bend_near(self, target: Vector, reach: F64) -> F64? {
+// derivative. A target is measured from the start.
+pub fn Track.bend_near(self, target: Vector) -> F64 {
   arc = @arc else return 0.0
-  from_center = target.plus(arc.spoke).length()
-  if (from_center - arc.radius).abs() > reach + max_growth + 1.0 { return none }
-  from_center * arc.acceleration()
+  target.plus(arc.spoke).length() * arc.acceleration()
 }
 
 // Returns about when the cutter is nearest to a target. It places a warning, and never decides one.

@@ -1,10 +1,11 @@
 // The space that the cutter passes through on a course that couldn't be typed. The grid is cut
 // along the course itself, and not along chords. Those would leave slivers, which a second pass
 // over the same circle would take at their full height.
-import ./course { Angstroms, Course, Place, Track, Travel, Vector }
+import ./course { Angstroms, Course, Place, Track, Travel, Vector, round_down }
 import ./geometry { Length, Point }
 import ./incline { Incline }
 import ./playhead { Progress }
+import ./ring { Ring }
 import ./sweep { Diameter, Sweep }
 
 // The cutter has gone `progress` of the way along `course`.
@@ -13,7 +14,7 @@ pub data Curve { course: Course, diameter: Diameter, progress: Progress = playhe
 // A curve, with what's needed to find its heights worked out once for all the points under it.
 pub type Groove {
   track: Track,
-  incline: Incline?,  // A straight curve has one.
+  shape: Shape,
   diameter: Diameter,
   low_end: F64,  // These two are moments.
   high_end: F64,
@@ -21,8 +22,10 @@ pub type Groove {
   pub readonly x_range: (Int, Int),
   pub readonly y_range: (Int, Int),
   pub readonly lowest: Int,
-  straightened: Sweep?,  // This covers all that the curve does, unless it would be too wide.
 }
+
+// `straightened` covers all that the line does, unless it would be too wide.
+type Shape = line(Incline, straightened: Sweep?) | arc(Ring)
 
 // The bounds of a tiny spiral can be a few microns too tight.
 const spare = 50
@@ -32,14 +35,11 @@ pub fn Curve.groove(self) -> Groove {
   (low_end, high_end) = if @course.to.z < @course.from.z { (last, 0.0) } else { (0.0, last) }
   (low, high) = track.bounds()
   reach = @diameter / 2 + spare
-  (from, to) = (@course.from.rounded(), @course.to.rounded())
-  wider = Diameter.of(@diameter + 2 * (round_down(track.bulge()) + spare))
   Groove {
     track,
-    incline: if @course.turn is none {
-      Incline.new(@course.from, @straight_end(), @diameter)
-    } else {
-      none
+    shape: match track.arc {
+      some(arc) => :arc(Ring.new(track, arc, low_end, high_end, F64(@diameter) / 2.0))
+      none => @line()
     },
     diameter: @diameter,
     low_end,
@@ -48,42 +48,71 @@ pub fn Curve.groove(self) -> Groove {
     x_range: (round_down(low.x) - reach, round_down(high.x) + reach),
     y_range: (round_down(low.y) - reach, round_down(high.y) + reach),
     lowest: round_down(track.z_at(low_end)),
-    straightened: wider.map(diameter => Sweep { from, to, diameter }),
   }
 }
 
-fn Curve.straight_end(self) -> Place {
+fn Curve.line(self) -> Shape {
   (from, to) = (@course.from, @course.to)
-  Place {
+  end = Place {
     x: between(from.x, to.x, @progress),
     y: between(from.y, to.y, @progress),
     z: between(from.z, to.z, @progress),
   }
+
+  wider = Diameter.of(@diameter + 2 * spare)
+  straightened = wider.map(diameter => Sweep { from: from.rounded(), to: to.rounded(), diameter })
+  :line(Incline.new(from, end, @diameter), straightened)
 }
 
 fn between(from: Angstroms, to: Angstroms, progress: Progress) -> Angstroms {
   from + (to - from) * progress / playhead.complete
 }
 
-fn round_down(length: F64) -> Int { length.floor().to_int() else panic("a course is in range") }
-
 // Returns a lowest and a highest X that the cutter stays between on the line at `y`.
 pub fn Groove.x_range_at(self, y: Length) -> (Int, Int) {
-  (left, right) = (@straightened else return @x_range).x_range_at(y)
+  claim @x_range.0 <= result.0 and result.1 <= @x_range.1
+
+  (left, right) = match @shape {
+    :line(_, straightened) => straightened?.x_range_at(y) else @x_range
+    :arc(ring) => ring.x_range_at(y)
+  }
+
   (max(left, @x_range.0), min(right, @x_range.1))
+}
+
+// Returns the first and the last X of a stretch that the cutter stays out of, on the line at `y`.
+pub fn Groove.gap_at(self, y: Length) -> (Int, Int)? {
+  if @shape is :arc(ring) { ring.gap_at(y) } else { none }
 }
 
 // Returns the lowest Z that the cutter reaches over a point, rounded down. It's none if the cutter
 // doesn't pass over the metal that the point stands for.
 pub fn Groove.lowest_over(self, point: Point) -> Int? {
-  if @incline is some(incline) { return incline.lowest_over(point) }
+  match @shape {
+    :line(incline, _) => incline.lowest_over(point)
+    :arc(ring) => match ring.estimate(point) {
+      :missed => none
+      :lowest(z) => round_down(z)
+      :too_close => @search_over(point)
+    }
+  }
+}
+
+fn Groove.search_over(self, point: Point) -> Int? {
   round_down(@track.z_at(try @lowest_moment(@target(point))))
+}
+
+// The point is within the ranges along X, and not in the gap.
+pub spec fn Groove.looks_at(self, point: Point) -> Bool {
+  @x_range.0 <= point.x <= @x_range.1
+    and @x_range_at(point.y).0 <= point.x <= @x_range_at(point.y).1
+    and not (@gap_at(point.y) is some((first, last)) and first <= point.x <= last)
 }
 
 // A cut looks only within the ranges.
 pub spec fn Groove.cuts_below(self, point: Point, level: Int) -> Bool {
   @y_range.0 <= point.y <= @y_range.1
-    and @x_range_at(point.y).0 <= point.x <= @x_range_at(point.y).1
+    and @looks_at(point)
     and @lowest < level
     and @lowest_over(point) is some(z)
     and z < level
@@ -94,7 +123,7 @@ pub spec fn Groove.cuts_below(self, point: Point, level: Int) -> Bool {
 pub fn Groove.moment_over(self, point: Point) -> F64 {
   target = @target(point)
   if @track.z_at(@low_end) == @track.z_at(@high_end) { return @track.nearest_moment(target) }
-  if @incline is some(incline) {
+  if @shape is :line(incline, _) {
     return @low_end + incline.share_until_over(point) * (@high_end - @low_end)
   }
 
@@ -135,9 +164,9 @@ fn Groove.is_over(self, away: Vector) -> Bool {
 }
 
 // Goes from the low end until the cutter is over the target. Each step ends before the gap could
-// have closed, however the course bends, so nothing is stepped over. It takes only a few.
+// have closed, however the course bends, so nothing is stepped over.
 fn Groove.lowest_moment(self, target: Vector) -> F64? {
-  bend = try @track.bend_near(target, @radius() + hair)
+  bend = @track.bend_near(target)
   direction = if @low_end < @high_end { 1.0 } else { -1.0 }
   var moment = @low_end, travel = @at_low_end
   loop {

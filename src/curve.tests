@@ -1,3 +1,4 @@
+import random
 import ./course { Place, Turn, micron }
 import ./curves
 import ./geometry { Position, mm }
@@ -80,6 +81,7 @@ test "any curve's heights agree with the model, and its ranges hold all that it 
         if found is some(z) {
           (xs, ys) = (groove.x_range_at(point.y), groove.y_range)
           expect xs.0 <= point.x <= xs.1 and ys.0 <= point.y <= ys.1 and z >= groove.lowest
+          expect is_looked_at(groove, point.x, point.y)
           (at_x, at_y, at_z) = model.at(groove.moment_over(point))
           expect (at_x - F64(point.x)).hypot(at_y - F64(point.y)) < radius + 1.0
           expect F64(z) - 0.001 < at_z < F64(z) + 1.001
@@ -108,4 +110,54 @@ test "an arc covers just what a plunge does around each of its ends" {
     Course { from: far, to: near, turn: Turn { i: -dx, j: -dy, is_clockwise: true } },
   )
   expect (Curve { course, diameter: 6 * mm }.groove().lowest_over(point) is not none) == is_covered
+}
+
+test "an arc's formula gives just the heights that the search does, however far it's been made" (
+  seed: u64,
+  progress: Progress,
+) {
+  var rng = random.new(seed)
+  for step in [4, 500, 600_000] {
+    for bend in curves.tour(seed, step).filter(each => each.center is not none) {
+      diameter = 1 + rng.below(8 * step) / (1 + rng.below(20))
+      curve = Curve { course: bend.course(), diameter }
+      for groove in [curve.groove(), Curve { ..curve, progress }.groove()] {
+        for _ in 0..50 {
+          near = groove.track.position_at(rng.float())
+          x = Length.of(near.x + rng.below(diameter + 5) - diameter / 2 - 2) else continue
+          y = Length.of(near.y + rng.below(diameter + 5) - diameter / 2 - 2) else continue
+          expect groove.lowest_over(Point { x, y }) == groove.search_over(Point { x, y })
+          expect groove.search_over(Point { x, y }) is none or is_looked_at(groove, x, y)
+        }
+      }
+    }
+  }
+}
+
+fn is_looked_at(groove: Groove, x: Length, y: Length) -> Bool {
+  (left, right) = groove.x_range_at(y)
+  left <= x <= right and not (groove.gap_at(y) is some((first, last)) and first <= x <= last)
+}
+
+test "a nearly flat arc's formula gives the search's heights too, whichever way it faces" {
+  (i, j) = each((0, 999_999_999), (-600_000_000, 800_000_000), (80_000, 60_000), (-999_999_999, 0))
+  from = Place { x: 123_450, y: -67_890, z: 0 }
+  length = F64(i).hypot(F64(j))
+  way = Vector { x: F64(j) / length, y: F64(-i) / length }.times(F64(10 * mm * micron), 0.0)
+  to = Place { x: from.x + round_down(way.x), y: from.y + round_down(way.y), z: -777 * micron }
+  course = Course {
+    from,
+    to,
+    turn: Turn { i: i * mm * micron, j: j * mm * micron, is_clockwise: false },
+  }
+
+  expect course.flaw() is none
+  groove = Curve { course, diameter: 6 * mm }.groove()
+  for x in -14_000..14_000 by 301 {
+    for y in -14_000..14_000 by 301 {
+      found = groove.search_over(Point { x, y })
+      expect groove.lowest_over(Point { x, y }) == found
+        and (found is none or is_looked_at(groove, x, y))
+    }
+  }
 }

@@ -105,6 +105,26 @@ pub spec fn are_right(
     }
 }
 
+proof fn one_more_is_right(
+  all: [List<Finding>],
+  earlier: [List<Finding>],
+  latest: List<Finding>,
+  setup: Setup,
+  moves: [Move],
+  pitch: Extent,
+) {
+  require all.size == earlier.size + 1, identical(all[earlier.size], latest)
+  require every i, found in earlier {
+    identical(all[i], found) and are_right(found, setup, moves, i, pitch)
+  }
+
+  require are_right(latest, setup, moves, earlier.size, pitch)
+
+  claim every i, found in all { are_right(found, setup, moves, i, pitch) } by {
+    cases i < earlier.size
+  }
+}
+
 spec fn is_grid_of(metal: Stock, block: Block, pitch: Extent) -> Bool {
   metal.bottom == -block.thickness
     and every point: Point { metal.has_point(point) == is_on_grid(point, block, pitch) }

@@ -36,15 +36,8 @@ pub fn find_all(setup: Setup, moves: [Move], finish: Finish, pitch: Extent) -> L
     found = find_at(edit metal, setup, moves, index, finish, pitch)
     spec earlier = findings
     spec latest = found
-    prove are_right(latest, setup, moves, index, pitch)
     findings.push(found)
-    prove every i in 0..findings.size { are_right(findings[i], setup, moves, i, pitch) } by {
-      if i < index {
-        prove identical(findings[i], earlier[i])
-      } else {
-        prove identical(findings[i], latest)
-      }
-    }
+    proof one_more_is_right(findings, earlier, latest, setup, moves, pitch)
   }
 
   findings

@@ -78,8 +78,7 @@ fn way_until_over(along: F64, across: F64, radius: F64) -> F64 {
 }
 
 fn Incline.level_at(self, way: F64, extra: F64) -> Int {
-  z = F64(@low.z) + @slope * min(way, @length) + extra
-  (z / F64(micron)).floor().to_int() else panic("a course is in range")
+  course.round_down((F64(@low.z) + @slope * min(way, @length) + extra) / F64(micron))
 }
 
 // A way in the top view, in whole angstroms.

@@ -128,6 +128,8 @@ pub fn Run.replay(self, edit metal: Stock, first: Size, end: Size) {
   claim metal.is_left_by(@first_cuts(end))
 
   for move in first..end {
+    invariant metal.is_left_by(@first_cuts(move))
+
     spec earlier = metal
     _ = metal.cut(@swath(move))
     proof stock.cuts_add_up(earlier, metal, @first_cuts(move), @swath(move))

@@ -3,7 +3,7 @@
 part stock_rules
 
 import ./geometry { Length, Point }
-import ./swath { Swath }
+import ./swath { Floor, Swath }
 
 pub type Stock {
   pub readonly xs: List<Length>,
@@ -53,45 +53,41 @@ pub fn Stock.cut(edit self, swath: Swath) -> Bite? {
   var deepest: Bite? = none
   (first_row, end_row) = lines_within(@ys, underside.y_range())
   for row in first_row..end_row {
-    invariant every i in 0..@heights.size {
-      if i < row * @xs.size {
-        is_cut(swath, @spot(i), @bottom, (old @heights)[i], @heights[i])
-      } else {
-        @heights[i] == (old @heights)[i]
+    invariant @is_cut_until(row * @xs.size, old self, swath)
+    invariant is_deepest_until(row * @xs.size, deepest, old self, self)
+
+    sides = columns_near(@xs, underside, @ys[row])
+    proof only_sides_are_looked_at(self, underside, row, sides)
+    for side, (first_column, end_column) in sides {
+      invariant @is_cut_until(
+        row * @xs.size + if side == 0 { 0 } else { sides[side - 1].1 },
+        old self,
+        swath,
+      )
+      invariant is_deepest_until(
+        row * @xs.size + if side == 0 { 0 } else { sides[side - 1].1 },
+        deepest,
+        old self,
+        self,
+      )
+
+      for column in first_column..end_column {
+        invariant @is_cut_until(row * @xs.size + column, old self, swath)
+        invariant is_deepest_until(row * @xs.size + column, deepest, old self, self)
+
+        index = row * @xs.size + column
+        height = Int(@heights[index])
+        if height <= lowest { continue }
+
+        spot = Point { x: @xs[column], y: @ys[row] }
+        prove @spot(index) == spot and underside.looks_at(spot)
+        floor = max(underside.z_at(spot) else continue, lowest)
+        if floor >= height { continue }
+
+        @heights[index] = i32(floor)
+        bite = Bite { depth: height - floor, spot }
+        if is_worse(bite, deepest, middle) { deepest = bite }
       }
-    }
-
-    (first_column, end_column) = lines_within(@xs, underside.x_range_at(@ys[row]))
-    for column in first_column..end_column {
-      invariant every i in 0..@heights.size {
-        if i < row * @xs.size + column {
-          is_cut(swath, @spot(i), @bottom, (old @heights)[i], @heights[i])
-        } else {
-          @heights[i] == (old @heights)[i]
-        }
-      }
-
-      invariant every i in 0..@heights.size {
-        bite_at(old self, self, i) <= (deepest?.depth else 0)
-      }
-
-      invariant if deepest is some(bite) {
-        bite.depth > 0 and any i in 0..min(row * @xs.size + column, @heights.size) {
-          bite_at(old self, self, i) == bite.depth
-        }
-      }
-
-      index = row * @xs.size + column
-      height = Int(@heights[index])
-      if height <= lowest { continue }
-
-      spot = Point { x: @xs[column], y: @ys[row] }
-      floor = max(underside.z_at(spot) else continue, lowest)
-      if floor >= height { continue }
-
-      @heights[index] = i32(floor)
-      bite = Bite { depth: height - floor, spot }
-      if is_worse(bite, deepest, middle) { deepest = bite }
     }
   }
 
@@ -111,21 +107,50 @@ pub fn Stock.loses_more_to(self, swath: Swath, other: Stock) -> Bool {
       not @loses_more_at(i, swath, other)
     }
 
-    (first_column, end_column) = lines_within(@xs, underside.x_range_at(@ys[row]))
-    for column in first_column..end_column {
-      invariant every i in 0..min(row * @xs.size + column, @heights.size) {
+    sides = columns_near(@xs, underside, @ys[row])
+    proof only_sides_are_looked_at(self, underside, row, sides)
+    for side, (first_column, end_column) in sides {
+      invariant every i in 0..min(
+        row * @xs.size + if side == 0 { 0 } else { sides[side - 1].1 },
+        @heights.size,
+      ) {
         not @loses_more_at(i, swath, other)
       }
 
-      height = @height(column, row)
-      if height <= other.height(column, row) or height <= underside.lowest() { continue }
-      if underside.z_at(Point { x: @xs[column], y: @ys[row] }) is some(z) and z < height {
-        return true
+      for column in first_column..end_column {
+        invariant every i in 0..min(row * @xs.size + column, @heights.size) {
+          not @loses_more_at(i, swath, other)
+        }
+
+        height = @height(column, row)
+        if height <= other.height(column, row) or height <= underside.lowest() { continue }
+        spot = Point { x: @xs[column], y: @ys[row] }
+        prove @spot(row * @xs.size + column) == spot and underside.looks_at(spot)
+        if underside.z_at(spot) is some(z) and z < height {
+          prove @loses_more_at(row * @xs.size + column, swath, other)
+          return true
+        }
       }
     }
   }
 
   false
+}
+
+// Returns the columns that the cutter may reach on the line at `y`, to the left and to the right of
+// any gap. Most of the box around a large arc is in its gap.
+fn columns_near(xs: [Length], underside: Floor, y: Length) -> [(Size, Size); 2] {
+  proved require xs.is_sorted()
+
+  claim result[0].0 <= result[0].1 <= result[1].0 <= result[1].1 <= xs.size
+  claim every i, x in xs { is_in(result, i) == underside.looks_at(Point { x, y }) }
+
+  (first, after) = lines_within(xs, underside.x_range_at(y))
+  end = max(first, after)
+  gap = underside.gap_at(y) else return [(first, end), (end, end)]
+  (first_in_gap, after_gap) = lines_within(xs, gap)
+  split = first_in_gap.clamp(first, end)
+  [(first, split), (after_gap.clamp(split, end), end)]
 }
 
 // Returns the index of the first line in this range, and the one after the last.

@@ -20,6 +20,26 @@ pub spec fn bite_at(before: Stock, after: Stock, index: Int) -> Int {
   before.heights[index] - after.heights[index]
 }
 
+// The cut has been made at the points before this index, and at no others.
+spec fn Stock.is_cut_until(self, end: Int, before: Stock, swath: Swath) -> Bool {
+  @heights.size == before.heights.size and every i in 0..@heights.size {
+    if i < end {
+      is_cut(swath, @spot(i), @bottom, before.heights[i], @heights[i])
+    } else {
+      @heights[i] == before.heights[i]
+    }
+  }
+}
+
+// No point has lost more than `deepest`, and one before this index has lost just that.
+spec fn is_deepest_until(end: Int, deepest: Bite?, before: Stock, after: Stock) -> Bool {
+  (every i in 0..after.heights.size { bite_at(before, after, i) <= (deepest?.depth else 0) })
+    and if deepest is some(bite) {
+      bite.depth > 0
+        and any i in 0..min(end, after.heights.size) { bite_at(before, after, i) == bite.depth }
+    }
+}
+
 // Each height is the lowest that any of these cuts got there, rounded down to a micron.
 pub spec fn Stock.is_left_by(self, cuts: [Swath]) -> Bool {
   every i, height in @heights { is_left(cuts, @bottom, @spot(i), height) }
@@ -104,4 +124,28 @@ pub proof fn point_has_index(grid: Stock, point: Point) {
 
   (some(column), some(row)) = (grid.xs.find(point.x), grid.ys.find(point.y)) else return
   index_splits(row, column, grid.xs.size)
+}
+
+spec fn is_in(sides: [(Size, Size); 2], column: Int) -> Bool {
+  sides[0].0 <= column < sides[0].1 or sides[1].0 <= column < sides[1].1
+}
+
+// What `columns_near` says of a row's columns, in terms of the indexes of its heights.
+proof fn only_sides_are_looked_at(
+  grid: Stock,
+  underside: Floor,
+  row: Size,
+  sides: [(Size, Size); 2],
+) {
+  require row < grid.ys.size
+  require every column, x in grid.xs {
+    is_in(sides, column) == underside.looks_at(Point { x, y: grid.ys[row] })
+  }
+
+  claim every i in row * grid.xs.size..(row + 1) * grid.xs.size {
+    underside.looks_at(grid.spot(i)) == is_in(sides, i - row * grid.xs.size)
+  } by {
+    index_splits(row, i - row * grid.xs.size, grid.xs.size)
+    prove grid.spot(i) == Point { x: grid.xs[i - row * grid.xs.size], y: grid.ys[row] }
+  }
 }

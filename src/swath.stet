@@ -60,6 +60,21 @@ pub fn Swath.moment_over(self, point: Point) -> F64 {
 pub type Floor = ramp(Ramp) | groove(Groove)
 
 pub fn Swath.floor(self) -> Floor {
+  // The swath cuts only where this says to look.
+  claim every point: Point {
+    every level: Int {
+      if @cuts_below(point, level) {
+        result.x_range().0 <= point.x <= result.x_range().1
+          and result.y_range().0 <= point.y <= result.y_range().1
+          and result.looks_at(point)
+      }
+    }
+  }
+
+  claim if self is :curved(curve) {
+    result is :groove(groove) and identical(groove, curve.groove())
+  }
+
   match self {
     :straight(sweep) => :ramp(sweep.ramp())
     :curved(curve) => :groove(curve.groove())
@@ -91,6 +106,22 @@ pub fn Floor.x_range_at(self, y: Length) -> (Int, Int) {
   match self {
     :ramp(ramp) => ramp.sweep.x_range_at(y)
     :groove(groove) => groove.x_range_at(y)
+  }
+}
+
+// Returns the first and the last X of a stretch that the cutter stays out of, on the line at `y`.
+pub fn Floor.gap_at(self, y: Length) -> (Int, Int)? {
+  match self {
+    :ramp(_) => none
+    :groove(groove) => groove.gap_at(y)
+  }
+}
+
+// The point is within its line's range, and not in the gap.
+pub spec fn Floor.looks_at(self, point: Point) -> Bool {
+  match self {
+    :ramp(ramp) => ramp.sweep.x_range_at(point.y).0 <= point.x <= ramp.sweep.x_range_at(point.y).1
+    :groove(groove) => groove.looks_at(point)
   }
 }
 
