@@ -33,20 +33,39 @@ fn check_soon_after(last_press: MonotonicTime, what: Str) {
   if time > 5s { panic("{what} took {time}") }
 }
 
-fn main() {
-  save_bore()
+fn check_held_arrow() {
   var running = zoomed_in_at_end()
   running.hold(left, 60)
   last_press = Clock.monotonic()
   running.wait_for("Move 9942 of 10002")
   check_soon_after(last_press, "settling")
   running.end_with("q", code: 0)
+}
 
-  for (key, code) in [("q", 0), ("\x03", 130)] {
-    var held = zoomed_in_at_end()
-    held.hold(left, 60)
-    let_go = Clock.monotonic()
-    held.end_with(key, code)
-    check_soon_after(let_go, "quitting")
-  }
+fn check_quitting(key: Str, code: Int) {
+  var running = zoomed_in_at_end()
+  running.hold(left, 60)
+  last_press = Clock.monotonic()
+  running.end_with(key, code)
+  check_soon_after(last_press, "quitting")
+}
+
+// However many presses there are, and of whatever keys, each counts and none holds up the screen.
+fn check_flood() {
+  var running = zoomed_in_at_end()
+  running.hold("wasdxx+-=-kknp][  ??z\x1b[C\x1b[B\x1b[A{left}{left}", 150)
+  running.hold("\x1b[H\x1b[F0++++", 30)
+  running.hold(left.repeat(50), 30)
+  last_press = Clock.monotonic()
+  running.wait_for("Move 8502 of 10002")
+  check_soon_after(last_press, "settling")
+  running.end_with("q", code: 0)
+}
+
+fn main() {
+  save_bore()
+  check_flood()
+  check_held_arrow()
+  check_quitting("q", code: 0)
+  check_quitting("\x03", code: 130)
 }
