@@ -50,6 +50,8 @@ None.
 - Commands and axis letters may be in either case.
 - `n` and `p` go round at the ends, and count the place of a halt as a problem. Playing doesn't stop
   at a problem, and its speed has nothing to do with real feed rates.
+- Presses that have piled up are all carried out, in order, and only the place that they lead to is drawn.
+  `q` and Ctrl-C wait for no more than the picture that's being drawn, or the check that `r` has begun.
 - A file that can't be read at the start ends the program with status 1. One that can't be read on
   `r` shows as a halt, and so does a pipe, which is read only once. Quitting gives status 0 whatever
   the verdict.

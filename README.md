@@ -184,7 +184,7 @@ Only tested:
 - Which key gives which command, and all that's drawn. On generated jobs, `n` and `p` have to put each
   warning on the screen, stepping back has to redraw every cell as it was, and the section has to
   draw the metal and the clamps at their full height. A second `k` has to redraw every cell as it was
-  before the first.
+  before the first. Presses that pile up have to lead to the same screen as they do one at a time.
 - The headline's words, color and numbers, the choice of the grid's spacing, that `r` reads the files
   again and shows the new check, and large jobs in the built program.
 

@@ -24,7 +24,6 @@ pub type App {
   pub readonly speed: Speed = 1,
   pub readonly camera: Camera = Camera {},
   pub readonly section_axis: Axis = :x,
-  pub shows_help: Bool = false,
 }
   claim every move in @accepted { acceptance.is_only_heavy(@report, move) }
 
@@ -83,7 +82,7 @@ pub fn App.reload(edit self, take report: Report) {
 
 pub fn App.apply(edit self, command: Command) {
   // No command changes what the check found.
-  claim identical(@report, old @report)
+  claim identical(@report, old @report) and @is_rechecking == old @is_rechecking
   claim if command is :look(_) { @at == old @at }
 
   // Accepting switches the current move, if it's only heavy, and changes nothing else. So doing it

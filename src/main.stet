@@ -11,6 +11,7 @@ import ./app { App }
 import ./job { Halt }
 import ./report { File, Report }
 import ./view
+import ./viewer { Viewer }
 
 // Steps through the milling job in FILE, and warns of gouges, heavy passes, rapids in metal and
 // clamp strikes. With a PROGRAM, the moves are that G-code, and FILE is a setup with no moves. With
@@ -23,10 +24,10 @@ Options is cli.Cli { file as "FILE", program as "PROGRAM" }
 const time_to_stop = 5s
 
 // Takes over the terminal, runs the view until it ends, and then puts the terminal back.
-fn run_on_screen(edit app: App, options: Options) -> ui.Ending {
+fn run_on_screen(edit viewer: Viewer, options: Options) -> ui.Ending {
   (ending, received) = terminal.full_screen(time_to_stop, screen => with ScreenIo = screen.io() {
     ui.run(
-      edit app,
+      edit viewer,
       ui.Options { uses_mouse: false },
       (edit draft, edit provider) => with ui.View = edit provider {
         if options.file is some(file) { offer_reload(edit draft, file, options.program) }
@@ -60,9 +61,11 @@ fn check<E>(file: cli.File, program: cli.File?, read: fn(cli.File) -> List<u8> f
 }
 
 // The screen stands still during a check, so that waits until the old verdict has been drawn over.
-fn offer_reload(edit app: App, file: cli.File, program: cli.File?) {
-  if ui.is_pressed(:char('r')) { app.withdraw_verdict() }
-  if app.is_rechecking and ui.every("reload", 20ms) { app.reload(check_again(file, program)) }
+fn offer_reload(edit viewer: Viewer, file: cli.File, program: cli.File?) {
+  if ui.is_pressed(:char('r')) { viewer.withdraw_verdict() }
+  if viewer.app.is_rechecking and ui.every("reload", 20ms) {
+    viewer.reload(check_again(file, program))
+  }
 }
 
 // If a file can't be read, the old verdict goes too, since it may no longer be true. A pipe isn't
@@ -75,8 +78,9 @@ fn check_again(file: cli.File, program: cli.File?) -> Report {
 
 fn main() -> u8 {
   options = cli.read<Options>("dryrun") catch e { return cli.report(e) }
-  var app = open(options) catch e { return io.report(1, "dryrun: {e}") }
-  ending = run_on_screen(edit app, options) catch e {
+  app = open(options) catch e { return io.report(1, "dryrun: {e}") }
+  var viewer = Viewer.new(app)
+  ending = run_on_screen(edit viewer, options) catch e {
     return io.report(1, "dryrun: can't use the terminal: {e}")
   }
 

@@ -127,14 +127,23 @@ pub fn Run.replay(self, edit metal: Stock, first: Size, end: Size) {
     and metal.bottom == (old metal).bottom
   claim metal.is_left_by(@first_cuts(end))
 
-  for move in first..end {
-    invariant metal.is_left_by(@first_cuts(move))
+  // The order makes no difference to what's left. Later cuts tend to be deeper, so with those made
+  // first, most points are already too low for the others.
+  for move in reverse first..end {
+    invariant metal.is_left_by(@first_cuts(first) + @cuts()[move..end])
 
     spec earlier = metal
+    spec made = @first_cuts(first) + @cuts()[move + 1..end]
     _ = metal.cut(@swath(move))
-    proof stock.cuts_add_up(earlier, metal, @first_cuts(move), @swath(move))
-    prove @first_cuts(move) + [@swath(move)] == @first_cuts(move + 1)
+    proof stock.cuts_add_up(earlier, metal, made, @swath(move))
+    proof stock.order_is_ignored(
+      metal,
+      made + [@swath(move)],
+      @first_cuts(first) + @cuts()[move..end],
+    )
   }
+
+  prove @first_cuts(first) + @cuts()[first..end] == @first_cuts(end)
 }
 
 // A job with planted mistakes.

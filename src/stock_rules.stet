@@ -87,6 +87,14 @@ pub proof fn cuts_add_up(before: Stock, after: Stock, cuts: [Swath], swath: Swat
   claim after.is_left_by(cuts + [swath])
 }
 
+pub proof fn order_is_ignored(metal: Stock, cuts: [Swath], others: [Swath]) {
+  require metal.is_left_by(cuts)
+  require every cut in cuts { others.has(cut) }
+  require every cut in others { cuts.has(cut) }
+
+  claim metal.is_left_by(others)
+}
+
 // The heights before and after a cut show how much it took of the metal that was left.
 pub proof fn heights_show_bite(
   before: Stock,

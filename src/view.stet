@@ -11,6 +11,7 @@ import ./playhead { Playhead }
 import ./report { Run, Verdict }
 import ./section
 import ./top_view
+import ./viewer { Picture, Summary, Viewer }
 import ./wording
 
 const bindings: [(Key, Command)] = [
@@ -39,28 +40,43 @@ const bindings: [(Key, Command)] = [
 
 const frame_time = 40ms
 
-// This runs again after every key or timer, so it changes the state only inside a handler.
-pub fn show(edit app: App) {
+// Presses that are closer together than this, as when they've piled up, are carried out together.
+const lull = 2ms
+
+// This runs again after every key or timer, so it changes the app only inside a handler.
+pub fn show(edit viewer: Viewer) {
   for (key, command) in bindings {
-    if ui.is_pressed(key) { app.apply(command) }
+    // The view runs once more before anything is painted, so this pass needn't draw.
+    if ui.is_pressed(key) { return viewer.add(command) }
   }
 
-  if app.is_playing and ui.every("play", frame_time) { app.apply(:time_passed(frame_time)) }
-  if ui.is_pressed(:char('?')) { app.shows_help = true }
+  // Each press gives this timer a new name, which starts it again.
+  if not viewer.waiting.is_empty() and ui.after("lull {viewer.command_count}", lull) {
+    viewer.catch_up()
+  }
+
+  if viewer.app.is_playing and ui.every("play", frame_time) {
+    viewer.catch_up()
+    if viewer.app.is_playing { viewer.add(:time_passed(frame_time)) }
+    viewer.catch_up()
+  }
+
+  if ui.is_pressed(:char('?')) { viewer.shows_help = true }
   if ui.is_pressed(:char('q')) { ui.quit() }
 
-  headline(app)
+  app = viewer.app
+  headline(app, viewer.summary)
   if app.report.halt is some(halt) { halt_notice(halt) }
   if app.report.run is some(run) {
     setup_line(run)
-    panels(app, run)
-    move_details(run, app.accepted, app.at)
+    panels(app, run, edit viewer.top_view, edit viewer.section)
+    move_details(run, app.accepted, app.at, viewer.summary.most_findings)
   } else {
     ui.spacer()
   }
 
   ui.label(help.main_keys, style: Style { dim: true })
-  if app.shows_help { help.show(edit app.shows_help) }
+  if viewer.shows_help { help.show(edit viewer.shows_help) }
 }
 
 table verdict_color(verdict: Verdict) -> tui.Color {
@@ -71,12 +87,11 @@ table verdict_color(verdict: Verdict) -> tui.Color {
 }
 
 // The verdict comes first, so that it's the last thing to be lost on a small screen.
-fn headline(app: App) {
+fn headline(app: App, summary: Summary) {
   (text, color) = if app.is_rechecking {
     ("CHECKING…", tui.Color.white)
   } else {
-    verdict = app.report.verdict(app.accepted)
-    (wording.verdict_text(app.report, app.accepted), verdict_color(verdict))
+    (summary.verdict_text, verdict_color(summary.verdict))
   }
 
   ui.styled_text(
@@ -124,11 +139,12 @@ fn setup_line(run: Run) {
 // A move needs about 34 columns, but the top view always gets at least half.
 fn side_width(columns: Size) -> Size { min(max(34, columns / 3), columns / 2) }
 
-fn panels(app: App, run: Run) {
-  scene = app.camera.frame(run, app.at)
+fn panels(app: App, run: Run, edit from_above: Picture, edit slice: Picture) {
   ui.with_size((columns, _) => ui.row(height: :fill, () => {
     ui.panel("Top view ×{app.camera.magnification()}", width: :fill, () => {
-      ui.canvas((edit frame) => top_view.draw(edit frame, run, app.at, scene))
+      ui.canvas((edit frame) => from_above.draw(edit frame, (edit blank) => {
+        top_view.draw(edit blank, run, app.at, app.camera.frame(run, app.at))
+      }))
     })
 
     ui.column(width: :fixed(side_width(columns)), () => {
@@ -139,7 +155,9 @@ fn panels(app: App, run: Run) {
       })
 
       ui.panel(section.title(app.section_axis, app.at.tool(run)), height: :fill, () => {
-        ui.canvas((edit frame) => section.draw(edit frame, run, app.at, scene, app.section_axis))
+        ui.canvas((edit frame) => slice.draw(edit frame, (edit blank) => {
+          section.draw(edit blank, run, app.at, app.camera.frame(run, app.at), app.section_axis)
+        }))
       })
     })
   }))
@@ -149,11 +167,10 @@ fn moves_title(app: App) -> Text {
   "Moves: {if app.is_playing { "playing" } else { "paused" }}, speed ×{app.speed}"
 }
 
-fn move_details(run: Run, accepted: Accepted, at: Playhead) {
+fn move_details(run: Run, accepted: Accepted, at: Playhead, most_findings: Size) {
   tool = "tool at {wording.position_text(at.tool(run))}"
 
   // There's room for the job's longest list of findings, so the panels keep their size.
-  most_findings = run.findings.max_by(found => found.size)?.size else 0
   ui.column(height: :fixed(1 + most_findings), () => {
     if at == playhead.beginning { return ui.label("Before the first move: {tool}") }
     move = run.job.moves[at.move]

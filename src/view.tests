@@ -12,8 +12,18 @@ const end = "\x1b[F"
 
 const clean_job = "stock 40 30 10\ncutter 6\nmax-pass 2\nstart X0 Y0 Z5\nrapid X10\ncut Y8\nend"
 
-fn render(edit session: ui.Session, edit state: App) -> Frame {
+fn opened(take report: Report) -> Viewer { Viewer.new(App.new("test.job", report)) }
+
+fn render_at_once(edit session: ui.Session, edit state: Viewer) -> Frame {
   session.render((edit provider) => with ui.View = edit provider { show(edit state) })
+}
+
+// Returns the screen once it has caught up with the keys.
+fn render(edit session: ui.Session, edit state: Viewer) -> Frame {
+  frame = render_at_once(edit session, edit state)
+  if state.waiting.is_empty() { return frame }
+  session.advance(lull)
+  render_at_once(edit session, edit state)
 }
 
 fn frame_after(file: [u8], keys: Str, size: (Int, Int) = (80, 24)) -> Frame {
@@ -21,7 +31,7 @@ fn frame_after(file: [u8], keys: Str, size: (Int, Int) = (80, 24)) -> Frame {
 }
 
 fn frame_of(take report: Report, keys: Str, size: (Int, Int) = (80, 24)) -> Frame {
-  var state = App.new("test.job", report), session = ui.Session.new(size)
+  var state = opened(report), session = ui.Session.new(size)
   session.send_keys(keys)
   render(edit session, edit state)
 }
@@ -96,7 +106,7 @@ test "in any job, n and p go round every problem and show its warnings" (
   if is_halted and not is_shared { round.push(last) }
   if goes_back { round.reverse() }
 
-  var state = App.new("test.job", report), session = ui.Session.new((80, 24))
+  var state = opened(report), session = ui.Session.new((80, 24))
   for move in round + round.first_items(1) {
     screen = play(edit session, edit state, if goes_back { "p" } else { "n" }, 0)
     expect shows_move(screen, run, move)
@@ -151,7 +161,7 @@ test "in any job and at any zoom, stepping back draws every cell as it was" (
   turns_section: Bool,
 ) {
   plan = Plan.new(seed)
-  var state = App.new("test.job", Report.check(plan.text())), session = ui.Session.new((60, 18))
+  var state = opened(Report.check(plan.text())), session = ui.Session.new((60, 18))
   session.send_keys("+".repeat(zoom % 4) + if turns_section { "x" } else { "" })
   var seen = List<Frame>()
   for _ in plan.legs {
@@ -166,7 +176,7 @@ test "in any job and at any zoom, stepping back draws every cell as it was" (
 }
 
 // Types `keys`, and then lets this many frames go by.
-fn play(edit session: ui.Session, edit state: App, keys: Str, frames: Size) -> Text {
+fn play(edit session: ui.Session, edit state: Viewer, keys: Str, frames: Size) -> Text {
   session.send_keys(keys)
   for _ in 0..frames {
     _ = render(edit session, edit state)
@@ -177,7 +187,7 @@ fn play(edit session: ui.Session, edit state: App, keys: Str, frames: Size) -> T
 }
 
 test "space plays and pauses, and playing stops at the end" {
-  var state = App.new("test.job", Report.check(clean_job)), session = ui.Session.new((80, 24))
+  var state = opened(Report.check(clean_job)), session = ui.Session.new((80, 24))
   expect play(edit session, edit state, " ", 1).contains("line 5: tool at X6 Y0 Z5")
   expect play(edit session, edit state, " ", 5).contains("line 5: tool at X6 Y0 Z5")
   ended = play(edit session, edit state, " ", 10)
@@ -194,7 +204,7 @@ type Choices = List<u8> where it.size <= 24
 // Neither of this job's problems can be accepted.
 test "no keys change the headline" (choices: Choices) {
   text = clean_job.replace("end", "cut Z-3\nrapid X-90\ncut X-90\n?")
-  var state = App.new("test.job", Report.check(text)), session = ui.Session.new((50, 14))
+  var state = opened(Report.check(text)), session = ui.Session.new((50, 14))
   for choice in choices {
     session.send_event(:key(bindings[choice % bindings.size].0, :plain))
     screen = play(edit session, edit state, "", 1)
@@ -203,7 +213,7 @@ test "no keys change the headline" (choices: Choices) {
 }
 
 test "a reload keeps the place, unless the job is now too short" {
-  var state = App.new("test.job", Report.check(clean_job)), session = ui.Session.new((80, 24))
+  var state = opened(Report.check(clean_job)), session = ui.Session.new((80, 24))
   _ = play(edit session, edit state, end, 0)
   state.withdraw_verdict()
   state.reload(Report.check(clean_job.replace("Y8", "Y9")))
@@ -220,7 +230,7 @@ test "in any job, no keys bring back a verdict that's withdrawn" (
 ) {
   report =
     Report.check(Plan.new(seed).text().replace("end", if is_halted { "drill" } else { "end" }))
-  var state = App.new("test.job", report), session = ui.Session.new((50, 14))
+  var state = opened(report), session = ui.Session.new((50, 14))
   state.withdraw_verdict()
   for choice in choices {
     session.send_event(:key(bindings[choice % bindings.size].0, :plain))
@@ -228,7 +238,7 @@ test "in any job, no keys bring back a verdict that's withdrawn" (
 
   screen = play(edit session, edit state, "", 1)
   expect not screen.contains(wording.verdict_text(report, Set()))
-  expect not screen.contains(wording.verdict_text(report, state.accepted))
+  expect not screen.contains(wording.verdict_text(report, state.app.accepted))
 }
 
 test "? shows the help, and Escape closes it" {
@@ -265,11 +275,11 @@ test "in any program, n shows each warning with the cutter over its spot" (seed:
   bends = curves.tour(seed, plans.small_step)
   report = check(curves.setup_text(Plan.new(seed), bends), curves.program_text(bends, seed))
   run = report.run else panic("the test's program has moves")
-  var state = App.new("test.job", report), session = ui.Session.new((80, 24))
+  var state = opened(report), session = ui.Session.new((80, 24))
   for move, found in run.findings {
     worst = found.first() else continue
     expect shows_move(play(edit session, edit state, "n", 0), run, move)
-    tool = state.at.tool(run)
+    tool = state.app.at.tool(run)
     distance = F64(tool.x - worst.spot.x).hypot(F64(tool.y - worst.spot.y))
     expect distance < F64(run.job.setup.diameter) / 2.0 + 6.0
   }
@@ -304,11 +314,11 @@ test "a second k leaves every cell as it was, even when panned or playing" {
 }
 
 test "k works from anywhere along the move, and leaves the tool there" {
-  var state = App.new("test.job", Report.check(contents(job_b))), session = ui.Session.new((80, 24))
+  var state = opened(Report.check(contents(job_b))), session = ui.Session.new((80, 24))
   _ = play(edit session, edit state, right.repeat(5) + " ", each(1, 8, 16))
   _ = play(edit session, edit state, each(" ", right), 0)
-  place = state.at
-  expect play(edit session, edit state, "k", 0).contains("▶11 ✓ ") and state.at == place
+  place = state.app.at
+  expect play(edit session, edit state, "k", 0).contains("▶11 ✓ ") and state.app.at == place
 }
 
 test "k does nothing before the first move, on a sound move or on one that also gouges" {
@@ -373,8 +383,8 @@ test "n and p still go to a halt that comes right after an accepted move" {
 }
 
 // Accepts the first two problems, and then reads each of `edits` in turn.
-fn reloaded(take report: Report, take edits: List<Report>) -> App {
-  var state = App.new("test.job", report)
+fn reloaded(take report: Report, take edits: List<Report>) -> Viewer {
+  var state = opened(report)
   _ = screen_of(edit state, "nknk")
   for edited in take edits {
     state.withdraw_verdict()
@@ -384,11 +394,11 @@ fn reloaded(take report: Report, take edits: List<Report>) -> App {
   state
 }
 
-fn b_reloaded(edits: [Text]) -> App {
+fn b_reloaded(edits: [Text]) -> Viewer {
   reloaded(Report.check(contents(job_b)), edits.map(text => Report.check(contents(text))))
 }
 
-fn screen_of(edit state: App, keys: Str = "") -> Text {
+fn screen_of(edit state: Viewer, keys: Str = "") -> Text {
   var session = ui.Session.new((80, 40))
   play(edit session, edit state, keys, 0)
 }
@@ -427,7 +437,7 @@ test "an acceptance never hides a gouge, a clamp strike or a rapid that an edit 
     ("Y13 / cut X47", "Y13 / rapid X47", "11 R "),
   )
   var state = b_reloaded([job_b.replace(was, now)])
-  expect screen_of(edit state).contains(entry) and state.accepted.keys() == [4]
+  expect screen_of(edit state).contains(entry) and state.app.accepted.keys() == [4]
 }
 
 test "a second run along an accepted path has no warning, and isn't counted" {
@@ -447,8 +457,8 @@ test "a halt keeps only the acceptances that come before it" {
 }
 
 // Types `keys` in a job, and then reads each of `edits` in turn.
-fn after_edits(job: Str, keys: Str, edits: [Text]) -> App {
-  var state = App.new("test.job", Report.check(contents(job)))
+fn after_edits(job: Str, keys: Str, edits: [Text]) -> Viewer {
+  var state = opened(Report.check(contents(job)))
   _ = screen_of(edit state, keys)
   for text in edits {
     state.withdraw_verdict()
@@ -524,11 +534,11 @@ test "an arc stays accepted however it's written, but not with another direction
 test "an arc that now takes more from one side is a problem again" {
   roughed = bore.replace("G1 X32.2", "G1 Z-1 / X32.2 / G3 X27.8 I-2.2 / G1 X32 / Z-4 / X32.2")
   (first, second, count) = each((roughed, bore, 0), (bore, roughed, 1))
-  var state = App.new("test.job", check(bore_setup, first))
+  var state = opened(check(bore_setup, first))
   expect screen_of(edit state, "pk").contains("✓   ccw   X32.2 Y20 Z-4")
   state.withdraw_verdict()
   state.reload(check(bore_setup, second))
-  expect state.accepted.size == count
+  expect state.app.accepted.size == count
 }
 
 // A generated job or program, in which many heavy passes have no other warning.
@@ -547,7 +557,7 @@ test "in any job, k ticks just a lone heavy pass, and a second k draws every cel
 ) {
   report = roughing(seed, is_gcode)
   run = report.run else panic("the test's job has moves")
-  var state = App.new("test.job", report), session = ui.Session.new((60, 18))
+  var state = opened(report), session = ui.Session.new((60, 18))
   session.send_keys("+".repeat(zoom % 4))
   for found in run.findings {
     session.send_keys(right + "w")
@@ -566,7 +576,7 @@ test "in any job, n shows all the other warnings after k on every move, and r ch
 ) {
   report = roughing(seed, is_gcode)
   run = report.run else panic("the test's job has moves")
-  var state = App.new("test.job", report), session = ui.Session.new((80, 24))
+  var state = opened(report), session = ui.Session.new((80, 24))
   session.send_keys((right + "k").repeat(run.findings.size) + left.repeat(run.findings.size))
   for move, found in run.findings {
     if found.all(finding => finding.hazard is :heavy_pass) { continue }
@@ -660,7 +670,7 @@ test "in any job and at any zoom, nothing is red until a move has gouged" (
 ) {
   report = tiny_job(seed, is_gcode)
   run = report.run else panic("the test's job has moves")
-  var state = App.new("test.job", report), session = ui.Session.new((80, 24))
+  var state = opened(report), session = ui.Session.new((80, 24))
   session.send_keys("+".repeat(zoom % 3) + if zoom % 2 == 0 { "x" } else { "" })
   for found in run.findings {
     if found.any(finding => finding.hazard is :gouge) { break }
@@ -672,11 +682,76 @@ test "in any job and at any zoom, nothing is red until a move has gouged" (
 test "a ramp that just clears an edge isn't red anywhere along the way" {
   setup = "stock 0.2 0.1 0.1 / cutter 0.05 / max-pass 1 / finish 0.1 0 0.2 0.1 0.05"
   ramp = "start X0.035 Y0.05 Z0.003 / cut X0.185 Z-0.002 / end"
-  var state = App.new("test.job", Report.check(contents("{setup} / {ramp}")))
+  var state = opened(Report.check(contents("{setup} / {ramp}")))
   var session = ui.Session.new((120, 24))
-  while state.at.progress < playhead.complete {
-    state.apply(:time_passed(100us))
+  while state.app.at.progress < playhead.complete {
+    state.add(:time_passed(100us))
     frame = render(edit session, edit state)
     expect frame.text().starts_with(" CLEAN") and red_cells(frame) == 1
   }
+}
+
+test "in any job, presses that pile up lead where they would one at a time, and draw nothing on the way" (
+  seed: u64,
+  is_gcode: Bool,
+  choices: Choices,
+) {
+  var piled = opened(roughing(seed, is_gcode)), piled_session = ui.Session.new((60, 18))
+  var paced = copy piled, paced_session = ui.Session.new((60, 18))
+  first = render(edit piled_session, edit piled)
+  for choice in choices {
+    (key, command) = bindings[choice % bindings.size]
+    if command is :play_or_pause { continue }
+    piled_session.send_event(:key(key, :plain))
+    expect render_at_once(edit piled_session, edit piled).runs() == first.runs()
+    paced_session.send_event(:key(key, :plain))
+    _ = render(edit paced_session, edit paced)
+  }
+
+  expect render(edit piled_session, edit piled).runs()
+    == render(edit paced_session, edit paced).runs()
+}
+
+test "a picture that's kept is drawn afresh after a resize or a reload" {
+  var state = opened(Report.check(contents(job_d))), session = ui.Session.new((80, 24))
+  _ = play(edit session, edit state, end, 0)
+  session.resize((100, 30))
+  expect render(edit session, edit state).runs()
+    == frame_after(contents(job_d), end, (100, 30)).runs()
+  edited = contents(job_d.replace("Y20", "Y10"))
+  state.withdraw_verdict()
+  state.reload(Report.check(edited))
+  expect render(edit session, edit state).runs() == frame_after(edited, end, (100, 30)).runs()
+}
+
+test "a k that's still waiting at a reload doesn't accept the heavier pass that it brings" {
+  var state = opened(Report.check(contents(job_d))), session = ui.Session.new((80, 24))
+  session.send_keys("nk")
+  _ = render_at_once(edit session, edit state)
+  state.withdraw_verdict()
+  state.reload(Report.check(contents(job_d.replace("cut Z-2", "cut Z0"))))
+  expect play(edit session, edit state, "", 0).starts_with(" 1 PROBLEM in 6 moves  ")
+}
+
+test "a pause that's still waiting at the next frame stops the tool where it was" {
+  var state = opened(Report.check(clean_job)), session = ui.Session.new((80, 24))
+  _ = play(edit session, edit state, " ", 1)
+  session.advance(frame_time - lull / 2)
+  session.send_keys(" ")
+  _ = render_at_once(edit session, edit state)
+  session.advance(lull / 2)
+  screen = render_at_once(edit session, edit state).text()
+  expect screen.contains("paused") and screen.contains("tool at X6 Y0 Z5")
+}
+
+test "playing goes on while a key is held" {
+  var state = opened(Report.check(clean_job)), session = ui.Session.new((80, 24))
+  _ = play(edit session, edit state, " ", 0)
+  for _ in 0..frame_time.ms() {
+    session.send_keys("[")
+    _ = render_at_once(edit session, edit state)
+    session.advance(1ms)
+  }
+
+  expect render_at_once(edit session, edit state).text().contains("line 5: tool at X6 Y0 Z5")
 }
