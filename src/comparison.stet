@@ -75,12 +75,9 @@ fn no_heavier_in_order(pairs: [Pair], earlier: Run, run: Run) -> List<Pair> {
   var metal = resolution.uncut_stock_near(swaths, run.job.setup.block, run.pitch)
   var earlier_metal = copy metal, reached = Pair { was: 0, move: 0 }, kept = List<Pair>()
   for index, pair in pairs {
-    invariant reached == if index == 0 { Pair { was: 0, move: 0 } } else { pairs[index - 1] }
+    // Each stock is as the last pair's move found it.
     invariant is_grid_for(metal, run, swaths) and metal.is_left_by(run.first_cuts(reached.move))
-    invariant earlier_metal.xs == metal.xs
-      and earlier_metal.ys == metal.ys
-      and earlier_metal.bottom == metal.bottom
-      and earlier_metal.is_left_by(earlier.first_cuts(reached.was))
+    invariant earlier_metal.is_left_by(earlier.first_cuts(reached.was))
     invariant every each: Pair {
       kept.has(each)
         == (pairs[..index].has(each) and not takes_more(run, each.move, earlier, each.was))

@@ -152,8 +152,5 @@ proof fn only_sides_are_looked_at(
 
   claim every i in row * grid.xs.size..(row + 1) * grid.xs.size {
     underside.looks_at(grid.spot(i)) == is_in(sides, i - row * grid.xs.size)
-  } by {
-    index_splits(row, i - row * grid.xs.size, grid.xs.size)
-    prove grid.spot(i) == Point { x: grid.xs[i - row * grid.xs.size], y: grid.ys[row] }
   }
 }
