@@ -34,7 +34,7 @@ or the stock's size forgets every acceptance. A move beyond a halt loses its own
 on quitting.
 
 To compare them, `r` cuts both jobs again around the accepted moves. If those reach all over the stock,
-it takes up to three times as long as opening the job, or more if the edit has reordered them.
+it takes up to about four times as long as opening the job, or more if the edit has reordered them.
 
 ## A job file
 
@@ -105,8 +105,8 @@ But going over a slanted or curved wall again, with numbers rounded another way,
 wall's full height. Such a move really shaves about 0.001 mm off the wall, and a point of the grid may
 be in that sliver.
 
-A job of 100,000 short moves with a 6 mm cutter opens in about two seconds. It takes about three in
-inches, and six if every move is part of a helix. A wider cutter or many `finish` lines take longer:
+A job of 100,000 short moves with a 6 mm cutter opens in about two seconds. It takes no longer in
+inches, and about three if every move is part of a helix. A wider cutter or many `finish` lines take longer:
 about 15 seconds with a 25 mm cutter, up to 10 with 1,400 `finish` lines, and 25 for a sheet of 24,000
 holes.
 
@@ -165,8 +165,8 @@ Proved, for every job:
 - **Stepping back.** From the job's start, or the end of any move but the last, a step forward and a
   step back return to the same place. The heights that the pictures are drawn from depend on the place
   and not on the way to it, and at the end of a move they're just what the moves so far leave.
-- **Gouges in the pictures.** No point is handed to the pictures as gouged until a move with that warning
-  has begun. Which points are after that, and that nothing else is drawn red, are only tested.
+- **Gouges in the pictures.** While no move up to the current one has that warning, no point is handed to
+  the pictures as gouged. Which points are after that, and that nothing else is drawn red, are only tested.
 - **Looking.** No stepping, playing, zooming or panning changes a job's warnings or its verdict, and
   zooming and panning don't move the tool.
 
@@ -184,9 +184,10 @@ Only tested:
 - Which key gives which command, and all that's drawn. On generated jobs, `n` and `p` have to put each
   warning on the screen, stepping back has to redraw every cell as it was, and the section has to
   draw the metal and the clamps at their full height. A second `k` has to redraw every cell as it was
-  before the first. Presses that pile up have to lead to the same screen as they do one at a time.
+  before the first. Presses that pile up have to lead to the same screen as they do one at a time, and a
+  picture has to be drawn afresh after a resize or `r`.
 - The headline's words, color and numbers, the choice of the grid's spacing, that `r` reads the files
-  again and shows the new check, and large jobs in the built program.
+  again and shows the new check, and large jobs, opening times and held keys in the built program.
 
 The claims could share a mistake with the code, so all four warnings are also compared to 0.001 mm
 with a slow model that works another way, on generated jobs that have rapids, ramps and near misses.

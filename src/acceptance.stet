@@ -29,7 +29,10 @@ pub fn carried_over(accepted: Accepted, before: Report, after: Report) -> Accept
       and is_as_accepted(run, move, earlier, accepted)
   }
 
-  claim if before.run is some(earlier) and after.run is some(run) and share_grid(run, earlier) {
+  claim if before.run is some(earlier)
+      and after.run is some(run)
+      and run.job.setup.block == earlier.job.setup.block
+      and run.pitch == earlier.pitch {
     every move: Size {
       result.has(move)
         == (is_only_heavy(after, move) and is_as_accepted(run, move, earlier, accepted))

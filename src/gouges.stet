@@ -14,7 +14,9 @@ pub fn floors(run: Run, at: Playhead, xs: [Length], ys: [Length]) -> List<Int?> 
   require at.move < run.job.moves.size
 
   // No gouge is drawn until a move has that warning.
-  claim if every move in 0..=at.move { not has_gouge(run, move) } {
+  claim if every found in run.findings[..at.move + 1] {
+    every finding in found { finding.hazard is not :gouge }
+  } {
     every floor in result { floor is none }
   }
 
