@@ -13,7 +13,7 @@ list and a cross section through the tool. It's best in color, at 80 by 24 or la
 |-|-|
 | `←` `→` or `↑` `↓` | Step back or forward by one move. `Home` and `End` go all the way. |
 | `space` | Play or pause. `[` is slower and `]` is faster. |
-| `n` `p` | Jump to the next or the previous problem. |
+| `n` `p` | Jump to the next or the previous problem, going round at the ends. The place of a halt counts as one. |
 | `k` | Accept the current move if its only warning is a heavy pass, or take that back. |
 | `+` `-` `0` | Zoom in, zoom out, or fit it all. `w` `a` `s` `d` pan. |
 | `x` | Turn the section to run along X or Y. |
@@ -92,6 +92,15 @@ more always is. Touching a clamp is always a strike, and clearing it by 0.01 mm 
 get no allowance, and nor do heavy passes and rapids. The pictures draw a floor or a wall that's cut
 within the allowance as ordinary metal.
 
+## What it doesn't check
+
+**A rapid is taken to be straight, though a machine's may not be.** Many machines run each axis at
+full speed until that one arrives, so `G0 X100 Y40` from X0 Y0 may really go through X40 Y40. A clamp
+that stands there isn't warned of.
+
+**No table or tool holder is checked.** The cutter is a cylinder with no upper end, and beside the
+stock it may go as low as it likes.
+
 ## Resolution
 
 Gouges and clamp strikes are solved from the geometry of each whole move, to 0.001 mm. An arc is
@@ -149,8 +158,8 @@ Proved, for every job:
   changed.
 - **Gouges and clamp strikes.** If at any moment of a move any part of the cutter is under the
   finished surface or touches a clamp, that move has the warning, with its true depth rounded up to
-  0.001 mm. A move straight up leaves the warning to the move that took the cutter there. In G-code,
-  going up to 0.007 mm into a wall or a floor is no gouge, and a wall that's grazed so lightly may be
+  0.001 mm. A move straight up, unless it's the first, leaves the warning to the move that took the
+  cutter there. In G-code, going up to 0.007 mm into a wall or a floor is no gouge, and a wall that's grazed so lightly may be
   left out of a gouge's depth.
 - **Heavy passes and rapids.** At each point of the grid, the metal is what the earlier moves left,
   rounded down to 0.001 mm. A cut that takes more than the limit from one of those points has the
