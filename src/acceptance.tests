@@ -1,6 +1,6 @@
 import random
-import ./model
-import ./plans { Leg, Patch, Plan, Spot }
+import ./testing/plan_model
+import ./testing/plans { Leg, Patch, Plan, Spot }
 
 // Passes that cross the stock and one another, so that how much each takes depends on the others.
 fn passes(edit rng: random.Rng) -> List<Leg> {
@@ -44,9 +44,10 @@ fn revise(edit cuts: List<Leg>, edit rng: random.Rng) {
 // Returns the most that any point of the grid loses to `move`, beyond what it lost to `was`.
 fn most_added(plan: Plan, move: Size, earlier: Plan, was: Size) -> F64 {
   var most = 0.0
-  for x in model.lines(plan.size.x, 100) {
-    for y in model.lines(plan.size.y, 100) {
-      most = max(most, model.bites_at(plan, x, y)[move] - model.bites_at(earlier, x, y)[was])
+  for x in plan_model.lines(plan.size.x, 100) {
+    for y in plan_model.lines(plan.size.y, 100) {
+      most =
+        max(most, plan_model.bites_at(plan, x, y)[move] - plan_model.bites_at(earlier, x, y)[was])
     }
   }
 
@@ -76,6 +77,6 @@ test "after any edits, a pass stays accepted just when it takes no more from any
 
     // Under a micron more may or may not show, as the heights are rounded.
     added = most_added(plan, move, earlier, was)
-    expect if kept.has(move) { added < 1.0 - model.noise } else { added > model.noise }
+    expect if kept.has(move) { added < 1.0 - plan_model.noise } else { added > plan_model.noise }
   }
 }

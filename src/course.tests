@@ -1,5 +1,6 @@
 import ./geometry { mm }
-import ./curves { Bend }
+import ./testing/tour_model { Model }
+import ./testing/tours { Bend }
 
 fn place(x: F64, y: F64, z: F64 = 0.0) -> Place {
   Place { x: angstroms(x), y: angstroms(y), z: angstroms(z) }
@@ -61,7 +62,7 @@ test flaw_along_x {
 
 test "any course is followed as the model follows it, and its chords keep near it" (seed: u64) {
   for step in [4, 500, 600_000] {
-    for bend in curves.tour(seed, step) {
+    for bend in tours.tour(seed, step) {
       course = bend.course()
       expect course.flaw() is none
       follows(course.track(), bend)
@@ -70,7 +71,7 @@ test "any course is followed as the model follows it, and its chords keep near i
 }
 
 fn follows(track: Track, bend: Bend) {
-  (model, count) = (bend.model(), F64(track.chord_count()))
+  (model, count) = (Model.of(bend), F64(track.chord_count()))
   (low, high) = track.bounds()
   for step in 0..=211 {
     moment = F64(step) / 211.0

@@ -1,8 +1,9 @@
 import random
 import ./course { Place, Turn, micron }
-import ./curves
+import ./testing/tour_model { Model }
+import ./testing/tours
 import ./geometry { Position, mm }
-import ./plans
+import ./testing/plans
 
 // A whole turn of radius 10 around X30 Y20, which goes counterclockwise from X40 and down by 2.
 const helix = Course {
@@ -60,10 +61,10 @@ test "any curve's heights agree with the model, and its ranges hold all that it 
   seed: u64,
 ) {
   for step in [4, 500, 600_000] {
-    for index, bend in curves.tour(seed, step) {
+    for index, bend in tours.tour(seed, step) {
       diameter = (1 + index) * step
       groove = Curve { course: bend.course(), diameter }.groove()
-      (model, radius) = (bend.model(), F64(diameter) / 2.0)
+      (model, radius) = (Model.of(bend), F64(diameter) / 2.0)
 
       // These points are around the rim at a few moments, so many are grazed.
       for turn in 0..40 {
@@ -118,7 +119,7 @@ test "an arc's formula gives just the heights that the search does, however far 
 ) {
   var rng = random.new(seed)
   for step in [4, 500, 600_000] {
-    for bend in curves.tour(seed, step).filter(each => each.center is not none) {
+    for bend in tours.tour(seed, step).filter(each => each.center is not none) {
       diameter = 1 + rng.below(8 * step) / (1 + rng.below(20))
       curve = Curve { course: bend.course(), diameter }
       for groove in [curve.groove(), Curve { ..curve, progress }.groove()] {

@@ -43,7 +43,7 @@ test "harmless words change nothing" {
   expect parse(words) == :order(Order {}) and parse("G0 {words}") == parse("G0")
 }
 
-// This is the ticket's list.
+// This is README.md's list, less G4 and G43, which need a second word.
 const known_codes = """
   G0 G1 G2 G3 G20 G21 G28 G90 G91 G17 G40 G49 G54 G80 G91.1 G94
   M0 M1 M2 M3 M4 M5 M6 M7 M8 M9 M30

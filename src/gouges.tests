@@ -1,7 +1,8 @@
-import ./cases { check }
-import ./curves
-import ./model
-import ./plans { Patch, Plan }
+import ./testing/jobs { check }
+import ./testing/tour_model { Model }
+import ./testing/tours
+import ./testing/plan_model
+import ./testing/plans { Patch, Plan }
 
 // Returns the floor at each of `ys`, across a wall at Y10 that has a pocket 2 deep behind it.
 fn floors_at(moves: Str, ys: [Length]) -> List<Int?> {
@@ -49,11 +50,11 @@ fn around(surface: [Patch], x: Int, y: Int, reach: Int) -> List<Patch> {
 test "in any program, a point is drawn as gouged if it plainly is, and not if it's only grazed" (
   seed: u64,
 ) {
-  (plan, bends) = (Plan.new(seed, 20), curves.tour(seed, 20))
-  run = check(curves.setup_text(plan, bends), curves.program_text(bends, seed)).run
+  (plan, bends) = (Plan.new(seed, 20), tours.tour(seed, 20))
+  run = check(tours.setup_text(plan, bends), tours.program_text(bends, seed)).run
     else panic("the test's program has moves")
-  (surface, radius) = (model.finished_surface(plan), F64(plan.diameter) / 2.0)
-  paths = bends.map(bend => bend.model())
+  (surface, radius) = (plan_model.finished_surface(plan), F64(plan.diameter) / 2.0)
+  paths = bends.map(bend => Model.of(bend))
   lines: List<Length> = List.filled_by(11, i => Length(1 + 7 * i))
   for index, floor in floors(run, playhead.ending(run), lines, lines) {
     (x, y) = (lines[index % lines.size], lines[index / lines.size])

@@ -1,7 +1,8 @@
 import random
-import ./curves
-import ./model
-import ./plans { Plan }
+import ./testing/tour_model { Model }
+import ./testing/tours
+import ./testing/plan_model
+import ./testing/plans { Plan }
 import ./program
 
 // The block is 40 by 30 by 10, and the cutter is 6 across with passes of up to 2. The clamp is 8
@@ -214,7 +215,7 @@ const hair = 0.001
 test "in jobs of any size, gouges and clamp strikes are right to a micron" (seed: u64) {
   for step in [4, plans.small_step, 25_400, 600_000] {
     plan = Plan.new(seed, step)
-    surface = model.finished_surface(plan)
+    surface = plan_model.finished_surface(plan)
     radius = F64(plan.diameter) / 2.0
     for index, found in findings_of(plan, step) {
       if is_retract(plan, index) {
@@ -223,16 +224,16 @@ test "in jobs of any size, gouges and clamp strikes are right to a micron" (seed
       }
 
       leg = plan.legs[index]
-      least_gouge = model.depth_under(leg, surface, radius - hair) - hair
-      most_gouge = model.depth_under(leg, surface, radius + hair) + hair
+      least_gouge = plan_model.depth_under(leg, surface, radius - hair) - hair
+      most_gouge = plan_model.depth_under(leg, surface, radius + hair) + hair
       match depth_of(found, :gouge) {
         some(depth) => expect depth >= 1.0 and least_gouge <= depth < most_gouge + 1.0
         none => expect least_gouge < 0.0
       }
 
       // Touching a clamp is a strike, and a micron of clearance isn't.
-      least_strike = model.depth_under(leg, plan.clamps, radius + hair) - hair
-      most_strike = model.depth_under(leg, plan.clamps, radius + 0.5 + hair) + hair
+      least_strike = plan_model.depth_under(leg, plan.clamps, radius + hair) - hair
+      most_strike = plan_model.depth_under(leg, plan.clamps, radius + 0.5 + hair) + hair
       match depth_of(found, :clamp_strike) {
         some(depth) => expect depth >= 0.0 and least_strike <= depth < most_strike + 1.0
         none => expect least_strike < -2.0 * hair
@@ -243,10 +244,10 @@ test "in jobs of any size, gouges and clamp strikes are right to a micron" (seed
 
 test "running exactly along a wall, a floor or a corner is never a gouge" (seed: u64) {
   plan = Plan.new(seed)
-  surface = model.finished_surface(plan)
+  surface = plan_model.finished_surface(plan)
   for index, found in findings_of(plan, plans.small_step) {
-    radius = F64(plan.diameter) / 2.0 - model.noise
-    if model.depth_under(plan.legs[index], surface, radius) < model.noise {
+    radius = F64(plan.diameter) / 2.0 - plan_model.noise
+    if plan_model.depth_under(plan.legs[index], surface, radius) < plan_model.noise {
       expect depth_of(found, :gouge) is none
     }
   }
@@ -257,7 +258,7 @@ test "heavy passes and rapids agree with following each point through the job" (
 
   // At this pitch, the grid's lines often fall exactly under the cutter's rim.
   pitch = each(100, 498)
-  bites = model.bites(plan, pitch)
+  bites = plan_model.bites(plan, pitch)
   for index, found in findings_of(plan, pitch) {
     (hazard, other, limit) = if plan.legs[index].is_rapid {
       (Hazard.rapid_in_metal, Hazard.heavy_pass, 0.0)
@@ -268,8 +269,8 @@ test "heavy passes and rapids agree with following each point through the job" (
     expect depth_of(found, other) is none
     match depth_of(found, hazard) {
       some(depth) =>
-        expect bites[index] > limit + model.noise and (depth - bites[index]).abs() < 1.0
-      none => expect bites[index] < limit + 1.0 - model.noise
+        expect bites[index] > limit + plan_model.noise and (depth - bites[index]).abs() < 1.0
+      none => expect bites[index] < limit + 1.0 - plan_model.noise
     }
   }
 }
@@ -323,8 +324,8 @@ test "metal can't be taken unseen in steps that are too small to show" {
 }
 
 test "in any program, heavy passes and rapids agree with following each point" (seed: u64) {
-  (plan, bends) = (Plan.new(seed), curves.tour(seed, plans.small_step))
-  bites = curves.bites(plan, bends, 250)
+  (plan, bends) = (Plan.new(seed), tours.tour(seed, plans.small_step))
+  bites = tour_model.bites(plan, bends, 250)
   for index, found in program_findings(plan, bends, seed, 250) {
     (hazard, limit) = if bends[index].is_rapid {
       (Hazard.rapid_in_metal, 0.0)
@@ -341,12 +342,12 @@ test "in any program, heavy passes and rapids agree with following each point" (
 
 fn program_findings(
   plan: Plan,
-  bends: [curves.Bend],
+  bends: [tours.Bend],
   seed: u64,
   pitch: Extent,
 ) -> List<List<Finding>> {
-  setup = job.read_setup(curves.setup_text(plan, bends))
-  parsed = program.read(setup, curves.program_text(bends, seed)).job
+  setup = job.read_setup(tours.setup_text(plan, bends))
+  parsed = program.read(setup, tours.program_text(bends, seed)).job
     else panic("the test's program is valid")
   find_all(parsed.setup, parsed.moves, Finish.new(setup.block, setup.finishes), pitch)
 }
@@ -378,8 +379,8 @@ test "touching a clamp is a strike though the numbers round away from it" {
 
 test "in any program, the allowance and the clearance hold along the true curves" (seed: u64) {
   for step in [20, plans.small_step, 600_000] {
-    (plan, bends) = (Plan.new(seed, step), curves.tour(seed, step))
-    (surface, radius) = (model.finished_surface(plan), F64(plan.diameter) / 2.0)
+    (plan, bends) = (Plan.new(seed, step), tours.tour(seed, step))
+    (surface, radius) = (plan_model.finished_surface(plan), F64(plan.diameter) / 2.0)
     for index, found in program_findings(plan, bends, seed, step) {
       bend = bends[index]
       is_upright = bend.center is none and bend.from.x == bend.to.x and bend.from.y == bend.to.y
@@ -388,7 +389,7 @@ test "in any program, the allowance and the clearance hold along the true curves
         continue
       }
 
-      path = bend.model()
+      path = Model.of(bend)
       least_gouge = path.depth_under(surface, radius - 10.0)
       match depth_of(found, :gouge) {
         some(depth) => {
@@ -410,12 +411,12 @@ test "in any program, the allowance and the clearance hold along the true curves
 
 test "apart from the allowance, straight moves get the same warnings as when typed" (seed: u64) {
   plan = Plan.new(seed)
-  bends = plan.legs.map(leg => curves.Bend.of(leg))
-  (surface, radius) = (model.finished_surface(plan), F64(plan.diameter) / 2.0)
+  bends = plan.legs.map(leg => tours.Bend.of(leg))
+  (surface, radius) = (plan_model.finished_surface(plan), F64(plan.diameter) / 2.0)
   in_gcode = program_findings(plan, bends, seed, 100)
   for index, typed in findings_of(plan, 100) {
     // It's within the allowance somewhere if a slightly thinner cutter would go much less deep.
-    core = model.depth_under(plan.legs[index], surface, radius - 10.0)
+    core = plan_model.depth_under(plan.legs[index], surface, radius - 10.0)
     for hazard in Hazard.all {
       if hazard is :gouge and (core < 10.0 or core < (depth_of(typed, :gouge) else 0.0) - 1.0) {
         continue
@@ -427,8 +428,8 @@ test "apart from the allowance, straight moves get the same warnings as when typ
 }
 
 test "in any program, going back the way that it came meets no metal" (seed: u64) {
-  (plan, out) = (Plan { ..Plan.new(seed), max_pass: 1 }, curves.tour(seed, plans.small_step))
-  back = out.reversed().map(bend => curves.Bend {
+  (plan, out) = (Plan { ..Plan.new(seed), max_pass: 1 }, tours.tour(seed, plans.small_step))
+  back = out.reversed().map(bend => tours.Bend {
     is_rapid: bend.center is none,
     from: bend.to,
     to: bend.from,

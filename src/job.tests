@@ -1,4 +1,4 @@
-import ./plans { Patch, Plan, Spot }
+import ./testing/plans { Patch, Plan, Spot }
 
 const setup_lines = "stock 40 30 10\ncutter 6\nmax-pass 2\nstart X0 Y0 Z5\n"
 

@@ -5,7 +5,7 @@ import system { FakeDisk, FakeEnv, FakeLog, FakeStdin, FakeStdout }
 import tasks
 import unix { FakeTerminal }
 import extra/tui
-import ./cases { boss, contents, job_b, setup_a }
+import ./testing/jobs { round_the_island, contents, shaved_wall, island_setup }
 
 with Env = FakeEnv.new(),
   Fs, Disk, FileInfo = FakeDisk.new(),
@@ -113,8 +113,8 @@ test "r keeps what was accepted, and nothing is saved" {
   run_as_written()
   sim.set_max_delay(0ms)
   Env.arguments = ["part.job"]
-  Fs.files["part.job"] = contents(job_b)
-  edited = contents(job_b.replace("Z-4.5", "Z-3").replace("cut Z-2", "rapid Z1 / cut Z-2"))
+  Fs.files["part.job"] = contents(shaved_wall)
+  edited = contents(shaved_wall.replace("Z-4.5", "Z-3").replace("cut Z-2", "rapid Z1 / cut Z-2"))
   Stdin.after(1s, "nknk")
   Stdin.after(3s, "r")
   Stdin.after(5s, "q")
@@ -135,8 +135,8 @@ test "with two files it checks the program, and r reads both again" {
   run_as_written()
   sim.set_max_delay(0ms)
   Env.arguments = ["part.job", "part.nc"]
-  Fs.files["part.job"] = contents(setup_a)
-  Fs.files["part.nc"] = contents(boss)
+  Fs.files["part.job"] = contents(island_setup)
+  Fs.files["part.nc"] = contents(round_the_island)
   for second in [2, 4, 6] { Stdin.after(1s * second, "r") }
   Stdin.after(8s, "q")
   (code, _) = tasks.all(
@@ -144,10 +144,10 @@ test "with two files it checks the program, and r reads both again" {
     () => {
       _ = tasks.sleep(1s)
       expect screen().starts_with(" CLEAN: 13 moves checked  part.nc with part.job")
-      io.save("part.nc", boss.replace("G2 X20.", "G3 X20."))
+      io.save("part.nc", round_the_island.replace("G2 X20.", "G3 X20."))
       _ = tasks.sleep(2s)
       expect screen().starts_with(" 1 PROBLEM in 13 moves")
-      io.save("part.job", contents(setup_a.replace("25 0", "25 2")))
+      io.save("part.job", contents(island_setup.replace("25 0", "25 2")))
       _ = tasks.sleep(2s)
       expect screen().starts_with(" CLEAN: 13 moves")
       gone = each("part.job", "part.nc")

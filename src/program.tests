@@ -1,6 +1,6 @@
-import ./curves
+import ./testing/tours
 import ./geometry { Position, mm_text }
-import ./plans { Plan, Spot }
+import ./testing/plans { Plan, Spot }
 
 fn read_text(program: Str) -> Reading {
   setup = job.read_setup("stock 60 40 10\ncutter 6\nmax-pass 2\nstart X1 Y2 Z20\nend")
@@ -85,13 +85,13 @@ fn spot_of(at: Place) -> Spot { Spot { x: at.x, y: at.y, z: at.z } }
 
 test "any program reads back as it was written" (seed: u64) {
   step = each(4, plans.small_step, 600_000)
-  bends = curves.tour(seed, step)
-  setup = job.read_setup(curves.setup_text(Plan.new(seed, step), bends))
-  reading = read(setup, curves.program_text(bends, seed))
+  bends = tours.tour(seed, step)
+  setup = job.read_setup(tours.setup_text(Plan.new(seed, step), bends))
+  reading = read(setup, tours.program_text(bends, seed))
   expect reading.halt is none
   expect reading.job?.moves.map(move => {
     course = move.course()
-    curves.Bend {
+    tours.Bend {
       is_rapid: move.motion is :rapid,
       from: spot_of(course.from),
       to: spot_of(course.to),
@@ -104,9 +104,9 @@ test "any program reads back as it was written" (seed: u64) {
 test "in any program, a bad line is the one that's named, and none of it is carried out" (
   seed: u64,
 ) {
-  bends = curves.tour(seed, plans.small_step)
-  setup = job.read_setup(curves.setup_text(Plan.new(seed), bends))
-  text = curves.program_text(bends, seed)
+  bends = tours.tour(seed, plans.small_step)
+  setup = job.read_setup(tours.setup_text(Plan.new(seed), bends))
+  text = tours.program_text(bends, seed)
   whole = read(setup, text).job?.moves else panic("the test's program has moves")
   bad = each("G1 X1 G41", "G21 G0 X20000")
   for index in 0..=text.lines().size {

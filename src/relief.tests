@@ -1,5 +1,5 @@
 import ./app { App, Command }
-import ./plans { Plan }
+import ./testing/plans { Plan }
 import ./report { Report }
 
 fn heights(run: Run, at: Playhead) -> List<i32> {

@@ -1,6 +1,6 @@
-import ./cases { boss, check, setup_a }
+import ./testing/jobs { round_the_island, check, island_setup }
 import ./geometry { Position }
-import ./plans { Plan }
+import ./testing/plans { Plan }
 
 const clean_job = "stock 40 30 10\ncutter 6\nmax-pass 2\nstart X0 Y0 Z5\nrapid X10\nend"
 
@@ -75,8 +75,8 @@ fn summary(report: Report) -> (Size, Position, List<(Size, Size, Hazard, Int)>) 
 
 test "a program that rolls round an island is clean, unless an arc turns the wrong way" {
   end = Position { x: 17_000, y: 15_000, z: 20_000 }
-  expect summary(check(setup_a, boss)) == (13, end, [])
-  expect summary(check(setup_a, boss.replace("G2 X20.", "G3 X20.")))
+  expect summary(check(island_setup, round_the_island)) == (13, end, [])
+  expect summary(check(island_setup, round_the_island.replace("G2 X20.", "G3 X20.")))
     == (13, end, [(6, 13, :gouge, 2000)])
 }
 
@@ -90,7 +90,7 @@ test "a slot in inches is clean within the allowance, and gouged beyond it" {
 
 test "a thousand small steps in inches add up exactly" {
   steps = "G20 G91 G0 / {"X0.0001 / ".repeat(1000)}M30"
-  expect summary(check(setup_a, steps)) == (1000, Position { x: 2540, y: 0, z: 20_000 }, [])
+  expect summary(check(island_setup, steps)) == (1000, Position { x: 2540, y: 0, z: 20_000 }, [])
 }
 
 const open_setup =
@@ -137,16 +137,18 @@ test "a program halts at a line that can't be checked" {
     "G4 X2",
     "G20 X400",
   )
-  expect halt_in(setup_a, "G21 / G0 X10 Y5 / G1 Z5 / {line} / M30") == ("part.nc", 4, 2)
+  expect halt_in(island_setup, "G21 / G0 X10 Y5 / G1 Z5 / {line} / M30") == ("part.nc", 4, 2)
 }
 
 test "a halt names its own file, and that file's line" {
-  expect halt_in(setup_a, "G21 / G0 X10") == ("part.nc", none, 1)
-  expect halt_in(setup_a, "G21 / G0 X10 / M30 / X20") == ("part.nc", 4, 1)
-  expect halt_in(setup_a, "G0 X10 / M30") == ("part.nc", 1, 0)
-  expect halt_in(setup_a.replace("end", "rapid Z5 / end"), each(boss, "G55")) == ("part.job", 7, 0)
-  expect halt_in(setup_a.replace("end", ""), boss) == ("part.job", none, 0)
-  expect halt_in(setup_a.replace("cutter 6", "cutter 0.01"), boss) == ("part.job", none, 0)
+  expect halt_in(island_setup, "G21 / G0 X10") == ("part.nc", none, 1)
+  expect halt_in(island_setup, "G21 / G0 X10 / M30 / X20") == ("part.nc", 4, 1)
+  expect halt_in(island_setup, "G0 X10 / M30") == ("part.nc", 1, 0)
+  expect halt_in(island_setup.replace("end", "rapid Z5 / end"), each(round_the_island, "G55"))
+    == ("part.job", 7, 0)
+  expect halt_in(island_setup.replace("end", ""), round_the_island) == ("part.job", none, 0)
+  expect halt_in(island_setup.replace("cutter 6", "cutter 0.01"), round_the_island)
+    == ("part.job", none, 0)
 }
 
 const ramp_setup =

@@ -1,4 +1,4 @@
-import ./plans { Plan }
+import ./testing/plans { Plan }
 import ./report { Report }
 
 // With its margin, this fills 22 columns, each 2 mm wide. A row is 2 mm too.

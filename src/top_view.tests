@@ -1,4 +1,4 @@
-import ./cases
+import ./testing/jobs
 import ./report { Report }
 
 // With its margin, this fills 22 columns by 6 rows, and each pixel is 2 mm across.
@@ -46,7 +46,7 @@ test "a support under the stock shows only where it's cut through" {
 
 test "an arc's path and its cut are drawn along its curve" {
   setup = "stock 40 20 10 / cutter 4 / max-pass 6 / finish 0 0 40 20 6 / start X4 Y0 Z-6 / end"
-  run = cases.check(setup, "G21 G2 X36 I16 M2").run else panic("the test's program has moves")
+  run = jobs.check(setup, "G21 G2 X36 I16 M2").run else panic("the test's program has moves")
   var frame = Frame.new((44, 12))
   draw(edit frame, run, Playhead { move: 0, progress: playhead.complete / 2 }, Scene.of(run))
   expect frame.text() == """

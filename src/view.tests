@@ -1,8 +1,10 @@
 // A Session runs the view with no terminal.
 import extra/tui { Frame }
-import ./cases { boss, check, contents, job_b, job_d, setup_a }
-import ./curves
-import ./plans { Plan }
+import ./testing/jobs {
+  round_the_island, check, contents, shaved_wall, deepened_slot, island_setup,
+}
+import ./testing/tours
+import ./testing/plans { Plan }
 import ./report { Report, sample }
 import ./palette
 
@@ -249,21 +251,23 @@ test "? shows the help, and Escape closes it" {
 }
 
 test "a program's screen has the allowance, and its moves have their own file's lines" {
-  screen = frame_of(check(setup_a, boss), right.repeat(6)).text()
+  screen = frame_of(check(island_setup, round_the_island), right.repeat(6)).text()
   expect screen.contains("up to 0.005 mm into a wall or floor is no gouge, 0.01 mm always is")
   expect screen.contains("▶13     cw    X20 Y28 Z-2")
   expect screen.contains("Move 6 of 13, line 13: tool at X20 Y28 Z-2")
-  expect frame_of(check(setup_a, boss), right).text().contains("line 5: tool at X0 Y0 Z20")
+  expect frame_of(check(island_setup, round_the_island), right)
+    .text()
+    .contains("line 5: tool at X0 Y0 Z20")
   expect not screen_after(clean_job, "").contains("Allowance")
 }
 
 test "a step back from an arc's end shows the stock as it was before the arc" {
-  report = check(setup_a, boss)
+  report = check(island_setup, round_the_island)
   expect frame_of(report, right.repeat(6) + left).runs() == frame_of(report, right.repeat(5)).runs()
 }
 
 test "n lands at the problem on an arc" {
-  screen = frame_of(check(setup_a, boss.replace("G2 X20.", "G3 X20.")), "n").text()
+  screen = frame_of(check(island_setup, round_the_island.replace("G2 X20.", "G3 X20.")), "n").text()
   expect screen.contains("▶13 G   ccw   X20 Y28 Z-2")
   expect screen.contains("GOUGE  2 mm below the finished surface")
 
@@ -272,8 +276,8 @@ test "n lands at the problem on an arc" {
 }
 
 test "in any program, n shows each warning with the cutter over its spot" (seed: u64) {
-  bends = curves.tour(seed, plans.small_step)
-  report = check(curves.setup_text(Plan.new(seed), bends), curves.program_text(bends, seed))
+  bends = tours.tour(seed, plans.small_step)
+  report = check(tours.setup_text(Plan.new(seed), bends), tours.program_text(bends, seed))
   run = report.run else panic("the test's program has moves")
   var state = opened(report), session = ui.Session.new((80, 24))
   for move, found in run.findings {
@@ -286,10 +290,10 @@ test "in any program, n shows each warning with the cutter over its spot" (seed:
 }
 
 test "a halt names its file on the screen, however long the path is" {
-  expect frame_of(check(setup_a, "G21 / G0 X10 / G55"), "")
+  expect frame_of(check(island_setup, "G21 / G0 X10 / G55"), "")
     .text()
     .contains("Nothing is checked from line 3 of part.nc on: G55\nWhy: 'G55' isn't a word")
-  expect frame_of(check(setup_a, "G21 / G0 X10"), "")
+  expect frame_of(check(island_setup, "G21 / G0 X10"), "")
     .text()
     .contains("The check halted in part.nc\nWhy: there's no M2 or M30")
 
@@ -300,7 +304,8 @@ test "a halt names its file on the screen, however long the path is" {
 }
 
 test "k ticks a heavy pass off, and its details keep the depth and the place" {
-  (before, after) = (screen_after(contents(job_b), "nn"), screen_after(contents(job_b), "nknk"))
+  (before, after) =
+    (screen_after(contents(shaved_wall), "nn"), screen_after(contents(shaved_wall), "nknk"))
   expect before.contains(" 10 H   cut   X13 Y13 Z-4") and before.contains("▶11 H   cut   X47")
   expect after.contains(" 10 ✓   cut   X13 Y13 Z-4") and after.contains("▶11 ✓   cut   X47")
   expect after.contains(" 12 G   cut") and after.contains("ACCEPTED  4 mm deep")
@@ -308,13 +313,13 @@ test "k ticks a heavy pass off, and its details keep the depth and the place" {
 }
 
 test "a second k leaves every cell as it was, even when panned or playing" {
-  (file, keys) = (contents(job_b), each("n", "nkn", "n++wd", "n "))
+  (file, keys) = (contents(shaved_wall), each("n", "nkn", "n++wd", "n "))
   expect frame_after(file, keys + "k").runs() != frame_after(file, keys).runs()
   expect frame_after(file, keys + "kk").runs() == frame_after(file, keys).runs()
 }
 
 test "k works from anywhere along the move, and leaves the tool there" {
-  var state = opened(Report.check(contents(job_b))), session = ui.Session.new((80, 24))
+  var state = opened(Report.check(contents(shaved_wall))), session = ui.Session.new((80, 24))
   _ = play(edit session, edit state, right.repeat(5) + " ", each(1, 8, 16))
   _ = play(edit session, edit state, each(" ", right), 0)
   place = state.app.at
@@ -322,7 +327,7 @@ test "k works from anywhere along the move, and leaves the tool there" {
 }
 
 test "k does nothing before the first move, on a sound move or on one that also gouges" {
-  file = contents(job_b.replace("Z-4.5", "Z-7"))
+  file = contents(shaved_wall.replace("Z-4.5", "Z-7"))
   both = screen_after(file, right.repeat(7))
   expect both.contains("▶12 GH ") and both.contains("HEAVY PASS  3 mm deep")
   keys = right.repeat(each(0, 2, 7))
@@ -335,7 +340,7 @@ test "k does nothing on a clamp strike, a gouge or a rapid in metal" {
 }
 
 test "a heavy first move can be accepted only once it has begun" {
-  file = contents(job_b.replace("cut Z-2", "cut Z-3"))
+  file = contents(shaved_wall.replace("cut Z-2", "cut Z-3"))
   expect frame_after(file, "k").runs() == frame_after(file, "").runs()
   expect screen_after(file, each("n", right) + "k").contains("▶ 6 ✓ ")
 }
@@ -349,26 +354,26 @@ fn badged(text: Str, color: tui.Color) -> tui.Run {
 }
 
 test "the headline counts the accepted moves apart from the problems" {
-  expect headline_after(job_b, "") == badged("3 PROBLEMS in 8 moves", :yellow)
-  expect headline_after(job_b, "nk") == badged("2 PROBLEMS in 8 moves, 1 accepted", :yellow)
-  expect headline_after(job_b, "nknk") == badged("1 PROBLEM in 8 moves, 2 accepted", :yellow)
-  expect headline_after(job_b.replace("Z-4.5", "Z-3"), "nknk")
+  expect headline_after(shaved_wall, "") == badged("3 PROBLEMS in 8 moves", :yellow)
+  expect headline_after(shaved_wall, "nk") == badged("2 PROBLEMS in 8 moves, 1 accepted", :yellow)
+  expect headline_after(shaved_wall, "nknk") == badged("1 PROBLEM in 8 moves, 2 accepted", :yellow)
+  expect headline_after(shaved_wall.replace("Z-4.5", "Z-3"), "nknk")
     == badged("NO PROBLEMS LEFT in 8 moves, 2 accepted", :green)
 }
 
 test "n and p pass over an accepted move, until that's taken back" {
-  file = contents(job_b)
+  file = contents(shaved_wall)
   expect screen_after(file, "nknk" + each("n", "p", "nn", "pp", "np")).contains("Move 7 of 8")
   expect screen_after(file, "nknkk" + each("nn", "pp")).contains("Move 6 of 8")
 }
 
 test "with no problem left, n and p stay put" {
-  (file, keys) = (contents(job_b.replace("Z-4.5", "Z-3")), "nknk" + each("", left, end))
+  (file, keys) = (contents(shaved_wall.replace("Z-4.5", "Z-3")), "nknk" + each("", left, end))
   expect frame_after(file, keys + each("n", "p")).runs() == frame_after(file, keys).runs()
 }
 
 test "accepting every warning of a job that halted doesn't make it look clean" {
-  file = job_b.replace("Z-4.5", "Z-3").replace("end", each("drill", ""))
+  file = shaved_wall.replace("Z-4.5", "Z-3").replace("end", each("drill", ""))
   expect headline_after(file, "nk")
     == badged("CHECK HALTED after 8 moves, with 1 problem, 1 accepted", :red)
   expect headline_after(file, "nknk") == badged("CHECK HALTED after 8 moves, 2 accepted", :red)
@@ -376,8 +381,10 @@ test "accepting every warning of a job that halted doesn't make it look clean" {
 }
 
 test "n and p still go to a halt that comes right after an accepted move" {
-  screen =
-    screen_after(contents(job_b.replace("cut Z-4.5", "drill")), "nknk" + left + each("n", "p"))
+  screen = screen_after(
+    contents(shaved_wall.replace("cut Z-4.5", "drill")),
+    "nknk" + left + each("n", "p"),
+  )
   expect screen.contains("Move 6 of 6, line 11: tool at X47") and screen.contains("ACCEPTED")
   expect screen.contains("Nothing is checked from line 12 on: drill")
 }
@@ -395,7 +402,7 @@ fn reloaded(take report: Report, take edits: List<Report>) -> Viewer {
 }
 
 fn b_reloaded(edits: [Text]) -> Viewer {
-  reloaded(Report.check(contents(job_b)), edits.map(text => Report.check(contents(text))))
+  reloaded(Report.check(contents(shaved_wall)), edits.map(text => Report.check(contents(text))))
 }
 
 fn screen_of(edit state: Viewer, keys: Str = "") -> Text {
@@ -404,7 +411,8 @@ fn screen_of(edit state: Viewer, keys: Str = "") -> Text {
 }
 
 test "a move stays accepted under a new number and a new line" {
-  var state = b_reloaded([job_b.replace("Z-4.5", "Z-3").replace("cut Z-2", "rapid Z1 / cut Z-2")])
+  var state =
+    b_reloaded([shaved_wall.replace("Z-4.5", "Z-3").replace("cut Z-2", "rapid Z1 / cut Z-2")])
   screen = screen_of(edit state)
   expect screen.starts_with(" NO PROBLEMS LEFT in 9 moves, 2 accepted ")
   expect screen.contains("11 ✓   cut   X13 Y13") and screen.contains("12 ✓   cut   X47 Y13")
@@ -412,20 +420,20 @@ test "a move stays accepted under a new number and a new line" {
 }
 
 test "a move whose path has changed is a problem again" {
-  var state = b_reloaded([job_b.replace("Y13 / cut X47", "Y13 / cut X46")])
+  var state = b_reloaded([shaved_wall.replace("Y13 / cut X47", "Y13 / cut X46")])
   screen = screen_of(edit state)
   expect screen.starts_with(" 2 PROBLEMS in 8 moves, 1 accepted ")
   expect screen.contains("10 ✓ ") and screen.contains("11 H ")
 }
 
 test "a path that's now run the other way is a problem again" {
-  var state = b_reloaded([job_b.replace("cut Y13 / cut X47", "cut X47 / cut Y13 / cut X13")])
+  var state = b_reloaded([shaved_wall.replace("cut Y13 / cut X47", "cut X47 / cut Y13 / cut X13")])
   expect screen_of(edit state).starts_with(" 3 PROBLEMS in 9 moves  ")
 }
 
 test "an acceptance is forgotten once its move has no warning" {
-  eased = job_b.replace("max-pass 2", "max-pass 4")
-  var state = b_reloaded([eased]), restored = b_reloaded([eased, job_b])
+  eased = shaved_wall.replace("max-pass 2", "max-pass 4")
+  var state = b_reloaded([eased]), restored = b_reloaded([eased, shaved_wall])
   expect screen_of(edit state).starts_with(" 1 PROBLEM in 8 moves  ")
   expect screen_of(edit restored).starts_with(" 3 PROBLEMS in 8 moves  ")
 }
@@ -436,12 +444,12 @@ test "an acceptance never hides a gouge, a clamp strike or a rapid that an edit 
     ("start", "clamp 30 5 35 10 3 / start", "12 CH "),
     ("Y13 / cut X47", "Y13 / rapid X47", "11 R "),
   )
-  var state = b_reloaded([job_b.replace(was, now)])
+  var state = b_reloaded([shaved_wall.replace(was, now)])
   expect screen_of(edit state).contains(entry) and state.app.accepted.keys() == [4]
 }
 
 test "a second run along an accepted path has no warning, and isn't counted" {
-  var state = b_reloaded([job_b.replace("cut Z-4.5", "cut X13 / cut X47")])
+  var state = b_reloaded([shaved_wall.replace("cut Z-4.5", "cut X13 / cut X47")])
   screen = screen_of(edit state)
   expect screen.starts_with(" NO PROBLEMS LEFT in 9 moves, 2 accepted ") and screen.count("✓") == 2
 }
@@ -452,7 +460,7 @@ test "a halt keeps only the acceptances that come before it" {
     ("cut X47 / cut Z-4.5", " 2 PROBLEMS in 8 moves, 1 accepted "),
     ("cutter 6", " 3 PROBLEMS in 8 moves  "),
   )
-  var state = b_reloaded([job_b.replace(line, "drill"), job_b])
+  var state = b_reloaded([shaved_wall.replace(line, "drill"), shaved_wall])
   expect screen_of(edit state).starts_with(headline)
 }
 
@@ -469,7 +477,7 @@ fn after_edits(job: Str, keys: Str, edits: [Text]) -> Viewer {
 }
 
 test "a pass that has lost its roughing is a problem again, and can be accepted afresh" {
-  var state = after_edits(job_d, "nk", [job_d.replace("cut Z-2", "cut Z0")])
+  var state = after_edits(deepened_slot, "nk", [deepened_slot.replace("cut Z-2", "cut Z0")])
   screen = screen_of(edit state)
   expect screen.starts_with(" 1 PROBLEM in 6 moves  ")
   expect screen.contains("11 H ") and screen.contains("HEAVY PASS  4.5 mm deep")
@@ -483,22 +491,22 @@ test "another cutter or stock forgets every acceptance, and another limit doesn'
     ("stock 60 40 10", "stock 59 40 10", " 1 PROBLEM in 6 moves  "),
     ("max-pass 2", "max-pass 2.2", " NO PROBLEMS LEFT in 6 moves, 1 accepted "),
   )
-  var state = after_edits(job_d, "nk", [job_d.replace(was, now)])
+  var state = after_edits(deepened_slot, "nk", [deepened_slot.replace(was, now)])
   expect screen_of(edit state).starts_with(headline)
 }
 
 test "a lighter pass stays accepted, and is what the next edit is compared with" {
-  heavier = job_d.replace("cut Z-2", each("cut Z-1.5", "cut Z-1.999"))
-  var eased = after_edits(heavier, "nk", [job_d])
+  heavier = deepened_slot.replace("cut Z-2", each("cut Z-1.5", "cut Z-1.999"))
+  var eased = after_edits(heavier, "nk", [deepened_slot])
   screen = screen_of(edit eased)
   expect screen.starts_with(" NO PROBLEMS LEFT in 6 moves, 1 accepted ")
   expect screen.contains("ACCEPTED  2.5 mm deep")
-  var restored = after_edits(heavier, "nk", [job_d, heavier])
+  var restored = after_edits(heavier, "nk", [deepened_slot, heavier])
   expect screen_of(edit restored).starts_with(" 1 PROBLEM in 6 moves  ")
 }
 
 test "a shave that becomes a slot is a problem again, though it's no deeper" {
-  shave = job_b.replace("Z-4.5", "Z-3")
+  shave = shaved_wall.replace("Z-4.5", "Z-3")
   (lines, headline, fifth, sixth) = each(
     ("cut Z-2 / cut X13", " 2 PROBLEMS in 8 moves  ", "10 H ", "11 H "),
     ("cut Z-2 / cut X40", " 1 PROBLEM in 8 moves, 1 accepted ", "10 ✓ ", "11 H "),
@@ -546,8 +554,8 @@ fn roughing(seed: u64, is_gcode: Bool) -> Report {
   var plan = Plan { ..Plan.new(seed), max_pass: 200 }
   plan.finishes.insert(0, plans.Patch { left: 0, front: 0, right: 9000, back: 9000, top: -2000 })
   if not is_gcode { return Report.check(plan.text()) }
-  bends = curves.tour(seed, plans.small_step)
-  check(curves.setup_text(plan, bends), curves.program_text(bends, seed))
+  bends = tours.tour(seed, plans.small_step)
+  check(tours.setup_text(plan, bends), tours.program_text(bends, seed))
 }
 
 test "in any job, k ticks just a lone heavy pass, and a second k draws every cell as it was" (
@@ -597,7 +605,7 @@ fn pictures(frame: Frame) -> List<Text> {
 }
 
 test "accepting moves leaves the stock as it's drawn after every move" {
-  (file, steps) = (contents(job_b), end + left.repeat(each(0..=8)))
+  (file, steps) = (contents(shaved_wall), end + left.repeat(each(0..=8)))
   expect pictures(frame_after(file, "nknk" + steps)) == pictures(frame_after(file, steps))
 }
 
@@ -659,8 +667,8 @@ fn tiny_job(seed: u64, is_gcode: Bool) -> Report {
   var plan = Plan.new(seed, 20)
   plan.finishes.insert(0, plans.Patch { left: 0, front: 0, right: 200, back: 200, top: -55 })
   if not is_gcode { return Report.check(plan.text()) }
-  bends = curves.tour(seed, 20)
-  check(curves.setup_text(plan, bends), curves.program_text(bends, seed))
+  bends = tours.tour(seed, 20)
+  check(tours.setup_text(plan, bends), tours.program_text(bends, seed))
 }
 
 test "in any job and at any zoom, nothing is red until a move has gouged" (
@@ -713,23 +721,23 @@ test "in any job, presses that pile up lead where they would one at a time, and 
 }
 
 test "a picture that's kept is drawn afresh after a resize or a reload" {
-  var state = opened(Report.check(contents(job_d))), session = ui.Session.new((80, 24))
+  var state = opened(Report.check(contents(deepened_slot))), session = ui.Session.new((80, 24))
   _ = play(edit session, edit state, end, 0)
   session.resize((100, 30))
   expect render(edit session, edit state).runs()
-    == frame_after(contents(job_d), end, (100, 30)).runs()
-  edited = contents(job_d.replace("Y20", "Y10"))
+    == frame_after(contents(deepened_slot), end, (100, 30)).runs()
+  edited = contents(deepened_slot.replace("Y20", "Y10"))
   state.withdraw_verdict()
   state.reload(Report.check(edited))
   expect render(edit session, edit state).runs() == frame_after(edited, end, (100, 30)).runs()
 }
 
 test "a k that's still waiting at a reload doesn't accept the heavier pass that it brings" {
-  var state = opened(Report.check(contents(job_d))), session = ui.Session.new((80, 24))
+  var state = opened(Report.check(contents(deepened_slot))), session = ui.Session.new((80, 24))
   session.send_keys("nk")
   _ = render_at_once(edit session, edit state)
   state.withdraw_verdict()
-  state.reload(Report.check(contents(job_d.replace("cut Z-2", "cut Z0"))))
+  state.reload(Report.check(contents(deepened_slot.replace("cut Z-2", "cut Z0"))))
   expect play(edit session, edit state, "", 0).starts_with(" 1 PROBLEM in 6 moves  ")
 }
 

@@ -1,6 +1,6 @@
-// A slow model of the check, for tests. It shares no code or formula with the program: it measures
-// the cutter's distance from things at single moments, and searches along the move. Its lengths are
-// in microns, and aren't rounded.
+// A slow model of the check of a typed job. It shares no code or formula with the program: it
+// measures the cutter's distance from things at single moments, and searches along the move. Its
+// lengths are in microns, and aren't rounded.
 import ./plans { Leg, Patch, Plan }
 
 // This allows for the model's own rounding, in a job that's a few millimeters across.

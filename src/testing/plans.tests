@@ -1,9 +1,9 @@
-// Generated jobs of every shape, for the tests of other modules.
+// Generated typed jobs of every shape, for the tests of other modules.
 //
 // Each length is a whole number of steps and then a few microns more or less. So the cutter often
 // runs exactly along a wall or a floor, or misses by a micron, as it does in real jobs.
 import random
-import ./geometry { mm_text }
+import ../geometry { mm_text }
 
 // This makes the stock 2 to 4 mm across, which keeps its grid small.
 pub const small_step = 500

@@ -1,46 +1,0 @@
-// Jobs, setups and programs from the tickets, for the tests of other modules.
-import ./report { File, Report }
-
-pub const setup_a = "stock 60 40 10 / cutter 6 / max-pass 2 / finish 0 0 60 40 2 / finish 20 15 40 25 0 / start X0 Y0 Z20 / end"
-
-// This rolls the cutter round the corners of setup A's island.
-pub const boss = """
-  %
-  O1001 (BOSS)
-  N10 G90 G94 G17 G40 G49 G80
-  G21
-  G28 G91 Z0.
-  G90
-  T1 M06
-  S8000 M03
-  G54 G00 X17. Y15.
-  G43 Z5. H1 M8
-  g1z-2.f300 ; plunge
-  Y25.
-  G2 X20. Y28. I3. J0.
-  G1 X40.
-  G2 X43. Y25. J-3.
-  G1 Y15.
-  G2 X40. Y12. I-3.
-  G1 X20.
-  G2 X17. Y15. J3.
-  G28 G91 Z0.
-  M30
-  %
-  """
-
-// Moves 5 and 6 are heavy passes of 4 mm, and move 7 is a gouge.
-pub const job_b = "stock 60 40 10 / cutter 6 / max-pass 2 / finish 10 10 50 16.4 4 / start X13 Y13.2 Z5 / cut Z-2 / cut X47 / cut Z-4 / cut X13 / cut Y13 / cut X47 / cut Z-4.5 / rapid Z5 / end"
-
-// Move 6 is a heavy pass of 2.5 mm, after one of 2 mm that begins at line 6.
-pub const job_d = "stock 60 40 10 / cutter 6 / max-pass 2 / finish 0 0 60 40 6 / start X-5 Y20 Z5 / cut Z-2 / cut X65 / rapid Z5 / rapid X-5 / cut Z-4.5 / cut X65 / end"
-
-// A slash with a space on each side separates lines.
-pub fn contents(text: Str) -> List<u8> { text.replace(" / ", "\n").into_bytes() }
-
-pub fn check(setup: Str, program: Str) -> Report {
-  Report.check_program(
-    File { name: "part.job", contents: contents(setup) },
-    File { name: "part.nc", contents: contents(program) },
-  )
-}
