@@ -1,4 +1,5 @@
 import random
+import ./testing/jobs { run_of }
 import ./testing/plan_model
 import ./testing/plans { Leg, Patch, Plan, Spot }
 
@@ -55,7 +56,7 @@ fn most_added(plan: Plan, move: Size, earlier: Plan, was: Size) -> F64 {
 }
 
 fn heavy_moves(report: Report) -> List<Size> {
-  run = report.run else panic("the test's job has moves")
+  run = run_of(report)
   List
     .filled_by(run.findings.size, move => Size(move))
     .filter(move => is_allowed(run.findings[move]))

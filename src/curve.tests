@@ -1,9 +1,9 @@
 import random
 import ./course { Place, Turn, micron }
-import ./testing/tour_model { Model }
-import ./testing/tours
 import ./geometry { Position, mm }
 import ./testing/plans
+import ./testing/tour_model { Model }
+import ./testing/tours
 
 // A whole turn of radius 10 around X30 Y20, which goes counterclockwise from X40 and down by 2.
 const helix = Course {

@@ -1,13 +1,13 @@
-import ./testing/jobs { check }
-import ./testing/tour_model { Model }
-import ./testing/tours
+import ./testing/jobs { check_program, run_of }
 import ./testing/plan_model
 import ./testing/plans { Patch, Plan }
+import ./testing/tour_model { Model }
+import ./testing/tours
 
 // Returns the floor at each of `ys`, across a wall at Y10 that has a pocket 2 deep behind it.
 fn floors_at(moves: Str, ys: [Length]) -> List<Int?> {
   setup = "stock 20 20 10 / cutter 6 / max-pass 3 / finish 0 10 20 20 2 / start X0 Y0 Z5 / end"
-  run = check(setup, "G21 / {moves} / M2").run else panic("the test's program has moves")
+  run = run_of(check_program(setup, "G21 / {moves} / M2"))
   floors(run, playhead.ending(run), [10_000], ys)
 }
 
@@ -30,7 +30,7 @@ test "a ramp is drawn as a gouge only where it's beyond the allowance" {
 
 test "a cut right through a floor that's thinner than the allowance is drawn as a gouge" {
   setup = "stock 20 20 2.001 / cutter 6 / max-pass 3 / finish 0 0 20 20 2 / start X9 Y9 Z5 / end"
-  run = check(setup, "G21 G1 Z-3 M2").run else panic("the test's program has moves")
+  run = run_of(check_program(setup, "G21 G1 Z-3 M2"))
   expect floors(run, playhead.ending(run), [9000], [9000]) == [-3000]
 }
 
@@ -51,8 +51,7 @@ test "in any program, a point is drawn as gouged if it plainly is, and not if it
   seed: u64,
 ) {
   (plan, bends) = (Plan.new(seed, 20), tours.tour(seed, 20))
-  run = check(tours.setup_text(plan, bends), tours.program_text(bends, seed)).run
-    else panic("the test's program has moves")
+  run = run_of(check_program(tours.setup_text(plan, bends), tours.program_text(bends, seed)))
   (surface, radius) = (plan_model.finished_surface(plan), F64(plan.diameter) / 2.0)
   paths = bends.map(bend => Model.of(bend))
   lines: List<Length> = List.filled_by(11, i => Length(1 + 7 * i))

@@ -1,28 +1,31 @@
 import random
-import ./testing/tour_model { Model }
-import ./testing/tours
+import ./program
+import ./testing/jobs { contents, job_of }
 import ./testing/plan_model
 import ./testing/plans { Plan }
-import ./program
+import ./testing/tour_model { Model }
+import ./testing/tours
 
 // The block is 40 by 30 by 10, and the cutter is 6 across with passes of up to 2. The clamp is 8
 // high, behind the block.
-const setup_lines = "stock 40 30 10;cutter 6;max-pass 2;clamp 18 28 22 40 8"
+const setup_lines = "stock 40 30 10 / cutter 6 / max-pass 2 / clamp 18 28 22 40 8"
 
 // Lets the cutter go 6 deep anywhere.
 const open_floor = "finish 0 0 40 30 6"
 const one_pocket = "finish 10 10 30 20 2"
 
-// Takes lines with ; between them, and returns each finding as its move's number, hazard and depth.
+// Takes the rest of a job, and returns each finding as its move's number, hazard and depth.
 fn findings(lines: Str) -> Text {
-  described(job.read("{setup_lines};{lines};end".replace(";", "\n")))
+  described(job.read(contents("{setup_lines} / {lines} / end")))
+}
+
+fn find_in(parsed: job.Job, pitch: Extent) -> List<List<Finding>> {
+  find_all(parsed.setup, parsed.moves, Finish.new(parsed.setup.block, parsed.setup.finishes), pitch)
 }
 
 fn described(reading: job.Reading) -> Text {
-  (some(parsed), none) = (reading.job, reading.halt) else panic("the test's job is valid")
-  finish = Finish.new(parsed.setup.block, parsed.setup.finishes)
   var parts = List<Text>()
-  for index, found in find_all(parsed.setup, parsed.moves, finish, 100) {
+  for index, found in find_in(job_of(reading), 100) {
     for finding in found {
       parts.push("{index + 1} {finding.hazard.name} {finding.depth}")
     }
@@ -32,81 +35,81 @@ fn described(reading: job.Reading) -> Text {
 }
 
 test "a pocket that's cut right up to every limit is clean" {
-  moves = "rapid Z0;cut Z-2;cut X27;cut Y17;cut X13;cut Y13;rapid X20 Y15;rapid Z5"
-  expect findings("{one_pocket};start X13 Y13 Z5;{moves}") == ""
+  moves = "rapid Z0 / cut Z-2 / cut X27 / cut Y17 / cut X13 / cut Y13 / rapid X20 Y15 / rapid Z5"
+  expect findings("{one_pocket} / start X13 Y13 Z5 / {moves}") == ""
 }
 
 test "one micron into a floor or a wall is a gouge" {
-  start = "{one_pocket};start X13 Y13 Z0;cut Z-2"
-  expect findings("{start};cut Z-2.001") == "2 gouge 1"
-  expect findings("{start};cut X27.001") == "2 gouge 2000"
-  expect findings("{start};cut X20 Y12.999") == "2 gouge 2000"
+  start = "{one_pocket} / start X13 Y13 Z0 / cut Z-2"
+  expect findings("{start} / cut Z-2.001") == "2 gouge 1"
+  expect findings("{start} / cut X27.001") == "2 gouge 2000"
+  expect findings("{start} / cut X20 Y12.999") == "2 gouge 2000"
 }
 
 test "an island is gouged by the cutter's side, in the middle of a move" {
-  island = "{open_floor};finish 19 14 19.01 14.01 0.5"
-  expect findings("{island};start X-5 Y11.001 Z-2;cut X45") == "1 gouge 1500"
-  expect findings("{island};start X-5 Y11 Z-2;cut X45") == ""
+  island = "{open_floor} / finish 19 14 19.01 14.01 0.5"
+  expect findings("{island} / start X-5 Y11.001 Z-2 / cut X45") == "1 gouge 1500"
+  expect findings("{island} / start X-5 Y11 Z-2 / cut X45") == ""
 }
 
 test "a ramp is judged by its height where it crosses" {
-  expect findings("{one_pocket};start X5 Y15 Z1;cut X13 Z0;cut X27 Z-2") == ""
-  expect findings("{one_pocket};start X3 Y15 Z0;cut X23 Z-2") == "1 gouge 1000"
+  expect findings("{one_pocket} / start X5 Y15 Z1 / cut X13 Z0 / cut X27 Z-2") == ""
+  expect findings("{one_pocket} / start X3 Y15 Z0 / cut X23 Z-2") == "1 gouge 1000"
 }
 
 test "a finish deeper than the stock allows breaking through by that much" {
-  pecks = "start X20 Y15 Z0;cut Z-2;cut Z-4;cut Z-6;cut Z-8;cut Z-10.5"
-  expect findings("finish 17 12 23 18 10.5;{pecks}") == ""
-  expect findings("finish 17 12 23 18 10;{pecks}") == "5 gouge 500"
+  pecks = "start X20 Y15 Z0 / cut Z-2 / cut Z-4 / cut Z-6 / cut Z-8 / cut Z-10.5"
+  expect findings("finish 17 12 23 18 10.5 / {pecks}") == ""
+  expect findings("finish 17 12 23 18 10 / {pecks}") == "5 gouge 500"
 }
 
 test "depth of cut is measured from the metal that's left" {
-  start = "{open_floor};start X-5 Y15 Z-2;cut X45"
-  expect findings("{start};cut Z-4;cut X-5") == ""
-  expect findings("{start};cut Z-4.001;cut X-5") == "3 heavy_pass 2001"
-  expect findings("{start};cut Y15.1 Z-4;cut X-5") == "3 heavy_pass 4000"
+  start = "{open_floor} / start X-5 Y15 Z-2 / cut X45"
+  expect findings("{start} / cut Z-4 / cut X-5") == ""
+  expect findings("{start} / cut Z-4.001 / cut X-5") == "3 heavy_pass 2001"
+  expect findings("{start} / cut Y15.1 Z-4 / cut X-5") == "3 heavy_pass 4000"
 }
 
 test "a plunge or a ramp is held to the limit too" {
-  expect findings("{open_floor};start X10 Y15 Z5;cut Z-3") == "1 heavy_pass 3000"
-  expect findings("{open_floor};start X5 Y15 Z0;cut X35 Z-3") == "1 heavy_pass 3000"
+  expect findings("{open_floor} / start X10 Y15 Z5 / cut Z-3") == "1 heavy_pass 3000"
+  expect findings("{open_floor} / start X5 Y15 Z0 / cut X35 Z-3") == "1 heavy_pass 3000"
 }
 
 test "a rapid may only go where the metal is already gone" {
-  start = "{open_floor};start X-5 Y5 Z-1"
-  expect findings("{start};rapid X45") == "1 rapid_in_metal 1000"
-  expect findings("{start};cut X45 Y20;rapid X-5 Y5") == ""
-  expect findings("{start};cut X45;rapid X-5 Z-1.5") == "2 rapid_in_metal 480"
-  expect findings("{start};cut X20;rapid X45 Z5") == "2 rapid_in_metal 1000"
+  start = "{open_floor} / start X-5 Y5 Z-1"
+  expect findings("{start} / rapid X45") == "1 rapid_in_metal 1000"
+  expect findings("{start} / cut X45 Y20 / rapid X-5 Y5") == ""
+  expect findings("{start} / cut X45 / rapid X-5 Z-1.5") == "2 rapid_in_metal 480"
+  expect findings("{start} / cut X20 / rapid X45 Z5") == "2 rapid_in_metal 1000"
 }
 
 test "a rapid that grazes the outside of the stock is caught" {
-  expect findings("{open_floor};start X-5 Y-2.999 Z-1;rapid X45") == "1 rapid_in_metal 1000"
-  expect findings("{open_floor};start X-5 Y-3 Z-1;rapid X45") == ""
+  expect findings("{open_floor} / start X-5 Y-2.999 Z-1 / rapid X45") == "1 rapid_in_metal 1000"
+  expect findings("{open_floor} / start X-5 Y-3 Z-1 / rapid X45") == ""
 }
 
 test "widening a slot by one spacing is caught, though the rim runs along a grid line" {
   (motion, hazard) = each(("cut", "heavy_pass"), ("rapid", "rapid_in_metal"))
-  slot = "{open_floor};start X-5 Y15.051 Z-2;cut X45;cut Z-4;cut X-5"
-  expect findings("{slot};cut Y{each("15.151", "14.951")};{motion} X45") == "5 {hazard} 4000"
+  slot = "{open_floor} / start X-5 Y15.051 Z-2 / cut X45 / cut Z-4 / cut X-5"
+  expect findings("{slot} / cut Y{each("15.151", "14.951")} / {motion} X45") == "5 {hazard} 4000"
 }
 
 test "touching a clamp counts, though both ends of the move are clear" {
-  expect findings("start X0 Y25 Z5;rapid X40") == "1 clamp_strike 3000"
-  expect findings("start X0 Y24.999 Z5;rapid X40") == ""
-  expect findings("start X0 Y35 Z8;cut X40") == "1 clamp_strike 0"
-  expect findings("start X0 Y35 Z8.001;cut X40") == ""
+  expect findings("start X0 Y25 Z5 / rapid X40") == "1 clamp_strike 3000"
+  expect findings("start X0 Y24.999 Z5 / rapid X40") == ""
+  expect findings("start X0 Y35 Z8 / cut X40") == "1 clamp_strike 0"
+  expect findings("start X0 Y35 Z8.001 / cut X40") == ""
 }
 
 test "one move can be wrong in several ways" {
-  expect findings("start X-5 Y26 Z-3;cut X45")
+  expect findings("start X-5 Y26 Z-3 / cut X45")
     == "1 clamp_strike 11000, 1 gouge 3000, 1 heavy_pass 3000"
 }
 
 test "going straight up is blamed only if the job starts there" {
-  expect findings("start X20 Y35 Z20;rapid Z5;rapid Z20") == "1 clamp_strike 3000"
-  expect findings("start X20 Y35 Z5;rapid Z20") == "1 clamp_strike 3000"
-  expect findings("start X20 Y15 Z-1;rapid Z20") == "1 rapid_in_metal 1000, 1 gouge 1000"
+  expect findings("start X20 Y35 Z20 / rapid Z5 / rapid Z20") == "1 clamp_strike 3000"
+  expect findings("start X20 Y35 Z5 / rapid Z20") == "1 clamp_strike 3000"
+  expect findings("start X20 Y15 Z-1 / rapid Z20") == "1 rapid_in_metal 1000, 1 gouge 1000"
 }
 
 // Generated jobs are in whole millimeters, on a block of 8 by 8.
@@ -158,16 +161,15 @@ test "gouges and clamp strikes agree with stamping the cutter along each move" (
   clamps: Patches,
   stops: Stops,
 ) {
-  var text = "stock 8 8 5\ncutter {diameter}\nmax-pass 1\nstart X0 Y0 Z3\n"
+  var text = "stock 8 8 5 / cutter {diameter} / max-pass 1 / start X0 Y0 Z3 / "
   for pocket in pockets {
-    text.add("finish {pocket.words()} {pocket.corner.z.abs()}\n")
+    text.add("finish {pocket.words()} {pocket.corner.z.abs()} / ")
   }
 
-  for clamp in clamps { text.add("clamp {clamp.words()} {clamp.corner.z}\n") }
-  for stop in stops { text.add("cut X{stop.x} Y{stop.y} Z{stop.z}\n") }
-  parsed = job.read("{text}end").job else panic("the test's job is valid")
-  finish = Finish.new(parsed.setup.block, parsed.setup.finishes)
-  for index, found in find_all(parsed.setup, parsed.moves, finish, 500) {
+  for clamp in clamps { text.add("clamp {clamp.words()} {clamp.corner.z} / ") }
+  for stop in stops { text.add("cut X{stop.x} Y{stop.y} Z{stop.z} / ") }
+  parsed = job_of(job.read(contents("{text}end")))
+  for index, found in find_in(parsed, 500) {
     move = parsed.moves[index]
     is_retract = move.from.x == move.to.x and move.from.y == move.to.y and move.from.z <= move.to.z
     if index > 0 and is_retract { continue }
@@ -196,8 +198,7 @@ fn top_of(hazard: Hazard, pockets: Patches, clamps: Patches, x: Int, y: Int) -> 
 }
 
 fn findings_of(plan: Plan, pitch: Extent) -> List<List<Finding>> {
-  parsed = job.read(plan.text()).job else panic("the test's job is valid")
-  find_all(parsed.setup, parsed.moves, Finish.new(parsed.setup.block, parsed.setup.finishes), pitch)
+  find_in(job_of(job.read(plan.text())), pitch)
 }
 
 fn depth_of(found: [Finding], hazard: Hazard) -> F64? {
@@ -275,25 +276,25 @@ test "heavy passes and rapids agree with following each point through the job" (
   }
 }
 
-// Takes more lines of the setup, and then a program's, each with ; between them.
+// Takes more lines of the setup, and then a program's.
 fn gcode_findings(setup: Str, lines: Str) -> Text {
-  whole = job.read_setup("{setup_lines};{setup};start X0 Y0 Z20;end".replace(";", "\n"))
-  described(program.read(whole, "{lines};M30".replace(";", "\n")))
+  whole = job.read_setup(contents("{setup_lines} / {setup} / start X0 Y0 Z20 / end"))
+  described(program.read(whole, contents("{lines} / M30")))
 }
 
 test "a circle that's cut again leaves no sliver, wherever it starts and however it's split" {
   again = each(
-    "G0 X15 Y15;G1 Z-3.9;G2 I5",
-    "G0 X23 Y19;G1 Z-3.9;G3 X16 Y12 I-3 J-4;X23 Y19 I4 J3",
-    "G0 X24.68 Y16.76;Z-1.95;G2 Z-3.9 I-4.68 J-1.76;I-4.68 J-1.76",
+    "G0 X15 Y15 / G1 Z-3.9 / G2 I5",
+    "G0 X23 Y19 / G1 Z-3.9 / G3 X16 Y12 I-3 J-4 / X23 Y19 I4 J3",
+    "G0 X24.68 Y16.76 / Z-1.95 / G2 Z-3.9 I-4.68 J-1.76 / I-4.68 J-1.76",
   )
-  text = "G0 X25 Y15;G1 Z-1.95;G3 I-5;G0 Z1;{again};G0 Z1"
-  expect gcode_findings(open_floor, each("G21;{text}", "G20;{shrunk(text)}")) == ""
+  text = "G0 X25 Y15 / G1 Z-1.95 / G3 I-5 / G0 Z1 / {again} / G0 Z1"
+  expect gcode_findings(open_floor, each("G21 / {text}", "G20 / {shrunk(text)}")) == ""
 }
 
 // Divides each length by 25, so in inches it's a little larger, and often not in whole microns.
 fn shrunk(lines: Str) -> Text {
-  lines.split(';')
+  lines.split_text(" / ")
     .map(
       line => line.words()
         .map(word => {
@@ -302,22 +303,23 @@ fn shrunk(lines: Str) -> Text {
         })
         .join(" ")
     )
-    .join(";")
+    .join(" / ")
 }
 
 test "a helix may go down by just the limit in each turn, and no more" {
-  first = "G21;G0 X23 Y15 Z0;G3 I-3 Z-2"
-  expect gcode_findings(open_floor, "{first};X17 I-3 Z-3;X23 I3 Z-4;I-3 Z-6;I-3;G0 Z5") == ""
-  expect gcode_findings(open_floor, "{first};I-3 Z-4.001") == "3 heavy_pass 2001"
+  first = "G21 / G0 X23 Y15 Z0 / G3 I-3 Z-2"
+  expect gcode_findings(open_floor, "{first} / X17 I-3 Z-3 / X23 I3 Z-4 / I-3 Z-6 / I-3 / G0 Z5")
+    == ""
+  expect gcode_findings(open_floor, "{first} / I-3 Z-4.001") == "3 heavy_pass 2001"
 }
 
 test "a slanted slot in inches may be gone over again in shorter moves" {
-  slot = "G20;G0 X.1001 Y.1003 Z0;G1 Z-.07;X1.3003 Y.7005;Z-.14"
-  expect gcode_findings(open_floor, "{slot};X.7002 Y.4004;X.1001 Y.1003 Z-.07;G0 Z1") == ""
+  slot = "G20 / G0 X.1001 Y.1003 Z0 / G1 Z-.07 / X1.3003 Y.7005 / Z-.14"
+  expect gcode_findings(open_floor, "{slot} / X.7002 Y.4004 / X.1001 Y.1003 Z-.07 / G0 Z1") == ""
 }
 
 test "metal can't be taken unseen in steps that are too small to show" {
-  creep = "G21;G0 X-3 Y15;Z-4;G91;{"X0.0004;".repeat(200)}G90"
+  creep = "G21 / G0 X-3 Y15 / Z-4 / G91 / {"X0.0004 / ".repeat(200)}G90"
 
   // The rim reaches the grid's point at X0 Y14.951 just after the first step.
   expect gcode_findings(open_floor, creep).starts_with("4 rapid_in_metal 4000, ")
@@ -347,34 +349,32 @@ fn program_findings(
   pitch: Extent,
 ) -> List<List<Finding>> {
   setup = job.read_setup(tours.setup_text(plan, bends))
-  parsed = program.read(setup, tours.program_text(bends, seed)).job
-    else panic("the test's program is valid")
-  find_all(parsed.setup, parsed.moves, Finish.new(setup.block, setup.finishes), pitch)
+  find_in(job_of(program.read(setup, tours.program_text(bends, seed))), pitch)
 }
 
 test "G-code may go 0.005 into a wall or a floor, and never 0.01" {
-  start = "G21;G0 X13 Y13;G1 Z-1"
-  slight = each("Z-2.005", "X27.005 Y12.995", "X15;Y15;G2 J-1.0025;J-1.0025 Z-2.005")
-  expect gcode_findings(one_pocket, "{start};{slight}") == ""
-  expect gcode_findings(one_pocket, "{start};Z-2.01") == "3 gouge 10"
-  expect gcode_findings(one_pocket, "{start};X27.01") == "3 gouge 1000"
-  expect gcode_findings(one_pocket, "{start};X15;Y15;G2 J-1.005") == "5 gouge 1000"
+  start = "G21 / G0 X13 Y13 / G1 Z-1"
+  slight = each("Z-2.005", "X27.005 Y12.995", "X15 / Y15 / G2 J-1.0025 / J-1.0025 Z-2.005")
+  expect gcode_findings(one_pocket, "{start} / {slight}") == ""
+  expect gcode_findings(one_pocket, "{start} / Z-2.01") == "3 gouge 10"
+  expect gcode_findings(one_pocket, "{start} / X27.01") == "3 gouge 1000"
+  expect gcode_findings(one_pocket, "{start} / X15 / Y15 / G2 J-1.005") == "5 gouge 1000"
 }
 
 test "a gouge in G-code has its whole depth, and a wall that's only grazed doesn't add to it" {
-  expect gcode_findings(one_pocket, "G21;G0 X3 Y15;Z0;G1 X23 Z-2") == "3 gouge 1000"
-  expect gcode_findings(one_pocket, "G21;G0 X13 Y12.996;G1 Z-1;Z-2.5") == "3 gouge 500"
+  expect gcode_findings(one_pocket, "G21 / G0 X3 Y15 / Z0 / G1 X23 Z-2") == "3 gouge 1000"
+  expect gcode_findings(one_pocket, "G21 / G0 X13 Y12.996 / G1 Z-1 / Z-2.5") == "3 gouge 500"
 }
 
 test "a whole circle isn't taken for a move straight up" {
-  expect gcode_findings(open_floor, "G21;G0 X20 Y15;Z1;G2 J6 {each("", "Z1.000001")}")
+  expect gcode_findings(open_floor, "G21 / G0 X20 Y15 / Z1 / G2 J6 {each("", "Z1.000001")}")
     == "3 clamp_strike 7000"
 }
 
 test "touching a clamp is a strike though the numbers round away from it" {
   setup = "clamp 3.001 4.001 9 9 8"
-  expect gcode_findings(setup, "G21;G0 X1.2014 Y1.6014;Z1;Z20") == "2 clamp_strike 7000"
-  expect gcode_findings(setup, "G21;G0 X1.195 Y1.593;Z1;Z20") == ""
+  expect gcode_findings(setup, "G21 / G0 X1.2014 Y1.6014 / Z1 / Z20") == "2 clamp_strike 7000"
+  expect gcode_findings(setup, "G21 / G0 X1.195 Y1.593 / Z1 / Z20") == ""
 }
 
 test "in any program, the allowance and the clearance hold along the true curves" (seed: u64) {
@@ -449,20 +449,19 @@ test "a line that's been cut, in any pieces, may be gone over by any rapids alon
   var rng = random.new(seed)
   (x, y, z) = (rng.below(25), rng.below(25), -rng.below(3))
   (dx, dy, dz) = (rng.below(9) - 4, rng.below(9) - 4, rng.below(9) - 4)
-  setup = "stock 0.024 0.024 0.03;cutter 0.0{10 + rng.below(17)};max-pass 1;start X0 Y0 Z1;end"
+  setup =
+    "stock 0.024 0.024 0.03 / cutter 0.0{10 + rng.below(17)} / max-pass 1 / start X0 Y0 Z1 / end"
   steps = [0, rng.below(17), 16] + List.filled_by(4, _ => rng.below(17))
-  var lines = "G21 G0 X{F64(x) / 1000.0} Y{F64(y) / 1000.0};G1"
+  var lines = "G21 G0 X{F64(x) / 1000.0} Y{F64(y) / 1000.0} / G1"
   for index, step in steps {
-    if index == 3 { lines.add(";G0") }
-    for (letter, start, stride) in [(";X", x, dx), ("Y", y, dy), ("Z", z, dz)] {
+    if index == 3 { lines.add(" / G0") }
+    for (letter, start, stride) in [(" / X", x, dx), ("Y", y, dy), ("Z", z, dz)] {
       lines.add("{letter}{(F64(4 * start + step * stride) / 4000.0).to_fixed(5)}")
     }
   }
 
-  whole = job.read_setup(setup.replace(";", "\n"))
-  parsed = program.read(whole, "{lines};M2".replace(";", "\n")).job
-    else panic("the test's program is valid")
-  findings = find_all(parsed.setup, parsed.moves, Finish.new(whole.block, []), 1)
+  whole = job.read_setup(contents(setup))
+  findings = find_in(job_of(program.read(whole, contents("{lines} / M2"))), 1)
   expect findings.size == 8 and findings.all(found => depth_of(found, :rapid_in_metal) is none)
 }
 
@@ -475,7 +474,7 @@ test "an odd arc is checked like any other" {
     "G3 J.005 X23.051001 Z-2",
     "G3 J999999999 X30 Z-2",
   )
-  start = "G21;G0 X23.051 Y15.051;Z0"
-  expect gcode_findings(open_floor, "{start};{arc};G0 Z1") == ""
-  expect gcode_findings(open_floor, "{start};{arc}.001;G0 Z1") == "3 heavy_pass 2001"
+  start = "G21 / G0 X23.051 Y15.051 / Z0"
+  expect gcode_findings(open_floor, "{start} / {arc} / G0 Z1") == ""
+  expect gcode_findings(open_floor, "{start} / {arc}.001 / G0 Z1") == "3 heavy_pass 2001"
 }

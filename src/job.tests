@@ -1,11 +1,13 @@
+import ./testing/jobs { contents }
 import ./testing/plans { Patch, Plan, Spot }
 
-const setup_lines = "stock 40 30 10\ncutter 6\nmax-pass 2\nstart X0 Y0 Z5\n"
+const setup_lines = "stock 40 30 10 / cutter 6 / max-pass 2 / start X0 Y0 Z5"
 
 fn move_count(reading: Reading) -> Size { reading.job?.moves.size else 0 }
 
 test "each move starts where the last one ended" {
-  reading = read("{setup_lines}rapid X10\n\n# Plunge.\ncut Y3 Z-1\nend\n# Done.\n")
+  reading =
+    read(contents("{setup_lines} / rapid X10 /  / # Plunge. / cut Y3 Z-1 / end / # Done. / "))
   first = Position { x: 10_000, y: 0, z: 5000 }
   expect reading.halt is none
   expect reading.job?.moves == [
@@ -15,39 +17,39 @@ test "each move starts where the last one ended" {
 }
 
 test "a file from Windows is read" {
-  text = "{setup_lines}cut X1\nend\n"
+  text = contents("{setup_lines} / cut X1 / end / ")
   expect read(concat([byte_order_mark, text.replace("\n", "\r\n")])) == read(text)
 }
 
 test "a halt keeps the moves before it, and none after it" {
-  reading = read("{setup_lines}cut X1\n  arc X2\ncut X3\nend")
+  reading = read(contents("{setup_lines} / cut X1 /   arc X2 / cut X3 / end"))
   line = SourceLine { number: 6, text: "arc X2" }
   expect move_count(reading) == 1
   expect reading.halt == Halt { reason: "'arc' isn't a known command", line }
 }
 
 fn halt_after_setup(rest: Str) -> (Size?, Text)? {
-  halt = try read("{setup_lines}{rest}").halt
+  halt = try read(contents("{setup_lines} / {rest}")).halt
   (halt.line?.number, halt.reason)
 }
 
 test halt_after_setup {
-  "cutter 8\ncut X1\nend"        => (5, "there's already a 'cutter' line")
-  "cut X1\nclamp 0 0 5 5 8\nend" => (6, "the setup has to come before the moves")
-  "cut X1\nend\ncut X2"          => (7, "it comes after 'end'")
-  "end"                          => (5, "the job has no moves")
-  "cut X1"                       => (none, "there's no 'end' line, so the file may have been cut short")
+  "cutter 8 / cut X1 / end"        => (5, "there's already a 'cutter' line")
+  "cut X1 / clamp 0 0 5 5 8 / end" => (6, "the setup has to come before the moves")
+  "cut X1 / end / cut X2"          => (7, "it comes after 'end'")
+  "end"                            => (5, "the job has no moves")
+  "cut X1"                         => (none, "there's no 'end' line, so the file may have been cut short")
 }
 
 test "no part of the setup has a default" {
   keyword = each("stock", "cutter", "max-pass", "start")
-  reading = read("{setup_lines.replace(keyword, "#")}cut X1\nend")
+  reading = read(contents("{setup_lines.replace(keyword, "#")} / cut X1 / end"))
   expect reading.job is none
   expect reading.halt?.reason == "a '{keyword}' line has to come before the first move"
 }
 
 test "a file that's cut short at any byte halts" {
-  text = "{setup_lines}rapid X10\ncut Z-1.25\nend"
+  text = contents("{setup_lines} / rapid X10 / cut Z-1.25 / end")
   for size in 0..text.size { expect read(text[..size]).halt is not none }
 }
 
@@ -102,17 +104,17 @@ test "a setup on its own reads as it does in any job" (seed: u64) {
 }
 
 fn halt_in_setup(text: Str) -> (Size?, Text)? {
-  _ = read_setup(text) catch halt { return (halt.line?.number, halt.reason) }
+  _ = read_setup(contents(text)) catch halt { return (halt.line?.number, halt.reason) }
   none
 }
 
 test halt_in_setup {
-  "{setup_lines}end\n# Done."     => none
-  "{setup_lines}rapid Z5\nend"    => (5, "a setup has no moves, since those are in the program")
-  "{setup_lines}end\nrapid Z5"    => (6, "it comes after 'end'")
-  "{setup_lines}end\ncutter 3"    => (6, "it comes after 'end'")
-  "{setup_lines}cutter 3\nend"    => (5, "there's already a 'cutter' line")
-  "G21\nG0 X1\nM30"               => (1, "'G21' isn't a known command")
-  "stock 40 30 10\ncutter 6\nend" => (3, "a 'max-pass' line has to come before 'end'")
-  setup_lines                     => (none, "there's no 'end' line, so the file may have been cut short")
+  "{setup_lines} / end / # Done."   => none
+  "{setup_lines} / rapid Z5 / end"  => (5, "a setup has no moves, since those are in the program")
+  "{setup_lines} / end / rapid Z5"  => (6, "it comes after 'end'")
+  "{setup_lines} / end / cutter 3"  => (6, "it comes after 'end'")
+  "{setup_lines} / cutter 3 / end"  => (5, "there's already a 'cutter' line")
+  "G21 / G0 X1 / M30"               => (1, "'G21' isn't a known command")
+  "stock 40 30 10 / cutter 6 / end" => (3, "a 'max-pass' line has to come before 'end'")
+  setup_lines                       => (none, "there's no 'end' line, so the file may have been cut short")
 }

@@ -5,7 +5,7 @@ import system { FakeDisk, FakeEnv, FakeLog, FakeStdin, FakeStdout }
 import tasks
 import unix { FakeTerminal }
 import extra/tui
-import ./testing/jobs { round_the_island, contents, shaved_wall, island_setup }
+import ./testing/jobs { clean_job, contents, island_setup, round_the_island, shaved_wall }
 
 with Env = FakeEnv.new(),
   Fs, Disk, FileInfo = FakeDisk.new(),
@@ -42,12 +42,10 @@ test "it says so if there's no terminal" {
   expect main() == 1 and Log.lines.any(line => line.contains("can't use the terminal"))
 }
 
-const clean_job = "stock 40 30 10\ncutter 6\nmax-pass 2\nstart X0 Y0 Z5\nrapid X10\nend"
-
 test "it checks the file that's named" {
   run_as_written()
   Env.arguments = ["part.job"]
-  Fs.files["part.job"] = copy clean_job.bytes
+  Fs.files["part.job"] = contents(clean_job)
   Stdin.after(1s, "q")
   expect main() == 0 and Stdout.out.contains("CLEAN")
 }
@@ -61,7 +59,7 @@ test "it says so if the file is missing" {
 test "r checks the file as it is now" {
   run_as_written()
   Env.arguments = ["part.job"]
-  Fs.files["part.job"] = copy clean_job.bytes
+  Fs.files["part.job"] = contents(clean_job)
   Stdin.after(2s, "r")
   Stdin.after(4s, "r")
   Stdin.after(5s, "q")
@@ -69,7 +67,7 @@ test "r checks the file as it is now" {
     () => main(),
     () => {
       _ = tasks.sleep(1s)
-      io.save("part.job", clean_job.replace("rapid X10", "cut Z-1"))
+      io.save("part.job", contents(clean_job.replace("rapid X10", "cut Z-1")))
       _ = tasks.sleep(2s)
       io.remove("part.job")
     },
@@ -91,7 +89,7 @@ test "r takes the old verdict off the screen before it reads the file" {
   run_as_written()
   sim.set_max_delay(0ms)
   Env.arguments = ["part.job"]
-  Fs.files["part.job"] = copy clean_job.bytes
+  Fs.files["part.job"] = contents(clean_job)
   Stdin.after(2s, "r")
   Stdin.after(4s, "q")
   (code, _) = tasks.all(
@@ -101,7 +99,7 @@ test "r takes the old verdict off the screen before it reads the file" {
       expect screen().contains("CLEAN")
       _ = tasks.sleep(1001ms)
       expect not screen().contains("CLEAN")
-      io.save("part.job", clean_job.replace("rapid X10", "cut Z-1"))
+      io.save("part.job", contents(clean_job.replace("rapid X10", "cut Z-1")))
       _ = tasks.sleep(1s)
       expect screen().contains("1 PROBLEM in 1 move")
     },

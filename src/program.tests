@@ -1,17 +1,17 @@
-import ./testing/tours
 import ./geometry { Position, mm_text }
+import ./testing/jobs { contents, job_of }
 import ./testing/plans { Plan, Spot }
+import ./testing/tours
 
-fn read_text(program: Str) -> Reading {
-  setup = job.read_setup("stock 60 40 10\ncutter 6\nmax-pass 2\nstart X1 Y2 Z20\nend")
-  read(setup, program.replace(" / ", "\n"))
+fn bare_setup() -> Setup {
+  job.read_setup(contents("stock 60 40 10 / cutter 6 / max-pass 2 / start X1 Y2 Z20 / end"))
 }
+
+fn read_text(program: Str) -> Reading { read(bare_setup(), contents(program)) }
 
 // Lists each move's line, motion and end.
 fn moves(program: Str) -> Text {
-  reading = read_text(program)
-  (some(found), none) = (reading.job, reading.halt) else panic("the test's program is valid")
-  found.moves
+  job_of(read_text(program)).moves
     .map(move => {
       at = [move.to.x, move.to.y, move.to.z].map(length => mm_text(length)).join(" ")
       "{move.line} {move.motion.name} {at}"
@@ -77,8 +77,8 @@ test halt {
 }
 
 test "a program that's cut short at any byte halts" {
-  text = "G21 G0 X10 (over)\nM3\nG1 Z-1.25\nM2"
-  for size in 0..text.size { expect read_text(text[..size]).halt is not none }
+  text = contents("G21 G0 X10 (over) / M3 / G1 Z-1.25 / M2")
+  for size in 0..text.size { expect read(bare_setup(), text[..size]).halt is not none }
 }
 
 fn spot_of(at: Place) -> Spot { Spot { x: at.x, y: at.y, z: at.z } }
@@ -107,7 +107,7 @@ test "in any program, a bad line is the one that's named, and none of it is carr
   bends = tours.tour(seed, plans.small_step)
   setup = job.read_setup(tours.setup_text(Plan.new(seed), bends))
   text = tours.program_text(bends, seed)
-  whole = read(setup, text).job?.moves else panic("the test's program has moves")
+  whole = job_of(read(setup, text)).moves
   bad = each("G1 X1 G41", "G21 G0 X20000")
   for index in 0..=text.lines().size {
     var lines = text.lines()

@@ -1,6 +1,7 @@
 import ./app { App, Command }
-import ./testing/plans { Plan }
 import ./report { Report }
+import ./testing/jobs { check_job, run_of }
+import ./testing/plans { Plan }
 
 fn heights(run: Run, at: Playhead) -> List<i32> {
   lines: List<Length> = List.filled_by(20, i => Length(i * 5000 + 500))
@@ -8,7 +9,7 @@ fn heights(run: Run, at: Playhead) -> List<i32> {
 }
 
 test "stepping back through the sample meets the stock that was there on the way forward" {
-  run = Report.check(report.sample).run else panic("the sample has moves")
+  run = run_of(Report.check(report.sample))
   var at = playhead.beginning, seen = List<List<i32>>()
   while at != playhead.ending(run) {
     seen.push(heights(run, at))
@@ -23,8 +24,8 @@ test "stepping back through the sample meets the stock that was there on the way
 }
 
 test "a move that's half made has cut half as far" {
-  text = "stock 40 10 10\ncutter 2\nmax-pass 2\nstart X0 Y5 Z-1\ncut X40\nend"
-  run = Report.check(text).run else panic("the test's job has moves")
+  text = "stock 40 10 10 / cutter 2 / max-pass 2 / start X0 Y5 Z-1 / cut X40 / end"
+  run = run_of(check_job(text))
   halfway = Playhead { move: 0, progress: playhead.complete / 2 }
   relief = Relief.new(run, halfway, [0, 20_999, 21_001], [5000])
   expect relief.before.heights == [0, 0, 0] and relief.now.heights == [-1000, -1000, 0]
@@ -43,7 +44,7 @@ test "after any commands in any job, stepping back meets the stock from the way 
   commands: Commands,
 ) {
   report = Report.check(Plan.new(seed).text())
-  run = report.run else panic("the test's job has moves")
+  run = run_of(report)
   var state = App.new("test.job", report)
   var seen: List<(List<i32>, List<i32>)> = [stock_shown(state, run)]
   expect seen[0].1.all(height => height == 0)

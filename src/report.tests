@@ -1,12 +1,12 @@
-import ./testing/jobs { round_the_island, check, island_setup }
 import ./geometry { Position }
+import ./testing/jobs {
+  check_job, check_program, clean_job, island_setup, open_setup, round_the_island, run_of,
+}
 import ./testing/plans { Plan }
-
-const clean_job = "stock 40 30 10\ncutter 6\nmax-pass 2\nstart X0 Y0 Z5\nrapid X10\nend"
 
 test "the sample's findings are its planted mistakes" {
   report = Report.check(sample)
-  run = report.run else panic("the sample has moves")
+  run = run_of(report)
   var found = List<(Size, hazards.Hazard, Int)>()
   for index, move in run.job.moves {
     for finding in run.findings[index] { found.push((move.line, finding.hazard, finding.depth)) }
@@ -23,28 +23,28 @@ test "the sample's findings are its planted mistakes" {
   for (line, _, _) in found { expect sample.lines()[line - 1].contains("MISTAKE") }
 }
 
-test "a job with nothing wrong is clean" { expect Report.check(clean_job).verdict() == :clean }
+test "a job with nothing wrong is clean" { expect check_job(clean_job).verdict() == :clean }
 
 test "a line that isn't understood halts the check, wherever it is" {
-  var lines = clean_job.lines()
+  var lines = clean_job.split_text(" / ").list()
   lines.insert(each(0..=6), "drill X1")
-  expect Report.check(lines.join("\n")).verdict() == :halted
+  expect check_job(lines.join(" / ")).verdict() == :halted
 }
 
 test "a move can't hide in a comment, behind a line break that only an editor knows" {
   hidden = "rapid X10 # clear{each("\u{85}", "\u{2028}", "\u{2029}")}cut Z-50"
-  expect Report.check(clean_job.replace("rapid X10", hidden)).verdict() == :halted
+  expect check_job(clean_job.replace("rapid X10", hidden)).verdict() == :halted
 }
 
 test "the moves before a halt are still checked" {
-  report = Report.check(clean_job.replace("end", "cut Z-1\ndrill X1\nend"))
+  report = check_job(clean_job.replace("end", "cut Z-1 / drill X1 / end"))
   expect report.verdict() == :halted and report.run?.problem_count() == 1
 }
 
-test "an empty file isn't clean" { expect Report.check("").verdict() == :halted }
+test "an empty file isn't clean" { expect check_job("").verdict() == :halted }
 
 test "a cutter that's too small for any grid halts the check" {
-  report = Report.check(clean_job.replace("cutter 6", "cutter 0.01"))
+  report = check_job(clean_job.replace("cutter 6", "cutter 0.01"))
   expect report.verdict() == :halted
   expect report.halt?.reason == "the cutter is too small to simulate on stock of this size"
 }
@@ -55,7 +55,7 @@ test "any valid job is checked to its end, and the verdict counts its moves that
 ) {
   plan = Plan.new(seed)
   report = Report.check(plan.text())
-  run = report.run else panic("the test's job has moves")
+  run = run_of(report)
   count = run.findings.count(found => found.size > 0)
   expect run.findings.size == plan.legs.size and run.pitch == 100
   expect report.verdict() == if count == 0 { :clean } else { :problems(count) }
@@ -63,7 +63,8 @@ test "any valid job is checked to its end, and the verdict counts its moves that
 
 // Returns the number of moves, where they end, and each finding's move, line, hazard and depth.
 fn summary(report: Report) -> (Size, Position, List<(Size, Size, Hazard, Int)>) {
-  (some(run), none) = (report.run, report.halt) else panic("the test's program is valid")
+  expect report.halt is none
+  run = run_of(report)
   moves = run.job.moves
   var found = List<(Size, Size, Hazard, Int)>()
   for index, move in moves {
@@ -75,30 +76,29 @@ fn summary(report: Report) -> (Size, Position, List<(Size, Size, Hazard, Int)>) 
 
 test "a program that rolls round an island is clean, unless an arc turns the wrong way" {
   end = Position { x: 17_000, y: 15_000, z: 20_000 }
-  expect summary(check(island_setup, round_the_island)) == (13, end, [])
-  expect summary(check(island_setup, round_the_island.replace("G2 X20.", "G3 X20.")))
+  expect summary(check_program(island_setup, round_the_island)) == (13, end, [])
+  expect summary(check_program(island_setup, round_the_island.replace("G2 X20.", "G3 X20.")))
     == (13, end, [(6, 13, :gouge, 2000)])
 }
 
 test "a slot in inches is clean within the allowance, and gouged beyond it" {
   setup = "stock 60 40 10 / cutter 3.175 / max-pass 2 / finish 10 10 50 13.175 1.587 / start X0 Y0 Z20 / end"
   slot = "G20 / G0 X.5 Y.4562 / G1 Z-.0625 / X1.5 / G0 Z1 / M2"
-  expect summary(check(setup, slot)) == (4, Position { x: 38_100, y: 11_587, z: 25_400 }, [])
-  expect summary(check(setup, slot.replace("4562", "4567"))).2
+  expect summary(check_program(setup, slot))
+    == (4, Position { x: 38_100, y: 11_587, z: 25_400 }, [])
+  expect summary(check_program(setup, slot.replace("4562", "4567"))).2
     == [(2, 3, :gouge, 1588), (3, 4, :gouge, 1588)]
 }
 
 test "a thousand small steps in inches add up exactly" {
   steps = "G20 G91 G0 / {"X0.0001 / ".repeat(1000)}M30"
-  expect summary(check(island_setup, steps)) == (1000, Position { x: 2540, y: 0, z: 20_000 }, [])
+  expect summary(check_program(island_setup, steps))
+    == (1000, Position { x: 2540, y: 0, z: 20_000 }, [])
 }
-
-const open_setup =
-  "stock 60 40 10 / cutter 6 / max-pass 2 / finish 0 0 60 40 6 / start X0 Y0 Z20 / end"
 
 fn helix_findings(clamp_front: Str, z: Str) -> List<(Size, Size, Hazard, Int)> {
   setup = open_setup.replace("start", "clamp 27 {clamp_front} 33 45 5 / start")
-  summary(check(setup, "G21 / G0 X40 Y20 / Z0 / G3 I-10 Z{z} / M30")).2
+  summary(check_program(setup, "G21 / G0 X40 Y20 / Z0 / G3 I-10 Z{z} / M30")).2
 }
 
 test "a helix is one move, which strikes a clamp that it just touches" {
@@ -109,12 +109,13 @@ test "a helix is one move, which strikes a clamp that it just touches" {
 
 test "one circle may be cut twice, from opposite sides and in opposite directions" {
   twice = "G21 / G0 X37 Y20 / G1 Z-2 / G3 I-7 / G0 Z1 / X23 / G1 Z-4 / G2 I7 / M30"
-  expect summary(check(open_setup, twice)) == (7, Position { x: 23_000, y: 20_000, z: -4000 }, [])
+  expect summary(check_program(open_setup, twice))
+    == (7, Position { x: 23_000, y: 20_000, z: -4000 }, [])
 }
 
 // Returns the halt's file and line, and the number of moves before it.
 fn halt_in(setup: Str, program: Str) -> (Text?, Size?, Size) {
-  report = check(setup, program)
+  report = check_program(setup, program)
   expect report.verdict() == :halted
   (report.halt?.file, report.halt?.line?.number, report.run?.job.moves.size else 0)
 }
@@ -156,7 +157,7 @@ const ramp_setup =
 
 test "a rapid back to a ramp's middle meets no metal, unless it's any lower" {
   ramp = "G20 / G0 X.12 Y.25 / G1 Z0 / Y.375 Z-.1 / G0 Y.3125 Z-.05 / M2"
-  expect check(ramp_setup, ramp).verdict() == :clean
-  expect summary(check(ramp_setup, ramp.replace("Z-.05", "Z-.0501"))).2
+  expect check_program(ramp_setup, ramp).verdict() == :clean
+  expect summary(check_program(ramp_setup, ramp.replace("Z-.05", "Z-.0501"))).2
     == [(4, 5, :rapid_in_metal, 3)]
 }

@@ -1,20 +1,21 @@
-import ./testing/plans { Plan }
 import ./report { Report }
+import ./testing/jobs { check_job, run_of }
+import ./testing/plans { Plan }
 
 // With its margin, this fills 22 columns, each 2 mm wide. A row is 2 mm too.
-const setup_lines = "stock 40 40 20;cutter 8;max-pass 8;clamp 0 16 4 24 8;finish 8 0 40 40 4"
+const setup_lines =
+  "stock 40 40 20 / cutter 8 / max-pass 8 / clamp 0 16 4 24 8 / finish 8 0 40 40 4"
 
-// Draws the end of a job, whose lines have ; between them.
+// Draws the end of a job.
 fn picture(lines: Str, axis: Axis) -> Text {
-  text = "{setup_lines};{lines};end".replace(";", "\n")
-  run = Report.check(text).run else panic("the test's job has moves")
+  run = run_of(check_job("{setup_lines} / {lines} / end"))
   var frame = Frame.new((label_width + 22, 10))
   draw(edit frame, run, playhead.ending(run), Scene.of(run), axis)
   frame.text()
 }
 
 test "the slice shows the tool, the clamp, the part, the waste and a gouge" {
-  expect picture("start X14 Y20 Z5;cut Z-8;cut Z-2;cut X28", :x) == """
+  expect picture("start X14 Y20 Z5 / cut Z-8 / cut Z-2 / cut X28", :x) == """
      10.00              @@@@
             ##          @@@@
             ##          @@@@
@@ -29,7 +30,7 @@ test "the slice shows the tool, the clamp, the part, the waste and a gouge" {
 }
 
 test "the slice can run along Y, and points to a tool that's above it" {
-  expect picture("start X20 Y10 Z-8;cut Z50", :y) == """
+  expect picture("start X20 Y10 Z-8 / cut Z50", :y) == """
      10.00       ▲
 
 
@@ -45,7 +46,7 @@ test "the slice can run along Y, and points to a tool that's above it" {
 
 test "a shallow pocket isn't drawn until it's cut" {
   // The stock's top is three pixels above the pocket's floor, in the same cell.
-  slice = picture("clamp 0 0 4 4 9;finish 8 0 40 40 0.7;start X20 Y10 Z50;cut Z40", :x)
+  slice = picture("clamp 0 0 4 4 9 / finish 8 0 40 40 0.7 / start X20 Y10 Z50 / cut Z40", :x)
   expect slice.contains("Z0  ▆▆▆▆▆▆▆▆▆▆▆▆▆▆▆▆▆▆▆▆")
 }
 
@@ -55,16 +56,16 @@ test "a gouge that's one pixel deep isn't lost in its cell" {
 }
 
 test "a slice along the stock's edge shows the metal just inside it" {
-  slice = picture("start X-9 Y-4 Z-8;cut X49;cut Z50;cut Y0", :x)
+  slice = picture("start X-9 Y-4 Z-8 / cut X49 / cut Z50 / cut Y0", :x)
   expect slice.contains("████▒▒▒▒▒▒▒▒▒▒▒▒▒▒▒▒") and not slice.contains("x")
 }
 
 test "a clamp shows through the tool that strikes it" {
-  expect picture("start X6 Y20 Z4;cut X5.9", :x).contains("!!@@@")
+  expect picture("start X6 Y20 Z4 / cut X5.9", :x).contains("!!@@@")
 }
 
 test "a clamp inside the stock shows where the move that strikes it has cut" {
-  expect picture("clamp 20 16 24 24 -2;start X50 Y20 Z-4;cut X12", :x).contains("..!!..")
+  expect picture("clamp 20 16 24 24 -2 / start X50 Y20 Z-4 / cut X12", :x).contains("..!!..")
 }
 
 // Reads one column of a picture back as the colors of its pixels, from the bottom up.
@@ -86,7 +87,7 @@ test "in any job, the metal and the clamps are drawn as high as they stand" (
   move: u8,
   rows: u8,
 ) {
-  run = Report.check(Plan.new(seed).text()).run else panic("the test's job has moves")
+  run = run_of(Report.check(Plan.new(seed).text()))
   at = Playhead { move: move % run.job.moves.size, progress: playhead.complete }
   (setup, scene, tool) = (run.job.setup, Scene.of(run), at.tool(run))
   var frame = Frame.new((label_width + 24, 2 + rows % 8))

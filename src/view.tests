@@ -1,18 +1,20 @@
 // A Session runs the view with no terminal.
 import extra/tui { Frame }
-import ./testing/jobs {
-  round_the_island, check, contents, shaved_wall, deepened_slot, island_setup,
-}
-import ./testing/tours
-import ./testing/plans { Plan }
-import ./report { Report, sample }
 import ./palette
+import ./report { Report, sample }
+import ./testing/jobs {
+  check_job, check_program, contents, deepened_slot, island_setup, open_setup, round_the_island,
+  run_of, shaved_wall,
+}
+import ./testing/plans { Plan }
+import ./testing/tours
 
 const right = "\x1b[C"
 const left = "\x1b[D"
 const end = "\x1b[F"
 
-const clean_job = "stock 40 30 10\ncutter 6\nmax-pass 2\nstart X0 Y0 Z5\nrapid X10\ncut Y8\nend"
+const two_moves =
+  "stock 40 30 10 / cutter 6 / max-pass 2 / start X0 Y0 Z5 / rapid X10 / cut Y8 / end"
 
 fn opened(take report: Report) -> Viewer { Viewer.new(App.new("test.job", report)) }
 
@@ -41,7 +43,7 @@ fn frame_of(take report: Report, keys: Str, size: (Int, Int) = (80, 24)) -> Fram
 fn screen_after(file: [u8], keys: Str) -> Text { frame_after(file, keys).text() }
 
 test "the first screen has the verdict, the resolution and the moves" {
-  screen = screen_after(clean_job, "")
+  screen = screen_after(contents(two_moves), "")
   expect screen.starts_with(" CLEAN: 2 moves checked  test.job")
   expect screen.contains("Resolution 0.1 mm XY, 0.001 mm Z")
   expect screen.contains("Before the first move: tool at X0 Y0 Z5")
@@ -49,8 +51,9 @@ test "the first screen has the verdict, the resolution and the moves" {
 }
 
 test "the arrows step forward and back" {
-  expect screen_after(clean_job, right + right).contains("Move 2 of 2, line 6: tool at X10 Y8 Z5")
-  expect screen_after(clean_job, end + left).contains("▶5     rapid X10 Y0 Z5")
+  expect screen_after(contents(two_moves), right + right)
+    .contains("Move 2 of 2, line 6: tool at X10 Y8 Z5")
+  expect screen_after(contents(two_moves), end + left).contains("▶5     rapid X10 Y0 Z5")
 }
 
 test "n goes to each problem, and says what's wrong" {
@@ -65,19 +68,10 @@ test "n goes to each problem, and says what's wrong" {
   expect screen.contains(entry) and screen.contains(warning)
 }
 
-const starts_in_a_clamp = """
-  stock 60 40 10
-  cutter 6
-  max-pass 2
-  clamp -5 -5 5 5 8
-  start X0 Y0 Z5
-  rapid Z20
-  rapid X30
-  end
-  """
+const starts_in_a_clamp = "stock 60 40 10 / cutter 6 / max-pass 2 / clamp -5 -5 5 5 8 / start X0 Y0 Z5 / rapid Z20 / rapid X30 / end"
 
 test "n and p show a problem that's at the very start of the job" {
-  screen = screen_after(starts_in_a_clamp, each("n", "p", "nn", end + "n", end + "p"))
+  screen = screen_after(contents(starts_in_a_clamp), each("n", "p", "nn", end + "n", end + "p"))
   expect screen.starts_with(" 1 PROBLEM in 2 moves")
   expect screen.contains("Move 1 of 2, line 6: tool at X0 Y0 Z5")
   expect screen.contains("CLAMP STRIKE  3 mm below the top of a clamp")
@@ -98,7 +92,7 @@ test "in any job, n and p go round every problem and show its warnings" (
 ) {
   report =
     Report.check(Plan.new(seed).text().replace("end", if is_halted { "drill" } else { "end" }))
-  run = report.run else panic("the test's job has moves")
+  run = run_of(report)
   last = run.job.moves.size - 1
   var round =
     List.filled_by(last + 1, move => move).filter(move => not run.findings[move].is_empty())
@@ -117,7 +111,7 @@ test "in any job, n and p go round every problem and show its warnings" (
 }
 
 test "a halt is on the screen wherever the tool is" {
-  screen = screen_after(clean_job.replace("cut Y8", "cut Y8 F200"), each("", end, "n"))
+  screen = screen_after(contents(two_moves.replace("cut Y8", "cut Y8 F200")), each("", end, "n"))
   expect screen.starts_with(" CHECK HALTED after 1 move ") and not screen.contains("CLEAN")
   expect screen.contains("Nothing is checked from line 6 on: cut Y8 F200")
   expect screen.contains("Why: 'F200' doesn't begin with X, Y or Z")
@@ -131,12 +125,12 @@ test "a halt in the setup is shown by itself" {
 }
 
 test "a screen of any size can be drawn" (columns: u8, rows: u8) {
-  _ = frame_after(clean_job, right, (Int(columns), Int(rows)))
+  _ = frame_after(contents(two_moves), right, (Int(columns), Int(rows)))
 }
 
 test "x turns the section, which goes through the tool" {
-  expect screen_after(clean_job, end).contains("Section along X at Y8")
-  expect screen_after(clean_job, end + "x").contains("Section along Y at X10")
+  expect screen_after(contents(two_moves), end).contains("Section along X at Y8")
+  expect screen_after(contents(two_moves), end + "x").contains("Section along Y at X10")
 }
 
 // The lines that give the verdict, the resolution, the current move and its warning.
@@ -189,7 +183,7 @@ fn play(edit session: ui.Session, edit state: Viewer, keys: Str, frames: Size) -
 }
 
 test "space plays and pauses, and playing stops at the end" {
-  var state = opened(Report.check(clean_job)), session = ui.Session.new((80, 24))
+  var state = opened(check_job(two_moves)), session = ui.Session.new((80, 24))
   expect play(edit session, edit state, " ", 1).contains("line 5: tool at X6 Y0 Z5")
   expect play(edit session, edit state, " ", 5).contains("line 5: tool at X6 Y0 Z5")
   ended = play(edit session, edit state, " ", 10)
@@ -205,8 +199,8 @@ type Choices = List<u8> where it.size <= 24
 
 // Neither of this job's problems can be accepted.
 test "no keys change the headline" (choices: Choices) {
-  text = clean_job.replace("end", "cut Z-3\nrapid X-90\ncut X-90\n?")
-  var state = opened(Report.check(text)), session = ui.Session.new((50, 14))
+  text = two_moves.replace("end", "cut Z-3 / rapid X-90 / cut X-90 / ?")
+  var state = opened(check_job(text)), session = ui.Session.new((50, 14))
   for choice in choices {
     session.send_event(:key(bindings[choice % bindings.size].0, :plain))
     screen = play(edit session, edit state, "", 1)
@@ -215,13 +209,13 @@ test "no keys change the headline" (choices: Choices) {
 }
 
 test "a reload keeps the place, unless the job is now too short" {
-  var state = opened(Report.check(clean_job)), session = ui.Session.new((80, 24))
+  var state = opened(check_job(two_moves)), session = ui.Session.new((80, 24))
   _ = play(edit session, edit state, end, 0)
   state.withdraw_verdict()
-  state.reload(Report.check(clean_job.replace("Y8", "Y9")))
+  state.reload(check_job(two_moves.replace("Y8", "Y9")))
   expect play(edit session, edit state, "", 0).contains("line 6: tool at X10 Y9 Z5")
   state.withdraw_verdict()
-  state.reload(Report.check(clean_job.replace("cut Y8", "")))
+  state.reload(check_job(two_moves.replace("cut Y8", "")))
   expect play(edit session, edit state, "", 0).contains("Before the first move")
 }
 
@@ -244,30 +238,33 @@ test "in any job, no keys bring back a verdict that's withdrawn" (
 }
 
 test "? shows the help, and Escape closes it" {
-  screen = screen_after(clean_job, "?")
+  screen = screen_after(contents(two_moves), "?")
   expect screen.contains("read the file again") and screen.contains("thinner than its resolution.")
   expect screen.contains("k            accept this heavy pass (✓), or take that back")
-  expect screen_after(clean_job, "?\x1b") == screen_after(clean_job, "")
+  expect screen_after(contents(two_moves), "?\x1b") == screen_after(contents(two_moves), "")
 }
 
 test "a program's screen has the allowance, and its moves have their own file's lines" {
-  screen = frame_of(check(island_setup, round_the_island), right.repeat(6)).text()
+  screen = frame_of(check_program(island_setup, round_the_island), right.repeat(6)).text()
   expect screen.contains("up to 0.005 mm into a wall or floor is no gouge, 0.01 mm always is")
   expect screen.contains("▶13     cw    X20 Y28 Z-2")
   expect screen.contains("Move 6 of 13, line 13: tool at X20 Y28 Z-2")
-  expect frame_of(check(island_setup, round_the_island), right)
+  expect frame_of(check_program(island_setup, round_the_island), right)
     .text()
     .contains("line 5: tool at X0 Y0 Z20")
-  expect not screen_after(clean_job, "").contains("Allowance")
+  expect not screen_after(contents(two_moves), "").contains("Allowance")
 }
 
 test "a step back from an arc's end shows the stock as it was before the arc" {
-  report = check(island_setup, round_the_island)
+  report = check_program(island_setup, round_the_island)
   expect frame_of(report, right.repeat(6) + left).runs() == frame_of(report, right.repeat(5)).runs()
 }
 
 test "n lands at the problem on an arc" {
-  screen = frame_of(check(island_setup, round_the_island.replace("G2 X20.", "G3 X20.")), "n").text()
+  screen = frame_of(
+    check_program(island_setup, round_the_island.replace("G2 X20.", "G3 X20.")),
+    "n",
+  ).text()
   expect screen.contains("▶13 G   ccw   X20 Y28 Z-2")
   expect screen.contains("GOUGE  2 mm below the finished surface")
 
@@ -277,8 +274,8 @@ test "n lands at the problem on an arc" {
 
 test "in any program, n shows each warning with the cutter over its spot" (seed: u64) {
   bends = tours.tour(seed, plans.small_step)
-  report = check(tours.setup_text(Plan.new(seed), bends), tours.program_text(bends, seed))
-  run = report.run else panic("the test's program has moves")
+  report = check_program(tours.setup_text(Plan.new(seed), bends), tours.program_text(bends, seed))
+  run = run_of(report)
   var state = opened(report), session = ui.Session.new((80, 24))
   for move, found in run.findings {
     worst = found.first() else continue
@@ -290,10 +287,10 @@ test "in any program, n shows each warning with the cutter over its spot" (seed:
 }
 
 test "a halt names its file on the screen, however long the path is" {
-  expect frame_of(check(island_setup, "G21 / G0 X10 / G55"), "")
+  expect frame_of(check_program(island_setup, "G21 / G0 X10 / G55"), "")
     .text()
     .contains("Nothing is checked from line 3 of part.nc on: G55\nWhy: 'G55' isn't a word")
-  expect frame_of(check(island_setup, "G21 / G0 X10"), "")
+  expect frame_of(check_program(island_setup, "G21 / G0 X10"), "")
     .text()
     .contains("The check halted in part.nc\nWhy: there's no M2 or M30")
 
@@ -319,7 +316,7 @@ test "a second k leaves every cell as it was, even when panned or playing" {
 }
 
 test "k works from anywhere along the move, and leaves the tool there" {
-  var state = opened(Report.check(contents(shaved_wall))), session = ui.Session.new((80, 24))
+  var state = opened(check_job(shaved_wall)), session = ui.Session.new((80, 24))
   _ = play(edit session, edit state, right.repeat(5) + " ", each(1, 8, 16))
   _ = play(edit session, edit state, each(" ", right), 0)
   place = state.app.at
@@ -402,7 +399,7 @@ fn reloaded(take report: Report, take edits: List<Report>) -> Viewer {
 }
 
 fn b_reloaded(edits: [Text]) -> Viewer {
-  reloaded(Report.check(contents(shaved_wall)), edits.map(text => Report.check(contents(text))))
+  reloaded(check_job(shaved_wall), edits.map(text => check_job(text)))
 }
 
 fn screen_of(edit state: Viewer, keys: Str = "") -> Text {
@@ -466,11 +463,11 @@ test "a halt keeps only the acceptances that come before it" {
 
 // Types `keys` in a job, and then reads each of `edits` in turn.
 fn after_edits(job: Str, keys: Str, edits: [Text]) -> Viewer {
-  var state = opened(Report.check(contents(job)))
+  var state = opened(check_job(job))
   _ = screen_of(edit state, keys)
   for text in edits {
     state.withdraw_verdict()
-    state.reload(Report.check(contents(text)))
+    state.reload(check_job(text))
   }
 
   state
@@ -518,15 +515,12 @@ test "a shave that becomes a slot is a problem again, though it's no deeper" {
   expect screen.contains("  4 mm deep")
 }
 
-const bore_setup =
-  "stock 60 40 10 / cutter 6 / max-pass 2 / finish 0 0 60 40 6 / start X0 Y0 Z20 / end"
-
 const bore = "G21 / G0 X32 Y20 / G1 Z-2 / G3 I-2 / G1 Z-4 / G3 I-2 / G1 X32.2 / G3 I-2.2 / M30"
 
 test "an arc stays accepted however it's written, but not with another direction or center" {
   both = " NO PROBLEMS LEFT in 7 moves, 2 accepted "
   one = " 1 PROBLEM in 7 moves, 1 accepted "
-  report = check(bore_setup, bore)
+  report = check_program(open_setup, bore)
   screen = frame_of(report, "nknk").text()
   expect screen.starts_with(both) and screen.contains("ACCEPTED  4 mm deep")
   (line, headline) = each(
@@ -535,17 +529,17 @@ test "an arc stays accepted however it's written, but not with another direction
     ("G2 I-2.2", one),
     ("G3 I-2.2001", one),
   )
-  var state = reloaded(report, [check(bore_setup, bore.replace("G3 I-2.2", line))])
+  var state = reloaded(report, [check_program(open_setup, bore.replace("G3 I-2.2", line))])
   expect screen_of(edit state).starts_with(headline)
 }
 
 test "an arc that now takes more from one side is a problem again" {
   roughed = bore.replace("G1 X32.2", "G1 Z-1 / X32.2 / G3 X27.8 I-2.2 / G1 X32 / Z-4 / X32.2")
   (first, second, count) = each((roughed, bore, 0), (bore, roughed, 1))
-  var state = opened(check(bore_setup, first))
+  var state = opened(check_program(open_setup, first))
   expect screen_of(edit state, "pk").contains("✓   ccw   X32.2 Y20 Z-4")
   state.withdraw_verdict()
-  state.reload(check(bore_setup, second))
+  state.reload(check_program(open_setup, second))
   expect state.app.accepted.size == count
 }
 
@@ -555,7 +549,7 @@ fn roughing(seed: u64, is_gcode: Bool) -> Report {
   plan.finishes.insert(0, plans.Patch { left: 0, front: 0, right: 9000, back: 9000, top: -2000 })
   if not is_gcode { return Report.check(plan.text()) }
   bends = tours.tour(seed, plans.small_step)
-  check(tours.setup_text(plan, bends), tours.program_text(bends, seed))
+  check_program(tours.setup_text(plan, bends), tours.program_text(bends, seed))
 }
 
 test "in any job, k ticks just a lone heavy pass, and a second k draws every cell as it was" (
@@ -564,7 +558,7 @@ test "in any job, k ticks just a lone heavy pass, and a second k draws every cel
   zoom: u8,
 ) {
   report = roughing(seed, is_gcode)
-  run = report.run else panic("the test's job has moves")
+  run = run_of(report)
   var state = opened(report), session = ui.Session.new((60, 18))
   session.send_keys("+".repeat(zoom % 4))
   for found in run.findings {
@@ -583,7 +577,7 @@ test "in any job, n shows all the other warnings after k on every move, and r ch
   is_gcode: Bool,
 ) {
   report = roughing(seed, is_gcode)
-  run = report.run else panic("the test's job has moves")
+  run = run_of(report)
   var state = opened(report), session = ui.Session.new((80, 24))
   session.send_keys((right + "k").repeat(run.findings.size) + left.repeat(run.findings.size))
   for move, found in run.findings {
@@ -625,13 +619,13 @@ const face_setup =
 const face = "G20 / G0 X-1 Y.4 / G1 Z-.0625 / X3.5 / Y1.2 / X-1 / G0 Z1 / M2"
 
 test "a floor that's within the allowance is drawn as ordinary metal" {
-  report = check(face_setup.replace("1.587", each("1.587", "1.583")), face)
+  report = check_program(face_setup.replace("1.587", each("1.587", "1.583")), face)
   frame = frame_of(report, each(end, end + left.repeat(3) + "++++++++"))
   expect frame.text().starts_with(" CLEAN") and red_cells(frame) == 1
 }
 
 test "a floor that's beyond the allowance is red, and a typed one has no allowance" {
-  frame = frame_of(check(face_setup.replace("1.587", "1.577"), face), end)
+  frame = frame_of(check_program(face_setup.replace("1.587", "1.577"), face), end)
   expect frame.text().starts_with(" 2 PROBLEMS") and red_cells(frame) > 500
 
   typed = face_setup.replace("end", "rapid X-20 Y10 / cut Z-1.588 / cut X80 / end")
@@ -642,19 +636,19 @@ test "a floor that's beyond the allowance is red, and a typed one has no allowan
 
 test "a gouge in a floor that's within the allowance is all that's red" {
   dented = face.replace("M2", "X1.2 Y.8 / G1 Z-.07 / G0 Z1 / M2")
-  report = check(face_setup, dented)
+  report = check_program(face_setup, dented)
   screen = frame_of(report, "n").text()
   expect screen.contains("Move 8 of 9") and screen.contains("GOUGE  0.191 mm below")
 
   // With this floor, the facing stays above it.
-  alone = red_cells(frame_of(check(face_setup.replace("1.587", "1.588"), dented), end))
+  alone = red_cells(frame_of(check_program(face_setup.replace("1.587", "1.588"), dented), end))
   expect red_cells(frame_of(report, end)) == alone and alone > 50
 }
 
 // Cuts along a wall at Y10, and looks at that as closely as can be.
 fn wall_frame(y: Str, z: Str) -> Frame {
   setup = "stock 20 20 10 / cutter 0.1 / max-pass 3 / finish 0 10 20 20 2 / start X0 Y0 Z5 / end"
-  frame_of(check(setup, "G21 / G0 X9 Y{y} / G1 Z{z} / X10 / M2"), end + "x++++++++ssss")
+  frame_of(check_program(setup, "G21 / G0 X9 Y{y} / G1 Z{z} / X10 / M2"), end + "x++++++++ssss")
 }
 
 test "a wall that's within the allowance is drawn as ordinary metal, however close the view" {
@@ -668,7 +662,7 @@ fn tiny_job(seed: u64, is_gcode: Bool) -> Report {
   plan.finishes.insert(0, plans.Patch { left: 0, front: 0, right: 200, back: 200, top: -55 })
   if not is_gcode { return Report.check(plan.text()) }
   bends = tours.tour(seed, 20)
-  check(tours.setup_text(plan, bends), tours.program_text(bends, seed))
+  check_program(tours.setup_text(plan, bends), tours.program_text(bends, seed))
 }
 
 test "in any job and at any zoom, nothing is red until a move has gouged" (
@@ -677,7 +671,7 @@ test "in any job and at any zoom, nothing is red until a move has gouged" (
   zoom: u8,
 ) {
   report = tiny_job(seed, is_gcode)
-  run = report.run else panic("the test's job has moves")
+  run = run_of(report)
   var state = opened(report), session = ui.Session.new((80, 24))
   session.send_keys("+".repeat(zoom % 3) + if zoom % 2 == 0 { "x" } else { "" })
   for found in run.findings {
@@ -690,7 +684,7 @@ test "in any job and at any zoom, nothing is red until a move has gouged" (
 test "a ramp that just clears an edge isn't red anywhere along the way" {
   setup = "stock 0.2 0.1 0.1 / cutter 0.05 / max-pass 1 / finish 0.1 0 0.2 0.1 0.05"
   ramp = "start X0.035 Y0.05 Z0.003 / cut X0.185 Z-0.002 / end"
-  var state = opened(Report.check(contents("{setup} / {ramp}")))
+  var state = opened(check_job("{setup} / {ramp}"))
   var session = ui.Session.new((120, 24))
   while state.app.at.progress < playhead.complete {
     state.add(:time_passed(100us))
@@ -721,7 +715,7 @@ test "in any job, presses that pile up lead where they would one at a time, and 
 }
 
 test "a picture that's kept is drawn afresh after a resize or a reload" {
-  var state = opened(Report.check(contents(deepened_slot))), session = ui.Session.new((80, 24))
+  var state = opened(check_job(deepened_slot)), session = ui.Session.new((80, 24))
   _ = play(edit session, edit state, end, 0)
   session.resize((100, 30))
   expect render(edit session, edit state).runs()
@@ -733,16 +727,16 @@ test "a picture that's kept is drawn afresh after a resize or a reload" {
 }
 
 test "a k that's still waiting at a reload doesn't accept the heavier pass that it brings" {
-  var state = opened(Report.check(contents(deepened_slot))), session = ui.Session.new((80, 24))
+  var state = opened(check_job(deepened_slot)), session = ui.Session.new((80, 24))
   session.send_keys("nk")
   _ = render_at_once(edit session, edit state)
   state.withdraw_verdict()
-  state.reload(Report.check(contents(deepened_slot.replace("cut Z-2", "cut Z0"))))
+  state.reload(check_job(deepened_slot.replace("cut Z-2", "cut Z0")))
   expect play(edit session, edit state, "", 0).starts_with(" 1 PROBLEM in 6 moves  ")
 }
 
 test "a pause that's still waiting at the next frame stops the tool where it was" {
-  var state = opened(Report.check(clean_job)), session = ui.Session.new((80, 24))
+  var state = opened(check_job(two_moves)), session = ui.Session.new((80, 24))
   _ = play(edit session, edit state, " ", 1)
   session.advance(frame_time - lull / 2)
   session.send_keys(" ")
@@ -753,7 +747,7 @@ test "a pause that's still waiting at the next frame stops the tool where it was
 }
 
 test "playing goes on while a key is held" {
-  var state = opened(Report.check(clean_job)), session = ui.Session.new((80, 24))
+  var state = opened(check_job(two_moves)), session = ui.Session.new((80, 24))
   _ = play(edit session, edit state, " ", 0)
   for _ in 0..frame_time.ms() {
     session.send_keys("[")

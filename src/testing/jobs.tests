@@ -1,5 +1,15 @@
-// Jobs, setups and programs that the tests of several modules share.
-import ../report { File, Report }
+// Jobs, setups and programs that the tests of several modules share, and the ways to check one.
+//
+// Where a test writes a file's lines in one string, a slash with a space on each side separates
+// them.
+import ../job { Job, Reading }
+import ../report { File, Report, Run }
+
+pub const clean_job = "stock 40 30 10 / cutter 6 / max-pass 2 / start X0 Y0 Z5 / rapid X10 / end"
+
+// The cutter may go 6 mm deep anywhere.
+pub const open_setup =
+  "stock 60 40 10 / cutter 6 / max-pass 2 / finish 0 0 60 40 6 / start X0 Y0 Z20 / end"
 
 // The whole top is faced 2 mm deep, apart from an island of 20 by 10 in the middle.
 pub const island_setup = "stock 60 40 10 / cutter 6 / max-pass 2 / finish 0 0 60 40 2 / finish 20 15 40 25 0 / start X0 Y0 Z20 / end"
@@ -37,12 +47,20 @@ pub const shaved_wall = "stock 60 40 10 / cutter 6 / max-pass 2 / finish 10 10 5
 // A slot is cut 2 mm deep, beginning at line 6. Move 6 deepens it by 2.5 mm, which is a heavy pass.
 pub const deepened_slot = "stock 60 40 10 / cutter 6 / max-pass 2 / finish 0 0 60 40 6 / start X-5 Y20 Z5 / cut Z-2 / cut X65 / rapid Z5 / rapid X-5 / cut Z-4.5 / cut X65 / end"
 
-// A slash with a space on each side separates lines.
 pub fn contents(text: Str) -> List<u8> { text.replace(" / ", "\n").into_bytes() }
 
-pub fn check(setup: Str, program: Str) -> Report {
+pub fn check_job(text: Str) -> Report { Report.check(contents(text)) }
+
+pub fn check_program(setup: Str, program: Str) -> Report {
   Report.check_program(
     File { name: "part.job", contents: contents(setup) },
     File { name: "part.nc", contents: contents(program) },
   )
+}
+
+pub fn run_of(report: Report) -> Run { report.run else panic("the test's job has moves") }
+
+pub fn job_of(reading: Reading) -> Job {
+  (some(whole), none) = (reading.job, reading.halt) else panic("the test's job is valid")
+  whole
 }
