@@ -1,4 +1,4 @@
-import ./testing/jobs { check_program, run_of }
+import ./testing/jobs { check_program, check_tour, run_of }
 import ./testing/plan_model
 import ./testing/plans { Patch, Plan }
 import ./testing/tour_model { Model }
@@ -51,7 +51,7 @@ test "in any program, a point is drawn as gouged if it plainly is, and not if it
   seed: u64,
 ) {
   (plan, bends) = (Plan.new(seed, 20), tours.tour(seed, 20))
-  run = run_of(check_program(tours.setup_text(plan, bends), tours.program_text(bends, seed)))
+  run = run_of(check_tour(plan, bends, seed))
   (surface, radius) = (plan_model.finished_surface(plan), F64(plan.diameter) / 2.0)
   paths = bends.map(bend => Model.of(bend))
   lines: List<Length> = List.filled_by(11, i => Length(1 + 7 * i))

@@ -14,7 +14,7 @@ import ./top_view
 import ./viewer { Picture, Summary, Viewer }
 import ./wording
 
-const bindings: [(Key, Command)] = [
+internal const bindings: [(Key, Command)] = [
   (:right, :forward),
   (:down, :forward),
   (:left, :back),
@@ -38,10 +38,10 @@ const bindings: [(Key, Command)] = [
   (:char('x'), :look(:turn_section)),
 ]
 
-const frame_time = 40ms
+internal const frame_time = 40ms
 
 // Presses that are closer together than this, as when they've piled up, are carried out together.
-const lull = 2ms
+internal const lull = 2ms
 
 // This runs again after every key or timer, so it changes the app only inside a handler.
 pub fn show(edit viewer: Viewer) {

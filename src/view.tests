@@ -1,59 +1,31 @@
-// A Session runs the view with no terminal.
 import extra/tui { Frame }
 import ./palette
 import ./report { Report, sample }
 import ./testing/jobs {
-  check_job, check_program, contents, deepened_slot, island_setup, open_setup, round_the_island,
-  run_of, shaved_wall,
+  check_job, check_program, check_tour, deepened_slot, heavy_report, island_setup, open_setup,
+  round_the_island, run_of, shaved_wall, tiny_report,
 }
 import ./testing/plans { Plan }
+import ./testing/screens {
+  Choices, Screen, end, frame_after, left, right, shows_move, text_after, verdict_lines,
+}
 import ./testing/tours
-
-const right = "\x1b[C"
-const left = "\x1b[D"
-const end = "\x1b[F"
 
 const two_moves =
   "stock 40 30 10 / cutter 6 / max-pass 2 / start X0 Y0 Z5 / rapid X10 / cut Y8 / end"
 
-fn opened(take report: Report) -> Viewer { Viewer.new(App.new("test.job", report)) }
-
-fn render_at_once(edit session: ui.Session, edit state: Viewer) -> Frame {
-  session.render((edit provider) => with ui.View = edit provider { show(edit state) })
-}
-
-// Returns the screen once it has caught up with the keys.
-fn render(edit session: ui.Session, edit state: Viewer) -> Frame {
-  frame = render_at_once(edit session, edit state)
-  if state.waiting.is_empty() { return frame }
-  session.advance(lull)
-  render_at_once(edit session, edit state)
-}
-
-fn frame_after(file: [u8], keys: Str, size: (Int, Int) = (80, 24)) -> Frame {
-  frame_of(Report.check(file), keys, size)
-}
-
-fn frame_of(take report: Report, keys: Str, size: (Int, Int) = (80, 24)) -> Frame {
-  var state = opened(report), session = ui.Session.new(size)
-  session.send_keys(keys)
-  render(edit session, edit state)
-}
-
-fn screen_after(file: [u8], keys: Str) -> Text { frame_after(file, keys).text() }
-
 test "the first screen has the verdict, the resolution and the moves" {
-  screen = screen_after(contents(two_moves), "")
-  expect screen.starts_with(" CLEAN: 2 moves checked  test.job")
-  expect screen.contains("Resolution 0.1 mm XY, 0.001 mm Z")
-  expect screen.contains("Before the first move: tool at X0 Y0 Z5")
-  expect screen.contains("6     cut   X10 Y8 Z5")
+  text = text_after(check_job(two_moves), "")
+  expect text.starts_with(" CLEAN: 2 moves checked  test.job")
+  expect text.contains("Resolution 0.1 mm XY, 0.001 mm Z")
+  expect text.contains("Before the first move: tool at X0 Y0 Z5")
+  expect text.contains("6     cut   X10 Y8 Z5")
 }
 
 test "the arrows step forward and back" {
-  expect screen_after(contents(two_moves), right + right)
+  expect text_after(check_job(two_moves), right + right)
     .contains("Move 2 of 2, line 6: tool at X10 Y8 Z5")
-  expect screen_after(contents(two_moves), end + left).contains("▶5     rapid X10 Y0 Z5")
+  expect text_after(check_job(two_moves), end + left).contains("▶5     rapid X10 Y0 Z5")
 }
 
 test "n goes to each problem, and says what's wrong" {
@@ -63,26 +35,18 @@ test "n goes to each problem, and says what's wrong" {
     ("nnn", "▶54 R ", "RAPID IN METAL  goes through metal 1.5 mm deep"),
     ("pp", "▶57 H ", "HEAVY PASS  4.5 mm deep, over the limit of 2"),
   )
-  screen = screen_after(sample, keys)
-  expect screen.starts_with(" 5 PROBLEMS in 47 moves")
-  expect screen.contains(entry) and screen.contains(warning)
+  text = text_after(Report.check(sample), keys)
+  expect text.starts_with(" 5 PROBLEMS in 47 moves")
+  expect text.contains(entry) and text.contains(warning)
 }
 
 const starts_in_a_clamp = "stock 60 40 10 / cutter 6 / max-pass 2 / clamp -5 -5 5 5 8 / start X0 Y0 Z5 / rapid Z20 / rapid X30 / end"
 
 test "n and p show a problem that's at the very start of the job" {
-  screen = screen_after(contents(starts_in_a_clamp), each("n", "p", "nn", end + "n", end + "p"))
-  expect screen.starts_with(" 1 PROBLEM in 2 moves")
-  expect screen.contains("Move 1 of 2, line 6: tool at X0 Y0 Z5")
-  expect screen.contains("CLAMP STRIKE  3 mm below the top of a clamp")
-}
-
-// Whether the screen is at this move, and shows all of its warnings.
-fn shows_move(screen: Str, run: Run, move: Size) -> Bool {
-  screen.contains("Move {move + 1} of ") and run.findings[move].all(finding => {
-    name = wording.sign(finding.hazard).name
-    screen.contains("{name}  {wording.finding_text(finding, run.job.setup)}")
-  })
+  text = text_after(check_job(starts_in_a_clamp), each("n", "p", "nn", end + "n", end + "p"))
+  expect text.starts_with(" 1 PROBLEM in 2 moves")
+  expect text.contains("Move 1 of 2, line 6: tool at X0 Y0 Z5")
+  expect text.contains("CLAMP STRIKE  3 mm below the top of a clamp")
 }
 
 test "in any job, n and p go round every problem and show its warnings" (
@@ -102,53 +66,49 @@ test "in any job, n and p go round every problem and show its warnings" (
   if is_halted and not is_shared { round.push(last) }
   if goes_back { round.reverse() }
 
-  var state = opened(report), session = ui.Session.new((80, 24))
+  var screen = Screen.new(report)
   for move in round + round.first_items(1) {
-    screen = play(edit session, edit state, if goes_back { "p" } else { "n" }, 0)
-    expect shows_move(screen, run, move)
-    expect screen.contains("Nothing is checked from line") == is_halted
+    text = screen.text(if goes_back { "p" } else { "n" })
+    expect shows_move(text, run, move)
+    expect text.contains("Nothing is checked from line") == is_halted
   }
 }
 
 test "a halt is on the screen wherever the tool is" {
-  screen = screen_after(contents(two_moves.replace("cut Y8", "cut Y8 F200")), each("", end, "n"))
-  expect screen.starts_with(" CHECK HALTED after 1 move ") and not screen.contains("CLEAN")
-  expect screen.contains("Nothing is checked from line 6 on: cut Y8 F200")
-  expect screen.contains("Why: 'F200' doesn't begin with X, Y or Z")
-  expect screen.contains("HALTED: no more is checked")
+  text = text_after(check_job(two_moves.replace("cut Y8", "cut Y8 F200")), each("", end, "n"))
+  expect text.starts_with(" CHECK HALTED after 1 move ") and not text.contains("CLEAN")
+  expect text.contains("Nothing is checked from line 6 on: cut Y8 F200")
+  expect text.contains("Why: 'F200' doesn't begin with X, Y or Z")
+  expect text.contains("HALTED: no more is checked")
 }
 
 test "a halt in the setup is shown by itself" {
-  screen = screen_after("stock 40 30", right + "n")
-  expect screen.starts_with(" CHECK HALTED after 0 moves")
-  expect screen.contains("Why: expected 'stock WIDTH LENGTH THICKNESS'")
+  text = text_after(check_job("stock 40 30"), right + "n")
+  expect text.starts_with(" CHECK HALTED after 0 moves")
+  expect text.contains("Why: expected 'stock WIDTH LENGTH THICKNESS'")
 }
 
 test "a screen of any size can be drawn" (columns: u8, rows: u8) {
-  _ = frame_after(contents(two_moves), right, (Int(columns), Int(rows)))
+  _ = frame_after(check_job(two_moves), right, (Int(columns), Int(rows)))
 }
 
 test "x turns the section, which goes through the tool" {
-  expect screen_after(contents(two_moves), end).contains("Section along X at Y8")
-  expect screen_after(contents(two_moves), end + "x").contains("Section along Y at X10")
-}
-
-// The lines that give the verdict, the resolution, the current move and its warning.
-fn verdict_lines(screen: Str) -> List<Text> {
-  screen.lines()
-    .filter_map(line => if line.contains("│") or line.contains("─") { none } else { "{line}" })
+  expect text_after(check_job(two_moves), end).contains("Section along X at Y8")
+  expect text_after(check_job(two_moves), end + "x").contains("Section along Y at X10")
 }
 
 test "zooming and panning change the picture, and no verdict" {
-  (plain, zoomed) = (screen_after(sample, "nn"), screen_after(sample, "+++ann+d-x"))
+  (plain, zoomed) =
+    (text_after(Report.check(sample), "nn"), text_after(Report.check(sample), "+++ann+d-x"))
   expect plain.contains("Top view ×1 ") and zoomed.contains("Top view ×8 ")
   expect zoomed.contains("GOUGE") and verdict_lines(zoomed) == verdict_lines(plain)
-  expect screen_after(sample, "nn+++w0") == plain
+  expect text_after(Report.check(sample), "nn+++w0") == plain
 }
 
 test "a step forward and a step back leave every cell as it was" {
   before = "+" + right.repeat(each(0, 13, 37))
-  expect frame_after(sample, before + right + left).runs() == frame_after(sample, before).runs()
+  expect frame_after(Report.check(sample), before + right + left).runs()
+    == frame_after(Report.check(sample), before).runs()
 }
 
 test "in any job and at any zoom, stepping back draws every cell as it was" (
@@ -157,66 +117,48 @@ test "in any job and at any zoom, stepping back draws every cell as it was" (
   turns_section: Bool,
 ) {
   plan = Plan.new(seed)
-  var state = opened(Report.check(plan.text())), session = ui.Session.new((60, 18))
-  session.send_keys("+".repeat(zoom % 4) + if turns_section { "x" } else { "" })
+  var screen = Screen.new(Report.check(plan.text()), (60, 18))
+  screen.press("+".repeat(zoom % 4) + if turns_section { "x" } else { "" })
   var seen = List<Frame>()
   for _ in plan.legs {
-    seen.push(render(edit session, edit state))
-    session.send_keys(right)
+    seen.push(screen.frame())
+    screen.press(right)
   }
 
-  for earlier in reverse seen {
-    session.send_keys(left)
-    expect render(edit session, edit state).runs() == earlier.runs()
-  }
-}
-
-// Types `keys`, and then lets this many frames go by.
-fn play(edit session: ui.Session, edit state: Viewer, keys: Str, frames: Size) -> Text {
-  session.send_keys(keys)
-  for _ in 0..frames {
-    _ = render(edit session, edit state)
-    session.advance(frame_time)
-  }
-
-  render(edit session, edit state).text()
+  for earlier in reverse seen { expect screen.frame(left).runs() == earlier.runs() }
 }
 
 test "space plays and pauses, and playing stops at the end" {
-  var state = opened(check_job(two_moves)), session = ui.Session.new((80, 24))
-  expect play(edit session, edit state, " ", 1).contains("line 5: tool at X6 Y0 Z5")
-  expect play(edit session, edit state, " ", 5).contains("line 5: tool at X6 Y0 Z5")
-  ended = play(edit session, edit state, " ", 10)
+  var screen = Screen.new(check_job(two_moves))
+  expect screen.play(" ", 1).contains("line 5: tool at X6 Y0 Z5")
+  expect screen.play(" ", 5).contains("line 5: tool at X6 Y0 Z5")
+  ended = screen.play(" ", 10)
   expect ended.contains("line 6: tool at X10 Y8 Z5") and ended.contains("paused")
 
   // It starts again, and at twice the speed it's into the second move after one frame.
-  again = play(edit session, edit state, "]][ ", 1)
+  again = screen.play("]][ ", 1)
   expect again.contains("playing, speed ×2") and again.contains("line 6: tool at X10 Y0.667 Z5")
-  expect play(edit session, edit state, left, 5).contains("line 5: tool at X10 Y0 Z5")
+  expect screen.play(left, 5).contains("line 5: tool at X10 Y0 Z5")
 }
-
-type Choices = List<u8> where it.size <= 24
 
 // Neither of this job's problems can be accepted.
 test "no keys change the headline" (choices: Choices) {
-  text = two_moves.replace("end", "cut Z-3 / rapid X-90 / cut X-90 / ?")
-  var state = opened(check_job(text)), session = ui.Session.new((50, 14))
+  halting = two_moves.replace("end", "cut Z-3 / rapid X-90 / cut X-90 / ?")
+  var screen = Screen.new(check_job(halting), (50, 14))
   for choice in choices {
-    session.send_event(:key(bindings[choice % bindings.size].0, :plain))
-    screen = play(edit session, edit state, "", 1)
-    expect screen.starts_with(" CHECK HALTED after 5 moves, with 2 problems")
+    screen.press_choice(choice)
+    text = screen.play("", 1)
+    expect text.starts_with(" CHECK HALTED after 5 moves, with 2 problems")
   }
 }
 
 test "a reload keeps the place, unless the job is now too short" {
-  var state = opened(check_job(two_moves)), session = ui.Session.new((80, 24))
-  _ = play(edit session, edit state, end, 0)
-  state.withdraw_verdict()
-  state.reload(check_job(two_moves.replace("Y8", "Y9")))
-  expect play(edit session, edit state, "", 0).contains("line 6: tool at X10 Y9 Z5")
-  state.withdraw_verdict()
-  state.reload(check_job(two_moves.replace("cut Y8", "")))
-  expect play(edit session, edit state, "", 0).contains("Before the first move")
+  var screen = Screen.new(check_job(two_moves))
+  _ = screen.text(end)
+  screen.reload(check_job(two_moves.replace("Y8", "Y9")))
+  expect screen.text().contains("line 6: tool at X10 Y9 Z5")
+  screen.reload(check_job(two_moves.replace("cut Y8", "")))
+  expect screen.text().contains("Before the first move")
 }
 
 test "in any job, no keys bring back a verdict that's withdrawn" (
@@ -226,83 +168,77 @@ test "in any job, no keys bring back a verdict that's withdrawn" (
 ) {
   report =
     Report.check(Plan.new(seed).text().replace("end", if is_halted { "drill" } else { "end" }))
-  var state = opened(report), session = ui.Session.new((50, 14))
-  state.withdraw_verdict()
-  for choice in choices {
-    session.send_event(:key(bindings[choice % bindings.size].0, :plain))
-  }
+  var screen = Screen.new(report, (50, 14))
+  screen.viewer.withdraw_verdict()
+  for choice in choices { screen.press_choice(choice) }
 
-  screen = play(edit session, edit state, "", 1)
-  expect not screen.contains(wording.verdict_text(report, Set()))
-  expect not screen.contains(wording.verdict_text(report, state.app.accepted))
+  text = screen.play("", 1)
+  expect not text.contains(wording.verdict_text(report, Set()))
+  expect not text.contains(wording.verdict_text(report, screen.viewer.app.accepted))
 }
 
 test "? shows the help, and Escape closes it" {
-  screen = screen_after(contents(two_moves), "?")
-  expect screen.contains("read the file again") and screen.contains("thinner than its resolution.")
-  expect screen.contains("k            accept this heavy pass (✓), or take that back")
-  expect screen_after(contents(two_moves), "?\x1b") == screen_after(contents(two_moves), "")
+  text = text_after(check_job(two_moves), "?")
+  expect text.contains("read the file again") and text.contains("thinner than its resolution.")
+  expect text.contains("k            accept this heavy pass (✓), or take that back")
+  expect text_after(check_job(two_moves), "?\x1b") == text_after(check_job(two_moves), "")
 }
 
 test "a program's screen has the allowance, and its moves have their own file's lines" {
-  screen = frame_of(check_program(island_setup, round_the_island), right.repeat(6)).text()
-  expect screen.contains("up to 0.005 mm into a wall or floor is no gouge, 0.01 mm always is")
-  expect screen.contains("▶13     cw    X20 Y28 Z-2")
-  expect screen.contains("Move 6 of 13, line 13: tool at X20 Y28 Z-2")
-  expect frame_of(check_program(island_setup, round_the_island), right)
-    .text()
+  text = text_after(check_program(island_setup, round_the_island), right.repeat(6))
+  expect text.contains("up to 0.005 mm into a wall or floor is no gouge, 0.01 mm always is")
+  expect text.contains("▶13     cw    X20 Y28 Z-2")
+  expect text.contains("Move 6 of 13, line 13: tool at X20 Y28 Z-2")
+  expect text_after(check_program(island_setup, round_the_island), right)
     .contains("line 5: tool at X0 Y0 Z20")
-  expect not screen_after(contents(two_moves), "").contains("Allowance")
+  expect not text_after(check_job(two_moves), "").contains("Allowance")
 }
 
 test "a step back from an arc's end shows the stock as it was before the arc" {
   report = check_program(island_setup, round_the_island)
-  expect frame_of(report, right.repeat(6) + left).runs() == frame_of(report, right.repeat(5)).runs()
+  expect frame_after(report, right.repeat(6) + left).runs()
+    == frame_after(report, right.repeat(5)).runs()
 }
 
 test "n lands at the problem on an arc" {
-  screen = frame_of(
-    check_program(island_setup, round_the_island.replace("G2 X20.", "G3 X20.")),
-    "n",
-  ).text()
-  expect screen.contains("▶13 G   ccw   X20 Y28 Z-2")
-  expect screen.contains("GOUGE  2 mm below the finished surface")
+  text =
+    text_after(check_program(island_setup, round_the_island.replace("G2 X20.", "G3 X20.")), "n")
+  expect text.contains("▶13 G   ccw   X20 Y28 Z-2")
+  expect text.contains("GOUGE  2 mm below the finished surface")
 
   // This is on the arc, at the middle chord of those that are in the island.
-  expect screen.contains("Move 6 of 13, line 13: tool at X22.175 Y22.934 Z-2")
+  expect text.contains("Move 6 of 13, line 13: tool at X22.175 Y22.934 Z-2")
 }
 
 test "in any program, n shows each warning with the cutter over its spot" (seed: u64) {
   bends = tours.tour(seed, plans.small_step)
-  report = check_program(tours.setup_text(Plan.new(seed), bends), tours.program_text(bends, seed))
+  report = check_tour(Plan.new(seed), bends, seed)
   run = run_of(report)
-  var state = opened(report), session = ui.Session.new((80, 24))
+  var screen = Screen.new(report)
   for move, found in run.findings {
     worst = found.first() else continue
-    expect shows_move(play(edit session, edit state, "n", 0), run, move)
-    tool = state.app.at.tool(run)
+    expect shows_move(screen.text("n"), run, move)
+    tool = screen.viewer.app.at.tool(run)
     distance = F64(tool.x - worst.spot.x).hypot(F64(tool.y - worst.spot.y))
     expect distance < F64(run.job.setup.diameter) / 2.0 + 6.0
   }
 }
 
 test "a halt names its file on the screen, however long the path is" {
-  expect frame_of(check_program(island_setup, "G21 / G0 X10 / G55"), "")
-    .text()
+  expect text_after(check_program(island_setup, "G21 / G0 X10 / G55"), "")
     .contains("Nothing is checked from line 3 of part.nc on: G55\nWhy: 'G55' isn't a word")
-  expect frame_of(check_program(island_setup, "G21 / G0 X10"), "")
-    .text()
+  expect text_after(check_program(island_setup, "G21 / G0 X10"), "")
     .contains("The check halted in part.nc\nWhy: there's no M2 or M30")
 
   line = job.SourceLine { number: 7, text: "X1".repeat(5000) }
   far = Report.halted(Halt { reason: "it's long", line, file: "{"jobs/".repeat(14)}part.nc" })
-  screen = frame_of(far, "").text()
-  expect screen.contains("line 7") and screen.contains("part.nc") and screen.contains("it's long")
+  text = text_after(far, "")
+  expect text.contains("line 7") and text.contains("part.nc") and text.contains("it's long")
 }
 
 test "k ticks a heavy pass off, and its details keep the depth and the place" {
   (before, after) =
-    (screen_after(contents(shaved_wall), "nn"), screen_after(contents(shaved_wall), "nknk"))
+    (text_after(check_job(shaved_wall), "nn"), text_after(check_job(shaved_wall), "nknk"))
   expect before.contains(" 10 H   cut   X13 Y13 Z-4") and before.contains("▶11 H   cut   X47")
   expect after.contains(" 10 ✓   cut   X13 Y13 Z-4") and after.contains("▶11 ✓   cut   X47")
   expect after.contains(" 12 G   cut") and after.contains("ACCEPTED  4 mm deep")
@@ -310,40 +246,41 @@ test "k ticks a heavy pass off, and its details keep the depth and the place" {
 }
 
 test "a second k leaves every cell as it was, even when panned or playing" {
-  (file, keys) = (contents(shaved_wall), each("n", "nkn", "n++wd", "n "))
-  expect frame_after(file, keys + "k").runs() != frame_after(file, keys).runs()
-  expect frame_after(file, keys + "kk").runs() == frame_after(file, keys).runs()
+  (report, keys) = (check_job(shaved_wall), each("n", "nkn", "n++wd", "n "))
+  expect frame_after(report, keys + "k").runs() != frame_after(report, keys).runs()
+  expect frame_after(report, keys + "kk").runs() == frame_after(report, keys).runs()
 }
 
 test "k works from anywhere along the move, and leaves the tool there" {
-  var state = opened(check_job(shaved_wall)), session = ui.Session.new((80, 24))
-  _ = play(edit session, edit state, right.repeat(5) + " ", each(1, 8, 16))
-  _ = play(edit session, edit state, each(" ", right), 0)
-  place = state.app.at
-  expect play(edit session, edit state, "k", 0).contains("▶11 ✓ ") and state.app.at == place
+  var screen = Screen.new(check_job(shaved_wall))
+  _ = screen.play(right.repeat(5) + " ", each(1, 8, 16))
+  _ = screen.text(each(" ", right))
+  place = screen.viewer.app.at
+  expect screen.text("k").contains("▶11 ✓ ") and screen.viewer.app.at == place
 }
 
 test "k does nothing before the first move, on a sound move or on one that also gouges" {
-  file = contents(shaved_wall.replace("Z-4.5", "Z-7"))
-  both = screen_after(file, right.repeat(7))
+  report = check_job(shaved_wall.replace("Z-4.5", "Z-7"))
+  both = text_after(report, right.repeat(7))
   expect both.contains("▶12 GH ") and both.contains("HEAVY PASS  3 mm deep")
   keys = right.repeat(each(0, 2, 7))
-  expect frame_after(file, keys + "k").runs() == frame_after(file, keys).runs()
+  expect frame_after(report, keys + "k").runs() == frame_after(report, keys).runs()
 }
 
 test "k does nothing on a clamp strike, a gouge or a rapid in metal" {
   keys = each("n", "nn", "nnn")
-  expect frame_after(sample, keys + "k").runs() == frame_after(sample, keys).runs()
+  expect frame_after(Report.check(sample), keys + "k").runs()
+    == frame_after(Report.check(sample), keys).runs()
 }
 
 test "a heavy first move can be accepted only once it has begun" {
-  file = contents(shaved_wall.replace("cut Z-2", "cut Z-3"))
-  expect frame_after(file, "k").runs() == frame_after(file, "").runs()
-  expect screen_after(file, each("n", right) + "k").contains("▶ 6 ✓ ")
+  report = check_job(shaved_wall.replace("cut Z-2", "cut Z-3"))
+  expect frame_after(report, "k").runs() == frame_after(report, "").runs()
+  expect text_after(report, each("n", right) + "k").contains("▶ 6 ✓ ")
 }
 
 fn headline_after(file: Str, keys: Str) -> tui.Run {
-  frame_after(contents(file), keys).runs()[0][0]
+  frame_after(check_job(file), keys).runs()[0][0]
 }
 
 fn badged(text: Str, color: tui.Color) -> tui.Run {
@@ -359,14 +296,14 @@ test "the headline counts the accepted moves apart from the problems" {
 }
 
 test "n and p pass over an accepted move, until that's taken back" {
-  file = contents(shaved_wall)
-  expect screen_after(file, "nknk" + each("n", "p", "nn", "pp", "np")).contains("Move 7 of 8")
-  expect screen_after(file, "nknkk" + each("nn", "pp")).contains("Move 6 of 8")
+  report = check_job(shaved_wall)
+  expect text_after(report, "nknk" + each("n", "p", "nn", "pp", "np")).contains("Move 7 of 8")
+  expect text_after(report, "nknkk" + each("nn", "pp")).contains("Move 6 of 8")
 }
 
 test "with no problem left, n and p stay put" {
-  (file, keys) = (contents(shaved_wall.replace("Z-4.5", "Z-3")), "nknk" + each("", left, end))
-  expect frame_after(file, keys + each("n", "p")).runs() == frame_after(file, keys).runs()
+  (report, keys) = (check_job(shaved_wall.replace("Z-4.5", "Z-3")), "nknk" + each("", left, end))
+  expect frame_after(report, keys + each("n", "p")).runs() == frame_after(report, keys).runs()
 }
 
 test "accepting every warning of a job that halted doesn't make it look clean" {
@@ -374,65 +311,47 @@ test "accepting every warning of a job that halted doesn't make it look clean" {
   expect headline_after(file, "nk")
     == badged("CHECK HALTED after 8 moves, with 1 problem, 1 accepted", :red)
   expect headline_after(file, "nknk") == badged("CHECK HALTED after 8 moves, 2 accepted", :red)
-  expect screen_after(contents(file), "nknk" + each("n", "p")).contains("Move 8 of 8")
+  expect text_after(check_job(file), "nknk" + each("n", "p")).contains("Move 8 of 8")
 }
 
 test "n and p still go to a halt that comes right after an accepted move" {
-  screen = screen_after(
-    contents(shaved_wall.replace("cut Z-4.5", "drill")),
-    "nknk" + left + each("n", "p"),
-  )
-  expect screen.contains("Move 6 of 6, line 11: tool at X47") and screen.contains("ACCEPTED")
-  expect screen.contains("Nothing is checked from line 12 on: drill")
-}
-
-// Accepts the first two problems, and then reads each of `edits` in turn.
-fn reloaded(take report: Report, take edits: List<Report>) -> Viewer {
-  var state = opened(report)
-  _ = screen_of(edit state, "nknk")
-  for edited in take edits {
-    state.withdraw_verdict()
-    state.reload(edited)
-  }
-
-  state
-}
-
-fn b_reloaded(edits: [Text]) -> Viewer {
-  reloaded(check_job(shaved_wall), edits.map(text => check_job(text)))
-}
-
-fn screen_of(edit state: Viewer, keys: Str = "") -> Text {
-  var session = ui.Session.new((80, 40))
-  play(edit session, edit state, keys, 0)
+  text =
+    text_after(check_job(shaved_wall.replace("cut Z-4.5", "drill")), "nknk" + left + each("n", "p"))
+  expect text.contains("Move 6 of 6, line 11: tool at X47") and text.contains("ACCEPTED")
+  expect text.contains("Nothing is checked from line 12 on: drill")
 }
 
 test "a move stays accepted under a new number and a new line" {
-  var state =
-    b_reloaded([shaved_wall.replace("Z-4.5", "Z-3").replace("cut Z-2", "rapid Z1 / cut Z-2")])
-  screen = screen_of(edit state)
-  expect screen.starts_with(" NO PROBLEMS LEFT in 9 moves, 2 accepted ")
-  expect screen.contains("11 ✓   cut   X13 Y13") and screen.contains("12 ✓   cut   X47 Y13")
-  expect screen_of(edit state, each("n", "p")) == screen
+  var screen = after_edits(shaved_wall, "nknk", [
+    shaved_wall.replace("Z-4.5", "Z-3").replace("cut Z-2", "rapid Z1 / cut Z-2"),
+  ])
+  text = screen.text()
+  expect text.starts_with(" NO PROBLEMS LEFT in 9 moves, 2 accepted ")
+  expect text.contains("11 ✓   cut   X13 Y13") and text.contains("12 ✓   cut   X47 Y13")
+  expect screen.text(each("n", "p")) == text
 }
 
 test "a move whose path has changed is a problem again" {
-  var state = b_reloaded([shaved_wall.replace("Y13 / cut X47", "Y13 / cut X46")])
-  screen = screen_of(edit state)
-  expect screen.starts_with(" 2 PROBLEMS in 8 moves, 1 accepted ")
-  expect screen.contains("10 ✓ ") and screen.contains("11 H ")
+  var screen =
+    after_edits(shaved_wall, "nknk", [shaved_wall.replace("Y13 / cut X47", "Y13 / cut X46")])
+  text = screen.text()
+  expect text.starts_with(" 2 PROBLEMS in 8 moves, 1 accepted ")
+  expect text.contains("10 ✓ ") and text.contains("11 H ")
 }
 
 test "a path that's now run the other way is a problem again" {
-  var state = b_reloaded([shaved_wall.replace("cut Y13 / cut X47", "cut X47 / cut Y13 / cut X13")])
-  expect screen_of(edit state).starts_with(" 3 PROBLEMS in 9 moves  ")
+  var screen = after_edits(shaved_wall, "nknk", [
+    shaved_wall.replace("cut Y13 / cut X47", "cut X47 / cut Y13 / cut X13"),
+  ])
+  expect screen.text().starts_with(" 3 PROBLEMS in 9 moves  ")
 }
 
 test "an acceptance is forgotten once its move has no warning" {
   eased = shaved_wall.replace("max-pass 2", "max-pass 4")
-  var state = b_reloaded([eased]), restored = b_reloaded([eased, shaved_wall])
-  expect screen_of(edit state).starts_with(" 1 PROBLEM in 8 moves  ")
-  expect screen_of(edit restored).starts_with(" 3 PROBLEMS in 8 moves  ")
+  var screen = after_edits(shaved_wall, "nknk", [eased])
+  var restored = after_edits(shaved_wall, "nknk", [eased, shaved_wall])
+  expect screen.text().starts_with(" 1 PROBLEM in 8 moves  ")
+  expect restored.text().starts_with(" 3 PROBLEMS in 8 moves  ")
 }
 
 test "an acceptance never hides a gouge, a clamp strike or a rapid that an edit brings" {
@@ -441,14 +360,15 @@ test "an acceptance never hides a gouge, a clamp strike or a rapid that an edit 
     ("start", "clamp 30 5 35 10 3 / start", "12 CH "),
     ("Y13 / cut X47", "Y13 / rapid X47", "11 R "),
   )
-  var state = b_reloaded([shaved_wall.replace(was, now)])
-  expect screen_of(edit state).contains(entry) and state.app.accepted.keys() == [4]
+  var screen = after_edits(shaved_wall, "nknk", [shaved_wall.replace(was, now)])
+  expect screen.text().contains(entry) and screen.viewer.app.accepted.keys() == [4]
 }
 
 test "a second run along an accepted path has no warning, and isn't counted" {
-  var state = b_reloaded([shaved_wall.replace("cut Z-4.5", "cut X13 / cut X47")])
-  screen = screen_of(edit state)
-  expect screen.starts_with(" NO PROBLEMS LEFT in 9 moves, 2 accepted ") and screen.count("✓") == 2
+  var screen =
+    after_edits(shaved_wall, "nknk", [shaved_wall.replace("cut Z-4.5", "cut X13 / cut X47")])
+  text = screen.text()
+  expect text.starts_with(" NO PROBLEMS LEFT in 9 moves, 2 accepted ") and text.count("✓") == 2
 }
 
 test "a halt keeps only the acceptances that come before it" {
@@ -457,28 +377,27 @@ test "a halt keeps only the acceptances that come before it" {
     ("cut X47 / cut Z-4.5", " 2 PROBLEMS in 8 moves, 1 accepted "),
     ("cutter 6", " 3 PROBLEMS in 8 moves  "),
   )
-  var state = b_reloaded([shaved_wall.replace(line, "drill"), shaved_wall])
-  expect screen_of(edit state).starts_with(headline)
+  var screen = after_edits(shaved_wall, "nknk", [shaved_wall.replace(line, "drill"), shaved_wall])
+  expect screen.text().starts_with(headline)
 }
 
-// Types `keys` in a job, and then reads each of `edits` in turn.
-fn after_edits(job: Str, keys: Str, edits: [Text]) -> Viewer {
-  var state = opened(check_job(job))
-  _ = screen_of(edit state, keys)
-  for text in edits {
-    state.withdraw_verdict()
-    state.reload(check_job(text))
-  }
+// This is high enough for the whole of each job's move list.
+const tall = (80, 40)
 
-  state
+// Presses `keys` in a job, and then reads each of `edits` in turn.
+fn after_edits(job: Str, keys: Str, edits: [Text]) -> Screen {
+  var screen = Screen.new(check_job(job), tall)
+  _ = screen.text(keys)
+  for edited in edits { screen.reload(check_job(edited)) }
+  screen
 }
 
 test "a pass that has lost its roughing is a problem again, and can be accepted afresh" {
-  var state = after_edits(deepened_slot, "nk", [deepened_slot.replace("cut Z-2", "cut Z0")])
-  screen = screen_of(edit state)
-  expect screen.starts_with(" 1 PROBLEM in 6 moves  ")
-  expect screen.contains("11 H ") and screen.contains("HEAVY PASS  4.5 mm deep")
-  expect screen_of(edit state, "nk").starts_with(" NO PROBLEMS LEFT in 6 moves, 1 accepted ")
+  var screen = after_edits(deepened_slot, "nk", [deepened_slot.replace("cut Z-2", "cut Z0")])
+  text = screen.text()
+  expect text.starts_with(" 1 PROBLEM in 6 moves  ")
+  expect text.contains("11 H ") and text.contains("HEAVY PASS  4.5 mm deep")
+  expect screen.text("nk").starts_with(" NO PROBLEMS LEFT in 6 moves, 1 accepted ")
 }
 
 test "another cutter or stock forgets every acceptance, and another limit doesn't" {
@@ -488,18 +407,18 @@ test "another cutter or stock forgets every acceptance, and another limit doesn'
     ("stock 60 40 10", "stock 59 40 10", " 1 PROBLEM in 6 moves  "),
     ("max-pass 2", "max-pass 2.2", " NO PROBLEMS LEFT in 6 moves, 1 accepted "),
   )
-  var state = after_edits(deepened_slot, "nk", [deepened_slot.replace(was, now)])
-  expect screen_of(edit state).starts_with(headline)
+  var screen = after_edits(deepened_slot, "nk", [deepened_slot.replace(was, now)])
+  expect screen.text().starts_with(headline)
 }
 
 test "a lighter pass stays accepted, and is what the next edit is compared with" {
   heavier = deepened_slot.replace("cut Z-2", each("cut Z-1.5", "cut Z-1.999"))
   var eased = after_edits(heavier, "nk", [deepened_slot])
-  screen = screen_of(edit eased)
-  expect screen.starts_with(" NO PROBLEMS LEFT in 6 moves, 1 accepted ")
-  expect screen.contains("ACCEPTED  2.5 mm deep")
+  text = eased.text()
+  expect text.starts_with(" NO PROBLEMS LEFT in 6 moves, 1 accepted ")
+  expect text.contains("ACCEPTED  2.5 mm deep")
   var restored = after_edits(heavier, "nk", [deepened_slot, heavier])
-  expect screen_of(edit restored).starts_with(" 1 PROBLEM in 6 moves  ")
+  expect restored.text().starts_with(" 1 PROBLEM in 6 moves  ")
 }
 
 test "a shave that becomes a slot is a problem again, though it's no deeper" {
@@ -509,10 +428,10 @@ test "a shave that becomes a slot is a problem again, though it's no deeper" {
     ("cut Z-2 / cut X40", " 1 PROBLEM in 8 moves, 1 accepted ", "10 ✓ ", "11 H "),
     ("rapid Z1 / cut Z-2 / cut X47", " NO PROBLEMS LEFT in 9 moves, 2 accepted ", "11 ✓ ", "12 ✓ "),
   )
-  var state = after_edits(shave, "nknk", [shave.replace("cut Z-2 / cut X47", lines)])
-  screen = screen_of(edit state)
-  expect screen.starts_with(headline) and screen.contains(fifth) and screen.contains(sixth)
-  expect screen.contains("  4 mm deep")
+  var screen = after_edits(shave, "nknk", [shave.replace("cut Z-2 / cut X47", lines)])
+  text = screen.text()
+  expect text.starts_with(headline) and text.contains(fifth) and text.contains(sixth)
+  expect text.contains("  4 mm deep")
 }
 
 const bore = "G21 / G0 X32 Y20 / G1 Z-2 / G3 I-2 / G1 Z-4 / G3 I-2 / G1 X32.2 / G3 I-2.2 / M30"
@@ -520,36 +439,26 @@ const bore = "G21 / G0 X32 Y20 / G1 Z-2 / G3 I-2 / G1 Z-4 / G3 I-2 / G1 X32.2 / 
 test "an arc stays accepted however it's written, but not with another direction or center" {
   both = " NO PROBLEMS LEFT in 7 moves, 2 accepted "
   one = " 1 PROBLEM in 7 moves, 1 accepted "
-  report = check_program(open_setup, bore)
-  screen = frame_of(report, "nknk").text()
-  expect screen.starts_with(both) and screen.contains("ACCEPTED  4 mm deep")
+  var screen = Screen.new(check_program(open_setup, bore), tall)
+  text = screen.text("nknk")
+  expect text.starts_with(both) and text.contains("ACCEPTED  4 mm deep")
   (line, headline) = each(
     ("G3 I-2.2 F200", both),
     ("G91 G03 X0 I-2.20 J0", both),
     ("G2 I-2.2", one),
     ("G3 I-2.2001", one),
   )
-  var state = reloaded(report, [check_program(open_setup, bore.replace("G3 I-2.2", line))])
-  expect screen_of(edit state).starts_with(headline)
+  screen.reload(check_program(open_setup, bore.replace("G3 I-2.2", line)))
+  expect screen.text().starts_with(headline)
 }
 
 test "an arc that now takes more from one side is a problem again" {
   roughed = bore.replace("G1 X32.2", "G1 Z-1 / X32.2 / G3 X27.8 I-2.2 / G1 X32 / Z-4 / X32.2")
   (first, second, count) = each((roughed, bore, 0), (bore, roughed, 1))
-  var state = opened(check_program(open_setup, first))
-  expect screen_of(edit state, "pk").contains("✓   ccw   X32.2 Y20 Z-4")
-  state.withdraw_verdict()
-  state.reload(check_program(open_setup, second))
-  expect state.app.accepted.size == count
-}
-
-// A generated job or program, in which many heavy passes have no other warning.
-fn roughing(seed: u64, is_gcode: Bool) -> Report {
-  var plan = Plan { ..Plan.new(seed), max_pass: 200 }
-  plan.finishes.insert(0, plans.Patch { left: 0, front: 0, right: 9000, back: 9000, top: -2000 })
-  if not is_gcode { return Report.check(plan.text()) }
-  bends = tours.tour(seed, plans.small_step)
-  check_program(tours.setup_text(plan, bends), tours.program_text(bends, seed))
+  var screen = Screen.new(check_program(open_setup, first), tall)
+  expect screen.text("pk").contains("✓   ccw   X32.2 Y20 Z-4")
+  screen.reload(check_program(open_setup, second))
+  expect screen.viewer.app.accepted.size == count
 }
 
 test "in any job, k ticks just a lone heavy pass, and a second k draws every cell as it was" (
@@ -557,18 +466,16 @@ test "in any job, k ticks just a lone heavy pass, and a second k draws every cel
   is_gcode: Bool,
   zoom: u8,
 ) {
-  report = roughing(seed, is_gcode)
+  report = heavy_report(seed, is_gcode)
   run = run_of(report)
-  var state = opened(report), session = ui.Session.new((60, 18))
-  session.send_keys("+".repeat(zoom % 4))
+  var screen = Screen.new(report, (60, 18))
+  screen.press("+".repeat(zoom % 4))
   for found in run.findings {
-    session.send_keys(right + "w")
-    before = render(edit session, edit state)
-    is_ticked = play(edit session, edit state, "k", 0).contains("ACCEPTED")
+    before = screen.frame(right + "w")
+    is_ticked = screen.text("k").contains("ACCEPTED")
     expect is_ticked == (found.map(finding => finding.hazard) == [:heavy_pass])
-    session.send_keys("k")
-    expect render(edit session, edit state).runs() == before.runs()
-    session.send_keys("k")
+    expect screen.frame("k").runs() == before.runs()
+    screen.press("k")
   }
 }
 
@@ -576,19 +483,18 @@ test "in any job, n shows all the other warnings after k on every move, and r ch
   seed: u64,
   is_gcode: Bool,
 ) {
-  report = roughing(seed, is_gcode)
+  report = heavy_report(seed, is_gcode)
   run = run_of(report)
-  var state = opened(report), session = ui.Session.new((80, 24))
-  session.send_keys((right + "k").repeat(run.findings.size) + left.repeat(run.findings.size))
+  var screen = Screen.new(report)
+  screen.press((right + "k").repeat(run.findings.size) + left.repeat(run.findings.size))
   for move, found in run.findings {
     if found.all(finding => finding.hazard is :heavy_pass) { continue }
-    expect shows_move(play(edit session, edit state, "n", 0), run, move)
+    expect shows_move(screen.text("n"), run, move)
   }
 
-  before = render(edit session, edit state)
-  state.withdraw_verdict()
-  state.reload(report)
-  expect render(edit session, edit state).runs() == before.runs()
+  before = screen.frame()
+  screen.reload(report)
+  expect screen.frame().runs() == before.runs()
 }
 
 // The top view's rows, and the section's.
@@ -599,8 +505,8 @@ fn pictures(frame: Frame) -> List<Text> {
 }
 
 test "accepting moves leaves the stock as it's drawn after every move" {
-  (file, steps) = (contents(shaved_wall), end + left.repeat(each(0..=8)))
-  expect pictures(frame_after(file, "nknk" + steps)) == pictures(frame_after(file, steps))
+  (report, steps) = (check_job(shaved_wall), end + left.repeat(each(0..=8)))
+  expect pictures(frame_after(report, "nknk" + steps)) == pictures(frame_after(report, steps))
 }
 
 // Counts the cells of both pictures that have some of the gouge's color. The legend has one.
@@ -620,16 +526,16 @@ const face = "G20 / G0 X-1 Y.4 / G1 Z-.0625 / X3.5 / Y1.2 / X-1 / G0 Z1 / M2"
 
 test "a floor that's within the allowance is drawn as ordinary metal" {
   report = check_program(face_setup.replace("1.587", each("1.587", "1.583")), face)
-  frame = frame_of(report, each(end, end + left.repeat(3) + "++++++++"))
+  frame = frame_after(report, each(end, end + left.repeat(3) + "++++++++"))
   expect frame.text().starts_with(" CLEAN") and red_cells(frame) == 1
 }
 
 test "a floor that's beyond the allowance is red, and a typed one has no allowance" {
-  frame = frame_of(check_program(face_setup.replace("1.587", "1.577"), face), end)
+  frame = frame_after(check_program(face_setup.replace("1.587", "1.577"), face), end)
   expect frame.text().starts_with(" 2 PROBLEMS") and red_cells(frame) > 500
 
   typed = face_setup.replace("end", "rapid X-20 Y10 / cut Z-1.588 / cut X80 / end")
-  slot = frame_after(contents(typed), end)
+  slot = frame_after(check_job(typed), end)
   expect slot.text().contains("Move 3 of 3") and slot.text().contains("GOUGE  0.001 mm below")
   expect red_cells(slot) > 250
 }
@@ -637,18 +543,18 @@ test "a floor that's beyond the allowance is red, and a typed one has no allowan
 test "a gouge in a floor that's within the allowance is all that's red" {
   dented = face.replace("M2", "X1.2 Y.8 / G1 Z-.07 / G0 Z1 / M2")
   report = check_program(face_setup, dented)
-  screen = frame_of(report, "n").text()
-  expect screen.contains("Move 8 of 9") and screen.contains("GOUGE  0.191 mm below")
+  text = text_after(report, "n")
+  expect text.contains("Move 8 of 9") and text.contains("GOUGE  0.191 mm below")
 
   // With this floor, the facing stays above it.
-  alone = red_cells(frame_of(check_program(face_setup.replace("1.587", "1.588"), dented), end))
-  expect red_cells(frame_of(report, end)) == alone and alone > 50
+  alone = red_cells(frame_after(check_program(face_setup.replace("1.587", "1.588"), dented), end))
+  expect red_cells(frame_after(report, end)) == alone and alone > 50
 }
 
 // Cuts along a wall at Y10, and looks at that as closely as can be.
 fn wall_frame(y: Str, z: Str) -> Frame {
   setup = "stock 20 20 10 / cutter 0.1 / max-pass 3 / finish 0 10 20 20 2 / start X0 Y0 Z5 / end"
-  frame_of(check_program(setup, "G21 / G0 X9 Y{y} / G1 Z{z} / X10 / M2"), end + "x++++++++ssss")
+  frame_after(check_program(setup, "G21 / G0 X9 Y{y} / G1 Z{z} / X10 / M2"), end + "x++++++++ssss")
 }
 
 test "a wall that's within the allowance is drawn as ordinary metal, however close the view" {
@@ -656,39 +562,28 @@ test "a wall that's within the allowance is drawn as ordinary metal, however clo
   expect red_cells(wall_frame("10.04", "-2")) > 20
 }
 
-// This job or program is under 0.2 mm across, so it often grazes by a few microns, which shows.
-fn tiny_job(seed: u64, is_gcode: Bool) -> Report {
-  var plan = Plan.new(seed, 20)
-  plan.finishes.insert(0, plans.Patch { left: 0, front: 0, right: 200, back: 200, top: -55 })
-  if not is_gcode { return Report.check(plan.text()) }
-  bends = tours.tour(seed, 20)
-  check_program(tours.setup_text(plan, bends), tours.program_text(bends, seed))
-}
-
 test "in any job and at any zoom, nothing is red until a move has gouged" (
   seed: u64,
   is_gcode: Bool,
   zoom: u8,
 ) {
-  report = tiny_job(seed, is_gcode)
+  report = tiny_report(seed, is_gcode)
   run = run_of(report)
-  var state = opened(report), session = ui.Session.new((80, 24))
-  session.send_keys("+".repeat(zoom % 3) + if zoom % 2 == 0 { "x" } else { "" })
+  var screen = Screen.new(report)
+  screen.press("+".repeat(zoom % 3) + if zoom % 2 == 0 { "x" } else { "" })
   for found in run.findings {
     if found.any(finding => finding.hazard is :gouge) { break }
-    session.send_keys(right)
-    expect red_cells(render(edit session, edit state)) == 1
+    expect red_cells(screen.frame(right)) == 1
   }
 }
 
 test "a ramp that just clears an edge isn't red anywhere along the way" {
   setup = "stock 0.2 0.1 0.1 / cutter 0.05 / max-pass 1 / finish 0.1 0 0.2 0.1 0.05"
   ramp = "start X0.035 Y0.05 Z0.003 / cut X0.185 Z-0.002 / end"
-  var state = opened(check_job("{setup} / {ramp}"))
-  var session = ui.Session.new((120, 24))
-  while state.app.at.progress < playhead.complete {
-    state.add(:time_passed(100us))
-    frame = render(edit session, edit state)
+  var screen = Screen.new(check_job("{setup} / {ramp}"), (120, 24))
+  while screen.viewer.app.at.progress < playhead.complete {
+    screen.viewer.add(:time_passed(100us))
+    frame = screen.frame()
     expect frame.text().starts_with(" CLEAN") and red_cells(frame) == 1
   }
 }
@@ -698,62 +593,59 @@ test "in any job, presses that pile up lead where they would one at a time, and 
   is_gcode: Bool,
   choices: Choices,
 ) {
-  var piled = opened(roughing(seed, is_gcode)), piled_session = ui.Session.new((60, 18))
-  var paced = copy piled, paced_session = ui.Session.new((60, 18))
-  first = render(edit piled_session, edit piled)
+  report = heavy_report(seed, is_gcode)
+  var piled = Screen.new(report, (60, 18))
+  var paced = Screen.new(report, (60, 18))
+  first = piled.frame()
   for choice in choices {
-    (key, command) = bindings[choice % bindings.size]
+    (_, command) = bindings[choice % bindings.size]
     if command is :play_or_pause { continue }
-    piled_session.send_event(:key(key, :plain))
-    expect render_at_once(edit piled_session, edit piled).runs() == first.runs()
-    paced_session.send_event(:key(key, :plain))
-    _ = render(edit paced_session, edit paced)
+    piled.press_choice(choice)
+    expect piled.frame_at_once().runs() == first.runs()
+    paced.press_choice(choice)
+    _ = paced.frame()
   }
 
-  expect render(edit piled_session, edit piled).runs()
-    == render(edit paced_session, edit paced).runs()
+  expect piled.frame().runs() == paced.frame().runs()
 }
 
 test "a picture that's kept is drawn afresh after a resize or a reload" {
-  var state = opened(check_job(deepened_slot)), session = ui.Session.new((80, 24))
-  _ = play(edit session, edit state, end, 0)
-  session.resize((100, 30))
-  expect render(edit session, edit state).runs()
-    == frame_after(contents(deepened_slot), end, (100, 30)).runs()
-  edited = contents(deepened_slot.replace("Y20", "Y10"))
-  state.withdraw_verdict()
-  state.reload(Report.check(edited))
-  expect render(edit session, edit state).runs() == frame_after(edited, end, (100, 30)).runs()
+  var screen = Screen.new(check_job(deepened_slot))
+  _ = screen.text(end)
+  screen.session.resize((100, 30))
+  expect screen.frame().runs() == frame_after(check_job(deepened_slot), end, (100, 30)).runs()
+  edited = check_job(deepened_slot.replace("Y20", "Y10"))
+  screen.reload(edited)
+  expect screen.frame().runs() == frame_after(edited, end, (100, 30)).runs()
 }
 
 test "a k that's still waiting at a reload doesn't accept the heavier pass that it brings" {
-  var state = opened(check_job(deepened_slot)), session = ui.Session.new((80, 24))
-  session.send_keys("nk")
-  _ = render_at_once(edit session, edit state)
-  state.withdraw_verdict()
-  state.reload(check_job(deepened_slot.replace("cut Z-2", "cut Z0")))
-  expect play(edit session, edit state, "", 0).starts_with(" 1 PROBLEM in 6 moves  ")
+  var screen = Screen.new(check_job(deepened_slot))
+  screen.press("nk")
+  _ = screen.frame_at_once()
+  screen.reload(check_job(deepened_slot.replace("cut Z-2", "cut Z0")))
+  expect screen.text().starts_with(" 1 PROBLEM in 6 moves  ")
 }
 
 test "a pause that's still waiting at the next frame stops the tool where it was" {
-  var state = opened(check_job(two_moves)), session = ui.Session.new((80, 24))
-  _ = play(edit session, edit state, " ", 1)
-  session.advance(frame_time - lull / 2)
-  session.send_keys(" ")
-  _ = render_at_once(edit session, edit state)
-  session.advance(lull / 2)
-  screen = render_at_once(edit session, edit state).text()
-  expect screen.contains("paused") and screen.contains("tool at X6 Y0 Z5")
+  var screen = Screen.new(check_job(two_moves))
+  _ = screen.play(" ", 1)
+  screen.session.advance(frame_time - lull / 2)
+  screen.press(" ")
+  _ = screen.frame_at_once()
+  screen.session.advance(lull / 2)
+  text = screen.frame_at_once().text()
+  expect text.contains("paused") and text.contains("tool at X6 Y0 Z5")
 }
 
 test "playing goes on while a key is held" {
-  var state = opened(check_job(two_moves)), session = ui.Session.new((80, 24))
-  _ = play(edit session, edit state, " ", 0)
+  var screen = Screen.new(check_job(two_moves))
+  _ = screen.text(" ")
   for _ in 0..frame_time.ms() {
-    session.send_keys("[")
-    _ = render_at_once(edit session, edit state)
-    session.advance(1ms)
+    screen.press("[")
+    _ = screen.frame_at_once()
+    screen.session.advance(1ms)
   }
 
-  expect render_at_once(edit session, edit state).text().contains("line 5: tool at X6 Y0 Z5")
+  expect screen.frame_at_once().text().contains("line 5: tool at X6 Y0 Z5")
 }

@@ -4,6 +4,8 @@
 // them.
 import ../job { Job, Reading }
 import ../report { File, Report, Run }
+import ./plans { Patch, Plan }
+import ./tours { Bend }
 
 pub const clean_job = "stock 40 30 10 / cutter 6 / max-pass 2 / start X0 Y0 Z5 / rapid X10 / end"
 
@@ -56,6 +58,30 @@ pub fn check_program(setup: Str, program: Str) -> Report {
     File { name: "part.job", contents: contents(setup) },
     File { name: "part.nc", contents: contents(program) },
   )
+}
+
+// Checks these moves as a program, on the plan's setup.
+pub fn check_tour(plan: Plan, bends: [Bend], seed: u64) -> Report {
+  check_program(tours.setup_text(plan, bends), tours.program_text(bends, seed))
+}
+
+// A generated job or program, in which many heavy passes have no other warning.
+pub fn heavy_report(seed: u64, is_gcode: Bool) -> Report {
+  plan = Plan { ..Plan.new(seed), max_pass: 200 }
+  check_faced(plan, seed, plans.small_step, depth: 2000, is_gcode)
+}
+
+// This job or program is under 0.2 mm across, so it often grazes by a few microns, which shows.
+pub fn tiny_report(seed: u64, is_gcode: Bool) -> Report {
+  check_faced(Plan.new(seed, 20), seed, step: 20, depth: 55, is_gcode)
+}
+
+// Lets the cutter go this deep wherever the plan has no finish of its own. In G-code, a tour takes
+// the place of the plan's moves.
+fn check_faced(take plan: Plan, seed: u64, step: Int, depth: Int, is_gcode: Bool) -> Report {
+  whole_top = Patch { left: 0, front: 0, right: 10 * step, back: 10 * step, top: -depth }
+  plan.finishes.insert(0, whole_top)
+  if is_gcode { check_tour(plan, tours.tour(seed, step), seed) } else { Report.check(plan.text()) }
 }
 
 pub fn run_of(report: Report) -> Run { report.run else panic("the test's job has moves") }
