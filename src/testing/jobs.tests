@@ -9,6 +9,9 @@ import ./tours { Bend }
 
 pub const clean_job = "stock 40 30 10 / cutter 6 / max-pass 2 / start X0 Y0 Z5 / rapid X10 / end"
 
+pub const two_moves =
+  "stock 40 30 10 / cutter 6 / max-pass 2 / start X0 Y0 Z5 / rapid X10 / cut Y8 / end"
+
 // The cutter may go 6 mm deep anywhere.
 pub const open_setup =
   "stock 60 40 10 / cutter 6 / max-pass 2 / finish 0 0 60 40 6 / start X0 Y0 Z20 / end"
