@@ -24,6 +24,13 @@ test "with no file it shows the sample, and q quits, and the terminal is put bac
   expect Stdout.out.contains("CLAMP STRIKE")
 }
 
+test "q quits from under the help" {
+  run_as_written()
+  Stdin.after(1s, "?")
+  Stdin.after(2s, "q")
+  expect main() == 0 and Stdout.out.contains("Esc closes it")
+}
+
 test "Ctrl-C isn't a success" {
   run_as_written()
   Stdin.after(1s, "\x03")

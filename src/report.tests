@@ -161,3 +161,16 @@ test "a rapid back to a ramp's middle meets no metal, unless it's any lower" {
   expect summary(check_program(ramp_setup, ramp.replace("Z-.05", "Z-.0501"))).2
     == [(4, 5, :rapid_in_metal, 3)]
 }
+
+const clamped_setup =
+  "stock 120 60 10 / cutter 6 / max-pass 2 / clamp 35 35 45 45 10 / start X0 Y0 Z5 / end"
+
+test "a rapid is taken to be straight, though a machine's may go through a clamp" {
+  expect check_program(clamped_setup, "G21 / G0 X100 Y40 / M2").verdict() == :clean
+  expect summary(check_program(clamped_setup, "G21 / G0 X40 Y40 / X100 / M2")).2
+    == [(1, 2, :clamp_strike, 5000), (2, 3, :clamp_strike, 5000)]
+}
+
+test "there's no table beside the stock" {
+  expect check_program(clamped_setup, "G21 / G0 X-10 / Z-200 / M2").verdict() == :clean
+}

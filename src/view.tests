@@ -43,6 +43,12 @@ test "zooming and panning change the picture, and no verdict" {
   expect text_after(Report.check(sample), "nn+++w0") == plain
 }
 
+test "= zooms in as + does, up to ×256" {
+  var screen = Screen.new(Report.check(sample))
+  expect screen.text("=".repeat(9)).contains("Top view ×256 ")
+  expect screen.text("-").contains("Top view ×128 ")
+}
+
 // Neither of this job's problems can be accepted.
 test "no keys change the headline" (choices: Choices) {
   halting = two_moves.replace("end", "cut Z-3 / rapid X-90 / cut X-90 / ?")
@@ -59,4 +65,11 @@ test "? shows the help, and Escape closes it" {
   expect text.contains("read the file again") and text.contains("thinner than its resolution.")
   expect text.contains("k            accept this heavy pass (✓), or take that back")
   expect text_after(check_job(two_moves), "?\x1b") == text_after(check_job(two_moves), "")
+}
+
+test "keys do nothing under the help, and a second ? closes it" {
+  var screen = Screen.new(Report.check(sample))
+  before = screen.frame()
+  for key in ["?", "n", right] { expect screen.text(key).contains("Help (Esc closes it)") }
+  expect screen.frame("?").runs() == before.runs()
 }

@@ -2,7 +2,7 @@
 import extra/tui { Frame }
 import ./palette
 import ./playhead
-import ./testing/jobs { check_job, check_program, run_of, tiny_report }
+import ./testing/jobs { check_job, check_program, open_job, run_of, tiny_report }
 import ./testing/screens { Screen, end, frame_after, left, right, text_after }
 
 const face_setup =
@@ -82,4 +82,18 @@ test "in any job and at any zoom, nothing is red until a move has gouged" (
     if found.any(finding => finding.hazard is :gouge) { break }
     expect red_cells(screen.frame(right)) == 1
   }
+}
+
+test "a gouge that's gone over again is a gouge again, and stepping back takes the red away" {
+  var screen = Screen.new(check_job(open_job("rapid X-5 Y20 / rapid Z-7 / rapid X65 / cut X-5")))
+  rapid = screen.frame(right.repeat(3))
+  expect rapid.text().starts_with(" 2 PROBLEMS in 4 moves ") and red_cells(rapid) > 1
+  expect rapid.text().contains("RAPID IN METAL  goes through metal 7 mm deep")
+  cut = screen.frame(right)
+  expect red_cells(cut) > 1 and not cut.text().contains("RAPID IN METAL")
+  for text in [rapid.text(), cut.text()] {
+    expect text.contains("GOUGE  1 mm below") and not text.contains("HEAVY PASS")
+  }
+
+  expect red_cells(screen.frame(left + left)) == 1
 }

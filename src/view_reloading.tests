@@ -1,7 +1,7 @@
 // What the screen shows after an edit and r, and which moves stay accepted.
 import ./report { Report }
 import ./testing/jobs {
-  check_job, check_program, deepened_slot, open_setup, shaved_wall, two_moves,
+  check_job, check_program, deepened_slot, open_job, open_setup, shaved_wall, two_moves,
 }
 import ./testing/plans { Plan }
 import ./testing/screens { Choices, Screen, end }
@@ -170,4 +170,32 @@ test "an arc that now takes more from one side is a problem again" {
   expect screen.text("pk").contains("✓   ccw   X32.2 Y20 Z-4")
   screen.reload(check_program(open_setup, second))
   expect screen.viewer.app.accepted.size == count
+}
+
+test "a slot stays accepted when the slots change places, unless it now takes their crossing" {
+  front = "rapid X-5 Y10 / rapid Z-3 / cut X65 / rapid Z20"
+  (other, headline, third) = each(
+    (front.replace("Y10", "Y30"), " NO PROBLEMS LEFT in 8 moves, 2 accepted ", " 8 ✓ "),
+    (
+      "rapid X30 Y-5 / rapid Z-3 / cut Y45 / rapid Z20",
+      " 1 PROBLEM in 8 moves, 1 accepted ",
+      " 8 H ",
+    ),
+  )
+  var screen = after_edits(open_job("{front} / {other}"), "nknk", [open_job("{other} / {front}")])
+  text = screen.text()
+  expect text.starts_with(headline) and text.contains(third) and text.contains("12 ✓ ")
+}
+
+test "a pass stays accepted in other units, but not if it's moved by a millionth" {
+  inches = "G20 / G0 X-.2001 Y.3001 / Z-.1251 / G1 X2.6001 Y1.1001 / M2"
+  metric = "G21 / G0 X-5.08254 Y7.62254 / Z-3.17754 / G1 X66.04254 Y27.94254 / M2"
+  var screen = Screen.new(check_program(open_setup, inches))
+  text = screen.text("n")
+  expect text.contains("Move 3 of 3") and text.contains("HEAVY PASS  3.178 mm deep")
+  _ = screen.text("k")
+  screen.reload(check_program(open_setup, metric))
+  expect screen.text().starts_with(" NO PROBLEMS LEFT in 3 moves, 1 accepted ")
+  screen.reload(check_program(open_setup, metric.replace("27.94254", "27.942541")))
+  expect screen.text().starts_with(" 1 PROBLEM in 3 moves  ")
 }

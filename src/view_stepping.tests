@@ -3,7 +3,7 @@ import extra/tui { Frame }
 import ./report { Report, sample }
 import ./testing/jobs { check_job, run_of, two_moves }
 import ./testing/plans { Plan }
-import ./testing/screens { Screen, end, frame_after, left, right, shows_move, text_after }
+import ./testing/screens { Screen, down, end, frame_after, left, right, shows_move, text_after, up }
 
 const starts_in_a_clamp = "stock 60 40 10 / cutter 6 / max-pass 2 / clamp -5 -5 5 5 8 / start X0 Y0 Z5 / rapid Z20 / rapid X30 / end"
 
@@ -11,6 +11,7 @@ test "the arrows step forward and back" {
   expect text_after(check_job(two_moves), right + right)
     .contains("Move 2 of 2, line 6: tool at X10 Y8 Z5")
   expect text_after(check_job(two_moves), end + left).contains("▶5     rapid X10 Y0 Z5")
+  expect text_after(Report.check(sample), down + down + up).contains("Move 1 of 47")
 }
 
 test "a step forward and a step back leave every cell as it was" {
@@ -91,4 +92,10 @@ test "in any job, n and p go round every problem and show its warnings" (
     expect shows_move(text, run, move)
     expect text.contains("Nothing is checked from line") == is_halted
   }
+}
+
+test "the speed goes from ×1 to ×1024, and no farther" {
+  var screen = Screen.new(Report.check(sample))
+  expect screen.text("]".repeat(11)).contains("speed ×1024 ")
+  expect screen.text("[".repeat(11)).contains("speed ×1 ")
 }

@@ -16,6 +16,9 @@ pub const two_moves =
 pub const open_setup =
   "stock 60 40 10 / cutter 6 / max-pass 2 / finish 0 0 60 40 6 / start X0 Y0 Z20 / end"
 
+// Returns a typed job that makes these moves on that setup.
+pub fn open_job(moves: Str) -> Text { open_setup.replace("end", "{moves} / end") }
+
 // The whole top is faced 2 mm deep, apart from an island of 20 by 10 in the middle.
 pub const island_setup = "stock 60 40 10 / cutter 6 / max-pass 2 / finish 0 0 60 40 2 / finish 20 15 40 25 0 / start X0 Y0 Z20 / end"
 

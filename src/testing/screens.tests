@@ -7,6 +7,8 @@ import ../view { bindings, frame_time, lull }
 import ../viewer { Viewer }
 import ../wording
 
+pub const up = "\x1b[A"
+pub const down = "\x1b[B"
 pub const right = "\x1b[C"
 pub const left = "\x1b[D"
 pub const end = "\x1b[F"
