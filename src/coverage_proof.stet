@@ -1,8 +1,8 @@
-// Proves that `Sweep.coverage` finds just the points that are under the cutter at some moment.
-part of sweep
+// Proves that `PlainSweep.coverage` finds just the points that are under the cutter at some moment.
+part of plain_sweep
 
 // The point is under the cutter when `done` out of `whole` of the move has been made.
-pub spec fn Sweep.is_over(self, point: Point, done: Int, whole: Int) -> Bool {
+pub spec fn PlainSweep.is_over(self, point: Point, done: Int, whole: Int) -> Bool {
   (dx, dy) = (@to.x - @from.x, @to.y - @from.y)
   gap = gap_squared(point.x - @from.x, point.y - @from.y, dx, dy, done, whole)
   0 <= done <= whole and 4 * gap < @diameter * @diameter * (whole * whole)
@@ -16,7 +16,7 @@ spec fn gap_squared(px: Int, py: Int, dx: Int, dy: Int, done: Int, whole: Int) -
 
 spec fn squared(n: Int) -> Int { n * n }
 
-pub proof fn covers_whole_length_and_width(sweep: Sweep, point: Point, done: Int, whole: Int) {
+pub proof fn covers_whole_length_and_width(sweep: PlainSweep, point: Point, done: Int, whole: Int) {
   require sweep.is_over(point, done, whole)
 
   claim sweep.coverage(point) is :inside
@@ -38,7 +38,7 @@ pub proof fn covers_whole_length_and_width(sweep: Sweep, point: Point, done: Int
   }
 }
 
-pub proof fn covers_nothing_else(sweep: Sweep, point: Point) {
+pub proof fn covers_nothing_else(sweep: PlainSweep, point: Point) {
   require sweep.coverage(point) is :inside
 
   claim any done: Int {

@@ -6,7 +6,7 @@ import ./geometry { Length, Point }
 import ./incline { Incline }
 import ./playhead { Progress }
 import ./ring { Ring }
-import ./sweep { Diameter, Sweep }
+import ./plain_sweep { Diameter, PlainSweep }
 
 // The cutter has gone `progress` of the way along `course`.
 pub data Curve { course: Course, diameter: Diameter, progress: Progress = playhead.complete }
@@ -25,7 +25,7 @@ pub type Groove {
 }
 
 // `straightened` covers all that the line does, unless it would be too wide.
-type Shape = line(Incline, straightened: Sweep?) | arc(Ring)
+type Shape = line(Incline, straightened: PlainSweep?) | arc(Ring)
 
 // The bounds of a tiny spiral can be a few microns too tight.
 const spare = 50
@@ -60,7 +60,8 @@ fn Curve.line(self) -> Shape {
   }
 
   wider = Diameter.of(@diameter + 2 * spare)
-  straightened = wider.map(diameter => Sweep { from: from.rounded(), to: to.rounded(), diameter })
+  straightened =
+    wider.map(diameter => PlainSweep { from: from.rounded(), to: to.rounded(), diameter })
   :line(Incline.new(from, end, @diameter), straightened)
 }
 

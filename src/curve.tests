@@ -42,7 +42,7 @@ test "a straight curve covers just the points that a typed move does" (
   to: Stop,
   diameter: Girth,
 ) {
-  typed = Sweep {
+  typed = PlainSweep {
     from: Position { x: from.x, y: from.y, z: 0 },
     to: Position { x: to.x, y: to.y, z: 0 },
     diameter,

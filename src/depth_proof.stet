@@ -1,12 +1,12 @@
-// Proves that `Sweep.dips_at` says just when the cutter gets below a level over a point.
-part of sweep
+// Proves that `PlainSweep.dips_at` says just when the cutter gets below a level over a point.
+part of plain_sweep
 
 // The cutter covers the point as well at this moment as it does at any.
-spec fn Sweep.covers_fully(self, point: Point, at: Instant) -> Bool {
+spec fn PlainSweep.covers_fully(self, point: Point, at: Instant) -> Bool {
   @touches(point, at) and (@coverage(point) is not :inside or @is_over(point, at.done, at.whole))
 }
 
-proof fn dips_at_is_exact(sweep: Sweep, point: Point, level: Int) {
+proof fn dips_at_is_exact(sweep: PlainSweep, point: Point, level: Int) {
   require sweep.coverage(point) is not :outside
 
   claim sweep.downhill().dips_at(point, level) == sweep.passes_below(point, level)
@@ -24,7 +24,7 @@ proof fn dips_at_is_exact(sweep: Sweep, point: Point, level: Int) {
   }
 }
 
-proof fn lower_end_is_lowest(sweep: Sweep, point: Point) {
+proof fn lower_end_is_lowest(sweep: PlainSweep, point: Point) {
   require sweep.coverage(point) is not :outside
   require sweep.from.z == sweep.to.z
     or sweep.downhill().touches(point, Instant { done: 1, whole: 1 })
@@ -40,78 +40,80 @@ proof fn lower_end_is_lowest(sweep: Sweep, point: Point) {
   }
 }
 
-proof fn no_dip_is_missed(sweep: Sweep, point: Point, level: Int, at: Instant) {
+proof fn no_dip_is_missed(sweep: PlainSweep, point: Point, level: Int, at: Instant) {
   require sweep.touches(point, at), sweep.is_below(level, at)
 
   claim sweep.downhill().dips_at(point, level)
 
-  path = sweep.downhill()
+  downhill = sweep.downhill()
   when = sweep.on_downhill(at)
   downhill_is_alike(sweep, point, level, at)
-  within_ends(path, level, when)
-  (done, whole) = (path.from.z - level, path.from.z - path.to.z)
-  (dx, dy) = (path.to.x - path.from.x, path.to.y - path.from.y)
-  (px, py) = (point.x - path.from.x, point.y - path.from.y)
-  if level <= path.from.z and (dx != 0 or dy != 0) and ahead(px, py, dx, dy, done, whole) <= 0 {
+  within_ends(downhill, level, when)
+  (done, whole) = (downhill.from.z - level, downhill.from.z - downhill.to.z)
+  (dx, dy) = (downhill.to.x - downhill.from.x, downhill.to.y - downhill.from.y)
+  (px, py) = (point.x - downhill.from.x, point.y - downhill.from.y)
+  if level <= downhill.from.z and (dx != 0 or dy != 0) and ahead(px, py, dx, dy, done, whole) <= 0 {
     leaving(px, py, dx, dy, done, whole, when.done, when.whole, sweep.diameter * sweep.diameter)
   }
 }
 
-proof fn dip_is_real(sweep: Sweep, point: Point, level: Int) {
+proof fn dip_is_real(sweep: PlainSweep, point: Point, level: Int) {
   require sweep.coverage(point) is not :outside, sweep.downhill().dips_at(point, level)
 
   claim any at: Instant { sweep.covers_fully(point, at) and sweep.is_below(level, at) }
 
-  path = sweep.downhill()
+  downhill = sweep.downhill()
   downhill_covers_alike(sweep, point)
-  when = dip_instant(path, point, level)
-  dip_instant_is_right(path, point, level)
+  when = dip_instant(downhill, point, level)
+  dip_instant_is_right(downhill, point, level)
   at = sweep.on_downhill(when)
   downhill_is_alike(sweep, point, level, at)
 }
 
 // A moment at which a move that doesn't rise is over the point and below the level.
-spec fn dip_instant(path: Sweep, point: Point, level: Int) -> Instant {
-  nearest = nearest_instant(path, point)
-  if path.is_below(level, nearest) { return nearest }
-  just_after(path, point, path.from.z - level, path.from.z - path.to.z)
+spec fn dip_instant(downhill: PlainSweep, point: Point, level: Int) -> Instant {
+  nearest = nearest_instant(downhill, point)
+  if downhill.is_below(level, nearest) { return nearest }
+  just_after(downhill, point, downhill.from.z - level, downhill.from.z - downhill.to.z)
 }
 
-proof fn dip_instant_is_right(path: Sweep, point: Point, level: Int) {
-  require path.to.z <= path.from.z, path.coverage(point) is not :outside, path.dips_at(point, level)
+proof fn dip_instant_is_right(downhill: PlainSweep, point: Point, level: Int) {
+  require downhill.to.z <= downhill.from.z,
+    downhill.coverage(point) is not :outside,
+    downhill.dips_at(point, level)
 
-  claim path.covers_fully(point, dip_instant(path, point, level))
-  claim path.is_below(level, dip_instant(path, point, level))
+  claim downhill.covers_fully(point, dip_instant(downhill, point, level))
+  claim downhill.is_below(level, dip_instant(downhill, point, level))
 
-  nearest_instant_covers(path, point)
-  nearest = nearest_instant(path, point)
-  if not path.is_below(level, nearest) {
-    (done, whole) = (path.from.z - level, path.from.z - path.to.z)
-    just_after_is_over(path, point, done, whole)
+  nearest_instant_covers(downhill, point)
+  nearest = nearest_instant(downhill, point)
+  if not downhill.is_below(level, nearest) {
+    (done, whole) = (downhill.from.z - level, downhill.from.z - downhill.to.z)
+    just_after_is_over(downhill, point, done, whole)
   }
 }
 
 // A moment that's so soon after `done` out of `whole` that the cutter can't have left the point.
-spec fn just_after(path: Sweep, point: Point, done: Int, whole: Int) -> Instant {
-  (dx, dy) = (path.to.x - path.from.x, path.to.y - path.from.y)
-  parts = fine_enough(point.x - path.from.x, point.y - path.from.y, dx, dy, done, whole)
+spec fn just_after(downhill: PlainSweep, point: Point, done: Int, whole: Int) -> Instant {
+  (dx, dy) = (downhill.to.x - downhill.from.x, downhill.to.y - downhill.from.y)
+  parts = fine_enough(point.x - downhill.from.x, point.y - downhill.from.y, dx, dy, done, whole)
   Instant { done: done * parts + 1, whole: whole * parts }
 }
 
-proof fn just_after_is_over(path: Sweep, point: Point, done: Int, whole: Int) {
-  require path.is_over(point, done, whole), done < whole
+proof fn just_after_is_over(downhill: PlainSweep, point: Point, done: Int, whole: Int) {
+  require downhill.is_over(point, done, whole), done < whole
 
   claim {
-    at = just_after(path, point, done, whole)
-    path.touches(point, at) and path.is_over(point, at.done, at.whole)
+    at = just_after(downhill, point, done, whole)
+    downhill.touches(point, at) and downhill.is_over(point, at.done, at.whole)
   }
 
-  (dx, dy) = (path.to.x - path.from.x, path.to.y - path.from.y)
-  (px, py) = (point.x - path.from.x, point.y - path.from.y)
-  still_over(px, py, dx, dy, done, whole, path.diameter * path.diameter)
+  (dx, dy) = (downhill.to.x - downhill.from.x, downhill.to.y - downhill.from.y)
+  (px, py) = (point.x - downhill.from.x, point.y - downhill.from.y)
+  still_over(px, py, dx, dy, done, whole, downhill.diameter * downhill.diameter)
 }
 
-spec fn nearest_instant(sweep: Sweep, point: Point) -> Instant {
+spec fn nearest_instant(sweep: PlainSweep, point: Point) -> Instant {
   (dx, dy) = (sweep.to.x - sweep.from.x, sweep.to.y - sweep.from.y)
   along = (point.x - sweep.from.x) * dx + (point.y - sweep.from.y) * dy
   if along >= dx * dx + dy * dy { return Instant { done: 1, whole: 1 } }
@@ -122,7 +124,7 @@ spec fn nearest_instant(sweep: Sweep, point: Point) -> Instant {
   }
 }
 
-proof fn nearest_instant_covers(sweep: Sweep, point: Point) {
+proof fn nearest_instant_covers(sweep: PlainSweep, point: Point) {
   require sweep.coverage(point) is not :outside
 
   claim sweep.covers_fully(point, nearest_instant(sweep, point))
@@ -154,23 +156,23 @@ proof fn foot_is_reached(px: Int, py: Int, dx: Int, dy: Int, reach: Int) {
 }
 
 // The same moment, in the move's `downhill` version.
-spec fn Sweep.on_downhill(self, at: Instant) -> Instant {
+spec fn PlainSweep.on_downhill(self, at: Instant) -> Instant {
   if @to.z <= @from.z { at } else { Instant { done: at.whole - at.done, whole: at.whole } }
 }
 
-proof fn downhill_is_alike(sweep: Sweep, point: Point, level: Int, at: Instant) {
+proof fn downhill_is_alike(sweep: PlainSweep, point: Point, level: Int, at: Instant) {
   claim sweep.downhill().touches(point, sweep.on_downhill(at)) == sweep.touches(point, at)
   claim sweep.downhill().is_over(point, sweep.on_downhill(at).done, at.whole)
     == sweep.is_over(point, at.done, at.whole)
   claim sweep.downhill().is_below(level, sweep.on_downhill(at)) == sweep.is_below(level, at)
 }
 
-proof fn downhill_covers_alike(sweep: Sweep, point: Point) {
+proof fn downhill_covers_alike(sweep: PlainSweep, point: Point) {
   claim sweep.downhill().coverage(point) == sweep.coverage(point)
 }
 
 // The cutter is never lower than both ends of its move, or higher.
-pub proof fn within_ends(sweep: Sweep, level: Int, at: Instant) {
+pub proof fn within_ends(sweep: PlainSweep, level: Int, at: Instant) {
   require at.is_valid()
 
   claim if level <= min(sweep.from.z, sweep.to.z) { not sweep.is_below(level, at) }
@@ -238,13 +240,13 @@ proof fn still_over(px: Int, py: Int, dx: Int, dy: Int, done: Int, whole: Int, r
   prove 4 * (dx * dx + dy * dy) - 8 * parts * ahead(px, py, dx, dy, done, whole) < squared(parts)
 }
 
-pub proof fn passes_below_higher(sweep: Sweep, point: Point, low: Int, high: Int) {
+pub proof fn passes_below_higher(sweep: PlainSweep, point: Point, low: Int, high: Int) {
   about sweep.passes_below(point, low), sweep.passes_below(point, high)
 
   claim if low <= high and sweep.passes_below(point, low) { sweep.passes_below(point, high) }
 }
 
-pub spec fn Sweep.rises_from(self, before: Sweep) -> Bool {
+pub spec fn PlainSweep.rises_from(self, before: PlainSweep) -> Bool {
   @from == before.to
     and @diameter == before.diameter
     and @from.x == @to.x
@@ -253,7 +255,12 @@ pub spec fn Sweep.rises_from(self, before: Sweep) -> Bool {
 }
 
 // Going straight up from the end of a move reaches no point that the move hadn't.
-pub proof fn rising_reaches_no_new_point(before: Sweep, rise: Sweep, point: Point, level: Int) {
+pub proof fn rising_reaches_no_new_point(
+  before: PlainSweep,
+  rise: PlainSweep,
+  point: Point,
+  level: Int,
+) {
   about rise.rises_from(before), rise.cuts_below(point, level)
 
   claim if rise.rises_from(before) and rise.cuts_below(point, level) {
@@ -275,7 +282,7 @@ pub proof fn rising_reaches_no_new_point(before: Sweep, rise: Sweep, point: Poin
 }
 
 // A point on the rim at the end of a move is either inside the move, or has the same way in.
-proof fn rising_covers_no_new_point(before: Sweep, rise: Sweep, point: Point) {
+proof fn rising_covers_no_new_point(before: PlainSweep, rise: PlainSweep, point: Point) {
   require rise.rises_from(before), rise.covers(point)
 
   claim before.covers(point)

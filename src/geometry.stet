@@ -6,7 +6,7 @@
 
 pub const mm = 1000
 
-// Ten meters is beyond any mill's travel, and keeps the products in sweep.stet in range.
+// Ten meters is beyond any mill's travel, and keeps the products in plain_sweep.stet in range.
 pub const max_length = 10_000 * mm
 
 pub type Length = Int where -max_length <= it <= max_length

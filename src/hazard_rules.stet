@@ -8,20 +8,20 @@ pub spec fn reports(found: [Finding], hazard: Hazard, depth: Int) -> Bool {
 
 // At some moment, part of the cutter is under the finished surface. `depth` is how far, rounded up
 // to a micron, so any amount at all counts as 1.
-pub spec fn gouges(path: Sweep, setup: Setup, depth: Int) -> Bool {
+pub spec fn gouges(sweep: PlainSweep, setup: Setup, depth: Int) -> Bool {
   any speck: Area {
     speck.is_speck()
       and setup.block.area().holds(speck)
-      and path.overlaps_below(speck, finished_z(setup.finishes, speck) - max(depth, 1) + 1)
+      and sweep.overlaps_below(speck, finished_z(setup.finishes, speck) - max(depth, 1) + 1)
   }
 }
 
 // At some moment, the cutter is less than half a micron from a clamp's side, and less than a micron
 // above its top. A curve's chord needs 2 microns more at the side. `depth` is how far it is under
 // the top, rounded up.
-pub spec fn strikes(path: Sweep, setup: Setup, is_curved: Bool, depth: Int) -> Bool {
-  path.diameter <= max_length and any clamp in setup.clamps {
-    Sweep { ..path, diameter: path.diameter + if is_curved { 5 } else { 1 } }.overlaps_below(
+pub spec fn strikes(sweep: PlainSweep, setup: Setup, is_curved: Bool, depth: Int) -> Bool {
+  sweep.diameter <= max_length and any clamp in setup.clamps {
+    PlainSweep { ..sweep, diameter: sweep.diameter + if is_curved { 5 } else { 1 } }.overlaps_below(
       clamp.area,
       clamp.top - max(depth, 0) + 1,
     )
@@ -29,16 +29,16 @@ pub spec fn strikes(path: Sweep, setup: Setup, is_curved: Bool, depth: Int) -> B
 }
 
 // It's a gouge by more than the allowance, which in G-code is 7 microns into a wall or a floor.
-pub spec fn surely_gouges(path: Sweep, setup: Setup, depth: Int) -> Bool {
-  if setup.language is :typed { return gouges(path, setup, depth) }
-  gouges(Sweep { ..path, diameter: max(path.diameter - 14, 1) }, setup, max(depth, 8))
+pub spec fn surely_gouges(sweep: PlainSweep, setup: Setup, depth: Int) -> Bool {
+  if setup.language is :typed { return gouges(sweep, setup, depth) }
+  gouges(PlainSweep { ..sweep, diameter: max(sweep.diameter - 14, 1) }, setup, max(depth, 8))
 }
 
 // Each gouge and clamp strike is reported at its true depth, and no other is. With an allowance, a
 // gouge's depth is at least that of the part beyond the allowance, and at most that of the whole.
 pub spec fn has_right_contacts(
   found: [Finding],
-  chords: [Sweep],
+  chords: [PlainSweep],
   is_curved: Bool,
   setup: Setup,
 ) -> Bool {
@@ -60,9 +60,9 @@ pub spec fn has_no_contact(found: [Finding]) -> Bool {
 }
 
 // At some point of the grid, this move takes at least `depth` of the metal that's still there.
-pub spec fn bites(path: Swath, earlier: [Swath], block: Block, pitch: Extent, depth: Int) -> Bool {
+pub spec fn bites(sweep: Swath, earlier: [Swath], block: Block, pitch: Extent, depth: Int) -> Bool {
   any point: Point {
-    is_on_grid(point, block, pitch) and stock.takes(path, earlier, -block.thickness, point, depth)
+    is_on_grid(point, block, pitch) and stock.takes(sweep, earlier, -block.thickness, point, depth)
   }
 }
 
@@ -74,13 +74,13 @@ pub spec fn has_right_bites(
   setup: Setup,
   pitch: Extent,
 ) -> Bool {
-  path = setup.path(move)
+  sweep = setup.path(move)
   every depth: Int {
     reports(found, :rapid_in_metal, depth)
-        == (move.motion is :rapid and bites(path, earlier, setup.block, pitch, max(depth, 1)))
+        == (move.motion is :rapid and bites(sweep, earlier, setup.block, pitch, max(depth, 1)))
       and reports(found, :heavy_pass, depth)
         == (move.motion is :cut
-          and bites(path, earlier, setup.block, pitch, max(depth, setup.max_pass + 1)))
+          and bites(sweep, earlier, setup.block, pitch, max(depth, setup.max_pass + 1)))
   }
 }
 
@@ -158,20 +158,20 @@ proof fn rising_takes_nothing(
   }
 }
 
-spec fn gets_under(path: Sweep, plateaus: [Plateau], depth: Int) -> Bool {
-  any plateau in plateaus { path.overlaps_below(plateau.area, plateau.top - depth + 1) }
+spec fn gets_under(sweep: PlainSweep, plateaus: [Plateau], depth: Int) -> Bool {
+  any plateau in plateaus { sweep.overlaps_below(plateau.area, plateau.top - depth + 1) }
 }
 
 // Getting under the tiles is the same as getting under the surface that they stand for.
-proof fn tiles_stand_for_surface(path: Sweep, setup: Setup, tiles: [Plateau], depth: Int) {
+proof fn tiles_stand_for_surface(sweep: PlainSweep, setup: Setup, tiles: [Plateau], depth: Int) {
   require are_tiles_of(tiles, setup.block, setup.finishes)
 
-  claim gets_under(path, tiles, max(depth, 1)) == gouges(path, setup, depth)
+  claim gets_under(sweep, tiles, max(depth, 1)) == gouges(sweep, setup, depth)
 
   prove every tile in tiles {
-    if path.overlaps_below(tile.area, tile.top - max(depth, 1) + 1) { gouges(path, setup, depth) }
+    if sweep.overlaps_below(tile.area, tile.top - max(depth, 1) + 1) { gouges(sweep, setup, depth) }
   } by {
-    sweep.overlap_is_at_a_speck(path, tile.area, tile.top - max(depth, 1) + 1)
+    plain_sweep.overlap_is_at_a_speck(sweep, tile.area, tile.top - max(depth, 1) + 1)
     prove every speck: Area {
       if speck.is_speck() and tile.area.holds(speck) {
         setup.block.area().holds(speck) and tile.top == finished_z(setup.finishes, speck)
@@ -184,18 +184,18 @@ proof fn tiles_stand_for_surface(path: Sweep, setup: Setup, tiles: [Plateau], de
   prove every speck: Area {
     if speck.is_speck()
         and setup.block.area().holds(speck)
-        and path.overlaps_below(speck, finished_z(setup.finishes, speck) - max(depth, 1) + 1) {
-      gets_under(path, tiles, max(depth, 1))
+        and sweep.overlaps_below(speck, finished_z(setup.finishes, speck) - max(depth, 1) + 1) {
+      gets_under(sweep, tiles, max(depth, 1))
     }
   } by {
     prove has_top(tiles, speck, finished_z(setup.finishes, speck))
     prove every tile in tiles {
       if tile.area.holds(speck) {
-        path.overlaps_below(tile.area, finished_z(setup.finishes, speck) - max(depth, 1) + 1)
+        sweep.overlaps_below(tile.area, finished_z(setup.finishes, speck) - max(depth, 1) + 1)
       }
     } by {
-      sweep.overlap_grows(
-        path,
+      plain_sweep.overlap_grows(
+        sweep,
         speck,
         tile.area,
         finished_z(setup.finishes, speck) - max(depth, 1) + 1,
@@ -212,7 +212,7 @@ spec fn are_all(found: [Finding?], hazard: Hazard) -> Bool {
   every each in found { each is none or each?.hazard == hazard }
 }
 
-spec fn is_within(chord: Sweep, low: Position, high: Position) -> Bool {
+spec fn is_within(chord: PlainSweep, low: Position, high: Position) -> Bool {
   low.x <= min(chord.from.x, chord.to.x)
     and max(chord.from.x, chord.to.x) <= high.x
     and low.y <= min(chord.from.y, chord.to.y)
@@ -221,21 +221,21 @@ spec fn is_within(chord: Sweep, low: Position, high: Position) -> Bool {
 }
 
 // On this chord, a cutter of up to this diameter gets as far under `part` as under `all`.
-spec fn are_alike_for(chord: Sweep, diameter: Int, part: [Plateau], all: [Plateau]) -> Bool {
-  every path: Sweep {
+spec fn are_alike_for(chord: PlainSweep, diameter: Int, part: [Plateau], all: [Plateau]) -> Bool {
+  every sweep: PlainSweep {
     every depth: Int {
-      if path.from == chord.from
-          and path.to == chord.to
-          and path.diameter <= diameter
+      if sweep.from == chord.from
+          and sweep.to == chord.to
+          and sweep.diameter <= diameter
           and depth >= 0 {
-        gets_under(path, part, depth) == gets_under(path, all, depth)
+        gets_under(sweep, part, depth) == gets_under(sweep, all, depth)
       }
     }
   }
 }
 
 proof fn only_near_ones_count(
-  chord: Sweep,
+  chord: PlainSweep,
   diameter: Diameter,
   low: Position,
   high: Position,
@@ -250,25 +250,25 @@ proof fn only_near_ones_count(
 
   claim are_alike_for(chord, diameter, near, all)
 
-  prove every path: Sweep {
+  prove every sweep: PlainSweep {
     every depth: Int {
       every plateau in all {
-        if path.from == chord.from
-            and path.to == chord.to
-            and path.diameter <= diameter
+        if sweep.from == chord.from
+            and sweep.to == chord.to
+            and sweep.diameter <= diameter
             and depth >= 0
-            and path.overlaps_below(plateau.area, plateau.top - depth + 1) {
+            and sweep.overlaps_below(plateau.area, plateau.top - depth + 1) {
           near.has(plateau)
         }
       }
     }
   } by {
-    sweep.overlap_is_nearby(path, plateau.area, plateau.top - depth + 1)
+    plain_sweep.overlap_is_nearby(sweep, plateau.area, plateau.top - depth + 1)
   }
 }
 
 // What `has_right_contacts` says of gouges, for one chord.
-spec fn is_gouge_of(found: Finding?, chord: Sweep, setup: Setup) -> Bool {
+spec fn is_gouge_of(found: Finding?, chord: PlainSweep, setup: Setup) -> Bool {
   every depth: Int {
     (if surely_gouges(chord, setup, depth) { reaches(found, depth) })
       and if reaches(found, depth) {
@@ -278,7 +278,12 @@ spec fn is_gouge_of(found: Finding?, chord: Sweep, setup: Setup) -> Bool {
 }
 
 // The same, in terms of tiles.
-spec fn is_gouge_in(found: Finding?, chord: Sweep, tiles: [Plateau], allowed: Allowance) -> Bool {
+spec fn is_gouge_in(
+  found: Finding?,
+  chord: PlainSweep,
+  tiles: [Plateau],
+  allowed: Allowance,
+) -> Bool {
   core = core_of(chord, allowed)
   every depth: Int {
     (if gets_under(core, tiles, max(depth, allowed + 1)) { reaches(found, depth) })
@@ -290,7 +295,7 @@ spec fn is_gouge_in(found: Finding?, chord: Sweep, tiles: [Plateau], allowed: Al
 
 proof fn gouge_is_judged(
   found: Finding?,
-  chord: Sweep,
+  chord: PlainSweep,
   setup: Setup,
   near: [Plateau],
   tiles: [Plateau],
@@ -337,12 +342,12 @@ proof fn cut_is_judged(
   claim is_grid_of(after, setup.block, pitch) and after.is_left_by(earlier + [setup.path(move)])
   claim has_right_bites(found, move, earlier, setup, pitch)
 
-  path = setup.path(move)
+  sweep = setup.path(move)
   prove every depth: Int {
     if depth > 0 {
-      lowers(before, after, depth) == bites(path, earlier, setup.block, pitch, depth)
+      lowers(before, after, depth) == bites(sweep, earlier, setup.block, pitch, depth)
     }
   } by {
-    stock.heights_show_bite(before, after, earlier, path, depth)
+    stock.heights_show_bite(before, after, earlier, sweep, depth)
   }
 }

@@ -9,7 +9,7 @@ import ./resolution { is_on_grid }
 import ./statement { Block, Motion, Plateau }
 import ./stock { Stock }
 import ./swath { Swath }
-import ./sweep { Diameter, Sweep }
+import ./plain_sweep { Diameter, PlainSweep }
 
 pub type Hazard = clamp_strike | rapid_in_metal | gouge | heavy_pass
 
@@ -112,7 +112,7 @@ fn stays_within_start(move: Move) -> Bool {
 }
 
 // Just touching a clamp counts, at its side or its top. A curve may touch where its chords don't.
-fn clamp_strike(chords: [Sweep], setup: Setup, is_curved: Bool) -> Finding? {
+fn clamp_strike(chords: [PlainSweep], setup: Setup, is_curved: Bool) -> Finding? {
   proved require chords.size > 0 and every chord in chords { chord.diameter == setup.diameter }
 
   claim result is none or result?.hazard == :clamp_strike
@@ -131,7 +131,7 @@ fn clamp_strike(chords: [Sweep], setup: Setup, is_curved: Bool) -> Finding? {
       }
     }
 
-    found.push(deepest_under(Sweep { ..chord, diameter }, clamps, :clamp_strike, min_depth: 0))
+    found.push(deepest_under(PlainSweep { ..chord, diameter }, clamps, :clamp_strike, min_depth: 0))
   }
 
   worst_along(found)
@@ -151,7 +151,7 @@ table allowance(language: Language) -> Allowance {
   :gcode => stated_allowance(:gcode) + course.max_stray
 }
 
-fn gouge(chords: [Sweep], setup: Setup, finish: Finish) -> Finding? {
+fn gouge(chords: [PlainSweep], setup: Setup, finish: Finish) -> Finding? {
   proved require are_tiles_of(finish.tiles, setup.block, setup.finishes)
   proved require chords.size > 0 and every chord in chords { chord.diameter == setup.diameter }
 
@@ -180,7 +180,7 @@ fn gouge(chords: [Sweep], setup: Setup, finish: Finish) -> Finding? {
 }
 
 // The allowance decides which tiles are gouged, and takes nothing off the depth.
-fn gouge_in_chord(chord: Sweep, tiles: [Plateau], allowed: Allowance) -> Finding? {
+fn gouge_in_chord(chord: PlainSweep, tiles: [Plateau], allowed: Allowance) -> Finding? {
   claim result is none or result?.hazard == :gouge
   claim is_gouge_in(result, chord, tiles, allowed)
 
@@ -196,7 +196,7 @@ fn gouge_in_chord(chord: Sweep, tiles: [Plateau], allowed: Allowance) -> Finding
         chord.overlaps_below(tile.area, tile.top - max(depth, 1) + 1)
       }
     } by {
-      sweep.wider_overlaps(core, chord, tile.area, tile.top - max(depth, allowed + 1) + 1)
+      plain_sweep.wider_overlaps(core, chord, tile.area, tile.top - max(depth, allowed + 1) + 1)
     }
   }
 
@@ -204,19 +204,19 @@ fn gouge_in_chord(chord: Sweep, tiles: [Plateau], allowed: Allowance) -> Finding
 }
 
 // The part of the cutter that's more than `allowed` from its rim.
-fn core_of(chord: Sweep, allowed: Allowance) -> Sweep {
-  Sweep { ..chord, diameter: max(chord.diameter - 2 * allowed, 1) }
+fn core_of(chord: PlainSweep, allowed: Allowance) -> PlainSweep {
+  PlainSweep { ..chord, diameter: max(chord.diameter - 2 * allowed, 1) }
 }
 
-fn goes_under(path: Sweep, plateau: Plateau, depth: Int) -> Bool {
-  claim result == path.overlaps_below(plateau.area, plateau.top - depth + 1)
+fn goes_under(sweep: PlainSweep, plateau: Plateau, depth: Int) -> Bool {
+  claim result == sweep.overlaps_below(plateau.area, plateau.top - depth + 1)
 
-  span = path.span_across(plateau.area) else return false
-  plateau.top - path.lowest_across(plateau.area, span) >= depth
+  span = sweep.span_across(plateau.area) else return false
+  plateau.top - sweep.lowest_across(plateau.area, span) >= depth
 }
 
 // Leaves out the plateaus that are clear of all the chords, which is quicker than trying each.
-fn within_reach(chords: [Sweep], diameter: Diameter, plateaus: [Plateau]) -> List<Plateau> {
+fn within_reach(chords: [PlainSweep], diameter: Diameter, plateaus: [Plateau]) -> List<Plateau> {
   proved require chords.size > 0
 
   claim every chord in chords { are_alike_for(chord, diameter, result, plateaus) }
@@ -276,32 +276,37 @@ fn worst_along(found: [Finding?]) -> Finding? {
 }
 
 // Finds where the cutter goes farthest under the top of any of `plateaus`.
-fn deepest_under(path: Sweep, plateaus: [Plateau], hazard: Hazard, min_depth: Int) -> Finding? {
+fn deepest_under(
+  sweep: PlainSweep,
+  plateaus: [Plateau],
+  hazard: Hazard,
+  min_depth: Int,
+) -> Finding? {
   claim if result is some(worst) {
-    worst.hazard == hazard and worst.depth >= min_depth and gets_under(path, plateaus, worst.depth)
+    worst.hazard == hazard and worst.depth >= min_depth and gets_under(sweep, plateaus, worst.depth)
   }
 
   claim not gets_under(
-    path,
+    sweep,
     plateaus,
     if result is some(worst) { worst.depth + 1 } else { min_depth },
   )
 
   claim every depth: Int {
-    reaches(result, depth) == gets_under(path, plateaus, max(depth, min_depth))
+    reaches(result, depth) == gets_under(sweep, plateaus, max(depth, min_depth))
   }
 
   var worst: Finding? = none, depth_to_beat = min_depth - 1
   for plateau in plateaus {
     invariant depth_to_beat == (worst?.depth else min_depth - 1)
 
-    if plateau.top - min(path.from.z, path.to.z) <= depth_to_beat { continue }
-    span = path.span_across(plateau.area) else continue
-    depth = plateau.top - path.lowest_across(plateau.area, span)
+    if plateau.top - min(sweep.from.z, sweep.to.z) <= depth_to_beat { continue }
+    span = sweep.span_across(plateau.area) else continue
+    depth = plateau.top - sweep.lowest_across(plateau.area, span)
     if depth <= depth_to_beat { continue }
 
-    moment = path.lowest_moment(span)
-    spot = plateau.area.nearest_point(path.position_at(moment).point())
+    moment = sweep.lowest_moment(span)
+    spot = plateau.area.nearest_point(sweep.position_at(moment).point())
     worst = Finding { hazard, depth, spot, moment }
     depth_to_beat = depth
   }
@@ -310,10 +315,10 @@ fn deepest_under(path: Sweep, plateaus: [Plateau], hazard: Hazard, min_depth: In
 }
 
 // Makes the cut. A rapid removes metal too, as it would on the machine.
-fn bite_finding(edit metal: Stock, path: Swath, motion: Motion, max_pass: Extent) -> Finding? {
-  bite = try metal.cut(path)
+fn bite_finding(edit metal: Stock, sweep: Swath, motion: Motion, max_pass: Extent) -> Finding? {
+  bite = try metal.cut(sweep)
   hazard = try bite_hazard(motion, bite.depth > max_pass)
-  Finding { hazard, depth: bite.depth, spot: bite.spot, moment: path.moment_over(bite.spot) }
+  Finding { hazard, depth: bite.depth, spot: bite.spot, moment: sweep.moment_over(bite.spot) }
 }
 
 table bite_hazard(motion: Motion, is_over_limit: Bool) -> Hazard? {

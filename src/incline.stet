@@ -1,11 +1,12 @@
 // The heights that the cutter leaves on a straight move that couldn't be typed. They're exact, and
-// follow the rules that sweep.stet has for a typed move, so two moves along one line always agree.
+// follow the rules that plain_sweep.stet has for a typed move, so two moves along one line always
+// agree.
 //
 // Floats settle nearly every point. The few that are too close to call go to whole numbers.
 import big { Integer }
 import ./course { Angstroms, Place, Vector, micron }
 import ./geometry { Point }
-import ./sweep { Diameter }
+import ./plain_sweep { Diameter }
 
 // Its lengths are in angstroms. A move run backward passes through the same space, so this one
 // always runs up from `low`.

@@ -1,6 +1,6 @@
 import ./geometry { Position }
 import ./swath { Swath }
-import ./sweep { Sweep }
+import ./plain_sweep { PlainSweep }
 
 type Small = Int where -12 <= it <= 12
 type Girth = Int where 1 <= it <= 26
@@ -17,7 +17,7 @@ test "an incline leaves just the heights that a typed move does, at any size" (
   diameter: Girth,
 ) {
   scale = each(1, 380_003)
-  typed = Sweep { from: from.scaled(scale), to: to.scaled(scale), diameter: diameter * scale }
+  typed = PlainSweep { from: from.scaled(scale), to: to.scaled(scale), diameter: diameter * scale }
   incline = Incline.new(Place.of(typed.from), Place.of(typed.to), typed.diameter)
   underside = Swath.straight(typed).floor()
   for x in -25..=25 {

@@ -7,7 +7,7 @@ import ./geometry { Extent, Position }
 import ./playhead
 import ./statement { Block, Motion, Plateau, Setting, Statement, Target }
 import ./swath { Swath }
-import ./sweep { Sweep }
+import ./plain_sweep { PlainSweep }
 
 // What the moves are written in.
 pub type Language = typed | gcode
@@ -56,12 +56,12 @@ pub fn Setup.path(self, move: Move) -> Swath {
 }
 
 // The straight way from a move's beginning to its end.
-pub fn Setup.chord(self, move: Move) -> Sweep {
-  Sweep { from: move.from, to: move.to, diameter: @diameter }
+pub fn Setup.chord(self, move: Move) -> PlainSweep {
+  PlainSweep { from: move.from, to: move.to, diameter: @diameter }
 }
 
 // Returns straight moves that stand for equal parts of this one, within `course.max_stray` of it.
-pub fn Setup.chords(self, move: Move) -> List<Sweep> {
+pub fn Setup.chords(self, move: Move) -> List<PlainSweep> {
   // The claims about hazards use this too, so it needs some of its own.
   claim if move.curve?.turn is none { result == [@chord(move)] }
   claim result.size > 0 and result[0].from == move.from and result[result.size - 1].to == move.to
@@ -71,14 +71,14 @@ pub fn Setup.chords(self, move: Move) -> List<Sweep> {
   if move.curve?.turn is none { return [@chord(move)] }
   track = move.course().track()
   count = track.chord_count()
-  var chords = List<Sweep>(), from = move.from
+  var chords = List<PlainSweep>(), from = move.from
   for index in 1..count {
     to = track.position_at(F64(index) / F64(count))
-    chords.push(Sweep { from, to, diameter: @diameter })
+    chords.push(PlainSweep { from, to, diameter: @diameter })
     from = to
   }
 
-  chords + [Sweep { from, to: move.to, diameter: @diameter }]
+  chords + [PlainSweep { from, to: move.to, diameter: @diameter }]
 }
 
 pub type Job { pub readonly setup: Setup, pub readonly moves: List<Move> } where moves.size > 0

@@ -1,20 +1,20 @@
-// Proves that `Sweep.dips_into` says just when the cutter gets below a level while it's over an
-// area.
-part of sweep
+// Proves that `PlainSweep.dips_into` says just when the cutter gets below a level while it's over
+// an area.
+part of plain_sweep
 
-spec fn Sweep.is_center_in(self, area: Area, wider: Int, longer: Int, at: Instant) -> Bool {
+spec fn PlainSweep.is_center_in(self, area: Area, wider: Int, longer: Int, at: Instant) -> Bool {
   (x, y) = (2 * at.value(@from.x, @to.x), 2 * at.value(@from.y, @to.y))
   at.is_valid()
     and (2 * area.left - wider) * at.whole < x < (2 * area.right + wider) * at.whole
     and (2 * area.front - longer) * at.whole < y < (2 * area.back + longer) * at.whole
 }
 
-spec fn Sweep.is_over_corner(self, area: Area, at: Instant) -> Bool {
+spec fn PlainSweep.is_over_corner(self, area: Area, at: Instant) -> Bool {
   any corner in area.corners() { @is_over(corner, at.done, at.whole) }
 }
 
 // The area, grown by the cutter's radius, is two rectangles and four circles.
-proof fn overlap_has_six_parts(sweep: Sweep, area: Area, at: Instant) {
+proof fn overlap_has_six_parts(sweep: PlainSweep, area: Area, at: Instant) {
   require at.is_valid()
 
   claim sweep.overlaps(area, at)
@@ -58,7 +58,7 @@ pub proof fn squares_keep_order(a: Int, b: Int) {
   claim (a.abs() == b.abs()) == (squared(a) == squared(b))
 }
 
-proof fn dips_into_is_exact(sweep: Sweep, area: Area, level: Int) {
+proof fn dips_into_is_exact(sweep: PlainSweep, area: Area, level: Int) {
   claim sweep.dips_into(area, level) == sweep.overlaps_below(area, level)
 
   prove every at: Instant {
@@ -82,7 +82,7 @@ proof fn dips_into_is_exact(sweep: Sweep, area: Area, level: Int) {
   }
 }
 
-proof fn no_overlap_is_missed(sweep: Sweep, area: Area, level: Int, at: Instant) {
+proof fn no_overlap_is_missed(sweep: PlainSweep, area: Area, level: Int, at: Instant) {
   require sweep.overlaps(area, at), sweep.is_below(level, at)
 
   claim sweep.dips_into(area, level)
@@ -100,7 +100,7 @@ proof fn no_overlap_is_missed(sweep: Sweep, area: Area, level: Int, at: Instant)
 }
 
 proof fn rectangle_dip_is_real(
-  sweep: Sweep,
+  sweep: PlainSweep,
   area: Area,
   wider: Growth,
   longer: Growth,
@@ -118,7 +118,7 @@ proof fn rectangle_dip_is_real(
   overlap_has_six_parts(sweep, area, at)
 }
 
-proof fn corner_dip_is_real(sweep: Sweep, area: Area, corner: Point, level: Int) {
+proof fn corner_dip_is_real(sweep: PlainSweep, area: Area, corner: Point, level: Int) {
   require area.corners().has(corner), sweep.coverage(corner) is :inside
   require sweep.downhill().dips_at(corner, level)
 
@@ -133,13 +133,13 @@ proof fn corner_dip_is_real(sweep: Sweep, area: Area, corner: Point, level: Int)
 }
 
 // What gets below one level gets below any higher one.
-pub proof fn overlaps_below_higher(sweep: Sweep, area: Area, low: Int, high: Int) {
+pub proof fn overlaps_below_higher(sweep: PlainSweep, area: Area, low: Int, high: Int) {
   about sweep.overlaps_below(area, low), sweep.overlaps_below(area, high)
 
   claim if low <= high and sweep.overlaps_below(area, low) { sweep.overlaps_below(area, high) }
 }
 
-pub proof fn overlaps_within_ends(sweep: Sweep, area: Area, level: Int) {
+pub proof fn overlaps_within_ends(sweep: PlainSweep, area: Area, level: Int) {
   about sweep.overlaps_below(area, level)
 
   claim if sweep.overlaps_below(area, level) {
@@ -148,7 +148,7 @@ pub proof fn overlaps_within_ends(sweep: Sweep, area: Area, level: Int) {
 }
 
 // Overlapping a part of an area is overlapping the area.
-pub proof fn overlap_grows(sweep: Sweep, part: Area, area: Area, level: Int) {
+pub proof fn overlap_grows(sweep: PlainSweep, part: Area, area: Area, level: Int) {
   require area.holds(part), sweep.overlaps_below(part, level)
 
   claim sweep.overlaps_below(area, level)
@@ -183,7 +183,7 @@ proof fn gap_shrinks(place: Int, low: Int, high: Int, lower: Int, higher: Int, w
 }
 
 // Overlapping an area is overlapping the speck of it that's nearest to the cutter's center.
-pub proof fn overlap_is_at_a_speck(sweep: Sweep, area: Area, level: Int) {
+pub proof fn overlap_is_at_a_speck(sweep: PlainSweep, area: Area, level: Int) {
   require sweep.overlaps_below(area, level)
 
   claim any speck: Area {
@@ -216,7 +216,7 @@ spec fn nearest_micron(place: Int, low: Int, high: Int, whole: Int) -> Int {
 }
 
 // A wider cutter overlaps all that a thinner one does.
-pub proof fn wider_overlaps(thin: Sweep, wide: Sweep, area: Area, level: Int) {
+pub proof fn wider_overlaps(thin: PlainSweep, wide: PlainSweep, area: Area, level: Int) {
   require thin.from == wide.from, thin.to == wide.to, thin.diameter <= wide.diameter
   require thin.overlaps_below(area, level)
 
@@ -230,7 +230,7 @@ pub proof fn wider_overlaps(thin: Sweep, wide: Sweep, area: Area, level: Int) {
 }
 
 // An area that's overlapped is less than the cutter's radius from the box around the move's ends.
-pub proof fn overlap_is_nearby(sweep: Sweep, area: Area, level: Int) {
+pub proof fn overlap_is_nearby(sweep: PlainSweep, area: Area, level: Int) {
   require sweep.overlaps_below(area, level)
 
   claim is_nearby(sweep.from.x, sweep.to.x, area.left, area.right, sweep.diameter)

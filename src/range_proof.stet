@@ -1,7 +1,7 @@
 // Proves that the cutter touches no point outside the ranges in which a cut looks for them.
-part of sweep
+part of plain_sweep
 
-pub proof fn passes_within_ranges(sweep: Sweep, point: Point, level: Int) {
+pub proof fn passes_within_ranges(sweep: PlainSweep, point: Point, level: Int) {
   about sweep.passes_below(point, level)
 
   claim if sweep.passes_below(point, level) { sweep.could_pass_below(point, level) }
@@ -17,16 +17,16 @@ pub proof fn passes_within_ranges(sweep: Sweep, point: Point, level: Int) {
 }
 
 // The quick tests that a cut makes before it works out a height.
-pub spec fn Sweep.could_pass_below(self, point: Point, level: Int) -> Bool {
+pub spec fn PlainSweep.could_pass_below(self, point: Point, level: Int) -> Bool {
   level > min(@from.z, @to.z) and @coverage(point) is not :outside and @is_in_range(point)
 }
 
-pub spec fn Sweep.is_in_range(self, point: Point) -> Bool {
+pub spec fn PlainSweep.is_in_range(self, point: Point) -> Bool {
   @y_range().0 <= point.y <= @y_range().1
     and @x_range_at(point.y).0 <= point.x <= @x_range_at(point.y).1
 }
 
-proof fn touch_is_in_range(sweep: Sweep, point: Point, at: Instant) {
+proof fn touch_is_in_range(sweep: PlainSweep, point: Point, at: Instant) {
   require sweep.touches(point, at)
 
   claim sweep.is_in_range(point)
@@ -41,7 +41,7 @@ proof fn touch_is_in_range(sweep: Sweep, point: Point, at: Instant) {
   }
 }
 
-proof fn touch_is_within_reach(sweep: Sweep, point: Point, at: Instant) {
+proof fn touch_is_within_reach(sweep: PlainSweep, point: Point, at: Instant) {
   require sweep.touches(point, at)
 
   claim (point.x - sweep.reach()) * at.whole
@@ -66,7 +66,7 @@ proof fn between_ends(from: Int, to: Int, at: Instant, low: Int, high: Int) {
 }
 
 // While the cutter's Y is from `low` to `high`, its X is between where its line crosses those.
-proof fn between_crossings(sweep: Sweep, at: Instant, low: Int, high: Int) {
+proof fn between_crossings(sweep: PlainSweep, at: Instant, low: Int, high: Int) {
   require sweep.from.y != sweep.to.y,
     at.is_valid(),
     -2 * max_length <= low <= high <= 2 * max_length
@@ -96,7 +96,7 @@ proof fn side_of_crossing(y: Int, dx: Int, dy: Int, x: Int, at: Instant) {
   }
 }
 
-proof fn touch_is_covered(sweep: Sweep, point: Point, at: Instant) {
+proof fn touch_is_covered(sweep: PlainSweep, point: Point, at: Instant) {
   require sweep.touches(point, at)
 
   claim sweep.coverage(point) is not :outside

@@ -13,7 +13,7 @@ import ./statement { Plateau }
 import ./stock { Stock }
 import ./stretch { Instant }
 import ./swath { Swath }
-import ./sweep { Sweep }
+import ./plain_sweep { PlainSweep }
 
 // The moves that were checked, and what was found in each.
 pub type Run {

@@ -2,11 +2,11 @@
 part of report
 
 // At this moment the cutter touches a clamp, if only with its rim or its end.
-spec fn touches_clamp(path: Sweep, clamp: Plateau, at: Instant) -> Bool {
+spec fn touches_clamp(sweep: PlainSweep, clamp: Plateau, at: Instant) -> Bool {
   at.is_valid()
-    and 4 * path.gap_squared_to(clamp.area, at)
-      <= path.diameter * path.diameter * (at.whole * at.whole)
-    and at.value(path.from.z, path.to.z) <= clamp.top * at.whole
+    and 4 * sweep.gap_squared_to(clamp.area, at)
+      <= sweep.diameter * sweep.diameter * (at.whole * at.whole)
+    and at.value(sweep.from.z, sweep.to.z) <= clamp.top * at.whole
 }
 
 // How far into a wall or a floor the cutter may go, in microns.
@@ -15,20 +15,20 @@ spec fn allowed(setup: Setup) -> Int {
 }
 
 // The cutter, less the allowance all round.
-spec fn thinned(path: Sweep, setup: Setup) -> Sweep {
-  Sweep { ..path, diameter: max(path.diameter - 2 * allowed(setup), 1) }
+spec fn thinned(sweep: PlainSweep, setup: Setup) -> PlainSweep {
+  PlainSweep { ..sweep, diameter: max(sweep.diameter - 2 * allowed(setup), 1) }
 }
 
 // At this moment the cutter is in metal that the finished part needs, by more than the allowance.
-spec fn cuts_into_part(path: Sweep, setup: Setup, speck: Area, at: Instant) -> Bool {
+spec fn cuts_into_part(sweep: PlainSweep, setup: Setup, speck: Area, at: Instant) -> Bool {
   speck.is_speck()
     and setup.block.area().holds(speck)
-    and thinned(path, setup).overlaps(speck, at)
-    and path.is_below(finish.finished_z(setup.finishes, speck) - allowed(setup), at)
+    and thinned(sweep, setup).overlaps(speck, at)
+    and sweep.is_below(finish.finished_z(setup.finishes, speck) - allowed(setup), at)
 }
 
 // A straight move has just one, which is itself.
-fn Run.chords(self, index: Size) -> List<Sweep> { @job.setup.chords(@job.moves[index]) }
+fn Run.chords(self, index: Size) -> List<PlainSweep> { @job.setup.chords(@job.moves[index]) }
 
 spec fn Run.goes_straight_up(self, index: Int) -> Bool {
   0 < index < @job.moves.size
@@ -46,38 +46,44 @@ spec fn Run.warns_of(self, hazard: Hazard, index: Int) -> Bool {
 pub proof fn no_clamp_strike_is_missed(
   run: Run,
   index: Size,
-  path: Sweep,
+  sweep: PlainSweep,
   clamp: Plateau,
   at: Instant,
 ) {
-  require index < run.job.moves.size, run.chords(index).has(path)
+  require index < run.job.moves.size, run.chords(index).has(sweep)
   require every earlier in 0..index { run.chords(earlier) returns _ }
-  require run.job.setup.clamps.has(clamp), touches_clamp(path, clamp, at)
+  require run.job.setup.clamps.has(clamp), touches_clamp(sweep, clamp, at)
 
   claim run.warns_of(:clamp_strike, index) and run.problem_count() > 0
 
   if run.goes_straight_up(index) {
     before = run.chords(index - 1)[run.chords(index - 1).size - 1]
-    rise_is_nearest_at_start(before, path, clamp.area, clamp.top, at)
+    rise_is_nearest_at_start(before, sweep, clamp.area, clamp.top, at)
     no_clamp_strike_is_missed(run, index - 1, before, clamp, Instant { done: 1, whole: 1 })
   } else {
     is_curved = run.job.moves[index].curve is not none
-    wider = Sweep { ..path, diameter: path.diameter + 1 }
-    sweep.wider_overlaps(
+    wider = PlainSweep { ..sweep, diameter: sweep.diameter + 1 }
+    plain_sweep.wider_overlaps(
       wider,
-      Sweep { ..path, diameter: path.diameter + 5 },
+      PlainSweep { ..sweep, diameter: sweep.diameter + 5 },
       clamp.area,
       clamp.top + 1,
     )
-    prove hazards.strikes(path, run.job.setup, is_curved, 0)
+    prove hazards.strikes(sweep, run.job.setup, is_curved, 0)
     prove hazards.reports(run.findings[index], :clamp_strike, 0)
   }
 }
 
-pub proof fn no_gouge_is_missed(run: Run, index: Size, path: Sweep, speck: Area, at: Instant) {
-  require index < run.job.moves.size, run.chords(index).has(path)
+pub proof fn no_gouge_is_missed(
+  run: Run,
+  index: Size,
+  sweep: PlainSweep,
+  speck: Area,
+  at: Instant,
+) {
+  require index < run.job.moves.size, run.chords(index).has(sweep)
   require every earlier in 0..index { run.chords(earlier) returns _ }
-  require cuts_into_part(path, run.job.setup, speck, at)
+  require cuts_into_part(sweep, run.job.setup, speck, at)
 
   claim run.warns_of(:gouge, index) and run.problem_count() > 0
 
@@ -85,17 +91,23 @@ pub proof fn no_gouge_is_missed(run: Run, index: Size, path: Sweep, speck: Area,
   level = finish.finished_z(setup.finishes, speck) - allowed(setup)
   if run.goes_straight_up(index) {
     before = run.chords(index - 1)[run.chords(index - 1).size - 1]
-    rise_is_nearest_at_start(thinned(before, setup), thinned(path, setup), speck, level, at)
+    rise_is_nearest_at_start(thinned(before, setup), thinned(sweep, setup), speck, level, at)
     no_gouge_is_missed(run, index - 1, before, speck, Instant { done: 1, whole: 1 })
   } else {
-    prove thinned(path, setup).overlaps_below(speck, level)
-    prove hazards.surely_gouges(path, setup, 1)
+    prove thinned(sweep, setup).overlaps_below(speck, level)
+    prove hazards.surely_gouges(sweep, setup, 1)
     prove hazards.reports(run.findings[index], :gouge, 1)
   }
 }
 
 // A move that goes straight up stays as near to an area as the last move ended, and gets no lower.
-proof fn rise_is_nearest_at_start(before: Sweep, rise: Sweep, area: Area, level: Int, at: Instant) {
+proof fn rise_is_nearest_at_start(
+  before: PlainSweep,
+  rise: PlainSweep,
+  area: Area,
+  level: Int,
+  at: Instant,
+) {
   require rise.rises_from(before), at.is_valid()
 
   claim {
@@ -117,8 +129,8 @@ proof fn rise_is_nearest_at_start(before: Sweep, rise: Sweep, area: Area, level:
 proof fn outside_scales(place: Int, low: Int, high: Int, whole: Int) {
   require whole > 0
 
-  claim sweep.outside_by(place * whole, low * whole, high * whole)
-    == sweep.outside_by(place, low, high) * whole
+  claim plain_sweep.outside_by(place * whole, low * whole, high * whole)
+    == plain_sweep.outside_by(place, low, high) * whole
 }
 
 pub proof fn move_within_limits_has_no_warning(run: Run, index: Size) {

@@ -1,5 +1,5 @@
 import ./geometry { Position }
-import ./sweep { Sweep }
+import ./plain_sweep { PlainSweep }
 
 // A block of 20 by 20 by 10, with a grid line at each whole number.
 fn small_block() -> Stock {
@@ -7,8 +7,8 @@ fn small_block() -> Stock {
   Stock.new(lines, lines, -10)
 }
 
-fn along_x(y: Length, z: Length) -> Sweep {
-  Sweep { from: Position { x: -5, y, z }, to: Position { x: 25, y, z }, diameter: 6 }
+fn along_x(y: Length, z: Length) -> PlainSweep {
+  PlainSweep { from: Position { x: -5, y, z }, to: Position { x: 25, y, z }, diameter: 6 }
 }
 
 test "a pass is as deep as the metal that's left" {
@@ -39,15 +39,15 @@ test "passes that just meet leave nothing between them, whichever way they run" 
   [left, right, middle] = [-1, 1, 0].map(side => {
     (x, y) = (10 + side * dy, 10 - side * dx)
     from = Position { x: x - 4 * dx, y: y - 4 * dy, z: -3 }
-    Sweep { from, to: Position { x: x + 4 * dx, y: y + 4 * dy, z: -3 }, diameter: 10 }
+    PlainSweep { from, to: Position { x: x + 4 * dx, y: y + 4 * dy, z: -3 }, diameter: 10 }
   }) else panic("there are three")
 
   expect stock.cut(:straight(left))?.depth == 3 and stock.cut(:straight(right))?.depth == 3
   expect stock.cut(:straight(middle)) is none
 }
 
-fn along_y(x: Length, z: Length) -> Sweep {
-  Sweep { from: Position { x, y: -5, z }, to: Position { x, y: 25, z }, diameter: 6 }
+fn along_y(x: Length, z: Length) -> PlainSweep {
+  PlainSweep { from: Position { x, y: -5, z }, to: Position { x, y: 25, z }, diameter: 6 }
 }
 
 test "the rim takes an edge of the block from the inside, and not from the outside" {
@@ -60,7 +60,7 @@ test "the rim takes an edge of the block from the inside, and not from the outsi
   var stock = small_block()
   expect stock.cut(:straight(outside)) is none and stock.heights == small_block().heights
   _ = stock.cut(:straight(inside))
-  expect stock.cut(:straight(Sweep { ..outside, diameter: 8 })) is none
+  expect stock.cut(:straight(PlainSweep { ..outside, diameter: 8 })) is none
 }
 
 type Near = Int where -4 <= it <= 24
@@ -70,7 +70,7 @@ data Stop { x: Near, y: Near, z: Level }
 
 // Returns the lowest Z at which the cutter is within `radius` of a point, by trying it at many
 // places along the move.
-fn stepped_floor(sweep: Sweep, x: Int, y: Int, radius: F64) -> F64 {
+fn stepped_floor(sweep: PlainSweep, x: Int, y: Int, radius: F64) -> F64 {
   var floor = F64.infinity()
   for step in 0..=steps {
     moment = F64(step) / F64(steps)
@@ -94,7 +94,7 @@ test "cutting agrees with stamping the cutter in small steps" (tour: Tour, diame
   var stock = small_block(), from = Position { x: 0, y: 0, z: 3 }
   radius = F64(diameter) / 2.0
   for stop in tour {
-    sweep = Sweep { from, to: Position { x: stop.x, y: stop.y, z: stop.z }, diameter }
+    sweep = PlainSweep { from, to: Position { x: stop.x, y: stop.y, z: stop.z }, diameter }
     before = copy stock
     bite = stock.cut(:straight(sweep))
     for x in 0..=20 {
@@ -116,7 +116,7 @@ test "cutting agrees with stamping the cutter in small steps" (tour: Tour, diame
     }
 
     // Going back the way that it came meets nothing.
-    expect stock.cut(:straight(Sweep { from: sweep.to, to: from, diameter })) is none
+    expect stock.cut(:straight(PlainSweep { from: sweep.to, to: from, diameter })) is none
     from = sweep.to
   }
 }

@@ -2,9 +2,9 @@
 import ./curve { Curve, Groove }
 import ./geometry { Length, Point, Position }
 import ./playhead { Progress }
-import ./sweep { Diameter, Ramp, Sweep }
+import ./plain_sweep { Diameter, PlainUnderside, PlainSweep }
 
-pub type Swath = straight(Sweep) | curved(Curve)
+pub type Swath = straight(PlainSweep) | curved(Curve)
 
 // For a curve, this is just what the code finds, which is only tested.
 pub spec fn Swath.cuts_below(self, point: Point, level: Int) -> Bool {
@@ -16,7 +16,7 @@ pub spec fn Swath.cuts_below(self, point: Point, level: Int) -> Bool {
 
 pub fn Swath.with_diameter(self, diameter: Diameter) -> Swath {
   match self {
-    :straight(sweep) => :straight(Sweep { ..sweep, diameter })
+    :straight(sweep) => :straight(PlainSweep { ..sweep, diameter })
     :curved(curve) => :curved(Curve { ..curve, diameter })
   }
 }
@@ -25,7 +25,7 @@ pub fn Swath.with_diameter(self, diameter: Diameter) -> Swath {
 pub fn Swath.up_to(self, progress: Progress) -> Swath {
   match self {
     :straight(sweep) =>
-      :straight(Sweep { ..sweep, to: sweep.position_at(playhead.moment_of(progress)) })
+      :straight(PlainSweep { ..sweep, to: sweep.position_at(playhead.moment_of(progress)) })
     :curved(curve) => :curved(Curve { ..curve, progress })
   }
 }
@@ -57,7 +57,7 @@ pub fn Swath.moment_over(self, point: Point) -> F64 {
 }
 
 // A swath's underside, ready to be asked about many points.
-pub type Floor = ramp(Ramp) | groove(Groove)
+pub type Floor = ramp(PlainUnderside) | groove(Groove)
 
 pub fn Swath.floor(self) -> Floor {
   // The swath cuts only where this says to look.
@@ -76,7 +76,7 @@ pub fn Swath.floor(self) -> Floor {
   }
 
   match self {
-    :straight(sweep) => :ramp(sweep.ramp())
+    :straight(sweep) => :ramp(sweep.underside())
     :curved(curve) => :groove(curve.groove())
   }
 }

@@ -2,7 +2,7 @@ import ./geometry { max_length, mm }
 
 fn at(x: Int, y: Int, z: Int) -> Position { Position { x: x * mm, y: y * mm, z: z * mm } }
 
-const ramp = Sweep { from: at(0, 0, 0), to: at(100, 0, -10), diameter: 10 * mm }
+const ramp = PlainSweep { from: at(0, 0, 0), to: at(100, 0, -10), diameter: 10 * mm }
 
 fn ramp_coverage(x: Int, y: Int) -> Coverage { ramp.coverage(Point { x, y }) }
 
@@ -22,12 +22,12 @@ test "on a ramp, the cutter's trailing edge is the last and lowest part over a p
 }
 
 test "the lowest Z over a point is the same whichever way the ramp is run" {
-  path = each(ramp, Sweep { ..ramp, from: ramp.to, to: ramp.from })
-  expect path.ramp().lowest_over(Point { x: 50 * mm, y: 0 }) == -5500
-  expect path.ramp().lowest_over(Point { x: 50 * mm + 1, y: 0 }) == -5501
-  expect path.ramp().lowest_over(Point { x: 50 * mm, y: 5 * mm }) == -5000
-  expect path.ramp().lowest_over(Point { x: -5 * mm, y: 0 }) == 0
-  expect path.ramp().lowest_over(Point { x: 104 * mm, y: 0 }) == -10_000
+  sweep = each(ramp, PlainSweep { ..ramp, from: ramp.to, to: ramp.from })
+  expect sweep.underside().lowest_over(Point { x: 50 * mm, y: 0 }) == -5500
+  expect sweep.underside().lowest_over(Point { x: 50 * mm + 1, y: 0 }) == -5501
+  expect sweep.underside().lowest_over(Point { x: 50 * mm, y: 5 * mm }) == -5000
+  expect sweep.underside().lowest_over(Point { x: -5 * mm, y: 0 }) == 0
+  expect sweep.underside().lowest_over(Point { x: 104 * mm, y: 0 }) == -10_000
 }
 
 test "a guess that's off in either direction is corrected" {
@@ -44,7 +44,7 @@ test "the longest move finds the smallest obstacle" {
   from = Position { x: -max_length, y: -max_length, z: max_length }
   to = Position { x: max_length, y: max_length, z: -max_length }
   speck = Area { left: 777, front: 777, right: 778, back: 778 }
-  expect Sweep { from, to, diameter: each(1, max_length) }.span_across(speck) is not none
+  expect PlainSweep { from, to, diameter: each(1, max_length) }.span_across(speck) is not none
 }
 
 // In a small world, moves often end on an edge or run along one.
@@ -55,7 +55,7 @@ data Spot { x: Small, y: Small, z: Small }
 fn Spot.position(self) -> Position { Position { x: @x, y: @y, z: @z } }
 
 // How far the cutter is from the area at one moment, which is negative if they overlap.
-fn gap(sweep: Sweep, area: Area, moment: F64) -> F64 {
+fn gap(sweep: PlainSweep, area: Area, moment: F64) -> F64 {
   x = F64(sweep.from.x) + moment * F64(sweep.to.x - sweep.from.x)
   y = F64(sweep.from.y) + moment * F64(sweep.to.y - sweep.from.y)
   dx = x - x.clamp(F64(area.left), F64(area.right))
@@ -71,7 +71,7 @@ test "a span agrees with moving the cutter in small steps" (
   width: Girth,
   length: Girth,
 ) {
-  sweep = Sweep { from: from.position(), to: to.position(), diameter }
+  sweep = PlainSweep { from: from.position(), to: to.position(), diameter }
   area = Area { left: corner.x, front: corner.y, right: corner.x + width, back: corner.y + length }
   found = sweep.span_across(area)
   noise = 0.000_000_001
@@ -92,27 +92,27 @@ test "a span agrees with moving the cutter in small steps" (
 
 test "a ramp that reaches an area by the least amount is seen, however long it is" {
   from = Position { x: -max_length, y: 0, z: 0 }
-  path = Sweep { from, to: Position { x: max_length, y: 0, z: -1 }, diameter: 2 }
+  sweep = PlainSweep { from, to: Position { x: max_length, y: 0, z: -1 }, diameter: 2 }
   area = Area { left: -max_length, front: 0, right: 1 - max_length, back: 1 }
-  span = path.span_across(area) else panic("the move starts over the area")
+  span = sweep.span_across(area) else panic("the move starts over the area")
 
   // It's a ten millionth of a micron down when it leaves.
-  expect path.lowest_across(area, span) == -1
+  expect sweep.lowest_across(area, span) == -1
 }
 
 // The claims about heights say nothing of a call that overflows or never ends.
-test "a height is found for a move of any size" (path: Sweep, area: Area) {
-  if path.span_across(area) is some(span) {
-    expect is_between_ends(path, path.lowest_across(area, span))
+test "a height is found for a move of any size" (sweep: PlainSweep, area: Area) {
+  if sweep.span_across(area) is some(span) {
+    expect is_between_ends(sweep, sweep.lowest_across(area, span))
   }
 
-  for point in area.corners()[..] + [path.from.point(), path.to.point()] {
-    if path.coverage(point) is not :outside {
-      expect is_between_ends(path, path.ramp().lowest_over(point))
+  for point in area.corners()[..] + [sweep.from.point(), sweep.to.point()] {
+    if sweep.coverage(point) is not :outside {
+      expect is_between_ends(sweep, sweep.underside().lowest_over(point))
     }
   }
 }
 
-fn is_between_ends(path: Sweep, z: Int) -> Bool {
-  min(path.from.z, path.to.z) <= z <= max(path.from.z, path.to.z)
+fn is_between_ends(sweep: PlainSweep, z: Int) -> Bool {
+  min(sweep.from.z, sweep.to.z) <= z <= max(sweep.from.z, sweep.to.z)
 }

@@ -1,11 +1,12 @@
-// The space that the cutter passes through in one straight move. Everything here is solved for the
-// whole move at once, so there are no steps along it for an obstacle to fall between.
+// The space that the cutter passes through in a plain move, which is straight and has its ends at
+// whole microns. Everything here is solved for the whole move at once, so there are no steps along
+// it for an obstacle to fall between.
 part coverage_proof, depth_proof, overlap_proof, range_proof
 
 import ./geometry { Area, Length, Point, Position, max_length }
 import ./stretch { Instant, Stretch }
 
-pub data Sweep { from: Position, to: Position, diameter: Diameter }
+pub data PlainSweep { from: Position, to: Position, diameter: Diameter }
 
 // Clamps are checked with a cutter that's up to five microns wider than the real one.
 pub type Diameter = Int where 0 < it <= max_length + 5
@@ -17,27 +18,27 @@ pub data Span { first: F64, last: F64 }
 pub type Coverage = outside | rim | inside
 
 // The point is under the cutter, or on its rim.
-pub spec fn Sweep.touches(self, point: Point, at: Instant) -> Bool {
+pub spec fn PlainSweep.touches(self, point: Point, at: Instant) -> Bool {
   (dx, dy) = (@to.x - @from.x, @to.y - @from.y)
   gap = gap_squared(point.x - @from.x, point.y - @from.y, dx, dy, at.done, at.whole)
   at.is_valid() and 4 * gap <= @diameter * @diameter * (at.whole * at.whole)
 }
 
 // The cutter's end is lower than `level`.
-pub spec fn Sweep.is_below(self, level: Int, at: Instant) -> Bool {
+pub spec fn PlainSweep.is_below(self, level: Int, at: Instant) -> Bool {
   at.value(@from.z, @to.z) < level * at.whole
 }
 
-pub spec fn Sweep.passes_below(self, point: Point, level: Int) -> Bool {
+pub spec fn PlainSweep.passes_below(self, point: Point, level: Int) -> Bool {
   any at: Instant { @touches(point, at) and @is_below(level, at) }
 }
 
-pub spec fn Sweep.cuts_below(self, point: Point, level: Int) -> Bool {
+pub spec fn PlainSweep.cuts_below(self, point: Point, level: Int) -> Bool {
   @covers(point) and @passes_below(point, level)
 }
 
 // How far the cutter's center is from an area, squared. The distance is multiplied by `at.whole`.
-pub spec fn Sweep.gap_squared_to(self, area: Area, at: Instant) -> Int {
+pub spec fn PlainSweep.gap_squared_to(self, area: Area, at: Instant) -> Int {
   squared(outside_by(at.value(@from.x, @to.x), area.left * at.whole, area.right * at.whole))
     + squared(outside_by(at.value(@from.y, @to.y), area.front * at.whole, area.back * at.whole))
 }
@@ -47,11 +48,11 @@ pub spec fn outside_by(place: Int, low: Int, high: Int) -> Int {
 }
 
 // Seen from above, some of the area is under the cutter. Just touching its edge isn't overlapping.
-pub spec fn Sweep.overlaps(self, area: Area, at: Instant) -> Bool {
+pub spec fn PlainSweep.overlaps(self, area: Area, at: Instant) -> Bool {
   at.is_valid() and 4 * @gap_squared_to(area, at) < @diameter * @diameter * (at.whole * at.whole)
 }
 
-pub spec fn Sweep.overlaps_below(self, area: Area, level: Int) -> Bool {
+pub spec fn PlainSweep.overlaps_below(self, area: Area, level: Int) -> Bool {
   any at: Instant { @overlaps(area, at) and @is_below(level, at) }
 }
 
@@ -59,7 +60,7 @@ pub spec fn Sweep.overlaps_below(self, area: Area, level: Int) -> Bool {
 const rounding_slack = 0.000_001
 
 // Says whether the cutter passes over this point, at any height. It's exact.
-pub fn Sweep.coverage(self, point: Point) -> Coverage {
+pub fn PlainSweep.coverage(self, point: Point) -> Coverage {
   (dx, dy) = (@to.x - @from.x, @to.y - @from.y)
   (px, py) = (point.x - @from.x, point.y - @from.y)
   along = px * dx + py * dy
@@ -80,7 +81,7 @@ fn compare(distance: i128, reach: i128) -> Coverage {
 
 // Says whether the cutter passes over the metal that this point stands for. Where two passes just
 // meet, a point between them belongs to one of the two, so it's neither left standing nor lost.
-pub fn Sweep.covers(self, point: Point) -> Bool {
+pub fn PlainSweep.covers(self, point: Point) -> Bool {
   match @coverage(point) {
     :inside => true
     :outside => false
@@ -93,7 +94,7 @@ pub fn Sweep.covers(self, point: Point) -> Bool {
 }
 
 // Returns the direction from a point to the nearest place on the cutter's center line.
-fn Sweep.way_in(self, point: Point) -> (Int, Int) {
+fn PlainSweep.way_in(self, point: Point) -> (Int, Int) {
   (dx, dy) = (@to.x - @from.x, @to.y - @from.y)
   (px, py) = (point.x - @from.x, point.y - @from.y)
   along = px * dx + py * dy
@@ -103,52 +104,53 @@ fn Sweep.way_in(self, point: Point) -> (Int, Int) {
 }
 
 // A sweep, with what's needed to find its heights worked out once for all the points under it.
-pub type Ramp {
-  pub readonly sweep: Sweep,
-  path: Sweep,
+pub type PlainUnderside {
+  pub readonly sweep: PlainSweep,
+  downhill: PlainSweep,
   dx: F64,
   dy: F64,
   widest_squared: F64,
   slope: F64,
 }
-  claim @path == @sweep.downhill()
+  claim @downhill == @sweep.downhill()
 
-pub fn Sweep.ramp(self) -> Ramp {
-  path = @downhill()
-  (dx, dy) = (F64(path.to.x - path.from.x), F64(path.to.y - path.from.y))
+pub fn PlainSweep.underside(self) -> PlainUnderside {
+  downhill = @downhill()
+  (dx, dy) = (F64(downhill.to.x - downhill.from.x), F64(downhill.to.y - downhill.from.y))
   length_squared = dx * dx + dy * dy
-  Ramp {
+  PlainUnderside {
     sweep: self,
-    path,
+    downhill,
     dx,
     dy,
     widest_squared: F64(@diameter * @diameter) / 4.0 * length_squared,
-    slope: F64(path.from.z - path.to.z) / length_squared,
+    slope: F64(downhill.from.z - downhill.to.z) / length_squared,
   }
 }
 
 // Returns the lowest Z that the cutter reaches over a point, rounded down.
-pub fn Ramp.lowest_over(self, point: Point) -> Int {
+pub fn PlainUnderside.lowest_over(self, point: Point) -> Int {
   proved require @sweep.coverage(point) is not :outside
 
   claim @sweep.passes_below(point, result + 1) and not @sweep.passes_below(point, result)
 
   // On a short move, most points are under its lower end.
-  (px, py) = (point.x - @path.to.x, point.y - @path.to.y)
-  if @path.from.z == @path.to.z or 4 * (px * px + py * py) <= @path.diameter * @path.diameter {
+  (px, py) = (point.x - @downhill.to.x, point.y - @downhill.to.y)
+  if @downhill.from.z == @downhill.to.z
+      or 4 * (px * px + py * py) <= @downhill.diameter * @downhill.diameter {
     proof lower_end_is_lowest(@sweep, point)
-    return @path.to.z
+    return @downhill.to.z
   }
 
-  z = corrected(@path.to.z + @rise_at(point), level => @path.dips_at(point, level))
+  z = corrected(@downhill.to.z + @rise_at(point), level => @downhill.dips_at(point, level))
   proof dips_at_is_exact(@sweep, point, z)
   proof dips_at_is_exact(@sweep, point, z + 1)  // The claim is about both levels.
   z
 }
 
 // Returns roughly how far above the move's lower end the cutter is, at its lowest over a point.
-fn Ramp.rise_at(self, point: Point) -> Int {
-  (px, py) = (F64(@path.to.x - point.x), F64(@path.to.y - point.y))
+fn PlainUnderside.rise_at(self, point: Point) -> Int {
+  (px, py) = (F64(@downhill.to.x - point.x), F64(@downhill.to.y - point.y))
   across = px * @dy - py * @dx
   half_chord = (@widest_squared - across * across).abs().sqrt()
   (@slope * (px * @dx + py * @dy - half_chord)).to_int_clamped(0, 2 * max_length)
@@ -170,7 +172,7 @@ fn corrected(guess: Int, gets_below: fn(Int) -> Bool) -> Int {
 
 // Says whether a move that doesn't rise gets below `level` over a point that isn't `outside`. It's
 // exact.
-fn Sweep.dips_at(self, point: Point, level: Int) -> Bool {
+fn PlainSweep.dips_at(self, point: Point, level: Int) -> Bool {
   if level <= @to.z { return false }
   if level > @from.z { return true }
 
@@ -187,12 +189,12 @@ fn Sweep.dips_at(self, point: Point, level: Int) -> Bool {
 }
 
 // A move run backward passes through the same space.
-fn Sweep.downhill(self) -> Sweep {
-  if @to.z <= @from.z { self } else { Sweep { ..self, from: @to, to: @from } }
+fn PlainSweep.downhill(self) -> PlainSweep {
+  if @to.z <= @from.z { self } else { PlainSweep { ..self, from: @to, to: @from } }
 }
 
 // Returns the part of the move for which the cutter is over a point that isn't `outside`.
-pub fn Sweep.span_over(self, point: Point) -> Span {
+pub fn PlainSweep.span_over(self, point: Point) -> Span {
   (dx, dy) = (@to.x - @from.x, @to.y - @from.y)
   length_squared = dx * dx + dy * dy
   if length_squared == 0 { return Span { first: 0.0, last: 1.0 } }
@@ -209,7 +211,7 @@ pub fn Sweep.span_over(self, point: Point) -> Span {
 
 // Returns the part of the move for which the cutter overlaps this area, at any height. Running
 // exactly along its edge isn't overlapping.
-pub fn Sweep.span_across(self, area: Area) -> Span? {
+pub fn PlainSweep.span_across(self, area: Area) -> Span? {
   claim (result is not none) == @overlaps_below(area, max_length + 1)
 
   // The cutter overlaps when its center is in the area grown by its radius. That shape is a wide
@@ -225,7 +227,7 @@ pub fn Sweep.span_across(self, area: Area) -> Span? {
 
 // Returns the lowest Z at which the cutter overlaps an area, rounded down. `span` is its span
 // there.
-pub fn Sweep.lowest_across(self, area: Area, span: Span) -> Int {
+pub fn PlainSweep.lowest_across(self, area: Area, span: Span) -> Int {
   proved require @overlaps_below(area, max_length + 1)
 
   claim @overlaps_below(area, result + 1) and not @overlaps_below(area, result)
@@ -237,14 +239,14 @@ pub fn Sweep.lowest_across(self, area: Area, span: Span) -> Int {
 }
 
 // Says whether the cutter gets below `level` while it overlaps an area. It's exact.
-fn Sweep.dips_into(self, area: Area, level: Int) -> Bool {
+fn PlainSweep.dips_into(self, area: Area, level: Int) -> Bool {
   @part_below(@center_in(area, @diameter, 0), level) is not none
     or @part_below(@center_in(area, 0, @diameter), level) is not none
     or area.corners()
       .any(corner => @coverage(corner) is :inside and @downhill().dips_at(corner, level))
 }
 
-fn Sweep.part_below(self, stretch: Stretch?, level: Int) -> Stretch? {
+fn PlainSweep.part_below(self, stretch: Stretch?, level: Int) -> Stretch? {
   during = try stretch
   if level <= min(@from.z, @to.z) { return none }
   if level > max(@from.z, @to.z) { return during }
@@ -255,7 +257,7 @@ type Growth = Int where 0 <= it <= max_length + 5
 
 // Returns the part of the move for which the cutter's center is inside an area, once that's been
 // made this much wider and longer.
-fn Sweep.center_in(self, area: Area, wider: Growth, longer: Growth) -> Stretch? {
+fn PlainSweep.center_in(self, area: Area, wider: Growth, longer: Growth) -> Stretch? {
   claim every at: Instant {
     if @is_center_in(area, wider, longer, at) { result is some(found) and found.has(at) }
   }
@@ -286,34 +288,34 @@ fn join(a: Span?, b: Span?) -> Span? {
 
 // Returns the fraction of the move at which the cutter is lowest in this span. On a level move it's
 // the middle of the span.
-pub fn Sweep.lowest_moment(self, span: Span) -> F64 {
+pub fn PlainSweep.lowest_moment(self, span: Span) -> F64 {
   if @to.z < @from.z { return span.last }
   if @to.z > @from.z { return span.first }
   (span.first + span.last) / 2.0
 }
 
 // Returns the lowest Z in this span, rounded down. It's worked out in floats, so it's only a guess.
-fn Sweep.lowest_z(self, span: Span) -> Length {
+fn PlainSweep.lowest_z(self, span: Span) -> Length {
   rise = (F64(@to.z - @from.z) * @lowest_moment(span) + rounding_slack).floor()
   @from.z + (rise.to_int() else panic("a span's ends are numbers"))
 }
 
 // The radius, rounded up.
-fn Sweep.reach(self) -> Int { @diameter.ceil_div(2) }
+fn PlainSweep.reach(self) -> Int { @diameter.ceil_div(2) }
 
 // Returns a lowest and a highest Y that the cutter stays between.
-pub fn Sweep.y_range(self) -> (Int, Int) {
+pub fn PlainSweep.y_range(self) -> (Int, Int) {
   (min(@from.y, @to.y) - @reach(), max(@from.y, @to.y) + @reach())
 }
 
 // Returns a lowest and a highest X that the cutter stays between.
-pub fn Sweep.x_range(self) -> (Int, Int) {
+pub fn PlainSweep.x_range(self) -> (Int, Int) {
   (min(@from.x, @to.x) - @reach(), max(@from.x, @to.x) + @reach())
 }
 
 // Returns a lowest and a highest X that the cutter stays between on the line at `y`. It's narrow
 // even for a long diagonal move.
-pub fn Sweep.x_range_at(self, y: Length) -> (Int, Int) {
+pub fn PlainSweep.x_range_at(self, y: Length) -> (Int, Int) {
   var left: Int = min(@from.x, @to.x), right: Int = max(@from.x, @to.x)
   if @from.y != @to.y {
     (a, b) = (@path_x_at(y - @reach()), @path_x_at(y + @reach()))
@@ -324,14 +326,14 @@ pub fn Sweep.x_range_at(self, y: Length) -> (Int, Int) {
 }
 
 // Returns where the line through the move crosses `y`, to within a micron.
-fn Sweep.path_x_at(self, y: Int) -> Int {
+fn PlainSweep.path_x_at(self, y: Int) -> Int {
   require @from.y != @to.y
 
   @from.x + (y - @from.y) * (@to.x - @from.x) / (@to.y - @from.y)
 }
 
 // Returns where the cutter is at a fraction of the move, to the nearest micron.
-pub fn Sweep.position_at(self, moment: F64) -> Position {
+pub fn PlainSweep.position_at(self, moment: F64) -> Position {
   Position {
     x: between(@from.x, @to.x, moment),
     y: between(@from.y, @to.y, moment),
