@@ -93,15 +93,15 @@ fn moves_of(pairs: [Pair]) -> Accepted {
 fn matches(accepted: Accepted, earlier: Run, run: Run) -> List<Pair> {
   claim every pair: Pair { result.has(pair) == is_match(pair, accepted, earlier, run) }
 
-  swaths = Set.of(accepted.map(was => earlier.swath(was)))
+  sweeps = Set.of(accepted.map(was => earlier.sweep(was)))
   var pairs = List<Pair>()
   for move, found in run.findings {
     invariant every pair: Pair {
       pairs.has(pair) == (pair.move < move and is_match(pair, accepted, earlier, run))
     }
 
-    swath = run.swath(move)
-    if not is_allowed(found) or not swaths.has(swath) { continue }
+    sweep = run.sweep(move)
+    if not is_allowed(found) or not sweeps.has(sweep) { continue }
     for was in accepted {
       invariant every pair: Pair {
         pairs.has(pair)
@@ -109,7 +109,7 @@ fn matches(accepted: Accepted, earlier: Run, run: Run) -> List<Pair> {
             and is_match(pair, accepted, earlier, run))
       }
 
-      if earlier.swath(was) == swath { pairs.push(Pair { was, move }) }
+      if earlier.sweep(was) == sweep { pairs.push(Pair { was, move }) }
     }
   }
 

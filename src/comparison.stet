@@ -4,7 +4,7 @@ import ./geometry { Length, Point }
 import ./report { Run }
 import ./resolution { is_on_grid }
 import ./stock { Stock }
-import ./swath { Swath }
+import ./sweep { Sweep }
 
 // The indexes of one move, in the earlier job and in the edited one.
 pub data Pair { was: Size, move: Size }
@@ -71,12 +71,12 @@ fn no_heavier_in_order(pairs: [Pair], earlier: Run, run: Run) -> List<Pair> {
     result.has(pair) == (pairs.has(pair) and not takes_more(run, pair.move, earlier, pair.was))
   }
 
-  swaths = pairs.map(pair => run.swath(pair.move))
-  var metal = resolution.uncut_stock_near(swaths, run.job.setup.block, run.pitch)
+  sweeps = pairs.map(pair => run.sweep(pair.move))
+  var metal = resolution.uncut_stock_near(sweeps, run.job.setup.block, run.pitch)
   var earlier_metal = copy metal, reached = Pair { was: 0, move: 0 }, kept = List<Pair>()
   for index, pair in pairs {
     // Each stock is as the last pair's move found it.
-    invariant is_grid_for(metal, run, swaths) and metal.is_left_by(run.first_cuts(reached.move))
+    invariant is_grid_for(metal, run, sweeps) and metal.is_left_by(run.first_cuts(reached.move))
     invariant earlier_metal.is_left_by(earlier.first_cuts(reached.was))
     invariant every each: Pair {
       kept.has(each)
@@ -86,23 +86,23 @@ fn no_heavier_in_order(pairs: [Pair], earlier: Run, run: Run) -> List<Pair> {
     earlier.replay(edit earlier_metal, reached.was, pair.was)
     run.replay(edit metal, reached.move, pair.move)
     reached = pair
-    proof heights_show_more(metal, earlier_metal, run, earlier, pair, swaths)
-    if not metal.loses_more_to(swaths[index], earlier_metal) { kept.push(pair) }
+    proof heights_show_more(metal, earlier_metal, run, earlier, pair, sweeps)
+    if not metal.loses_more_to(sweeps[index], earlier_metal) { kept.push(pair) }
   }
 
   kept
 }
 
-// The stock has every point of the job's grid that these swaths cut, and none that's off that grid.
-spec fn is_grid_for(metal: Stock, run: Run, swaths: [Swath]) -> Bool {
+// The stock has every point of the job's grid that these sweeps cut, and none that's off that grid.
+spec fn is_grid_for(metal: Stock, run: Run, sweeps: [Sweep]) -> Bool {
   metal.bottom == -run.job.setup.block.thickness
     and (every point: Point {
       if metal.has_point(point) { is_on_grid(point, run.job.setup.block, run.pitch) }
     })
-    and every swath in swaths {
+    and every sweep in sweeps {
       every point: Point {
         every level: Int {
-          if is_on_grid(point, run.job.setup.block, run.pitch) and swath.cuts_below(point, level) {
+          if is_on_grid(point, run.job.setup.block, run.pitch) and sweep.cuts_below(point, level) {
             metal.has_point(point)
           }
         }
@@ -116,10 +116,10 @@ proof fn heights_show_more(
   run: Run,
   earlier: Run,
   pair: Pair,
-  swaths: [Swath],
+  sweeps: [Sweep],
 ) {
   require share_grid(run, earlier), is_same_cut(run, pair.move, earlier, pair.was)
-  require is_grid_for(metal, run, swaths), swaths.has(run.swath(pair.move))
+  require is_grid_for(metal, run, sweeps), sweeps.has(run.sweep(pair.move))
   require earlier_metal.xs == metal.xs,
     earlier_metal.ys == metal.ys,
     earlier_metal.bottom == metal.bottom
@@ -127,12 +127,12 @@ proof fn heights_show_more(
     earlier_metal.is_left_by(earlier.first_cuts(pair.was))
 
   claim takes_more(run, pair.move, earlier, pair.was) == any i in 0..metal.heights.size {
-    metal.loses_more_at(i, run.swath(pair.move), earlier_metal)
+    metal.loses_more_at(i, run.sweep(pair.move), earlier_metal)
   }
 
-  swath = run.swath(pair.move)
+  sweep = run.sweep(pair.move)
   prove every i in 0..metal.heights.size {
-    if metal.loses_more_at(i, swath, earlier_metal) {
+    if metal.loses_more_at(i, sweep, earlier_metal) {
       takes_more(run, pair.move, earlier, pair.was)
     }
   } by {
@@ -146,7 +146,7 @@ proof fn heights_show_more(
       if is_on_grid(point, run.job.setup.block, run.pitch)
           and removes(run, pair.move, point, top)
           and not removes(earlier, pair.was, point, top) {
-        any i in 0..metal.heights.size { metal.loses_more_at(i, swath, earlier_metal) }
+        any i in 0..metal.heights.size { metal.loses_more_at(i, sweep, earlier_metal) }
       }
     }
   } by {
@@ -154,7 +154,7 @@ proof fn heights_show_more(
     prove every i in 0..metal.heights.size {
       if metal.spot(i) == point {
         earlier_metal.heights[i] < top <= metal.heights[i]
-          and metal.loses_more_at(i, swath, earlier_metal)
+          and metal.loses_more_at(i, sweep, earlier_metal)
       }
     }
   }

@@ -33,8 +33,8 @@ pub data Turn { i: Int, j: Int, is_clockwise: Bool }
 // With no `turn`, it's straight.
 pub data Course { from: Place, to: Place, turn: Turn? = none }
 
-// Says whether a typed move could take just this course.
-pub fn Course.can_be_typed(self) -> Bool {
+// A plain course is straight, with its ends at whole microns, so a typed move could take it.
+pub fn Course.is_plain(self) -> Bool {
   @turn is none and Place.of(@from.rounded()) == @from and Place.of(@to.rounded()) == @to
 }
 

@@ -7,7 +7,7 @@ import ./hazards { Allowance }
 import ./playhead { Playhead }
 import ./report { Run }
 import ./stock { Stock }
-import ./swath { Swath }
+import ./sweep { Sweep }
 
 // Returns the Z that each point is gouged down to, if it is, with a row for each of `ys`.
 pub fn floors(run: Run, at: Playhead, xs: [Length], ys: [Length]) -> List<Int?> {
@@ -42,22 +42,22 @@ fn has_gouge(run: Run, move: Int) -> Bool {
   run.findings.get(move) is some(found) and found.any(finding => finding.hazard is :gouge)
 }
 
-fn gouging_cuts(run: Run, at: Playhead) -> List<Swath> {
+fn gouging_cuts(run: Run, at: Playhead) -> List<Sweep> {
   claim result.is_empty() or any move in 0..=at.move { has_gouge(run, move) }
 
-  var cuts = List<Swath>()
+  var cuts = List<Sweep>()
   for move in 0..at.move {
-    if has_gouge(run, move) { cuts.push(run.swath(move)) }
+    if has_gouge(run, move) { cuts.push(run.sweep(move)) }
   }
 
-  if at != playhead.beginning and has_gouge(run, at.move) { cuts.push(at.swath_so_far(run)) }
+  if at != playhead.beginning and has_gouge(run, at.move) { cuts.push(at.sweep_so_far(run)) }
   cuts
 }
 
 // This stock has no bottom, so that a gouge right through a thin floor keeps its depth.
-fn cut_by(cuts: [Swath], diameter: Extent, xs: [Length], ys: [Length]) -> Stock {
+fn cut_by(cuts: [Sweep], diameter: Extent, xs: [Length], ys: [Length]) -> Stock {
   var metal = Stock.new(xs, ys, -max_length)
-  for swath in cuts { _ = metal.cut(swath.with_diameter(diameter)) }
+  for sweep in cuts { _ = metal.cut(sweep.with_diameter(diameter)) }
   metal
 }
 

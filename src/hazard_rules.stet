@@ -17,11 +17,11 @@ pub spec fn gouges(sweep: PlainSweep, setup: Setup, depth: Int) -> Bool {
 }
 
 // At some moment, the cutter is less than half a micron from a clamp's side, and less than a micron
-// above its top. A curve's chord needs 2 microns more at the side. `depth` is how far it is under
-// the top, rounded up.
-pub spec fn strikes(sweep: PlainSweep, setup: Setup, is_curved: Bool, depth: Int) -> Bool {
+// above its top. A chord that may stray needs 2 microns more at the side. `depth` is how far it is
+// under the top, rounded up.
+pub spec fn strikes(sweep: PlainSweep, setup: Setup, may_stray: Bool, depth: Int) -> Bool {
   sweep.diameter <= max_length and any clamp in setup.clamps {
-    PlainSweep { ..sweep, diameter: sweep.diameter + if is_curved { 5 } else { 1 } }.overlaps_below(
+    PlainSweep { ..sweep, diameter: sweep.diameter + if may_stray { 5 } else { 1 } }.overlaps_below(
       clamp.area,
       clamp.top - max(depth, 0) + 1,
     )
@@ -39,7 +39,7 @@ pub spec fn surely_gouges(sweep: PlainSweep, setup: Setup, depth: Int) -> Bool {
 pub spec fn has_right_contacts(
   found: [Finding],
   chords: [PlainSweep],
-  is_curved: Bool,
+  may_stray: Bool,
   setup: Setup,
 ) -> Bool {
   every depth: Int {
@@ -51,7 +51,7 @@ pub spec fn has_right_contacts(
           and any chord in chords { surely_gouges(chord, setup, 1) }
       })
       and reports(found, :clamp_strike, depth)
-        == any chord in chords { strikes(chord, setup, is_curved, depth) }
+        == any chord in chords { strikes(chord, setup, may_stray, depth) }
   }
 }
 
@@ -60,7 +60,7 @@ pub spec fn has_no_contact(found: [Finding]) -> Bool {
 }
 
 // At some point of the grid, this move takes at least `depth` of the metal that's still there.
-pub spec fn bites(sweep: Swath, earlier: [Swath], block: Block, pitch: Extent, depth: Int) -> Bool {
+pub spec fn bites(sweep: Sweep, earlier: [Sweep], block: Block, pitch: Extent, depth: Int) -> Bool {
   any point: Point {
     is_on_grid(point, block, pitch) and stock.takes(sweep, earlier, -block.thickness, point, depth)
   }
@@ -70,11 +70,11 @@ pub spec fn bites(sweep: Swath, earlier: [Swath], block: Block, pitch: Extent, d
 pub spec fn has_right_bites(
   found: [Finding],
   move: Move,
-  earlier: [Swath],
+  earlier: [Sweep],
   setup: Setup,
   pitch: Extent,
 ) -> Bool {
-  sweep = setup.path(move)
+  sweep = setup.sweep(move)
   every depth: Int {
     reports(found, :rapid_in_metal, depth)
         == (move.motion is :rapid and bites(sweep, earlier, setup.block, pitch, max(depth, 1)))
@@ -84,7 +84,7 @@ pub spec fn has_right_bites(
   }
 }
 
-pub spec fn paths(setup: Setup, moves: [Move]) -> [Swath] { moves.map(move => setup.path(move)) }
+pub spec fn sweeps(setup: Setup, moves: [Move]) -> [Sweep] { moves.map(move => setup.sweep(move)) }
 
 // The findings of the move at this index are right.
 pub spec fn are_right(
@@ -96,12 +96,14 @@ pub spec fn are_right(
 ) -> Bool {
   if not 0 <= index < moves.size { return false }
   move = moves[index]
-  has_right_bites(found, move, paths(setup, moves)[..index], setup, pitch)
+  has_right_bites(found, move, sweeps(setup, moves)[..index], setup, pitch)
     and if index > 0 and stays_within_start(move) {
       has_no_contact(found)
-        and (found.is_empty() or move.curve is not none or moves[index - 1].curve is not none)
+        and (found.is_empty()
+          or move.exact_course is not none
+          or moves[index - 1].exact_course is not none)
     } else {
-      has_right_contacts(found, setup.chords(move), move.curve is not none, setup)
+      has_right_contacts(found, setup.chords(move), move.exact_course is not none, setup)
     }
 }
 
@@ -141,15 +143,15 @@ proof fn rising_takes_nothing(
   require 0 < index < moves.size,
     stays_within_start(moves[index]),
     moves[index].from == moves[index - 1].to
-  require moves[index].curve is none, moves[index - 1].curve is none
-  require metal.is_left_by(paths(setup, moves)[..index])
+  require moves[index].exact_course is none, moves[index - 1].exact_course is none
+  require metal.is_left_by(sweeps(setup, moves)[..index])
 
-  claim metal.is_left_by(paths(setup, moves)[..index + 1])
+  claim metal.is_left_by(sweeps(setup, moves)[..index + 1])
   claim are_right([], setup, moves, index, pitch)
 
   (before, rise) = (setup.chord(moves[index - 1]), setup.chord(moves[index]))
-  all = paths(setup, moves)
-  prove all[index - 1] == :straight(before) and all[index] == :straight(rise)
+  all = sweeps(setup, moves)
+  prove all[index - 1] == :plain(before) and all[index] == :plain(rise)
   prove rise.rises_from(before)
   prove every point: Point {
     every level: Int {
@@ -333,16 +335,16 @@ proof fn cut_is_judged(
   found: [Finding],
   setup: Setup,
   move: Move,
-  earlier: [Swath],
+  earlier: [Sweep],
   pitch: Extent,
 ) {
   require is_grid_of(before, setup.block, pitch), before.is_left_by(earlier)
-  require after.is_cut_from(before, setup.path(move)), shows_cut(found, before, after, setup, move)
+  require after.is_cut_from(before, setup.sweep(move)), shows_cut(found, before, after, setup, move)
 
-  claim is_grid_of(after, setup.block, pitch) and after.is_left_by(earlier + [setup.path(move)])
+  claim is_grid_of(after, setup.block, pitch) and after.is_left_by(earlier + [setup.sweep(move)])
   claim has_right_bites(found, move, earlier, setup, pitch)
 
-  sweep = setup.path(move)
+  sweep = setup.sweep(move)
   prove every depth: Int {
     if depth > 0 {
       lowers(before, after, depth) == bites(sweep, earlier, setup.block, pitch, depth)

@@ -5,11 +5,11 @@ import ./course { Course }
 import ./finish { Finish, are_tiles_of, finished_z, has_top }
 import ./geometry { Area, Extent, Length, Point, Position, max_length }
 import ./job { Language, Move, Setup }
+import ./plain_sweep { Diameter, PlainSweep }
 import ./resolution { is_on_grid }
 import ./statement { Block, Motion, Plateau }
 import ./stock { Stock }
-import ./swath { Swath }
-import ./plain_sweep { Diameter, PlainSweep }
+import ./sweep { Sweep }
 
 pub type Hazard = clamp_strike | rapid_in_metal | gouge | heavy_pass
 
@@ -29,7 +29,7 @@ pub fn find_all(setup: Setup, moves: [Move], finish: Finish, pitch: Extent) -> L
   for index in 0..moves.size {
     // The grid holds just the metal that the moves so far have left.
     invariant is_grid_of(metal, setup.block, pitch)
-      and metal.is_left_by(paths(setup, moves)[..index])
+      and metal.is_left_by(sweeps(setup, moves)[..index])
     invariant findings.size == index
     invariant every i in 0..index { are_right(findings[i], setup, moves, i, pitch) }
 
@@ -54,23 +54,25 @@ fn find_at(
   proved require are_tiles_of(finish.tiles, setup.block, setup.finishes)
   proved require index < moves.size and (index == 0 or moves[index].from == moves[index - 1].to)
   proved require is_grid_of(metal, setup.block, pitch)
-    and metal.is_left_by(paths(setup, moves)[..index])
+    and metal.is_left_by(sweeps(setup, moves)[..index])
 
   claim are_right(result, setup, moves, index, pitch)
-  claim is_grid_of(metal, setup.block, pitch) and metal.is_left_by(paths(setup, moves)[..index + 1])
+  claim is_grid_of(metal, setup.block, pitch)
+    and metal.is_left_by(sweeps(setup, moves)[..index + 1])
 
   move = moves[index]
   is_retract = index > 0 and stays_within_start(move)
 
-  // Beside a curve, it's only tested that a retract meets no metal, so that cut is still made.
-  if is_retract and move.curve is none and moves[index - 1].curve is none {
+  // Beside a move that isn't plain, it's only tested that a retract meets no metal, so that cut is
+  // still made.
+  if is_retract and move.exact_course is none and moves[index - 1].exact_course is none {
     proof rising_takes_nothing(metal, setup, moves, index, pitch)
     return []
   }
 
   spec before = metal
   found = find_in_move(edit metal, setup, finish, move, is_retract)
-  proof cut_is_judged(before, metal, found, setup, move, paths(setup, moves)[..index], pitch)
+  proof cut_is_judged(before, metal, found, setup, move, sweeps(setup, moves)[..index], pitch)
   found
 }
 
@@ -86,18 +88,18 @@ fn find_in_move(
   claim if is_retract {
     has_no_contact(result)
   } else {
-    has_right_contacts(result, setup.chords(move), move.curve is not none, setup)
+    has_right_contacts(result, setup.chords(move), move.exact_course is not none, setup)
   }
 
-  claim metal.is_cut_from(old metal, setup.path(move))
+  claim metal.is_cut_from(old metal, setup.sweep(move))
   claim shows_cut(result, old metal, metal, setup, move)
 
-  bite = bite_finding(edit metal, setup.path(move), move.motion, setup.max_pass)
+  bite = bite_finding(edit metal, setup.sweep(move), move.motion, setup.max_pass)
   if is_retract { return [bite].filter_map(each => each) }
 
   chords = setup.chords(move)
   found = [
-    clamp_strike(chords, setup, move.curve is not none),
+    clamp_strike(chords, setup, move.exact_course is not none),
     gouge(chords, setup, finish),
     bite,
   ].filter_map(each => each)
@@ -107,27 +109,28 @@ fn find_in_move(
 // Going straight up reaches nothing that the move before it hadn't, so that one takes the blame.
 fn stays_within_start(move: Move) -> Bool {
   if move.from.point() != move.to.point() or move.to.z < move.from.z { return false }
-  Course { from, to, turn } = move.curve else return true
+  Course { from, to, turn } = move.exact_course else return true
   turn is none and from.x == to.x and from.y == to.y and to.z >= from.z
 }
 
-// Just touching a clamp counts, at its side or its top. A curve may touch where its chords don't.
-fn clamp_strike(chords: [PlainSweep], setup: Setup, is_curved: Bool) -> Finding? {
+// Just touching a clamp counts, at its side or its top. If the chords may stray from the move, it
+// may touch where they don't.
+fn clamp_strike(chords: [PlainSweep], setup: Setup, may_stray: Bool) -> Finding? {
   proved require chords.size > 0 and every chord in chords { chord.diameter == setup.diameter }
 
   claim result is none or result?.hazard == :clamp_strike
   claim every depth: Int {
-    reaches(result, depth) == any chord in chords { strikes(chord, setup, is_curved, depth) }
+    reaches(result, depth) == any chord in chords { strikes(chord, setup, may_stray, depth) }
   }
 
-  diameter = setup.diameter + 1 + if is_curved { 2 * course.max_stray } else { 0 }
+  diameter = setup.diameter + 1 + if may_stray { 2 * course.max_stray } else { 0 }
   clamps = within_reach(chords, diameter, setup.clamps)
   var found = List<Finding?>()
   for index, chord in chords {
     invariant found.size == index and are_all(found, :clamp_strike)
     invariant every i in 0..index {
       every depth: Int {
-        reaches(found[i], depth) == strikes(chords[i], setup, is_curved, depth)
+        reaches(found[i], depth) == strikes(chords[i], setup, may_stray, depth)
       }
     }
 
@@ -315,7 +318,7 @@ fn deepest_under(
 }
 
 // Makes the cut. A rapid removes metal too, as it would on the machine.
-fn bite_finding(edit metal: Stock, sweep: Swath, motion: Motion, max_pass: Extent) -> Finding? {
+fn bite_finding(edit metal: Stock, sweep: Sweep, motion: Motion, max_pass: Extent) -> Finding? {
   bite = try metal.cut(sweep)
   hazard = try bite_hazard(motion, bite.depth > max_pass)
   Finding { hazard, depth: bite.depth, spot: bite.spot, moment: sweep.moment_over(bite.spot) }

@@ -2,12 +2,12 @@
 part job_rules
 
 import ./course { Course, Place }
-import ./curve { Curve }
+import ./course_sweep { CourseSweep }
 import ./geometry { Extent, Position }
+import ./plain_sweep { PlainSweep }
 import ./playhead
 import ./statement { Block, Motion, Plateau, Setting, Statement, Target }
-import ./swath { Swath }
-import ./plain_sweep { PlainSweep }
+import ./sweep { Sweep }
 
 // What the moves are written in.
 pub type Language = typed | gcode
@@ -22,36 +22,42 @@ pub data Setup {
   language: Language = :typed,
 }
 
-// `line` is the move's line number in its file. It has a `curve` if it's an arc, or if `from` or
-// `to` had to be rounded.
-pub data Move { line: Size, motion: Motion, from: Position, to: Position, curve: Course? = none }
+// `line` is the move's line number in its file. It has an `exact_course` if it's an arc, or if
+// `from` or `to` had to be rounded.
+pub data Move {
+  line: Size,
+  motion: Motion,
+  from: Position,
+  to: Position,
+  exact_course: Course? = none,
+}
 
 pub fn Move.along(course: Course, motion: Motion, line: Size) -> Move {
   claim result.course() == course
 
-  curve = if course.can_be_typed() { none } else { course }
-  Move { line, motion, from: course.from.rounded(), to: course.to.rounded(), curve }
+  exact_course = if course.is_plain() { none } else { course }
+  Move { line, motion, from: course.from.rounded(), to: course.to.rounded(), exact_course }
 }
 
 pub fn Move.course(self) -> Course {
-  @curve else Course { from: Place.of(@from), to: Place.of(@to) }
+  @exact_course else Course { from: Place.of(@from), to: Place.of(@to) }
 }
 
-pub fn Setup.path(self, move: Move) -> Swath {
+pub fn Setup.sweep(self, move: Move) -> Sweep {
   // The claims about hazards use this too, so it needs one of its own.
   claim match result {
-    :straight(sweep) => move.curve is none
+    :plain(sweep) => move.exact_course is none
       and sweep.from == move.from
       and sweep.to == move.to
       and sweep.diameter == @diameter
-    :curved(curve) => move.curve == curve.course
-      and curve.diameter == @diameter
-      and curve.progress == playhead.complete
+    :course(sweep) => move.exact_course == sweep.course
+      and sweep.diameter == @diameter
+      and sweep.progress == playhead.complete
   }
 
-  match move.curve {
-    some(course) => :curved(Curve { course, diameter: @diameter })
-    none => :straight(@chord(move))
+  match move.exact_course {
+    some(course) => :course(CourseSweep { course, diameter: @diameter })
+    none => :plain(@chord(move))
   }
 }
 
@@ -63,12 +69,12 @@ pub fn Setup.chord(self, move: Move) -> PlainSweep {
 // Returns straight moves that stand for equal parts of this one, within `course.max_stray` of it.
 pub fn Setup.chords(self, move: Move) -> List<PlainSweep> {
   // The claims about hazards use this too, so it needs some of its own.
-  claim if move.curve?.turn is none { result == [@chord(move)] }
+  claim if move.exact_course?.turn is none { result == [@chord(move)] }
   claim result.size > 0 and result[0].from == move.from and result[result.size - 1].to == move.to
   claim every i in 1..result.size { result[i].from == result[i - 1].to }
   claim every chord in result { chord.diameter == @diameter }
 
-  if move.curve?.turn is none { return [@chord(move)] }
+  if move.exact_course?.turn is none { return [@chord(move)] }
   track = move.course().track()
   count = track.chord_count()
   var chords = List<PlainSweep>(), from = move.from

@@ -23,7 +23,7 @@ spec fn is_job_of(job: Job, lines: [[u8]]) -> Bool {
 spec fn obeys(move: Move, line: [u8]) -> Bool {
   statement.parse(line) is :move(motion, target)
     and move.motion == motion
-    and move.curve is none
+    and move.exact_course is none
     and move.to.x == (target.x else move.from.x)
     and move.to.y == (target.y else move.from.y)
     and move.to.z == (target.z else move.from.z)

@@ -42,6 +42,6 @@ fn describe(run: Run, accepted: Accepted, halt: Halt?, entry: Size) -> (Text, Te
 }
 
 fn kind(move: Move) -> Text {
-  turn = move.curve?.turn else return move.motion.name
+  turn = move.exact_course?.turn else return move.motion.name
   if turn.is_clockwise { "cw" } else { "ccw" }
 }

@@ -4,7 +4,7 @@ import ./geometry { Position, mm }
 import ./hazards { Finding }
 import ./job { Move }
 import ./report { Run }
-import ./swath { Swath }
+import ./sweep { Sweep }
 
 pub const complete = 1_000_000
 
@@ -41,13 +41,13 @@ pub proof fn back_undoes_forward(at: Playhead, run: Run) {
 }
 
 // The part of the current move that has been made.
-pub fn Playhead.swath_so_far(self, run: Run) -> Swath {
-  claim if @progress == complete { result == run.swath(@move) }
+pub fn Playhead.sweep_so_far(self, run: Run) -> Sweep {
+  claim if @progress == complete { result == run.sweep(@move) }
 
-  run.swath(@move).up_to(@progress)
+  run.sweep(@move).up_to(@progress)
 }
 
-pub fn Playhead.tool(self, run: Run) -> Position { @swath_so_far(run).end() }
+pub fn Playhead.tool(self, run: Run) -> Position { @sweep_so_far(run).end() }
 
 pub fn Playhead.findings(self, run: Run) -> [Finding] {
   claim if self != beginning { identical(result, run.findings[@move][..]) }
@@ -154,6 +154,6 @@ fn seconds_for(move: Move) -> F64 {
     :rapid => 150 * mm
   }
 
-  length = move.curve?.track().length() else F64(dx * dx + dy * dy + dz * dz).sqrt()
+  length = move.exact_course?.track().length() else F64(dx * dx + dy * dy + dz * dz).sqrt()
   length / F64(microns_per_second)
 }

@@ -37,7 +37,7 @@ test "rounding never builds up" {
 }
 
 test "I and J are in the units in force, and from the arc's beginning even under G90" {
-  turn = read_text("G20 G90 G3 J-.5 M2").job?.moves[0].curve?.turn
+  turn = read_text("G20 G90 G3 J-.5 M2").job?.moves[0].exact_course?.turn
   expect turn == Turn { i: 0, j: -127_000_000, is_clockwise: false }
 }
 

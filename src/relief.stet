@@ -19,7 +19,7 @@ pub fn Relief.new(run: Run, at: Playhead, xs: [Length], ys: [Length]) -> Relief 
   claim if at == playhead.beginning {
     result.now.is_left_by([])
   } else {
-    result.now.is_left_by(run.first_cuts(at.move) + [at.swath_so_far(run)])
+    result.now.is_left_by(run.first_cuts(at.move) + [at.sweep_so_far(run)])
   }
 
   claim if at.progress == playhead.complete { result.now.is_left_by(run.first_cuts(at.move + 1)) }
@@ -27,7 +27,7 @@ pub fn Relief.new(run: Run, at: Playhead, xs: [Length], ys: [Length]) -> Relief 
   var before = Stock.new(xs, ys, -run.job.setup.block.thickness)
   run.replay(edit before, 0, at.move)
   var now = before
-  if at != playhead.beginning { _ = now.cut(at.swath_so_far(run)) }
+  if at != playhead.beginning { _ = now.cut(at.sweep_so_far(run)) }
 
   Relief { before, now }
 }

@@ -7,13 +7,13 @@ import ./finish { Finish }
 import ./geometry { Area, Extent }
 import ./hazards { Finding, Hazard }
 import ./job { Halt, Job, Reading, Setup }
+import ./plain_sweep { PlainSweep }
 import ./program
 import ./resolution
 import ./statement { Plateau }
 import ./stock { Stock }
 import ./stretch { Instant }
-import ./swath { Swath }
-import ./plain_sweep { PlainSweep }
+import ./sweep { Sweep }
 
 // The moves that were checked, and what was found in each.
 pub type Run {
@@ -112,11 +112,11 @@ pub fn Run.problem_count(self, accepted: Accepted = Set()) -> Size {
   count
 }
 
-pub fn Run.swath(self, index: Size) -> Swath { @job.setup.path(@job.moves[index]) }
+pub fn Run.sweep(self, index: Size) -> Sweep { @job.setup.sweep(@job.moves[index]) }
 
-pub spec fn Run.cuts(self) -> [Swath] { hazards.paths(@job.setup, @job.moves) }
+pub spec fn Run.cuts(self) -> [Sweep] { hazards.sweeps(@job.setup, @job.moves) }
 
-pub spec fn Run.first_cuts(self, count: Int) -> [Swath] { @cuts().first_items(max(count, 0)) }
+pub spec fn Run.first_cuts(self, count: Int) -> [Sweep] { @cuts().first_items(max(count, 0)) }
 
 // Takes stock that's as the move at `first` finds it, and cuts it until it's as `end` finds it.
 pub fn Run.replay(self, edit metal: Stock, first: Size, end: Size) {
@@ -134,11 +134,11 @@ pub fn Run.replay(self, edit metal: Stock, first: Size, end: Size) {
 
     spec earlier = metal
     spec made = @first_cuts(first) + @cuts()[move + 1..end]
-    _ = metal.cut(@swath(move))
-    proof stock.cuts_add_up(earlier, metal, made, @swath(move))
+    _ = metal.cut(@sweep(move))
+    proof stock.cuts_add_up(earlier, metal, made, @sweep(move))
     proof stock.order_is_ignored(
       metal,
-      made + [@swath(move)],
+      made + [@sweep(move)],
       @first_cuts(first) + @cuts()[move..end],
     )
   }

@@ -32,7 +32,7 @@ fn Run.chords(self, index: Size) -> List<PlainSweep> { @job.setup.chords(@job.mo
 
 spec fn Run.goes_straight_up(self, index: Int) -> Bool {
   0 < index < @job.moves.size
-    and @job.moves[index].curve?.turn is none
+    and @job.moves[index].exact_course?.turn is none
     and @job.setup.chord(@job.moves[index]).rises_from(@job.setup.chord(@job.moves[index - 1]))
 }
 
@@ -61,7 +61,7 @@ pub proof fn no_clamp_strike_is_missed(
     rise_is_nearest_at_start(before, sweep, clamp.area, clamp.top, at)
     no_clamp_strike_is_missed(run, index - 1, before, clamp, Instant { done: 1, whole: 1 })
   } else {
-    is_curved = run.job.moves[index].curve is not none
+    may_stray = run.job.moves[index].exact_course is not none
     wider = PlainSweep { ..sweep, diameter: sweep.diameter + 1 }
     plain_sweep.wider_overlaps(
       wider,
@@ -69,7 +69,7 @@ pub proof fn no_clamp_strike_is_missed(
       clamp.area,
       clamp.top + 1,
     )
-    prove hazards.strikes(sweep, run.job.setup, is_curved, 0)
+    prove hazards.strikes(sweep, run.job.setup, may_stray, 0)
     prove hazards.reports(run.findings[index], :clamp_strike, 0)
   }
 }
@@ -137,7 +137,12 @@ pub proof fn move_within_limits_has_no_warning(run: Run, index: Size) {
   require index < run.job.moves.size
   require every chord in run.chords(index) {
     not hazards.surely_gouges(chord, run.job.setup, 1)
-      and not hazards.strikes(chord, run.job.setup, run.job.moves[index].curve is not none, 0)
+      and not hazards.strikes(
+        chord,
+        run.job.setup,
+        run.job.moves[index].exact_course is not none,
+        0,
+      )
   }
 
   require not run.takes_too_much(index)
@@ -165,8 +170,8 @@ spec fn Run.takes_too_much(self, index: Int) -> Bool {
   setup = @job.setup
   allowed = if move.motion is :cut { setup.max_pass } else { 0 }
   hazards.bites(
-    setup.path(move),
-    hazards.paths(setup, @job.moves)[..index],
+    setup.sweep(move),
+    hazards.sweeps(setup, @job.moves)[..index],
     setup.block,
     @pitch,
     allowed + 1,

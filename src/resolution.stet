@@ -2,7 +2,7 @@
 import ./geometry { Extent, Length, Point }
 import ./statement { Block }
 import ./stock { Stock }
-import ./swath { Swath }
+import ./sweep { Sweep }
 
 // The grid's heights take 64 MB at this size.
 const max_points = 16_000_000
@@ -52,16 +52,16 @@ pub fn uncut_stock(block: Block, pitch: Extent) -> Stock {
   Stock.new(grid_lines(block.width, pitch), grid_lines(block.length, pitch), -block.thickness)
 }
 
-// Returns just the part of the grid that these swaths could reach, which is quicker to cut.
-pub fn uncut_stock_near(swaths: [Swath], block: Block, pitch: Extent) -> Stock {
+// Returns just the part of the grid that these sweeps could reach, which is quicker to cut.
+pub fn uncut_stock_near(sweeps: [Sweep], block: Block, pitch: Extent) -> Stock {
   claim every point: Point {
     if result.has_point(point) { is_on_grid(point, block, pitch) }
   }
 
-  claim every swath in swaths {
+  claim every sweep in sweeps {
     every point: Point {
       every level: Int {
-        if is_on_grid(point, block, pitch) and swath.cuts_below(point, level) {
+        if is_on_grid(point, block, pitch) and sweep.cuts_below(point, level) {
           result.has_point(point)
         }
       }
@@ -70,8 +70,8 @@ pub fn uncut_stock_near(swaths: [Swath], block: Block, pitch: Extent) -> Stock {
 
   claim result.bottom == -block.thickness and result.is_left_by([])
 
-  xs = lines_in(swaths.map(swath => swath.floor().x_range()), block.width, pitch)
-  ys = lines_in(swaths.map(swath => swath.floor().y_range()), block.length, pitch)
+  xs = lines_in(sweeps.map(sweep => sweep.underside().x_range()), block.width, pitch)
+  ys = lines_in(sweeps.map(sweep => sweep.underside().y_range()), block.length, pitch)
   Stock.new(xs, ys, -block.thickness)
 }
 

@@ -3,7 +3,7 @@
 part stock_rules
 
 import ./geometry { Length, Point }
-import ./swath { Floor, Swath }
+import ./sweep { Underside, Sweep }
 
 pub type Stock {
   pub readonly xs: List<Length>,
@@ -31,13 +31,13 @@ pub fn Stock.new(take xs: List<Length>, take ys: List<Length>, bottom: Length) -
 pub fn Stock.height(self, column: Size, row: Size) -> Int { @heights[row * @xs.size + column] }
 
 // Removes all that the cutter passes through. Returns none if it met no metal.
-pub fn Stock.cut(edit self, swath: Swath) -> Bite? {
+pub fn Stock.cut(edit self, sweep: Sweep) -> Bite? {
   // A cut never puts metal back.
   claim @heights.size == (old @heights).size
   claim every i in 0..@heights.size { @heights[i] <= (old @heights)[i] }
 
   // It takes all that the cutter passes through at each point of the grid, and nothing more.
-  claim @is_cut_from(old self, swath)
+  claim @is_cut_from(old self, sweep)
 
   // No metal goes without being counted.
   claim every i in 0..@heights.size { bite_at(old self, self, i) <= (result?.depth else 0) }
@@ -45,15 +45,15 @@ pub fn Stock.cut(edit self, swath: Swath) -> Bite? {
     bite.depth > 0 and any i in 0..@heights.size { bite_at(old self, self, i) == bite.depth }
   }
 
-  underside = swath.floor()
+  underside = sweep.underside()
   lowest = max(underside.lowest(), @bottom)
   if lowest >= 0 { return none }
 
-  middle = swath.twice_middle()
+  middle = sweep.twice_middle()
   var deepest: Bite? = none
   (first_row, end_row) = lines_within(@ys, underside.y_range())
   for row in first_row..end_row {
-    invariant @is_cut_until(row * @xs.size, old self, swath)
+    invariant @is_cut_until(row * @xs.size, old self, sweep)
     invariant is_deepest_until(row * @xs.size, deepest, old self, self)
 
     sides = columns_near(@xs, underside, @ys[row])
@@ -62,7 +62,7 @@ pub fn Stock.cut(edit self, swath: Swath) -> Bite? {
       invariant @is_cut_until(
         row * @xs.size + if side == 0 { 0 } else { sides[side - 1].1 },
         old self,
-        swath,
+        sweep,
       )
       invariant is_deepest_until(
         row * @xs.size + if side == 0 { 0 } else { sides[side - 1].1 },
@@ -72,7 +72,7 @@ pub fn Stock.cut(edit self, swath: Swath) -> Bite? {
       )
 
       for column in first_column..end_column {
-        invariant @is_cut_until(row * @xs.size + column, old self, swath)
+        invariant @is_cut_until(row * @xs.size + column, old self, sweep)
         invariant is_deepest_until(row * @xs.size + column, deepest, old self, self)
 
         index = row * @xs.size + column
@@ -81,11 +81,11 @@ pub fn Stock.cut(edit self, swath: Swath) -> Bite? {
 
         spot = Point { x: @xs[column], y: @ys[row] }
         prove @spot(index) == spot and underside.looks_at(spot)
-        floor = max(underside.z_at(spot) else continue, lowest)
-        if floor >= height { continue }
+        cut_to = max(underside.z_at(spot) else continue, lowest)
+        if cut_to >= height { continue }
 
-        @heights[index] = i32(floor)
-        bite = Bite { depth: height - floor, spot }
+        @heights[index] = i32(cut_to)
+        bite = Bite { depth: height - cut_to, spot }
         if is_worse(bite, deepest, middle) { deepest = bite }
       }
     }
@@ -94,17 +94,17 @@ pub fn Stock.cut(edit self, swath: Swath) -> Bite? {
   deepest
 }
 
-// Says whether a swath would take metal from this stock that's already gone from `other`.
-pub fn Stock.loses_more_to(self, swath: Swath, other: Stock) -> Bool {
+// Says whether a sweep would take metal from this stock that's already gone from `other`.
+pub fn Stock.loses_more_to(self, sweep: Sweep, other: Stock) -> Bool {
   proved require other.xs == @xs and other.ys == @ys
 
-  claim result == any i in 0..@heights.size { @loses_more_at(i, swath, other) }
+  claim result == any i in 0..@heights.size { @loses_more_at(i, sweep, other) }
 
-  underside = swath.floor()
+  underside = sweep.underside()
   (first_row, end_row) = lines_within(@ys, underside.y_range())
   for row in first_row..end_row {
     invariant every i in 0..min(row * @xs.size, @heights.size) {
-      not @loses_more_at(i, swath, other)
+      not @loses_more_at(i, sweep, other)
     }
 
     sides = columns_near(@xs, underside, @ys[row])
@@ -114,12 +114,12 @@ pub fn Stock.loses_more_to(self, swath: Swath, other: Stock) -> Bool {
         row * @xs.size + if side == 0 { 0 } else { sides[side - 1].1 },
         @heights.size,
       ) {
-        not @loses_more_at(i, swath, other)
+        not @loses_more_at(i, sweep, other)
       }
 
       for column in first_column..end_column {
         invariant every i in 0..min(row * @xs.size + column, @heights.size) {
-          not @loses_more_at(i, swath, other)
+          not @loses_more_at(i, sweep, other)
         }
 
         height = @height(column, row)
@@ -127,7 +127,7 @@ pub fn Stock.loses_more_to(self, swath: Swath, other: Stock) -> Bool {
         spot = Point { x: @xs[column], y: @ys[row] }
         prove @spot(row * @xs.size + column) == spot and underside.looks_at(spot)
         if underside.z_at(spot) is some(z) and z < height {
-          prove @loses_more_at(row * @xs.size + column, swath, other)
+          prove @loses_more_at(row * @xs.size + column, sweep, other)
           return true
         }
       }
@@ -139,7 +139,7 @@ pub fn Stock.loses_more_to(self, swath: Swath, other: Stock) -> Bool {
 
 // Returns the columns that the cutter may reach on the line at `y`, to the left and to the right of
 // any gap. Most of the box around a large arc is in its gap.
-fn columns_near(xs: [Length], underside: Floor, y: Length) -> [(Size, Size); 2] {
+fn columns_near(xs: [Length], underside: Underside, y: Length) -> [(Size, Size); 2] {
   proved require xs.is_sorted()
 
   claim result[0].0 <= result[0].1 <= result[1].0 <= result[1].1 <= xs.size

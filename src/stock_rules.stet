@@ -8,10 +8,10 @@ pub spec fn Stock.spot(self, index: Int) -> Point {
 }
 
 // The height goes from `before` to the lowest that the cutter gets, rounded down to a micron.
-pub spec fn is_cut(swath: Swath, point: Point, bottom: Int, before: Int, after: Int) -> Bool {
+pub spec fn is_cut(sweep: Sweep, point: Point, bottom: Int, before: Int, after: Int) -> Bool {
   bottom <= after <= before
-    and (after == before or swath.cuts_below(point, after + 1))
-    and (after == bottom or not swath.cuts_below(point, after))
+    and (after == before or sweep.cuts_below(point, after + 1))
+    and (after == bottom or not sweep.cuts_below(point, after))
 }
 
 // What a cut took off one point.
@@ -21,10 +21,10 @@ pub spec fn bite_at(before: Stock, after: Stock, index: Int) -> Int {
 }
 
 // The cut has been made at the points before this index, and at no others.
-spec fn Stock.is_cut_until(self, end: Int, before: Stock, swath: Swath) -> Bool {
+spec fn Stock.is_cut_until(self, end: Int, before: Stock, sweep: Sweep) -> Bool {
   @heights.size == before.heights.size and every i in 0..@heights.size {
     if i < end {
-      is_cut(swath, @spot(i), @bottom, before.heights[i], @heights[i])
+      is_cut(sweep, @spot(i), @bottom, before.heights[i], @heights[i])
     } else {
       @heights[i] == before.heights[i]
     }
@@ -41,11 +41,11 @@ spec fn is_deepest_until(end: Int, deepest: Bite?, before: Stock, after: Stock) 
 }
 
 // Each height is the lowest that any of these cuts got there, rounded down to a micron.
-pub spec fn Stock.is_left_by(self, cuts: [Swath]) -> Bool {
+pub spec fn Stock.is_left_by(self, cuts: [Sweep]) -> Bool {
   every i, height in @heights { is_left(cuts, @bottom, @spot(i), height) }
 }
 
-pub spec fn is_left(cuts: [Swath], bottom: Int, point: Point, height: Int) -> Bool {
+pub spec fn is_left(cuts: [Sweep], bottom: Int, point: Point, height: Int) -> Bool {
   (height == 0 or any cut in cuts { cut.cuts_below(point, height + 1) })
     and (height == bottom or not any cut in cuts { cut.cuts_below(point, height) })
 }
@@ -53,41 +53,41 @@ pub spec fn is_left(cuts: [Swath], bottom: Int, point: Point, height: Int) -> Bo
 pub spec fn Stock.has_point(self, point: Point) -> Bool { @xs.has(point.x) and @ys.has(point.y) }
 
 // After `cuts`, the metal at this point still stands as high as `top`.
-pub spec fn has_metal(cuts: [Swath], bottom: Int, point: Point, top: Int) -> Bool {
+pub spec fn has_metal(cuts: [Sweep], bottom: Int, point: Point, top: Int) -> Bool {
   bottom < top <= 0 and not any cut in cuts { cut.cuts_below(point, top) }
 }
 
-// The swath takes at least this depth of the metal that `cuts` left at a point.
-pub spec fn takes(swath: Swath, cuts: [Swath], bottom: Int, point: Point, depth: Int) -> Bool {
+// The sweep takes at least this depth of the metal that `cuts` left at a point.
+pub spec fn takes(sweep: Sweep, cuts: [Sweep], bottom: Int, point: Point, depth: Int) -> Bool {
   any top: Length {
     has_metal(cuts, bottom, point, top)
       and top - depth >= bottom
-      and swath.cuts_below(point, top - depth + 1)
+      and sweep.cuts_below(point, top - depth + 1)
   }
 }
 
-pub spec fn Stock.loses_more_at(self, index: Int, swath: Swath, other: Stock) -> Bool {
+pub spec fn Stock.loses_more_at(self, index: Int, sweep: Sweep, other: Stock) -> Bool {
   0 <= index < min(@heights.size, other.heights.size)
     and @heights[index] > other.heights[index]
-    and swath.cuts_below(@spot(index), @heights[index])
+    and sweep.cuts_below(@spot(index), @heights[index])
 }
 
-pub spec fn Stock.is_cut_from(self, before: Stock, swath: Swath) -> Bool {
+pub spec fn Stock.is_cut_from(self, before: Stock, sweep: Sweep) -> Bool {
   @xs == before.xs
     and @ys == before.ys
     and @bottom == before.bottom
     and every i in 0..@heights.size {
-      is_cut(swath, @spot(i), @bottom, before.heights[i], @heights[i])
+      is_cut(sweep, @spot(i), @bottom, before.heights[i], @heights[i])
     }
 }
 
-pub proof fn cuts_add_up(before: Stock, after: Stock, cuts: [Swath], swath: Swath) {
-  require before.is_left_by(cuts), after.is_cut_from(before, swath)
+pub proof fn cuts_add_up(before: Stock, after: Stock, cuts: [Sweep], sweep: Sweep) {
+  require before.is_left_by(cuts), after.is_cut_from(before, sweep)
 
-  claim after.is_left_by(cuts + [swath])
+  claim after.is_left_by(cuts + [sweep])
 }
 
-pub proof fn order_is_ignored(metal: Stock, cuts: [Swath], others: [Swath]) {
+pub proof fn order_is_ignored(metal: Stock, cuts: [Sweep], others: [Sweep]) {
   require metal.is_left_by(cuts)
   require every cut in cuts { others.has(cut) }
   require every cut in others { cuts.has(cut) }
@@ -99,21 +99,21 @@ pub proof fn order_is_ignored(metal: Stock, cuts: [Swath], others: [Swath]) {
 pub proof fn heights_show_bite(
   before: Stock,
   after: Stock,
-  cuts: [Swath],
-  swath: Swath,
+  cuts: [Sweep],
+  sweep: Sweep,
   depth: Int,
 ) {
-  require before.is_left_by(cuts), after.is_cut_from(before, swath), depth > 0
+  require before.is_left_by(cuts), after.is_cut_from(before, sweep), depth > 0
 
   claim (any i in 0..after.heights.size { bite_at(before, after, i) >= depth })
     == any point: Point {
-      before.has_point(point) and takes(swath, cuts, before.bottom, point, depth)
+      before.has_point(point) and takes(sweep, cuts, before.bottom, point, depth)
     }
 
   prove every i in 0..after.heights.size {
     before.has_point(before.spot(i))
       and (bite_at(before, after, i) >= depth)
-        == takes(swath, cuts, before.bottom, before.spot(i), depth)
+        == takes(sweep, cuts, before.bottom, before.spot(i), depth)
   }
 
   prove every point: Point {
@@ -141,7 +141,7 @@ spec fn is_in(sides: [(Size, Size); 2], column: Int) -> Bool {
 // What `columns_near` says of a row's columns, in terms of the indexes of its heights.
 proof fn only_sides_are_looked_at(
   grid: Stock,
-  underside: Floor,
+  underside: Underside,
   row: Size,
   sides: [(Size, Size); 2],
 ) {

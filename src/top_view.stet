@@ -45,7 +45,8 @@ fn paint(run: Run, at: Playhead, scene: Scene, across: Ruler, up: Ruler) -> List
   findings = at.findings(run)
   tool = at.tool(run)
   radius = F64(run.job.setup.diameter) / 2.0
-  path = run.swath(at.move).with_diameter(across.pixel.to_int_clamped(1, max_length)).floor()
+  center_line =
+    run.sweep(at.move).with_diameter(across.pixel.to_int_clamped(1, max_length)).underside()
   var inks = List<Ink>()
   for row, y in ys {
     for column, x in xs {
@@ -58,7 +59,7 @@ fn paint(run: Run, at: Playhead, scene: Scene, across: Ruler, up: Ruler) -> List
       inks.push(
         if 0.0 <= inside_tool < across.pixel {
           palette.tool
-        } else if path.reaches(point) {
+        } else if center_line.reaches(point) {
           Ink { rgb: ground.rgb.mix(palette.tool.rgb, 35), glyph: '·' }
         } else {
           ground

@@ -1,5 +1,5 @@
-// The heights that the cutter leaves on a straight move that couldn't be typed. They're exact, and
-// follow the rules that plain_sweep.stet has for a typed move, so two moves along one line always
+// The underside of a straight move whose ends aren't whole microns. They're exact, and
+// follow the rules that plain_sweep.stet has for a plain move, so two moves along one line always
 // agree.
 //
 // Floats settle nearly every point. The few that are too close to call go to whole numbers.
@@ -10,7 +10,7 @@ import ./plain_sweep { Diameter }
 
 // Its lengths are in angstroms. A move run backward passes through the same space, so this one
 // always runs up from `low`.
-pub type Incline {
+pub type LineUnderside {
   low: Place,
   high: Place,
   radius: Int,
@@ -19,7 +19,7 @@ pub type Incline {
   slope: F64,
 }
 
-pub fn Incline.new(from: Place, to: Place, diameter: Diameter) -> Incline {
+pub fn LineUnderside.new(from: Place, to: Place, diameter: Diameter) -> LineUnderside {
   (low, high) = if to.z < from.z { (to, from) } else { (from, to) }
   way = Vector { x: F64(high.x - low.x), y: F64(high.y - low.y) }
   length = way.length()
@@ -29,7 +29,7 @@ pub fn Incline.new(from: Place, to: Place, diameter: Diameter) -> Incline {
     (Vector { x: way.x / length, y: way.y / length }, F64(high.z - low.z) / length)
   }
 
-  Incline { low, high, radius: diameter * micron / 2, heading, length, slope }
+  LineUnderside { low, high, radius: diameter * micron / 2, heading, length, slope }
 }
 
 // The floats' errors are far smaller than this.
@@ -37,7 +37,7 @@ const margin = 0.01
 
 // Returns the lowest Z that the cutter reaches over a point, in microns and rounded down. It's none
 // if the cutter doesn't pass over the metal that the point stands for.
-pub fn Incline.lowest_over(self, point: Point) -> Int? {
+pub fn LineUnderside.lowest_over(self, point: Point) -> Int? {
   (along, across) = @locate(point)
   beyond = max(max(-along, along - @length), 0.0)
   distance_squared = beyond * beyond + across * across
@@ -58,7 +58,7 @@ pub fn Incline.lowest_over(self, point: Point) -> Int? {
 }
 
 // Returns the share of the way from the low end at which the cutter is first over a point.
-pub fn Incline.share_until_over(self, point: Point) -> F64 {
+pub fn LineUnderside.share_until_over(self, point: Point) -> F64 {
   (along, across) = @locate(point)
   if @length == 0.0 {
     0.0
@@ -68,7 +68,7 @@ pub fn Incline.share_until_over(self, point: Point) -> F64 {
 }
 
 // Returns where a point is from the low end, along the move and across it.
-fn Incline.locate(self, point: Point) -> (F64, F64) {
+fn LineUnderside.locate(self, point: Point) -> (F64, F64) {
   (x, y) = (F64(point.x * micron - @low.x), F64(point.y * micron - @low.y))
   (x * @heading.x + y * @heading.y, x * @heading.y - y * @heading.x)
 }
@@ -78,7 +78,7 @@ fn way_until_over(along: F64, across: F64, radius: F64) -> F64 {
   max(along - max(radius * radius - across * across, 0.0).sqrt(), 0.0)
 }
 
-fn Incline.level_at(self, way: F64, extra: F64) -> Int {
+fn LineUnderside.level_at(self, way: F64, extra: F64) -> Int {
   course.round_down((F64(@low.z) + @slope * min(way, @length) + extra) / F64(micron))
 }
 
@@ -89,14 +89,14 @@ fn Offset.dot(self, other: Offset) -> i128 { @x * other.x + @y * other.y }
 fn Offset.minus(self, other: Offset) -> Offset { Offset { x: @x - other.x, y: @y - other.y } }
 fn Offset.times(self, factor: Int) -> Offset { Offset { x: @x * factor, y: @y * factor } }
 
-fn Incline.offset_of(self, x: Angstroms, y: Angstroms) -> Offset {
+fn LineUnderside.offset_of(self, x: Angstroms, y: Angstroms) -> Offset {
   Offset { x: x - @low.x, y: y - @low.y }
 }
 
 fn squared(number: i128) -> Integer { Integer.from_i128(number).pow(2) }
 
 // A point that's on the rim is covered if it leans toward the cutter's center line.
-fn Incline.covers(self, point: Point) -> Bool {
+fn LineUnderside.covers(self, point: Point) -> Bool {
   (way, target) = (@offset_of(@high.x, @high.y), @offset_of(point.x * micron, point.y * micron))
   along = target.dot(way)
   (excess, way_in) = if 0 < along < way.dot(way) {
@@ -114,7 +114,7 @@ fn Incline.covers(self, point: Point) -> Bool {
 }
 
 // Says whether the cutter gets below `z` over a point that it covers.
-fn Incline.dips_at(self, point: Point, z: Int) -> Bool {
+fn LineUnderside.dips_at(self, point: Point, z: Int) -> Bool {
   if z <= @low.z { return false }
   if z > @high.z { return true }
 

@@ -1,6 +1,6 @@
 import ./geometry { Position }
-import ./swath { Swath }
 import ./plain_sweep { PlainSweep }
+import ./sweep { Sweep }
 
 type Small = Int where -12 <= it <= 12
 type Girth = Int where 1 <= it <= 26
@@ -11,27 +11,27 @@ fn Stop.scaled(self, scale: Int) -> Position {
 }
 
 // With so few numbers, many points are exactly on the rim, and many heights are whole microns.
-test "an incline leaves just the heights that a typed move does, at any size" (
+test "a line's underside has just the heights that a typed move does, at any size" (
   from: Stop,
   to: Stop,
   diameter: Girth,
 ) {
   scale = each(1, 380_003)
   typed = PlainSweep { from: from.scaled(scale), to: to.scaled(scale), diameter: diameter * scale }
-  incline = Incline.new(Place.of(typed.from), Place.of(typed.to), typed.diameter)
-  underside = Swath.straight(typed).floor()
+  line = LineUnderside.new(Place.of(typed.from), Place.of(typed.to), typed.diameter)
+  plain = Sweep.plain(typed).underside()
   for x in -25..=25 {
     for y in -25..=25 {
       point = Point { x: x * scale, y: y * scale }
-      expect incline.lowest_over(point) == underside.z_at(point)
+      expect line.lowest_over(point) == plain.z_at(point)
     }
   }
 }
 
 test "a ramp that's two angstroms long and ten meters high is exact too" {
   (top, foot) = (Place { x: -1, y: 0, z: 0 }, Place { x: 1, y: 0, z: -10_000_000 * micron })
-  incline = Incline.new(top, foot, 6000)
-  expect incline.lowest_over(Point { x: -3000, y: 0 }) == -5_000_000
-  expect incline.lowest_over(Point { x: 3000, y: 0 }) == -10_000_000
-  expect incline.lowest_over(Point { x: 0, y: 3001 }) is none
+  line = LineUnderside.new(top, foot, 6000)
+  expect line.lowest_over(Point { x: -3000, y: 0 }) == -5_000_000
+  expect line.lowest_over(Point { x: 3000, y: 0 }) == -10_000_000
+  expect line.lowest_over(Point { x: 0, y: 3001 }) is none
 }

@@ -1,13 +1,13 @@
 // The band around an arc's center that the cutter stays in. It gives the height over nearly every
 // point by a formula, which takes the arc for part of a true circle, and leaves the few that are
-// too close to call to the search in curve.stet. Lengths are in microns.
+// too close to call to the search in course_sweep.stet. Lengths are in microns.
 import math { tau }
 import ./course { Arc, Track, Vector }
 import ./geometry { Length, Point }
 
 // On the circle, a cutter of radius `narrow` covers no more than the real one does on the arc, and
 // one of radius `wide` no less.
-pub type Ring {
+pub type ArcFormula {
   center: Vector,
   radius: F64,
   narrow: F64,
@@ -23,11 +23,17 @@ pub type Ring {
 const z_margin = 0.000_001
 
 // `low_end` and `high_end` are the moments between which the arc is cut.
-pub fn Ring.new(track: Track, arc: Arc, low_end: F64, high_end: F64, cutter_radius: F64) -> Ring {
+pub fn ArcFormula.new(
+  track: Track,
+  arc: Arc,
+  low_end: F64,
+  high_end: F64,
+  cutter_radius: F64,
+) -> ArcFormula {
   // This allows for the change in radius, and for the floats' errors, even on a nearly flat arc.
   margin = arc.growth.abs() / 2.0 + 0.001 + arc.radius * 1e-14
   turned = arc.angle * low_end
-  Ring {
+  ArcFormula {
     center: track.start.minus(arc.spoke),
     radius: arc.radius + arc.growth / 2.0,
     narrow: max(cutter_radius - margin, 0.0),
@@ -41,15 +47,15 @@ pub fn Ring.new(track: Track, arc: Arc, low_end: F64, high_end: F64, cutter_radi
 }
 
 // Returns a lowest and a highest X that the cutter stays between on the line at `y`.
-pub fn Ring.x_range_at(self, y: Length) -> (Int, Int) {
+pub fn ArcFormula.x_range_at(self, y: Length) -> (Int, Int) {
   @crossings(@radius + @wide + 1.0, y) else (0, -1)
 }
 
 // Returns the first and the last X of a stretch that the cutter stays out of, on the line at `y`.
-pub fn Ring.gap_at(self, y: Length) -> (Int, Int)? { @crossings(@radius - @wide - 1.0, y) }
+pub fn ArcFormula.gap_at(self, y: Length) -> (Int, Int)? { @crossings(@radius - @wide - 1.0, y) }
 
 // Returns the first and the last whole X that's inside a circle around the center.
-fn Ring.crossings(self, radius: F64, y: Length) -> (Int, Int)? {
+fn ArcFormula.crossings(self, radius: F64, y: Length) -> (Int, Int)? {
   height = (F64(y) - @center.y).abs()
   if height > radius { return none }
   half = ((radius - height) * (radius + height)).sqrt()
@@ -59,7 +65,7 @@ fn Ring.crossings(self, radius: F64, y: Length) -> (Int, Int)? {
 pub type Estimate = missed | lowest(F64) | too_close
 
 // Finds the lowest Z that the cutter reaches over a point, well enough to round it down.
-pub fn Ring.estimate(self, point: Point) -> Estimate {
+pub fn ArcFormula.estimate(self, point: Point) -> Estimate {
   // This is turned and flipped, so that the arc goes counterclockwise from the X axis.
   away = Vector { x: F64(point.x), y: F64(point.y) }.minus(@center)
   target = Vector {
@@ -90,7 +96,7 @@ pub fn Ring.estimate(self, point: Point) -> Estimate {
 
 // Returns the cosine and the sine of the angle that a cutter still has to go to be beside a point,
 // when it first reaches it. The point is at this distance from the center.
-fn Ring.lead(self, cutter_radius: F64, distance: F64) -> Vector {
+fn ArcFormula.lead(self, cutter_radius: F64, distance: F64) -> Vector {
   off_circle = distance - @radius
   versine = (cutter_radius * cutter_radius - off_circle * off_circle) / (2.0 * @radius * distance)
   Vector { x: 1.0 - versine, y: (versine * (2.0 - versine)).sqrt() }

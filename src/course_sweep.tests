@@ -12,11 +12,11 @@ const helix = Course {
   turn: Turn { i: -10 * mm * micron, j: 0, is_clockwise: false },
 }
 
-fn helix_floor(x: Int, y: Int) -> Int? {
-  Curve { course: helix, diameter: 6 * mm }.groove().lowest_over(Point { x, y })
+fn helix_height(x: Int, y: Int) -> Int? {
+  CourseSweep { course: helix, diameter: 6 * mm }.underside().lowest_over(Point { x, y })
 }
 
-test helix_floor {
+test helix_height {
   40_000, 22_000 => -2000
   30_000, 30_000 => -596
   30_000, 10_000 => -1596
@@ -26,10 +26,12 @@ test helix_floor {
   30_000, 7000   => none
 }
 
-test "a curve that's half made has cut half as far" {
-  groove = Curve { course: helix, diameter: 6 * mm, progress: playhead.complete / 2 }.groove()
-  expect groove.lowest == -1000 and groove.lowest_over(Point { x: 20_000, y: 17_001 }) == -1000
-  expect groove.lowest_over(Point { x: 20_000, y: 16_999 }) is none
+test "an arc that's half made has cut half as far" {
+  underside =
+    CourseSweep { course: helix, diameter: 6 * mm, progress: playhead.complete / 2 }.underside()
+  expect underside.lowest == -1000
+    and underside.lowest_over(Point { x: 20_000, y: 17_001 }) == -1000
+  expect underside.lowest_over(Point { x: 20_000, y: 16_999 }) is none
 }
 
 type Small = Int where -12 <= it <= 12
@@ -37,7 +39,7 @@ type Girth = Int where 1 <= it <= 26
 data Stop { x: Small, y: Small }
 
 // In so small a world, many points are exactly on the rim.
-test "a straight curve covers just the points that a typed move does" (
+test "a straight course covers just the points that a typed move does" (
   from: Stop,
   to: Stop,
   diameter: Girth,
@@ -49,21 +51,21 @@ test "a straight curve covers just the points that a typed move does" (
   }
 
   course = Course { from: Place.of(typed.from), to: Place.of(typed.to) }
-  groove = Curve { course, diameter }.groove()
+  underside = CourseSweep { course, diameter }.underside()
   for x in -25..=25 {
     for y in -25..=25 {
-      expect (groove.lowest_over(Point { x, y }) is not none) == typed.covers(Point { x, y })
+      expect (underside.lowest_over(Point { x, y }) is not none) == typed.covers(Point { x, y })
     }
   }
 }
 
-test "any curve's heights agree with the model, and its ranges hold all that it covers" (
+test "any course's heights agree with the model, and its ranges hold all that it covers" (
   seed: u64,
 ) {
   for step in [4, 500, 600_000] {
     for index, bend in tours.tour(seed, step) {
       diameter = (1 + index) * step
-      groove = Curve { course: bend.course(), diameter }.groove()
+      underside = CourseSweep { course: bend.course(), diameter }.underside()
       (model, radius) = (Model.of(bend), F64(diameter) / 2.0)
 
       // These points are around the rim at a few moments, so many are grazed.
@@ -77,13 +79,13 @@ test "any curve's heights agree with the model, and its ranges hold all that it 
         spot = plans.Patch { left: point.x, front: point.y, right: point.x, back: point.y, top: 0 }
         least = model.lowest_near(spot, radius + 0.001).floor()
         most = model.lowest_near(spot, radius - 0.001)
-        found = groove.lowest_over(point)
+        found = underside.lowest_over(point)
         expect least - 1.0 <= (found.map(z => F64(z)) else F64.infinity()) <= most + 0.001
         if found is some(z) {
-          (xs, ys) = (groove.x_range_at(point.y), groove.y_range)
-          expect xs.0 <= point.x <= xs.1 and ys.0 <= point.y <= ys.1 and z >= groove.lowest
-          expect is_looked_at(groove, point.x, point.y)
-          (at_x, at_y, at_z) = model.at(groove.moment_over(point))
+          (xs, ys) = (underside.x_range_at(point.y), underside.y_range)
+          expect xs.0 <= point.x <= xs.1 and ys.0 <= point.y <= ys.1 and z >= underside.lowest
+          expect is_looked_at(underside, point.x, point.y)
+          (at_x, at_y, at_z) = model.at(underside.moment_over(point))
           expect (at_x - F64(point.x)).hypot(at_y - F64(point.y)) < radius + 1.0
           expect F64(z) - 0.001 < at_z < F64(z) + 1.001
         }
@@ -102,7 +104,7 @@ test "an arc covers just what a plunge does around each of its ends" {
   )
   (point, near) =
     (Point { x: 20_000, y: 15_000 }, Place { x: 200_000_000 + dx, y: 150_000_000 + dy, z: 0 })
-  expect (Incline.new(near, near, 6 * mm).lowest_over(point) is not none) == is_covered
+  expect (LineUnderside.new(near, near, 6 * mm).lowest_over(point) is not none) == is_covered
 
   // This quarter turn leads straight away from the point.
   far = Place { x: near.x + dx - dy, y: near.y + dy + dx, z: each(-10 * micron, 0, 10 * micron) }
@@ -110,7 +112,8 @@ test "an arc covers just what a plunge does around each of its ends" {
     Course { from: near, to: far, turn: Turn { i: -dy, j: dx, is_clockwise: false } },
     Course { from: far, to: near, turn: Turn { i: -dx, j: -dy, is_clockwise: true } },
   )
-  expect (Curve { course, diameter: 6 * mm }.groove().lowest_over(point) is not none) == is_covered
+  expect (CourseSweep { course, diameter: 6 * mm }.underside().lowest_over(point) is not none)
+    == is_covered
 }
 
 test "an arc's formula gives just the heights that the search does, however far it's been made" (
@@ -121,23 +124,23 @@ test "an arc's formula gives just the heights that the search does, however far 
   for step in [4, 500, 600_000] {
     for bend in tours.tour(seed, step).filter(each => each.center is not none) {
       diameter = 1 + rng.below(8 * step) / (1 + rng.below(20))
-      curve = Curve { course: bend.course(), diameter }
-      for groove in [curve.groove(), Curve { ..curve, progress }.groove()] {
+      sweep = CourseSweep { course: bend.course(), diameter }
+      for underside in [sweep.underside(), CourseSweep { ..sweep, progress }.underside()] {
         for _ in 0..50 {
-          near = groove.track.position_at(rng.float())
+          near = underside.track.position_at(rng.float())
           x = Length.of(near.x + rng.below(diameter + 5) - diameter / 2 - 2) else continue
           y = Length.of(near.y + rng.below(diameter + 5) - diameter / 2 - 2) else continue
-          expect groove.lowest_over(Point { x, y }) == groove.search_over(Point { x, y })
-          expect groove.search_over(Point { x, y }) is none or is_looked_at(groove, x, y)
+          expect underside.lowest_over(Point { x, y }) == underside.search_over(Point { x, y })
+          expect underside.search_over(Point { x, y }) is none or is_looked_at(underside, x, y)
         }
       }
     }
   }
 }
 
-fn is_looked_at(groove: Groove, x: Length, y: Length) -> Bool {
-  (left, right) = groove.x_range_at(y)
-  left <= x <= right and not (groove.gap_at(y) is some((first, last)) and first <= x <= last)
+fn is_looked_at(underside: CourseUnderside, x: Length, y: Length) -> Bool {
+  (left, right) = underside.x_range_at(y)
+  left <= x <= right and not (underside.gap_at(y) is some((first, last)) and first <= x <= last)
 }
 
 test "a nearly flat arc's formula gives the search's heights too, whichever way it faces" {
@@ -153,12 +156,12 @@ test "a nearly flat arc's formula gives the search's heights too, whichever way 
   }
 
   expect course.flaw() is none
-  groove = Curve { course, diameter: 6 * mm }.groove()
+  underside = CourseSweep { course, diameter: 6 * mm }.underside()
   for x in -14_000..14_000 by 301 {
     for y in -14_000..14_000 by 301 {
-      found = groove.search_over(Point { x, y })
-      expect groove.lowest_over(Point { x, y }) == found
-        and (found is none or is_looked_at(groove, x, y))
+      found = underside.search_over(Point { x, y })
+      expect underside.lowest_over(Point { x, y }) == found
+        and (found is none or is_looked_at(underside, x, y))
     }
   }
 }

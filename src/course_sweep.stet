@@ -1,18 +1,18 @@
-// The space that the cutter passes through on a course that couldn't be typed. The grid is cut
+// The space that the cutter passes through in a move that isn't plain. The grid is cut
 // along the course itself, and not along chords. Those would leave slivers, which a second pass
 // over the same circle would take at their full height.
+import ./arc_formula { ArcFormula }
 import ./course { Angstroms, Course, Place, Track, Travel, Vector, round_down }
 import ./geometry { Length, Point }
-import ./incline { Incline }
-import ./playhead { Progress }
-import ./ring { Ring }
+import ./line_underside { LineUnderside }
 import ./plain_sweep { Diameter, PlainSweep }
+import ./playhead { Progress }
 
 // The cutter has gone `progress` of the way along `course`.
-pub data Curve { course: Course, diameter: Diameter, progress: Progress = playhead.complete }
+pub data CourseSweep { course: Course, diameter: Diameter, progress: Progress = playhead.complete }
 
-// A curve, with what's needed to find its heights worked out once for all the points under it.
-pub type Groove {
+// A sweep, with what's needed to find its heights worked out once for all the points under it.
+pub type CourseUnderside {
   track: Track,
   shape: Shape,
   diameter: Diameter,
@@ -25,20 +25,20 @@ pub type Groove {
 }
 
 // `straightened` covers all that the line does, unless it would be too wide.
-type Shape = line(Incline, straightened: PlainSweep?) | arc(Ring)
+type Shape = line(LineUnderside, straightened: PlainSweep?) | arc(ArcFormula)
 
 // The bounds of a tiny spiral can be a few microns too tight.
 const spare = 50
 
-pub fn Curve.groove(self) -> Groove {
+pub fn CourseSweep.underside(self) -> CourseUnderside {
   (track, last) = (@course.track(), playhead.moment_of(@progress))
   (low_end, high_end) = if @course.to.z < @course.from.z { (last, 0.0) } else { (0.0, last) }
   (low, high) = track.bounds()
   reach = @diameter / 2 + spare
-  Groove {
+  CourseUnderside {
     track,
     shape: match track.arc {
-      some(arc) => :arc(Ring.new(track, arc, low_end, high_end, F64(@diameter) / 2.0))
+      some(arc) => :arc(ArcFormula.new(track, arc, low_end, high_end, F64(@diameter) / 2.0))
       none => @line()
     },
     diameter: @diameter,
@@ -51,7 +51,7 @@ pub fn Curve.groove(self) -> Groove {
   }
 }
 
-fn Curve.line(self) -> Shape {
+fn CourseSweep.line(self) -> Shape {
   (from, to) = (@course.from, @course.to)
   end = Place {
     x: between(from.x, to.x, @progress),
@@ -62,7 +62,7 @@ fn Curve.line(self) -> Shape {
   wider = Diameter.of(@diameter + 2 * spare)
   straightened =
     wider.map(diameter => PlainSweep { from: from.rounded(), to: to.rounded(), diameter })
-  :line(Incline.new(from, end, @diameter), straightened)
+  :line(LineUnderside.new(from, end, @diameter), straightened)
 }
 
 fn between(from: Angstroms, to: Angstroms, progress: Progress) -> Angstroms {
@@ -70,28 +70,28 @@ fn between(from: Angstroms, to: Angstroms, progress: Progress) -> Angstroms {
 }
 
 // Returns a lowest and a highest X that the cutter stays between on the line at `y`.
-pub fn Groove.x_range_at(self, y: Length) -> (Int, Int) {
+pub fn CourseUnderside.x_range_at(self, y: Length) -> (Int, Int) {
   claim @x_range.0 <= result.0 and result.1 <= @x_range.1
 
   (left, right) = match @shape {
     :line(_, straightened) => straightened?.x_range_at(y) else @x_range
-    :arc(ring) => ring.x_range_at(y)
+    :arc(formula) => formula.x_range_at(y)
   }
 
   (max(left, @x_range.0), min(right, @x_range.1))
 }
 
 // Returns the first and the last X of a stretch that the cutter stays out of, on the line at `y`.
-pub fn Groove.gap_at(self, y: Length) -> (Int, Int)? {
-  if @shape is :arc(ring) { ring.gap_at(y) } else { none }
+pub fn CourseUnderside.gap_at(self, y: Length) -> (Int, Int)? {
+  if @shape is :arc(formula) { formula.gap_at(y) } else { none }
 }
 
 // Returns the lowest Z that the cutter reaches over a point, rounded down. It's none if the cutter
 // doesn't pass over the metal that the point stands for.
-pub fn Groove.lowest_over(self, point: Point) -> Int? {
+pub fn CourseUnderside.lowest_over(self, point: Point) -> Int? {
   match @shape {
-    :line(incline, _) => incline.lowest_over(point)
-    :arc(ring) => match ring.estimate(point) {
+    :line(line, _) => line.lowest_over(point)
+    :arc(formula) => match formula.estimate(point) {
       :missed => none
       :lowest(z) => round_down(z)
       :too_close => @search_over(point)
@@ -99,19 +99,19 @@ pub fn Groove.lowest_over(self, point: Point) -> Int? {
   }
 }
 
-fn Groove.search_over(self, point: Point) -> Int? {
+fn CourseUnderside.search_over(self, point: Point) -> Int? {
   round_down(@track.z_at(try @lowest_moment(@target(point))))
 }
 
 // The point is within the ranges along X, and not in the gap.
-pub spec fn Groove.looks_at(self, point: Point) -> Bool {
+pub spec fn CourseUnderside.looks_at(self, point: Point) -> Bool {
   @x_range.0 <= point.x <= @x_range.1
     and @x_range_at(point.y).0 <= point.x <= @x_range_at(point.y).1
     and not (@gap_at(point.y) is some((first, last)) and first <= point.x <= last)
 }
 
 // A cut looks only within the ranges.
-pub spec fn Groove.cuts_below(self, point: Point, level: Int) -> Bool {
+pub spec fn CourseUnderside.cuts_below(self, point: Point, level: Int) -> Bool {
   @y_range.0 <= point.y <= @y_range.1
     and @looks_at(point)
     and @lowest < level
@@ -121,11 +121,11 @@ pub spec fn Groove.cuts_below(self, point: Point, level: Int) -> Bool {
 
 // Returns a moment at which the cutter is lowest over a point that it passes over. On a level move,
 // that's when it's nearest.
-pub fn Groove.moment_over(self, point: Point) -> F64 {
+pub fn CourseUnderside.moment_over(self, point: Point) -> F64 {
   target = @target(point)
   if @track.z_at(@low_end) == @track.z_at(@high_end) { return @track.nearest_moment(target) }
-  if @shape is :line(incline, _) {
-    return @low_end + incline.share_until_over(point) * (@high_end - @low_end)
+  if @shape is :line(line, _) {
+    return @low_end + line.share_until_over(point) * (@high_end - @low_end)
   }
 
   @lowest_moment(target) else panic("the cutter passes over the point")
@@ -136,7 +136,7 @@ const hair = 0.000_000_005
 
 // Returns where a point is from the start. It's moved a little, so that if it's on the cutter's rim
 // it falls to the side that it leans to.
-fn Groove.target(self, point: Point) -> Vector {
+fn CourseUnderside.target(self, point: Point) -> Vector {
   (lean_x, lean_y) = point.lean()
   leaned = Vector { x: F64(point.x), y: F64(point.y) }.minus(@track.start)
     .plus(Vector { x: F64(lean_x) * 200.0 * hair, y: F64(lean_y) * 6.0 * hair })
@@ -147,7 +147,7 @@ fn Groove.target(self, point: Point) -> Vector {
   for (end, offset) in [(to, @track.chord), (from, Vector { x: 0.0, y: 0.0 })] {
     away = leaned.minus(offset)
     if (away.length() - @radius()).abs() > 250.0 * hair { continue }
-    is_covered = Incline.new(end, end, @diameter).lowest_over(point) is not none
+    is_covered = LineUnderside.new(end, end, @diameter).lowest_over(point) is not none
     if is_covered != @is_over(away) {
       outward = if is_covered { -500.0 * hair } else { 500.0 * hair }
       return leaned.plus(away.times(outward / @radius(), 0.0))
@@ -157,16 +157,16 @@ fn Groove.target(self, point: Point) -> Vector {
   leaned
 }
 
-fn Groove.radius(self) -> F64 { F64(@diameter) / 2.0 }
+fn CourseUnderside.radius(self) -> F64 { F64(@diameter) / 2.0 }
 
 // `away` is the way between the cutter's center and a target.
-fn Groove.is_over(self, away: Vector) -> Bool {
+fn CourseUnderside.is_over(self, away: Vector) -> Bool {
   away.dot(away) - @radius() * @radius() <= 2.0 * @radius() * hair
 }
 
 // Goes from the low end until the cutter is over the target. Each step ends before the gap could
 // have closed, however the course bends, so nothing is stepped over.
-fn Groove.lowest_moment(self, target: Vector) -> F64? {
+fn CourseUnderside.lowest_moment(self, target: Vector) -> F64? {
   bend = @track.bend_near(target)
   direction = if @low_end < @high_end { 1.0 } else { -1.0 }
   var moment = @low_end, travel = @at_low_end
