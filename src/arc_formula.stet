@@ -2,7 +2,7 @@
 // point by a formula, which takes the arc for part of a true circle, and leaves the few that are
 // too close to call to the search in course_sweep.stet. Lengths are in microns.
 import math { tau }
-import ./course { Arc, Track, Vector }
+import ./course { Arc, Tracer, Vector }
 import ./geometry { Length, Point }
 
 // On the circle, a cutter of radius `narrow` covers no more than the real one does on the arc, and
@@ -24,7 +24,7 @@ const z_margin = 0.000_001
 
 // `low_end` and `high_end` are the moments between which the arc is cut.
 pub fn ArcFormula.new(
-  track: Track,
+  tracer: Tracer,
   arc: Arc,
   low_end: F64,
   high_end: F64,
@@ -34,15 +34,15 @@ pub fn ArcFormula.new(
   margin = arc.growth.abs() / 2.0 + 0.001 + arc.radius * 1e-14
   turned = arc.angle * low_end
   ArcFormula {
-    center: track.start.minus(arc.spoke),
+    center: tracer.start.minus(arc.spoke),
     radius: arc.radius + arc.growth / 2.0,
     narrow: max(cutter_radius - margin, 0.0),
     wide: cutter_radius + margin,
     low_spoke: arc.spoke.times(turned.cos() / arc.radius, turned.sin() / arc.radius),
     turning: if (arc.angle > 0.0) == (low_end < high_end) { 1.0 } else { -1.0 },
     angle: (arc.angle * (high_end - low_end)).abs(),
-    low_z: track.z_at(low_end),
-    rise: ((track.z_at(1.0) - track.z_at(0.0)) / arc.angle).abs(),
+    low_z: tracer.z_at(low_end),
+    rise: ((tracer.z_at(1.0) - tracer.z_at(0.0)) / arc.angle).abs(),
   }
 }
 

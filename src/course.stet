@@ -53,9 +53,9 @@ pub fn Course.flaw(self) -> Flaw? {
     return :no_radius
   }
 
-  track = @track()
-  if track.arc is some(arc) and arc.growth.abs() > max_growth + noise { return :uneven_radius }
-  (low, high) = track.bounds()
+  tracer = @tracer()
+  if tracer.arc is some(arc) and arc.growth.abs() > max_growth + noise { return :uneven_radius }
+  (low, high) = tracer.bounds()
   if max(max(-low.x, high.x), max(-low.y, high.y)) > F64(max_length) + noise {
     return :out_of_range
   }
@@ -82,18 +82,19 @@ fn microns(x: Int, y: Int) -> Vector { Vector { x: F64(x) / F64(micron), y: F64(
 // is clockwise. `growth` is the change in its radius.
 pub data Arc { spoke: Vector, radius: F64, growth: F64, angle: F64 }
 
-// A course, with what's needed to follow it worked out once. A moment on it is from 0 to 1.
-pub type Track {
+// Follows a course in floats, with what's needed for that worked out once. A moment on it is from 0
+// to 1.
+pub type Tracer {
   pub readonly course: Course,
   pub readonly start: Vector,
   pub readonly chord: Vector,
   pub readonly arc: Arc?,
 }
 
-pub fn Course.track(self) -> Track {
+pub fn Course.tracer(self) -> Tracer {
   (dx, dy) = (@to.x - @from.x, @to.y - @from.y)
   arc = @turn.map(turn => arc_of(turn, dx, dy))
-  Track { course: self, start: microns(@from.x, @from.y), chord: microns(dx, dy), arc }
+  Tracer { course: self, start: microns(@from.x, @from.y), chord: microns(dx, dy), arc }
 }
 
 // The products are exact, so a full circle is never mistaken for a very short arc.
@@ -108,18 +109,18 @@ fn arc_of(turn: Turn, dx: Int, dy: Int) -> Arc {
   Arc { spoke, radius: spoke.length(), growth, angle }
 }
 
-// How far the cutter has gone from the start, and how fast that's changing.
-pub data Travel { offset: Vector, velocity: Vector }
+// Where the cutter is at one moment, measured from the start, and how fast that's changing.
+pub data Waypoint { offset: Vector, velocity: Vector }
 
 // It works from the start and not from the center, which keeps a very flat arc precise.
-pub fn Track.travel_at(self, moment: F64) -> Travel {
-  arc = @arc else return Travel { offset: @chord.times(moment, 0.0), velocity: @chord }
+pub fn Tracer.waypoint_at(self, moment: F64) -> Waypoint {
+  arc = @arc else return Waypoint { offset: @chord.times(moment, 0.0), velocity: @chord }
   half = arc.angle * moment / 2.0
   half_sine = half.sin()
   (sine, versine) = (2.0 * half_sine * half.cos(), 2.0 * half_sine * half_sine)
   (cosine, rate) = (1.0 - versine, arc.growth / arc.radius)
   scale = 1.0 + rate * moment
-  Travel {
+  Waypoint {
     offset: arc.spoke.times(rate * moment * cosine - versine, scale * sine),
     velocity: arc.spoke.times(
       rate * cosine - scale * arc.angle * sine,
@@ -128,15 +129,15 @@ pub fn Track.travel_at(self, moment: F64) -> Travel {
   }
 }
 
-fn Track.point_at(self, moment: F64) -> Vector { @start.plus(@travel_at(moment).offset) }
+fn Tracer.point_at(self, moment: F64) -> Vector { @start.plus(@waypoint_at(moment).offset) }
 
 // In microns.
-pub fn Track.z_at(self, moment: F64) -> F64 {
+pub fn Tracer.z_at(self, moment: F64) -> F64 {
   (F64(@course.from.z) + F64(@course.to.z - @course.from.z) * moment) / F64(micron)
 }
 
 // Returns where the cutter is, to the nearest micron that's in range.
-pub fn Track.position_at(self, moment: F64) -> Position {
+pub fn Tracer.position_at(self, moment: F64) -> Position {
   if moment <= 0.0 { return @course.from.rounded() }
   if moment >= 1.0 { return @course.to.rounded() }
   point = @point_at(moment)
@@ -148,12 +149,12 @@ pub fn round_down(length: F64) -> Int { length.floor().to_int() else panic("a co
 fn rounded(length: F64) -> Length { length.round().to_int_clamped(-max_length, max_length) }
 
 // In microns, and near enough to pace the playing.
-pub fn Track.length(self) -> F64 {
-  @travel_at(0.5).velocity.length().hypot(@z_at(1.0) - @z_at(0.0))
+pub fn Tracer.length(self) -> F64 {
+  @waypoint_at(0.5).velocity.length().hypot(@z_at(1.0) - @z_at(0.0))
 }
 
 // Returns the front left and the back right corner of the box that the cutter's center stays in.
-pub fn Track.bounds(self) -> (Vector, Vector) {
+pub fn Tracer.bounds(self) -> (Vector, Vector) {
   var moments: List<F64> = [1.0]
   if @arc is some(arc) {
     // The cutter moves along an axis once in each quarter turn, later if the radius is growing.
@@ -186,7 +187,7 @@ fn Arc.moment_turned(self, angle: F64) -> F64 {
 pub const max_stray = 2
 
 // Returns how many straight moves, each an equal part of the course, keep within `max_stray` of it.
-pub fn Track.chord_count(self) -> Int {
+pub fn Tracer.chord_count(self) -> Int {
   claim result >= 1
 
   // The course is never farther than this from its chord, in microns.
@@ -201,19 +202,19 @@ fn Arc.acceleration(self) -> F64 {
 
 // Returns how fast the squared distance to a target can curve downward, as half of its second
 // derivative. A target is measured from the start.
-pub fn Track.bend_near(self, target: Vector) -> F64 {
+pub fn Tracer.bend_near(self, target: Vector) -> F64 {
   arc = @arc else return 0.0
   target.plus(arc.spoke).length() * arc.acceleration()
 }
 
 // Returns about when the cutter is nearest to a target. It places a warning, and never decides one.
-pub fn Track.nearest_moment(self, target: Vector) -> F64 {
+pub fn Tracer.nearest_moment(self, target: Vector) -> F64 {
   count = @chord_count()
   var nearest = 0.0, least = F64.infinity()
   for index in 0..count {
     (first, last) = (F64(index) / F64(count), F64(index + 1) / F64(count))
-    from = @travel_at(first).offset
-    chord = @travel_at(last).offset.minus(from)
+    from = @waypoint_at(first).offset
+    chord = @waypoint_at(last).offset.minus(from)
     along = target.minus(from).dot(chord)
     part = if along <= 0.0 { 0.0 } else { min(along / chord.dot(chord), 1.0) }
     distance = from.plus(chord.times(part, 0.0)).minus(target).length()

@@ -21,8 +21,8 @@ test nearest_micron {
 
 test "an arc goes the way that it's told, seen from above" {
   (from, to) = (place(17.0, 25.0), place(20.0, 28.0, -1.0))
-  short = arc(from, to, 3.0, 0.0, is_clockwise: true).track()
-  long = arc(from, to, 3.0, 0.0, is_clockwise: false).track()
+  short = arc(from, to, 3.0, 0.0, is_clockwise: true).tracer()
+  long = arc(from, to, 3.0, 0.0, is_clockwise: false).tracer()
   expect short.position_at(0.5) == Position { x: 17_879, y: 27_121, z: -500 }
   expect long.position_at(1.0 / 3.0) == Position { x: 20_000, y: 22_000, z: -333 }
   expect long.length().round() == 14_172.0
@@ -31,12 +31,13 @@ test "an arc goes the way that it's told, seen from above" {
 test "an arc that ends where it began is a full circle, and one that ends just past there isn't" {
   is_clockwise = each(false, true)
   (from, past) = (place(40.0, 20.0), if is_clockwise { 19.999_999 } else { 20.000_001 })
-  expect arc(from, from, -10.0, 0.0, is_clockwise).track().position_at(0.5).x == 20_000
-  expect arc(from, place(40.0, past), -10.0, 0.0, is_clockwise).track().position_at(0.5).x == 40_000
+  expect arc(from, from, -10.0, 0.0, is_clockwise).tracer().position_at(0.5).x == 20_000
+  expect arc(from, place(40.0, past), -10.0, 0.0, is_clockwise).tracer().position_at(0.5).x
+    == 40_000
 }
 
 test "the radius changes evenly" {
-  spiral = arc(place(10.0, 0.0), place(10.008, 0.0), -10.0, 0.0, is_clockwise: false).track()
+  spiral = arc(place(10.0, 0.0), place(10.008, 0.0), -10.0, 0.0, is_clockwise: false).tracer()
   expect spiral.position_at(0.25).y == 10_002 and spiral.position_at(0.5).x == -10_004
 }
 
@@ -65,22 +66,22 @@ test "any course is followed as the model follows it, and its chords keep near i
     for bend in tours.tour(seed, step) {
       course = bend.course()
       expect course.flaw() is none
-      follows(course.track(), bend)
+      follows(course.tracer(), bend)
     }
   }
 }
 
-fn follows(track: Track, bend: Bend) {
-  (model, count) = (Model.of(bend), F64(track.chord_count()))
-  (low, high) = track.bounds()
+fn follows(tracer: Tracer, bend: Bend) {
+  (model, count) = (Model.of(bend), F64(tracer.chord_count()))
+  (low, high) = tracer.bounds()
   for step in 0..=211 {
     moment = F64(step) / 211.0
     (x, y, z) = model.at(moment)
-    expect track.point_at(moment).minus(Vector { x, y }).length() < 0.000_001
+    expect tracer.point_at(moment).minus(Vector { x, y }).length() < 0.000_001
     expect low.x - 5.0 < x < high.x + 5.0 and low.y - 5.0 < y < high.y + 5.0
 
     chord = (moment * count).floor()
-    (a, b) = (track.position_at(chord / count), track.position_at((chord + 1.0) / count))
+    (a, b) = (tracer.position_at(chord / count), tracer.position_at((chord + 1.0) / count))
     part = moment * count - chord
     off_x = F64(a.x) + part * F64(b.x - a.x) - x
     off_y = F64(a.y) + part * F64(b.y - a.y) - y

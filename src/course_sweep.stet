@@ -2,7 +2,7 @@
 // along the course itself, and not along chords. Those would leave slivers, which a second pass
 // over the same circle would take at their full height.
 import ./arc_formula { ArcFormula }
-import ./course { Angstroms, Course, Place, Track, Travel, Vector, round_down }
+import ./course { Angstroms, Course, Place, Tracer, Waypoint, Vector, round_down }
 import ./geometry { Length, Point }
 import ./line_underside { LineUnderside }
 import ./plain_sweep { Diameter, PlainSweep }
@@ -13,12 +13,12 @@ pub data CourseSweep { course: Course, diameter: Diameter, progress: Progress = 
 
 // A sweep, with what's needed to find its heights worked out once for all the points under it.
 pub type CourseUnderside {
-  track: Track,
+  tracer: Tracer,
   shape: Shape,
   diameter: Diameter,
   low_end: F64,  // These two are moments.
   high_end: F64,
-  at_low_end: Travel,
+  at_low_end: Waypoint,
   pub readonly x_range: (Int, Int),
   pub readonly y_range: (Int, Int),
   pub readonly lowest: Int,
@@ -31,23 +31,23 @@ type Shape = line(LineUnderside, straightened: PlainSweep?) | arc(ArcFormula)
 const spare = 50
 
 pub fn CourseSweep.underside(self) -> CourseUnderside {
-  (track, last) = (@course.track(), playhead.moment_of(@progress))
+  (tracer, last) = (@course.tracer(), playhead.moment_of(@progress))
   (low_end, high_end) = if @course.to.z < @course.from.z { (last, 0.0) } else { (0.0, last) }
-  (low, high) = track.bounds()
+  (low, high) = tracer.bounds()
   reach = @diameter / 2 + spare
   CourseUnderside {
-    track,
-    shape: match track.arc {
-      some(arc) => :arc(ArcFormula.new(track, arc, low_end, high_end, F64(@diameter) / 2.0))
+    tracer,
+    shape: match tracer.arc {
+      some(arc) => :arc(ArcFormula.new(tracer, arc, low_end, high_end, F64(@diameter) / 2.0))
       none => @line()
     },
     diameter: @diameter,
     low_end,
     high_end,
-    at_low_end: track.travel_at(low_end),
+    at_low_end: tracer.waypoint_at(low_end),
     x_range: (round_down(low.x) - reach, round_down(high.x) + reach),
     y_range: (round_down(low.y) - reach, round_down(high.y) + reach),
-    lowest: round_down(track.z_at(low_end)),
+    lowest: round_down(tracer.z_at(low_end)),
   }
 }
 
@@ -100,7 +100,7 @@ pub fn CourseUnderside.lowest_over(self, point: Point) -> Int? {
 }
 
 fn CourseUnderside.search_over(self, point: Point) -> Int? {
-  round_down(@track.z_at(try @lowest_moment(@target(point))))
+  round_down(@tracer.z_at(try @lowest_moment(@target(point))))
 }
 
 // The point is within the ranges along X, and not in the gap.
@@ -123,7 +123,7 @@ pub spec fn CourseUnderside.cuts_below(self, point: Point, level: Int) -> Bool {
 // that's when it's nearest.
 pub fn CourseUnderside.moment_over(self, point: Point) -> F64 {
   target = @target(point)
-  if @track.z_at(@low_end) == @track.z_at(@high_end) { return @track.nearest_moment(target) }
+  if @tracer.z_at(@low_end) == @tracer.z_at(@high_end) { return @tracer.nearest_moment(target) }
   if @shape is :line(line, _) {
     return @low_end + line.share_until_over(point) * (@high_end - @low_end)
   }
@@ -138,13 +138,13 @@ const hair = 0.000_000_005
 // it falls to the side that it leans to.
 fn CourseUnderside.target(self, point: Point) -> Vector {
   (lean_x, lean_y) = point.lean()
-  leaned = Vector { x: F64(point.x), y: F64(point.y) }.minus(@track.start)
+  leaned = Vector { x: F64(point.x), y: F64(point.y) }.minus(@tracer.start)
     .plus(Vector { x: F64(lean_x) * 200.0 * hair, y: F64(lean_y) * 6.0 * hair })
 
   // That can take a point across the rim. At an arc's ends it's put back, or the straight move that
   // begins or ends there would meet it.
-  (from, to) = (@track.course.from, @track.course.to)
-  for (end, offset) in [(to, @track.chord), (from, Vector { x: 0.0, y: 0.0 })] {
+  (from, to) = (@tracer.course.from, @tracer.course.to)
+  for (end, offset) in [(to, @tracer.chord), (from, Vector { x: 0.0, y: 0.0 })] {
     away = leaned.minus(offset)
     if (away.length() - @radius()).abs() > 250.0 * hair { continue }
     is_covered = LineUnderside.new(end, end, @diameter).lowest_over(point) is not none
@@ -167,16 +167,16 @@ fn CourseUnderside.is_over(self, away: Vector) -> Bool {
 // Goes from the low end until the cutter is over the target. Each step ends before the gap could
 // have closed, however the course bends, so nothing is stepped over.
 fn CourseUnderside.lowest_moment(self, target: Vector) -> F64? {
-  bend = @track.bend_near(target)
+  bend = @tracer.bend_near(target)
   direction = if @low_end < @high_end { 1.0 } else { -1.0 }
-  var moment = @low_end, travel = @at_low_end
+  var moment = @low_end, waypoint = @at_low_end
   loop {
-    away = travel.offset.minus(target)
+    away = waypoint.offset.minus(target)
     if @is_over(away) { return moment }
 
     // After a step, the gap is at least gap + slope * step - bend * step * step.
     gap = away.dot(away) - @radius() * @radius()
-    slope = 2.0 * direction * away.dot(travel.velocity)
+    slope = 2.0 * direction * away.dot(waypoint.velocity)
     if slope >= 0.0 and bend == 0.0 { return none }
     root = (slope * slope + 4.0 * bend * gap).sqrt()
     step = if slope < 0.0 { 2.0 * gap / (root - slope) } else { (root + slope) / (2.0 * bend) }
@@ -184,6 +184,6 @@ fn CourseUnderside.lowest_moment(self, target: Vector) -> F64? {
     next = moment + direction * step
     if next == moment { return moment }
     moment = next
-    travel = @track.travel_at(moment)
+    waypoint = @tracer.waypoint_at(moment)
   }
 }

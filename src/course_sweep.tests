@@ -127,7 +127,7 @@ test "an arc's formula gives just the heights that the search does, however far 
       sweep = CourseSweep { course: bend.course(), diameter }
       for underside in [sweep.underside(), CourseSweep { ..sweep, progress }.underside()] {
         for _ in 0..50 {
-          near = underside.track.position_at(rng.float())
+          near = underside.tracer.position_at(rng.float())
           x = Length.of(near.x + rng.below(diameter + 5) - diameter / 2 - 2) else continue
           y = Length.of(near.y + rng.below(diameter + 5) - diameter / 2 - 2) else continue
           expect underside.lowest_over(Point { x, y }) == underside.search_over(Point { x, y })

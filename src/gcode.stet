@@ -5,8 +5,8 @@ import ./statement
 // G0, G1, G2 and G3.
 pub type Mode = rapid | straight | clockwise | counterclockwise
 
-// G28 is `home`.
-pub type Travel = mode(Mode) | home
+// A line has at most one of the codes that say how to move. G28 is `home`.
+pub type MotionCode = mode(Mode) | home
 
 pub type Units = millimeters | inches
 pub type Distances = absolute | incremental
@@ -18,7 +18,7 @@ const one = 1_000_000
 
 // The words of a line that aren't harmless.
 pub data Order {
-  travel: Travel? = none,
+  motion_code: MotionCode? = none,
   units: Units? = none,
   distances: Distances? = none,
   x: Number? = none,
@@ -131,11 +131,11 @@ fn Order.add(edit self, word: Word) {
     ('Z', _) => @z = word.number()
     ('I', _) => @i = word.number()
     ('J', _) => @j = word.number()
-    ('G', some(0)) => choose(edit @travel, :mode(:rapid), word)
-    ('G', some(10)) => choose(edit @travel, :mode(:straight), word)
-    ('G', some(20)) => choose(edit @travel, :mode(:clockwise), word)
-    ('G', some(30)) => choose(edit @travel, :mode(:counterclockwise), word)
-    ('G', some(280)) => choose(edit @travel, :home, word)
+    ('G', some(0)) => choose(edit @motion_code, :mode(:rapid), word)
+    ('G', some(10)) => choose(edit @motion_code, :mode(:straight), word)
+    ('G', some(20)) => choose(edit @motion_code, :mode(:clockwise), word)
+    ('G', some(30)) => choose(edit @motion_code, :mode(:counterclockwise), word)
+    ('G', some(280)) => choose(edit @motion_code, :home, word)
     ('G', some(200)) => choose(edit @units, :inches, word)
     ('G', some(210)) => choose(edit @units, :millimeters, word)
     ('G', some(900)) => choose(edit @distances, :absolute, word)

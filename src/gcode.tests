@@ -18,7 +18,7 @@ test "words may run together, in either case and any order, around comments" {
     "\tN10 Z-2 (X5; down) X1()G091 G20.0 G01 G1 ; (Y7",
   )
   expect parse(line) == :order(Order {
-    travel: :mode(:straight),
+    motion_code: :mode(:straight),
     units: :inches,
     distances: :incremental,
     x: one,

@@ -75,11 +75,11 @@ pub fn Setup.chords(self, move: Move) -> List<PlainSweep> {
   claim every chord in result { chord.diameter == @diameter }
 
   if move.exact_course?.turn is none { return [@chord(move)] }
-  track = move.course().track()
-  count = track.chord_count()
+  tracer = move.course().tracer()
+  count = tracer.chord_count()
   var chords = List<PlainSweep>(), from = move.from
   for index in 1..count {
-    to = track.position_at(F64(index) / F64(count))
+    to = tracer.position_at(F64(index) / F64(count))
     chords.push(PlainSweep { from, to, diameter: @diameter })
     from = to
   }

@@ -154,6 +154,6 @@ fn seconds_for(move: Move) -> F64 {
     :rapid => 150 * mm
   }
 
-  length = move.exact_course?.track().length() else F64(dx * dx + dy * dy + dz * dz).sqrt()
+  length = move.exact_course?.tracer().length() else F64(dx * dx + dy * dy + dz * dz).sqrt()
   length / F64(microns_per_second)
 }

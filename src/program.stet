@@ -125,13 +125,13 @@ fn Machine.accept(edit self, lines: [Line], index: Size, start: Place, has_moved
 
   @units = order.units else @units
   @distances = order.distances else @distances
-  if order.travel is some(:mode(mode)) { @mode = mode }
+  if order.motion_code is some(:mode(mode)) { @mode = mode }
   if order.changes_tool { @may_change_tool = false }
   @has_ended = order.ends
-  if order.travel is not some(:home) and not order.has_move() { return none }
+  if order.motion_code is not some(:home) and not order.has_move() { return none }
 
   units = @units else fail Refused { reason: "G20 or G21 has to set the units before a move" }
-  (motion, course) = if order.travel is some(:home) {
+  (motion, course) = if order.motion_code is some(:home) {
     @way_home(order, start)
   } else {
     @way(order, units)

@@ -27,7 +27,7 @@ spec fn obeys(move: Move, start: Place, lines: [Line]) -> Bool {
     and place_after(start, lines).is_at(course.to)
     and move.from == course.from.rounded()
     and move.to == course.to.rounded()
-    and match if order.travel is some(:home) { some(Mode.rapid) } else { mode_after(lines) } {
+    and match if order.motion_code is some(:home) { some(Mode.rapid) } else { mode_after(lines) } {
       none => false
       some(:rapid) => move.motion is :rapid and course.turn is none and not order.has_center()
       some(:straight) => move.motion is :cut and course.turn is none and not order.has_center()
@@ -52,7 +52,7 @@ spec fn distances_after(lines: [Line]) -> Distances {
 
 spec fn mode_after(lines: [Line]) -> Mode? {
   last = lines.last() else return none
-  if order_in(last).travel is some(:mode(mode)) {
+  if order_in(last).motion_code is some(:mode(mode)) {
     mode
   } else {
     mode_after(lines[..lines.size - 1])
@@ -84,7 +84,7 @@ spec fn place_after(start: Place, lines: [Line]) -> Sum {
 spec fn axis_after(word: Number?, before: Int, start: Int, lines: [Line]) -> Int {
   number = word else return before
   given = length_of(number, units_after(lines))
-  if order_in(lines.last() else :blank).travel is some(:home) { return start }
+  if order_in(lines.last() else :blank).motion_code is some(:home) { return start }
   if distances_after(lines) is :incremental { before + given } else { given }
 }
 

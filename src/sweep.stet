@@ -33,7 +33,7 @@ pub fn Sweep.up_to(self, progress: Progress) -> Sweep {
 pub fn Sweep.end(self) -> Position {
   match self {
     :plain(sweep) => sweep.to
-    :course(sweep) => sweep.course.track().position_at(playhead.moment_of(sweep.progress))
+    :course(sweep) => sweep.course.tracer().position_at(playhead.moment_of(sweep.progress))
   }
 }
 
@@ -42,7 +42,7 @@ pub fn Sweep.twice_middle(self) -> (Int, Int) {
   match self {
     :plain(sweep) => (sweep.from.x + sweep.to.x, sweep.from.y + sweep.to.y)
     :course(sweep) => {
-      middle = sweep.course.track().position_at(0.5)
+      middle = sweep.course.tracer().position_at(0.5)
       (2 * middle.x, 2 * middle.y)
     }
   }
