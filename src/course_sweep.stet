@@ -2,14 +2,14 @@
 // along the course itself, and not along chords. Those would leave slivers, which a second pass
 // over the same circle would take at their full height.
 import ./arc_formula { ArcFormula }
-import ./course { Angstroms, Course, Place, Tracer, Waypoint, Vector, round_down }
+import ./course { Angstroms, Course, Place, Tracer, Vector, Waypoint, round_down }
 import ./geometry { Length, Point }
 import ./line_underside { LineUnderside }
 import ./plain_sweep { Diameter, PlainSweep }
-import ./playhead { Progress }
+import ./progress { Progress, complete, moment_of }
 
 // The cutter has gone `progress` of the way along `course`.
-pub data CourseSweep { course: Course, diameter: Diameter, progress: Progress = playhead.complete }
+pub data CourseSweep { course: Course, diameter: Diameter, progress: Progress = complete }
 
 // A sweep, with what's needed to find its heights worked out once for all the points under it.
 pub type CourseUnderside {
@@ -31,7 +31,7 @@ type Shape = line(LineUnderside, straightened: PlainSweep?) | arc(ArcFormula)
 const spare = 50
 
 pub fn CourseSweep.underside(self) -> CourseUnderside {
-  (tracer, last) = (@course.tracer(), playhead.moment_of(@progress))
+  (tracer, last) = (@course.tracer(), moment_of(@progress))
   (low_end, high_end) = if @course.to.z < @course.from.z { (last, 0.0) } else { (0.0, last) }
   (low, high) = tracer.bounds()
   reach = @diameter / 2 + spare
@@ -66,7 +66,7 @@ fn CourseSweep.line(self) -> Shape {
 }
 
 fn between(from: Angstroms, to: Angstroms, progress: Progress) -> Angstroms {
-  from + (to - from) * progress / playhead.complete
+  from + (to - from) * progress / complete
 }
 
 // Returns a lowest and a highest X that the cutter stays between on the line at `y`.

@@ -27,8 +27,7 @@ test helix_height {
 }
 
 test "an arc that's half made has cut half as far" {
-  underside =
-    CourseSweep { course: helix, diameter: 6 * mm, progress: playhead.complete / 2 }.underside()
+  underside = CourseSweep { course: helix, diameter: 6 * mm, progress: complete / 2 }.underside()
   expect underside.lowest == -1000
     and underside.lowest_over(Point { x: 20_000, y: 17_001 }) == -1000
   expect underside.lowest_over(Point { x: 20_000, y: 16_999 }) is none

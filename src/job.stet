@@ -5,7 +5,7 @@ import ./course { Course, Place }
 import ./course_sweep { CourseSweep }
 import ./geometry { Extent, Position }
 import ./plain_sweep { PlainSweep }
-import ./playhead
+import ./progress { complete }
 import ./statement { Block, Motion, Plateau, Setting, Statement, Target }
 import ./sweep { Sweep }
 
@@ -52,7 +52,7 @@ pub fn Setup.sweep(self, move: Move) -> Sweep {
       and sweep.diameter == @diameter
     :course(sweep) => move.exact_course == sweep.course
       and sweep.diameter == @diameter
-      and sweep.progress == playhead.complete
+      and sweep.progress == complete
   }
 
   match move.exact_course {

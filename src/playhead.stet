@@ -3,15 +3,9 @@ import ./acceptance { Accepted }
 import ./geometry { Position, mm }
 import ./hazards { Finding }
 import ./job { Move }
+import ./progress { Progress, complete }
 import ./report { Run }
 import ./sweep { Sweep }
-
-pub const complete = 1_000_000
-
-// How much of a move has been made, in millionths.
-pub type Progress = Int where 0 <= it <= complete
-
-pub fn moment_of(progress: Progress) -> F64 { F64(progress) / F64(complete) }
 
 // Every move before `move` has been made, and so has `progress` of that one.
 pub data Playhead { move: Size, progress: Progress }

@@ -2,6 +2,7 @@
 // doesn't depend on how the user got there, and it stays sharp at any zoom.
 import ./geometry { Length }
 import ./playhead { Playhead }
+import ./progress { complete }
 import ./report { Run }
 import ./stock { Stock }
 
@@ -22,7 +23,7 @@ pub fn Relief.new(run: Run, at: Playhead, xs: [Length], ys: [Length]) -> Relief 
     result.now.is_left_by(run.first_cuts(at.move) + [at.sweep_so_far(run)])
   }
 
-  claim if at.progress == playhead.complete { result.now.is_left_by(run.first_cuts(at.move + 1)) }
+  claim if at.progress == complete { result.now.is_left_by(run.first_cuts(at.move + 1)) }
 
   var before = Stock.new(xs, ys, -run.job.setup.block.thickness)
   run.replay(edit before, 0, at.move)

@@ -26,7 +26,7 @@ test "stepping back through the sample meets the stock that was there on the way
 test "a move that's half made has cut half as far" {
   text = "stock 40 10 10 / cutter 2 / max-pass 2 / start X0 Y5 Z-1 / cut X40 / end"
   run = run_of(check_job(text))
-  halfway = Playhead { move: 0, progress: playhead.complete / 2 }
+  halfway = Playhead { move: 0, progress: complete / 2 }
   relief = Relief.new(run, halfway, [0, 20_999, 21_001], [5000])
   expect relief.before.heights == [0, 0, 0] and relief.now.heights == [-1000, -1000, 0]
 }

@@ -1,3 +1,4 @@
+import ./progress { complete }
 import ./report { Report }
 import ./testing/jobs { check_job, run_of }
 import ./testing/plans { Plan }
@@ -88,7 +89,7 @@ test "in any job, the metal and the clamps are drawn as high as they stand" (
   rows: u8,
 ) {
   run = run_of(Report.check(Plan.new(seed).text()))
-  at = Playhead { move: move % run.job.moves.size, progress: playhead.complete }
+  at = Playhead { move: move % run.job.moves.size, progress: complete }
   (setup, scene, tool) = (run.job.setup, Scene.of(run), at.tool(run))
   var frame = Frame.new((label_width + 24, 2 + rows % 8))
   draw(edit frame, run, at, scene, :x)

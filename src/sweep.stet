@@ -1,8 +1,8 @@
 // The space that the cutter passes through in any one move, as the grid and the pictures need it.
 import ./course_sweep { CourseSweep, CourseUnderside }
 import ./geometry { Length, Point, Position }
-import ./plain_sweep { Diameter, PlainUnderside, PlainSweep }
-import ./playhead { Progress }
+import ./plain_sweep { Diameter, PlainSweep, PlainUnderside }
+import ./progress { Progress, moment_of }
 
 pub type Sweep = plain(PlainSweep) | course(CourseSweep)
 
@@ -24,8 +24,7 @@ pub fn Sweep.with_diameter(self, diameter: Diameter) -> Sweep {
 // Returns the first part of a whole move.
 pub fn Sweep.up_to(self, progress: Progress) -> Sweep {
   match self {
-    :plain(sweep) =>
-      :plain(PlainSweep { ..sweep, to: sweep.position_at(playhead.moment_of(progress)) })
+    :plain(sweep) => :plain(PlainSweep { ..sweep, to: sweep.position_at(moment_of(progress)) })
     :course(sweep) => :course(CourseSweep { ..sweep, progress })
   }
 }
@@ -33,7 +32,7 @@ pub fn Sweep.up_to(self, progress: Progress) -> Sweep {
 pub fn Sweep.end(self) -> Position {
   match self {
     :plain(sweep) => sweep.to
-    :course(sweep) => sweep.course.tracer().position_at(playhead.moment_of(sweep.progress))
+    :course(sweep) => sweep.course.tracer().position_at(moment_of(sweep.progress))
   }
 }
 

@@ -1,3 +1,4 @@
+import ./progress { complete }
 import ./testing/jobs { check_job, check_program, run_of }
 
 // With its margin, this fills 22 columns by 6 rows, and each pixel is 2 mm across.
@@ -46,7 +47,7 @@ test "an arc's path and its cut are drawn along its curve" {
   setup = "stock 40 20 10 / cutter 4 / max-pass 6 / finish 0 0 40 20 6 / start X4 Y0 Z-6 / end"
   run = run_of(check_program(setup, "G21 G2 X36 I16 M2"))
   var frame = Frame.new((44, 12))
-  draw(edit frame, run, Playhead { move: 0, progress: playhead.complete / 2 }, Scene.of(run))
+  draw(edit frame, run, Playhead { move: 0, progress: complete / 2 }, Scene.of(run))
   expect frame.text() == """
 
         ████████████████████████████████████

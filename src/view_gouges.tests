@@ -1,7 +1,7 @@
 // Which cells of the pictures are red.
 import extra/tui { Frame }
 import ./palette
-import ./playhead
+import ./progress { complete }
 import ./testing/jobs { check_job, check_program, open_job, run_of, tiny_report }
 import ./testing/screens { Screen, end, frame_after, left, right, text_after }
 
@@ -62,7 +62,7 @@ test "a ramp that just clears an edge isn't red anywhere along the way" {
   setup = "stock 0.2 0.1 0.1 / cutter 0.05 / max-pass 1 / finish 0.1 0 0.2 0.1 0.05"
   ramp = "start X0.035 Y0.05 Z0.003 / cut X0.185 Z-0.002 / end"
   var screen = Screen.new(check_job("{setup} / {ramp}"), (120, 24))
-  while screen.viewer.app.at.progress < playhead.complete {
+  while screen.viewer.app.at.progress < complete {
     screen.viewer.add(:time_passed(100us))
     frame = screen.frame()
     expect frame.text().starts_with(" CLEAN") and red_cells(frame) == 1
