@@ -1,6 +1,6 @@
-// The band around an arc's center that the cutter stays in. It gives the height over nearly every
-// point by a formula, which takes the arc for part of a true circle, and leaves the few that are
-// too close to call to the search in course_sweep.stet. Lengths are in microns.
+// Gives the height over nearly every point under an arc, by taking it for part of a true circle.
+// The few points that are too close to call are left to the search in arc_underside.stet. Lengths
+// are in microns.
 import math { tau }
 import ./course { Arc, Tracer, Vector }
 import ./geometry { Length, Point }
@@ -80,12 +80,17 @@ pub fn ArcFormula.estimate(self, point: Point) -> Estimate {
   if from_low_end < @narrow { return :lowest(@low_z) }
   if from_low_end < 2.0 * @wide - @narrow or off_circle >= @narrow { return :too_close }
 
-  // The cutter is first over the point somewhere from `earliest` to `latest`.
+  // The cutter is first over the point no sooner than the wide one, which is at `earliest`.
   (wide_lead, narrow_lead) = (@lead(@wide, distance), @lead(@narrow, distance))
   entry = target.times(wide_lead.x, -wide_lead.y)
   turned = entry.y.atan2(entry.x)
   earliest = if turned < 0.0 { turned + tau } else { turned }
   if earliest > @angle { return :missed }
+
+  // It's no later than the narrow one, which comes after that by the angle between the two leads.
+  // They lie on half of a circle of radius 1, where that angle is at most pi / 2 times the chord
+  // between them. The chord is at most the sum of their differences in X and in Y, so twice that
+  // sum is enough, and saves a second atan2.
   latest = earliest + 2.0 * (narrow_lead.x - wide_lead.x + (wide_lead.y - narrow_lead.y).abs())
   if latest > @angle { return :too_close }
   if @rise == 0.0 { return :lowest(@low_z) }

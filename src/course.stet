@@ -196,15 +196,8 @@ pub fn Tracer.chord_count(self) -> Int {
 }
 
 // The velocity never changes faster than this.
-fn Arc.acceleration(self) -> F64 {
+pub fn Arc.acceleration(self) -> F64 {
   @angle.abs() * ((@radius + max(@growth, 0.0)) * @angle.abs() + 2.0 * @growth.abs())
-}
-
-// Returns how fast the squared distance to a target can curve downward, as half of its second
-// derivative. A target is measured from the start.
-pub fn Tracer.bend_near(self, target: Vector) -> F64 {
-  arc = @arc else return 0.0
-  target.plus(arc.spoke).length() * arc.acceleration()
 }
 
 // Returns about when the cutter is nearest to a target. It places a warning, and never decides one.

@@ -1,5 +1,5 @@
 import random
-import ./course { Place, Turn, micron }
+import ./course { Turn, Vector, micron }
 import ./geometry { Position, mm }
 import ./testing/plans
 import ./testing/tour_model { Model }
@@ -64,7 +64,8 @@ test "any course's heights agree with the model, and its ranges hold all that it
   for step in [4, 500, 600_000] {
     for index, bend in tours.tour(seed, step) {
       diameter = (1 + index) * step
-      underside = CourseSweep { course: bend.course(), diameter }.underside()
+      sweep = CourseSweep { course: bend.course(), diameter }
+      underside = sweep.underside()
       (model, radius) = (Model.of(bend), F64(diameter) / 2.0)
 
       // These points are around the rim at a few moments, so many are grazed.
@@ -84,7 +85,7 @@ test "any course's heights agree with the model, and its ranges hold all that it
           (xs, ys) = (underside.x_range_at(point.y), underside.y_range)
           expect xs.0 <= point.x <= xs.1 and ys.0 <= point.y <= ys.1 and z >= underside.lowest
           expect is_looked_at(underside, point.x, point.y)
-          (at_x, at_y, at_z) = model.at(underside.moment_over(point))
+          (at_x, at_y, at_z) = model.at(sweep.moment_over(point))
           expect (at_x - F64(point.x)).hypot(at_y - F64(point.y)) < radius + 1.0
           expect F64(z) - 0.001 < at_z < F64(z) + 1.001
         }
@@ -115,6 +116,11 @@ test "an arc covers just what a plunge does around each of its ends" {
     == is_covered
 }
 
+fn search_over(underside: CourseUnderside, point: Point) -> Int? {
+  :arc(arc) = underside.shape else panic("the test's course is an arc")
+  arc.search_over(point)
+}
+
 test "an arc's formula gives just the heights that the search does, however far it's been made" (
   seed: u64,
   progress: Progress,
@@ -126,11 +132,11 @@ test "an arc's formula gives just the heights that the search does, however far 
       sweep = CourseSweep { course: bend.course(), diameter }
       for underside in [sweep.underside(), CourseSweep { ..sweep, progress }.underside()] {
         for _ in 0..50 {
-          near = underside.tracer.position_at(rng.float())
+          near = sweep.course.tracer().position_at(rng.float())
           x = Length.of(near.x + rng.below(diameter + 5) - diameter / 2 - 2) else continue
           y = Length.of(near.y + rng.below(diameter + 5) - diameter / 2 - 2) else continue
-          expect underside.lowest_over(Point { x, y }) == underside.search_over(Point { x, y })
-          expect underside.search_over(Point { x, y }) is none or is_looked_at(underside, x, y)
+          expect underside.lowest_over(Point { x, y }) == search_over(underside, Point { x, y })
+          expect search_over(underside, Point { x, y }) is none or is_looked_at(underside, x, y)
         }
       }
     }
@@ -158,7 +164,7 @@ test "a nearly flat arc's formula gives the search's heights too, whichever way 
   underside = CourseSweep { course, diameter: 6 * mm }.underside()
   for x in -14_000..14_000 by 301 {
     for y in -14_000..14_000 by 301 {
-      found = underside.search_over(Point { x, y })
+      found = search_over(underside, Point { x, y })
       expect underside.lowest_over(Point { x, y }) == found
         and (found is none or is_looked_at(underside, x, y))
     }

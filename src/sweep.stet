@@ -51,7 +51,7 @@ pub fn Sweep.twice_middle(self) -> (Int, Int) {
 pub fn Sweep.moment_over(self, point: Point) -> F64 {
   match self {
     :plain(sweep) => sweep.lowest_moment(sweep.span_over(point))
-    :course(sweep) => sweep.underside().moment_over(point)
+    :course(sweep) => sweep.moment_over(point)
   }
 }
 
