@@ -74,7 +74,7 @@ pub spec fn has_right_bites(
   setup: Setup,
   pitch: Extent,
 ) -> Bool {
-  sweep = setup.sweep(move)
+  sweep = Sweep.of(move, setup)
   every depth: Int {
     reports(found, :rapid_in_metal, depth)
         == (move.motion is :rapid and bites(sweep, earlier, setup.block, pitch, max(depth, 1)))
@@ -84,7 +84,9 @@ pub spec fn has_right_bites(
   }
 }
 
-pub spec fn sweeps(setup: Setup, moves: [Move]) -> [Sweep] { moves.map(move => setup.sweep(move)) }
+pub spec fn sweeps(setup: Setup, moves: [Move]) -> [Sweep] {
+  moves.map(move => Sweep.of(move, setup))
+}
 
 // The findings of the move at this index are right.
 pub spec fn are_right(
@@ -103,7 +105,7 @@ pub spec fn are_right(
           or move.exact_course is not none
           or moves[index - 1].exact_course is not none)
     } else {
-      has_right_contacts(found, setup.chords(move), move.exact_course is not none, setup)
+      has_right_contacts(found, chords_of(move, setup), move.exact_course is not none, setup)
     }
 }
 
@@ -149,7 +151,7 @@ proof fn rising_takes_nothing(
   claim metal.is_left_by(sweeps(setup, moves)[..index + 1])
   claim are_right([], setup, moves, index, pitch)
 
-  (before, rise) = (setup.chord(moves[index - 1]), setup.chord(moves[index]))
+  (before, rise) = (chord_of(moves[index - 1], setup), chord_of(moves[index], setup))
   all = sweeps(setup, moves)
   prove all[index - 1] == :plain(before) and all[index] == :plain(rise)
   prove rise.rises_from(before)
@@ -339,12 +341,14 @@ proof fn cut_is_judged(
   pitch: Extent,
 ) {
   require is_grid_of(before, setup.block, pitch), before.is_left_by(earlier)
-  require after.is_cut_from(before, setup.sweep(move)), shows_cut(found, before, after, setup, move)
+  require after.is_cut_from(before, Sweep.of(move, setup)),
+    shows_cut(found, before, after, setup, move)
 
-  claim is_grid_of(after, setup.block, pitch) and after.is_left_by(earlier + [setup.sweep(move)])
+  claim is_grid_of(after, setup.block, pitch)
+    and after.is_left_by(earlier + [Sweep.of(move, setup)])
   claim has_right_bites(found, move, earlier, setup, pitch)
 
-  sweep = setup.sweep(move)
+  sweep = Sweep.of(move, setup)
   prove every depth: Int {
     if depth > 0 {
       lowers(before, after, depth) == bites(sweep, earlier, setup.block, pitch, depth)

@@ -1,6 +1,7 @@
 // The four things that can be wrong with a move.
 part hazard_rules
 
+import ./chords { chord_of, chords_of }
 import ./course { Course }
 import ./finish { Finish, are_tiles_of, finished_z, has_top }
 import ./geometry { Area, Extent, Length, Point, Position, max_length }
@@ -88,16 +89,16 @@ fn find_in_move(
   claim if is_retract {
     has_no_contact(result)
   } else {
-    has_right_contacts(result, setup.chords(move), move.exact_course is not none, setup)
+    has_right_contacts(result, chords_of(move, setup), move.exact_course is not none, setup)
   }
 
-  claim metal.is_cut_from(old metal, setup.sweep(move))
+  claim metal.is_cut_from(old metal, Sweep.of(move, setup))
   claim shows_cut(result, old metal, metal, setup, move)
 
-  bite = bite_finding(edit metal, setup.sweep(move), move.motion, setup.max_pass)
+  bite = bite_finding(edit metal, Sweep.of(move, setup), move.motion, setup.max_pass)
   if is_retract { return [bite].filter_map(each => each) }
 
-  chords = setup.chords(move)
+  chords = chords_of(move, setup)
   found = [
     clamp_strike(chords, setup, move.exact_course is not none),
     gouge(chords, setup, finish),

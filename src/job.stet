@@ -2,12 +2,8 @@
 part job_rules
 
 import ./course { Course, Place }
-import ./course_sweep { CourseSweep }
 import ./geometry { Extent, Position }
-import ./plain_sweep { PlainSweep }
-import ./progress { complete }
 import ./statement { Block, Motion, Plateau, Setting, Statement, Target }
-import ./sweep { Sweep }
 
 // What the moves are written in.
 pub type Language = typed | gcode
@@ -41,50 +37,6 @@ pub fn Move.along(course: Course, motion: Motion, line: Size) -> Move {
 
 pub fn Move.course(self) -> Course {
   @exact_course else Course { from: Place.of(@from), to: Place.of(@to) }
-}
-
-pub fn Setup.sweep(self, move: Move) -> Sweep {
-  // The claims about hazards use this too, so it needs one of its own.
-  claim match result {
-    :plain(sweep) => move.exact_course is none
-      and sweep.from == move.from
-      and sweep.to == move.to
-      and sweep.diameter == @diameter
-    :course(sweep) => move.exact_course == sweep.course
-      and sweep.diameter == @diameter
-      and sweep.progress == complete
-  }
-
-  match move.exact_course {
-    some(course) => :course(CourseSweep { course, diameter: @diameter })
-    none => :plain(@chord(move))
-  }
-}
-
-// The straight way from a move's beginning to its end.
-pub fn Setup.chord(self, move: Move) -> PlainSweep {
-  PlainSweep { from: move.from, to: move.to, diameter: @diameter }
-}
-
-// Returns straight moves that stand for equal parts of this one, within `course.max_stray` of it.
-pub fn Setup.chords(self, move: Move) -> List<PlainSweep> {
-  // The claims about hazards use this too, so it needs some of its own.
-  claim if move.exact_course?.turn is none { result == [@chord(move)] }
-  claim result.size > 0 and result[0].from == move.from and result[result.size - 1].to == move.to
-  claim every i in 1..result.size { result[i].from == result[i - 1].to }
-  claim every chord in result { chord.diameter == @diameter }
-
-  if move.exact_course?.turn is none { return [@chord(move)] }
-  tracer = move.course().tracer()
-  count = tracer.chord_count()
-  var chords = List<PlainSweep>(), from = move.from
-  for index in 1..count {
-    to = tracer.position_at(F64(index) / F64(count))
-    chords.push(PlainSweep { from, to, diameter: @diameter })
-    from = to
-  }
-
-  chords + [PlainSweep { from, to: move.to, diameter: @diameter }]
 }
 
 pub type Job { pub readonly setup: Setup, pub readonly moves: List<Move> } where moves.size > 0

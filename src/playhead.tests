@@ -51,5 +51,6 @@ test "an arc is played along its curve, and takes as long as its length" {
   setup = job.read_setup(contents("stock 10 10 10 / cutter 6 / max-pass 2 / start X0 Y0 Z5 / end"))
   circle = job_of(program.read(setup, "G21 G2 I7.957747 M2")).moves[0]
   expect seconds_for(circle).is_near(1.0, 0.000_001)
-  expect setup.sweep(circle).up_to(complete / 4).end() == Position { x: 7958, y: 7958, z: 5 * mm }
+  expect Sweep.of(circle, setup).up_to(complete / 4).end()
+    == Position { x: 7958, y: 7958, z: 5 * mm }
 }

@@ -3,6 +3,7 @@
 part report_proof
 
 import ./acceptance { Accepted }
+import ./chords { chord_of, chords_of }
 import ./finish { Finish }
 import ./geometry { Area, Extent }
 import ./hazards { Finding, Hazard }
@@ -112,7 +113,7 @@ pub fn Run.problem_count(self, accepted: Accepted = Set()) -> Size {
   count
 }
 
-pub fn Run.sweep(self, index: Size) -> Sweep { @job.setup.sweep(@job.moves[index]) }
+pub fn Run.sweep(self, index: Size) -> Sweep { Sweep.of(@job.moves[index], @job.setup) }
 
 pub spec fn Run.cuts(self) -> [Sweep] { hazards.sweeps(@job.setup, @job.moves) }
 

@@ -28,12 +28,13 @@ spec fn cuts_into_part(sweep: PlainSweep, setup: Setup, speck: Area, at: Instant
 }
 
 // A straight move has just one, which is itself.
-fn Run.chords(self, index: Size) -> List<PlainSweep> { @job.setup.chords(@job.moves[index]) }
+fn Run.chords(self, index: Size) -> List<PlainSweep> { chords_of(@job.moves[index], @job.setup) }
 
 spec fn Run.goes_straight_up(self, index: Int) -> Bool {
   0 < index < @job.moves.size
     and @job.moves[index].exact_course?.turn is none
-    and @job.setup.chord(@job.moves[index]).rises_from(@job.setup.chord(@job.moves[index - 1]))
+    and chord_of(@job.moves[index], @job.setup)
+      .rises_from(chord_of(@job.moves[index - 1], @job.setup))
 }
 
 // This move has the warning, or else it goes straight up from where a move that has it ended.
@@ -170,7 +171,7 @@ spec fn Run.takes_too_much(self, index: Int) -> Bool {
   setup = @job.setup
   allowed = if move.motion is :cut { setup.max_pass } else { 0 }
   hazards.bites(
-    setup.sweep(move),
+    Sweep.of(move, setup),
     hazards.sweeps(setup, @job.moves)[..index],
     setup.block,
     @pitch,

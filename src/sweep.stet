@@ -1,10 +1,30 @@
 // The space that the cutter passes through in any one move, as the grid and the pictures need it.
+import ./chords { chord_of }
 import ./course_sweep { CourseSweep, CourseUnderside }
 import ./geometry { Length, Point, Position }
+import ./job { Move, Setup }
 import ./plain_sweep { Diameter, PlainSweep, PlainUnderside }
-import ./progress { Progress, moment_of }
+import ./progress { Progress, complete, moment_of }
 
 pub type Sweep = plain(PlainSweep) | course(CourseSweep)
+
+pub fn Sweep.of(move: Move, setup: Setup) -> Sweep {
+  // The claims about hazards use this too, so it needs one of its own.
+  claim match result {
+    :plain(sweep) => move.exact_course is none
+      and sweep.from == move.from
+      and sweep.to == move.to
+      and sweep.diameter == setup.diameter
+    :course(sweep) => move.exact_course == sweep.course
+      and sweep.diameter == setup.diameter
+      and sweep.progress == complete
+  }
+
+  match move.exact_course {
+    some(course) => :course(CourseSweep { course, diameter: setup.diameter })
+    none => :plain(chord_of(move, setup))
+  }
+}
 
 // For a move that isn't plain, this is just what the code finds, which is only tested.
 pub spec fn Sweep.cuts_below(self, point: Point, level: Int) -> Bool {
