@@ -1,5 +1,7 @@
 import random
+import ./job_file
 import ./program
+import ./reading { Reading }
 import ./testing/jobs { contents, job_of }
 import ./testing/plan_model
 import ./testing/plans { Plan }
@@ -16,14 +18,14 @@ const one_pocket = "finish 10 10 30 20 2"
 
 // Takes the rest of a job, and returns each finding as its move's number, hazard and depth.
 fn findings(lines: Str) -> Text {
-  described(job.read(contents("{setup_lines} / {lines} / end")))
+  described(job_file.read(contents("{setup_lines} / {lines} / end")))
 }
 
 fn find_in(parsed: job.Job, pitch: Extent) -> List<List<Finding>> {
   find_all(parsed.setup, parsed.moves, Finish.new(parsed.setup.block, parsed.setup.finishes), pitch)
 }
 
-fn described(reading: job.Reading) -> Text {
+fn described(reading: Reading) -> Text {
   var parts = List<Text>()
   for index, found in find_in(job_of(reading), 100) {
     for finding in found {
@@ -168,7 +170,7 @@ test "gouges and clamp strikes agree with stamping the cutter along each move" (
 
   for clamp in clamps { text.add("clamp {clamp.words()} {clamp.corner.z} / ") }
   for stop in stops { text.add("cut X{stop.x} Y{stop.y} Z{stop.z} / ") }
-  parsed = job_of(job.read(contents("{text}end")))
+  parsed = job_of(job_file.read(contents("{text}end")))
   for index, found in find_in(parsed, 500) {
     move = parsed.moves[index]
     is_retract = move.from.x == move.to.x and move.from.y == move.to.y and move.from.z <= move.to.z
@@ -198,7 +200,7 @@ fn top_of(hazard: Hazard, pockets: Patches, clamps: Patches, x: Int, y: Int) -> 
 }
 
 fn findings_of(plan: Plan, pitch: Extent) -> List<List<Finding>> {
-  find_in(job_of(job.read(plan.text())), pitch)
+  find_in(job_of(job_file.read(plan.text())), pitch)
 }
 
 fn depth_of(found: [Finding], hazard: Hazard) -> F64? {
@@ -278,7 +280,7 @@ test "heavy passes and rapids agree with following each point through the job" (
 
 // Takes more lines of the setup, and then a program's.
 fn gcode_findings(setup: Str, lines: Str) -> Text {
-  whole = job.read_setup(contents("{setup_lines} / {setup} / start X0 Y0 Z20 / end"))
+  whole = job_file.read_setup(contents("{setup_lines} / {setup} / start X0 Y0 Z20 / end"))
   described(program.read(whole, contents("{lines} / M30")))
 }
 
@@ -348,7 +350,7 @@ fn program_findings(
   seed: u64,
   pitch: Extent,
 ) -> List<List<Finding>> {
-  setup = job.read_setup(tours.setup_text(plan, bends))
+  setup = job_file.read_setup(tours.setup_text(plan, bends))
   find_in(job_of(program.read(setup, tours.program_text(bends, seed))), pitch)
 }
 
@@ -460,7 +462,7 @@ test "a line that's been cut, in any pieces, may be gone over by any rapids alon
     }
   }
 
-  whole = job.read_setup(contents(setup))
+  whole = job_file.read_setup(contents(setup))
   findings = find_in(job_of(program.read(whole, contents("{lines} / M2"))), 1)
   expect findings.size == 8 and findings.all(found => depth_of(found, :rapid_in_metal) is none)
 }

@@ -1,9 +1,8 @@
-// Reads a job file from the top, and halts at the first line that it can't accept.
-part job_rules
-
+// A job: the setup, and the moves that are made on it. It's read by job_file.stet, or if its moves
+// are in G-code, by program.stet.
 import ./course { Course, Place }
 import ./geometry { Extent, Position }
-import ./statement { Block, Motion, Plateau, Setting, Statement, Target }
+import ./statement { Block, Motion, Plateau }
 
 // What the moves are written in.
 pub type Language = typed | gcode
@@ -51,188 +50,8 @@ pub fn Job.new(take setup: Setup, take moves: List<Move>) -> Job {
   Job { setup, moves }
 }
 
-pub data SourceLine { number: Size, text: Text }
+pub fn Job.add(edit self, move: Move) {
+  proved require move.from == @moves[@moves.size - 1].to
 
-// Why the check stopped, and at which line, if one line is to blame. `file` is named if there are
-// two.
-pub data Halt { reason: Text, line: SourceLine? = none, file: Text? = none }
-
-// `job` has the moves that came before the halt. It's none if there weren't any.
-pub data Reading { job: Job?, halt: Halt? }
-
-const byte_order_mark: [u8] = [0xef, 0xbb, 0xbf]
-
-pub fn lines_of(file: [u8]) -> List<[u8]> { (file.strip_prefix(byte_order_mark) else file).lines() }
-
-pub fn Halt.at_line(take reason: Text, index: Size, line: [u8]) -> Halt {
-  Halt { reason, line: SourceLine { number: index + 1, text: line.trim().utf8_lossy() } }
-}
-
-pub fn read(file: [u8]) -> Reading { read_lines(lines_of(file)) }
-
-fn read_lines(lines: [[u8]]) -> Reading {
-  // Unless there's a halt, every line was understood, no move was dropped and the end was reached.
-  claim if result.halt is none {
-    every line in lines { statement.parse(line) is not :unreadable(_) }
-  }
-
-  claim if result.halt is none {
-    result.job is some(job) and job.moves.size == lines.count(line => is_move(line))
-  }
-
-  claim if result.halt is none {
-    any line in lines { statement.parse(line) is :end }
-  }
-
-  // A halt names the first line that wasn't taken in. The job is just what the lines before it say.
-  claim if result.halt?.line is some(source) { 1 <= source.number <= lines.size }
-  claim every line in lines[..result.lines_taken(lines.size)] { is_understood(line) }
-  claim if result.job is some(job) { is_job_of(job, lines[..result.lines_taken(lines.size)]) }
-  claim if result.job is none {
-    lines[..result.lines_taken(lines.size)].count(line => is_move(line)) == 0
-  }
-
-  var reader = Reader {}
-  for index, line in lines {
-    invariant every seen in lines[..index] { statement.parse(seen) is not :unreadable(_) }
-    invariant (reader.job?.moves.size else 0) == lines[..index].count(seen => is_move(seen))
-    invariant is_draft_of(reader.draft, lines[..index])
-    invariant if reader.job is some(job) { is_job_of(job, lines[..index]) }
-
-    reader.accept(statement.parse(line), index + 1) catch refused {
-      return Reading { job: reader.job, halt: Halt.at_line(refused.reason, index, line) }
-    }
-  }
-
-  Reading { job: reader.job, halt: if reader.has_ended { none } else { cut_short() } }
-}
-
-// Without this, a file that was cut short would pass as a shorter job.
-fn cut_short() -> Halt {
-  Halt { reason: "there's no 'end' line, so the file may have been cut short" }
-}
-
-// Reads a job file that has no moves, because those are in a G-code program.
-pub fn read_setup(file: [u8]) -> Setup { read_setup_lines(lines_of(file)) }
-
-fn read_setup_lines(lines: [[u8]]) -> Setup {
-  // Unless there's a halt, the setup is just what the whole file says, and no move was ignored.
-  claim if succeeds { is_setup_of(result, lines) }
-  claim if succeeds {
-    every line in lines { is_understood(line) and not is_move(line) }
-  }
-
-  claim if succeeds {
-    any line in lines { statement.parse(line) is :end }
-  }
-
-  var draft = Draft {}, finished: Setup? = none
-  for index, line in lines {
-    invariant every seen in lines[..index] { is_understood(seen) and not is_move(seen) }
-    invariant finished is none or any seen in lines[..index] { statement.parse(seen) is :end }
-    invariant is_draft_of(draft, lines[..index])
-    invariant if finished is some(setup) { is_setup_of(setup, lines[..index]) }
-
-    accept_in_setup(edit draft, edit finished, statement.parse(line)) catch refused {
-      fail Halt.at_line(refused.reason, index, line)
-    }
-  }
-
-  finished else fail cut_short()
-}
-
-fn accept_in_setup(edit draft: Draft, edit finished: Setup?, next: Statement) {
-  match next {
-    :blank => {}
-    :unreadable(reason) => fail Refused { reason }
-    _ if finished is not none => fail Refused { reason: "it comes after 'end'" }
-    :setting(setting) => draft.set(setting)
-    :move(_, _) => fail Refused { reason: "a setup has no moves, since those are in the program" }
-    :end => finished = draft.complete("'end'")
-  }
-}
-
-type Refused { reason: Text }
-
-// The first move turns the draft into a job.
-type Reader { draft: Draft = Draft {}, job: Job? = none, has_ended: Bool = false }
-
-fn Reader.accept(edit self, next: Statement, line: Size) {
-  match next {
-    :blank => {}
-    :unreadable(reason) => fail Refused { reason }
-    _ if @has_ended => fail Refused { reason: "it comes after 'end'" }
-    :setting(setting) => {
-      // The moves so far would have been checked without it.
-      if @job is not none {
-        fail Refused { reason: "the setup has to come before the moves" }
-      }
-
-      @draft.set(setting)
-    }
-    :move(motion, target) => @add_move(motion, target, line)
-    :end => {
-      if @job is none { fail Refused { reason: "the job has no moves" } }
-      @has_ended = true
-    }
-  }
-}
-
-fn Reader.add_move(edit self, motion: Motion, target: Target, line: Size) {
-  if edit @job is some(job) {
-    from = job.moves[job.moves.size - 1].to
-    job.moves.push(Move { line, motion, from, to: destination(from, target) })
-  } else {
-    setup = @draft.complete("the first move")
-    first = Move { line, motion, from: setup.start, to: destination(setup.start, target) }
-    @job = Job { setup, moves: [first] }
-  }
-}
-
-fn destination(from: Position, target: Target) -> Position {
-  Position { x: target.x else from.x, y: target.y else from.y, z: target.z else from.z }
-}
-
-type Draft {
-  block: Block? = none,
-  diameter: Extent? = none,
-  max_pass: Extent? = none,
-  clamps: List<Plateau> = [],
-  finishes: List<Plateau> = [],
-  start: Position? = none,
-}
-
-fn Draft.set(edit self, setting: Setting) {
-  match setting {
-    :stock(block) => set_once(edit @block, block, "stock")
-    :cutter(diameter) => set_once(edit @diameter, diameter, "cutter")
-    :max_pass(depth) => set_once(edit @max_pass, depth, "max-pass")
-    :start(position) => set_once(edit @start, position, "start")
-    :clamp(clamp) => @clamps.push(clamp)
-    :finish(finish) => @finishes.push(finish)
-  }
-}
-
-fn set_once<T>(edit slot: T?, take value: T, keyword: Str) {
-  if slot is not none {
-    fail Refused { reason: "there's already a '{keyword}' line" }
-  }
-
-  slot = value
-}
-
-// `next` is what the setup has to come before.
-fn Draft.complete(self, next: Str) -> Setup {
-  Setup {
-    block: @block else fail missing("stock", next),
-    diameter: @diameter else fail missing("cutter", next),
-    max_pass: @max_pass else fail missing("max-pass", next),
-    clamps: @clamps,
-    finishes: @finishes,
-    start: @start else fail missing("start", next),
-  }
-}
-
-fn missing(keyword: Str, next: Str) -> Refused {
-  Refused { reason: "a '{keyword}' line has to come before {next}" }
+  @moves.push(move)
 }

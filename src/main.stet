@@ -8,7 +8,7 @@ import screen_io { ScreenIo }
 import terminal
 import extra/term_ui as ui
 import ./app { App }
-import ./job { Halt }
+import ./reading { Halt }
 import ./report { File, Report }
 import ./view
 import ./viewer { Viewer }

@@ -1,8 +1,9 @@
 // The list of moves, by their line numbers in the file.
 import extra/tui { Frame, Style }
 import ./acceptance { Accepted }
-import ./job { Halt, Move }
+import ./job { Move }
 import ./playhead { Playhead }
+import ./reading { Halt }
 import ./report { Run }
 import ./wording
 

@@ -1,3 +1,4 @@
+import ./job_file
 import ./program
 import ./report { Report }
 import ./testing/jobs { check_job, contents, job_of, run_of }
@@ -48,7 +49,8 @@ test "with no problems, a jump goes to the halt or else stays put" {
 }
 
 test "an arc is played along its curve, and takes as long as its length" {
-  setup = job.read_setup(contents("stock 10 10 10 / cutter 6 / max-pass 2 / start X0 Y0 Z5 / end"))
+  setup =
+    job_file.read_setup(contents("stock 10 10 10 / cutter 6 / max-pass 2 / start X0 Y0 Z5 / end"))
   circle = job_of(program.read(setup, "G21 G2 I7.957747 M2")).moves[0]
   expect seconds_for(circle).is_near(1.0, 0.000_001)
   expect Sweep.of(circle, setup).up_to(complete / 4).end()

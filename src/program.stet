@@ -4,7 +4,8 @@ part program_rules
 
 import ./course { Angstroms, Course, Flaw, Place, Turn }
 import ./gcode { Distances, Line, Mode, Number, Order, Units }
-import ./job { Halt, Job, Move, Reading, Setup }
+import ./job { Job, Move, Setup }
+import ./reading { Halt, Reading, Refused, lines_of }
 import ./statement { Motion }
 
 pub fn read(setup: Setup, file: [u8]) -> Reading {
@@ -21,7 +22,7 @@ pub fn read(setup: Setup, file: [u8]) -> Reading {
 
   Followed { moves, stop } = follow(Place.of(setup.start), parse_all(file))
   halt = stop.map(found => match found.index {
-    some(index) => Halt.at_line(found.reason, index, job.lines_of(file)[index])
+    some(index) => Halt.at_line(found.reason, index, lines_of(file)[index])
     none => Halt { reason: found.reason }
   })
 
@@ -29,7 +30,7 @@ pub fn read(setup: Setup, file: [u8]) -> Reading {
   Reading { job: Job.new(Setup { ..setup, language: :gcode }, moves), halt }
 }
 
-fn parse_all(file: [u8]) -> List<Line> { job.lines_of(file).map(line => gcode.parse(line)) }
+fn parse_all(file: [u8]) -> List<Line> { lines_of(file).map(line => gcode.parse(line)) }
 
 // `index` is that of the line that's to blame, if one is.
 data Stop { reason: Text, index: Size? }
@@ -66,8 +67,6 @@ fn follow(start: Place, lines: [Line]) -> Followed {
   reason = "there's no M2 or M30, so the program may have been cut short"
   Followed { moves, stop: Stop { reason, index: none } }
 }
-
-type Refused { reason: Text }
 
 // What stays in force from one line to the next.
 type Machine {

@@ -1,10 +1,12 @@
 import ./geometry { Position, mm_text }
+import ./job_file
+import ./reading { SourceLine }
 import ./testing/jobs { contents, job_of }
 import ./testing/plans { Plan, Spot }
 import ./testing/tours
 
 fn bare_setup() -> Setup {
-  job.read_setup(contents("stock 60 40 10 / cutter 6 / max-pass 2 / start X1 Y2 Z20 / end"))
+  job_file.read_setup(contents("stock 60 40 10 / cutter 6 / max-pass 2 / start X1 Y2 Z20 / end"))
 }
 
 fn read_text(program: Str) -> Reading { read(bare_setup(), contents(program)) }
@@ -86,7 +88,7 @@ fn spot_of(at: Place) -> Spot { Spot { x: at.x, y: at.y, z: at.z } }
 test "any program reads back as it was written" (seed: u64) {
   step = each(4, plans.small_step, 600_000)
   bends = tours.tour(seed, step)
-  setup = job.read_setup(tours.setup_text(Plan.new(seed, step), bends))
+  setup = job_file.read_setup(tours.setup_text(Plan.new(seed, step), bends))
   reading = read(setup, tours.program_text(bends, seed))
   expect reading.halt is none
   expect reading.job?.moves.map(move => {
@@ -105,7 +107,7 @@ test "in any program, a bad line is the one that's named, and none of it is carr
   seed: u64,
 ) {
   bends = tours.tour(seed, plans.small_step)
-  setup = job.read_setup(tours.setup_text(Plan.new(seed), bends))
+  setup = job_file.read_setup(tours.setup_text(Plan.new(seed), bends))
   text = tours.program_text(bends, seed)
   whole = job_of(read(setup, text)).moves
   bad = each("G1 X1 G41", "G21 G0 X20000")
@@ -113,7 +115,7 @@ test "in any program, a bad line is the one that's named, and none of it is carr
     var lines = text.lines()
     lines.insert(index, bad)
     reading = read(setup, lines.join("\n"))
-    expect reading.halt?.line == job.SourceLine { number: index + 1, text: bad }
+    expect reading.halt?.line == SourceLine { number: index + 1, text: bad }
     expect (reading.job?.moves else []) == whole.filter(move => move.line <= index)
   }
 }

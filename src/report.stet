@@ -7,9 +7,11 @@ import ./chords { chord_of, chords_of }
 import ./finish { Finish }
 import ./geometry { Area, Extent }
 import ./hazards { Finding, Hazard }
-import ./job { Halt, Job, Reading, Setup }
+import ./job { Job, Setup }
+import ./job_file
 import ./plain_sweep { PlainSweep }
 import ./program
+import ./reading { Halt, Reading }
 import ./resolution
 import ./statement { Plateau }
 import ./stock { Stock }
@@ -35,13 +37,13 @@ pub type Verdict = halted | problems(Size) | all_accepted | clean
 
 pub fn Report.check(file: [u8]) -> Report {
   // A file is clean only if it was read to its end, and it's that whole job that was checked.
-  claim if result.verdict() is :clean { job.read(file).halt is none }
-  claim if result.run is some(run) { job.read(file).job == run.job }
-  claim if result.run is not none or job.read(file).job is none {
-    result.halt == job.read(file).halt
+  claim if result.verdict() is :clean { job_file.read(file).halt is none }
+  claim if result.run is some(run) { job_file.read(file).job == run.job }
+  claim if result.run is not none or job_file.read(file).job is none {
+    result.halt == job_file.read(file).halt
   }
 
-  Report.of(job.read(file), setup_name: none)
+  Report.of(job_file.read(file), setup_name: none)
 }
 
 pub data File { name: Text, contents: List<u8> }
@@ -51,7 +53,7 @@ pub fn Report.check_program(setup_file: File, program_file: File) -> Report {
   // It's clean only if both files were read to their ends, and it's that whole job that was
   // checked.
   claim if result.run is some(run) {
-    job.read_setup(setup_file.contents) returns setup
+    job_file.read_setup(setup_file.contents) returns setup
       and program.read(setup, program_file.contents).job == run.job
       and (result.halt is none) == (program.read(setup, program_file.contents).halt is none)
   }
@@ -60,7 +62,7 @@ pub fn Report.check_program(setup_file: File, program_file: File) -> Report {
     halt.file == setup_file.name or halt.file == program_file.name
   }
 
-  setup = job.read_setup(setup_file.contents) catch halt {
+  setup = job_file.read_setup(setup_file.contents) catch halt {
     return Report.halted(Halt { ..halt, file: setup_file.name })
   }
 

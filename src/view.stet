@@ -5,9 +5,9 @@ import ./acceptance { Accepted }
 import ./app { App, Command }
 import ./geometry { mm_text }
 import ./help
-import ./job { Halt }
 import ./move_list
 import ./playhead { Playhead }
+import ./reading { Halt }
 import ./report { Run, Verdict }
 import ./section
 import ./top_view

@@ -1,5 +1,5 @@
 // What the screen shows of a G-code program.
-import ./job { Halt }
+import ./reading { Halt, SourceLine }
 import ./report { Report }
 import ./testing/jobs {
   check_job, check_program, check_tour, island_setup, round_the_island, run_of, two_moves,
@@ -54,7 +54,7 @@ test "a halt names its file on the screen, however long the path is" {
   expect text_after(check_program(island_setup, "G21 / G0 X10"), "")
     .contains("The check halted in part.nc\nWhy: there's no M2 or M30")
 
-  line = job.SourceLine { number: 7, text: "X1".repeat(5000) }
+  line = SourceLine { number: 7, text: "X1".repeat(5000) }
   far = Report.halted(Halt { reason: "it's long", line, file: "{"jobs/".repeat(14)}part.nc" })
   text = text_after(far, "")
   expect text.contains("line 7") and text.contains("part.nc") and text.contains("it's long")

@@ -2,7 +2,8 @@
 //
 // Where a test writes a file's lines in one string, a slash with a space on each side separates
 // them.
-import ../job { Job, Reading }
+import ../job { Job }
+import ../reading { Reading }
 import ../report { File, Report, Run }
 import ./plans { Patch, Plan }
 import ./tours { Bend }

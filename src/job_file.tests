@@ -1,3 +1,4 @@
+import ./reading { SourceLine }
 import ./testing/jobs { contents }
 import ./testing/plans { Patch, Plan, Spot }
 
@@ -18,7 +19,7 @@ test "each move starts where the last one ended" {
 
 test "a file from Windows is read" {
   text = contents("{setup_lines} / cut X1 / end / ")
-  expect read(concat([byte_order_mark, text.replace("\n", "\r\n")])) == read(text)
+  expect read(concat(["\u{feff}", text.replace("\n", "\r\n")])) == read(text)
 }
 
 test "a halt keeps the moves before it, and none after it" {

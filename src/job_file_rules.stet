@@ -1,13 +1,8 @@
-// What it means for a job to say just what its lines do. The claims in job.stet use these.
-part of job
+// What it means for a job to say just what its lines do. The claims in job_file.stet use these.
+part of job_file
 
 spec fn is_move(line: [u8]) -> Bool { statement.parse(line) is :move(_, _) }
 spec fn is_understood(line: [u8]) -> Bool { statement.parse(line) is not :unreadable(_) }
-
-// How many lines came before the halt.
-pub spec fn Reading.lines_taken(self, line_count: Int) -> Int {
-  if @halt?.line is some(source) { source.number - 1 } else { line_count }
-}
 
 // The job has the setup and the moves that these lines give, in their order, and nothing else.
 spec fn is_job_of(job: Job, lines: [[u8]]) -> Bool {
