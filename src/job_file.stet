@@ -30,14 +30,14 @@ fn read_lines(lines: [[u8]]) -> Reading {
     lines[..result.lines_taken(lines.size)].count(line => is_move(line)) == 0
   }
 
-  var reader = Reader {}
+  var reader = Reader { kind: :whole_job }
   for index, line in lines {
     invariant every seen in lines[..index] { statement.parse(seen) is not :unreadable(_) }
     invariant (reader.job?.moves.size else 0) == lines[..index].count(seen => is_move(seen))
     invariant is_draft_of(reader.draft, lines[..index])
     invariant if reader.job is some(job) { is_job_of(job, lines[..index]) }
 
-    reader.accept(statement.parse(line), index + 1) catch refused {
+    reader.take_in(statement.parse(line), index + 1) catch refused {
       return Reading { job: reader.job, halt: Halt.at_line(refused.reason, index, line) }
     }
   }
@@ -64,36 +64,39 @@ fn read_setup_lines(lines: [[u8]]) -> Setup {
     any line in lines { statement.parse(line) is :end }
   }
 
-  var draft = Draft {}, finished: Setup? = none
+  var reader = Reader { kind: :setup_alone }
   for index, line in lines {
     invariant every seen in lines[..index] { is_understood(seen) and not is_move(seen) }
-    invariant finished is none or any seen in lines[..index] { statement.parse(seen) is :end }
-    invariant is_draft_of(draft, lines[..index])
-    invariant if finished is some(setup) { is_setup_of(setup, lines[..index]) }
+    invariant if reader.has_ended {
+      any seen in lines[..index] { statement.parse(seen) is :end }
+    }
 
-    accept_in_setup(edit draft, edit finished, statement.parse(line)) catch refused {
+    invariant is_draft_of(reader.draft, lines[..index])
+    invariant if reader.setup is some(setup) {
+      reader.has_ended and is_setup_of(setup, lines[..index])
+    }
+
+    reader.take_in(statement.parse(line), index + 1) catch refused {
       fail Halt.at_line(refused.reason, index, line)
     }
   }
 
-  finished else fail cut_short()
+  reader.setup else fail cut_short()
 }
 
-fn accept_in_setup(edit draft: Draft, edit finished: Setup?, next: Statement) {
-  match next {
-    :blank => {}
-    :unreadable(reason) => fail Refused { reason }
-    _ if finished is not none => fail Refused { reason: "it comes after 'end'" }
-    :setting(setting) => draft.set(setting)
-    :move(_, _) => fail Refused { reason: "a setup has no moves, since those are in the program" }
-    :end => finished = draft.complete("'end'")
-  }
+type FileKind = whole_job | setup_alone
+
+// In a whole job, the first move turns the draft into `job`. In a setup alone, `end` turns it into
+// `setup`.
+type Reader {
+  kind: FileKind,
+  draft: Draft = Draft {},
+  job: Job? = none,
+  setup: Setup? = none,
+  has_ended: Bool = false,
 }
 
-// The first move turns the draft into a job.
-type Reader { draft: Draft = Draft {}, job: Job? = none, has_ended: Bool = false }
-
-fn Reader.accept(edit self, next: Statement, line: Size) {
+fn Reader.take_in(edit self, next: Statement, line: Size) {
   match next {
     :blank => {}
     :unreadable(reason) => fail Refused { reason }
@@ -106,9 +109,16 @@ fn Reader.accept(edit self, next: Statement, line: Size) {
 
       @draft.set(setting)
     }
+    :move(_, _) if @kind is :setup_alone => fail Refused {
+      reason: "a setup has no moves, since those are in the program",
+    }
     :move(motion, target) => @add_move(motion, target, line)
     :end => {
-      if @job is none { fail Refused { reason: "the job has no moves" } }
+      match @kind {
+        :whole_job => if @job is none { fail Refused { reason: "the job has no moves" } }
+        :setup_alone => @setup = @draft.complete("'end'")
+      }
+
       @has_ended = true
     }
   }

@@ -56,7 +56,7 @@ fn follow(start: Place, lines: [Line]) -> Followed {
         and every move in moves { move.motion is :rapid }
     }
 
-    made = machine.accept(lines, index, start, has_moved: not moves.is_empty()) catch refused {
+    made = machine.carry_out(lines, index, start, has_moved: not moves.is_empty()) catch refused {
       return Followed { moves, stop: Stop { reason: refused.reason, index } }
     }
 
@@ -79,7 +79,13 @@ type Machine {
 }
 
 // Carries out the line at `index`, and returns its move, if it has one.
-fn Machine.accept(edit self, lines: [Line], index: Size, start: Place, has_moved: Bool) -> Move? {
+fn Machine.carry_out(
+  edit self,
+  lines: [Line],
+  index: Size,
+  start: Place,
+  has_moved: Bool,
+) -> Move? {
   proved require index < lines.size and @is_set_by(start, lines[..index])
 
   claim if succeeds {
