@@ -1,4 +1,6 @@
 // The heavy passes that the machinist meant. They're kept beside the report, and never change it.
+part acceptance_proof, acceptance_rules
+
 import ./comparison { Pair, is_same_cut, share_grid, takes_more }
 import ./hazards { Finding }
 import ./report { Report, Run }
@@ -8,14 +10,6 @@ pub type Accepted = Set<Size>
 
 // Says whether a move that has these findings may be accepted.
 pub fn is_allowed(found: [Finding]) -> Bool { found is [only] and only.hazard is :heavy_pass }
-
-// This move was checked, and its one warning is a heavy pass.
-pub spec fn is_only_heavy(report: Report, move: Size) -> Bool {
-  report.run is some(run)
-    and move < run.findings.size
-    and run.findings[move].size == 1
-    and run.findings[move][0].hazard == :heavy_pass
-}
 
 // Returns the moves that stay accepted when the job is read again. An edit elsewhere can make the
 // same path gouge, strike a clamp or meet more metal.
@@ -45,13 +39,6 @@ pub fn carried_over(accepted: Accepted, before: Report, after: Report) -> Accept
   if share_grid(run, earlier) { kept_moves(accepted, earlier, run) } else { Set() }
 }
 
-// The move has the path and the cutter of one that was accepted, and takes no more from any spot.
-spec fn is_as_accepted(run: Run, move: Size, earlier: Run, accepted: Accepted) -> Bool {
-  any was in accepted {
-    is_same_cut(run, move, earlier, was) and not takes_more(run, move, earlier, was)
-  }
-}
-
 fn kept_moves(accepted: Accepted, earlier: Run, run: Run) -> Accepted {
   proved require share_grid(run, earlier)
 
@@ -63,21 +50,7 @@ fn kept_moves(accepted: Accepted, earlier: Run, run: Run) -> Accepted {
   }
 
   pairs = comparison.no_heavier(matches(accepted, earlier, run), earlier, run)
-  prove every pair in pairs {
-    is_match(pair, accepted, earlier, run) and not takes_more(run, pair.move, earlier, pair.was)
-  }
-
-  prove every pair in pairs { is_as_accepted(run, pair.move, earlier, accepted) }
-  prove every was in accepted {
-    every move in 0..run.findings.size {
-      if is_allowed(run.findings[move])
-          and is_same_cut(run, move, earlier, was)
-          and not takes_more(run, move, earlier, was) {
-        pairs.has(Pair { was, move })
-      }
-    }
-  }
-
+  proof pairs_are_as_accepted(pairs, accepted, earlier, run)
   moves_of(pairs)
 }
 
@@ -114,10 +87,4 @@ fn matches(accepted: Accepted, earlier: Run, run: Run) -> List<Pair> {
   }
 
   pairs
-}
-
-spec fn is_match(pair: Pair, accepted: Accepted, earlier: Run, run: Run) -> Bool {
-  accepted.has(pair.was)
-    and is_same_cut(run, pair.move, earlier, pair.was)
-    and is_allowed(run.findings[pair.move])
 }

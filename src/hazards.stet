@@ -1,5 +1,5 @@
 // The four things that can be wrong with a move.
-part hazard_rules
+part hazard_proof, hazard_rules
 
 import ./chords { chord_of, chords_of }
 import ./course { Course }
@@ -29,7 +29,7 @@ pub fn find_all(setup: Setup, moves: [Move], finish: Finish, pitch: Extent) -> L
   var metal = resolution.uncut_stock(setup.block, pitch), findings = List<List<Finding>>()
   for index in 0..moves.size {
     // The grid holds just the metal that the moves so far have left.
-    invariant is_grid_of(metal, setup.block, pitch)
+    invariant has_whole_grid(metal, setup.block, pitch)
       and metal.is_left_by(sweeps(setup, moves)[..index])
     invariant findings.size == index
     invariant every i in 0..index { are_right(findings[i], setup, moves, i, pitch) }
@@ -54,11 +54,11 @@ fn find_at(
 ) -> List<Finding> {
   proved require are_tiles_of(finish.tiles, setup.block, setup.finishes)
   proved require index < moves.size and (index == 0 or moves[index].from == moves[index - 1].to)
-  proved require is_grid_of(metal, setup.block, pitch)
+  proved require has_whole_grid(metal, setup.block, pitch)
     and metal.is_left_by(sweeps(setup, moves)[..index])
 
   claim are_right(result, setup, moves, index, pitch)
-  claim is_grid_of(metal, setup.block, pitch)
+  claim has_whole_grid(metal, setup.block, pitch)
     and metal.is_left_by(sweeps(setup, moves)[..index + 1])
 
   move = moves[index]

@@ -1,6 +1,6 @@
 // The metal that's left, as its height at each point of a grid. The check uses a fine grid over the
 // whole block, and each picture uses a grid of its own, with a point for each pixel.
-part stock_rules
+part stock_proof, stock_rules
 
 import ./geometry { Length, Point }
 import ./sweep { Underside, Sweep }
