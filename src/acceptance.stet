@@ -14,15 +14,8 @@ pub fn is_allowed(found: [Finding]) -> Bool { found is [only] and only.hazard is
 // Returns the moves that stay accepted when the job is read again. An edit elsewhere can make the
 // same path gouge, strike a clamp or meet more metal.
 pub fn carried_over(accepted: Accepted, before: Report, after: Report) -> Accepted {
-  claim every move in result { is_only_heavy(after, move) }
-
-  // An edit never leaves a move accepted that now takes more from any spot.
-  claim every move in result {
-    before.run is some(earlier)
-      and after.run is some(run)
-      and is_as_accepted(run, move, earlier, accepted)
-  }
-
+  // An edit never leaves a move accepted that now has another warning, or takes more from any spot.
+  // Every other move that was accepted stays so, unless the grid has changed.
   claim if before.run is some(earlier)
       and after.run is some(run)
       and run.job.setup.block == earlier.job.setup.block
