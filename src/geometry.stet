@@ -10,6 +10,7 @@ pub const mm = 1000
 pub const max_length = 10_000 * mm
 
 pub type Length = Int where -max_length <= it <= max_length
+pub type TwiceLength = Int where -2 * max_length <= it <= 2 * max_length
 pub type Extent = Int where 0 < it <= max_length
 
 pub data Point { x: Length, y: Length }

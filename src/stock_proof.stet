@@ -53,20 +53,3 @@ pub proof fn point_has_index(grid: Stock, point: Point) {
   (some(column), some(row)) = (grid.xs.find(point.x), grid.ys.find(point.y)) else return
   index_splits(row, column, grid.xs.size)
 }
-
-// What `columns_near` says of a row's columns, in terms of the indexes of its heights.
-proof fn only_sides_are_looked_at(
-  grid: Stock,
-  underside: Underside,
-  row: Size,
-  sides: [(Size, Size); 2],
-) {
-  require row < grid.ys.size
-  require every column, x in grid.xs {
-    is_in(sides, column) == underside.looks_at(Point { x, y: grid.ys[row] })
-  }
-
-  claim every i in row * grid.xs.size..(row + 1) * grid.xs.size {
-    underside.looks_at(grid.spot(i)) == is_in(sides, i - row * grid.xs.size)
-  }
-}

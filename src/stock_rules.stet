@@ -72,6 +72,10 @@ pub spec fn Stock.loses_more_at(self, index: Int, sweep: Sweep, other: Stock) ->
     and sweep.cuts_below(@spot(index), @heights[index])
 }
 
+spec fn Stock.loses_no_more_until(self, end: Int, sweep: Sweep, other: Stock) -> Bool {
+  every i in 0..min(end, @heights.size) { not @loses_more_at(i, sweep, other) }
+}
+
 pub spec fn Stock.is_cut_from(self, before: Stock, sweep: Sweep) -> Bool {
   @xs == before.xs
     and @ys == before.ys
@@ -79,8 +83,4 @@ pub spec fn Stock.is_cut_from(self, before: Stock, sweep: Sweep) -> Bool {
     and every i in 0..@heights.size {
       is_cut(sweep, @spot(i), @bottom, before.heights[i], @heights[i])
     }
-}
-
-spec fn is_in(sides: [(Size, Size); 2], column: Int) -> Bool {
-  sides[0].0 <= column < sides[0].1 or sides[1].0 <= column < sides[1].1
 }

@@ -1,7 +1,7 @@
 // The space that the cutter passes through in any one move, as the grid and the pictures need it.
 import ./chords { chord_of }
 import ./course_sweep { CourseSweep, CourseUnderside }
-import ./geometry { Length, Point, Position }
+import ./geometry { Length, Point, Position, TwiceLength }
 import ./job { Move, Setup }
 import ./plain_sweep { Diameter, PlainSweep, PlainUnderside }
 import ./progress { Progress, complete, moment_of }
@@ -57,7 +57,7 @@ pub fn Sweep.end(self) -> Position {
 }
 
 // Returns twice the X and Y of the move's middle.
-pub fn Sweep.twice_middle(self) -> (Int, Int) {
+pub fn Sweep.twice_middle(self) -> (TwiceLength, TwiceLength) {
   match self {
     :plain(sweep) => (sweep.from.x + sweep.to.x, sweep.from.y + sweep.to.y)
     :course(sweep) => {
