@@ -1,9 +1,10 @@
 // Where the pictures show a gouge. Metal that's gone from under the finished surface isn't enough
 // to tell, since it may be within the allowance. So only the moves that have the warning count, and
 // of their cuts only what's beyond the allowance.
+import ./allowance { Allowance }
 import ./finish { Finish }
 import ./geometry { Extent, Length, Point, max_length }
-import ./hazards { Allowance }
+import ./plain_sweep { Diameter }
 import ./playhead { Playhead }
 import ./report { Run }
 import ./stock { Stock }
@@ -24,12 +25,12 @@ pub fn floors(run: Run, at: Playhead, xs: [Length], ys: [Length]) -> List<Int?> 
   if cuts.is_empty() { return List.filled(xs.size * ys.size, none) }
 
   setup = run.job.setup
-  allowed = hazards.stated_allowance(setup.language)
+  allowed = allowance.for_move(setup.language)
   by_cutter = cut_by(cuts, setup.diameter, xs, ys)
   by_core = if allowed == 0 {
     copy by_cutter
   } else {
-    cut_by(cuts, max(setup.diameter - 2 * allowed, 1), xs, ys)
+    cut_by(cuts, allowance.core_diameter(setup.diameter, allowed), xs, ys)
   }
 
   List.filled_by(xs.size * ys.size, index => {
@@ -55,7 +56,7 @@ fn gouging_cuts(run: Run, at: Playhead) -> List<Sweep> {
 }
 
 // This stock has no bottom, so that a gouge right through a thin floor keeps its depth.
-fn cut_by(cuts: [Sweep], diameter: Extent, xs: [Length], ys: [Length]) -> Stock {
+fn cut_by(cuts: [Sweep], diameter: Diameter, xs: [Length], ys: [Length]) -> Stock {
   var metal = Stock.new(xs, ys, -max_length)
   for sweep in cuts { _ = metal.cut(sweep.with_diameter(diameter)) }
   metal

@@ -133,7 +133,7 @@ proof fn gouge_is_judged(
 ) {
   require are_tiles_of(tiles, setup.block, setup.finishes)
   require are_alike_for(chord, chord.diameter, near, tiles)
-  require is_gouge_in(found, chord, near, allowance(setup.language))
+  require is_gouge_in(found, chord, near, allowance.for_chord(setup.language))
 
   claim is_gouge_of(found, chord, setup)
 

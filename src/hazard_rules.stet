@@ -28,7 +28,10 @@ pub spec fn strikes(sweep: PlainSweep, setup: Setup, may_stray: Bool, depth: Int
   }
 }
 
-// It's a gouge by more than the allowance, which in G-code is 7 microns into a wall or a floor.
+// It's a gouge by more than a chord's allowance. In G-code that's 7 microns: the 5 that a move is
+// allowed, and the 2 that a chord may stray. So a cutter that's 7 thinner on each side, or 14
+// across, has to get more than 7 under the surface, which is 8 when rounded up. These are written
+// out, so that a slip in allowance.stet can't change what's claimed.
 pub spec fn surely_gouges(sweep: PlainSweep, setup: Setup, depth: Int) -> Bool {
   if setup.language is :typed { return gouges(sweep, setup, depth) }
   gouges(PlainSweep { ..sweep, diameter: max(sweep.diameter - 14, 1) }, setup, max(depth, 8))

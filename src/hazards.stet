@@ -1,11 +1,12 @@
 // The four things that can be wrong with a move.
 part hazard_proof, hazard_rules
 
+import ./allowance { Allowance }
 import ./chords { chord_of, chords_of }
 import ./course { Course }
 import ./finish { Finish, are_tiles_of, finished_z, has_top }
 import ./geometry { Area, Extent, Length, Point, Position, max_length }
-import ./job { Language, Move, Setup }
+import ./job { Move, Setup }
 import ./plain_sweep { Diameter, PlainSweep }
 import ./resolution { is_on_grid }
 import ./statement { Block, Motion, Plateau }
@@ -124,7 +125,7 @@ fn clamp_strike(chords: [PlainSweep], setup: Setup, may_stray: Bool) -> Finding?
     reaches(result, depth) == any chord in chords { strikes(chord, setup, may_stray, depth) }
   }
 
-  diameter = setup.diameter + 1 + if may_stray { 2 * course.max_stray } else { 0 }
+  diameter = setup.diameter + if may_stray { plain_sweep.max_widening } else { 1 }
   clamps = within_reach(chords, diameter, setup.clamps)
   var found = List<Finding?>()
   for index, chord in chords {
@@ -139,20 +140,6 @@ fn clamp_strike(chords: [PlainSweep], setup: Setup, may_stray: Bool) -> Finding?
   }
 
   worst_along(found)
-}
-
-pub type Allowance = Int where 0 <= it < 10
-
-// How far the cutter may always go into a wall or a floor, in microns.
-pub table stated_allowance(language: Language) -> Allowance {
-  :typed => 0
-  :gcode => 5
-}
-
-// The same for a chord. For G-code that has to come to under 10, even where the chord strays.
-table allowance(language: Language) -> Allowance {
-  :typed => 0
-  :gcode => stated_allowance(:gcode) + course.max_stray
 }
 
 fn gouge(chords: [PlainSweep], setup: Setup, finish: Finish) -> Finding? {
@@ -175,7 +162,7 @@ fn gouge(chords: [PlainSweep], setup: Setup, finish: Finish) -> Finding? {
   tiles = within_reach(chords, setup.diameter, finish.tiles)
   var found = List<Finding?>()
   for chord in chords {
-    worst = gouge_in_chord(chord, tiles, allowance(setup.language))
+    worst = gouge_in_chord(chord, tiles, allowance.for_chord(setup.language))
     proof gouge_is_judged(worst, chord, setup, tiles, finish.tiles)
     found.push(worst)
   }
@@ -207,9 +194,8 @@ fn gouge_in_chord(chord: PlainSweep, tiles: [Plateau], allowed: Allowance) -> Fi
   deepest_under(chord, gouged, :gouge, min_depth: 1)
 }
 
-// The part of the cutter that's more than `allowed` from its rim.
 fn core_of(chord: PlainSweep, allowed: Allowance) -> PlainSweep {
-  PlainSweep { ..chord, diameter: max(chord.diameter - 2 * allowed, 1) }
+  PlainSweep { ..chord, diameter: allowance.core_diameter(chord.diameter, allowed) }
 }
 
 fn goes_under(sweep: PlainSweep, plateau: Plateau, depth: Int) -> Bool {

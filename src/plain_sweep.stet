@@ -3,13 +3,19 @@
 // it for an obstacle to fall between.
 part coverage_proof, depth_proof, overlap_proof, range_proof
 
+import ./course { max_stray }
 import ./geometry { Area, Length, Point, Position, max_length }
 import ./stretch { Instant, Stretch }
 
 pub data PlainSweep { from: Position, to: Position, diameter: Diameter }
 
-// Clamps are checked with a cutter that's up to five microns wider than the real one.
-pub type Diameter = Int where 0 < it <= max_length + 5
+// Clamps are checked with a wider cutter than the real one. One micron makes a touch into an
+// overlap, and a chord that may stray needs that much more on each side.
+pub const max_widening = 1 + 2 * max_stray
+
+const max_diameter = max_length + max_widening
+
+pub type Diameter = Int where 0 < it <= max_diameter
 
 // A part of a move, in fractions of it from 0 to 1. It places a warning, and never decides one.
 pub data Span { first: F64, last: F64 }
@@ -253,7 +259,8 @@ fn PlainSweep.part_below(self, stretch: Stretch?, level: Int) -> Stretch? {
   during.while_positive(level - @from.z, level - @to.z)
 }
 
-type Growth = Int where 0 <= it <= max_length + 5
+// An area is grown by a diameter, or not at all.
+type Growth = Int where 0 <= it <= max_diameter
 
 // Returns the part of the move for which the cutter's center is inside an area, once that's been
 // made this much wider and longer.
