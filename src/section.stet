@@ -2,10 +2,9 @@
 // pixels, one above the other, so that a light cut can be seen.
 import extra/tui { Frame, Style }
 import ./geometry { Extent, Length, Point, Position, mm, mm_text }
-import ./gouges
 import ./palette { Ink }
 import ./playhead { Playhead }
-import ./relief { Relief }
+import ./relief { Relief, Surface }
 import ./report { Run }
 import ./scene { Axis, Ruler, Scene }
 import ./wording
@@ -41,8 +40,7 @@ pub fn draw(edit frame: Frame, run: Run, at: Playhead, scene: Scene, axis: Axis)
 // What stands over one point of the slice.
 data Column { metal: Metal?, clamp: (Int, Ink)?, tool_tip: Int? }
 
-// `before` and `now` are the metal's top, before the current move and at the playhead.
-data Metal { bottom: Int, finished: Int, before: Int, now: Int, gouged_to: Int?, fresh_cut: Ink }
+data Metal { bottom: Int, finished: Int, surface: Surface, fresh_cut: Ink }
 
 fn columns(run: Run, at: Playhead, axis: Axis, places: [Length]) -> List<Column> {
   setup = run.job.setup
@@ -55,7 +53,6 @@ fn columns(run: Run, at: Playhead, axis: Axis, places: [Length]) -> List<Column>
   }
 
   relief = Relief.new(run, at, xs, ys)
-  gouged = gouges.floors(run, at, xs, ys)
   List.filled_by(places.size, index => {
     place = places[index]
     point = if axis is :x { Point { x: place, y } } else { Point { x, y: place } }
@@ -66,9 +63,7 @@ fn columns(run: Run, at: Playhead, axis: Axis, places: [Length]) -> List<Column>
       metal: finished_z.map(finished => Metal {
         bottom: -setup.block.thickness,
         finished,
-        before: relief.before.heights[index],
-        now: relief.now.heights[index],
-        gouged_to: gouged[index],
+        surface: if axis is :x { relief.surface_at(index, 0) } else { relief.surface_at(0, index) },
         fresh_cut: palette.removed(findings),
       }),
       clamp: clamps
@@ -95,12 +90,12 @@ fn Column.ink_at(self, z: Length) -> Ink {
 
 fn Metal.ink_at(self, z: Length) -> Ink? {
   if z < @bottom { return none }
-  if z < @now {
+  if z < @surface.now {
     return if z < @finished { palette.part } else { palette.waste }
   }
 
-  if @gouged_to is some(floor) and floor <= z < @finished { return palette.gouge }
-  if z < @before { @fresh_cut } else { none }
+  if @surface.gouged_to is some(lowest) and lowest <= z < @finished { return palette.gouge }
+  if z < @surface.before { @fresh_cut } else { none }
 }
 
 // A cell has only two colors. The pixel under the split gives one, and the other is a gouge if one

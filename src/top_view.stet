@@ -1,11 +1,10 @@
 // The stock from above, shaded by height. Each cell holds two square pixels, one above the other.
 import extra/tui { Frame, Style }
 import ./geometry { Point, Position, max_length, mm_text }
-import ./gouges
 import ./hazards { Finding }
 import ./palette { Ink }
 import ./playhead { Playhead }
-import ./relief { Relief }
+import ./relief { Relief, Surface }
 import ./report { Run }
 import ./scene { Ruler, Scene }
 import ./wording
@@ -41,7 +40,6 @@ fn cell(upper: Ink, lower: Ink) -> (Char, Style) {
 fn paint(run: Run, at: Playhead, scene: Scene, across: Ruler, up: Ruler) -> List<Ink> {
   (xs, ys) = (across.samples(), up.samples())
   relief = Relief.new(run, at, xs, ys)
-  gouged = gouges.floors(run, at, xs, ys)
   findings = at.findings(run)
   tool = at.tool(run)
   radius = F64(run.job.setup.diameter) / 2.0
@@ -51,10 +49,9 @@ fn paint(run: Run, at: Playhead, scene: Scene, across: Ruler, up: Ruler) -> List
   for row, y in ys {
     for column, x in xs {
       point = Point { x, y }
-      (before, now) = (relief.before.height(column, row), relief.now.height(column, row))
-      is_gouged = gouged[row * xs.size + column] is not none
-      ground = clamp_ink(run, findings, point, now)
-        else metal_ink(run, scene, findings, point, before, now, is_gouged)
+      surface = relief.surface_at(column, row)
+      ground = clamp_ink(run, findings, point, surface.now)
+        else metal_ink(run, scene, findings, point, surface)
       inside_tool = radius - F64(x - tool.x).hypot(F64(y - tool.y))
       inks.push(
         if 0.0 <= inside_tool < across.pixel {
@@ -82,21 +79,13 @@ fn clamp_ink(run: Run, findings: [Finding], point: Point, height: Int) -> Ink? {
   palette.clamp_ink(clamp.area, findings)
 }
 
-fn metal_ink(
-  run: Run,
-  scene: Scene,
-  findings: [Finding],
-  point: Point,
-  before: Int,
-  now: Int,
-  is_gouged: Bool,
-) -> Ink {
+fn metal_ink(run: Run, scene: Scene, findings: [Finding], point: Point, surface: Surface) -> Ink {
   block = run.job.setup.block
   if not block.area().surrounds(point) { return palette.air }
-  if is_gouged { return palette.gouge }
+  if surface.gouged_to is not none { return palette.gouge }
 
-  ink = if now == -block.thickness { palette.air } else { shade(now, scene) }
-  if now == before {
+  ink = if surface.now == -block.thickness { palette.air } else { shade(surface.now, scene) }
+  if surface.now == surface.before {
     ink
   } else {
     Ink { ..ink, rgb: ink.rgb.mix(palette.fresh_cut(findings), 55) }

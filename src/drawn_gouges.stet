@@ -1,6 +1,8 @@
-// Where the pictures show a gouge. Metal that's gone from under the finished surface isn't enough
-// to tell, since it may be within the allowance. So only the moves that have the warning count, and
-// of their cuts only what's beyond the allowance.
+// Where the pictures show a gouge. This decides no warning, since hazards.stet has done that.
+//
+// Metal that's gone from under the finished surface isn't enough to tell, since it may be within
+// the allowance. So only the moves that have the warning count, and of their cuts only what's
+// beyond the allowance.
 import ./allowance { Allowance }
 import ./finish { Finish }
 import ./geometry { Extent, Length, Point, max_length }
@@ -11,14 +13,14 @@ import ./stock { Stock }
 import ./sweep { Sweep }
 
 // Returns the Z that each point is gouged down to, if it is, with a row for each of `ys`.
-pub fn floors(run: Run, at: Playhead, xs: [Length], ys: [Length]) -> List<Int?> {
+pub fn gouged_to(run: Run, at: Playhead, xs: [Length], ys: [Length]) -> List<Int?> {
   require at.move < run.job.moves.size
 
   // No gouge is drawn until a move has that warning.
   claim if every found in run.findings[..at.move + 1] {
     every finding in found { finding.hazard is not :gouge }
   } {
-    every floor in result { floor is none }
+    every z in result { z is none }
   }
 
   cuts = gouging_cuts(run, at)
@@ -35,7 +37,7 @@ pub fn floors(run: Run, at: Playhead, xs: [Length], ys: [Length]) -> List<Int?> 
 
   List.filled_by(xs.size * ys.size, index => {
     point = Point { x: xs[index % xs.size], y: ys[index / xs.size] }
-    floor_at(run, point, by_cutter.heights[index], by_core.heights[index], allowed)
+    gouged_z(run, point, by_cutter.heights[index], by_core.heights[index], allowed)
   })
 }
 
@@ -65,13 +67,13 @@ fn cut_by(cuts: [Sweep], diameter: Diameter, xs: [Length], ys: [Length]) -> Stoc
 // The heights are those left by the whole cutter, and by its core, which is the allowance in from
 // its rim. The rim may graze a wall, so it counts only away from one. Between them, the two show
 // the whole width of a gouge that goes twice the allowance into a wall.
-fn floor_at(run: Run, point: Point, by_cutter: Int, by_core: Int, allowed: Allowance) -> Int? {
+fn gouged_z(run: Run, point: Point, by_cutter: Int, by_core: Int, allowed: Allowance) -> Int? {
   if by_cutter == 0 { return none }
   finished = try run.finish.z_at(point)
   if finished <= -run.job.setup.block.thickness { return none }
   is_by_rim = by_cutter < by_core and is_clear_of_walls(run.finish, point, finished, allowed)
-  floor = if is_by_rim { by_cutter } else { by_core }
-  if floor < finished - allowed { floor } else { none }
+  lowest = if is_by_rim { by_cutter } else { by_core }
+  if lowest < finished - allowed { lowest } else { none }
 }
 
 // Says whether the finished surface stays as high as `top` for more than the allowance all round.
