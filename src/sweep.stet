@@ -1,4 +1,25 @@
 // The space that the cutter passes through in any one move, as the grid and the pictures need it.
+//
+// This is how the names for a move's geometry connect:
+//
+// - A `Course` is the line or the arc that the cutter's center takes, exactly as it was given. A
+//   `Tracer` follows one in floats, and gives a `Waypoint` for each moment along it.
+// - A move is *plain* if its course is straight and has its ends at whole microns, as every typed
+//   move does. Any other `Move` has rounded ends, and keeps its `exact_course` beside them.
+// - A `Sweep` is the space that the whole cutter passes through. It's a `PlainSweep` for a plain
+//   move, and a `CourseSweep` for any other.
+// - An `Underside` is the bottom of a sweep, with what's needed to find its height over many points
+//   worked out once. The grid is cut with it, which finds the heavy passes and the rapids in metal.
+// - A move's *chords* are the plain sweeps that stand in for it, when gouges and clamp strikes are
+//   looked for. A straight move has just one.
+//
+//   Sweep            Underside            How its heights are found
+//   PlainSweep       PlainUnderside       exactly, which is proved
+//   CourseSweep      CourseUnderside
+//     on a line        LineUnderside      exactly, which is tested
+//     on an arc        ArcUnderside       in floats, by an ArcFormula or else a search
+//
+// A *floor* is always a part of the finished surface, such as a pocket's.
 import ./chords { chord_of }
 import ./course_sweep { CourseSweep, CourseUnderside }
 import ./geometry { Length, Point, Position, TwiceLength }

@@ -115,9 +115,9 @@ pub fn bites_at(plan: Plan, x: Int, y: Int) -> List<F64> {
     is_on_rim = gap > -noise
     if is_on_rim and not leans_under(leg, x, y, radius) { continue }
     reached = if is_on_rim { rim_z(leg, near) } else { lowest_from(near, leg, point, radius) }
-    floor = max(reached, F64(-plan.size.z))
-    taken[index] = max(height - floor, 0.0)
-    height = min(height, floor)
+    cut_to = max(reached, F64(-plan.size.z))
+    taken[index] = max(height - cut_to, 0.0)
+    height = min(height, cut_to)
   }
 
   taken

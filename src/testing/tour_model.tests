@@ -78,9 +78,9 @@ pub fn bites(plan: Plan, bends: [Bend], pitch: Int) -> List<F64> {
       var height = 0.0
       for index, path in paths {
         moved = path.moved(if x == 0 { -1e-6 } else { 1e-6 }, if y == 0 { -1e-8 } else { 1e-8 })
-        floor = max(moved.lowest_near(point, F64(plan.diameter) / 2.0), F64(-plan.size.z))
-        deepest[index] = max(deepest[index], height - floor)
-        height = min(height, floor)
+        cut_to = max(moved.lowest_near(point, F64(plan.diameter) / 2.0), F64(-plan.size.z))
+        deepest[index] = max(deepest[index], height - cut_to)
+        height = min(height, cut_to)
       }
     }
   }
