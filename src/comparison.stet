@@ -52,8 +52,10 @@ fn no_heavier_in_order(pairs: [Pair], earlier: Run, run: Run) -> List<Pair> {
   var metal = resolution.uncut_stock_near(sweeps, run.job.setup.block, run.pitch)
   var earlier_metal = copy metal, reached = Pair { was: 0, move: 0 }, kept = List<Pair>()
   for index, pair in pairs {
-    // Each stock is as the last pair's move found it.
+    // The stock is as the last pair's move found it.
     invariant has_grid_near(metal, run, sweeps) and metal.is_left_by(run.first_cuts(reached.move))
+
+    // So is the earlier job's.
     invariant earlier_metal.is_left_by(earlier.first_cuts(reached.was))
     invariant every each: Pair {
       kept.has(each)

@@ -16,9 +16,7 @@ proof fn one_more_is_right(
 
   require are_right(latest, setup, moves, earlier.size, pitch)
 
-  claim every i, found in all { are_right(found, setup, moves, i, pitch) } by {
-    cases i < earlier.size
-  }
+  claim every i, found in all { are_right(found, setup, moves, i, pitch) }
 }
 
 // Going straight up meets no metal, so the check needn't make that cut.

@@ -1,6 +1,6 @@
 // Goes through the points of a grid that a cutter may reach, a strip at a time. A row has two
 // strips if the cutter leaves a gap in it, and most of the box around a large arc is in its gap.
-part walk_proof, walk_rules
+part walk_rules
 
 import ./geometry { Length, Point }
 import ./sweep { Underside }
@@ -40,7 +40,6 @@ pub fn Walk.next(edit self, xs: [Length], ys: [Length], underside: Underside) ->
   if @row >= @end_row { return none }
   row = @row
   @row += 1
-  proof row_is_reached(underside, xs, ys, row)
   (first, after) = lines_within(xs, underside.x_range_at(ys[row]))
   end = max(first, after)
   gap = underside.gap_at(ys[row]) else return Strip { row, first, end }
