@@ -2,7 +2,7 @@
 // The few points that are too close to call are left to the search in arc_underside.stet. Lengths
 // are in microns.
 import math { tau }
-import ./course { Arc, Tracer, Vector }
+import ./course { Arc, Tracer, Vector, round_down }
 import ./geometry { Length, Point }
 
 // On the circle, a cutter of radius `narrow` covers no more than the real one does on the arc, and
@@ -16,7 +16,8 @@ pub type ArcFormula {
   turning: F64,       // This is 1 if the arc goes counterclockwise from there, and otherwise -1.
   angle: F64,
   low_z: F64,
-  rise: F64,  // This is for each radian.
+  low_level: Int,  // This is `low_z`, rounded down.
+  rise: F64,       // This is for each radian.
 }
 
 // The floats' errors in a height are far smaller than this.
@@ -42,6 +43,7 @@ pub fn ArcFormula.new(
     turning: if (arc.angle > 0.0) == (low_end < high_end) { 1.0 } else { -1.0 },
     angle: (arc.angle * (high_end - low_end)).abs(),
     low_z: tracer.z_at(low_end),
+    low_level: round_down(tracer.z_at(low_end)),
     rise: ((tracer.z_at(1.0) - tracer.z_at(0.0)) / arc.angle).abs(),
   }
 }
@@ -59,12 +61,12 @@ fn ArcFormula.crossings(self, radius: F64, y: Length) -> (Int, Int)? {
   height = (F64(y) - @center.y).abs()
   if height > radius { return none }
   half = ((radius - height) * (radius + height)).sqrt()
-  (course.round_down(@center.x - half) + 1, course.round_down(@center.x + half))
+  (round_down(@center.x - half) + 1, round_down(@center.x + half))
 }
 
-pub type Estimate = missed | lowest(F64) | too_close
+pub type Estimate = missed | lowest(Int) | too_close
 
-// Finds the lowest Z that the cutter reaches over a point, well enough to round it down.
+// Finds the lowest Z that the cutter reaches over a point, rounded down.
 pub fn ArcFormula.estimate(self, point: Point) -> Estimate {
   // This is turned and flipped, so that the arc goes counterclockwise from the X axis.
   away = Vector { x: F64(point.x), y: F64(point.y) }.minus(@center)
@@ -77,7 +79,7 @@ pub fn ArcFormula.estimate(self, point: Point) -> Estimate {
   off_circle = (distance - @radius).abs()
   if off_circle > @wide { return :missed }
   from_low_end = target.minus(Vector { x: @radius, y: 0.0 }).length()
-  if from_low_end < @narrow { return :lowest(@low_z) }
+  if from_low_end < @narrow { return :lowest(@low_level) }
   if from_low_end < 2.0 * @wide - @narrow or off_circle >= @narrow { return :too_close }
 
   // The cutter is first over the point no sooner than the wide one, which is at `earliest`.
@@ -93,10 +95,14 @@ pub fn ArcFormula.estimate(self, point: Point) -> Estimate {
   // sum is enough, and saves a second atan2.
   latest = earliest + 2.0 * (narrow_lead.x - wide_lead.x + (wide_lead.y - narrow_lead.y).abs())
   if latest > @angle { return :too_close }
-  if @rise == 0.0 { return :lowest(@low_z) }
+  if @rise == 0.0 { return :lowest(@low_level) }
 
   z = @low_z + @rise * earliest - z_margin
-  if z.floor() == (@low_z + @rise * latest + z_margin).floor() { :lowest(z) } else { :too_close }
+  if z.floor() == (@low_z + @rise * latest + z_margin).floor() {
+    :lowest(round_down(z))
+  } else {
+    :too_close
+  }
 }
 
 // Returns the cosine and the sine of the angle that a cutter still has to go to be beside a point,

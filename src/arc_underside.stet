@@ -34,7 +34,7 @@ pub fn ArcUnderside.new(
 pub fn ArcUnderside.lowest_over(self, point: Point) -> Int? {
   match @formula.estimate(point) {
     :missed => none
-    :lowest(z) => round_down(z)
+    :lowest(z) => z
     :too_close => @search_over(point)
   }
 }

@@ -108,8 +108,9 @@ pub fn CourseUnderside.gap_at(self, y: Length) -> (Int, Int)? {
 }
 
 // Returns the lowest Z that the cutter reaches over a point, rounded down. It's none if the cutter
-// doesn't pass over the metal that the point stands for.
-pub fn CourseUnderside.lowest_over(self, point: Point) -> Int? {
+// doesn't pass over the metal that the point stands for. It's inline, as it's called for every
+// point.
+pub inline fn CourseUnderside.lowest_over(self, point: Point) -> Int? {
   match @shape {
     :line(line, _) => line.lowest_over(point)
     :arc(arc) => arc.lowest_over(point)
