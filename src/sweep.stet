@@ -175,7 +175,8 @@ pub fn Underside.reaches(self, point: Point) -> Bool {
 }
 
 // Returns the lowest Z that the cutter reaches over a point, rounded down, if it passes over it.
-pub fn Underside.z_at(self, point: Point) -> Int? {
+// It's inline, as it's called for every point.
+pub inline fn Underside.z_at(self, point: Point) -> Int? {
   match self {
     :plain(underside) => if underside.sweep.covers(point) {
       underside.lowest_over(point)
